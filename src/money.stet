@@ -1,0 +1,35 @@
+// Amounts and percentages, as whole numbers of their smallest units.
+
+// Twelve digits, which is all that the amount field of a card message (ISO 8583) can hold.
+pub const max_centavos = 999_999_999_999
+
+// A rate counts millionths, so a percentage has four decimal places and this is 100%.
+pub const whole_rate = 1_000_000
+
+pub type Centavos = Int where 0 <= it <= max_centavos
+pub type Rate = Int where 0 <= it <= whole_rate
+
+// Reads an amount such as 12, 12.5 or 12.50.
+pub fn parse_amount(text: Str) -> Centavos? { Centavos.of(try parse_fixed(text, 2)) }
+
+// Reads a percentage such as 2.49.
+pub fn parse_percent(text: Str) -> Rate? { Rate.of(try parse_fixed(text, 4)) }
+
+// This is stricter than Decimal.read, which would take 1.500 for 1.50 where a Brazilian means 1500.
+fn parse_fixed(text: Str, places: Int) -> Int? {
+  (whole, after_point) = text.cut('.')
+  fraction = after_point else "0"
+  if fraction.size > places { return none }
+
+  var units = try Int.of(try whole.parse_digits(10))
+  var fraction_units = try Int.of(try fraction.parse_digits(10))
+  units = try units.checked_mul(10.pow(places))
+  fraction_units *= 10.pow(places - fraction.size)
+  units.checked_add(fraction_units)
+}
+
+// Writes an amount as -1234.50. It takes an i128 so that a statement's totals always fit.
+pub fn amount_text(centavos: i128) -> Text {
+  sign = if centavos < 0 { "-" } else { "" }
+  "{sign}{centavos.abs() / 100}.{Int(centavos.abs() % 100).zero_pad(2)}"
+}
