@@ -1,0 +1,57 @@
+// A set of payments, with one bit for each. A mask fills one AVX-512 register, or two of AVX2.
+import masks
+import ./rules { Value }
+
+pub const lanes = 512
+const word_count = 8
+
+// A payment's position in a batch.
+pub type Lane = Int where 0 <= it < lanes
+
+// One value of each payment in a batch.
+pub type Column = [Value; lanes]
+
+pub type Mask { words: [u64; word_count] }
+
+pub inline fn empty() -> Mask { Mask { words: [0; word_count] } }
+
+// The lanes for which `test` is true. A simple test of a column compiles to vector comparisons.
+pub inline fn of_lanes(test: fn(Lane) -> Bool) -> Mask {
+  var words = [u64(0); word_count]
+  for word in 0..word_count {
+    words[word] = masks.bitmask_x64(bit => test(64 * word + bit))
+  }
+
+  Mask { words }
+}
+
+pub inline fn Mask.intersection(self, other: Mask) -> Mask {
+  var words = @words
+  for word in 0..word_count { words[word] &= other.words[word] }
+  Mask { words }
+}
+
+pub inline fn Mask.without(self, other: Mask) -> Mask {
+  var words = @words
+  for word in 0..word_count { words[word] &= ~other.words[word] }
+  Mask { words }
+}
+
+pub inline fn Mask.is_empty(self) -> Bool {
+  var seen: u64 = 0
+  for word in 0..word_count { seen |= @words[word] }
+  seen == 0
+}
+
+// Visits the lanes that are in the mask, in order.
+pub inline fn Mask.each(self, visit: fn(Lane)) {
+  if @is_empty() { return }
+
+  for word in 0..word_count {
+    var left = @words[word]
+    while left != 0 {
+      visit(64 * word + masks.first_set_bit(left))
+      left = masks.clear_first_set_bit(left)
+    }
+  }
+}

@@ -1,0 +1,18 @@
+fn Mask.list(self) -> List<Lane> {
+  var found = List<Lane>()
+  @each(lane => found.push(lane))
+  found
+}
+
+test "a mask has the lanes that pass its test, at either end of a word" {
+  chosen: List<Lane> = [0, 63, 64, 300, 511]
+  expect of_lanes(lane => chosen.has(lane)).list() == chosen
+  expect empty().is_empty()
+  expect not of_lanes(lane => lane == 511).is_empty()
+}
+
+test "masks combine as sets do" (a: List<Lane>, b: List<Lane>) {
+  (left, right) = (of_lanes(lane => a.has(lane)), of_lanes(lane => b.has(lane)))
+  expect left.intersection(right).list() == left.list().filter(lane => b.has(lane))
+  expect left.without(right).list() == left.list().filter(lane => not b.has(lane))
+}

@@ -1,0 +1,40 @@
+// The rule table, prepared for vector loops.
+//
+// Rules share most of their limits, such as the day on which a contract starts. So the limits on
+// each condition are gathered into one sorted list of *cuts*, and a payment is compared with each
+// cut only once, however many rules name it.
+import ./rules { Condition, Range, Rule }
+
+// A rule's range, as two positions in the cuts. It has the values that are at least the first cut,
+// and below the end one.
+pub data Span { first: Size, end: Size }
+
+// One condition's cuts, and each rule's span of them.
+pub type Axis { pub readonly cuts: List<Int>, pub readonly spans: List<Span> }
+
+fn Axis.new(ranges: [Range]) -> Axis {
+  var cuts = ranges.map(range => Int(range.low)) + ranges.map(range => range.high + 1)
+  cuts.sort()
+  cuts.dedup()
+  spans = ranges.map(range => Span {
+    first: cuts.partition_point(cut => cut < range.low),
+    end: cuts.partition_point(cut => cut <= range.high),
+  })
+
+  Axis { cuts, spans }
+}
+
+pub type Table { pub readonly rules: List<Rule>, axes: List<Axis> }
+
+pub fn Table.new(take rules: List<Rule>) -> Table {
+  axes = Condition.all.map(condition => Axis.new(rules.map(rule => rule.range(condition))))
+  Table { rules, axes }
+}
+
+pub fn Table.axis(self, condition: Condition) -> read Axis { @axes[Int(condition)] }
+
+test "ranges that meet or repeat share their cuts" {
+  axis = Axis.new([Range { low: 2, high: 6 }, Range { low: 1, high: 1 }, Range { low: 2, high: 6 }])
+  expect axis.cuts == [1, 2, 7]
+  expect axis.spans.map(span => (span.first, span.end)) == [(1, 2), (0, 1), (1, 2)]
+}
