@@ -1,15 +1,11 @@
 // A set of payments, with one bit for each. A mask fills one AVX-512 register, or two of AVX2.
 import masks
-import ./rules { Value }
 
 pub const lanes = 512
 const word_count = 8
 
 // A payment's position in a batch.
 pub type Lane = Int where 0 <= it < lanes
-
-// One value of each payment in a batch.
-pub type Column = [Value; lanes]
 
 pub type Mask { words: [u64; word_count] }
 

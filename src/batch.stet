@@ -1,0 +1,58 @@
+// Up to 512 payments, compared with every cut of a table. After that, testing a rule on all of them
+// takes a few operations on masks.
+import ./mask { Mask, lanes }
+import ./rules { Condition, Payment }
+import ./table { Table }
+
+// One value of each payment.
+type Column = [Int; lanes]
+
+pub type Batch {
+  pub readonly table: read Table,
+  pub readonly payments: [Payment],
+
+  // For each condition and each of its cuts, the payments whose value is at least that cut.
+  at_least: List<List<Mask>>,
+}
+
+pub fn Batch.new(table: Table, payments: [Payment]) -> Batch {
+  require payments.size <= lanes
+
+  at_least = Condition.all.map(
+    condition => compare(column_of(payments, condition), table.axis(condition).cuts)
+  )
+
+  Batch { table, payments, at_least }
+}
+
+// The lanes after the last payment are below every cut, so they're in no rule's mask.
+inline fn column_of(payments: [Payment], condition: Condition) -> Column {
+  require payments.size <= lanes
+
+  var column: Column = [Int.min_value(); lanes]
+  for lane, payment in payments { column[lane] = payment.value(condition) }
+  column
+}
+
+simd fn compare(column: Column, cuts: [Int]) -> List<Mask> {
+  var found = List<Mask>()
+  found.reserve(cuts.size)
+  for cut in cuts { found.push(mask.of_lanes(lane => column[lane] >= cut)) }
+  found
+}
+
+// The payments that pass one condition of a rule.
+pub inline fn Batch.passing(self, rule: Size, condition: Condition) -> Mask {
+  span = @table.axis(condition).spans[rule]
+  at_least = @at_least[Int(condition)]
+  at_least[span.first].without(at_least[span.end])
+}
+
+// The payments that pass all of a rule's conditions.
+pub inline fn Batch.fitting(self, rule: Size) -> Mask {
+  @passing(rule, :date)
+    .intersection(@passing(rule, :card))
+    .intersection(@passing(rule, :merchant))
+    .intersection(@passing(rule, :amount))
+    .intersection(@passing(rule, :installments))
+}

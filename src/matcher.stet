@@ -1,0 +1,70 @@
+// Finds each payment's rule and fee, a batch at a time.
+import ./batch { Batch }
+import ./mask { lanes }
+import ./money { Centavos, Rate, whole_rate }
+import ./plain
+import ./price
+import ./rules { Match }
+
+// Returns a match for each payment of the batch, or none where no rule fits.
+pub fn match_all(batch: Batch) -> List<Match?> {
+  tested claim result == batch.payments.map(payment => plain.search(batch.table.rules, payment))
+
+  winners = first_fits(batch)
+  var columns = FeeColumns {}
+  for lane, winner in winners {
+    if winner is some(rule) {
+      terms = batch.table.rules[rule].price
+      columns.amounts[lane] = batch.payments[lane].amount
+      columns.rates[lane] = terms.rate
+      columns.minimums[lane] = terms.minimum
+      columns.caps[lane] = terms.cap
+    }
+  }
+
+  fees = columns.fees()
+  List.filled_by(winners.size, lane => winners[lane].map(rule => Match { rule, fee: fees[lane] }))
+}
+
+// Tests the rules in order, and gives each one the payments that fit it and are still waiting.
+simd fn first_fits(batch: Batch) -> List<Size?> {
+  var winners: List<Size?> = List.filled(batch.payments.size, none)
+  var waiting = mask.of_lanes(lane => lane < batch.payments.size)
+  for rule in 0..batch.table.rules.size {
+    won = batch.fitting(rule).intersection(waiting)
+    won.each(lane => { winners[lane] = rule })
+    waiting = waiting.without(won)
+    if waiting.is_empty() { break }
+  }
+
+  winners
+}
+
+// Each payment's amount, beside the price of the rule that it got.
+type FeeColumns {
+  amounts: [Centavos; lanes] = [0; lanes],
+  rates: [Rate; lanes] = [0; lanes],
+  minimums: [Centavos; lanes] = [0; lanes],
+  caps: [Centavos; lanes] = [0; lanes],
+}
+
+simd fn FeeColumns.fees(self) -> [Centavos; lanes] {
+  var fees: [Centavos; lanes] = [0; lanes]
+  for lane in 0..lanes {
+    share = vector_share(@amounts[lane], @rates[lane])
+    fees[lane] = min(max(share, @minimums[lane]), @caps[lane])
+  }
+
+  fees
+}
+
+// Vectors can't divide 64-bit numbers. So this multiplies by a reciprocal to get a quotient that's
+// a little too small, and then divides what's left over, which fits in 32 bits.
+inline fn vector_share(amount: Centavos, rate: Rate) -> Int {
+  claim result == price.share(amount, rate)
+
+  scaled = amount * rate + whole_rate / 2
+  estimate = ((scaled >> 30) * ((1 << 50) / whole_rate)) >> 20
+  left_over = u32(scaled - estimate * whole_rate)
+  estimate + Int(left_over / whole_rate)
+}

@@ -1,0 +1,62 @@
+// Rules and payments from a small world, where limits meet and rules overlap all the time.
+import random { Rng }
+import ./money
+import ./price { Price }
+import ./rules { Condition, Payment, Range, Rule }
+
+// Every value of a sample payment, and every limit of a sample rule, is one of these. Amounts start
+// at 10.00, so that different percentages give different fees.
+pub fn values(condition: Condition) -> List<rules.Value> {
+  match condition {
+    :date => [-1, 0, 1, 2, 3]
+    :card | :merchant => [0, 1, 2]
+    :amount => [0, 10_00, 10_01, 10_02, 50_00, money.max_centavos]
+    :installments => [1, 2, 3, 4, 999]
+  }
+}
+
+fn any_value(edit rng: Rng, condition: Condition) -> rules.Value {
+  choices = values(condition)
+  choices[rng.below(choices.size)]
+}
+
+fn any_range(edit rng: Rng, condition: Condition) -> Range {
+  (a, b) = (any_value(edit rng, condition), any_value(edit rng, condition))
+  match rng.below(6) {
+    0 => Range { low: a, high: condition.highest }
+    1 => Range { low: condition.lowest, high: a }
+    2 | 3 => Range { low: min(a, b), high: max(a, b) }
+    else => condition.open_range()
+  }
+}
+
+fn any_price(edit rng: Rng) -> Price {
+  Price {
+    rate: 5_000 * rng.below(6),
+    minimum: [0, 0, 12][rng.below(3)],
+    cap: [20, 1_00, money.max_centavos][rng.below(3)],
+  }
+}
+
+pub fn any_rules(edit rng: Rng, count: Size) -> List<Rule> {
+  List.filled_by(count, index => Rule {
+    name: "rule {index}",
+    dates: any_range(edit rng, :date),
+    cards: any_range(edit rng, :card),
+    merchants: any_range(edit rng, :merchant),
+    amounts: any_range(edit rng, :amount),
+    installments: any_range(edit rng, :installments),
+    price: any_price(edit rng),
+  })
+}
+
+pub fn any_payments(edit rng: Rng, count: Size) -> List<Payment> {
+  List.filled_by(count, _ => Payment {
+    day: any_value(edit rng, :date),
+    card: any_value(edit rng, :card),
+    merchant: any_value(edit rng, :merchant),
+    amount: any_value(edit rng, :amount),
+    installments: any_value(edit rng, :installments),
+    charged: rng.below(30),
+  })
+}
