@@ -1,0 +1,91 @@
+// What the two input files have in common: rows of CSV, named columns, and the kinds of cell.
+import csv
+import time
+import ./installments
+import ./money { Centavos, Rate }
+
+// What's wrong with one row. `each_row` adds the line.
+pub data BadRow { message: Text }
+
+pub data BadFile { line: Int, message: Text }
+
+// Passes on the cells of each row that isn't blank. Lines are counted from the start of `bytes`.
+pub fn each_row(bytes: [u8], visit: fn([Text]) fails BadRow) {
+  text = bytes.utf8() else fail BadFile { line: first_line_not_utf8(bytes), message: "isn't UTF-8" }
+  var reader = csv.reader(text, ',')
+  while reader.next() catch e { fail BadFile { line: e.line, message: "{e.kind.message()}" } } {
+    visit(reader.row) catch e { fail BadFile { line: reader.line, message: e.message } }
+  }
+}
+
+fn first_line_not_utf8(bytes: [u8]) -> Int {
+  for index, line in bytes.split('\n') {
+    if line.utf8() is none { return index + 1 }
+  }
+
+  panic("text is UTF-8 if each of its lines is")
+}
+
+// Where each column that's needed is, in a file's rows.
+pub type Header { positions: List<Size>, width: Size }
+
+pub fn Header.new(cells: [Text], names: [Str]) -> Header {
+  positions: List<Size> = names.map(name => {
+    position = cells.find_where(cell => cell.trim() == name)
+      else fail BadRow { message: "the column {name} is missing" }
+    if cells[position + 1..].any(cell => cell.trim() == name) {
+      fail BadRow { message: "the column {name} is there twice" }
+    }
+
+    position
+  })
+
+  Header { positions, width: cells.size }
+}
+
+// A row with too many cells may have had an amount such as 1,50 split in two.
+pub fn Header.check_width(self, cells: [Text]) {
+  if cells.size != @width {
+    fail BadRow {
+      message: "has {cells.size.with_noun("cell", "cells")}, and the header has {@width}",
+    }
+  }
+}
+
+// `column` is a position among the names that the header was made with.
+pub fn Header.cell(self, cells: [Text], column: Size, name: Str) -> Cell {
+  Cell { column: name, text: cells[@positions[column]].trim() }
+}
+
+pub data Cell { column: Str, text: Str }
+
+fn Cell.refusal(self, expected: Str) -> BadRow {
+  BadRow { message: "{@column} is \"{@text}\", which isn't {expected}" }
+}
+
+pub fn Cell.name(self) -> Str {
+  if @text.is_empty() { fail BadRow { message: "{@column} is empty" } }
+  @text
+}
+
+pub fn Cell.day(self) -> time.DayNumber {
+  date = time.Date.parse(@text) else fail @refusal("a date such as 2026-01-31")
+  date.day_number()
+}
+
+pub fn Cell.amount(self) -> Centavos {
+  money.parse_amount(@text)
+    else fail @refusal("an amount from 0.00 to 9999999999.99, with up to two decimals")
+}
+
+pub fn Cell.percent(self) -> Rate {
+  money.parse_percent(@text) else fail @refusal("a number from 0 to 100, with up to four decimals")
+}
+
+pub fn Cell.count(self) -> installments.Count {
+  if @text.parse_digits(10) is some(number) and installments.Count.of(number) is some(count) {
+    return count
+  }
+
+  fail @refusal("a whole number from 1 to {installments.max_count}")
+}
