@@ -1,0 +1,63 @@
+const header = "id,date,card,merchant,amount,installments,fee"
+
+fn contract() -> Contract {
+  rule_file.read("""
+    rule,from,to,card,merchant,min_amount,max_amount,min_installments,max_installments,percent,min_fee,max_fee
+    a,,,debit,,,,,,1,,
+    b,,,credit,acme,,,,,2,,
+    """)
+}
+
+fn ids(text: [u8], page_bytes: Size) -> List<Text> {
+  pages = map_pages(
+    text,
+    contract(),
+    page => List.filled_by(page.payments.size, index => Text(page.labels(index).id)),
+    page_bytes,
+  )
+
+  pages.flat_map(page => page)
+}
+
+fn refusal(text: [u8], page_bytes: Size = 1000) -> Text {
+  _ = ids(text, page_bytes) catch BadFile(e) { return "{e.line}: {e.message}" }
+  "accepted"
+}
+
+test "each column goes to its own part of the payment, and others are ignored" {
+  text = "fee,installments,amount,extra,merchant,card,date,id\n0.3,4,12.50,x,São João,credit,1970-01-06,p1"
+  page = map_pages(text, contract(), page => copy page).flat_map(
+    page => page.payments.map(
+      payment => (payment, "{page.labels(0).id}/{page.labels(0).card}/{page.labels(0).merchant}")
+    )
+  )
+  payment = Payment { day: 5, card: 2, merchant: 0, amount: 12_50, installments: 4, charged: 30 }
+  expect page == [(payment, "p1/credit/São João")]
+}
+
+test "every payment is read once, wherever the pages end" {
+  rest = "2026-01-01,debit,acme,1,1,0"
+  start = each("", "\u{feff}\r\n\n")
+  text = "{start}{header}\r\na,{rest}\r\n\n\"b\n\"\"b\",{rest}\na,{rest}{each("", "\n")}"
+  expect ids(text, each(1, 2, 7, 31, 46, 47, 48, 80, 1000)) == ["a", "b\n\"b", "a"]
+}
+
+test "a statement may have no payments, but needs its header" {
+  expect ids(header, each(1, 1000)) == []
+  expect refusal(each("", "\n\n")) == "1: the header is missing"
+  expect refusal("\nid,date\n") == "2: the column card is missing"
+}
+
+test "the first bad row is reported with its line in the whole file" {
+  good = "\"a\nb\",2026-01-01,debit,acme,1,1,0\n"
+  text = "{header}\n{good}\n{good}c,2026-01-01,debit,,1,1,0\n{good}d\n"
+  expect refusal(text, each(1, 40, 1000)) == "7: merchant is empty"
+}
+
+test "a refund, a decimal comma or a stray quote is refused" {
+  expect refusal("{header}\na,2026-01-01,debit,acme,-1.00,1,0")
+    .starts_with("2: amount is \"-1.00\"")
+  expect refusal("{header}\na,2026-01-01,debit,acme,1,50,1,0")
+    == "2: has 8 cells, and the header has 7"
+  expect refusal("{header}\na\",2026-01-01,debit,acme,1,1,0\n", each(1, 1000)).starts_with("2: ")
+}
