@@ -1,0 +1,57 @@
+// These tests run the real main on a simulated machine.
+import server/scenarios { CommandResult, run_command, write_file }
+
+const example_rules: Str = embed "../example/rules.csv"
+const example_payments: Str = embed "../example/payments.csv"
+const payments_header = "id,date,card,merchant,amount,installments,fee\n"
+
+fn with_example(scene: fn()) {
+  files = [("rules.csv", example_rules.bytes), ("payments.csv", example_payments.bytes)]
+  scenarios.run(main, autostart: false, files: files, scene)
+}
+
+// The CSV writer quotes a whole row if a cell has a minus sign, in case it's opened as a formula.
+test "lines gives each payment's rule and fee" with scenarios {
+  with_example(() => {
+    expect run_command("lines rules.csv payments.csv") == CommandResult {
+      stdout: """
+        id,status,rule,amount,charged,due,difference
+        "p01","undercharged","credit","200.00","3.98","5.58","-1.60"
+        p02,correct,debit,80.00,1.00,1.00,0.00
+        p03,overcharged,debit,2400.00,30.00,15.00,15.00
+        p04,overcharged,bakery-credit,45.00,1.26,0.99,0.27
+        p05,correct,credit,999.90,27.90,27.90,0.00
+        p06,correct,credit-7-12,1400.00,53.06,53.06,0.00
+        p07,overcharged,credit-2-6,10.00,1.50,0.50,1.00
+        p08,overcharged,debit,18.50,0.24,0.23,0.01
+        p09,overcharged,credit-2-6,600.00,22.74,19.14,3.60
+        p10,unmatched,,35.00,0.70,,
+        p11,overcharged,credit-large,1500.00,41.00,35.85,5.15
+
+        """,
+    }
+  })
+}
+
+test "an id can't run as a formula" with scenarios {
+  with_example(() => {
+    write_file("odd.csv", "{payments_header}=1+1,2026-01-05,debit,a,80.00,1,1.00\n")
+    expect run_command("lines rules.csv odd.csv").stdout.contains("'=1+1")
+  })
+}
+
+test "bad input prints nothing but the reason, and exits with 2" with scenarios {
+  with_example(() => {
+    write_file("bad.csv", "{example_payments}p12,2026-01-15,credit,,1.00,1,0.10\n")
+    expect run_command("lines rules.csv bad.csv")
+      == CommandResult { exit_code: 2, stderr: "cardfees: bad.csv, line 13: merchant is empty\n" }
+    expect run_command("lines payments.csv rules.csv") == CommandResult {
+      exit_code: 2,
+      stderr: "cardfees: payments.csv, line 1: the column rule is missing\n",
+    }
+
+    expect run_command("lines rules.csv gone")
+      == CommandResult { exit_code: 2, stderr: "cardfees: gone: no such file or folder\n" }
+    expect run_command("lines rules.csv").exit_code == 2
+  })
+}
