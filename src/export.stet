@@ -1,11 +1,13 @@
 // The commands that write CSV. Each function writes the rows for one page of the statement.
 import csv
 import ./audit
+import ./installments
 import ./money { amount_text }
 import ./statement { Page }
 import ./table { Table }
 
 pub const lines_header = "id,status,rule,amount,charged,due,difference\n"
+pub const schedule_header = "id,installment,of,amount,fee,net\n"
 
 // An id is someone else's text, so it mustn't run as a formula when the output is opened.
 fn new_writer() -> csv.Writer { csv.Writer.for_people(',', line_ending: :lf) }
@@ -38,4 +40,23 @@ pub fn lines(table: Table, page: Page) -> Text {
 
 fn status(difference: Int) -> Str {
   if difference > 0 { "overcharged" } else if difference < 0 { "undercharged" } else { "correct" }
+}
+
+// A row for each installment, with its part of the payment and of the fee that's due.
+pub fn schedule(table: Table, page: Page) -> Text {
+  var out = new_writer()
+  for index, finding in audit.findings(table, page.payments) {
+    (id, count) = (page.labels(index).id, finding.payment.installments)
+    fees = finding.due.map(due => installments.split(due.fee, count))
+    for at, amount in installments.split(finding.payment.amount, count) {
+      (fee, net) = match fees {
+        some(parts) => (amount_text(parts[at]), amount_text(amount - parts[at]))
+        none => ("", "")
+      }
+
+      out.write_row([id, "{at + 1}", "{count}", amount_text(amount), fee, net])
+    }
+  }
+
+  out.take_text()
 }

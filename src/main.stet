@@ -5,10 +5,13 @@ import ./export
 import ./rule_file { Contract }
 import ./sheet { BadFile }
 import ./statement { Page }
+import ./table { Table }
 
 // Recalculates the fee on every card payment from an ordered table of rules.
 type Command =
   | lines(rules: cli.File, payments: cli.File)  // write each payment's rule and fee as CSV
+  // write each installment's amount, fee and net as CSV
+  | installments(rules: cli.File, payments: cli.File)
 
 Command is cli.Cli
 
@@ -45,16 +48,22 @@ fn print(first: Str, rest: [Text]) {
   }
 }
 
+fn print_csv(
+  rules: cli.File,
+  payments: cli.File,
+  header: Str,
+  rows: pure fn(Table, Page) -> Text,
+) -> u8 {
+  contract = read_contract(rules)
+  print(header, map_statement(payments, contract, page => rows(contract.table, page)))
+  0
+}
+
 fn run(command: Command) -> u8 {
   match command {
-    :lines(rules, payments) => {
-      contract = read_contract(rules)
-      print(
-        export.lines_header,
-        map_statement(payments, contract, page => export.lines(contract.table, page)),
-      )
-      0
-    }
+    :lines(rules, payments) => print_csv(rules, payments, export.lines_header, export.lines)
+    :installments(rules, payments) =>
+      print_csv(rules, payments, export.schedule_header, export.schedule)
   }
 }
 

@@ -33,6 +33,25 @@ test "lines gives each payment's rule and fee" with scenarios {
   })
 }
 
+test "installments add up to the payment, and their fees to the fee that's due" with scenarios {
+  with_example(() => {
+    rows = "a,2026-01-09,credit,x,100.00,3,9.99\nb,2026-01-09,prepaid,x,0.03,2,0\n"
+    write_file("split.csv", "{payments_header}{rows}c,2026-01-09,debit,x,0.04,1,0.10\n")
+    expect run_command("installments rules.csv split.csv") == CommandResult {
+      stdout: """
+        id,installment,of,amount,fee,net
+        a,1,3,33.34,1.07,32.27
+        a,2,3,33.33,1.06,32.27
+        a,3,3,33.33,1.06,32.27
+        b,1,2,0.02,,
+        b,2,2,0.01,,
+        "c","1","1","0.04","0.10","-0.06"
+
+        """,
+    }
+  })
+}
+
 test "an id can't run as a formula" with scenarios {
   with_example(() => {
     write_file("odd.csv", "{payments_header}=1+1,2026-01-05,debit,a,80.00,1,1.00\n")
