@@ -6,7 +6,7 @@ import ./money { amount_text }
 import ./statement { Page }
 import ./table { Table }
 
-pub const lines_header = "id,status,rule,amount,charged,due,difference\n"
+pub const lines_header = "id,status,rule,amount,charged,due,difference,cause,rule_used\n"
 pub const schedule_header = "id,installment,of,amount,fee,net\n"
 
 // An id is someone else's text, so it mustn't run as a formula when the output is opened.
@@ -29,9 +29,11 @@ pub fn lines(table: Table, page: Page) -> Text {
         charged,
         amount_text(due.fee),
         amount_text(difference),
+        finding.explanation?.cause.name else "",
+        if finding.explanation?.rule_used is some(rule) { table.rules[rule].name } else { "" },
       ])
     } else {
-      out.write_row([id, "unmatched", "", amount, charged, "", ""])
+      out.write_row([id, "unmatched", "", amount, charged, "", "", "", ""])
     }
   }
 

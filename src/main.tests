@@ -15,18 +15,18 @@ test "lines gives each payment's rule and fee" with scenarios {
   with_example(() => {
     expect run_command("lines rules.csv payments.csv") == CommandResult {
       stdout: """
-        id,status,rule,amount,charged,due,difference
-        "p01","undercharged","credit","200.00","3.98","5.58","-1.60"
-        p02,correct,debit,80.00,1.00,1.00,0.00
-        p03,overcharged,debit,2400.00,30.00,15.00,15.00
-        p04,overcharged,bakery-credit,45.00,1.26,0.99,0.27
-        p05,correct,credit,999.90,27.90,27.90,0.00
-        p06,correct,credit-7-12,1400.00,53.06,53.06,0.00
-        p07,overcharged,credit-2-6,10.00,1.50,0.50,1.00
-        p08,overcharged,debit,18.50,0.24,0.23,0.01
-        p09,overcharged,credit-2-6,600.00,22.74,19.14,3.60
-        p10,unmatched,,35.00,0.70,,
-        p11,overcharged,credit-large,1500.00,41.00,35.85,5.15
+        id,status,rule,amount,charged,due,difference,cause,rule_used
+        "p01","undercharged","credit","200.00","3.98","5.58","-1.60","expired_rule","launch-promo"
+        p02,correct,debit,80.00,1.00,1.00,0.00,,
+        p03,overcharged,debit,2400.00,30.00,15.00,15.00,cap_ignored,
+        p04,overcharged,bakery-credit,45.00,1.26,0.99,0.27,later_rule,credit
+        p05,correct,credit,999.90,27.90,27.90,0.00,,
+        p06,correct,credit-7-12,1400.00,53.06,53.06,0.00,,
+        p07,overcharged,credit-2-6,10.00,1.50,0.50,1.00,per_installment,
+        p08,overcharged,debit,18.50,0.24,0.23,0.01,rounding,
+        p09,overcharged,credit-2-6,600.00,22.74,19.14,3.60,wrong_installments,credit-7-12
+        p10,unmatched,,35.00,0.70,,,,
+        p11,overcharged,credit-large,1500.00,41.00,35.85,5.15,unexplained,
 
         """,
     }

@@ -1,0 +1,80 @@
+// Finds the likely cause of a wrong fee: a single mistake that gives exactly the fee that was
+// charged.
+import ./installments
+import ./money { whole_rate }
+import ./price { Price }
+import ./rules { Condition, Payment, Rule }
+
+// The likeliest come first. Where several mistakes give the same fee, the first is reported.
+pub table Cause      | heading: Str {
+  cap_ignored        | "The cap wasn't applied"
+  minimum_ignored    | "The minimum wasn't applied"
+  rounding           | "Rounded the wrong way"
+  per_installment    | "Priced each installment by itself"
+  later_rule         | "Used a rule further down the table"
+  expired_rule       | "Used a rule that had expired"
+  future_rule        | "Used a rule that hadn't started"
+  wrong_installments | "Used the rule for another number of installments"
+  wrong_amount       | "Used the rule for another amount"
+  wrong_card         | "Used the rule for another card type"
+  wrong_merchant     | "Used the rule for another merchant"
+  charged_twice      | "Charged twice"
+  not_charged        | "Not charged"
+  unexplained        | "Unexplained"
+}
+
+// `rule_used` is the rule that seems to have been used in place of the right one, if any.
+pub data Explanation { cause: Cause, rule_used: Size? = none }
+
+// `price` is that of the rule that the payment gets. Returns none if the fee is right.
+pub fn explain(rules: [Rule], price: Price, payment: Payment) -> Explanation? {
+  claim (result is none) == (payment.charged == price.fee(payment.amount))
+
+  due = price.fee(payment.amount)
+  if payment.charged == due { return none }
+  if misapplied(price, payment) is some(cause) { return Explanation { cause } }
+  if mistaken_rule(rules, payment) is some(explanation) { return explanation }
+  if payment.charged == 2 * due { return Explanation { cause: :charged_twice } }
+  Explanation { cause: if payment.charged == 0 { :not_charged } else { :unexplained } }
+}
+
+// Tries the ways to get a wrong fee from the right rule.
+fn misapplied(terms: Price, payment: Payment) -> Cause? {
+  share = price.share(payment.amount, terms.rate)
+  if payment.charged == share {
+    return if share > terms.cap { :cap_ignored } else { :minimum_ignored }
+  }
+
+  exact = payment.amount * terms.rate
+  (down, up) = (terms.limit(exact / whole_rate), terms.limit(exact.ceil_div(whole_rate)))
+  if payment.charged == down or payment.charged == up { return :rounding }
+
+  parts = installments.split(payment.amount, payment.installments)
+  if payment.charged == parts.sum(part => Int(terms.fee(part))) { :per_installment } else { none }
+}
+
+// Looks for a rule that gives the charged fee, and fails no more than one condition.
+fn mistaken_rule(rules: [Rule], payment: Payment) -> Explanation? {
+  var best: Explanation? = none
+  for index, rule in rules {
+    if rule.price.fee(payment.amount) != payment.charged { continue }
+    cause = mistake(rule, payment) else continue
+    if best is some(earlier) and Int(earlier.cause) <= Int(cause) { continue }
+    best = Explanation { cause, rule_used: index }
+  }
+
+  best
+}
+
+// The one mistake that would lead to this rule, or none if it would take several.
+fn mistake(rule: Rule, payment: Payment) -> Cause? {
+  match Condition.all.filter(condition => not rule.passes(condition, payment)) {
+    [] => :later_rule
+    [:date] => if payment.day > rule.dates.high { :expired_rule } else { :future_rule }
+    [:card] => :wrong_card
+    [:merchant] => :wrong_merchant
+    [:amount] => :wrong_amount
+    [:installments] => :wrong_installments
+    else => none
+  }
+}
