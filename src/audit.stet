@@ -1,31 +1,43 @@
-// Puts together what there is to say about each payment.
+// A run of payments, matched against the table. The rest is worked out when a command asks for it.
 import ./batch { Batch }
 import ./causes { Explanation }
+import ./cheaper { Obstacle }
 import ./mask { lanes }
 import ./matcher
 import ./rules { Match, Payment }
 import ./table { Table }
 
-pub data Finding {
-  payment: Payment,
-  due: Match?,                // This is none if no rule fits.
-  explanation: Explanation?,  // This is there if the fee that was charged isn't the one that's due.
+pub type Audit {
+  pub readonly table: read Table,
+  pub readonly payments: [Payment],
+  pub readonly dues: List<Match?>,  // Each payment's rule and fee, or none if no rule fits.
+  batches: List<Batch>,
 }
 
-// Returns a finding for each payment, in order.
-pub fn findings(table: Table, payments: [Payment]) -> List<Finding> {
-  var found = List<Finding>()
+pub fn Audit.new(table: Table, payments: [Payment]) -> Audit {
+  var dues = List<Match?>(), batches = List<Batch>()
   for chunk in payments.chunks(lanes) {
-    for lane, due in matcher.match_all(Batch.new(table, chunk)) {
-      payment = chunk[lane]
-      explanation = match due {
-        some(Match { rule, .. }) => causes.explain(table.rules, table.rules[rule].price, payment)
-        none => none
-      }
-
-      found.push(Finding { payment, due, explanation })
-    }
+    batch = Batch.new(table, chunk)
+    dues.append(matcher.match_all(batch))
+    batches.push(batch)
   }
 
-  found
+  Audit { table, payments, dues, batches }
+}
+
+// Returns none if the payment's fee is right, or it has no rule.
+pub fn Audit.explanation(self, index: Size) -> Explanation? {
+  due = try @dues[index]
+  causes.explain(@table.rules, @table.rules[due.rule].price, @payments[index])
+}
+
+// For each payment, the cheapest rule that only this obstacle keeps it from.
+pub fn Audit.near_misses(self, obstacle: Obstacle) -> List<Match?> {
+  var misses = List<Match?>()
+  for batch in @batches {
+    dues = @dues[misses.size..misses.size + batch.payments.size]
+    misses.append(cheaper.near_misses(batch, dues, obstacle))
+  }
+
+  misses
 }

@@ -10,6 +10,7 @@ type Column = [Int; lanes]
 pub type Batch {
   pub readonly table: read Table,
   pub readonly payments: [Payment],
+  pub readonly present: Mask,  // The lanes that have a payment.
 
   // For each condition and each of its cuts, the payments whose value is at least that cut.
   at_least: List<List<Mask>>,
@@ -22,7 +23,7 @@ pub fn Batch.new(table: Table, payments: [Payment]) -> Batch {
     condition => compare(column_of(payments, condition), table.axis(condition).cuts)
   )
 
-  Batch { table, payments, at_least }
+  Batch { table, payments, present: mask.of_lanes(lane => lane < payments.size), at_least }
 }
 
 // The lanes after the last payment are below every cut, so they're in no rule's mask.
@@ -55,4 +56,19 @@ pub inline fn Batch.fitting(self, rule: Size) -> Mask {
     .intersection(@passing(rule, :merchant))
     .intersection(@passing(rule, :amount))
     .intersection(@passing(rule, :installments))
+}
+
+// For each rule, the payments that pass all of its conditions.
+pub simd fn Batch.fitting_each(self) -> List<Mask> {
+  List.filled_by(@table.rules.size, rule => @fitting(rule))
+}
+
+// The payments that pass a rule's other four conditions.
+pub inline fn Batch.passing_all_but(self, rule: Size, skipped: Condition) -> Mask {
+  var passing = @present
+  for condition in Condition.all {
+    if condition != skipped { passing = passing.intersection(@passing(rule, condition)) }
+  }
+
+  passing
 }

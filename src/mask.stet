@@ -27,6 +27,12 @@ pub inline fn Mask.intersection(self, other: Mask) -> Mask {
   Mask { words }
 }
 
+pub inline fn Mask.union(self, other: Mask) -> Mask {
+  var words = @words
+  for word in 0..word_count { words[word] |= other.words[word] }
+  Mask { words }
+}
+
 pub inline fn Mask.without(self, other: Mask) -> Mask {
   var words = @words
   for word in 0..word_count { words[word] &= ~other.words[word] }

@@ -14,5 +14,6 @@ test "a mask has the lanes that pass its test, at either end of a word" {
 test "masks combine as sets do" (a: List<Lane>, b: List<Lane>) {
   (left, right) = (of_lanes(lane => a.has(lane)), of_lanes(lane => b.has(lane)))
   expect left.intersection(right).list() == left.list().filter(lane => b.has(lane))
+  expect left.union(right) == of_lanes(lane => a.has(lane) or b.has(lane))
   expect left.without(right).list() == left.list().filter(lane => not b.has(lane))
 }

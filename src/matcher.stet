@@ -29,7 +29,7 @@ pub fn match_all(batch: Batch) -> List<Match?> {
 // Tests the rules in order, and gives each one the payments that fit it and are still waiting.
 simd fn first_fits(batch: Batch) -> List<Size?> {
   var winners: List<Size?> = List.filled(batch.payments.size, none)
-  var waiting = mask.of_lanes(lane => lane < batch.payments.size)
+  var waiting = batch.present
   for rule in 0..batch.table.rules.size {
     won = batch.fitting(rule).intersection(waiting)
     won.each(lane => { winners[lane] = rule })

@@ -1,0 +1,73 @@
+// Finds the cheaper rules that a payment missed by just one thing.
+//
+// It isn't enough that a rule fails only one condition, since an earlier rule might still take the
+// payment once that condition was met. So this repeats the search with every value that the
+// condition could have had.
+import ./batch { Batch }
+import ./mask { Mask }
+import ./rules { Condition, Match }
+
+// What keeps a payment from a cheaper rule: one of its conditions, or a dearer rule above it.
+pub table Obstacle | condition: Condition? | heading: Str {
+  installments     | :installments         | "With another number of installments"
+  amount           | :amount               | "With another amount"
+  date             | :date                 | "On another date"
+  card             | :card                 | "With another card type"
+  merchant         | :merchant             | "At another merchant"
+  order            | none                  | "With the rules in another order"
+}
+
+// For each payment of the batch, returns the cheapest rule that only this obstacle keeps it from,
+// with the fee that the payment would have at that rule's price. `dues` are the payments' matches.
+pub fn near_misses(batch: Batch, dues: [Match?], obstacle: Obstacle) -> List<Match?> {
+  require dues.size == batch.payments.size
+
+  candidates = match obstacle.condition {
+    some(condition) => within_reach(batch, condition)
+    none => batch.fitting_each()
+  }
+
+  cheapest(batch, dues, candidates)
+}
+
+// For each rule, the payments that fail this condition, and would get the rule if they had some
+// other value for it. No rule can tell apart the values between two neighboring cuts, which make a
+// *band*, so trying each band is as good as trying each value.
+simd fn within_reach(batch: Batch, condition: Condition) -> List<Mask> {
+  axis = batch.table.axis(condition)
+
+  // For each band, the payments that an earlier rule would take if they were moved into it.
+  var taken = List.filled(axis.cuts.size, mask.empty())
+  var reached = List.filled(axis.spans.size, mask.empty())
+  for rule, span in axis.spans {
+    others_pass = batch.passing_all_but(rule, condition)
+    if others_pass.is_empty() { continue }
+
+    var always_taken = others_pass
+    for edit band in taken[span.first..span.end] {
+      always_taken = always_taken.intersection(band)
+      band = band.union(others_pass)
+    }
+
+    reached[rule] = others_pass.without(always_taken).without(batch.passing(rule, condition))
+  }
+
+  reached
+}
+
+// Gives each payment the cheapest rule whose mask has it, if that's cheaper than what's due.
+simd fn cheapest(batch: Batch, dues: [Match?], candidates: [Mask]) -> List<Match?> {
+  var best: List<Match?> = List.filled(dues.size, none)
+
+  // An unmatched payment has no fee to beat, and no fee is below 0.
+  var to_beat = dues.map(due => due?.fee else 0)
+  for rule, payments in candidates {
+    price = batch.table.rules[rule].price
+    payments.each(lane => {
+      fee = price.fee(batch.payments[lane].amount)
+      if fee < to_beat[lane] { (best[lane], to_beat[lane]) = (Match { rule, fee }, fee) }
+    })
+  }
+
+  best
+}
