@@ -12,6 +12,7 @@ type Command =
   | lines(rules: cli.File, payments: cli.File)  // write each payment's rule and fee as CSV
   // write each installment's amount, fee and net as CSV
   | installments(rules: cli.File, payments: cli.File)
+  | cheaper(rules: cli.File, payments: cli.File)  // write each missed cheaper rate as CSV
 
 Command is cli.Cli
 
@@ -64,6 +65,8 @@ fn run(command: Command) -> u8 {
     :lines(rules, payments) => print_csv(rules, payments, export.lines_header, export.lines)
     :installments(rules, payments) =>
       print_csv(rules, payments, export.schedule_header, export.schedule)
+    :cheaper(rules, payments) =>
+      print_csv(rules, payments, export.near_misses_header, export.near_misses)
   }
 }
 

@@ -52,6 +52,24 @@ test "installments add up to the payment, and their fees to the fee that's due" 
   })
 }
 
+test "cheaper gives a row for each obstacle" with scenarios {
+  with_example(() => {
+    rows = "a,2026-01-07,credit,x,999.90,1,0\nb,2026-01-07,debit,padaria-sol,100.00,1,0\n"
+    write_file("near.csv", "{payments_header}{rows}c,2026-01-07,prepaid,x,100.00,1,0\n")
+    expect run_command("cheaper rules.csv near.csv") == CommandResult {
+      stdout: """
+        id,obstacle,rule,due,cheaper_rule,cheaper_fee,saving
+        a,amount,credit,27.90,credit-large,23.90,4.00
+        a,date,credit,27.90,launch-promo,19.90,8.00
+        a,card,credit,27.90,debit,12.50,15.40
+        a,merchant,credit,27.90,bakery-credit,21.90,6.00
+        b,order,debit,1.25,bakery-debit,0.99,0.26
+
+        """,
+    }
+  })
+}
+
 test "an id can't run as a formula" with scenarios {
   with_example(() => {
     write_file("odd.csv", "{payments_header}=1+1,2026-01-05,debit,a,80.00,1,1.00\n")
