@@ -6,6 +6,7 @@ import ./mask { lanes }
 import ./matcher
 import ./rules { Match, Payment }
 import ./table { Table }
+import ./usage { Usage }
 
 pub type Audit {
   pub readonly table: read Table,
@@ -41,3 +42,6 @@ pub fn Audit.near_misses(self, obstacle: Obstacle) -> List<Match?> {
 
   misses
 }
+
+// How each rule was used.
+pub fn Audit.usages(self) -> List<Usage> { usage.count(@table.rules.size, @batches, @dues) }

@@ -45,6 +45,8 @@ pub inline fn Mask.is_empty(self) -> Bool {
   seen == 0
 }
 
+pub inline fn Mask.count(self) -> Int { @words.sum(word => Int(word.count_ones())) }
+
 // Visits the lanes that are in the mask, in order.
 pub inline fn Mask.each(self, visit: fn(Lane)) {
   if @is_empty() { return }

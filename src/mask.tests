@@ -7,6 +7,7 @@ fn Mask.list(self) -> List<Lane> {
 test "a mask has the lanes that pass its test, at either end of a word" {
   chosen: List<Lane> = [0, 63, 64, 300, 511]
   expect of_lanes(lane => chosen.has(lane)).list() == chosen
+  expect of_lanes(lane => chosen.has(lane)).count() == 5
   expect empty().is_empty()
   expect not of_lanes(lane => lane == 511).is_empty()
 }
