@@ -1,0 +1,38 @@
+import ./rule_file
+import ./statement
+
+const example_rules: Str = embed "../example/rules.csv"
+const example_payments: Str = embed "../example/payments.csv"
+
+fn example_summary(page_bytes: Size) -> Summary {
+  contract = rule_file.read(example_rules)
+  table = contract.table
+  var summary = Summary.empty(table, 2)
+  pages = statement.map_pages(
+    example_payments,
+    contract,
+    page => Summary.of_page(table, page, 2),
+    page_bytes,
+  )
+  for page in take pages { summary.merge(page) }
+  summary
+}
+
+test "each payment is counted once, however the statement is divided into pages" {
+  summary = example_summary(each(1, 100, 10_000))
+  expect summary.correct == Totals { count: 3, amount: 2479_90, charged: 81_96, due: 81_96 }
+  expect summary.overcharged == Totals { count: 6, amount: 4573_50, charged: 96_74, due: 71_71 }
+  expect summary.undercharged == Totals { count: 1, amount: 200_00, charged: 3_98, due: 5_58 }
+  expect summary.unmatched == Totals { count: 1, amount: 35_00, charged: 70 }
+  expect summary.unmatched_payments.map(each => each.id) == ["p10"]
+  expect summary.overcharges.sum(group => Int(group.total)) == 96_74 - 71_71
+  expect summary.undercharges[Int(Cause.expired_rule)].total == 1_60
+  expect summary.usages.map(usage => usage.won) == [0, 1, 3, 0, 1, 2, 2, 1]
+}
+
+test "a group counts all its payments, and keeps the largest" {
+  group = example_summary(each(1, 100, 10_000)).near_misses[Int(Obstacle.card)]
+  expect group.count == 4
+  expect group.largest().map(ranked => (ranked.item.listed.id, ranked.size))
+    == [("p11", 20_85), ("p05", 15_40)]
+}
