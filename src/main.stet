@@ -2,19 +2,30 @@ import cli
 import io
 import system
 import ./export
+import ./report
 import ./rule_file { Contract }
 import ./sheet { BadFile }
 import ./statement { Page }
+import ./summary { Summary }
 import ./table { Table }
 
 // Recalculates the fee on every card payment from an ordered table of rules.
 type Command =
-  | lines(rules: cli.File, payments: cli.File)  // write each payment's rule and fee as CSV
+  // explain wrong fees, and list unused rules, cheaper rates and unmatched payments
+  | report(rules: cli.File, payments: cli.File, ReportOptions)
+  // write each payment's rule, fee and likely cause as CSV
+  | lines(rules: cli.File, payments: cli.File)
   // write each installment's amount, fee and net as CSV
   | installments(rules: cli.File, payments: cli.File)
-  | cheaper(rules: cli.File, payments: cli.File)  // write each missed cheaper rate as CSV
+  // write each missed cheaper rate as CSV
+  | cheaper(rules: cli.File, payments: cli.File)
+
+data ReportOptions {
+  top: Size = 10,  // show the N largest payments of each group
+}
 
 Command is cli.Cli
+ReportOptions is cli.Cli
 
 type Failure = bad_input(Text) | lost_output(Text)
 
@@ -60,8 +71,19 @@ fn print_csv(
   0
 }
 
+// Returns 1 if there's a wrong fee or an unmatched payment, as diff does for a difference.
+fn print_report(rules: cli.File, payments: cli.File, top: Size) -> u8 {
+  contract = read_contract(rules)
+  pages = map_statement(payments, contract, page => Summary.of_page(contract.table, page, top))
+  var summary = Summary.empty(contract.table, top)
+  for page in take pages { summary.merge(page) }
+  print(report.text(contract, summary), [])
+  if summary.is_clean() { 0 } else { 1 }
+}
+
 fn run(command: Command) -> u8 {
   match command {
+    :report(rules, payments, options) => print_report(rules, payments, options.top)
     :lines(rules, payments) => print_csv(rules, payments, export.lines_header, export.lines)
     :installments(rules, payments) =>
       print_csv(rules, payments, export.schedule_header, export.schedule)

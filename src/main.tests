@@ -3,11 +3,54 @@ import server/scenarios { CommandResult, run_command, write_file }
 
 const example_rules: Str = embed "../example/rules.csv"
 const example_payments: Str = embed "../example/payments.csv"
+const example_report: Str = embed "../example/report.txt"
 const payments_header = "id,date,card,merchant,amount,installments,fee\n"
 
 fn with_example(scene: fn()) {
   files = [("rules.csv", example_rules.bytes), ("payments.csv", example_payments.bytes)]
   scenarios.run(main, autostart: false, files: files, scene)
+}
+
+test "the example's report" with scenarios {
+  with_example(() => {
+    expect run_command("report rules.csv payments.csv --top 2")
+      == CommandResult { exit_code: 1, stdout: example_report }
+  })
+}
+
+test "the report exits with 0 only if every fee is right and every payment is matched"
+    with scenarios {
+  with_example(() => {
+    for (card, fee, code) in [
+      ("debit", "1.00", 0),
+      ("debit", "1.01", 1),
+      ("debit", "0.99", 1),
+      ("gift", "0", 1),
+    ] {
+      write_file("one.csv", "{payments_header}a,2026-01-05,{card},x,80.00,1,{fee}\n")
+      expect run_command("report rules.csv one.csv").exit_code == code
+    }
+
+    write_file("none.csv", payments_header)
+    empty = run_command("report rules.csv none.csv")
+    expect empty.exit_code == 0 and empty.stdout.ends_with("UNMATCHED PAYMENTS\n  None.\n")
+  })
+}
+
+test "--top never hides a total or an unmatched payment" with scenarios {
+  with_example(() => {
+    text = run_command("report rules.csv payments.csv --top 0").stdout
+    expect text.contains("The cap wasn't applied: 1 payment, 15.00 too much\n\n")
+    expect text.contains("p10") and not text.contains("p03")
+    expect run_command("report rules.csv payments.csv --top -1").exit_code == 2
+  })
+}
+
+test "a name can't send control codes to the terminal" with scenarios {
+  with_example(() => {
+    write_file("odd.csv", "{payments_header}\"a\nb\u{1b}[2J\",2026-01-05,gift,x,1,1,0\n")
+    expect run_command("report rules.csv odd.csv").stdout.contains("a\u{fffd}b\u{fffd}[2J")
+  })
 }
 
 // The CSV writer quotes a whole row if a cell has a minus sign, in case it's opened as a formula.

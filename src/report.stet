@@ -1,0 +1,185 @@
+// Writes a summary as text for a person to read.
+import time
+import unicode
+import ./causes { Cause }
+import ./cheaper { Obstacle }
+import ./money
+import ./ranking { Ranking }
+import ./rule_file { Contract }
+import ./rules { Condition, Rule }
+import ./summary { Discrepancy, Listed, NearMiss, Summary, Totals }
+import ./usage { Idleness }
+
+const payment_headings: List<Text> = ["id", "date", "card", "merchant", "amount", "inst."]
+
+// The columns with these headings hold numbers, and are aligned right.
+const number_headings: List<Text> = [
+  "payments", "amount", "inst.", "charged", "due", "difference", "its fee", "saving",
+]
+
+pub fn text(contract: Contract, summary: Summary) -> Text {
+  rules = contract.table.rules
+  near_misses = Obstacle.all.filter_map(
+    obstacle => near_miss_group(contract, obstacle, summary.near_misses[Int(obstacle)])
+  )
+  [
+    section("TOTALS", [totals_table(summary)]),
+    section("OVERCHARGES, BY LIKELY CAUSE", cause_groups(rules, summary.overcharges, "too much")),
+    section(
+      "UNDERCHARGES, BY LIKELY CAUSE",
+      cause_groups(rules, summary.undercharges, "too little"),
+    ),
+    section("RULES THAT NEVER APPLIED", idle_rules(rules, summary)),
+    section("ONE STEP FROM A CHEAPER RATE", near_misses),
+    section("UNMATCHED PAYMENTS", unmatched(summary.unmatched_payments)),
+  ].join("\n")
+}
+
+fn section(title: Str, blocks: [Text]) -> Text {
+  if blocks.is_empty() { "{title}\n  None.\n" } else { "{title}\n{blocks.join("\n")}" }
+}
+
+fn totals_table(summary: Summary) -> Text {
+  unmatched = summary.unmatched
+  grid([
+    ["", "payments", "amount", "charged", "due", "difference"],
+    totals_row("correct", summary.correct),
+    totals_row("overcharged", summary.overcharged),
+    totals_row("undercharged", summary.undercharged),
+    ["unmatched", unmatched.count.with_commas(), reais(unmatched.amount), reais(unmatched.charged)],
+  ])
+}
+
+fn totals_row(name: Str, totals: Totals) -> List<Text> {
+  amounts = [totals.amount, totals.charged, totals.due, totals.charged - totals.due]
+  [Text(name), totals.count.with_commas()] + amounts.map(reais)
+}
+
+// The causes that cost the most come first.
+fn cause_groups(rules: [Rule], groups: [Ranking<Discrepancy>], direction: Str) -> List<Text> {
+  causes = Cause.all.filter(cause => groups[Int(cause)].count > 0)
+  causes.sorted_by(cause => -groups[Int(cause)].total).map(cause => {
+    group = groups[Int(cause)]
+    largest = group.largest()
+    var headings = payment_headings + ["rule", "due", "charged", "difference"]
+    if largest.any(ranked => ranked.item.rule_used is not none) { headings.push("rule used") }
+    rows = largest.map(ranked => discrepancy_row(rules, ranked.item))
+    title = "{cause.heading}: {payments(group.count)}, {reais(group.total)} {direction}"
+    group_text(title, headings, rows, group.count)
+  })
+}
+
+fn discrepancy_row(rules: [Rule], found: Discrepancy) -> List<Text> {
+  (due, charged) = (found.due.fee, found.listed.payment.charged)
+  var row = payment_cells(found.listed)
+  row.append([rules[found.due.rule].name, reais(due), reais(charged), reais(charged - due)])
+  if found.rule_used is some(rule) { row.push(rules[rule].name) }
+  row
+}
+
+fn idle_rules(rules: [Rule], summary: Summary) -> List<Text> {
+  var rows = List<List<Text>>()
+  for index, usage in summary.usages {
+    if usage.idleness() is some(reason) { rows.push([rules[index].name, idleness_text(reason)]) }
+  }
+
+  if rows.is_empty() { [] } else { [grid([["rule", "why"]] + rows)] }
+}
+
+fn idleness_text(reason: Idleness) -> Text {
+  match reason {
+    :outranked(count) => "it fits {payments(count)}, but an earlier rule always came first"
+    :never_passed(:date) => "no payment is within its dates"
+    :never_passed(:card) => "no payment has its card type"
+    :never_passed(:merchant) => "no payment is from its merchant"
+    :never_passed(:amount) => "no payment is within its amounts"
+    :never_passed(:installments) => "no payment has its number of installments"
+    :never_together => "no payment meets all of its conditions at once"
+  }
+}
+
+fn near_miss_group(contract: Contract, obstacle: Obstacle, group: Ranking<NearMiss>) -> Text? {
+  if group.count == 0 { return none }
+
+  rules = contract.table.rules
+  var headings = payment_headings + ["rule", "due", "cheaper rule", "its fee", "saving"]
+  if obstacle.condition is not none { headings.push("it needs") }
+  rows = group.largest().map(ranked => {
+    NearMiss { listed, due, cheaper } = ranked.item
+    var row = payment_cells(listed)
+    row.append([rules[due.rule].name, reais(due.fee)])
+    row.append([rules[cheaper.rule].name, reais(cheaper.fee), reais(ranked.size)])
+    if obstacle.condition is some(condition) {
+      row.push(requirement(contract, rules[cheaper.rule], condition))
+    }
+
+    row
+  })
+
+  title = "{obstacle.heading}: {payments(group.count)}, {reais(group.total)} to save"
+  group_text(title, headings, rows, group.count)
+}
+
+// What a rule asks of a payment. The rule mustn't leave this condition open.
+fn requirement(contract: Contract, rule: Rule, condition: Condition) -> Text {
+  range = rule.range(condition)
+  (low, high) = (range.low, range.high)
+  if low == high { return value_text(contract, condition, low) }
+  if low == condition.lowest { return "up to {value_text(contract, condition, high)}" }
+  if high == condition.highest { return "from {value_text(contract, condition, low)}" }
+  "{value_text(contract, condition, low)} to {value_text(contract, condition, high)}"
+}
+
+fn value_text(contract: Contract, condition: Condition, value: Int) -> Text {
+  match condition {
+    :date => time.Date.from_day_number(value).text()
+    :card => contract.cards.name(value)
+    :merchant => contract.merchants.name(value)
+    :amount => reais(value)
+    :installments => "{value}"
+  }
+}
+
+fn unmatched(all: [Listed]) -> List<Text> {
+  if all.is_empty() { return [] }
+
+  var rows: List<List<Text>> = [payment_headings + ["charged"]]
+  for listed in all {
+    rows.push(payment_cells(listed) + [reais(listed.payment.charged)])
+  }
+
+  [grid(rows)]
+}
+
+fn payment_cells(listed: Listed) -> List<Text> {
+  payment = listed.payment
+  date = time.Date.from_day_number(payment.day).text()
+  [listed.id, date, listed.card, listed.merchant, reais(payment.amount), "{payment.installments}"]
+}
+
+// `count` is the size of the whole group, of which `rows` are the largest.
+fn group_text(
+  title: Str,
+  take headings: List<Text>,
+  take rows: List<List<Text>>,
+  count: Int,
+) -> Text {
+  if rows.is_empty() { return "  {title}\n" }
+
+  left_out = count - rows.size
+  more = if left_out > 0 { "    and {left_out.with_commas()} more\n" } else { "" }
+  "  {title}\n{grid([headings] + rows, indent: "    ")}{more}"
+}
+
+// Lines up rows, of which the first has the headings. This also makes control characters harmless.
+fn grid(rows: [List<Text>], indent: Str = "  ") -> Text {
+  alignments =
+    rows[0].map(heading => if number_headings.has(heading) { unicode.Align.right } else { :left })
+  var out = ""
+  for line in unicode.format_table(rows, alignments).lines() { out.add("{indent}{line}\n") }
+  out
+}
+
+fn reais(centavos: i128) -> Text { money.amount_text(centavos).with_commas() }
+
+fn payments(count: Int) -> Text { count.with_noun("payment", "payments").with_commas() }
