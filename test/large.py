@@ -1,0 +1,154 @@
+#!/usr/bin/env python3
+"""Runs the built program, $PROGRAM, on a large statement, and checks it against a plain search.
+
+The search here works on the files' own text, with exact decimals, so it also checks how the program
+reads names, dates and amounts. Usage: large.py [PAYMENTS [MERCHANTS]]
+"""
+import csv
+import datetime
+import os
+import random
+import subprocess
+import sys
+import time
+from decimal import ROUND_HALF_UP, Decimal
+
+PAYMENTS = int(sys.argv[1]) if len(sys.argv) > 1 else 300_000
+MERCHANTS = int(sys.argv[2]) if len(sys.argv) > 2 else 200
+
+# The plain search is slow, so the statement repeats this many payments under different ids.
+DISTINCT = 5003
+
+RULE_COLUMNS = ("rule from to card merchant min_amount max_amount min_installments "
+                "max_installments percent min_fee max_fee").split()
+PLANS = [("debit", 1, 1, 120), ("credit", 1, 1, 250), ("credit", 2, 6, 300), ("credit", 7, 12, 360)]
+HALF_YEARS = [("2026-01-01", "2026-06-30"), ("2026-07-01", "2026-12-31")]
+rng = random.Random(1)
+
+
+def hundredths(n):
+    return f"{n // 100}.{n % 100:02}"
+
+
+def make_rules():
+    """Each merchant's own rates for half a year, and then the standard ones in two amount bands."""
+    rows = []
+
+    def add(dates, merchant, amounts, plan, markup):
+        card, low, high, percent = plan
+        rows.append([f"r{len(rows)}", *dates, card, merchant, *amounts, low, high,
+                     hundredths(percent + markup), rng.choice(["", "0.10", "0.50"]),
+                     "15.00" if card == "debit" else ""])
+
+    for merchant in range(MERCHANTS):
+        for plan in PLANS:
+            add(rng.choice(HALF_YEARS), f"shop-{merchant}", ("", ""), plan, rng.randrange(-60, 10))
+    for dates in HALF_YEARS:
+        for plan in PLANS:
+            add(dates, "", ("1000.00", ""), plan, rng.randrange(-20, 0))
+            add(dates, "", ("", "999.99"), plan, rng.randrange(0, 20))
+    return [dict(zip(RULE_COLUMNS, map(str, row))) for row in rows]
+
+
+def make_payment():
+    card = rng.choices(["debit", "credit", "prepaid"], [400, 599, 1])[0]
+    centavos = rng.choice([99_999, 100_000, 999_999_999_999] + [int(10 ** rng.uniform(1, 6))] * 97)
+    return {
+        "date": str(datetime.date(2026, 1, 1) + datetime.timedelta(rng.randrange(366))),
+        "card": card,
+        "merchant": f"shop-{rng.randrange(2 * MERCHANTS)}",
+        "amount": hundredths(centavos),
+        "installments": rng.choice([1, 1, 1, 1, 2, 3, 6, 7, 12]) if card == "credit" else 1,
+    }
+
+
+def within(value, low, high, parse):
+    return (low == "" or parse(low) <= parse(value)) and (high == "" or parse(value) <= parse(high))
+
+
+def search(rules, payment):
+    """Returns the first fitting rule's name and fee."""
+    for rule in rules:
+        if (rule["merchant"] in ("", payment["merchant"]) and rule["card"] in ("", payment["card"])
+                and within(payment["date"], rule["from"], rule["to"], str)
+                and within(payment["amount"], rule["min_amount"], rule["max_amount"], Decimal)
+                and within(payment["installments"], rule["min_installments"],
+                           rule["max_installments"], int)):
+            fee = Decimal(payment["amount"]) * Decimal(rule["percent"]) / 100
+            fee = max(fee.quantize(Decimal("0.01"), ROUND_HALF_UP), Decimal(rule["min_fee"] or 0))
+            return rule["rule"], min(fee, Decimal(rule["max_fee"] or fee))
+    return "", None
+
+
+def write_inputs():
+    """Returns each distinct payment, with its rule and the fee that's due. 2% are overcharged."""
+    rules = make_rules()
+    with open("rules.csv", "w", newline="") as file:
+        writer = csv.DictWriter(file, RULE_COLUMNS)
+        writer.writeheader()
+        writer.writerows(rules)
+
+    payments = [make_payment() for _ in range(DISTINCT)]
+    for payment in payments:
+        payment["rule"], payment["due"] = search(rules, payment)
+        payment["fee"] = (payment["due"] or 0) + Decimal("0.01" if rng.random() < 0.02 else "0.00")
+    rows = ["{date},{card},{merchant},{amount},{installments},{fee}\n".format(**p) for p in payments]
+    with open("payments.csv", "w") as file:
+        file.write("id,date,card,merchant,amount,installments,fee\n")
+        file.writelines(f"p{n},{rows[n % DISTINCT]}" for n in range(PAYMENTS))
+    return [payments[n % DISTINCT] for n in range(PAYMENTS)]
+
+
+def run(command, exit_code):
+    """Returns the lines that a command prints."""
+    start = time.monotonic()
+    with open("output", "w") as file:
+        done = subprocess.run([os.environ["PROGRAM"], command, "rules.csv", "payments.csv"], stdout=file)
+    print(f"{command}: {time.monotonic() - start:.2f} s")
+    assert done.returncode == exit_code, done
+    return open("output")
+
+
+def check_lines(payments):
+    for n, (payment, row) in enumerate(zip(payments, csv.DictReader(run("lines", 0)), strict=True)):
+        due = "" if payment["due"] is None else str(payment["due"])
+        assert (row["id"], row["rule"], row["due"]) == (f"p{n}", payment["rule"], due), (payment, row)
+
+
+def check_installments(payments):
+    rows = csv.DictReader(run("installments", 0))
+    for n, payment in enumerate(payments):
+        parts = [next(rows) for _ in range(payment["installments"])]
+        assert all(part["id"] == f"p{n}" for part in parts), parts
+        assert sum(Decimal(part["amount"]) for part in parts) == Decimal(payment["amount"]), parts
+        assert sum(Decimal(part["fee"] or 0) for part in parts) == (payment["due"] or 0), parts
+    assert next(rows, None) is None
+
+
+def check_cheaper(payments):
+    """Returns the number of near misses and what they'd save."""
+    count = total = 0
+    for row in csv.DictReader(run("cheaper", 0)):
+        saving = payments[int(row["id"][1:])]["due"] - Decimal(row["cheaper_fee"])
+        assert 0 < saving == Decimal(row["saving"]), row
+        count, total = count + 1, total + saving
+    return count, total
+
+
+def check_report(payments, near_misses):
+    lines = [line.replace(",", "").split() for line in run("report", 1)]
+    over = [p["fee"] - p["due"] for p in payments if p["rule"] and p["fee"] > p["due"]]
+    totals = next(line for line in lines if line[:1] == ["overcharged"])
+    assert (int(totals[1]), Decimal(totals[-1])) == (len(over), sum(over)), totals
+
+    groups = [line for line in lines if line[-2:] == ["to", "save"]]
+    assert (sum(int(g[-5]) for g in groups), sum(Decimal(g[-3]) for g in groups)) == near_misses
+
+    listed = [line[0] for line in lines[lines.index(["UNMATCHED", "PAYMENTS"]) + 2:]]
+    assert listed == [f"p{n}" for n, payment in enumerate(payments) if not payment["rule"]]
+
+
+statement = write_inputs()
+check_lines(statement)
+check_installments(statement)
+check_report(statement, check_cheaper(statement))
