@@ -61,12 +61,20 @@ simd fn cheapest(batch: Batch, dues: [Match?], candidates: [Mask]) -> List<Match
 
   // An unmatched payment has no fee to beat, and no fee is below 0.
   var to_beat = dues.map(due => due?.fee else 0)
-  for rule, payments in candidates {
-    price = batch.table.rules[rule].price
-    payments.each(lane => {
-      fee = price.fee(batch.payments[lane].amount)
-      if fee < to_beat[lane] { (best[lane], to_beat[lane]) = (Match { rule, fee }, fee) }
-    })
+
+  // Among rules with the same minimum and cap, a higher percentage is never cheaper. So a payment's
+  // fee is only worked out for the first of those that has it, however many merchants have rules.
+  for family in batch.table.price_families {
+    var offered = mask.empty()
+    for rule in family {
+      price = batch.table.rules[rule].price
+      candidates[rule].without(offered).each(lane => {
+        fee = price.fee(batch.payments[lane].amount)
+        if fee < to_beat[lane] { (best[lane], to_beat[lane]) = (Match { rule, fee }, fee) }
+      })
+
+      offered = offered.union(candidates[rule])
+    }
   }
 
   best

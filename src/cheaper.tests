@@ -70,7 +70,10 @@ fn model(rules: [Rule], payment: Payment, obstacle: Obstacle) -> Match? {
     if is_missed and fee < due.fee { offers.push(Match { rule: index, fee }) }
   }
 
-  offers.min_by(offer => (offer.fee, offer.rule))
+  offers.min_by(offer => {
+    terms = rules[offer.rule].price
+    (offer.fee, terms.minimum, terms.cap, terms.rate, offer.rule)
+  })
 }
 
 test "near misses are those that changing the payment really gives" (seed: u32) {

@@ -3,6 +3,7 @@
 // Rules share most of their limits, such as the day on which a contract starts. So the limits on
 // each condition are gathered into one sorted list of *cuts*, and a payment is compared with each
 // cut only once, however many rules name it.
+import ./price { Price }
 import ./rules { Condition, Range, Rule }
 
 // A rule's range, as two positions in the cuts. It has the values that are at least the first cut,
@@ -24,11 +25,24 @@ fn Axis.new(ranges: [Range]) -> Axis {
   Axis { cuts, spans }
 }
 
-pub type Table { pub readonly rules: List<Rule>, axes: List<Axis> }
+pub type Table {
+  pub readonly rules: List<Rule>,
+  axes: List<Axis>,
+
+  // The rules' positions, in groups that share a minimum and a cap. Each is sorted by percentage.
+  pub readonly price_families: List<List<Size>>,
+}
 
 pub fn Table.new(take rules: List<Rule>) -> Table {
   axes = Condition.all.map(condition => Axis.new(rules.map(rule => rule.range(condition))))
-  Table { rules, axes }
+  price_families = families_of(rules.map(rule => rule.price))
+  Table { rules, axes, price_families }
+}
+
+fn families_of(prices: [Price]) -> List<List<Size>> {
+  var order: List<Size> = List.filled_by(prices.size, rule => rule)
+  order.sort_by(rule => (prices[rule].minimum, prices[rule].cap, prices[rule].rate))
+  order.chunks_by(rule => (prices[rule].minimum, prices[rule].cap)).map(family => copy family)
 }
 
 pub fn Table.axis(self, condition: Condition) -> read Axis { @axes[Int(condition)] }
