@@ -29,7 +29,7 @@ pub fn Audit.new(table: Table, payments: [Payment]) -> Audit {
 // Returns none if the payment's fee is right, or it has no rule.
 pub fn Audit.explanation(self, index: Size) -> Explanation? {
   due = try @dues[index]
-  causes.explain(@table.rules, @table.rules[due.rule].price, @payments[index])
+  causes.explain(@table, @table.rules[due.rule].price, @payments[index])
 }
 
 // For each payment, the cheapest rule that only this obstacle keeps it from.

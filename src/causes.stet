@@ -4,6 +4,7 @@ import ./installments
 import ./money { whole_rate }
 import ./price { Price }
 import ./rules { Condition, Payment, Rule }
+import ./table { Table }
 
 // The likeliest come first. Where several mistakes give the same fee, the first is reported.
 pub table Cause      | heading: Str {
@@ -27,13 +28,13 @@ pub table Cause      | heading: Str {
 pub data Explanation { cause: Cause, rule_used: Size? = none }
 
 // `price` is that of the rule that the payment gets. Returns none if the fee is right.
-pub fn explain(rules: [Rule], price: Price, payment: Payment) -> Explanation? {
+pub fn explain(table: Table, price: Price, payment: Payment) -> Explanation? {
   claim (result is none) == (payment.charged == price.fee(payment.amount))
 
   due = price.fee(payment.amount)
   if payment.charged == due { return none }
   if misapplied(price, payment) is some(cause) { return Explanation { cause } }
-  if mistaken_rule(rules, payment) is some(explanation) { return explanation }
+  if mistaken_rule(table, payment) is some(explanation) { return explanation }
   if payment.charged == 2 * due { return Explanation { cause: :charged_twice } }
   Explanation { cause: if payment.charged == 0 { :not_charged } else { :unexplained } }
 }
@@ -54,16 +55,15 @@ fn misapplied(terms: Price, payment: Payment) -> Cause? {
 }
 
 // Looks for a rule that gives the charged fee, and fails no more than one condition.
-fn mistaken_rule(rules: [Rule], payment: Payment) -> Explanation? {
-  var best: Explanation? = none
-  for index, rule in rules {
-    if rule.price.fee(payment.amount) != payment.charged { continue }
-    cause = mistake(rule, payment) else continue
-    if best is some(earlier) and Int(earlier.cause) <= Int(cause) { continue }
-    best = Explanation { cause, rule_used: index }
-  }
+fn mistaken_rule(table: Table, payment: Payment) -> Explanation? {
+  var best: (Int, Size)? = none  // A cause's position, and a rule's.
+  table.each_rule_with_fee(payment.amount, payment.charged, rule => {
+    if mistake(table.rules[rule], payment) is some(cause) {
+      if best is not some(earlier) or (Int(cause), rule) < earlier { best = (Int(cause), rule) }
+    }
+  })
 
-  best
+  best.map(((cause, rule)) => Explanation { cause: Cause.all[cause], rule_used: rule })
 }
 
 // The one mistake that would lead to this rule, or none if it would take several.

@@ -8,12 +8,12 @@ const two = Range { low: 2, high: 2 }
 
 fn cause_of(amount: Centavos, charged: Centavos, count: installments.Count = 1) -> Cause? {
   payment = Payment { ..sale, amount, charged, installments: count }
-  explain([right], right.price, payment)?.cause
+  explain(Table.new([right]), right.price, payment)?.cause
 }
 
 // Explains a fee of 3% where 2% was due.
 fn with_rules(others: [Rule]) -> Explanation? {
-  explain([right] + copy others, right.price, Payment { ..sale, charged: 3_00 })
+  explain(Table.new([right] + copy others), right.price, Payment { ..sale, charged: 3_00 })
 }
 
 test "mistakes in applying the right rule" {

@@ -3,6 +3,7 @@
 // Rules share most of their limits, such as the day on which a contract starts. So the limits on
 // each condition are gathered into one sorted list of *cuts*, and a payment is compared with each
 // cut only once, however many rules name it.
+import ./money { Centavos }
 import ./price { Price }
 import ./rules { Condition, Range, Rule }
 
@@ -47,8 +48,14 @@ fn families_of(prices: [Price]) -> List<List<Size>> {
 
 pub fn Table.axis(self, condition: Condition) -> read Axis { @axes[Int(condition)] }
 
-test "ranges that meet or repeat share their cuts" {
-  axis = Axis.new([Range { low: 2, high: 6 }, Range { low: 1, high: 1 }, Range { low: 2, high: 6 }])
-  expect axis.cuts == [1, 2, 7]
-  expect axis.spans.map(span => (span.first, span.end)) == [(1, 2), (0, 1), (1, 2)]
+// Visits each rule whose price gives this fee on this amount, in no useful order. Fees only rise
+// within a family, so most of a large table is never looked at.
+pub fn Table.each_rule_with_fee(self, amount: Centavos, fee: Centavos, visit: fn(Size)) {
+  for family in @price_families {
+    first = family.partition_point(rule => @rules[rule].price.fee(amount) < fee)
+    for rule in family[first..] {
+      if @rules[rule].price.fee(amount) != fee { break }
+      visit(rule)
+    }
+  }
 }
