@@ -4,6 +4,7 @@ import ./causes { Explanation }
 import ./cheaper { Obstacle }
 import ./mask { lanes }
 import ./matcher
+import ./plain
 import ./rules { Match, Payment }
 import ./table { Table }
 import ./usage { Usage }
@@ -16,9 +17,32 @@ pub type Audit {
 }
 
 pub fn Audit.new(table: Table, payments: [Payment]) -> Audit {
+  // Every payment gets the rule and the fee that the plain search gives, or none if that does.
+  claim result.dues.size == payments.size
+  claim every index, payment in payments {
+    result.dues[index] == plain.search(table.rules, payment)
+  }
+
+  // A rule never applies outside its dates.
+  claim every index, payment in payments {
+    if result.dues[index] is some(due) {
+      table.rules[due.rule].dates.low <= payment.day <= table.rules[due.rule].dates.high
+    }
+  }
+
+  // A payment is only unmatched if no rule fits it.
+  claim every index, payment in payments {
+    if result.dues[index] is none {
+      every rule in table.rules { not plain.fits(rule, payment) }
+    }
+  }
+
   var dues = List<Match?>(), batches = List<Batch>()
-  for chunk in payments.chunks(lanes) {
-    batch = Batch.new(table, chunk)
+  while dues.size < payments.size {
+    invariant dues.size <= payments.size
+    invariant every index, due in dues { due == plain.search(table.rules, payments[index]) }
+
+    batch = Batch.new(table, payments[dues.size..].first_items(lanes))
     dues.append(matcher.match_all(batch))
     batches.push(batch)
   }

@@ -9,12 +9,20 @@ pub type Lane = Int where 0 <= it < lanes
 
 pub type Mask { words: [u64; word_count] }
 
+pub spec fn Mask.has(self, lane: Int) -> Bool {
+  0 <= lane < lanes and has_bit(@words[lane / 64], lane % 64)
+}
+
 pub inline fn empty() -> Mask { Mask { words: [0; word_count] } }
 
 // The lanes for which `test` is true. A simple test of a column compiles to vector comparisons.
 pub inline fn of_lanes(test: fn(Lane) -> Bool) -> Mask {
+  claim every lane in 0..lanes { result.has(lane) == test(lane) }
+
   var words = [u64(0); word_count]
   for word in 0..word_count {
+    invariant every lane in 0..64 * word { has_bit(words[lane / 64], lane % 64) == test(lane) }
+
     words[word] = masks.bitmask_x64(bit => test(64 * word + bit))
   }
 
@@ -22,6 +30,8 @@ pub inline fn of_lanes(test: fn(Lane) -> Bool) -> Mask {
 }
 
 pub inline fn Mask.intersection(self, other: Mask) -> Mask {
+  claim every lane in 0..lanes { result.has(lane) == (@has(lane) and other.has(lane)) }
+
   var words = @words
   for word in 0..word_count { words[word] &= other.words[word] }
   Mask { words }
@@ -34,12 +44,18 @@ pub inline fn Mask.union(self, other: Mask) -> Mask {
 }
 
 pub inline fn Mask.without(self, other: Mask) -> Mask {
+  claim every lane in 0..lanes { result.has(lane) == (@has(lane) and not other.has(lane)) }
+
   var words = @words
   for word in 0..word_count { words[word] &= ~other.words[word] }
   Mask { words }
 }
 
 pub inline fn Mask.is_empty(self) -> Bool {
+  claim if result {
+    every lane in 0..lanes { not @has(lane) }
+  }
+
   var seen: u64 = 0
   for word in 0..word_count { seen |= @words[word] }
   seen == 0
@@ -55,6 +71,39 @@ pub inline fn Mask.each(self, visit: fn(Lane)) {
     var left = @words[word]
     while left != 0 {
       visit(64 * word + masks.first_set_bit(left))
+      left = masks.clear_first_set_bit(left)
+    }
+  }
+}
+
+// Stores `value` at each lane that's in the mask.
+pub inline fn Mask.fill(self, edit items: [Size?], value: Size) {
+  claim every lane in 0..min(items.size, lanes) {
+    items[lane] == if @has(lane) { some(value) } else { (old items)[lane] }
+  }
+
+  if @is_empty() { return }
+
+  for word in 0..word_count {
+    invariant every lane in 0..min(items.size, lanes) {
+      items[lane] == if @has(lane) and lane < 64 * word { some(value) } else { (old items)[lane] }
+    }
+
+    var left = @words[word]
+    spec var from = 0
+    while left != 0 {
+      invariant 0 <= from <= 64
+      invariant every bit in 0..64 {
+        has_bit(left, bit) == (bit >= from and has_bit(@words[word], bit))
+      }
+
+      invariant every lane in 0..min(items.size, lanes) {
+        items[lane]
+          == if @has(lane) and lane < 64 * word + from { some(value) } else { (old items)[lane] }
+      }
+
+      items[64 * word + masks.first_set_bit(left)] = value
+      spec from = masks.first_set_bit(left) + 1
       left = masks.clear_first_set_bit(left)
     }
   }

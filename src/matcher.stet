@@ -8,7 +8,10 @@ import ./rules { Match }
 
 // Returns a match for each payment of the batch, or none where no rule fits.
 pub fn match_all(batch: Batch) -> List<Match?> {
-  tested claim result == batch.payments.map(payment => plain.search(batch.table.rules, payment))
+  claim result.size == batch.payments.size
+  claim every lane, payment in batch.payments {
+    result[lane] == plain.search(batch.table.rules, payment)
+  }
 
   winners = first_fits(batch)
   var columns = FeeColumns {}
@@ -28,11 +31,25 @@ pub fn match_all(batch: Batch) -> List<Match?> {
 
 // Tests the rules in order, and gives each one the payments that fit it and are still waiting.
 simd fn first_fits(batch: Batch) -> List<Size?> {
+  claim result.size == batch.payments.size
+  claim every lane, payment in batch.payments {
+    plain.is_first_fit(batch.table.rules, payment, result[lane])
+  }
+
   var winners: List<Size?> = List.filled(batch.payments.size, none)
   var waiting = batch.present
   for rule in 0..batch.table.rules.size {
+    invariant winners.size == batch.payments.size
+    invariant every lane, payment in batch.payments {
+      if waiting.has(lane) {
+        winners[lane] is none and plain.none_fits(batch.table.rules, rule, payment)
+      } else {
+        plain.is_first_fit(batch.table.rules, payment, winners[lane])
+      }
+    }
+
     won = batch.fitting(rule).intersection(waiting)
-    won.each(lane => { winners[lane] = rule })
+    won.fill(edit winners, rule)
     waiting = waiting.without(won)
     if waiting.is_empty() { break }
   }
@@ -49,6 +66,11 @@ type FeeColumns {
 }
 
 simd fn FeeColumns.fees(self) -> [Centavos; lanes] {
+  claim every lane in 0..lanes {
+    result[lane]
+      == min(max(price.share(@amounts[lane], @rates[lane]), @minimums[lane]), @caps[lane])
+  }
+
   var fees: [Centavos; lanes] = [0; lanes]
   for lane in 0..lanes {
     share = vector_share(@amounts[lane], @rates[lane])

@@ -10,7 +10,26 @@ pub fn fits(rule: Rule, payment: Payment) -> Bool {
     and rule.installments.low <= payment.installments <= rule.installments.high
 }
 
+// Whether none of the first `count` rules fits.
+pub spec fn none_fits(rules: [Rule], count: Int, payment: Payment) -> Bool {
+  every index, rule in rules {
+    if index < count { not fits(rule, payment) }
+  }
+}
+
+// Whether `winner` is the first rule that fits, or is none because no rule does.
+pub spec fn is_first_fit(rules: [Rule], payment: Payment, winner: Size?) -> Bool {
+  match winner {
+    some(index) =>
+      index < rules.size and fits(rules[index], payment) and none_fits(rules, index, payment)
+    none => none_fits(rules, rules.size, payment)
+  }
+}
+
 pub fn search(rules: [Rule], payment: Payment) -> Match? {
+  claim is_first_fit(rules, payment, result?.rule)
+  claim if result is some(due) { due.fee == rules[due.rule].price.fee(payment.amount) }
+
   for index, rule in rules {
     if fits(rule, payment) {
       return Match { rule: index, fee: rule.price.fee(payment.amount) }

@@ -14,16 +14,48 @@ pub data Span { first: Size, end: Size }
 // One condition's cuts, and each rule's span of them.
 pub type Axis { pub readonly cuts: List<Int>, pub readonly spans: List<Span> }
 
+pub spec fn Axis.describes(self, rule: Int, range: Range) -> Bool {
+  0 <= rule < @spans.size
+    and @spans[rule].first < @cuts.size
+    and @spans[rule].end < @cuts.size
+    and @cuts[@spans[rule].first] == range.low
+    and @cuts[@spans[rule].end] == range.high + 1
+}
+
 fn Axis.new(ranges: [Range]) -> Axis {
-  var cuts = ranges.map(range => Int(range.low)) + ranges.map(range => range.high + 1)
-  cuts.sort()
-  cuts.dedup()
-  spans = ranges.map(range => Span {
-    first: cuts.partition_point(cut => cut < range.low),
-    end: cuts.partition_point(cut => cut <= range.high),
-  })
+  claim every rule, range in ranges { result.describes(rule, range) }
+
+  cuts = cuts_of(ranges)
+  var spans = List<Span>()
+  for range in ranges {
+    spans.push(Span { first: position(cuts, range.low), end: position(cuts, range.high + 1) })
+  }
 
   Axis { cuts, spans }
+}
+
+fn cuts_of(ranges: [Range]) -> List<Int> {
+  claim result.is_sorted()
+  claim every range in ranges { result.has(range.low) and result.has(range.high + 1) }
+
+  var cuts = List<Int>()
+  for at, range in ranges {
+    invariant every done in ranges[..at] { cuts.has(done.low) and cuts.has(done.high + 1) }
+
+    cuts.push(range.low)
+    cuts.push(range.high + 1)
+  }
+
+  cuts.sort()
+  cuts.dedup()
+  cuts
+}
+
+fn position(cuts: [Int], cut: Int) -> Size {
+  proved require cuts.is_sorted() and cuts.has(cut)
+  claim result < cuts.size and cuts[result] == cut
+
+  cuts.partition_point(each => each < cut)
 }
 
 pub type Table {
@@ -33,8 +65,16 @@ pub type Table {
   // The rules' positions, in groups that share a minimum and a cap. Each is sorted by percentage.
   pub readonly price_families: List<List<Size>>,
 }
+  claim @axes.size == Condition.all.size
+  claim every condition: Condition {
+    every index, rule in @rules {
+      @axes[Int(condition)].describes(index, rule.range(condition))
+    }
+  }
 
 pub fn Table.new(take rules: List<Rule>) -> Table {
+  claim result.rules == old rules
+
   axes = Condition.all.map(condition => Axis.new(rules.map(rule => rule.range(condition))))
   price_families = families_of(rules.map(rule => rule.price))
   Table { rules, axes, price_families }
