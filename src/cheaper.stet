@@ -21,6 +21,7 @@ pub table Obstacle | condition: Condition? | heading: Str {
 // with the fee that the payment would have at that rule's price. `dues` are the payments' matches.
 pub fn near_misses(batch: Batch, dues: [Match?], obstacle: Obstacle) -> List<Match?> {
   require dues.size == batch.payments.size
+  claim are_cheaper(batch, dues, result)
 
   candidates = match obstacle.condition {
     some(condition) => within_reach(batch, condition)
@@ -28,6 +29,18 @@ pub fn near_misses(batch: Batch, dues: [Match?], obstacle: Obstacle) -> List<Mat
   }
 
   cheapest(batch, dues, candidates)
+}
+
+// Whether each miss has its rule's real fee, and that's less than the fee that's due.
+spec fn are_cheaper(batch: Batch, dues: [Match?], misses: [Match?]) -> Bool {
+  misses.size == dues.size == batch.payments.size and every lane, payment in batch.payments {
+    if misses[lane] is some(miss) {
+      miss.rule < batch.table.rules.size
+        and miss.fee == batch.table.rules[miss.rule].price.fee(payment.amount)
+        and dues[lane] is some(due)
+        and miss.fee < due.fee
+    }
+  }
 }
 
 // For each rule, the payments that fail this condition, and would get the rule if they had some
@@ -57,6 +70,9 @@ simd fn within_reach(batch: Batch, condition: Condition) -> List<Mask> {
 
 // Gives each payment the cheapest rule whose mask has it, if that's cheaper than what's due.
 simd fn cheapest(batch: Batch, dues: [Match?], candidates: [Mask]) -> List<Match?> {
+  require dues.size == batch.payments.size
+  claim are_cheaper(batch, dues, result)
+
   var best: List<Match?> = List.filled(dues.size, none)
 
   // An unmatched payment has no fee to beat, and no fee is below 0.
@@ -65,10 +81,19 @@ simd fn cheapest(batch: Batch, dues: [Match?], candidates: [Mask]) -> List<Match
   // Among rules with the same minimum and cap, a higher percentage is never cheaper. So a payment's
   // fee is only worked out for the first of those that has it, however many merchants have rules.
   for family in batch.table.price_families {
+    invariant are_cheaper(batch, dues, best) and to_beat.size == dues.size
+    invariant every at, due in dues { to_beat[at] <= (due?.fee else 0) }
+
     var offered = mask.empty()
     for rule in family {
+      invariant are_cheaper(batch, dues, best) and to_beat.size == dues.size
+      invariant every at, due in dues { to_beat[at] <= (due?.fee else 0) }
+
       price = batch.table.rules[rule].price
       candidates[rule].without(offered).each(lane => {
+        invariant are_cheaper(batch, dues, best) and to_beat.size == dues.size
+        invariant every at, due in dues { to_beat[at] <= (due?.fee else 0) }
+
         fee = price.fee(batch.payments[lane].amount)
         if fee < to_beat[lane] { (best[lane], to_beat[lane]) = (Match { rule, fee }, fee) }
       })
