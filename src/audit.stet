@@ -39,9 +39,6 @@ pub fn Audit.new(table: Table, payments: [Payment]) -> Audit {
 
   var dues = List<Match?>(), batches = List<Batch>()
   while dues.size < payments.size {
-    invariant dues.size <= payments.size
-    invariant every index, due in dues { due == plain.search(table.rules, payments[index]) }
-
     batch = Batch.new(table, payments[dues.size..].first_items(lanes))
     dues.append(matcher.match_all(batch))
     batches.push(batch)

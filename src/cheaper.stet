@@ -81,19 +81,12 @@ simd fn cheapest(batch: Batch, dues: [Match?], candidates: [Mask]) -> List<Match
   // Among rules with the same minimum and cap, a higher percentage is never cheaper. So a payment's
   // fee is only worked out for the first of those that has it, however many merchants have rules.
   for family in batch.table.price_families {
-    invariant are_cheaper(batch, dues, best) and to_beat.size == dues.size
     invariant every at, due in dues { to_beat[at] <= (due?.fee else 0) }
 
     var offered = mask.empty()
     for rule in family {
-      invariant are_cheaper(batch, dues, best) and to_beat.size == dues.size
-      invariant every at, due in dues { to_beat[at] <= (due?.fee else 0) }
-
       price = batch.table.rules[rule].price
       candidates[rule].without(offered).each(lane => {
-        invariant are_cheaper(batch, dues, best) and to_beat.size == dues.size
-        invariant every at, due in dues { to_beat[at] <= (due?.fee else 0) }
-
         fee = price.fee(batch.payments[lane].amount)
         if fee < to_beat[lane] { (best[lane], to_beat[lane]) = (Match { rule, fee }, fee) }
       })

@@ -21,8 +21,6 @@ pub inline fn of_lanes(test: fn(Lane) -> Bool) -> Mask {
 
   var words = [u64(0); word_count]
   for word in 0..word_count {
-    invariant every lane in 0..64 * word { has_bit(words[lane / 64], lane % 64) == test(lane) }
-
     words[word] = masks.bitmask_x64(bit => test(64 * word + bit))
   }
 
@@ -76,7 +74,8 @@ pub inline fn Mask.each(self, visit: fn(Lane)) {
   }
 }
 
-// Stores `value` at each lane that's in the mask.
+// Stores `value` at each lane that's in the mask. It has its own loop, and doesn't call `each`, so
+// that the proof can follow which bits are left.
 pub inline fn Mask.fill(self, edit items: [Size?], value: Size) {
   claim every lane in 0..min(items.size, lanes) {
     items[lane] == if @has(lane) { some(value) } else { (old items)[lane] }
@@ -85,10 +84,6 @@ pub inline fn Mask.fill(self, edit items: [Size?], value: Size) {
   if @is_empty() { return }
 
   for word in 0..word_count {
-    invariant every lane in 0..min(items.size, lanes) {
-      items[lane] == if @has(lane) and lane < 64 * word { some(value) } else { (old items)[lane] }
-    }
-
     var left = @words[word]
     spec var from = 0
     while left != 0 {

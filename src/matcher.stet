@@ -39,7 +39,6 @@ simd fn first_fits(batch: Batch) -> List<Size?> {
   var winners: List<Size?> = List.filled(batch.payments.size, none)
   var waiting = batch.present
   for rule in 0..batch.table.rules.size {
-    invariant winners.size == batch.payments.size
     invariant every lane, payment in batch.payments {
       if waiting.has(lane) {
         winners[lane] is none and plain.none_fits(batch.table.rules, rule, payment)

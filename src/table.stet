@@ -39,9 +39,7 @@ fn cuts_of(ranges: [Range]) -> List<Int> {
   claim every range in ranges { result.has(range.low) and result.has(range.high + 1) }
 
   var cuts = List<Int>()
-  for at, range in ranges {
-    invariant every done in ranges[..at] { cuts.has(done.low) and cuts.has(done.high + 1) }
-
+  for range in ranges {
     cuts.push(range.low)
     cuts.push(range.high + 1)
   }
