@@ -7,6 +7,9 @@
 - **May a minimum fee be more than the payment?** Yes. The rule is applied as it's written, so a
   payment of 0.05 under a minimum of 0.10 has a fee of 0.10, and its net is negative.
 - **Are refunds in the statement?** They're taken not to be. A negative amount or fee is refused.
+- **What is "one condition away"?** Some other value of that one condition would make the search
+  give a rule with a lower fee. That includes another date or another merchant, which a payment can't
+  really choose, so each kind has its own group. A cheaper rule that fits but is outranked has one too.
 - **Which installments take the odd centavos?** The first ones take one each. Some acquirers put
   them all on the first installment instead.
 
@@ -19,3 +22,27 @@
 4. A fee is never below its rule's minimum or above its cap.
 5. A cheaper rate is only shown if it really costs less, and changing that one thing would get it.
 6. No payment is skipped. A file with a bad row is refused whole, with that row's line.
+
+## Other rules that a user would notice
+
+- Names of card types and merchants are compared exactly, with their case. Spaces around any cell are
+  dropped.
+- Each row of the statement is one whole payment. An id is only a label, so a repeated one isn't
+  refused or reported.
+- A rule's name can't be repeated. An unknown column in the rule table is refused, since it may be a
+  condition.
+- There's no tolerance: a fee that's one centavo off is a discrepancy.
+- Overcharges and undercharges are never netted against each other.
+- Where several mistakes give the charged fee, the cause is the first in README.md's list. Between
+  rules with the same cause, the first in the table is named.
+- Another rule is only blamed for a fee if the payment fails at most one of its conditions.
+- For each obstacle, a payment shows its cheapest rule, which may not be the nearest. Between equal
+  fees it's the rule with the lowest minimum, then cap, then percentage, and then the first.
+- A saving is measured from the fee that's due, not the one charged, and on the payment's own amount.
+  An unmatched payment has no cheaper rate.
+- A rule that never applied is explained by the first of its conditions that no payment meets, in
+  the order date, card, merchant, amount, installments.
+- `installments` splits the fee that's due in the same way as the amount. An unmatched payment's
+  installments have no fee or net.
+- In CSV output, a cell that a spreadsheet could run as a formula gets a `'` before it, and a row with
+  a negative number is quoted.
