@@ -53,6 +53,76 @@ test "a name can't send control codes to the terminal" with scenarios {
   })
 }
 
+// Each payment under "ONE STEP FROM A CHEAPER RATE", as its id and the columns from its cheaper
+// rule on. The files' headers are added here.
+fn advice(rule_rows: [Str], payment_rows: [Str]) -> List<Text> {
+  write_file("rules.csv", "{example_rules.lines()[0]}\n{rule_rows.join("\n")}\n")
+  write_file("payments.csv", "{payments_header}{payment_rows.join("\n")}\n")
+  report = run_command("report rules.csv payments.csv")
+  expect report.exit_code == 0
+  rows =
+    report.stdout.lines().filter(line => line.starts_with("    ")).map(row => row.words().list())
+  rows.filter(words => words[0] is "a" | "b").map(words => "{words[0]}: {words[8..].join(" ")}")
+}
+
+test "it needs leaves out the installments that an earlier rule takes" with scenarios {
+  with_example(() => {
+    sale = "a,2026-02-03,credit,loja,100.00,1,3.00"
+    expect advice(["mid,,,,,,,2,4,5,,", "wide,,,,,,,2,12,1,,", "one,,,,,,,1,1,3,,"], [sale])
+      == ["a: wide 1.00 2.00 5 to 12"]
+
+    (low, standard) = ("low,,,,,,,2,12,1,,", "standard,,,,,,,,,3,,")
+    expect advice(["first,,,,,,,2,3,5,,", "second,,,,,,,5,8,5,,", low, standard], [sale])
+      == ["a: low 1.00 2.00 4"]
+
+    // A rule for another card type takes nothing, and nor does one that's further down.
+    expect advice(["debit,,,debit,,,,4,5,5,,", low, "later,,,,,,,7,8,5,,", standard], [sale])
+      == ["a: low 1.00 2.00 2 to 12"]
+  })
+}
+
+test "it needs gives each payment the run that's nearest to it" with scenarios {
+  with_example(() => {
+    expect advice(
+      ["special,,,,,,,5,6,5,,", "low,,,,,,,3,9,1,,", "standard,,,,,,,,,3,,"],
+      ["a,2026-02-03,credit,loja,200.00,1,6.00", "b,2026-02-03,credit,loja,100.00,12,3.00"],
+    ) == ["a: low 2.00 4.00 3 to 4", "b: low 1.00 2.00 7 to 9"]
+  })
+}
+
+test "it needs leaves out the days of a merchant's own deal, for that merchant alone"
+    with scenarios {
+  with_example(() => {
+    expect advice(
+      [
+        "deal,2026-02-10,2026-08-08,debit,moveis,,,,,0.90,,",
+        "q1,2026-01-01,2026-03-31,debit,,,,,,1.20,,15.00",
+        "q2,2026-04-01,2026-06-30,debit,,,,,,1.25,,20.00",
+      ],
+      ["a,2026-05-17,debit,moveis,3000.00,1,27.00", "b,2026-05-17,debit,padaria,3000.00,1,20.00"],
+    )
+      == [
+        "a: q1 15.00 12.00 2026-01-01 to 2026-02-09",
+        "b: q1 15.00 5.00 2026-01-01 to 2026-03-31",
+        "a: q2 20.00 7.00",
+      ]
+  })
+}
+
+test "it needs leaves out the amounts that an earlier rule takes" with scenarios {
+  with_example(() => {
+    standard = "standard,,,,,,,,,3,,"
+    expect advice(
+      ["review,,,,,1000.00,1999.99,,,4,,", "large,,,,,1000.00,,,,2,,", standard],
+      ["a,2026-02-03,credit,loja,999.00,1,29.97"],
+    ) == ["a: large 19.98 9.99 from 2,000.00"]
+    expect advice(
+      ["review,,,,,30.00,60.00,,,4,,", "small,,,,,,50.00,,,1,,", standard],
+      ["a,2026-02-03,credit,loja,80.00,1,2.40"],
+    ) == ["a: small 0.80 1.60 up to 29.99"]
+  })
+}
+
 // The CSV writer quotes a whole row if a cell has a minus sign, in case it's opened as a formula.
 test "lines gives each payment's rule and fee" with scenarios {
   with_example(() => {
