@@ -45,14 +45,7 @@ test "a cheaper rule that fits, further down, is missed by order alone" {
 
 // The payment with each other value that the sample rules could tell apart.
 fn variations(payment: Payment, condition: Condition) -> List<Payment> {
-  values = samples.values(condition).flat_map(value => [value - 1, value + 0, value + 1])
-  values.filter(value => condition.open_range().has(value)).map(value => match condition {
-    :date => Payment { ..payment, day: value }
-    :card => Payment { ..payment, card: value }
-    :merchant => Payment { ..payment, merchant: value }
-    :amount => Payment { ..payment, amount: value }
-    :installments => Payment { ..payment, installments: value }
-  })
+  samples.values_to_try(condition).map(value => plain.moved(payment, condition, value))
 }
 
 // Really changes the payment, and asks the plain search what it gets.

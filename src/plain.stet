@@ -1,6 +1,6 @@
 // The plain top-to-bottom search. The program doesn't run it: it says what the vector code in
 // matcher.stet has to give, so keep it apart from that code and from `Rule.passes`.
-import ./rules { Match, Payment, Rule }
+import ./rules { Condition, Match, Payment, Rule }
 
 pub fn fits(rule: Rule, payment: Payment) -> Bool {
   rule.dates.low <= payment.day <= rule.dates.high
@@ -37,4 +37,17 @@ pub fn search(rules: [Rule], payment: Payment) -> Match? {
   }
 
   none
+}
+
+// The payment with another value for one condition.
+pub fn moved(payment: Payment, condition: Condition, value: Int) -> Payment {
+  require condition.lowest <= value <= condition.highest
+
+  match condition {
+    :date => Payment { ..payment, day: value }
+    :card => Payment { ..payment, card: value }
+    :merchant => Payment { ..payment, merchant: value }
+    :amount => Payment { ..payment, amount: value }
+    :installments => Payment { ..payment, installments: value }
+  }
 }

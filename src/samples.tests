@@ -15,6 +15,12 @@ pub fn values(condition: Condition) -> List<rules.Value> {
   }
 }
 
+// Each of those values and its neighbors, which is all that the sample rules could tell apart.
+pub fn values_to_try(condition: Condition) -> List<Int> {
+  near = values(condition).flat_map(value => [value - 1, value + 0, value + 1])
+  near.filter(value => condition.open_range().has(value))
+}
+
 fn any_value(edit rng: Rng, condition: Condition) -> rules.Value {
   choices = values(condition)
   choices[rng.below(choices.size)]
