@@ -2,16 +2,7 @@
 
 ## Open questions about the spec
 
-- **How is a percentage rounded?** To the nearest centavo, with halves going up, once for the whole
-  payment. A contract that rounds another way shows up under the cause "rounding".
-- **May a minimum fee be more than the payment?** Yes. The rule is applied as it's written, so a
-  payment of 0.05 under a minimum of 0.10 has a fee of 0.10, and its net is negative.
-- **Are refunds in the statement?** They're taken not to be. A negative amount or fee is refused.
-- **What is "one condition away"?** Some other value of that one condition would make the search
-  give a rule with a lower fee. That includes another date or another merchant, which a payment can't
-  really choose, so each kind has its own group. A cheaper rule that fits but is outranked has one too.
-- **Which installments take the odd centavos?** The first ones take one each. Some acquirers put
-  them all on the first installment instead.
+None.
 
 ## Rules that must always hold
 
@@ -22,9 +13,18 @@
 4. A fee is never below its rule's minimum or above its cap.
 5. A cheaper rate is only shown if it really costs less, and changing that one thing would get it.
 6. No payment is skipped. A file with a bad row is refused whole, with that row's line.
+7. Every value that "it needs" names really gets the payment that row's cheaper rule.
+8. No value nearer to the payment's own gets it that rule, and neither does the value just past the
+   run's far end.
 
 ## Other rules that a user would notice
 
+- A percentage is rounded once, for the whole payment. A contract that rounds another way shows up
+  under the cause "rounding".
+- A minimum fee may be more than the payment. A payment of 0.05 under a minimum of 0.10 has a fee of
+  0.10, and its net is negative.
+- A statement has no refunds. A negative amount or fee is refused.
+- The first installments take the odd centavos, one each.
 - Names of card types and merchants are compared exactly, with their case. Spaces around any cell are
   dropped.
 - Each row of the statement is one whole payment. An id is only a label, so a repeated one isn't

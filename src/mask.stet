@@ -59,6 +59,10 @@ pub inline fn Mask.is_empty(self) -> Bool {
   seen == 0
 }
 
+pub inline fn Mask.contains(self, lane: Lane) -> Bool {
+  (@words[lane / 64] >> (lane % 64)) & 1 == 1
+}
+
 pub inline fn Mask.count(self) -> Int { @words.sum(word => Int(word.count_ones())) }
 
 // Visits the lanes that are in the mask, in order.

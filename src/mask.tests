@@ -8,6 +8,8 @@ test "a mask has the lanes that pass its test, at either end of a word" {
   chosen: List<Lane> = [0, 63, 64, 300, 511]
   expect of_lanes(lane => chosen.has(lane)).list() == chosen
   expect of_lanes(lane => chosen.has(lane)).count() == 5
+  expect of_lanes(lane => chosen.has(lane)).contains(each(chosen))
+  expect not of_lanes(lane => chosen.has(lane)).contains(each(1, 62, 65, 510))
   expect empty().is_empty()
   expect not of_lanes(lane => lane == 511).is_empty()
 }

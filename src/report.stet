@@ -4,10 +4,12 @@ import unicode
 import ./causes { Cause }
 import ./cheaper { Obstacle }
 import ./money
-import ./ranking { Ranking }
+import ./needs
+import ./ranking { Ranked, Ranking }
 import ./rule_file { Contract }
-import ./rules { Condition, Rule }
+import ./rules { Condition, Range, Rule }
 import ./summary { Discrepancy, Listed, NearMiss, Summary, Totals }
+import ./table { Table }
 import ./usage { Idleness }
 
 const payment_headings: List<Text> = ["id", "date", "card", "merchant", "amount", "inst."]
@@ -103,27 +105,42 @@ fn near_miss_group(contract: Contract, obstacle: Obstacle, group: Ranking<NearMi
 
   rules = contract.table.rules
   var headings = payment_headings + ["rule", "due", "cheaper rule", "its fee", "saving"]
-  if obstacle.condition is not none { headings.push("it needs") }
-  rows = group.largest().map(ranked => {
+  largest = group.largest()
+  var rows = largest.map(ranked => {
     NearMiss { listed, due, cheaper } = ranked.item
     var row = payment_cells(listed)
     row.append([rules[due.rule].name, reais(due.fee)])
     row.append([rules[cheaper.rule].name, reais(cheaper.fee), reais(ranked.size)])
-    if obstacle.condition is some(condition) {
-      row.push(requirement(contract, rules[cheaper.rule], condition))
-    }
-
     row
   })
+
+  if obstacle.condition is some(condition) {
+    headings.push("it needs")
+    for index, run in needed_runs(contract.table, largest, condition) {
+      rows[index].push(requirement(contract, run, condition))
+    }
+  }
 
   title = "{obstacle.heading}: {payments(group.count)}, {reais(group.total)} to save"
   group_text(title, headings, rows, group.count)
 }
 
-// What a rule asks of a payment. The rule mustn't leave this condition open.
-fn requirement(contract: Contract, rule: Rule, condition: Condition) -> Text {
-  range = rule.range(condition)
-  (low, high) = (range.low, range.high)
+// For each payment, the values that would get it its cheaper rule.
+fn needed_runs(table: Table, misses: [Ranked<NearMiss>], condition: Condition) -> List<Range> {
+  wanted = misses.map(miss => miss.item.cheaper.rule)
+
+  // A rule has just one card type or merchant, so a rule above it can't take only some of them.
+  if condition is :card | :merchant {
+    return wanted.map(rule => table.rules[rule].range(condition))
+  }
+
+  runs = needs.nearest_runs(table, misses.map(miss => miss.item.listed.payment), wanted, condition)
+  runs.map(run => run else panic("some value gets a payment its cheaper rule"))
+}
+
+// The run mustn't have every value of this condition.
+fn requirement(contract: Contract, run: Range, condition: Condition) -> Text {
+  (low, high) = (run.low, run.high)
   if low == high { return value_text(contract, condition, low) }
   if low == condition.lowest { return "up to {value_text(contract, condition, high)}" }
   if high == condition.highest { return "from {value_text(contract, condition, low)}" }
