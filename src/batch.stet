@@ -101,6 +101,10 @@ pub simd fn Batch.fitting_each(self) -> List<Mask> {
 
 // The payments that pass a rule's other four conditions.
 pub inline fn Batch.passing_all_but(self, rule: Size, skipped: Condition) -> Mask {
+  claim every lane, payment in @payments {
+    result.has(lane) == @table.rules[rule].passes_all_but(skipped, payment)
+  }
+
   var passing = @present
   for condition in Condition.all {
     if condition != skipped { passing = passing.intersection(@passing(rule, condition)) }

@@ -60,6 +60,8 @@ pub inline fn Mask.is_empty(self) -> Bool {
 }
 
 pub inline fn Mask.contains(self, lane: Lane) -> Bool {
+  claim result == @has(lane)
+
   (@words[lane / 64] >> (lane % 64)) & 1 == 1
 }
 

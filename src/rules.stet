@@ -68,5 +68,9 @@ pub fn Rule.passes(self, condition: Condition, payment: Payment) -> Bool {
   @range(condition).has(payment.value(condition))
 }
 
+pub fn Rule.passes_all_but(self, skipped: Condition, payment: Payment) -> Bool {
+  Condition.all.all(condition => condition == skipped or @passes(condition, payment))
+}
+
 // The rule that a payment gets, by its position in the table, and the fee that's due under it.
 pub data Match { rule: Size, fee: Centavos }
