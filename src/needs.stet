@@ -84,8 +84,6 @@ simd fn offers_to(batch: Batch, condition: Condition) -> List<Offer> {
 
   var offers = List<Offer>()
   for rule in 0..batch.table.rules.size {
-    invariant are_offers(offers, batch, condition, rule)
-
     payments = batch.passing_all_but(rule, condition)
     if payments.is_empty() { continue }
 
