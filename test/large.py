@@ -23,6 +23,7 @@ RULE_COLUMNS = ("rule from to card merchant min_amount max_amount min_installmen
                 "max_installments percent min_fee max_fee").split()
 PLANS = [("debit", 1, 1, 120), ("credit", 1, 1, 250), ("credit", 2, 6, 300), ("credit", 7, 12, 360)]
 HALF_YEARS = [("2026-01-01", "2026-06-30"), ("2026-07-01", "2026-12-31")]
+DEAL_DATES = HALF_YEARS + [("2026-02-10", "2026-08-08"), ("2026-03-01", "2026-04-15")]
 rng = random.Random(1)
 
 
@@ -30,8 +31,24 @@ def hundredths(n):
     return f"{n // 100}.{n % 100:02}"
 
 
+# The payment's column that each group of cheaper rates would change.
+GROUPS = {"With another number of installments": "installments", "With another amount": "amount",
+          "On another date": "date", "With another card type": "card", "At another merchant": "merchant"}
+
+# For a column that has ranges: the rule's two columns, the least and the most that it can be, and
+# how to turn its text into a whole number and back.
+SCALES = {
+    "installments": ("min_installments", "max_installments", "1", "999", int, str),
+    "amount": ("min_amount", "max_amount", "0.00", "9999999999.99",
+               lambda text: int(Decimal(text) * 100), hundredths),
+    "date": ("from", "to", "0001-01-01", "9999-12-31",
+             lambda text: datetime.date.fromisoformat(text).toordinal(),
+             lambda day: str(datetime.date.fromordinal(day))),
+}
+
+
 def make_rules():
-    """Each merchant's own rates for half a year, and then the standard ones in two amount bands."""
+    """Each merchant's own rates for some months, and then the standard ones in two amount bands."""
     rows = []
 
     def add(dates, merchant, amounts, plan, markup):
@@ -42,7 +59,7 @@ def make_rules():
 
     for merchant in range(MERCHANTS):
         for plan in PLANS:
-            add(rng.choice(HALF_YEARS), f"shop-{merchant}", ("", ""), plan, rng.randrange(-60, 10))
+            add(rng.choice(DEAL_DATES), f"shop-{merchant}", ("", ""), plan, rng.randrange(-60, 10))
     for dates in HALF_YEARS:
         for plan in PLANS:
             add(dates, "", ("1000.00", ""), plan, rng.randrange(-20, 0))
@@ -80,9 +97,8 @@ def search(rules, payment):
     return "", None
 
 
-def write_inputs():
+def write_inputs(rules):
     """Returns each distinct payment, with its rule and the fee that's due. 2% are overcharged."""
-    rules = make_rules()
     with open("rules.csv", "w", newline="") as file:
         writer = csv.DictWriter(file, RULE_COLUMNS)
         writer.writeheader()
@@ -99,12 +115,13 @@ def write_inputs():
     return [payments[n % DISTINCT] for n in range(PAYMENTS)]
 
 
-def run(command, exit_code):
+def run(command, exit_code, *options):
     """Returns the lines that a command prints."""
     start = time.monotonic()
     with open("output", "w") as file:
-        done = subprocess.run([os.environ["PROGRAM"], command, "rules.csv", "payments.csv"], stdout=file)
-    print(f"{command}: {time.monotonic() - start:.2f} s")
+        done = subprocess.run([os.environ["PROGRAM"], command, "rules.csv", "payments.csv", *options],
+                              stdout=file)
+    print(f"{' '.join([command, *options])}: {time.monotonic() - start:.2f} s")
     assert done.returncode == exit_code, done
     return open("output")
 
@@ -148,7 +165,47 @@ def check_report(payments, near_misses):
     assert listed == [f"p{n}" for n, payment in enumerate(payments) if not payment["rule"]]
 
 
-statement = write_inputs()
+def check_run(rules, payment, column, cheaper, needs):
+    """Moves the payment to each end of the run and of every rule, and to the values beside those."""
+    low_column, high_column, least, most, number, text = SCALES[column]
+    match needs.replace(",", "").split():
+        case ["up", "to", last]: first = least
+        case ["from", first]: last = most
+        case [first, "to", last]: pass
+        case [first]: last = first
+    low, high, own = number(first), number(last), number(payment[column])
+    distance = min(abs(low - own), abs(high - own))
+    ends = {number(rule[end]) for rule in rules for end in (low_column, high_column) if rule[end]}
+    for value in {end + step for end in ends | {low, high} for step in (-1, 0, 1)}:
+        matters = low - 1 <= value <= high + 1 or abs(value - own) < distance
+        if matters and number(least) <= value <= number(most):
+            gets_rule = search(rules, payment | {column: text(value)})[0] == cheaper
+            assert gets_rule == (low <= value <= high), (payment, cheaper, needs, text(value))
+
+
+def check_needs(rules, payments):
+    """Follows every row's advice under "it needs"."""
+    advice, column = set(), None
+    for line in run("report", 1, "--top", str(PAYMENTS)):
+        if not line.startswith("    "):
+            column = GROUPS.get(line.split(":")[0].strip())
+        elif column and line.startswith("    p"):
+            cells = line.strip().split(maxsplit=11)
+            advice.add((int(cells[0][1:]) % DISTINCT, column, cells[8], cells[11]))
+
+    assert {column for _, column, _, _ in advice} == set(GROUPS.values())
+    for n, column, cheaper, needs in advice:
+        payment = payments[n]
+        if column in SCALES:
+            own_rules = [rule for rule in rules if rule["merchant"] in ("", payment["merchant"])]
+            check_run(own_rules, payment, column, cheaper, needs)
+        else:
+            assert search(rules, payment | {column: needs})[0] == cheaper, (payment, cheaper, needs)
+
+
+table = make_rules()
+statement = write_inputs(table)
 check_lines(statement)
 check_installments(statement)
 check_report(statement, check_cheaper(statement))
+check_needs(table, statement)
