@@ -2,49 +2,28 @@
 import ./batch { Batch }
 import ./causes { Explanation }
 import ./cheaper { Obstacle }
+import ./columns { Columns }
 import ./mask { lanes }
-import ./matcher
-import ./plain
+import ./matcher { Matcher }
 import ./rules { Match, Payment }
 import ./table { Table }
-import ./usage { Usage }
+import ./usage { Tally }
 
 pub type Audit {
   pub readonly table: read Table,
   pub readonly payments: [Payment],
   pub readonly dues: List<Match?>,  // Each payment's rule and fee, or none if no rule fits.
-  batches: List<Batch>,
+  pub readonly tally: Tally,
 }
 
 pub fn Audit.new(table: Table, payments: [Payment]) -> Audit {
-  // Every payment gets the rule and the fee that the plain search gives, or none if that does.
-  claim result.dues.size == payments.size
-  claim every index, payment in payments {
-    result.dues[index] == plain.search(table.rules, payment)
+  var matcher = Matcher.new(table), dues = List<Match?>()
+  for batch in payments.chunks(lanes) {
+    matcher.match_all(Columns.of(batch))
+    for lane in 0..batch.size { dues.push(matcher.due(lane)) }
   }
 
-  // A rule never applies outside its dates.
-  claim every index, payment in payments {
-    if result.dues[index] is some(due) {
-      table.rules[due.rule].dates.low <= payment.day <= table.rules[due.rule].dates.high
-    }
-  }
-
-  // A payment is only unmatched if no rule fits it.
-  claim every index, payment in payments {
-    if result.dues[index] is none {
-      every rule in table.rules { not plain.fits(rule, payment) }
-    }
-  }
-
-  var dues = List<Match?>(), batches = List<Batch>()
-  while dues.size < payments.size {
-    batch = Batch.new(table, payments[dues.size..].first_items(lanes))
-    dues.append(matcher.match_all(batch))
-    batches.push(batch)
-  }
-
-  Audit { table, payments, dues, batches }
+  Audit { table, payments, dues, tally: matcher.tally }
 }
 
 // Returns none if the payment's fee is right, or it has no rule.
@@ -56,13 +35,11 @@ pub fn Audit.explanation(self, index: Size) -> Explanation? {
 // For each payment, the cheapest rule that only this obstacle keeps it from.
 pub fn Audit.near_misses(self, obstacle: Obstacle) -> List<Match?> {
   var misses = List<Match?>()
-  for batch in @batches {
+  for payments in @payments.chunks(lanes) {
+    batch = Batch.new(@table, payments)
     dues = @dues[misses.size..misses.size + batch.payments.size]
     misses.append(cheaper.near_misses(batch, dues, obstacle))
   }
 
   misses
 }
-
-// How each rule was used.
-pub fn Audit.usages(self) -> List<Usage> { usage.count(@table.rules.size, @batches, @dues) }

@@ -1,5 +1,5 @@
 import random
-import ./matcher
+import ./audit { Audit }
 import ./plain
 import ./price { Price }
 import ./rules { Payment, Range, Rule }
@@ -10,8 +10,7 @@ const sale = Payment { day: 10, card: 1, merchant: 1, amount: 100_00, installmen
 
 fn misses(rules: [Rule], payments: [Payment], obstacle: Obstacle) -> List<Match?> {
   table = Table.new(copy rules)
-  batch = Batch.new(table, payments)
-  near_misses(batch, matcher.match_all(batch), obstacle)
+  Audit.new(table, payments).near_misses(obstacle)
 }
 
 fn for_installments(low: rules.Value, high: rules.Value, percent: u8) -> Rule {

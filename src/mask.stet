@@ -7,6 +7,8 @@ const word_count = 8
 // A payment's position in a batch.
 pub type Lane = Int where 0 <= it < lanes
 
+pub type LaneCount = Int where 0 <= it <= lanes
+
 pub type Mask { words: [u64; word_count] }
 
 pub spec fn Mask.has(self, lane: Int) -> Bool {
@@ -14,6 +16,16 @@ pub spec fn Mask.has(self, lane: Int) -> Bool {
 }
 
 pub inline fn empty() -> Mask { Mask { words: [0; word_count] } }
+
+pub inline fn first_lanes(count: LaneCount) -> Mask {
+  var words = [u64(0); word_count]
+  for word in 0..word_count {
+    left = max(count - 64 * word, 0)
+    words[word] = if left >= 64 { u64.max_value() } else { (u64(1) << left) - 1 }
+  }
+
+  Mask { words }
+}
 
 // The lanes for which `test` is true. A simple test of a column compiles to vector comparisons.
 pub inline fn of_lanes(test: fn(Lane) -> Bool) -> Mask {
@@ -65,6 +77,11 @@ pub inline fn Mask.contains(self, lane: Lane) -> Bool {
   (@words[lane / 64] >> (lane % 64)) & 1 == 1
 }
 
+pub inline fn Mask.add(edit self, lane: Lane) { @words[lane / 64] |= u64(1) << (lane % 64) }
+
+// Removes this lane, and the 63 others that share its word.
+pub inline fn Mask.clear_around(edit self, lane: Lane) { @words[lane / 64] = 0 }
+
 pub inline fn Mask.count(self) -> Int { @words.sum(word => Int(word.count_ones())) }
 
 // Visits the lanes that are in the mask, in order.
@@ -80,32 +97,18 @@ pub inline fn Mask.each(self, visit: fn(Lane)) {
   }
 }
 
-// Stores `value` at each lane that's in the mask. It has its own loop, and doesn't call `each`, so
-// that the proof can follow which bits are left.
-pub inline fn Mask.fill(self, edit items: [Size?], value: Size) {
-  claim every lane in 0..min(items.size, lanes) {
-    items[lane] == if @has(lane) { some(value) } else { (old items)[lane] }
-  }
-
-  if @is_empty() { return }
-
+// Adds `value` to the item of each lane that's in the mask, with no branches.
+pub inline fn Mask.add_to(self, edit items: [u32; lanes], value: u32) {
   for word in 0..word_count {
-    var left = @words[word]
-    spec var from = 0
-    while left != 0 {
-      invariant 0 <= from <= 64
-      invariant every bit in 0..64 {
-        has_bit(left, bit) == (bit >= from and has_bit(@words[word], bit))
+    for quarter in 0..4 {
+      (first, bits) = (64 * word + 16 * quarter, u32.wrap(@words[word] >> (16 * quarter)))
+      var row = [u32(0); 16]
+      for k in 0..16 { row[k] = items[first + k] }
+      for k in 0..16 {
+        row[k] += if (bits >> k) & 1 == 1 { value } else { 0 }
       }
 
-      invariant every lane in 0..min(items.size, lanes) {
-        items[lane]
-          == if @has(lane) and lane < 64 * word + from { some(value) } else { (old items)[lane] }
-      }
-
-      items[64 * word + masks.first_set_bit(left)] = value
-      spec from = masks.first_set_bit(left) + 1
-      left = masks.clear_first_set_bit(left)
+      for k in 0..16 { items[first + k] = row[k] }
     }
   }
 }

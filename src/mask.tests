@@ -20,3 +20,16 @@ test "masks combine as sets do" (a: List<Lane>, b: List<Lane>) {
   expect left.union(right) == of_lanes(lane => a.has(lane) or b.has(lane))
   expect left.without(right).list() == left.list().filter(lane => not b.has(lane))
 }
+
+test "the first lanes" {
+  count: LaneCount = each(0, 1, 63, 64, 65, 511, 512)
+  expect first_lanes(count) == of_lanes(lane => lane < count)
+}
+
+test "a mask adds to its own lanes alone" (chosen: List<Lane>) {
+  var items = [u32(1); lanes]
+  of_lanes(lane => chosen.has(lane)).add_to(edit items, 4)
+  for lane, item in items {
+    expect item == if chosen.has(lane) { 5 } else { 1 }
+  }
+}

@@ -1,11 +1,12 @@
 import random
 import ./rules { Payment, Rule }
 import ./samples
-import ./table { Table }
 
 fn expect_plain_answers(rules: [Rule], payments: [Payment]) {
   table = Table.new(copy rules)
-  expect match_all(Batch.new(table, payments))
+  var matcher = Matcher.new(table)
+  matcher.match_all(Columns.of(payments))
+  expect List.filled_by(payments.size, lane => matcher.due(lane))
     == payments.map(payment => plain.search(rules, payment))
 }
 
@@ -13,6 +14,19 @@ test "overlapping rules give the plain search's answers" (seed: u32) {
   var rng = random.new(seed)
   rules = samples.any_rules(edit rng, rng.below(20))
   expect_plain_answers(rules, samples.any_payments(edit rng, rng.below(100)))
+}
+
+test "so do merchants' own rules, in a batch that skips some after one that didn't" (seed: u32) {
+  var rng = random.new(seed)
+  table = Table.new(samples.any_deals(edit rng, rng.below(40)))
+  payments = samples.any_payments(edit rng, 30)
+  var matcher = Matcher.new(table)
+  for batch in [payments[..], payments[..2], payments[2..3], payments[3..]] {
+    matcher.match_all(Columns.of(batch))
+    for lane, payment in batch {
+      expect matcher.due(lane) == plain.search(table.rules, payment)
+    }
+  }
 }
 
 test "so does a batch that's empty, full or ends beside a word's edge" {

@@ -31,7 +31,7 @@ pub fn text(contract: Contract, summary: Summary) -> Text {
       "UNDERCHARGES, BY LIKELY CAUSE",
       cause_groups(rules, summary.undercharges, "too little"),
     ),
-    section("RULES THAT NEVER APPLIED", idle_rules(rules, summary)),
+    section("RULES THAT NEVER APPLIED", idle_rules(contract.table, summary)),
     section("ONE STEP FROM A CHEAPER RATE", near_misses),
     section("UNMATCHED PAYMENTS", unmatched(summary.unmatched_payments)),
   ].join("\n")
@@ -79,9 +79,10 @@ fn discrepancy_row(rules: [Rule], found: Discrepancy) -> List<Text> {
   row
 }
 
-fn idle_rules(rules: [Rule], summary: Summary) -> List<Text> {
+fn idle_rules(table: Table, summary: Summary) -> List<Text> {
+  rules = table.rules
   var rows = List<List<Text>>()
-  for index, usage in summary.usages {
+  for index, usage in summary.tally.usages(table) {
     if usage.idleness() is some(reason) { rows.push([rules[index].name, idleness_text(reason)]) }
   }
 

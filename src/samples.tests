@@ -56,6 +56,20 @@ pub fn any_rules(edit rng: Rng, count: Size) -> List<Rule> {
   })
 }
 
+// Rules as a file has them, each for just one card type or all, and one merchant or all.
+pub fn any_deals(edit rng: Rng, count: Size) -> List<Rule> {
+  any_rules(edit rng, count).map(rule => Rule {
+    ..rule,
+    cards: any_name(edit rng, :card),
+    merchants: any_name(edit rng, :merchant),
+  })
+}
+
+fn any_name(edit rng: Rng, condition: Condition) -> Range {
+  number = rng.below(4)
+  if number == 0 { condition.open_range() } else { Range { low: number, high: number } }
+}
+
 pub fn any_payments(edit rng: Rng, count: Size) -> List<Payment> {
   List.filled_by(count, _ => Payment {
     day: any_value(edit rng, :date),

@@ -6,7 +6,7 @@ import ./ranking { Ranking }
 import ./rules { Match, Payment }
 import ./statement { Page }
 import ./table { Table }
-import ./usage { Usage }
+import ./usage { Tally }
 
 // A payment that the report shows, with its labels copied out of the page.
 pub data Listed { id: Text, card: Text, merchant: Text, payment: Payment }
@@ -25,7 +25,7 @@ pub data Summary {
   overcharges: List<Ranking<Discrepancy>>,   // One for each Cause.
   undercharges: List<Ranking<Discrepancy>>,  // One for each Cause.
   near_misses: List<Ranking<NearMiss>>,      // One for each Obstacle.
-  usages: List<Usage>,                       // One for each rule.
+  tally: Tally,
   unmatched_payments: List<Listed> = [],
 }
 
@@ -35,13 +35,13 @@ pub fn Summary.empty(table: Table, top: Size) -> Summary {
     overcharges: List.filled(Cause.all.size, Ranking.new<Discrepancy>(top)),
     undercharges: List.filled(Cause.all.size, Ranking.new<Discrepancy>(top)),
     near_misses: List.filled(Obstacle.all.size, Ranking.new<NearMiss>(top)),
-    usages: List.filled(table.rules.size, Usage {}),
+    tally: Tally.new(table),
   }
 }
 
 pub fn Summary.of_page(table: Table, page: Page, top: Size) -> Summary {
   audit = Audit.new(table, page.payments)
-  var summary = Summary { ..Summary.empty(table, top), usages: audit.usages() }
+  var summary = Summary { ..Summary.empty(table, top), tally: audit.tally }
   for index in 0..page.payments.size { summary.add_payment(audit, page, index) }
   for obstacle in Obstacle.all { summary.add_near_misses(audit, page, obstacle) }
   summary
@@ -96,7 +96,7 @@ pub fn Summary.merge(edit self, take later: Summary) {
   for index, group in take later.overcharges { @overcharges[index].merge(group) }
   for index, group in take later.undercharges { @undercharges[index].merge(group) }
   for index, group in take later.near_misses { @near_misses[index].merge(group) }
-  for index, usage in later.usages { @usages[index].merge(usage) }
+  @tally.merge(later.tally)
   @unmatched_payments.append(take later.unmatched_payments)
 }
 

@@ -27,7 +27,8 @@ test "each payment is counted once, however the statement is divided into pages"
   expect summary.unmatched_payments.map(each => each.id) == ["p10"]
   expect summary.overcharges.sum(group => Int(group.total)) == 96_74 - 71_71
   expect summary.undercharges[Int(Cause.expired_rule)].total == 1_60
-  expect summary.usages.map(usage => usage.won) == [0, 1, 3, 0, 1, 2, 2, 1]
+  usages = summary.tally.usages(rule_file.read(example_rules).table)
+  expect usages.map(usage => usage.won) == [0, 1, 3, 0, 1, 2, 2, 1]
 }
 
 test "a group counts all its payments, and keeps the largest" {

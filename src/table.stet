@@ -4,12 +4,22 @@
 // each condition are gathered into one sorted list of *cuts*, and a payment is compared with each
 // cut only once, however many rules name it.
 import ./money { Centavos }
+import ./plan { Plan }
 import ./price { Price }
 import ./rules { Condition, Range, Rule }
 
 // A rule's range, as two positions in the cuts. It has the values that are at least the first cut,
 // and below the end one.
 pub data Span { first: Size, end: Size }
+
+pub fn Span.overlaps(self, other: Span) -> Bool { (@first < other.end) & (other.first < @end) }
+
+// Most of a large table is rules for just one merchant. Those have that merchant as their *owner*,
+// which is numbered by the cut that ends it.
+pub type Owner = u32
+
+// The owner of the rules that are for several merchants, or all.
+pub const shared: Owner = 0
 
 // One condition's cuts, and each rule's span of them.
 pub type Axis { pub readonly cuts: List<Int>, pub readonly spans: List<Span> }
@@ -62,6 +72,10 @@ pub type Table {
 
   // The rules' positions, in groups that share a minimum and a cap. Each is sorted by percentage.
   pub readonly price_families: List<List<Size>>,
+
+  pub readonly plan: Plan,
+  pub readonly rules_by_owner: List<List<Size>>,
+  owners: List<Owner>,  // Those of the merchants with low numbers, which is all that a file has.
 }
   claim @axes.size == Condition.all.size
   claim every condition: Condition {
@@ -75,7 +89,31 @@ pub fn Table.new(take rules: List<Rule>) -> Table {
 
   axes = Condition.all.map(condition => Axis.new(rules.map(rule => rule.range(condition))))
   price_families = families_of(rules.map(rule => rule.price))
-  Table { rules, axes, price_families }
+  merchants = axes[Int(Condition.merchant)]
+  rules_by_owner = merchants.rules_by_owner()
+  owners = List.filled_by(merchants.cuts.size, merchant => merchants.owner_at(merchant))
+  plan = Plan.new(rules, axes, rules_by_owner)
+  Table { rules, axes, price_families, plan, rules_by_owner, owners }
+}
+
+fn Axis.rules_by_owner(self) -> List<List<Size>> {
+  var found = List.filled(@cuts.size + 1, List<Size>())
+  for rule, span in @spans { found[@owner_of(span)].push(rule) }
+  found
+}
+
+pub fn Axis.owner_of(self, span: Span) -> Owner {
+  if span.end == span.first + 1 and @cuts.size > 2 { u32(span.end) } else { shared }
+}
+
+// The merchants that are outside all the cuts get the last number, which owns no rules.
+fn Axis.owner_at(self, merchant: Size) -> Owner {
+  end = @cuts.partition_point(cut => cut <= merchant)
+  u32(if end == 0 { @cuts.size } else { end })
+}
+
+pub inline fn Table.owner_of_merchant(self, merchant: Size) -> Owner {
+  if merchant < @owners.size { @owners[merchant] } else { @axis(:merchant).owner_at(merchant) }
 }
 
 fn families_of(prices: [Price]) -> List<List<Size>> {

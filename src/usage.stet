@@ -1,6 +1,6 @@
 // Counts how each rule was used, to say why some never applied.
-import ./batch { Batch }
-import ./rules { Condition, Match }
+import ./rules { Condition }
+import ./table { Table }
 
 pub data Usage {
   won: Int = 0,  // The payments that got this rule.
@@ -21,29 +21,39 @@ pub fn Usage.idleness(self) -> Idleness? {
   :never_passed(condition)
 }
 
-pub fn Usage.merge(edit self, other: Usage) {
-  @won += other.won
-  @fitted += other.fitted
-  for index, was_passed in other.passed { @passed[index] |= was_passed }
+// What the matcher counts as it goes.
+pub data Tally {
+  won: List<Int>,        // The payments that got each rule, and then those that got none.
+  outranked: List<Int>,  // The payments that fit each rule, and got an earlier one.
+
+  // For each condition and each of its cuts, whether a payment was in the band that the cut ends.
+  seen: List<List<Bool>>,
 }
 
-// Returns a Usage for each rule. `dues` are the matches of all the batches' payments.
-pub simd fn count(rule_count: Size, batches: [Batch], dues: [Match?]) -> List<Usage> {
-  var usages = List.filled(rule_count, Usage {})
-  for due in dues {
-    if due is some(Match { rule, .. }) { usages[rule].won += 1 }
+pub fn Tally.new(table: Table) -> Tally {
+  Tally {
+    won: List.filled(table.rules.size + 1, 0),
+    outranked: List.filled(table.rules.size, 0),
+    seen: Condition.all.map(condition => List.filled(table.axis(condition).cuts.size + 1, false)),
   }
+}
 
-  for batch in batches {
-    for rule, edit usage in usages {
-      usage.fitted += batch.fitting(rule).count()
-      for condition in Condition.all {
-        if not usage.passed[Int(condition)] {
-          usage.passed[Int(condition)] = not batch.passing(rule, condition).is_empty()
-        }
-      }
+pub fn Tally.merge(edit self, other: Tally) {
+  for rule, count in other.won { @won[rule] += count }
+  for rule, count in other.outranked { @outranked[rule] += count }
+  for condition, bands in other.seen {
+    for band, was_seen in bands { @seen[condition][band] |= was_seen }
+  }
+}
+
+pub fn Tally.usages(self, table: Table) -> List<Usage> {
+  List.filled_by(table.rules.size, rule => {
+    var usage = Usage { won: @won[rule], fitted: @won[rule] + @outranked[rule] }
+    for at, condition in Condition.all {
+      span = table.axis(condition).spans[rule]
+      usage.passed[at] = @seen[at][span.first + 1..span.end + 1].has(true)
     }
-  }
 
-  usages
+    usage
+  })
 }

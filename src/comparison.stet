@@ -1,0 +1,80 @@
+// One column of a batch, compared with the cuts of its condition.
+//
+// A statement is usually in date order, so a batch spans few of the table's dates. Only the cuts
+// between a column's least and greatest values need comparing.
+import ./mask { LaneCount, Mask, lanes }
+import ./table { Span }
+
+pub type Comparison {
+  // The number of cuts that every payment has reached.
+  reached: Size = 0,
+
+  // All the payments, then those that are at least each of the next cuts, and last an empty mask.
+  masks: List<Mask> = [],
+}
+
+pub fn Comparison.new() -> Comparison { Comparison {} }
+
+pub simd fn Comparison.compare(edit self, column: [Int], size: LaneCount, cuts: [Int]) {
+  require column.size == lanes
+
+  (least, greatest) = extremes(column, size)
+  @reached = cuts.partition_point(cut => cut <= least)
+  between = cuts[@reached..cuts.partition_point(cut => cut <= greatest)]
+  present = mask.first_lanes(size)
+  @masks.clear()
+  @masks.push(present)
+  if between.size > 1 and greatest - least <= u16.max_value() {
+    // A vector holds four times as many of these. Only the lanes with no payment can wrap.
+    var offsets = [u16(0); lanes]
+    for lane in 0..lanes { offsets[lane] = u16.wrap(column[lane] -% least) }
+    for cut in between {
+      offset = u16(cut - least)
+      @masks.push(mask.of_lanes(lane => offsets[lane] >= offset).intersection(present))
+    }
+  } else {
+    for cut in between {
+      @masks.push(mask.of_lanes(lane => column[lane] >= cut).intersection(present))
+    }
+  }
+
+  @masks.push(mask.empty())
+}
+
+inline fn extremes(column: [Int], size: LaneCount) -> (Int, Int) {
+  require column.size == lanes
+
+  var least = [column[0]; 8], greatest = [column[0]; 8]
+  for row in 0..size / 8 {
+    for k in 0..8 {
+      least[k] = min(least[k], column[8 * row + k])
+      greatest[k] = max(greatest[k], column[8 * row + k])
+    }
+  }
+
+  var low = column[0], high = column[0]
+  for k in 0..8 { (low, high) = (min(low, least[k]), max(high, greatest[k])) }
+  for value in column[size / 8 * 8..size] { (low, high) = (min(low, value), max(high, value)) }
+  (low, high)
+}
+
+inline fn Comparison.at_least(self, cut: Size) -> Mask {
+  @masks[min(max(cut + 1 - @reached, 0), @masks.size - 1)]
+}
+
+// The payments whose value is in this span.
+pub inline fn Comparison.within(self, span: Span) -> Mask {
+  @at_least(span.first).without(@at_least(span.end))
+}
+
+// If this is false, the span is wholly below or above the column's values.
+pub inline fn Comparison.meets(self, span: Span) -> Bool {
+  (span.end >= @reached) & (span.first < @reached + @masks.size - 2)
+}
+
+// For each band that has a payment, sets the item of the cut that ends it.
+pub inline fn Comparison.mark_bands(self, edit seen: [Bool]) {
+  for at in 0..@masks.size - 1 {
+    seen[@reached + at] |= not @masks[at].without(@masks[at + 1]).is_empty()
+  }
+}
