@@ -4,7 +4,8 @@ import ./installments
 import ./money { whole_rate }
 import ./price { Price }
 import ./rules { Condition, Payment, Rule }
-import ./table { Table }
+import ./shelf { Shelf, Wanted }
+import ./table { Table, shared }
 
 // The likeliest come first. Where several mistakes give the same fee, the first is reported.
 pub table Cause      | heading: Str {
@@ -50,31 +51,54 @@ fn misapplied(terms: Price, payment: Payment) -> Cause? {
   (down, up) = (terms.limit(exact / whole_rate), terms.limit(exact.ceil_div(whole_rate)))
   if payment.charged == down or payment.charged == up { return :rounding }
 
-  parts = installments.split(payment.amount, payment.installments)
-  if payment.charged == parts.sum(part => Int(terms.fee(part))) { :per_installment } else { none }
+  parts = installments.divide(payment.amount, payment.installments)
+  var total = (payment.installments - parts.larger) * terms.fee(parts.part)
+  if parts.larger > 0 { total += parts.larger * terms.fee(parts.part + 1) }
+  if payment.charged == total { :per_installment } else { none }
 }
+
+// A cause's position and a rule's, so that the least is the one to report.
+type Suspect = (Int, Size)
 
 // Looks for a rule that gives the charged fee, and fails no more than one condition.
 fn mistaken_rule(table: Table, payment: Payment) -> Explanation? {
-  var best: (Int, Size)? = none  // A cause's position, and a rule's.
-  table.each_rule_with_fee(payment.amount, payment.charged, rule => {
-    if mistake(table.rules[rule], payment) is some(cause) {
-      if best is not some(earlier) or (Int(cause), rule) < earlier { best = (Int(cause), rule) }
+  wanted = Wanted.new(payment.amount, payment.charged)
+  var best: Suspect? = none
+  for owner in [shared, table.owner_of_merchant(payment.merchant)] {
+    search(table, table.owner_shelves[owner], payment, wanted, edit best)
+  }
+
+  // Only other merchants' rules are left, and any other mistake is likelier than one of those.
+  if best is not some((cause, _)) or cause == Int(Cause.wrong_merchant) {
+    for shelf in [Size(shared), table.card_shelf(payment.card)] {
+      search(table, table.card_shelves[shelf], payment, wanted, edit best)
     }
-  })
+  }
 
   best.map(((cause, rule)) => Explanation { cause: Cause.all[cause], rule_used: rule })
 }
 
+simd fn search(table: Table, shelf: Shelf, payment: Payment, wanted: Wanted, edit best: Suspect?) {
+  shelf.each_rule_with(wanted, table.plan.prices, rule => {
+    if mistake(table.rules[rule], payment) is some(cause) {
+      if best is not some(earlier) or (Int(cause), rule) < earlier { best = (Int(cause), rule) }
+    }
+  })
+}
+
 // The one mistake that would lead to this rule, or none if it would take several.
-fn mistake(rule: Rule, payment: Payment) -> Cause? {
-  match Condition.all.filter(condition => not rule.passes(condition, payment)) {
-    [] => :later_rule
-    [:date] => if payment.day > rule.dates.high { :expired_rule } else { :future_rule }
-    [:card] => :wrong_card
-    [:merchant] => :wrong_merchant
-    [:amount] => :wrong_amount
-    [:installments] => :wrong_installments
-    else => none
+inline fn mistake(rule: Rule, payment: Payment) -> Cause? {
+  var failures = 0
+  for condition in Condition.all {
+    (range, value) = (rule.range(condition), payment.value(condition))
+    failures += Int(value < range.low) + Int(value > range.high)
   }
+
+  if failures > 1 { return none }
+  if payment.day > rule.dates.high { return :expired_rule }
+  if payment.day < rule.dates.low { return :future_rule }
+  if not rule.passes(:card, payment) { return :wrong_card }
+  if not rule.passes(:merchant, payment) { return :wrong_merchant }
+  if not rule.passes(:amount, payment) { return :wrong_amount }
+  if rule.passes(:installments, payment) { :later_rule } else { :wrong_installments }
 }

@@ -23,6 +23,20 @@ pub fn split(total: Centavos, count: Count) -> List<Centavos> {
   parts
 }
 
+// The same installments, without a list: the first `larger` of them are a centavo more than `part`.
+pub data Division { part: Centavos, larger: Size }
+
+pub inline fn divide(total: Centavos, count: Count) -> Division {
+  claim result.part * count + result.larger == total and result.larger < count
+
+  Division { part: total / count, larger: total % count }
+}
+
+test "a division has the installments of a split" (total: Centavos, count: Count) {
+  Division { part, larger } = divide(total, count)
+  expect split(total, count) == List.filled_by(count, index => part + Int(index < larger))
+}
+
 expect split(100_00, 3) == [33_34, 33_33, 33_33]
 expect split(2, 4) == [1, 1, 0, 0]
 expect split(money.max_centavos, 1) == [money.max_centavos]

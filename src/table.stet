@@ -3,10 +3,10 @@
 // Rules share most of their limits, such as the day on which a contract starts. So the limits on
 // each condition are gathered into one sorted list of *cuts*, and a payment is compared with each
 // cut only once, however many rules name it.
-import ./money { Centavos }
 import ./plan { Plan }
 import ./price { Price }
 import ./rules { Condition, Range, Rule }
+import ./shelf { Shelf }
 
 // A rule's range, as two positions in the cuts. It has the values that are at least the first cut,
 // and below the end one.
@@ -76,6 +76,10 @@ pub type Table {
   pub readonly plan: Plan,
   pub readonly rules_by_owner: List<List<Size>>,
   owners: List<Owner>,  // Those of the merchants with low numbers, which is all that a file has.
+
+  // Each owner's rules, and the merchants' own rules again, by card type.
+  pub readonly owner_shelves: List<Shelf>,
+  pub readonly card_shelves: List<Shelf>,
 }
   claim @axes.size == Condition.all.size
   claim every condition: Condition {
@@ -93,7 +97,13 @@ pub fn Table.new(take rules: List<Rule>) -> Table {
   rules_by_owner = merchants.rules_by_owner()
   owners = List.filled_by(merchants.cuts.size, merchant => merchants.owner_at(merchant))
   plan = Plan.new(rules, axes, rules_by_owner)
-  Table { rules, axes, price_families, plan, rules_by_owner, owners }
+  owner_shelves = rules_by_owner.map(own => Shelf.new(own, plan.prices))
+  card_shelves = axes[Int(Condition.card)].rules_by_owner().map(for_card => {
+    owned = for_card.filter(rule => merchants.owner_of(merchants.spans[rule]) != shared)
+    Shelf.new(owned, plan.prices)
+  })
+
+  Table { rules, axes, price_families, plan, rules_by_owner, owners, owner_shelves, card_shelves }
 }
 
 fn Axis.rules_by_owner(self) -> List<List<Size>> {
@@ -124,14 +134,5 @@ fn families_of(prices: [Price]) -> List<List<Size>> {
 
 pub fn Table.axis(self, condition: Condition) -> read Axis { @axes[Int(condition)] }
 
-// Visits each rule whose price gives this fee on this amount, in no useful order. Fees only rise
-// within a family, so most of a large table is never looked at.
-pub fn Table.each_rule_with_fee(self, amount: Centavos, fee: Centavos, visit: fn(Size)) {
-  for family in @price_families {
-    first = family.partition_point(rule => @rules[rule].price.fee(amount) < fee)
-    for rule in family[first..] {
-      if @rules[rule].price.fee(amount) != fee { break }
-      visit(rule)
-    }
-  }
-}
+// The merchants' own rules that may be for this card type are on this shelf, or on the shared one.
+pub fn Table.card_shelf(self, card: Size) -> Size { @axis(:card).owner_at(card) }
