@@ -1,45 +1,37 @@
-// A run of payments, matched against the table. The rest is worked out when a command asks for it.
-import ./batch { Batch }
+// One core's view of a batch of payments: their rules and fees, the likely causes of wrong ones,
+// and their cheaper rates. It's used again for batch after batch.
 import ./causes { Explanation }
 import ./cheaper { Obstacle }
 import ./columns { Columns }
-import ./mask { lanes }
+import ./finder { Finder }
+import ./mask { Lane }
 import ./matcher { Matcher }
-import ./rules { Match, Payment }
+import ./rules { Match }
+import ./shortlist { Shortlists }
 import ./table { Table }
-import ./usage { Tally }
 
 pub type Audit {
   pub readonly table: read Table,
-  pub readonly payments: [Payment],
-  pub readonly dues: List<Match?>,  // Each payment's rule and fee, or none if no rule fits.
-  pub readonly tally: Tally,
+  pub readonly matcher: Matcher,
+  pub readonly finder: Finder = Finder.new(),
 }
 
-pub fn Audit.new(table: Table, payments: [Payment]) -> Audit {
-  var matcher = Matcher.new(table), dues = List<Match?>()
-  for batch in payments.chunks(lanes) {
-    matcher.match_all(Columns.of(batch))
-    for lane in 0..batch.size { dues.push(matcher.due(lane)) }
-  }
+pub fn Audit.new(table: Table) -> Audit { Audit { table, matcher: Matcher.new(table) } }
 
-  Audit { table, payments, dues, tally: matcher.tally }
+pub fn Audit.match_all(edit self, batch: Columns) { @matcher.match_all(batch) }
+
+// Matches the batch, and finds its cheaper rates too.
+pub fn Audit.find_all(edit self, batch: Columns, shortlists: Shortlists?) {
+  @matcher.match_all(batch)
+  @finder.find_all(@matcher, batch, shortlists)
 }
 
 // Returns none if the payment's fee is right, or it has no rule.
-pub fn Audit.explanation(self, index: Size) -> Explanation? {
-  due = try @dues[index]
-  causes.explain(@table, @table.rules[due.rule].price, @payments[index])
+pub fn Audit.explanation(self, batch: Columns, lane: Lane) -> Explanation? {
+  due = try @matcher.due(lane)
+  causes.explain(@table, @table.plan.prices[due.rule], batch.payment(lane))
 }
 
-// For each payment, the cheapest rule that only this obstacle keeps it from.
-pub fn Audit.near_misses(self, obstacle: Obstacle) -> List<Match?> {
-  var misses = List<Match?>()
-  for payments in @payments.chunks(lanes) {
-    batch = Batch.new(@table, payments)
-    dues = @dues[misses.size..misses.size + batch.payments.size]
-    misses.append(cheaper.near_misses(batch, dues, obstacle))
-  }
-
-  misses
+pub fn Audit.near_miss(self, lane: Lane, obstacle: Obstacle) -> Match? {
+  @finder.miss(@matcher, lane, obstacle)
 }

@@ -1,4 +1,6 @@
 import random
+import ./findings
+import ./mask { lanes }
 import ./plain
 import ./samples
 
@@ -6,7 +8,7 @@ test "each payment of several batches gets the plain search's rule and fee" {
   var rng = random.new(7)
   table = Table.new(samples.any_rules(edit rng, 12))
   payments = samples.any_payments(edit rng, each(0, lanes, 2 * lanes + 1))
-  expect Audit.new(table, payments).dues
+  expect findings.dues(table, payments)
     == payments.map(payment => plain.search(table.rules, payment))
 }
 
@@ -14,7 +16,8 @@ test "a payment's near misses don't depend on the payments beside it" {
   var rng = random.new(7)
   table = Table.new(samples.any_rules(edit rng, 12))
   payments = samples.any_payments(edit rng, lanes + 70)
-  obstacle = each(Obstacle.all)
-  expect Audit.new(table, payments).near_misses(obstacle)
-    == payments.flat_map(payment => Audit.new(table, [payment]).near_misses(obstacle))
+  together = findings.near_misses(table, payments)
+  for index, payment in payments {
+    expect findings.near_misses(table, [payment]).flatten() == together.map(misses => misses[index])
+  }
 }

@@ -1,16 +1,17 @@
 import random
-import ./audit { Audit }
+import ./findings
 import ./plain
 import ./price { Price }
 import ./rules { Payment, Range, Rule }
 import ./samples
+import ./shortlist { Shortlists }
 import ./table { Table }
 
 const sale = Payment { day: 10, card: 1, merchant: 1, amount: 100_00, installments: 7, charged: 0 }
 
 fn misses(rules: [Rule], payments: [Payment], obstacle: Obstacle) -> List<Match?> {
   table = Table.new(copy rules)
-  Audit.new(table, payments).near_misses(obstacle)
+  findings.near_misses(table, payments)[Int(obstacle)]
 }
 
 fn for_installments(low: rules.Value, high: rules.Value, percent: u8) -> Rule {
@@ -85,4 +86,12 @@ test "a full batch has near misses of each kind, and they're the model's" {
   expected = payments.map(payment => model(rules, payment, obstacle))
   expect expected.any(miss => miss is not none)
   expect misses(rules, payments, obstacle) == expected
+}
+
+test "shortlists give the model's near misses too" (seed: u32) {
+  var rng = random.new(seed)
+  table = Table.new(samples.any_deals(edit rng, 1 + rng.below(16)))
+  payments = samples.any_payments(edit rng, 8)
+  expect findings.near_misses(table, payments, Shortlists.new(table))
+    == Obstacle.all.map(obstacle => payments.map(each => model(table.rules, each, obstacle)))
 }

@@ -78,3 +78,10 @@ pub inline fn Comparison.mark_bands(self, edit seen: [Bool]) {
     seen[@reached + at] |= not @masks[at].without(@masks[at + 1]).is_empty()
   }
 }
+
+// Each payment's band, as the position of the cut that starts it. One below every cut gets 0.
+pub simd fn Comparison.bands(self) -> [u32; lanes] {
+  var found = [u32(max(@reached - 1, 0)); lanes]
+  for at in 1..@masks.size - 1 { @masks[at].add_to(edit found, u32(@reached + at > 1)) }
+  found
+}

@@ -67,6 +67,16 @@ pub fn date_cuts(table: Table, rules: [Size]) -> List<Size> {
 
 pub fn Grid.period_count(self) -> Size { max(@period_cuts.size - 1, 0) }
 
+pub inline fn Grid.each_cell(self, layout: Layout, visit: fn(Cell)) {
+  for amount in 0..layout.amounts {
+    for period in 0..@period_count() {
+      for card in 0..layout.cards {
+        for count in 0..layout.counts { visit(Cell { amount, period, card, count }) }
+      }
+    }
+  }
+}
+
 // Visits the local rules that fit a cell, in order.
 pub inline fn Grid.each_fit(self, cell: Cell, visit: fn(Size)) {
   for word in 0..@amounts.word_count {

@@ -2,12 +2,13 @@ import cli
 import io
 import system
 import ./export
+import ./page { Page }
 import ./report
 import ./rule_file { Contract }
 import ./sheet { BadFile }
-import ./statement { Page }
+import ./shortlist
+import ./statement
 import ./summary { Summary }
-import ./table { Table }
 
 // Recalculates the fee on every card payment from an ordered table of rules.
 type Command =
@@ -27,6 +28,8 @@ data ReportOptions {
 Command is cli.Cli
 ReportOptions is cli.Cli
 
+const usual_row_bytes = 64
+
 type Failure = bad_input(Text) | lost_output(Text)
 
 fn read_file(file: cli.File) -> List<u8> {
@@ -44,10 +47,10 @@ fn read_contract(file: cli.File) -> Contract {
 
 fn map_statement<T: Owned>(
   file: cli.File,
+  bytes: [u8],
   contract: Contract,
-  work: pure fn(Page) -> T,
+  work: pure fn(Page) -> T fails BadFile,
 ) -> List<T> {
-  bytes = read_file(file)
   statement.map_pages(bytes, contract, work) catch e { fail refusal(file, e) }
 }
 
@@ -64,17 +67,26 @@ fn print_csv(
   rules: cli.File,
   payments: cli.File,
   header: Str,
-  rows: pure fn(Table, Page) -> Text,
+  rows: pure fn(Page) -> Text fails BadFile,
 ) -> u8 {
   contract = read_contract(rules)
-  print(header, map_statement(payments, contract, page => rows(contract.table, page)))
+  print(header, map_statement(payments, read_file(payments), contract, rows))
+  0
+}
+
+fn print_near_misses(rules: cli.File, payments: cli.File) -> u8 {
+  (contract, bytes) = (read_contract(rules), read_file(payments))
+  shortlists = shortlist.for_statement(contract.table, bytes.size / usual_row_bytes)
+  pages = map_statement(payments, bytes, contract, page => export.near_misses(page, shortlists))
+  print(export.near_misses_header, pages)
   0
 }
 
 // Returns 1 if there's a wrong fee or an unmatched payment, as diff does for a difference.
 fn print_report(rules: cli.File, payments: cli.File, top: Size) -> u8 {
-  contract = read_contract(rules)
-  pages = map_statement(payments, contract, page => Summary.of_page(contract.table, page, top))
+  (contract, bytes) = (read_contract(rules), read_file(payments))
+  shortlists = shortlist.for_statement(contract.table, bytes.size / usual_row_bytes)
+  pages = map_statement(payments, bytes, contract, page => Summary.of_page(page, shortlists, top))
   var summary = Summary.empty(contract.table, top)
   for page in take pages { summary.merge(page) }
   print(report.text(contract, summary), [])
@@ -87,8 +99,7 @@ fn run(command: Command) -> u8 {
     :lines(rules, payments) => print_csv(rules, payments, export.lines_header, export.lines)
     :installments(rules, payments) =>
       print_csv(rules, payments, export.schedule_header, export.schedule)
-    :cheaper(rules, payments) =>
-      print_csv(rules, payments, export.near_misses_header, export.near_misses)
+    :cheaper(rules, payments) => print_near_misses(rules, payments)
   }
 }
 

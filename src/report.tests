@@ -1,5 +1,5 @@
 import random
-import ./audit { Audit }
+import ./findings
 import ./names { Names }
 import ./plain
 import ./rule_file
@@ -47,10 +47,10 @@ fn read_value(word: Str, condition: Condition) -> rules.Value {
 fn follow_advice(rules: [Rule], payments: [Payment], obstacle: Obstacle) -> Int {
   condition = obstacle.condition else panic("the obstacle has no advice")
   contract = Contract { table: Table.new(copy rules), cards: Names.new(), merchants: Names.new() }
-  audit = Audit.new(contract.table, payments)
+  dues = findings.dues(contract.table, payments)
   var group = Ranking.new<NearMiss>(payments.size)
-  for index, miss in audit.near_misses(obstacle) {
-    if miss is some(cheaper) and audit.dues[index] is some(due) {
+  for index, miss in findings.near_misses(contract.table, payments)[Int(obstacle)] {
+    if miss is some(cheaper) and dues[index] is some(due) {
       listed = Listed { id: "{index}", card: "x", merchant: "x", payment: payments[index] }
       group.add(due.fee - cheaper.fee, () => NearMiss { listed, due, cheaper })
     }

@@ -1,3 +1,5 @@
+import ./rules { Payment }
+
 const header = "id,date,card,merchant,amount,installments,fee"
 
 fn contract() -> Contract {
@@ -8,15 +10,24 @@ fn contract() -> Contract {
     """)
 }
 
-fn ids(text: [u8], page_bytes: Size) -> List<Text> {
-  pages = map_pages(
-    text,
-    contract(),
-    page => List.filled_by(page.payments.size, index => Text(page.labels(index).id)),
-    page_bytes,
-  )
+// Each payment, with its id, card type and merchant.
+fn read_all(text: [u8], page_bytes: Size) -> List<(Payment, List<Text>)> {
+  pages = map_pages(text, contract(), page => {
+    var found = List<(Payment, List<Text>)>()
+    page.each_batch(
+      rows => for lane, payment in rows.batch().payments() {
+        found.push((payment, [rows.id(lane), rows.card(lane), rows.merchant(lane)]))
+      }
+    )
 
-  pages.flat_map(page => page)
+    found
+  }, page_bytes)
+
+  pages.flatten()
+}
+
+fn ids(text: [u8], page_bytes: Size) -> List<Text> {
+  read_all(text, page_bytes).map(((_, labels)) => labels[0])
 }
 
 fn refusal(text: [u8], page_bytes: Size = 1000) -> Text {
@@ -26,13 +37,8 @@ fn refusal(text: [u8], page_bytes: Size = 1000) -> Text {
 
 test "each column goes to its own part of the payment, and others are ignored" {
   text = "fee,installments,amount,extra,merchant,card,date,id\n0.3,4,12.50,x,São João,credit,1970-01-06,p1"
-  page = map_pages(text, contract(), page => copy page).flat_map(
-    page => page.payments.map(
-      payment => (payment, "{page.labels(0).id}/{page.labels(0).card}/{page.labels(0).merchant}")
-    )
-  )
   payment = Payment { day: 5, card: 2, merchant: 0, amount: 12_50, installments: 4, charged: 30 }
-  expect page == [(payment, "p1/credit/São João")]
+  expect read_all(text, 1000) == [(payment, ["p1", "credit", "São João"])]
 }
 
 test "every payment is read once, wherever the pages end" {

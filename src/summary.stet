@@ -2,9 +2,11 @@
 import ./audit { Audit }
 import ./causes { Cause }
 import ./cheaper { Obstacle }
+import ./mask { Lane }
+import ./page { Page, Rows }
 import ./ranking { Ranking }
 import ./rules { Match, Payment }
-import ./statement { Page }
+import ./shortlist { Shortlists }
 import ./table { Table }
 import ./usage { Tally }
 
@@ -39,51 +41,56 @@ pub fn Summary.empty(table: Table, top: Size) -> Summary {
   }
 }
 
-pub fn Summary.of_page(table: Table, page: Page, top: Size) -> Summary {
-  audit = Audit.new(table, page.payments)
-  var summary = Summary { ..Summary.empty(table, top), tally: audit.tally }
-  for index in 0..page.payments.size { summary.add_payment(audit, page, index) }
-  for obstacle in Obstacle.all { summary.add_near_misses(audit, page, obstacle) }
+pub fn Summary.of_page(page: Page, shortlists: Shortlists?, top: Size) -> Summary {
+  var audit = Audit.new(page.contract.table), summary = Summary.empty(page.contract.table, top)
+  page.each_batch(rows => {
+    audit.find_all(rows.batch(), shortlists)
+    for lane in 0..rows.batch().size {
+      summary.add_payment(audit, rows, lane)
+      summary.add_near_misses(audit, rows, lane)
+    }
+  })
+
+  summary.tally = audit.matcher.tally
   summary
 }
 
-fn Summary.add_payment(edit self, audit: Audit, page: Page, index: Size) {
-  payment = page.payments[index]
-  due = audit.dues[index] else {
+fn Summary.add_payment(edit self, audit: Audit, rows: Rows, lane: Lane) {
+  payment = rows.batch().payment(lane)
+  due = audit.matcher.due(lane) else {
     @unmatched.add(payment, 0)
-    @unmatched_payments.push(listed(page, index))
+    @unmatched_payments.push(listed(rows, lane))
     return
   }
 
-  explanation = audit.explanation(index) else return @correct.add(payment, due.fee)
+  explanation = audit.explanation(rows.batch(), lane) else return @correct.add(payment, due.fee)
   is_over = payment.charged > due.fee
   edit totals = if is_over { @overcharged } else { @undercharged }
   totals.add(payment, due.fee)
 
   edit groups = if is_over { @overcharges } else { @undercharges }
   groups[Int(explanation.cause)].add((payment.charged - due.fee).abs(), () => Discrepancy {
-    listed: listed(page, index),
+    listed: listed(rows, lane),
     due,
     rule_used: explanation.rule_used,
   })
 }
 
-fn Summary.add_near_misses(edit self, audit: Audit, page: Page, obstacle: Obstacle) {
-  edit group = @near_misses[Int(obstacle)]
-  for index, miss in audit.near_misses(obstacle) {
-    if miss is some(cheaper) and audit.dues[index] is some(due) {
-      group.add(due.fee - cheaper.fee, () => NearMiss { listed: listed(page, index), due, cheaper })
-    }
+fn Summary.add_near_misses(edit self, audit: Audit, rows: Rows, lane: Lane) {
+  due = audit.matcher.due(lane) else return
+  for obstacle in Obstacle.all {
+    cheaper = audit.near_miss(lane, obstacle) else continue
+    edit group = @near_misses[Int(obstacle)]
+    group.add(due.fee - cheaper.fee, () => NearMiss { listed: listed(rows, lane), due, cheaper })
   }
 }
 
-fn listed(page: Page, index: Size) -> Listed {
-  labels = page.labels(index)
+fn listed(rows: Rows, lane: Lane) -> Listed {
   Listed {
-    id: labels.id,
-    card: labels.card,
-    merchant: labels.merchant,
-    payment: page.payments[index],
+    id: rows.id(lane),
+    card: rows.card(lane),
+    merchant: rows.merchant(lane),
+    payment: rows.batch().payment(lane),
   }
 }
 

@@ -11,7 +11,7 @@ fn example_summary(page_bytes: Size) -> Summary {
   pages = statement.map_pages(
     example_payments,
     contract,
-    page => Summary.of_page(table, page, 2),
+    page => Summary.of_page(page, none, 2),
     page_bytes,
   )
   for page in take pages { summary.merge(page) }

@@ -73,6 +73,11 @@ pub type Table {
   // The rules' positions, in groups that share a minimum and a cap. Each is sorted by percentage.
   pub readonly price_families: List<List<Size>>,
 
+  // A rule's *rank* is its position in those families, when they're joined end to end.
+  pub readonly by_rank: List<Size>,
+  pub readonly prices_by_rank: List<Price>,
+  pub readonly ranks: List<u32>,
+
   pub readonly plan: Plan,
   pub readonly rules_by_owner: List<List<Size>>,
   owners: List<Owner>,  // Those of the merchants with low numbers, which is all that a file has.
@@ -93,6 +98,11 @@ pub fn Table.new(take rules: List<Rule>) -> Table {
 
   axes = Condition.all.map(condition => Axis.new(rules.map(rule => rule.range(condition))))
   price_families = families_of(rules.map(rule => rule.price))
+  by_rank = price_families.flatten()
+  prices_by_rank = by_rank.map(rule => rules[rule].price)
+  var ranks = List.filled(rules.size, u32(0))
+  for rank, rule in by_rank { ranks[rule] = u32(rank) }
+
   merchants = axes[Int(Condition.merchant)]
   rules_by_owner = merchants.rules_by_owner()
   owners = List.filled_by(merchants.cuts.size, merchant => merchants.owner_at(merchant))
@@ -103,7 +113,19 @@ pub fn Table.new(take rules: List<Rule>) -> Table {
     Shelf.new(owned, plan.prices)
   })
 
-  Table { rules, axes, price_families, plan, rules_by_owner, owners, owner_shelves, card_shelves }
+  Table {
+    rules,
+    axes,
+    price_families,
+    by_rank,
+    prices_by_rank,
+    ranks,
+    plan,
+    rules_by_owner,
+    owners,
+    owner_shelves,
+    card_shelves,
+  }
 }
 
 fn Axis.rules_by_owner(self) -> List<List<Size>> {

@@ -1,5 +1,5 @@
 import random
-import ./audit { Audit }
+import ./findings
 import ./plain
 import ./price { Price }
 import ./rules { Payment, Range, Rule }
@@ -17,7 +17,7 @@ test "each way for a rule never to apply" {
     Rule { ..all, dates: one },
   ])
 
-  usages = Audit.new(table, [sale, Payment { ..sale, card: 2, merchant: 2 }]).tally.usages(table)
+  usages = findings.tally(table, [sale, Payment { ..sale, card: 2, merchant: 2 }]).usages(table)
   expect usages.map(usage => usage.idleness())
     == [:never_passed(:amount), :never_together, none, :outranked(2)]
 }
@@ -26,8 +26,8 @@ test "the counts are those of plain loops, however the payments are divided" {
   var rng = random.new(each(1, 2, 3))
   table = Table.new(samples.any_rules(edit rng, 10))
   payments = samples.any_payments(edit rng, each(2, 6, 1100))
-  var tally = copy Audit.new(table, payments[..payments.size / 2]).tally
-  tally.merge(Audit.new(table, payments[payments.size / 2..]).tally)
+  var tally = findings.tally(table, payments[..payments.size / 2])
+  tally.merge(findings.tally(table, payments[payments.size / 2..]))
   for index, usage in tally.usages(table) {
     rule = table.rules[index]
     expect usage.won == payments.count(sale => plain.search(table.rules, sale)?.rule == index)

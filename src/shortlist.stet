@@ -1,0 +1,284 @@
+// For each kind of payment, the few rules that could be its cheaper rates.
+//
+// Which rules are one step from a payment depends only on its cell, so that's worked out once for
+// each cell. Which of them is cheapest also depends on the amount, and is left for finder.stet.
+import parallel
+import ./bid { Amounts, Bid }
+import ./cheaper { Obstacle }
+import ./grid { Cell, Grid, Layout }
+import ./money
+import ./table { Owner, Span, Table, shared }
+
+// A lead is a rule's rank and an obstacle's position, with room between them for a payment's lane.
+pub type Lead = u32
+pub const rank_shift = 12
+
+// Leads are copied this many at a time, so each list of them ends with this many spare ones.
+pub const lead_width = 16
+
+// The leads of cell c are from `starts[c]` to `starts[c + 1]`.
+pub data Shortlist {
+  periods: List<u16>,  // The period of each of the table's bands of dates.
+  period_count: u16,
+  starts: List<u32> = [0],
+  leads: List<Lead> = [],
+}
+
+// Cells are in order of amount, period, card type and installments. This counts the first two.
+pub inline fn Shortlist.period_at(self, amount_band: u32, date_band: u32) -> Int {
+  Int(amount_band) * @period_count + @periods[date_band]
+}
+
+pub data Shortlists {
+  layout: Layout,
+  by_owner: List<Shortlist>,
+
+  // The leads at other merchants, which are the same for everyone. If one is the payment's own
+  // rule, it's no cheaper, and so is never shown.
+  elsewhere: Shortlist,
+}
+
+// Returns none if this many payments are better served by searching the table for each.
+pub fn for_statement(table: Table, payments: Size) -> Shortlists? {
+  if are_worthwhile(table, payments) { Shortlists.new(table) } else { none }
+}
+
+// Whether making shortlists is quicker than searching the table for each of this many payments. A
+// table whose rules all have limits of their own has far too many cells.
+fn are_worthwhile(table: Table, payments: Size) -> Bool {
+  if not are_possible(table) { return false }
+
+  Layout { amounts, cards, counts } = Layout.of(table)
+  everyones = table.rules_by_owner[shared]
+  shared_periods = grid.date_cuts(table, everyones).size
+  shapes = i128(amounts) * cards * counts
+  var cells = shapes * table.axis(:date).cuts.size, steps = 8 * cells
+  for own in table.rules_by_owner[1..] {
+    periods = shared_periods + grid.date_cuts(table, own).size
+    (rules, sides) = (everyones.size + own.size, amounts + periods + cards + counts)
+    cells += shapes * periods + table.axis(:date).cuts.size / 8
+    steps += shapes * periods * (sides + rules / 8) + rules * sides
+  }
+
+  cells <= max(payments, 1 << 20) and steps <= i128(payments) * (8 + table.rules.size / 16)
+}
+
+// The table's numbers have to fit, and each rule has to be for one merchant or all, as in a file.
+fn are_possible(table: Table) -> Bool {
+  merchants = table.axis(:merchant)
+  0 < table.rules.size < 1 << (32 - rank_shift)
+    and table.axis(:date).cuts.size <= u16.max_value()
+    and table.rules_by_owner[shared].all(
+      rule => merchants.spans[rule] == Span { first: 0, end: merchants.cuts.size - 1 }
+    )
+}
+
+pub fn Shortlists.new(table: Table) -> Shortlists {
+  require are_possible(table)
+
+  layout = Layout.of(table)
+  var by_owner = List<Shortlist>()
+  var wins_by_shape = List.filled(layout.amounts * layout.cards * layout.counts, List<Win>())
+  surveys = parallel.filled_by(table.rules_by_owner.size, owner => survey(table, u32(owner)))
+  for (shortlist, wins) in take surveys {
+    by_owner.push(shortlist)
+    for win in wins { wins_by_shape[win.shape].push(win) }
+  }
+
+  Shortlists { layout, by_owner, elsewhere: shortlist_elsewhere(table, wins_by_shape) }
+}
+
+// A merchant's own rule applies to the cells of this shape, from one band of dates up to another.
+type Win { shape: u32, rule: u32, first: u16, end: u16 }
+
+// Returns a merchant's shortlist, and where its own rules apply.
+fn survey(table: Table, owner: Owner) -> (Shortlist, List<Win>) {
+  if owner == shared { return (Shortlist { periods: [], period_count: 0 }, []) }
+
+  (kinds, layout) = (Grid.new(table, owner), Layout.of(table))
+  var periods = List.filled(table.axis(:date).cuts.size, u16(0))
+  for period in 0..kinds.period_count() {
+    periods[kinds.period_cuts[period]..kinds.period_cuts[period + 1]].fill(u16(period))
+  }
+
+  var winners = List<u32>()
+  kinds.each_cell(layout, cell => {
+    var winner = kinds.rules.size
+    kinds.each_fit(cell, rule => { winner = min(winner, rule) })
+    winners.push(u32(winner))
+  })
+
+  var shortlist = Shortlist { periods, period_count: u16(kinds.period_count()) }, wins = List<Win>()
+  var search = Search { winners, fitted_at: List.filled(kinds.rules.size + 1, -1) }
+  kinds.each_cell(layout, cell => {
+    at = shortlist.starts.size - 1
+    if (cell.period, cell.card, cell.count) == (0, 0, 0) {
+      search.enter_band(table, kinds, cell.amount)
+    }
+
+    if kinds.rules.get(search.winners[at]) is some(rule) {
+      search.add_leads(kinds, layout, cell, at, edit shortlist.leads)
+      if table.axis(:merchant).owner_of(table.axis(:merchant).spans[rule]) != shared {
+        wins.push(Win {
+          shape: u32((cell.amount * layout.cards + cell.card) * layout.counts + cell.count),
+          rule: u32(rule),
+          first: u16(kinds.period_cuts[cell.period]),
+          end: u16(kinds.period_cuts[cell.period + 1]),
+        })
+      }
+    }
+
+    shortlist.starts.push(u32(shortlist.leads.size))
+  })
+
+  shortlist.finish()
+  (shortlist, wins)
+}
+
+fn Shortlist.finish(edit self) {
+  @leads.grow_by(lead_width, 0)
+  @leads.shrink_to_fit()
+  @starts.shrink_to_fit()
+}
+
+// Finds the leads of one grid's cells. A cell with no rule has a last one that's dearer than any.
+type Search {
+  winners: List<u32>,    // Each cell's local rule.
+  fitted_at: List<Int>,  // The latest cell that each local rule fitted.
+  bids: List<Bid> = [],  // Each local rule's, in the current band of amounts.
+  front: Front = Front { amounts: Amounts { low: 0, high: 0 } },
+}
+
+fn Search.enter_band(edit self, table: Table, kinds: Grid, band: Size) {
+  amounts = amounts_in(table, band)
+  @front.amounts = amounts
+  @bids = kinds.rules.map(rule => bid_of(table, rule, amounts))
+  @bids.push(Bid { rank: 0, rate: 0, least: money.max_centavos, most: money.max_centavos })
+}
+
+fn Search.add_leads(
+  edit self,
+  kinds: Grid,
+  layout: Layout,
+  cell: Cell,
+  at: Size,
+  edit leads: List<Lead>,
+) {
+  due = @bids[@winners[at]]
+  kinds.each_fit(cell, rule => {
+    @fitted_at[rule] = at
+    if not due.is_never_dearer(@bids[rule]) { @front.add(@bids[rule]) }
+  })
+
+  @front.move_to(edit leads, :order)
+
+  // Changing one condition moves a payment along a line of cells, to whichever rules win those.
+  lines = [
+    (Obstacle.installments, cell.count, layout.counts),
+    (Obstacle.card, cell.card, layout.cards),
+    (Obstacle.date, cell.period, kinds.period_count()),
+    (Obstacle.amount, cell.amount, layout.amounts),
+  ]
+
+  var stride = 1
+  for (obstacle, own_band, band_count) in lines {
+    for band in 0..band_count {
+      rule = @winners[at + (band - own_band) * stride]
+      if (@fitted_at[rule] != at) & (not due.is_never_dearer(@bids[rule])) {
+        @front.add(@bids[rule])
+      }
+    }
+
+    @front.move_to(edit leads, obstacle)
+    stride *= band_count
+  }
+}
+
+// Here each of the table's bands of dates is a period.
+fn shortlist_elsewhere(table: Table, wins_by_shape: [List<Win>]) -> Shortlist {
+  (layout, date_count) = (Layout.of(table), table.axis(:date).cuts.size - 1)
+  shapes_per_band = layout.cards * layout.counts
+  by_shape = parallel.filled_by(
+    wins_by_shape.size,
+    shape => best_by_date(table, wins_by_shape[shape], amounts_in(table, shape / shapes_per_band)),
+  )
+
+  periods = List.filled_by(date_count, date => u16(date))
+  var all = Shortlist { periods, period_count: u16(date_count) }
+  for shapes in by_shape.chunks(shapes_per_band) {
+    for date in 0..date_count {
+      for one in shapes {
+        all.leads.extend(one.leads[one.starts[date]..one.starts[date + 1]])
+        all.starts.push(u32(all.leads.size))
+      }
+    }
+  }
+
+  all.finish()
+  all
+}
+
+// Returns one shape's leads, with a cell for each band of dates.
+fn best_by_date(table: Table, wins: [Win], amounts: Amounts) -> Shortlist {
+  var waiting = wins.map(win => (win, bid_of(table, win.rule, amounts)))
+  waiting.sort_by_int(((win, _)) => -Int(win.first))
+  var running = List<(Win, Bid)>(), front = Front { amounts }, front_ends = Int.max_value()
+  var shortlist = Shortlist { periods: [], period_count: 0 }
+  for date in 0..table.axis(:date).cuts.size - 1 {
+    var offered = running.size
+
+    // The rules that were beaten only get another chance when one that may have beaten them ends.
+    if date == front_ends {
+      running.retain(((win, _)) => win.end > date)
+      front.bids.clear()
+      (offered, front_ends) = (0, Int.max_value())
+    }
+
+    while waiting.last() is some(next) and next.0.first == date {
+      running.push(next)
+      waiting.pop()
+    }
+
+    for (win, offer) in reverse running[offered..] {
+      if front.add(offer) { front_ends = min(front_ends, win.end) }
+    }
+
+    for each in front.bids { shortlist.leads.push(lead(each, :merchant)) }
+    shortlist.starts.push(u32(shortlist.leads.size))
+  }
+
+  shortlist
+}
+
+// Bids for one band of amounts, of which none always beats another.
+type Front { amounts: Amounts, bids: List<Bid> = [] }
+
+// Returns whether the bid was kept.
+fn Front.add(edit self, offer: Bid) -> ignorable Bool {
+  amounts = @amounts
+  if @bids.any(kept => kept.always_beats(offer, amounts)) { return false }
+
+  @bids.retain(kept => not offer.always_beats(kept, amounts))
+  @bids.push(offer)
+  true
+}
+
+fn Front.move_to(edit self, edit leads: List<Lead>, obstacle: Obstacle) {
+  for each in @bids { leads.push(lead(each, obstacle)) }
+  @bids.clear()
+}
+
+fn lead(offer: Bid, obstacle: Obstacle) -> Lead { (offer.rank << rank_shift) | u32(Int(obstacle)) }
+
+fn bid_of(table: Table, rule: Size, amounts: Amounts) -> Bid {
+  Bid.new(table.ranks[rule], table.plan.prices[rule], amounts)
+}
+
+// A range may go beyond the amounts that a payment can have.
+fn amounts_in(table: Table, band: Size) -> Amounts {
+  cuts = table.axis(:amount).cuts
+  Amounts {
+    low: cuts[band].clamp(0, money.max_centavos),
+    high: (cuts[band + 1] - 1).clamp(0, money.max_centavos),
+  }
+}
