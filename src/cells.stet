@@ -1,0 +1,152 @@
+// Finds the cells of a batch of CSV rows, 64 bytes at a time.
+//
+// This takes what statements nearly always look like, and declines anything else, such as a blank
+// line, a quote inside a cell or a row of the wrong width. The CSV library then has the last word.
+import masks
+import ./mask { Lane, LaneCount, lanes }
+
+// A batch's rows are at the start of a *window* of this many bytes. So a position fits in a u16,
+// and a vector can be loaded from any position with no check.
+pub const window_bytes = (1 << 16) + 64
+const most_row_bytes = (1 << 16) - 128
+
+// Positions are stored this many at a time, which is more than 64 bytes usually have.
+const usual_separators = 10
+
+pub type Cells {
+  // Whether no cell is empty, and there are no quotes, spaces or CRs to drop.
+  pub readonly is_tidy: Bool = true,
+  pub readonly row_count: LaneCount = 0,
+
+  width: Size,
+  starts: List<u16>,  // Where each cell starts, row by row, and then where the next row would.
+}
+
+pub fn Cells.new(width: Size) -> Cells {
+  Cells { width, starts: List.filled(min(lanes * width, most_row_bytes) + 128, 0) }
+}
+
+// The number of bytes in the rows that were found.
+pub fn Cells.size(self) -> Size { @starts[@row_count * @width] }
+
+// Finds as many whole rows as fit in a batch, among a window's first `size` bytes. Returns false if
+// there's none, or if any of them is declined.
+pub simd fn Cells.find(edit self, window: [u8], size: Size) -> Bool {
+  require window.size >= window_bytes
+
+  (count, line_ends) = @find_separators(window, min(size, most_row_bytes))
+  @row_count = min(count / @width, lanes)
+
+  // Every row has the right width if its last separator is a line's end, and no others are.
+  for row in 1..@row_count + 1 {
+    if window[@starts[row * @width] -% 1] != '\n' { return false }
+  }
+
+  beyond = @starts[@row_count * @width + 1..count + 1].count(start => window[start -% 1] == '\n')
+  @row_count > 0 and line_ends - beyond == @row_count and (@is_tidy or @is_well_formed(window))
+}
+
+// Returns the number of commas and LFs that it found outside quotes, and how many were LFs.
+inline fn Cells.find_separators(edit self, window: [u8], size: Size) -> (Size, Size) {
+  require window.size >= window_bytes, size <= most_row_bytes
+
+  wanted = lanes * @width
+  edit starts = @starts[1..]
+  var at: Size = 0, count: Size = 0, line_ends: Size = 0
+  var untidy = u64(0), after_separator = u64(1), in_quotes = u64(0)
+  while at < size and count < wanted {
+    present = if size - at >= 64 { u64.max_value() } else { (u64(1) << (size - at)) - 1 }
+    breaks = masks.bitmask_x64(k => window[at + k] == '\n')
+    var found = (masks.bitmask_x64(k => window[at + k] == ',') | breaks) & present
+
+    // As a signed byte, one that isn't ASCII is below the quote too.
+    unusual = masks.bitmask_x64(k => i8.wrap(window[at + k]) <= 0x22) & ~breaks
+    untidy |= (unusual & present) | (found & ((found <<% 1) | after_separator))
+    after_separator = found >> 63
+    if untidy != 0 {
+      quoted = running_parity(masks.bitmask_x64(k => window[at + k] == '"')) ^ in_quotes
+      found &= ~quoted
+      in_quotes = 0 -% (quoted >> 63)
+    }
+
+    line_ends += (found & breaks).count_ones()
+    edit next = starts[count..count + 64]
+    count += found.count_ones()
+    store_starts(found, at + 1, edit next)
+    at += 64
+  }
+
+  @is_tidy = untidy == 0
+  (count, line_ends)
+}
+
+// What's stored after the last set bit's position means nothing.
+inline fn store_starts(separators: u64, offset: Size, edit starts: [u16]) {
+  require starts.size == 64
+
+  var left = separators
+  for k in 0..usual_separators {
+    starts[k] = u16.wrap(offset + left.trailing_zeros())
+    left = masks.clear_first_set_bit(left)
+  }
+
+  for k in usual_separators..separators.count_ones() {
+    starts[k] = u16.wrap(offset + left.trailing_zeros())
+    left = masks.clear_first_set_bit(left)
+  }
+}
+
+// Sets each bit that has an odd number of set bits at or below it.
+inline fn running_parity(bits: u64) -> u64 {
+  var parity = bits
+  for step in 0..6 { parity ^= parity <<% (1 << step) }
+  parity
+}
+
+// Whether the rows are UTF-8, each CR ends a row, and each quote is one of a pair around a cell.
+simd fn Cells.is_well_formed(self, window: [u8]) -> Bool {
+  require window.size >= window_bytes
+
+  text = window[..@size()]
+  var returns = text.count(byte => byte == '\r'), quotes = text.count(byte => byte == '"')
+  for row in 1..@row_count + 1 { returns -= Int(window[@starts[row * @width] - 2] == '\r') }
+  if quotes > 0 {
+    for cell in 0..@row_count * @width {
+      (start, end) = (@starts[cell], @starts[cell + 1] - 1)
+      if window[start] != '"' { continue }
+
+      last = end - 1 - u16(Int(window[end - 1] == '\r'))
+      if last == start or window[last] != '"' { return false }
+      quotes -= 2
+    }
+  }
+
+  returns == 0 and quotes == 0 and text.utf8() is not none
+}
+
+// Passes on where each row's cell in this column starts and ends, without its quotes or spaces.
+pub inline fn Cells.each_in(self, window: [u8], column: Size, visit: fn(Lane, u16, u16)) {
+  require window.size >= window_bytes
+
+  (starts, width) = (@starts[..], @width)
+  var at = column
+  if @is_tidy {
+    for lane in 0..@row_count {
+      end = starts[at + 1] -% 1
+      visit(lane, starts[at], end)
+      at += width
+    }
+  } else {
+    for lane in 0..@row_count {
+      var end = starts[at + 1] -% 1, start = starts[at]
+      while start < end and is_padding(window[start]) { start += 1 }
+      while start < end and is_padding(window[end - 1]) { end -= 1 }
+      visit(lane, start, end)
+      at += width
+    }
+  }
+}
+
+inline fn is_padding(byte: u8) -> Bool {
+  byte <= '"' and byte is '"' | ' ' | '\t' | '\n' | 0x0c | '\r'
+}
