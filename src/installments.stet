@@ -6,6 +6,8 @@ pub const max_count = 999
 
 pub type Count = Int where 1 <= it <= max_count
 
+pub fn parse_count(text: Str) -> Count? { Count.of(try text.parse_digits(10)) }
+
 // The centavos that don't divide evenly go to the first installments, one each.
 pub fn split(total: Centavos, count: Count) -> List<Centavos> {
   claim result.size == count

@@ -1,9 +1,11 @@
 // Reads the rows of one page of a statement, a batch at a time.
+import ./cells { window_bytes }
 import ./columns { Columns }
 import ./mask { Lane, lanes }
 import ./rule_file { Contract }
 import ./rules { Payment }
-import ./sheet { Cell, Header }
+import ./scanner { Scanner }
+import ./sheet { BadFile, Cell, Header }
 
 pub type Column = id | date | card | merchant | amount | installments | fee
 
@@ -18,6 +20,9 @@ pub data Parsed {
   merchants: Places = Places {},
 }
 
+// A text goes on for at least this many bytes from the start of any label, for a vector to load.
+pub const label_slack = 64
+
 pub data Rows { parsed: read Parsed, text: [u8] }
 
 pub inline fn Rows.batch(self) -> read Columns { @parsed.batch }
@@ -29,23 +34,43 @@ fn Rows.label(self, places: Places, lane: Lane) -> Text {
   @text[places.starts[lane]..places.ends[lane]].utf8() else panic("a page is UTF-8")
 }
 
-// Some whole rows of a statement, not yet read.
-pub data Page { bytes: [u8], header: read Header, contract: read Contract }
+// Some whole rows of a statement, not yet read. They're the first `size` bytes, and a window's
+// worth of any bytes follows them.
+pub data Page { bytes: [u8], size: Size, header: read Header, contract: read Contract }
+  where size + window_bytes <= bytes.size
 
 // A failure's line is counted from the start of the page.
 pub fn Page.each_batch(self, visit: fn(Rows)) {
-  var parsed = Parsed {}, labels = List<u8>()
-  sheet.each_row(@bytes, cells => {
-    if parsed.batch.size == lanes {
-      visit(Rows { parsed, text: labels })
-      parsed.batch.size = 0
-      labels.clear()
-    }
+  var scanner = Scanner.new(@header), parsed = Parsed {}, at: Size = 0
+  while at < @size {
+    window = @bytes[at..]
+    at += scanner.read(window, @size - at, @contract, edit parsed)
+      else return @each_plain_batch(at, edit parsed, visit)
+    visit(Rows { parsed, text: window })
+  }
+}
 
+// Reads the rest of the page with the CSV library, which takes any row, or says what's wrong.
+fn Page.each_plain_batch(self, from: Size, edit parsed: Parsed, visit: fn(Rows)) {
+  // Starting at the last row's LF keeps the next bytes from being taken for a byte-order mark.
+  start = max(from - 1, 0)
+  var labels = List<u8>()
+  parsed.batch.size = 0
+  sheet.each_row(@bytes[start..@size], cells => {
     @add_row(cells, edit parsed, edit labels)
-  })
+    if parsed.batch.size == lanes { hand_on(edit parsed, edit labels, visit) }
+  }) catch e {
+    fail BadFile { ..e, line: e.line + @bytes[..start].count(byte => byte == '\n') }
+  }
 
-  if parsed.batch.size > 0 { visit(Rows { parsed, text: labels }) }
+  if parsed.batch.size > 0 { hand_on(edit parsed, edit labels, visit) }
+}
+
+fn hand_on(edit parsed: Parsed, edit labels: List<u8>, visit: fn(Rows)) {
+  labels.grow_by(label_slack, 0)
+  visit(Rows { parsed, text: labels })
+  parsed.batch.size = 0
+  labels.clear()
 }
 
 fn Page.add_row(self, cells: [Text], edit parsed: Parsed, edit labels: List<u8>) {

@@ -27,7 +27,7 @@ fn first_line_not_utf8(bytes: [u8]) -> Int {
 }
 
 // Where each column that's needed is, in a file's rows.
-pub type Header { positions: List<Size>, width: Size }
+pub type Header { pub readonly positions: List<Size>, pub readonly width: Size }
 
 pub fn Header.new(cells: [Text], names: [Str]) -> Header {
   positions: List<Size> = names.map(name => {
@@ -83,9 +83,6 @@ pub fn Cell.percent(self) -> Rate {
 }
 
 pub fn Cell.count(self) -> installments.Count {
-  if @text.parse_digits(10) is some(number) and installments.Count.of(number) is some(count) {
-    return count
-  }
-
-  fail @refusal("a whole number from 1 to {installments.max_count}")
+  installments.parse_count(@text)
+    else fail @refusal("a whole number from 1 to {installments.max_count}")
 }

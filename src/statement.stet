@@ -1,6 +1,7 @@
 // Reads a settlement statement from CSV, a page at a time and on all cores.
 import parallel
 import csv/split
+import ./cells { window_bytes }
 import ./page { Column, Page }
 import ./rule_file { Contract }
 import ./sheet { BadFile, Header }
@@ -27,7 +28,9 @@ pub fn map_pages<T: Owned>(
   header = found else fail BadFile { line: 1, message: "the header is missing" }
   parallel.filled_by(bounds.size - 1, index => {
     (start, end) = (bounds[index], bounds[index + 1])
-    work(Page { bytes: bytes[start..end], header, contract }) catch e {
+    var padded = copy bytes[start..end]
+    padded.grow_by(window_bytes, 0)
+    work(Page { bytes: padded, size: end - start, header, contract }) catch e {
       fail BadFile { ..e, line: e.line + bytes[..start].count(byte => byte == '\n') }
     }
   })

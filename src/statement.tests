@@ -67,3 +67,10 @@ test "a refund, a decimal comma or a stray quote is refused" {
     == "2: has 8 cells, and the header has 7"
   expect refusal("{header}\na\",2026-01-01,debit,acme,1,1,0\n", each(1, 1000)).starts_with("2: ")
 }
+
+test "an unusual row after a batch of ordinary ones is read, or reported with its line" {
+  rest = ",2026-01-01,debit,acme,1.00,1,0.00\n"
+  start = "{header}\n{"a{rest}".repeat(512)}"
+  expect ids("{start}\u{feff}b{rest}\n\"c\"\"\"{rest}", 100_000)[511..] == ["a", "\u{feff}b", "c\""]
+  expect refusal("{start}b{rest}{rest}", 100_000) == "515: id is empty"
+}

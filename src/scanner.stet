@@ -1,0 +1,235 @@
+// Reads a batch of ordinary rows, a column at a time.
+//
+// Each cell's first bytes are copied into a lane, and vector loops then read all the cells that
+// have the usual form. The others, such as 12.5 or 29 February, go to the plain code for that one
+// cell.
+import time
+import ./cells { Cells, window_bytes }
+import ./columns { Columns }
+import ./installments
+import ./mask { Lane, lanes }
+import ./money { Centavos }
+import ./names { Names }
+import ./page { Column, Parsed, Places }
+import ./rule_file { Contract }
+import ./sheet { Header }
+
+pub type Scanner {
+  header: read Header,
+  cells: Cells,
+
+  // For each cell of the current column: where it starts, its size, its first eight bytes, the two
+  // after those if it's a date, and 1 if the vector loop couldn't read it.
+  starts: [u16; lanes] = [0; lanes],
+  sizes: [u32; lanes] = [0; lanes],
+  words: [u64; lanes] = [0; lanes],
+  tails: [u32; lanes] = [0; lanes],
+  unread: [u32; lanes] = [0; lanes],
+}
+
+pub fn Scanner.new(header: Header) -> Scanner { Scanner { header, cells: Cells.new(header.width) } }
+
+// Reads rows from a window's first `size` bytes, and returns how many bytes they take. Returns none
+// if any of them is bad or unusual.
+pub fn Scanner.read(
+  edit self,
+  window: [u8],
+  size: Size,
+  contract: Contract,
+  edit parsed: Parsed,
+) -> Size? {
+  require window.size >= window_bytes
+
+  is_read = @read_numbers(window, size, edit parsed.batch)
+    and @find_labels(window, :id, edit parsed.ids)
+    and @read_names(window, :card, contract.cards, edit parsed.cards, edit parsed.batch.cards)
+    and @read_names(
+      window,
+      :merchant,
+      contract.merchants,
+      edit parsed.merchants,
+      edit parsed.batch.merchants,
+    )
+  if is_read { @cells.size() } else { none }
+}
+
+fn Scanner.read_numbers(edit self, window: [u8], size: Size, edit batch: Columns) -> Bool {
+  if not @cells.find(window, size) { return false }
+
+  batch.size = @cells.row_count
+  @read_days(window, edit batch.days)
+    and @read_amounts(window, :amount, edit batch.amounts)
+    and @read_counts(window, edit batch.counts)
+    and @read_amounts(window, :fee, edit batch.charged)
+}
+
+// Returns false if a label is empty.
+fn Scanner.find_labels(self, window: [u8], column: Column, edit places: Places) -> Bool {
+  require window.size >= window_bytes
+
+  var is_any_empty = false
+  @cells.each_in(window, @header.positions[Int(column)], (lane, start, end) => {
+    (places.starts[lane], places.ends[lane]) = (start, end)
+    is_any_empty |= start == end
+  })
+
+  not is_any_empty
+}
+
+simd fn Scanner.read_names(
+  self,
+  window: [u8],
+  column: Column,
+  names: Names,
+  edit places: Places,
+  edit numbers: [Size; lanes],
+) -> Bool {
+  require window.size >= window_bytes
+
+  var is_any_empty = false
+  @cells.each_in(window, @header.positions[Int(column)], (lane, start, end) => {
+    (places.starts[lane], places.ends[lane]) = (start, end)
+    is_any_empty |= start == end
+    numbers[lane] = names.number_at(window[start..], end -% start)
+  })
+
+  not is_any_empty
+}
+
+inline fn Scanner.gather(edit self, window: [u8], column: Column) {
+  require window.size >= window_bytes
+
+  @cells.each_in(window, @header.positions[Int(column)], (lane, start, end) => {
+    (@starts[lane], @sizes[lane]) = (start, end -% start)
+    @words[lane] = window.load_le64(start)
+    if column is :date { @tails[lane] = window.load_le16(Int(start) + 8) }
+  })
+}
+
+// Passes on the cells that the vector loop couldn't read, and returns whether `parse` took them
+// all.
+inline fn Scanner.read_rest(self, window: [u8], parse: fn(Lane, Str) -> Bool) -> Bool {
+  var are_good = true
+  mask
+    .of_lanes(lane => @unread[lane] != 0)
+    .intersection(mask.first_lanes(@cells.row_count))
+    .each(lane => {
+      text = window[@starts[lane]..][..@sizes[lane]].utf8() else panic("cells are UTF-8")
+      are_good &= parse(lane, text)
+    })
+
+  are_good
+}
+
+// In the loops below, a lane that's marked as unread holds nonsense, which is free to wrap.
+
+simd fn Scanner.read_amounts(
+  edit self,
+  window: [u8],
+  column: Column,
+  edit amounts: [Centavos; lanes],
+) -> Bool {
+  require window.size >= window_bytes
+
+  @gather(window, column)
+  for row in 0..(@cells.row_count + 7) / 8 {
+    var values: [Centavos; 8] = [0; 8], unread = [u32(0); 8]
+    for k in 0..8 {
+      // From 0.00 to 99999.99. Moving it to the word's end drops what follows, and pads it with 0s.
+      size = u64(@sizes[8 * row + k])
+      padded = (@words[8 * row + k] ^ 0x3030_3030_3030_3030) <<% Int((0 -% (size << 3)) & 63)
+      digits = padded ^ 0x0000_1e00_0000_0000
+      too_high = ((digits +% 0x7676_7f76_7676_7676) | digits) & 0x8080_8080_8080_8080
+      unread[k] = if (too_high != 0) | (size -% 4 > 4) { 1 } else { 0 }
+      values[k] = eight_digits((digits & 0x0f0f_0000_0000_0000) | ((digits & 0x0f_0f0f_0f0f) << 8))
+    }
+
+    for k in 0..8 { amounts[8 * row + k] = values[k] }
+    for k in 0..8 { @unread[8 * row + k] = unread[k] }
+  }
+
+  @read_rest(window, (lane, text) => {
+    amounts[lane] = money.parse_amount(text) else return false
+    true
+  })
+}
+
+// Each byte is a digit, and the lowest byte is the first.
+inline fn eight_digits(digits: u64) -> Int {
+  pairs = ((digits <<% 3) +% (digits <<% 1) +% (digits >> 8)) & 0x00ff_00ff_00ff_00ff
+  (first, last) = (pairs & 0xffff_ffff, pairs >> 32)
+  Int((((first * 0x64_0001) >> 16) & 0xffff) * 10_000 + (((last * 0x64_0001) >> 16) & 0xffff))
+}
+
+simd fn Scanner.read_counts(
+  edit self,
+  window: [u8],
+  edit counts: [installments.Count; lanes],
+) -> Bool {
+  require window.size >= window_bytes
+
+  @gather(window, :installments)
+  for row in 0..(@cells.row_count + 15) / 16 {
+    var values: [installments.Count; 16] = [1; 16], unread = [u32(0); 16]
+    for k in 0..16 {
+      // From 1 to 99.
+      size = @sizes[16 * row + k]
+      digits = (u32.wrap(@words[16 * row + k]) ^ 0x3030) <<% Int((0 -% (size <<% 3)) & 31)
+      count = ((digits >> 16) & 15) * 10 + ((digits >> 24) & 15)
+      unread[k] = if (not_digits(digits) != 0) | (size -% 1 > 1) | (count == 0) { 1 } else { 0 }
+      values[k] = max(count, 1)
+    }
+
+    for k in 0..16 { counts[16 * row + k] = values[k] }
+    for k in 0..16 { @unread[16 * row + k] = unread[k] }
+  }
+
+  @read_rest(window, (lane, text) => {
+    counts[lane] = installments.parse_count(text) else return false
+    true
+  })
+}
+
+// This is 0 only if each byte is from 0 to 9.
+inline fn not_digits(bytes: u32) -> u32 { ((bytes +% 0x7676_7676) | bytes) & 0x8080_8080 }
+
+simd fn Scanner.read_days(edit self, window: [u8], edit days: [time.DayNumber; lanes]) -> Bool {
+  require window.size >= window_bytes
+
+  @gather(window, :date)
+  for row in 0..(@cells.row_count + 15) / 16 {
+    var values: [time.DayNumber; 16] = [0; 16], unread = [u32(0); 16]
+    for k in 0..16 {
+      // 20YY-MM-DD, where every fourth year is a leap year.
+      yy = u32.wrap(@words[16 * row + k]) ^ 0x3030_3032
+      mm = u32(@words[16 * row + k] >> 32) ^ 0x2d30_302d
+      dd = @tails[16 * row + k] ^ 0x3030
+      wrong_bytes =
+        not_digits(yy) | not_digits(mm) | not_digits(dd) | (yy & 0xffff) | (mm & 0xff00_00ff)
+      (year, month, day) = (two_digits(yy >> 16), two_digits(mm >> 8), two_digits(dd))
+      month_days = if month == 2 { 28 } else { 30 + ((month ^ (month >> 3)) & 1) }
+      is_unusual = (@sizes[16 * row + k] != 10) | (month -% 1 >= 12) | (day -% 1 >= month_days)
+      unread[k] = if (wrong_bytes != 0) | is_unusual { 1 } else { 0 }
+      values[k] = day_number(year, month, day)
+    }
+
+    for k in 0..16 { days[16 * row + k] = values[k] }
+    for k in 0..16 { @unread[16 * row + k] = unread[k] }
+  }
+
+  @read_rest(window, (lane, text) => {
+    days[lane] = time.Date.parse(text)?.day_number() else return false
+    true
+  })
+}
+
+inline fn two_digits(bytes: u32) -> u32 { (bytes & 15) * 10 + ((bytes >> 8) & 15) }
+
+// Counts years from March 1996, so that a leap day is the last of every fourth one.
+inline fn day_number(year_in_century: u32, month: u32, day: u32) -> u32 {
+  years = if month > 2 { year_in_century + 4 } else { year_in_century + 3 }
+  months = if month > 2 { month - 3 } else { month + 9 }
+  leap_day_of_1996 + ((1461 * years) >> 2) + ((979 * months + 15) >> 5) + day
+}
+
+const leap_day_of_1996 = 9555
