@@ -1,28 +1,69 @@
-// The commands that write CSV. Each function writes the rows for one page of the statement.
+// The commands that write CSV.
 import csv
+import io
 import ./audit { Audit }
 import ./cheaper { Obstacle }
 import ./installments
 import ./money { amount_text }
-import ./page { Page, Rows }
+import ./output { Output }
+import ./page { Rows }
+import ./relay
+import ./rule_file { Contract }
 import ./shortlist { Shortlists }
+import ./statement { Cursor, Statement }
 
-pub const lines_header = "id,status,rule,amount,charged,due,difference,cause,rule_used\n"
-pub const schedule_header = "id,installment,of,amount,fee,net\n"
-pub const near_misses_header = "id,obstacle,rule,due,cheaper_rule,cheaper_fee,saving\n"
+pub table Format | header: Str {
+  lines          | "id,status,rule,amount,charged,due,difference,cause,rule_used"
+  schedule       | "id,installment,of,amount,fee,net"
+  near_misses    | "id,obstacle,rule,due,cheaper_rule,cheaper_fee,saving"
+}
 
 // An id is someone else's text, so it mustn't run as a formula when the output is opened.
 fn new_writer() -> csv.Writer { csv.Writer.for_people(',', line_ending: :lf) }
 
-fn write_page(page: Page, add_batch: fn(edit Audit, Rows, edit csv.Writer)) -> Text {
-  var audit = Audit.new(page.contract.table), out = new_writer()
-  page.each_batch(rows => add_batch(edit audit, rows, edit out))
-  out.take_text()
+// The statement has to have been checked.
+pub fn print(format: Format, statement: Statement, contract: Contract) {
+  shortlists = if format is :near_misses {
+    shortlist.for_statement(contract.table, statement.rough_payment_count())
+  } else {
+    none
+  }
+
+  io.write_stdout("{format.header}\n")
+  relay.print(
+    statement.page_count(),
+    () => Worker { cursor: Cursor.new(statement, contract), audit: Audit.new(contract.table) },
+    (edit worker, page, edit out) => worker.write_page(page, format, shortlists, edit out),
+  )
+  statement.fail_if_changed()
+}
+
+type Worker { cursor: Cursor, audit: Audit }
+
+fn Worker.write_page(
+  edit self,
+  page: Size,
+  format: Format,
+  shortlists: Shortlists?,
+  edit out: Output,
+) {
+  edit audit = @audit
+  @cursor.each_batch(page, rows => {
+    var writer = new_writer()
+    match format {
+      :lines => add_lines(edit audit, rows, edit writer)
+      :schedule => add_schedule(edit audit, rows, edit writer)
+      :near_misses => {
+        audit.find_all(rows.batch(), shortlists)
+        add_near_misses(audit, rows, edit writer)
+      }
+    }
+
+    out.add(writer.take_text())
+  })
 }
 
 // A row for each payment.
-pub fn lines(page: Page) -> Text { write_page(page, add_lines) }
-
 fn add_lines(edit audit: Audit, rows: Rows, edit out: csv.Writer) {
   audit.match_all(rows.batch())
   table = audit.table
@@ -54,8 +95,6 @@ fn status(difference: Int) -> Str {
 }
 
 // A row for each installment, with its part of the payment and of the fee that's due.
-pub fn schedule(page: Page) -> Text { write_page(page, add_schedule) }
-
 fn add_schedule(edit audit: Audit, rows: Rows, edit out: csv.Writer) {
   audit.match_all(rows.batch())
   for index, payment in rows.batch().payments() {
@@ -73,13 +112,6 @@ fn add_schedule(edit audit: Audit, rows: Rows, edit out: csv.Writer) {
 }
 
 // A row for each obstacle that keeps a payment from a cheaper rule.
-pub fn near_misses(page: Page, shortlists: Shortlists?) -> Text {
-  write_page(page, (edit audit, rows, edit out) => {
-    audit.find_all(rows.batch(), shortlists)
-    add_near_misses(audit, rows, edit out)
-  })
-}
-
 fn add_near_misses(audit: Audit, rows: Rows, edit out: csv.Writer) {
   table = audit.table
   for index in 0..rows.batch().size {

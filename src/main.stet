@@ -2,11 +2,9 @@ import cli
 import io
 import system
 import ./export
-import ./page { Page }
 import ./report
 import ./rule_file { Contract }
 import ./sheet { BadFile }
-import ./shortlist
 import ./statement
 import ./summary { Summary }
 
@@ -28,78 +26,60 @@ data ReportOptions {
 Command is cli.Cli
 ReportOptions is cli.Cli
 
-const usual_row_bytes = 64
+// A C program ends with this code when its reader, such as head, stops reading.
+const closed_pipe_code = 141
 
 type Failure = bad_input(Text) | lost_output(Text)
 
-fn read_file(file: cli.File) -> List<u8> {
-  io.read(file.path()) catch e { fail Failure.bad_input(e.unquoted()) }
-}
-
-fn refusal(file: cli.File, bad: BadFile) -> Failure {
-  :bad_input("{file.text()}, line {bad.line}: {bad.message}")
-}
-
-fn read_contract(file: cli.File) -> Contract {
-  bytes = read_file(file)
-  rule_file.read(bytes) catch e { fail refusal(file, e) }
-}
-
-fn map_statement<T: Owned>(
-  file: cli.File,
-  bytes: [u8],
-  contract: Contract,
-  work: pure fn(Page) -> T fails BadFile,
-) -> List<T> {
-  statement.map_pages(bytes, contract, work) catch e { fail refusal(file, e) }
-}
-
-fn print(first: Str, rest: [Text]) {
-  io.with_stdout(add => {
-    add(first)
-    for text in rest { add(text) }
-  }) catch e {
-    fail Failure.lost_output("the output is incomplete: {e.text()}")
+// Turns whatever goes wrong in reading this file into a message.
+fn reading<T: Owned>(file: cli.File, read: fn() -> T fails BadFile | io.Error) -> T {
+  read() catch failure {
+    fail Failure.bad_input(match failure {
+      BadFile(bad) => "{file.text()}, line {bad.line}: {bad.message}"
+      io.Error(e) => e.unquoted()
+    })
   }
 }
 
-fn print_csv(
-  rules: cli.File,
-  payments: cli.File,
-  header: Str,
-  rows: pure fn(Page) -> Text fails BadFile,
-) -> u8 {
-  contract = read_contract(rules)
-  print(header, map_statement(payments, read_file(payments), contract, rows))
-  0
+fn read_contract(file: cli.File) -> Contract {
+  reading(file, () => rule_file.read(io.read(file.path())))
 }
 
-fn print_near_misses(rules: cli.File, payments: cli.File) -> u8 {
-  (contract, bytes) = (read_contract(rules), read_file(payments))
-  shortlists = shortlist.for_statement(contract.table, bytes.size / usual_row_bytes)
-  pages = map_statement(payments, bytes, contract, page => export.near_misses(page, shortlists))
-  print(export.near_misses_header, pages)
+fn print_csv(rules: cli.File, payments: cli.File, format: export.Format) -> u8 {
+  contract = read_contract(rules)
+  var opened = reading(payments, () => statement.open(payments.path()))
+  reading(payments, () => opened.check(contract))
+  export.print(format, opened, contract) catch failure {
+    reason = match failure {
+      io.Error { reason: :closed, .. } => return closed_pipe_code
+      io.Error(e) => "{e.text()}"
+      statement.BadPage(_) => "{io.error(payments.path(), :changed).text()}"
+    }
+
+    fail Failure.lost_output("the output is incomplete: {reason}")
+  }
+
   0
 }
 
 // Returns 1 if there's a wrong fee or an unmatched payment, as diff does for a difference.
 fn print_report(rules: cli.File, payments: cli.File, top: Size) -> u8 {
-  (contract, bytes) = (read_contract(rules), read_file(payments))
-  shortlists = shortlist.for_statement(contract.table, bytes.size / usual_row_bytes)
-  pages = map_statement(payments, bytes, contract, page => Summary.of_page(page, shortlists, top))
-  var summary = Summary.empty(contract.table, top)
-  for page in take pages { summary.merge(page) }
-  print(report.text(contract, summary), [])
+  contract = read_contract(rules)
+  var opened = reading(payments, () => statement.open(payments.path()))
+  summary = reading(payments, () => Summary.of(edit opened, contract, top))
+  io.with_stdout(add => add(report.text(contract, summary))) catch e {
+    fail Failure.lost_output("the output is incomplete: {e.text()}")
+  }
+
   if summary.is_clean() { 0 } else { 1 }
 }
 
 fn run(command: Command) -> u8 {
   match command {
     :report(rules, payments, options) => print_report(rules, payments, options.top)
-    :lines(rules, payments) => print_csv(rules, payments, export.lines_header, export.lines)
-    :installments(rules, payments) =>
-      print_csv(rules, payments, export.schedule_header, export.schedule)
-    :cheaper(rules, payments) => print_near_misses(rules, payments)
+    :lines(rules, payments) => print_csv(rules, payments, :lines)
+    :installments(rules, payments) => print_csv(rules, payments, :schedule)
+    :cheaper(rules, payments) => print_csv(rules, payments, :near_misses)
   }
 }
 

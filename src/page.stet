@@ -34,36 +34,57 @@ fn Rows.label(self, places: Places, lane: Lane) -> Text {
   @text[places.starts[lane]..places.ends[lane]].utf8() else panic("a page is UTF-8")
 }
 
-// Some whole rows of a statement, not yet read. They're the first `size` bytes, and a window's
-// worth of any bytes follows them.
-pub data Page { bytes: [u8], size: Size, header: read Header, contract: read Contract }
-  where size + window_bytes <= bytes.size
+// One core's working memory for reading pages.
+pub type Reader {
+  header: read Header,
+  contract: read Contract,
+  scanner: Scanner,
+  parsed: Parsed = Parsed {},
+}
 
-// A failure's line is counted from the start of the page.
-pub fn Page.each_batch(self, visit: fn(Rows)) {
-  var scanner = Scanner.new(@header), parsed = Parsed {}, at: Size = 0
-  while at < @size {
-    window = @bytes[at..]
-    at += scanner.read(window, @size - at, @contract, edit parsed)
-      else return @each_plain_batch(at, edit parsed, visit)
-    visit(Rows { parsed, text: window })
+pub fn Reader.new(header: Header, contract: Contract) -> Reader {
+  Reader { header, contract, scanner: Scanner.new(header) }
+}
+
+// The page is the first `size` bytes, and a window's worth of any bytes follows it. A failure's
+// line is counted from the start of the page.
+pub fn Reader.each_batch(edit self, bytes: [u8], size: Size, visit: fn(Rows)) {
+  require size + window_bytes <= bytes.size
+
+  var at: Size = 0
+  while at < size {
+    window = bytes[at..]
+    at += @scanner.read(window, size - at, @contract, edit @parsed)
+      else return @each_plain_batch(bytes[..size], at, visit)
+    visit(Rows { parsed: @parsed, text: window })
+  }
+}
+
+// Fails just as `each_batch` would, and takes less time.
+pub fn Reader.check(edit self, bytes: [u8], size: Size) {
+  require size + window_bytes <= bytes.size
+
+  var at: Size = 0
+  while at < size {
+    at += @scanner.check(bytes[at..], size - at, edit @parsed)
+      else return @each_plain_batch(bytes[..size], at, _ => {})
   }
 }
 
 // Reads the rest of the page with the CSV library, which takes any row, or says what's wrong.
-fn Page.each_plain_batch(self, from: Size, edit parsed: Parsed, visit: fn(Rows)) {
+fn Reader.each_plain_batch(edit self, page: [u8], from: Size, visit: fn(Rows)) {
   // Starting at the last row's LF keeps the next bytes from being taken for a byte-order mark.
   start = max(from - 1, 0)
   var labels = List<u8>()
-  parsed.batch.size = 0
-  sheet.each_row(@bytes[start..@size], cells => {
-    @add_row(cells, edit parsed, edit labels)
-    if parsed.batch.size == lanes { hand_on(edit parsed, edit labels, visit) }
+  @parsed.batch.size = 0
+  sheet.each_row(page[start..], cells => {
+    @add_row(cells, edit labels)
+    if @parsed.batch.size == lanes { hand_on(edit @parsed, edit labels, visit) }
   }) catch e {
-    fail BadFile { ..e, line: e.line + @bytes[..start].count(byte => byte == '\n') }
+    fail BadFile { ..e, line: e.line + page[..start].count(byte => byte == '\n') }
   }
 
-  if parsed.batch.size > 0 { hand_on(edit parsed, edit labels, visit) }
+  if @parsed.batch.size > 0 { hand_on(edit @parsed, edit labels, visit) }
 }
 
 fn hand_on(edit parsed: Parsed, edit labels: List<u8>, visit: fn(Rows)) {
@@ -73,16 +94,16 @@ fn hand_on(edit parsed: Parsed, edit labels: List<u8>, visit: fn(Rows)) {
   labels.clear()
 }
 
-fn Page.add_row(self, cells: [Text], edit parsed: Parsed, edit labels: List<u8>) {
+fn Reader.add_row(edit self, cells: [Text], edit labels: List<u8>) {
   @header.check_width(cells)
   id = @cell(cells, :id).name()
   card = @cell(cells, :card).name()
   merchant = @cell(cells, :merchant).name()
-  lane = parsed.batch.size
-  parsed.ids.add(lane, id, edit labels)
-  parsed.cards.add(lane, card, edit labels)
-  parsed.merchants.add(lane, merchant, edit labels)
-  parsed.batch.push(Payment {
+  lane = @parsed.batch.size
+  @parsed.ids.add(lane, id, edit labels)
+  @parsed.cards.add(lane, card, edit labels)
+  @parsed.merchants.add(lane, merchant, edit labels)
+  @parsed.batch.push(Payment {
     day: @cell(cells, :date).day(),
     card: @contract.cards.number(card),
     merchant: @contract.merchants.number(merchant),
@@ -92,7 +113,7 @@ fn Page.add_row(self, cells: [Text], edit parsed: Parsed, edit labels: List<u8>)
   })
 }
 
-fn Page.cell(self, cells: [Text], column: Column) -> Cell {
+fn Reader.cell(self, cells: [Text], column: Column) -> Cell {
   @header.cell(cells, Int(column), column.name)
 }
 

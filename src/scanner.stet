@@ -53,6 +53,16 @@ pub fn Scanner.read(
   if is_read { @cells.size() } else { none }
 }
 
+// Returns what `read` would, and only uses `parsed` as scratch space.
+pub fn Scanner.check(edit self, window: [u8], size: Size, edit parsed: Parsed) -> Size? {
+  require window.size >= window_bytes
+
+  if not @read_numbers(window, size, edit parsed.batch) { return none }
+  has_labels = @cells.is_tidy
+    or [Column.id, :card, :merchant].all(column => @find_labels(window, column, edit parsed.ids))
+  if has_labels { @cells.size() } else { none }
+}
+
 fn Scanner.read_numbers(edit self, window: [u8], size: Size, edit batch: Columns) -> Bool {
   if not @cells.find(window, size) { return false }
 

@@ -1,46 +1,182 @@
 // Reads a settlement statement from CSV, a page at a time and on all cores.
-import parallel
-import csv/split
-import ./cells { window_bytes }
-import ./page { Column, Page }
+import cores
+import io
+import ./page { Column, Reader, Rows }
 import ./rule_file { Contract }
 import ./sheet { BadFile, Header }
+import ./source { Source }
 
 // A page is small enough to stay in a core's cache while it's worked on.
-const default_page_bytes = 256 * 1024
+pub const default_page_bytes = 256 * 1024
 
-const line_ends = ascii_set("\r\n")
+const usual_row_bytes = 64
 
-// Returns what `work` makes of each page, in order. If any row is bad, this fails, so that nothing
-// is printed for part of a statement.
-pub fn map_pages<T: Owned>(
-  bytes: [u8],
-  contract: Contract,
-  work: pure fn(Page) -> T fails BadFile,
-  page_bytes: Size = default_page_bytes,
-) -> List<T> {
-  bounds = page_bounds(bytes, page_bytes)
+// A core takes a *stretch* of pages at a time. Longer ones repeat less setting up, and shorter ones
+// share the work more evenly.
+const most_pages_in_stretch = 16
+const fewest_stretches = 32
+
+// A file that has grown counts as added to if this much of its old end is still in place.
+const tail_bytes = 4096
+
+pub type Statement {
+  pub readonly header: Header,
+  source: Source,
+  marks: List<Size>,
+  page_bytes: Size,
+  opened_as: (io.Stat, List<u8>)?,  // A file's details and its last bytes, to tell if it changes.
+}
+
+// Only a pipe, which can't be read twice, or a file of one page is held in memory.
+pub fn open(path: Path, page_bytes: Size = default_page_bytes) -> Statement {
+  file = io.open(path)
+  stat = file.stat()
+  if stat.kind is not :file or stat.size <= page_bytes {
+    return of_bytes(file.read_all(), page_bytes)
+  }
+
+  source = Source.file(file, stat.size)
+  tail = source.bytes(max(stat.size - tail_bytes, 0), stat.size)
+  Statement.new(source, page_bytes, (stat, tail))
+}
+
+pub fn of_bytes(take bytes: List<u8>, page_bytes: Size) -> Statement {
+  Statement.new(:memory(bytes), page_bytes, none)
+}
+
+fn Statement.new(
+  take source: Source,
+  page_bytes: Size,
+  take opened_as: (io.Stat, List<u8>)?,
+) -> Statement {
+  (first_row, marks) = source.divide(page_bytes)
   var found: Header? = none
-  sheet.each_row(bytes[..bounds[0]], cells => {
+  sheet.each_row(first_row, cells => {
     found = Header.new(cells, Column.all.map(column => column.name))
   })
 
   header = found else fail BadFile { line: 1, message: "the header is missing" }
-  parallel.filled_by(bounds.size - 1, index => {
-    (start, end) = (bounds[index], bounds[index + 1])
-    var padded = copy bytes[start..end]
-    padded.grow_by(window_bytes, 0)
-    work(Page { bytes: padded, size: end - start, header, contract }) catch e {
-      fail BadFile { ..e, line: e.line + bytes[..start].count(byte => byte == '\n') }
-    }
-  })
+  Statement { header, source, marks, page_bytes, opened_as }
 }
 
-// Returns where the header ends, and then where each page does.
-fn page_bounds(bytes: [u8], page_bytes: Size) -> List<Int> {
-  header_start = bytes.skip(if bytes.starts_with("\u{feff}") { 3 } else { 0 }, line_ends)
-  rows = bytes[header_start..]
-  page_ends = split.split_offsets(rows, page_bytes) + [rows.size]
-  header_end = split.split_offsets(rows[..page_ends[0]], 1).first() else page_ends[0]
-  ([header_end] + page_ends).map(end => header_start + end)
+pub fn Statement.page_count(self) -> Size { @marks.size - 1 }
+
+pub fn Statement.rough_payment_count(self) -> Size { @source.size() / usual_row_bytes }
+
+// Rows that were added after the file was opened are never read, so they don't count as a change.
+pub fn Statement.fail_if_changed(self) {
+  if @source is :file(file, size) and @opened_as is some((before, tail)) {
+    now = file.stat()
+    was_added_to = now.size > size and @source.bytes(size - tail.size, size) == tail
+    if now != before and not was_added_to { fail file.error(:changed) }
+  }
+}
+
+// A failure whose line is counted from `start`, which is where its page does.
+pub data BadPage { start: Size, problem: BadFile, has_odd_quotes: Bool }
+
+// Passes on a page's bytes and its size, in the form that a Reader takes.
+fn Statement.with_page(
+  self,
+  index: Size,
+  edit buffer: List<u8>,
+  read: fn([u8], Size) fails BadFile,
+) {
+  (start, end) = @source.read_page(@marks[index], @marks[index + 1], edit buffer)
+  read(buffer[start..], end - start) catch problem {
+    has_odd_quotes = buffer[start..end].count(byte => byte == '"') % 2 == 1
+    fail BadPage { start: @marks[index] + start, problem, has_odd_quotes }
+  }
+}
+
+// One core's place in a statement, with the memory that it reads pages into.
+pub type Cursor { statement: read Statement, reader: Reader, buffer: List<u8> = [] }
+
+pub fn Cursor.new(statement: Statement, contract: Contract) -> Cursor {
+  Cursor { statement, reader: Reader.new(statement.header, contract) }
+}
+
+pub fn Cursor.each_batch(edit self, page: Size, visit: fn(Rows)) {
+  edit reader = @reader
+  @statement.with_page(page, edit @buffer, (bytes, size) => reader.each_batch(bytes, size, visit))
+}
+
+fn Cursor.check(edit self, page: Size) {
+  edit reader = @reader
+  @statement.with_page(page, edit @buffer, (bytes, size) => reader.check(bytes, size))
+}
+
+pub type Stretch {
+  pub readonly contract: read Contract,
+  statement: read Statement,
+  first: Size,
+  end: Size,
+}
+
+pub fn Stretch.each_batch(self, visit: fn(Rows)) {
+  var cursor = Cursor.new(@statement, @contract)
+  for page in @first..@end { cursor.each_batch(page, visit) }
+}
+
+// Fails if any row is bad. A command that prints as it reads calls this first, so that nothing is
+// printed for part of a statement.
+pub fn Statement.check(edit self, contract: Contract) {
+  @fold(
+    contract,
+    (),
+    stretch => {
+      var cursor = Cursor.new(stretch.statement, contract)
+      for page in stretch.first..stretch.end { cursor.check(page) }
+    },
+    (edit _, take _) => {},
+  )
+}
+
+// Adds up what `work` makes of each stretch, in order. It fails with the first bad row, if any.
+pub fn Statement.fold<T: Copy + Owned>(
+  edit self,
+  contract: Contract,
+  initial: T,
+  work: concurrent fn(Stretch) -> T fails BadPage | io.Error,
+  add: concurrent fn(edit T, take T),
+) -> T {
+  loop {
+    if @try_fold(contract, initial, work, add) is some(total) { return total }
+
+    :file(file, _) = @source else panic("a statement in memory is read at the first try")
+    self = of_bytes(file.read_all(), @page_bytes)
+  }
+}
+
+// Returns none if the file has to be read whole, because it changed meanwhile, or because a page
+// ended at a line break inside quotes.
+fn Statement.try_fold<T: Copy + Owned>(
+  self,
+  contract: Contract,
+  initial: T,
+  work: concurrent fn(Stretch) -> T fails BadPage | io.Error,
+  add: concurrent fn(edit T, take T),
+) -> T? {
+  (pages, step) =
+    (@page_count(), (@page_count() / fewest_stretches).clamp(1, most_pages_in_stretch))
+  firsts = List.filled_by(pages.ceil_div(step), at => at * step)
+  {
+    total = cores.fold(
+      firsts,
+      :in_order,
+      initial,
+      first => work(Stretch { contract, statement: self, first, end: min(first + step, pages) }),
+      (edit total, take part) => add(edit total, part),
+    ) catch BadPage(bad) {
+      if bad.has_odd_quotes and @source is :file(_, _) { return none }
+
+      @fail_if_changed()
+      fail BadFile { ..bad.problem, line: bad.problem.line + @source.lines_before(bad.start) }
+    }
+
+    @fail_if_changed()
+    some(total)
+  } catch io.Error { reason: :changed, .. } {
+    none
+  }
 }

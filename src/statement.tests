@@ -1,3 +1,4 @@
+import system { FakeDisk }
 import ./rules { Payment }
 
 const header = "id,date,card,merchant,amount,installments,fee"
@@ -10,29 +11,56 @@ fn contract() -> Contract {
     """)
 }
 
+with Fs, Disk, FileInfo, FileControl = FakeDisk.new()
+
+fn opened(text: [u8], page_bytes: Size) -> Statement {
+  Fs.files["payments.csv"] = copy text
+  open("payments.csv", page_bytes)
+}
+
 // Each payment, with its id, card type and merchant.
+fn read_from(edit statement: Statement) -> List<(Payment, List<Text>)> {
+  statement.fold(
+    contract(),
+    List<(Payment, List<Text>)>(),
+    stretch => {
+      var found = List<(Payment, List<Text>)>()
+      stretch.each_batch(
+        rows => for lane, payment in rows.batch().payments() {
+          found.push((payment, [rows.id(lane), rows.card(lane), rows.merchant(lane)]))
+        }
+      )
+
+      found
+    },
+    (edit all, take found) => all.append(found),
+  )
+}
+
 fn read_all(text: [u8], page_bytes: Size) -> List<(Payment, List<Text>)> {
-  pages = map_pages(text, contract(), page => {
-    var found = List<(Payment, List<Text>)>()
-    page.each_batch(
-      rows => for lane, payment in rows.batch().payments() {
-        found.push((payment, [rows.id(lane), rows.card(lane), rows.merchant(lane)]))
-      }
-    )
-
-    found
-  }, page_bytes)
-
-  pages.flatten()
+  var statement = opened(text, page_bytes)
+  read_from(edit statement)
 }
 
 fn ids(text: [u8], page_bytes: Size) -> List<Text> {
   read_all(text, page_bytes).map(((_, labels)) => labels[0])
 }
 
+// Checking a statement has to say just what reading it does.
 fn refusal(text: [u8], page_bytes: Size = 1000) -> Text {
-  _ = ids(text, page_bytes) catch BadFile(e) { return "{e.line}: {e.message}" }
-  "accepted"
+  answers = [true, false].map(only_checks => {
+    {
+      var statement = opened(text, page_bytes)
+      if only_checks { statement.check(contract()) } else { _ = read_from(edit statement) }
+    } catch BadFile(e) {
+      return "{e.line}: {e.message}"
+    }
+
+    "accepted"
+  })
+
+  expect answers[0] == answers[1]
+  answers[0]
 }
 
 test "each column goes to its own part of the payment, and others are ignored" {
@@ -73,4 +101,19 @@ test "an unusual row after a batch of ordinary ones is read, or reported with it
   start = "{header}\n{"a{rest}".repeat(512)}"
   expect ids("{start}\u{feff}b{rest}\n\"c\"\"\"{rest}", 100_000)[511..] == ["a", "\u{feff}b", "c\""]
   expect refusal("{start}b{rest}{rest}", 100_000) == "515: id is empty"
+}
+
+test "a header or a row may be longer than many pages" {
+  (long, rest) = ("x".repeat(5000), ",2026-01-01,debit,acme,1.00,1,0.00,\n")
+  expect ids("{header},{long}\na{rest}{long}{rest}b{rest}", each(300, 6000)) == ["a", long, "b"]
+}
+
+test "a file that's rewritten is read again, and rows that are added are left" {
+  rest = ",2026-01-01,debit,acme,1.00,1,0.00\n"
+  (now, expected) = each(("c", "c"), ("cde", "cde"), ("abc", "ab"))
+  var statement = opened("{header}\na{rest}b{rest}", 20)
+  file = io.open_to_write("payments.csv")
+  file.resize(0)
+  file.add("{header}\n{now.char_list().map(id => "{id}{rest}").join("")}")
+  expect read_from(edit statement).map(((_, labels)) => labels[0]).join("") == expected
 }

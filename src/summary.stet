@@ -1,14 +1,16 @@
-// Everything that the report says, gathered a page at a time.
+// Everything that the report says, gathered a stretch of pages at a time.
 import ./audit { Audit }
 import ./causes { Cause }
 import ./cheaper { Obstacle }
 import ./mask { Lane }
-import ./page { Page, Rows }
+import ./page { Rows }
 import ./ranking { Ranking }
 import ./rules { Match, Payment }
 import ./shortlist { Shortlists }
+import ./statement { Statement, Stretch }
 import ./table { Table }
 import ./usage { Tally }
+import ./rule_file { Contract }
 
 // A payment that the report shows, with its labels copied out of the page.
 pub data Listed { id: Text, card: Text, merchant: Text, payment: Payment }
@@ -41,9 +43,20 @@ pub fn Summary.empty(table: Table, top: Size) -> Summary {
   }
 }
 
-pub fn Summary.of_page(page: Page, shortlists: Shortlists?, top: Size) -> Summary {
-  var audit = Audit.new(page.contract.table), summary = Summary.empty(page.contract.table, top)
-  page.each_batch(rows => {
+pub fn Summary.of(edit statement: Statement, contract: Contract, top: Size) -> Summary {
+  shortlists = shortlist.for_statement(contract.table, statement.rough_payment_count())
+  statement.fold(
+    contract,
+    Summary.empty(contract.table, top),
+    stretch => Summary.of_stretch(stretch, shortlists, top),
+    Summary.merge,
+  )
+}
+
+fn Summary.of_stretch(stretch: Stretch, shortlists: Shortlists?, top: Size) -> Summary {
+  table = stretch.contract.table
+  var audit = Audit.new(table), summary = Summary.empty(table, top)
+  stretch.each_batch(rows => {
     audit.find_all(rows.batch(), shortlists)
     for lane in 0..rows.batch().size {
       summary.add_payment(audit, rows, lane)
@@ -94,7 +107,7 @@ fn listed(rows: Rows, lane: Lane) -> Listed {
   }
 }
 
-// Adds the summary of the next page.
+// Adds the summary of the next stretch.
 pub fn Summary.merge(edit self, take later: Summary) {
   @correct.merge(later.correct)
   @overcharged.merge(later.overcharged)

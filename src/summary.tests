@@ -5,17 +5,8 @@ const example_rules: Str = embed "../example/rules.csv"
 const example_payments: Str = embed "../example/payments.csv"
 
 fn example_summary(page_bytes: Size) -> Summary {
-  contract = rule_file.read(example_rules)
-  table = contract.table
-  var summary = Summary.empty(table, 2)
-  pages = statement.map_pages(
-    example_payments,
-    contract,
-    page => Summary.of_page(page, none, 2),
-    page_bytes,
-  )
-  for page in take pages { summary.merge(page) }
-  summary
+  var payments = statement.of_bytes(copy example_payments.bytes, page_bytes)
+  Summary.of(edit payments, rule_file.read(example_rules), 2)
 }
 
 test "each payment is counted once, however the statement is divided into pages" {
