@@ -20,9 +20,8 @@ pub fn Audit.new(table: Table) -> Audit { Audit { table, matcher: Matcher.new(ta
 
 pub fn Audit.match_all(edit self, batch: Columns) { @matcher.match_all(batch) }
 
-// Matches the batch, and finds its cheaper rates too.
-pub fn Audit.find_all(edit self, batch: Columns, shortlists: Shortlists?) {
-  @matcher.match_all(batch)
+// The batch has to be the one that was just matched.
+pub fn Audit.find_near_misses(edit self, batch: Columns, shortlists: Shortlists?) {
   @finder.find_all(@matcher, batch, shortlists)
 }
 

@@ -1,11 +1,13 @@
-// The commands that write CSV.
-import csv
+// The commands that write CSV. Each has a loop that stores the commonest kind of row directly, and
+// a function that it calls for any other.
 import io
 import ./audit { Audit }
 import ./cheaper { Obstacle }
+import ./finder { places_per_lane }
 import ./installments
-import ./money { amount_text }
-import ./output { Output }
+import ./labels { Ids, Labels }
+import ./mask { Lane }
+import ./output { Cell, Output, end_row, put_amount, put_blank, put_count }
 import ./page { Rows }
 import ./relay
 import ./rule_file { Contract }
@@ -18,9 +20,6 @@ pub table Format | header: Str {
   near_misses    | "id,obstacle,rule,due,cheaper_rule,cheaper_fee,saving"
 }
 
-// An id is someone else's text, so it mustn't run as a formula when the output is opened.
-fn new_writer() -> csv.Writer { csv.Writer.for_people(',', line_ending: :lf) }
-
 // The statement has to have been checked.
 pub fn print(format: Format, statement: Statement, contract: Contract) {
   shortlists = if format is :near_misses {
@@ -29,65 +28,95 @@ pub fn print(format: Format, statement: Statement, contract: Contract) {
     none
   }
 
+  job = Job {
+    format,
+    shortlists,
+    rules: Labels.new(contract.table.rules.map(rule => rule.name[..]) + [""]),
+    obstacles: Labels.new(Obstacle.all.map(obstacle => obstacle.name)),
+  }
+
   io.write_stdout("{format.header}\n")
   relay.print(
     statement.page_count(),
     () => Worker { cursor: Cursor.new(statement, contract), audit: Audit.new(contract.table) },
-    (edit worker, page, edit out) => worker.write_page(page, format, shortlists, edit out),
+    (edit worker, page, edit out) => worker.write_page(page, job, edit out),
   )
   statement.fail_if_changed()
 }
 
+// What all the cores share. The last rule is for an unmatched payment, and its name isn't plain.
+type Job { format: Format, shortlists: Shortlists?, rules: Labels, obstacles: Labels }
+
 type Worker { cursor: Cursor, audit: Audit }
 
-fn Worker.write_page(
-  edit self,
-  page: Size,
-  format: Format,
-  shortlists: Shortlists?,
-  edit out: Output,
-) {
+fn Worker.write_page(edit self, page: Size, job: Job, edit out: Output) {
   edit audit = @audit
   @cursor.each_batch(page, rows => {
-    var writer = new_writer()
-    match format {
-      :lines => add_lines(edit audit, rows, edit writer)
-      :schedule => add_schedule(edit audit, rows, edit writer)
+    audit.match_all(rows.batch())
+    match job.format {
+      :lines => add_lines(audit, rows, job, edit out)
+      :schedule => add_schedules(audit, rows, edit out)
       :near_misses => {
-        audit.find_all(rows.batch(), shortlists)
-        add_near_misses(audit, rows, edit writer)
+        audit.find_near_misses(rows.batch(), job.shortlists)
+        add_near_misses(audit, rows, job, edit out)
       }
     }
-
-    out.add(writer.take_text())
   })
 }
 
 // A row for each payment.
-fn add_lines(edit audit: Audit, rows: Rows, edit out: csv.Writer) {
-  audit.match_all(rows.batch())
-  table = audit.table
-  for index, payment in rows.batch().payments() {
-    id = rows.id(index)
-    (amount, charged) = (amount_text(payment.amount), amount_text(payment.charged))
-    if audit.matcher.due(index) is some(due) {
-      difference = payment.charged - due.fee
-      explanation = audit.explanation(rows.batch(), index)
-      out.write_row([
-        id,
-        status(difference),
-        table.rules[due.rule].name,
-        amount,
-        charged,
-        amount_text(due.fee),
-        amount_text(difference),
-        explanation?.cause.name else "",
-        if explanation?.rule_used is some(rule) { table.rules[rule].name } else { "" },
-      ])
-    } else {
-      out.write_row([id, "unmatched", "", amount, charged, "", "", "", ""])
+simd fn add_lines(audit: Audit, rows: Rows, job: Job, edit out: Output) {
+  ids = Ids.of(rows)
+  batch = rows.batch()
+  for lane in 0..batch.size {
+    (rule, fee) = (audit.matcher.rules[lane], audit.matcher.fees[lane])
+    if not (ids.is_plain(lane) and job.rules.is_plain(rule) and batch.charged[lane] == fee) {
+      add_line(audit, rows, lane, edit out)
+      continue
     }
+
+    out.put_row((edit room) => {
+      var at = ids.put(edit room, lane)
+      room[at..at + 8].copy_from("correct,")
+      at = job.rules.put(edit room, at + 8, rule)
+      at = put_amount(edit room, at, batch.amounts[lane])
+      at = put_amount(edit room, at, fee)
+      at = put_amount(edit room, at, fee)
+      room[at..at + 7].copy_from("0.00,,\n")
+      at + 7
+    })
   }
+}
+
+fn add_line(audit: Audit, rows: Rows, lane: Lane, edit out: Output) {
+  (id, payment) = (Cell.label(rows.id(lane)), rows.batch().payment(lane))
+  (amount, charged) = (Cell.amount(payment.amount), Cell.amount(payment.charged))
+  due = audit.matcher.due(lane) else return out.add_row([
+    id,
+    :label("unmatched"),
+    :blank,
+    amount,
+    charged,
+    :blank,
+    :blank,
+    :blank,
+    :blank,
+  ])
+
+  rules = audit.table.rules
+  difference = payment.charged - due.fee
+  explanation = audit.explanation(rows.batch(), lane)
+  out.add_row([
+    id,
+    :label(status(difference)),
+    :label(rules[due.rule].name),
+    amount,
+    charged,
+    :amount(due.fee),
+    :amount(difference),
+    if explanation is some(found) { :label(found.cause.name) } else { :blank },
+    if explanation?.rule_used is some(rule) { :label(rules[rule].name) } else { :blank },
+  ])
 }
 
 fn status(difference: Int) -> Str {
@@ -95,38 +124,80 @@ fn status(difference: Int) -> Str {
 }
 
 // A row for each installment, with its part of the payment and of the fee that's due.
-fn add_schedule(edit audit: Audit, rows: Rows, edit out: csv.Writer) {
-  audit.match_all(rows.batch())
-  for index, payment in rows.batch().payments() {
-    (id, count) = (rows.id(index), payment.installments)
-    fees = audit.matcher.due(index).map(due => installments.split(due.fee, count))
-    for at, amount in installments.split(payment.amount, count) {
-      (fee, net) = match fees {
-        some(parts) => (amount_text(parts[at]), amount_text(amount - parts[at]))
-        none => ("", "")
-      }
+simd fn add_schedules(audit: Audit, rows: Rows, edit out: Output) {
+  ids = Ids.of(rows)
+  batch = rows.batch()
+  for lane in 0..batch.size {
+    (total, due, count) = (batch.amounts[lane], audit.matcher.fees[lane], batch.counts[lane])
+    if not ids.is_plain(lane) or audit.matcher.due(lane) is none or due > total {
+      add_schedule(audit, rows, lane, edit out)
+      continue
+    }
 
-      out.write_row([id, "{at + 1}", "{count}", amount_text(amount), fee, net])
+    (amounts, fees) = (installments.divide(total, count), installments.divide(due, count))
+    for index in 0..count {
+      (amount, fee) = (amounts.at(index), fees.at(index))
+      out.put_row((edit room) => {
+        var at = ids.put(edit room, lane)
+        at = put_count(edit room, at, index + 1)
+        at = put_count(edit room, at, count)
+        at = put_amount(edit room, at, amount)
+        at = put_amount(edit room, at, fee)
+        at = put_amount(edit room, at, amount - fee)
+        end_row(edit room, at)
+      })
     }
   }
 }
 
-// A row for each obstacle that keeps a payment from a cheaper rule.
-fn add_near_misses(audit: Audit, rows: Rows, edit out: csv.Writer) {
-  table = audit.table
-  for index in 0..rows.batch().size {
-    due = audit.matcher.due(index) else continue
-    for obstacle in Obstacle.all {
-      miss = audit.near_miss(index, obstacle) else continue
-      out.write_row([
-        rows.id(index),
-        obstacle.name,
-        table.rules[due.rule].name,
-        amount_text(due.fee),
-        table.rules[miss.rule].name,
-        amount_text(miss.fee),
-        amount_text(due.fee - miss.fee),
-      ])
+fn add_schedule(audit: Audit, rows: Rows, lane: Lane, edit out: Output) {
+  (id, count) = (Cell.label(rows.id(lane)), rows.batch().counts[lane])
+  amounts = installments.divide(rows.batch().amounts[lane], count)
+  fees = audit.matcher.due(lane).map(due => installments.divide(due.fee, count))
+  for index in 0..count {
+    amount = amounts.at(index)
+    (fee, net) = match fees {
+      some(parts) => (Cell.amount(parts.at(index)), Cell.amount(amount - parts.at(index)))
+      none => (Cell.blank, Cell.blank)
     }
+
+    out.add_row([id, :count(index + 1), :count(count), :amount(amount), fee, net])
   }
+}
+
+// A row for each obstacle that keeps a payment from a cheaper rule.
+simd fn add_near_misses(audit: Audit, rows: Rows, job: Job, edit out: Output) {
+  ids = Ids.of(rows)
+  audit.finder.each_saving(rows.batch().size, (place, saving) => {
+    (lane, obstacle) = (place / places_per_lane, place % places_per_lane)
+    (rule, due) = (audit.matcher.rules[lane], audit.matcher.fees[lane])
+    cheaper = audit.table.by_rank[audit.finder.ranks[place]]
+    if ids.is_plain(lane) and job.rules.is_plain(rule) and job.rules.is_plain(cheaper) {
+      out.put_row((edit room) => {
+        var at = ids.put(edit room, lane)
+        at = job.obstacles.put(edit room, at, obstacle)
+        at = job.rules.put(edit room, at, rule)
+        at = put_amount(edit room, at, due)
+        at = job.rules.put(edit room, at, cheaper)
+        at = put_amount(edit room, at, due - saving)
+        at = put_amount(edit room, at, saving)
+        end_row(edit room, at)
+      })
+    } else {
+      add_near_miss(audit, rows, lane, Obstacle.all[obstacle], edit out)
+    }
+  })
+}
+
+fn add_near_miss(audit: Audit, rows: Rows, lane: Lane, obstacle: Obstacle, edit out: Output) {
+  (some(due), some(miss)) = (audit.matcher.due(lane), audit.near_miss(lane, obstacle)) else return
+  out.add_row([
+    :label(rows.id(lane)),
+    :label(obstacle.name),
+    :label(audit.table.rules[due.rule].name),
+    :amount(due.fee),
+    :label(audit.table.rules[miss.rule].name),
+    :amount(miss.fee),
+    :amount(due.fee - miss.fee),
+  ])
 }

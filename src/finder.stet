@@ -1,8 +1,9 @@
 // Finds the cheaper rates of a batch's payments, by pricing the rules on their shortlists.
+import masks
 import ./batch { Batch }
 import ./cheaper { Obstacle }
 import ./columns { Columns }
-import ./mask { Lane, lanes }
+import ./mask { Lane, LaneCount, lanes }
 import ./matcher { Matcher }
 import ./rules { Match }
 import ./shortlist { Lead, Shortlist, Shortlists, lead_width, rank_shift }
@@ -10,6 +11,8 @@ import ./shortlist { Lead, Shortlist, Shortlists, lead_width, rank_shift }
 // Each payment has a *place* for each obstacle, and two that are unused, so that it fills a vector.
 pub const places_per_lane = 8
 pub const place_count = lanes * places_per_lane
+
+pub type Place = Int where 0 <= it < place_count
 
 // A key is a fee followed by a rank, so the least is the one to show.
 const rank_bits = 32 - rank_shift
@@ -30,6 +33,20 @@ pub fn Finder.miss(self, matcher: Matcher, lane: Lane, obstacle: Obstacle) -> Ma
   place = lane * places_per_lane + Int(obstacle)
   if @savings[place] == 0 { return none }
   Match { rule: matcher.table.by_rank[@ranks[place]], fee: matcher.fees[lane] - @savings[place] }
+}
+
+// Visits the places of the first `size` payments that have a cheaper rule, in order.
+pub inline fn Finder.each_saving(self, size: LaneCount, visit: fn(Place, Int)) {
+  end = size * places_per_lane
+  for word in 0..(end + 63) / 64 {
+    var left = masks.bitmask_x64(at => @savings[64 * word + at] != 0)
+    if end - 64 * word < 64 { left &= (u64(1) << (end - 64 * word)) - 1 }
+    while left != 0 {
+      place = 64 * word + masks.first_set_bit(left)
+      visit(place, @savings[place])
+      left = masks.clear_first_set_bit(left)
+    }
+  }
 }
 
 // `matcher` has just matched this batch. With no shortlists, this searches the whole table.

@@ -32,7 +32,9 @@ pub fn near_misses(
 ) -> List<List<Match?>> {
   var audit = Audit.new(table), found = List.filled(Obstacle.all.size, List<Match?>())
   for batch in payments.chunks(lanes) {
-    audit.find_all(Columns.of(batch), shortlists)
+    columns = Columns.of(batch)
+    audit.match_all(columns)
+    audit.find_near_misses(columns, shortlists)
     for at, obstacle in Obstacle.all {
       for lane in 0..batch.size { found[at].push(audit.near_miss(lane, obstacle)) }
     }

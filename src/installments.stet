@@ -8,11 +8,25 @@ pub type Count = Int where 1 <= it <= max_count
 
 pub fn parse_count(text: Str) -> Count? { Count.of(try text.parse_digits(10)) }
 
-// The centavos that don't divide evenly go to the first installments, one each.
+// The centavos that don't divide evenly go to the first installments, one each. So the first
+// `larger` of them are a centavo more than `part`.
+pub data Division { part: Centavos, larger: Size }
+
+pub inline fn divide(total: Centavos, count: Count) -> Division {
+  claim result.part * count + result.larger == total and result.larger < count
+
+  Division { part: total / count, larger: total % count }
+}
+
+pub inline fn Division.at(self, index: Int) -> Int { @part + Int(index < @larger) }
+
+// All of a division's installments. The program takes them one at a time, and this says what they
+// come to.
 pub fn split(total: Centavos, count: Count) -> List<Centavos> {
   claim result.size == count
   claim result.sum() == total
   claim every part in result { total / count <= part <= total / count + 1 }
+  claim every index, part in result { part == divide(total, count).at(index) }
 
   (even_part, odd_centavos) = (total / count, total % count)
   var parts = List<Centavos>()
@@ -25,18 +39,8 @@ pub fn split(total: Centavos, count: Count) -> List<Centavos> {
   parts
 }
 
-// The same installments, without a list: the first `larger` of them are a centavo more than `part`.
-pub data Division { part: Centavos, larger: Size }
-
-pub inline fn divide(total: Centavos, count: Count) -> Division {
-  claim result.part * count + result.larger == total and result.larger < count
-
-  Division { part: total / count, larger: total % count }
-}
-
 test "a division has the installments of a split" (total: Centavos, count: Count) {
-  Division { part, larger } = divide(total, count)
-  expect split(total, count) == List.filled_by(count, index => part + Int(index < larger))
+  expect split(total, count) == List.filled_by(count, index => divide(total, count).at(index))
 }
 
 expect split(100_00, 3) == [33_34, 33_33, 33_33]

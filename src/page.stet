@@ -2,6 +2,7 @@
 import ./cells { window_bytes }
 import ./columns { Columns }
 import ./mask { Lane, lanes }
+import ./output { label_bytes }
 import ./rule_file { Contract }
 import ./rules { Payment }
 import ./scanner { Scanner }
@@ -20,17 +21,15 @@ pub data Parsed {
   merchants: Places = Places {},
 }
 
-// A text goes on for at least this many bytes from the start of any label, for a vector to load.
-pub const label_slack = 64
-
+// The text goes on for at least `label_bytes` from the start of any label, for a vector to load.
 pub data Rows { parsed: read Parsed, text: [u8] }
 
 pub inline fn Rows.batch(self) -> read Columns { @parsed.batch }
-pub fn Rows.id(self, lane: Lane) -> Text { @label(@parsed.ids, lane) }
-pub fn Rows.card(self, lane: Lane) -> Text { @label(@parsed.cards, lane) }
-pub fn Rows.merchant(self, lane: Lane) -> Text { @label(@parsed.merchants, lane) }
+pub fn Rows.id(self, lane: Lane) -> Str { @label(@parsed.ids, lane) }
+pub fn Rows.card(self, lane: Lane) -> Str { @label(@parsed.cards, lane) }
+pub fn Rows.merchant(self, lane: Lane) -> Str { @label(@parsed.merchants, lane) }
 
-fn Rows.label(self, places: Places, lane: Lane) -> Text {
+fn Rows.label(self, places: Places, lane: Lane) -> Str {
   @text[places.starts[lane]..places.ends[lane]].utf8() else panic("a page is UTF-8")
 }
 
@@ -88,7 +87,7 @@ fn Reader.each_plain_batch(edit self, page: [u8], from: Size, visit: fn(Rows)) {
 }
 
 fn hand_on(edit parsed: Parsed, edit labels: List<u8>, visit: fn(Rows)) {
-  labels.grow_by(label_slack, 0)
+  labels.grow_by(label_bytes, 0)
   visit(Rows { parsed, text: labels })
   parsed.batch.size = 0
   labels.clear()

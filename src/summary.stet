@@ -57,7 +57,8 @@ fn Summary.of_stretch(stretch: Stretch, shortlists: Shortlists?, top: Size) -> S
   table = stretch.contract.table
   var audit = Audit.new(table), summary = Summary.empty(table, top)
   stretch.each_batch(rows => {
-    audit.find_all(rows.batch(), shortlists)
+    audit.match_all(rows.batch())
+    audit.find_near_misses(rows.batch(), shortlists)
     for lane in 0..rows.batch().size {
       summary.add_payment(audit, rows, lane)
       summary.add_near_misses(audit, rows, lane)
