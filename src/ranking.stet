@@ -12,15 +12,24 @@ pub type Ranking<T> {
   kept: List<Ranked<T>> = [],
 
   // Once `kept` has been cut, an item has to be larger than this to get in.
-  floor: Int = -1,
+  pub readonly floor: Int = -1,
 }
 
 pub fn Ranking.new<T>(limit: Size) -> Ranking<T> { Ranking { limit } }
 
 // `make_item` is only called if the item may be among the largest.
 pub fn Ranking.add(edit self, size: Centavos, make_item: fn() -> T) {
-  @count += 1
-  @total += size
+  @add_totals(1, size)
+  @offer(size, make_item)
+}
+
+// These two are the halves of `add`, for a caller that adds up many items at once.
+pub fn Ranking.add_totals(edit self, count: Int, total: Int) {
+  @count += count
+  @total += total
+}
+
+pub fn Ranking.offer(edit self, size: Centavos, make_item: fn() -> T) {
   if size > @floor { @keep(Ranked { size, item: make_item() }) }
 }
 

@@ -2,6 +2,7 @@
 import ./audit { Audit }
 import ./causes { Cause }
 import ./cheaper { Obstacle }
+import ./finder { places_per_lane }
 import ./mask { Lane }
 import ./page { Rows }
 import ./ranking { Ranking }
@@ -59,14 +60,37 @@ fn Summary.of_stretch(stretch: Stretch, shortlists: Shortlists?, top: Size) -> S
   stretch.each_batch(rows => {
     audit.match_all(rows.batch())
     audit.find_near_misses(rows.batch(), shortlists)
-    for lane in 0..rows.batch().size {
-      summary.add_payment(audit, rows, lane)
-      summary.add_near_misses(audit, rows, lane)
-    }
+    summary.add_payments(audit, rows)
+    summary.add_near_misses(audit, rows)
   })
 
   summary.tally = audit.matcher.tally
   summary
+}
+
+// Adds up the correct payments together, and takes the others one at a time.
+simd fn Summary.add_payments(edit self, audit: Audit, rows: Rows) {
+  batch = rows.batch()
+  matcher = audit.matcher
+  no_rule = u32(audit.table.rules.size)
+  others = mask
+    .of_lanes(lane => batch.charged[lane] != matcher.fees[lane])
+    .union(mask.of_lanes(lane => matcher.rules[lane] == no_rule))
+    .intersection(mask.first_lanes(batch.size))
+
+  var amount = 0, charged = 0
+  for lane in 0..batch.size {
+    amount += batch.amounts[lane]
+    charged += batch.charged[lane]
+  }
+
+  others.each(lane => {
+    amount -= batch.amounts[lane]
+    charged -= batch.charged[lane]
+    @add_payment(audit, rows, lane)
+  })
+
+  @correct.merge(Totals { count: batch.size - others.count(), amount, charged, due: charged })
 }
 
 fn Summary.add_payment(edit self, audit: Audit, rows: Rows, lane: Lane) {
@@ -90,12 +114,33 @@ fn Summary.add_payment(edit self, audit: Audit, rows: Rows, lane: Lane) {
   })
 }
 
-fn Summary.add_near_misses(edit self, audit: Audit, rows: Rows, lane: Lane) {
-  due = audit.matcher.due(lane) else return
-  for obstacle in Obstacle.all {
-    cheaper = audit.near_miss(lane, obstacle) else continue
-    edit group = @near_misses[Int(obstacle)]
-    group.add(due.fee - cheaper.fee, () => NearMiss { listed: listed(rows, lane), due, cheaper })
+// A vector holds one payment's savings, and so adds up all the obstacles' at once.
+simd fn Summary.add_near_misses(edit self, audit: Audit, rows: Rows) {
+  var counts = [0; places_per_lane], totals = [0; places_per_lane], largest = [0; places_per_lane]
+  for lane in 0..rows.batch().size {
+    for at in 0..places_per_lane {
+      saving = audit.finder.savings[lane * places_per_lane + at]
+      counts[at] += min(saving, 1)
+      totals[at] += saving
+      largest[at] = max(largest[at], saving)
+    }
+  }
+
+  for at, obstacle in Obstacle.all {
+    @near_misses[at].add_totals(counts[at], totals[at])
+    if largest[at] > max(@near_misses[at].floor, 0) { @offer_near_misses(audit, rows, obstacle) }
+  }
+}
+
+fn Summary.offer_near_misses(edit self, audit: Audit, rows: Rows, obstacle: Obstacle) {
+  edit group = @near_misses[Int(obstacle)]
+  for lane in 0..rows.batch().size {
+    saving = audit.finder.savings[lane * places_per_lane + Int(obstacle)]
+    if saving > group.floor
+        and audit.matcher.due(lane) is some(due)
+        and audit.near_miss(lane, obstacle) is some(cheaper) {
+      group.offer(saving, () => NearMiss { listed: listed(rows, lane), due, cheaper })
+    }
   }
 }
 
