@@ -46,3 +46,6 @@ None.
   installments have no fee or net.
 - In CSV output, a cell that a spreadsheet could run as a formula gets a `'` before it, and a row with
   a negative number is quoted.
+- Rows that are added to a statement after it's opened are left out. One that's rewritten while it's
+  being checked is read again. If that happens once CSV is being printed, the command says that its
+  output is incomplete, and exits with 3.
