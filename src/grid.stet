@@ -34,7 +34,11 @@ pub type Grid {
 }
 
 pub fn Grid.new(table: Table, owner: Owner) -> Grid {
-  rules = (table.rules_by_owner[owner] + table.rules_by_owner[shared]).sorted()
+  merchants = table.axis(:merchant).spans
+  also = table.rules_by_owner[shared].filter(
+    rule => merchants[rule].first < owner <= merchants[rule].end
+  )
+  rules = (table.rules_by_owner[owner] + also).sorted()
   period_cuts = date_cuts(table, rules)
   periods = rules.map(rule => {
     dates = table.axis(:date).spans[rule]

@@ -1,6 +1,7 @@
 import random
 import ./plain
-import ./rules
+import ./price { Price }
+import ./rules { Range }
 import ./samples
 
 fn band(cuts: [Int], value: Int) -> Size? {
@@ -29,4 +30,11 @@ test "a payment's cell has just the rules that fit it" (seed: u32) {
 
     expect found == table.rules.filter(rule => plain.fits(rule, payment))
   }
+}
+
+test "if all the rules are for one merchant, another's grid has none" {
+  only = rules.Rule { name: "", merchants: Range { low: 3, high: 3 }, price: Price { rate: 0 } }
+  table = Table.new([only])
+  merchant = each(0, 3, 4)
+  expect Grid.new(table, table.owner_of_merchant(merchant)).rules.size == Int(merchant == 3)
 }
