@@ -79,9 +79,11 @@ pub inline fn Comparison.mark_bands(self, edit seen: [Bool]) {
   }
 }
 
-// Each payment's band, as the position of the cut that starts it. One below every cut gets 0.
-pub simd fn Comparison.bands(self) -> [u32; lanes] {
-  var found = [u32(max(@reached - 1, 0)); lanes]
-  for at in 1..@masks.size - 1 { @masks[at].add_to(edit found, u32(@reached + at > 1)) }
-  found
+// Adds each payment's band, times `weight`, to its item. A band is the position of the cut that
+// starts it, and a payment below every cut has 0.
+pub simd fn Comparison.add_bands(self, edit items: [u32; lanes], weight: u32) {
+  @masks[0].add_to(edit items, weight * u32(max(@reached - 1, 0)))
+  for at in (if @reached == 0 { 2 } else { 1 })..@masks.size - 1 {
+    @masks[at].add_to(edit items, weight)
+  }
 }

@@ -6,7 +6,8 @@ import ./columns { Columns }
 import ./mask { Lane, LaneCount, lanes }
 import ./matcher { Matcher }
 import ./rules { Match }
-import ./shortlist { Lead, Shortlist, Shortlists, lead_width, rank_shift }
+import ./shortlist { Lead, Shortlists, lead_width, rank_shift }
+import ./table { shared }
 
 // Each payment has a *place* for each obstacle, and two that are unused, so that it fills a vector.
 pub const places_per_lane = 8
@@ -83,55 +84,64 @@ fn Finder.search_table(edit self, matcher: Matcher, batch: Columns) {
   }
 }
 
-// Puts all the payments' leads in one list, so that pricing them is one long loop and not a short
-// one for each payment. Returns how many there are.
+// Returns two cells for each payment: its own, and the one for other merchants.
+fn cells_of(matcher: Matcher, size: LaneCount, lists: Shortlists) -> [u32; 2 * lanes] {
+  var dates = [u32(0); lanes], shapes = [u32(0); lanes], cells = [u32(0); 2 * lanes]
+  matcher.dates.add_bands(edit dates, u32(matcher.table.rules_by_owner.size))
+  matcher.amounts.add_bands(edit shapes, u32(lists.layout.shape(1, 0, 0)))
+  matcher.cards.add_bands(edit shapes, u32(lists.layout.shape(0, 1, 0)))
+  matcher.counts.add_bands(edit shapes, u32(lists.layout.shape(0, 0, 1)))
+  for lane in 0..size {
+    if matcher.due(lane) is none { continue }
+
+    cells[2 * lane] = lists.first_cells[Int(dates[lane]) + matcher.owners[lane]] + shapes[lane]
+    cells[2 * lane + 1] = lists.first_cells[dates[lane] + shared] + shapes[lane]
+    lists.starts.prefetch(cells[2 * lane])
+  }
+
+  cells
+}
+
+// Puts all the payments' leads in one list, marked with their lanes, so that pricing them is one
+// long loop and not a short one for each payment. Returns how many there are.
 simd fn Finder.gather_leads(
   edit self,
   matcher: Matcher,
   batch: Columns,
   lists: Shortlists,
 ) -> Size {
-  (dates, amounts) = (matcher.dates.bands(), matcher.amounts.bands())
-  (cards, counts) = (matcher.cards.bands(), matcher.counts.bands())
-  shapes_per_band = lists.layout.cards * lists.layout.counts
-  var count: Size = 0
-  for lane in 0..batch.size {
-    if matcher.due(lane) is none { continue }
-
-    shape = cards[lane] * lists.layout.counts + counts[lane]
-    own = lists.by_owner[matcher.owners[lane]]
-    own_cell = own.period_at(amounts[lane], dates[lane]) * shapes_per_band + shape
-    count = @copy_leads(own, own_cell, lane, count)
-    other_cell = lists.elsewhere.period_at(amounts[lane], dates[lane]) * shapes_per_band + shape
-    count = @copy_leads(lists.elsewhere, other_cell, lane, count)
+  cells = cells_of(matcher, batch.size, lists)
+  var starts = [u32(0); 2 * lanes], sizes = [u32(0); 2 * lanes], total = 0
+  for at in 0..2 * batch.size {
+    end = lists.starts[Int(cells[at]) + 1]
+    starts[at] = lists.starts[cells[at]]
+    sizes[at] = end - starts[at]
+    total += sizes[at]
+    lists.leads.prefetch(starts[at])
   }
 
-  count
+  @leads.grow_to(total + lead_width, 0)
+  edit gathered = @leads[..]
+  var count = 0
+  for at in 0..2 * batch.size {
+    mark = u32(at / 2 * places_per_lane)
+    copy_leads(lists.leads, starts[at], mark, edit gathered, count)
+    for done in lead_width..Int(sizes[at]) by lead_width {
+      copy_leads(lists.leads, starts[at] + done, mark, edit gathered, count + done)
+    }
+
+    count += sizes[at]
+  }
+
+  total
 }
 
-// Puts a cell's leads after the first `count`, marked with their lane, and returns the new count.
-inline fn Finder.copy_leads(
-  edit self,
-  list: Shortlist,
-  cell: Int,
-  lane: Lane,
-  count: Size,
-) -> Size {
-  (start, end) = (Int(list.starts[cell]), Int(list.starts[cell + 1]))
-  if @leads.size < count + end - start + lead_width {
-    @leads.grow_to(2 * (count + end - start + lead_width), 0)
-  }
-
-  var done = 0
-  loop {
-    from = list.leads[start + done..start + done + lead_width]
-    edit to = @leads[count + done..count + done + lead_width]
-    var row = [u32(0); lead_width]
-    for k in 0..lead_width { row[k] = from[k] | u32(lane * places_per_lane) }
-    for k in 0..lead_width { to[k] = row[k] }
-    done += lead_width
-    if done >= end - start { return count + end - start }
-  }
+inline fn copy_leads(source: [Lead], from: Int, mark: u32, edit target: [Lead], to: Int) {
+  leads = source[from..from + lead_width]
+  edit marked = target[to..to + lead_width]
+  var row = [u32(0); lead_width]
+  for k in 0..lead_width { row[k] = leads[k] | mark }
+  for k in 0..lead_width { marked[k] = row[k] }
 }
 
 simd fn Finder.price_leads(edit self, matcher: Matcher, batch: Columns, count: Size) {

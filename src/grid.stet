@@ -18,6 +18,11 @@ pub fn Layout.of(table: Table) -> Layout {
   }
 }
 
+// Numbers the combinations of these three conditions' bands.
+pub fn Layout.shape(self, amount: Size, card: Size, count: Size) -> Size {
+  (amount * @cards + card) * @counts + count
+}
+
 pub data Cell { amount: Size, period: Size, card: Size, count: Size }
 
 pub type Grid {

@@ -13,29 +13,37 @@ import ./table { Owner, Span, Table, shared }
 pub type Lead = u32
 pub const rank_shift = 12
 
-// Leads are copied this many at a time, so each list of them ends with this many spare ones.
+// Leads are copied this many at a time, so their list ends with this many spare ones.
 pub const lead_width = 16
-
-// The leads of cell c are from `starts[c]` to `starts[c + 1]`.
-pub data Shortlist {
-  periods: List<u16>,  // The period of each of the table's bands of dates.
-  period_count: u16,
-  starts: List<u32> = [0],
-  leads: List<Lead> = [],
-}
-
-// Cells are in order of amount, period, card type and installments. This counts the first two.
-pub inline fn Shortlist.period_at(self, amount_band: u32, date_band: u32) -> Int {
-  Int(amount_band) * @period_count + @periods[date_band]
-}
 
 pub data Shortlists {
   layout: Layout,
-  by_owner: List<Shortlist>,
 
-  // The leads at other merchants, which are the same for everyone. If one is the payment's own
-  // rule, it's no cheaper, and so is never shown.
-  elsewhere: Shortlist,
+  // For each band of dates and each owner, the first cell of that period. The cell of each of the
+  // layout's shapes follows.
+  //
+  // The shared owner's cells have the leads at other merchants, which are the same for everyone. If
+  // one is the payment's own rule, it's no cheaper, and so is never shown.
+  first_cells: List<u32>,
+
+  // The leads of cell c are from `starts[c]` to `starts[c + 1]`. Cell 0 has none.
+  starts: List<u32> = [0, 0],
+  leads: List<Lead> = [],
+}
+
+// The leads of some cells, kept in the same way, before they're joined with the others.
+type Draft { starts: List<u32> = [0], leads: List<Lead> = [] }
+
+fn Shortlists.add_cell(edit self, draft: Draft, cell: Size) {
+  @leads.extend(draft.leads[draft.starts[cell]..draft.starts[cell + 1]])
+  @starts.push(u32(@leads.size))
+}
+
+// Says that the next cells are the owner's for these bands of dates.
+fn Shortlists.start_period(edit self, table: Table, owner: Size, dates: Span) {
+  for date in dates.first..dates.end {
+    @first_cells[date * table.rules_by_owner.size + owner] = u32(@starts.size - 1)
+  }
 }
 
 // Returns none if this many payments are better served by searching the table for each.
@@ -77,30 +85,54 @@ pub fn Shortlists.new(table: Table) -> Shortlists {
   require are_possible(table)
 
   layout = Layout.of(table)
-  var by_owner = List<Shortlist>()
+  first_cells = List.filled(table.axis(:date).cuts.size * table.rules_by_owner.size, u32(0))
+  var all = Shortlists { layout, first_cells }
   var wins_by_shape = List.filled(layout.amounts * layout.cards * layout.counts, List<Win>())
   surveys = parallel.filled_by(table.rules_by_owner.size, owner => survey(table, u32(owner)))
-  for (shortlist, wins) in take surveys {
-    by_owner.push(shortlist)
-    for win in wins { wins_by_shape[win.shape].push(win) }
+  for owner, found in take surveys {
+    all.add_merchant(table, owner, found)
+    for win in found.wins { wins_by_shape[win.shape].push(win) }
   }
 
-  Shortlists { layout, by_owner, elsewhere: shortlist_elsewhere(table, wins_by_shape) }
+  all.add_elsewhere(table, wins_by_shape)
+  all.leads.grow_by(lead_width, 0)
+  all
+}
+
+// A grid's cells are in order of amount first, but here those of one period go together.
+fn Shortlists.add_merchant(edit self, table: Table, owner: Size, found: Survey) {
+  (cuts, shapes_per_band) = (found.period_cuts[..], @layout.cards * @layout.counts)
+  for period in 0..cuts.size - 1 {
+    @start_period(table, owner, Span { first: cuts[period], end: cuts[period + 1] })
+    for amount in 0..@layout.amounts {
+      first = (amount * (cuts.size - 1) + period) * shapes_per_band
+      for cell in first..first + shapes_per_band { @add_cell(found.draft, cell) }
+    }
+  }
+}
+
+// Here each of the table's bands of dates is a period.
+fn Shortlists.add_elsewhere(edit self, table: Table, wins_by_shape: [List<Win>]) {
+  shapes_per_band = @layout.cards * @layout.counts
+  by_shape = parallel.filled_by(
+    wins_by_shape.size,
+    shape => best_by_date(table, wins_by_shape[shape], amounts_in(table, shape / shapes_per_band)),
+  )
+
+  for date in 0..table.axis(:date).cuts.size - 1 {
+    @start_period(table, shared, Span { first: date, end: date + 1 })
+    for draft in by_shape { @add_cell(draft, date) }
+  }
 }
 
 // A merchant's own rule applies to the cells of this shape, from one band of dates up to another.
 type Win { shape: u32, rule: u32, first: u16, end: u16 }
 
-// Returns a merchant's shortlist, and where its own rules apply.
-fn survey(table: Table, owner: Owner) -> (Shortlist, List<Win>) {
-  if owner == shared { return (Shortlist { periods: [], period_count: 0 }, []) }
+type Survey { period_cuts: List<Size>, draft: Draft, wins: List<Win> }
 
+// Finds the leads of a merchant's cells, and where its own rules apply.
+fn survey(table: Table, owner: Owner) -> Survey {
   (kinds, layout) = (Grid.new(table, owner), Layout.of(table))
-  var periods = List.filled(table.axis(:date).cuts.size, u16(0))
-  for period in 0..kinds.period_count() {
-    periods[kinds.period_cuts[period]..kinds.period_cuts[period + 1]].fill(u16(period))
-  }
-
   var winners = List<u32>()
   kinds.each_cell(layout, cell => {
     var winner = kinds.rules.size
@@ -108,19 +140,19 @@ fn survey(table: Table, owner: Owner) -> (Shortlist, List<Win>) {
     winners.push(u32(winner))
   })
 
-  var shortlist = Shortlist { periods, period_count: u16(kinds.period_count()) }, wins = List<Win>()
+  var draft = Draft {}, wins = List<Win>()
   var search = Search { winners, fitted_at: List.filled(kinds.rules.size + 1, -1) }
   kinds.each_cell(layout, cell => {
-    at = shortlist.starts.size - 1
+    at = draft.starts.size - 1
     if (cell.period, cell.card, cell.count) == (0, 0, 0) {
       search.enter_band(table, kinds, cell.amount)
     }
 
     if kinds.rules.get(search.winners[at]) is some(rule) {
-      search.add_leads(kinds, layout, cell, at, edit shortlist.leads)
+      search.add_leads(kinds, layout, cell, at, edit draft.leads)
       if table.axis(:merchant).owner_of(table.axis(:merchant).spans[rule]) != shared {
         wins.push(Win {
-          shape: u32((cell.amount * layout.cards + cell.card) * layout.counts + cell.count),
+          shape: u32(layout.shape(cell.amount, cell.card, cell.count)),
           rule: u32(rule),
           first: u16(kinds.period_cuts[cell.period]),
           end: u16(kinds.period_cuts[cell.period + 1]),
@@ -128,17 +160,10 @@ fn survey(table: Table, owner: Owner) -> (Shortlist, List<Win>) {
       }
     }
 
-    shortlist.starts.push(u32(shortlist.leads.size))
+    draft.starts.push(u32(draft.leads.size))
   })
 
-  shortlist.finish()
-  (shortlist, wins)
-}
-
-fn Shortlist.finish(edit self) {
-  @leads.grow_by(lead_width, 0)
-  @leads.shrink_to_fit()
-  @starts.shrink_to_fit()
+  Survey { period_cuts: kinds.period_cuts, draft, wins }
 }
 
 // Finds the leads of one grid's cells. A cell with no rule has a last one that's dearer than any.
@@ -194,36 +219,12 @@ fn Search.add_leads(
   }
 }
 
-// Here each of the table's bands of dates is a period.
-fn shortlist_elsewhere(table: Table, wins_by_shape: [List<Win>]) -> Shortlist {
-  (layout, date_count) = (Layout.of(table), table.axis(:date).cuts.size - 1)
-  shapes_per_band = layout.cards * layout.counts
-  by_shape = parallel.filled_by(
-    wins_by_shape.size,
-    shape => best_by_date(table, wins_by_shape[shape], amounts_in(table, shape / shapes_per_band)),
-  )
-
-  periods = List.filled_by(date_count, date => u16(date))
-  var all = Shortlist { periods, period_count: u16(date_count) }
-  for shapes in by_shape.chunks(shapes_per_band) {
-    for date in 0..date_count {
-      for one in shapes {
-        all.leads.extend(one.leads[one.starts[date]..one.starts[date + 1]])
-        all.starts.push(u32(all.leads.size))
-      }
-    }
-  }
-
-  all.finish()
-  all
-}
-
 // Returns one shape's leads, with a cell for each band of dates.
-fn best_by_date(table: Table, wins: [Win], amounts: Amounts) -> Shortlist {
+fn best_by_date(table: Table, wins: [Win], amounts: Amounts) -> Draft {
   var waiting = wins.map(win => (win, bid_of(table, win.rule, amounts)))
   waiting.sort_by_int(((win, _)) => -Int(win.first))
   var running = List<(Win, Bid)>(), front = Front { amounts }, front_ends = Int.max_value()
-  var shortlist = Shortlist { periods: [], period_count: 0 }
+  var draft = Draft {}
   for date in 0..table.axis(:date).cuts.size - 1 {
     var offered = running.size
 
@@ -243,11 +244,11 @@ fn best_by_date(table: Table, wins: [Win], amounts: Amounts) -> Shortlist {
       if front.add(offer) { front_ends = min(front_ends, win.end) }
     }
 
-    for each in front.bids { shortlist.leads.push(lead(each, :merchant)) }
-    shortlist.starts.push(u32(shortlist.leads.size))
+    for each in front.bids { draft.leads.push(lead(each, :merchant)) }
+    draft.starts.push(u32(draft.leads.size))
   }
 
-  shortlist
+  draft
 }
 
 // Bids for one band of amounts, of which none always beats another.

@@ -23,7 +23,7 @@ test "a cell may have more leads than are copied at once" {
     price: Price { rate: 50_000 - 1000 * at, minimum: 10 * at },
   }))
 
-  expect Shortlists.new(table).by_owner[1].starts[1] > 2 * lead_width
+  expect Shortlists.new(table).starts[2] > 2 * lead_width
   sale = Payment { day: 0, card: 0, merchant: 0, amount: 0, installments: 1, charged: 0 }
   expect_same_as_search(table, List.filled_by(100, at => Payment { ..sale, amount: 3_50 * at }))
 }
