@@ -3,11 +3,11 @@
 import io
 import ./audit { Audit }
 import ./cheaper { Obstacle }
-import ./finder { places_per_lane }
+import ./finder { Place, place_count, places_per_lane }
 import ./installments
-import ./labels { Ids, Labels }
+import ./labels { Ids, Label }
 import ./mask { Lane }
-import ./output { Cell, Output, end_row, put_amount, put_blank, put_count }
+import ./output { Cell, Output, end_row, put_amount, put_blank, put_count, small_limit }
 import ./page { Rows }
 import ./relay
 import ./rule_file { Contract }
@@ -28,13 +28,8 @@ pub fn print(format: Format, statement: Statement, contract: Contract) {
     none
   }
 
-  job = Job {
-    format,
-    shortlists,
-    rules: Labels.new(contract.table.rules.map(rule => rule.name[..]) + [""]),
-    obstacles: Labels.new(Obstacle.all.map(obstacle => obstacle.name)),
-  }
-
+  names = contract.table.rules.map(rule => Label.new(rule.name)) + [Label.new("")]
+  job = Job { format, shortlists, names }
   io.write_stdout("{format.header}\n")
   relay.print(
     statement.page_count(),
@@ -44,48 +39,50 @@ pub fn print(format: Format, statement: Statement, contract: Contract) {
   statement.fail_if_changed()
 }
 
-// What all the cores share. The last rule is for an unmatched payment, and its name isn't plain.
-type Job { format: Format, shortlists: Shortlists?, rules: Labels, obstacles: Labels }
+// What all the cores share. The last of the rules' names is for no rule, and isn't plain.
+type Job { format: Format, shortlists: Shortlists?, names: List<Label> }
 
-type Worker { cursor: Cursor, audit: Audit }
+type Worker { cursor: Cursor, audit: Audit, ids: Ids = Ids.new() }
 
 fn Worker.write_page(edit self, page: Size, job: Job, edit out: Output) {
   edit audit = @audit
+  edit ids = @ids
   @cursor.each_batch(page, rows => {
+    ids.read(rows)
     audit.match_all(rows.batch())
     match job.format {
-      :lines => add_lines(audit, rows, job, edit out)
-      :schedule => add_schedules(audit, rows, edit out)
+      :lines => add_lines(audit, rows, ids, job.names, edit out)
+      :schedule => add_schedules(audit, rows, ids, edit out)
       :near_misses => {
         audit.find_near_misses(rows.batch(), job.shortlists)
-        add_near_misses(audit, rows, job, edit out)
+        add_near_misses(audit, rows, ids, job.names, edit out)
       }
     }
   })
 }
 
 // A row for each payment.
-simd fn add_lines(audit: Audit, rows: Rows, job: Job, edit out: Output) {
-  ids = Ids.of(rows)
+simd fn add_lines(audit: Audit, rows: Rows, ids: Ids, names: [Label], edit out: Output) {
   batch = rows.batch()
-  for lane in 0..batch.size {
-    (rule, fee) = (audit.matcher.rules[lane], audit.matcher.fees[lane])
-    if not (ids.is_plain(lane) and job.rules.is_plain(rule) and batch.charged[lane] == fee) {
-      add_line(audit, rows, lane, edit out)
-      continue
-    }
-
-    out.put_row((edit room) => {
+  matcher = audit.matcher
+  out.add_each(
+    batch.size,
+    lane => ids.is_plain(lane)
+      and names[matcher.rules[lane]].is_plain()
+      and batch.charged[lane] == matcher.fees[lane]
+      and max(batch.amounts[lane], matcher.fees[lane]) < small_limit,
+    (lane, edit room) => {
       var at = ids.put(edit room, lane)
       room[at..at + 8].copy_from("correct,")
-      at = job.rules.put(edit room, at + 8, rule)
+      at = names[matcher.rules[lane]].put(edit room, at + 8)
       at = put_amount(edit room, at, batch.amounts[lane])
-      at = put_amount(edit room, at, fee)
-      at = put_amount(edit room, at, fee)
+      at = put_amount(edit room, at, matcher.fees[lane])
+      at = put_amount(edit room, at, matcher.fees[lane])
       room[at..at + 7].copy_from("0.00,,\n")
       at + 7
-    })
-  }
+    },
+    (lane, edit rest) => add_line(audit, rows, lane, edit rest),
+  )
 }
 
 fn add_line(audit: Audit, rows: Rows, lane: Lane, edit out: Output) {
@@ -123,31 +120,39 @@ fn status(difference: Int) -> Str {
   if difference > 0 { "overcharged" } else if difference < 0 { "undercharged" } else { "correct" }
 }
 
-// A row for each installment, with its part of the payment and of the fee that's due.
-simd fn add_schedules(audit: Audit, rows: Rows, edit out: Output) {
-  ids = Ids.of(rows)
-  batch = rows.batch()
-  for lane in 0..batch.size {
-    (total, due, count) = (batch.amounts[lane], audit.matcher.fees[lane], batch.counts[lane])
-    if not ids.is_plain(lane) or audit.matcher.due(lane) is none or due > total {
-      add_schedule(audit, rows, lane, edit out)
-      continue
-    }
+// The room that a usual installment's row needs.
+const installment_bytes = 100
 
-    (amounts, fees) = (installments.divide(total, count), installments.divide(due, count))
-    for index in 0..count {
-      (amount, fee) = (amounts.at(index), fees.at(index))
-      out.put_row((edit room) => {
-        var at = ids.put(edit room, lane)
-        at = put_count(edit room, at, index + 1)
-        at = put_count(edit room, at, count)
-        at = put_amount(edit room, at, amount)
-        at = put_amount(edit room, at, fee)
-        at = put_amount(edit room, at, amount - fee)
-        end_row(edit room, at)
-      })
-    }
-  }
+// A row for each installment, with its part of the payment and of the fee that's due.
+simd fn add_schedules(audit: Audit, rows: Rows, ids: Ids, edit out: Output) {
+  batch = rows.batch()
+  matcher = audit.matcher
+  out.add_each(
+    batch.size,
+    lane => ids.is_plain(lane)
+      and matcher.due(lane) is not none
+      and matcher.fees[lane] <= batch.amounts[lane] < small_limit
+      and batch.counts[lane] <= output.room_bytes / installment_bytes,
+    (lane, edit room) => {
+      count = batch.counts[lane]
+      amounts = installments.divide(batch.amounts[lane], count)
+      fees = installments.divide(matcher.fees[lane], count)
+      var size = 0
+      for index in 0..count {
+        edit row = room[size..size + installment_bytes]
+        var at = ids.put(edit row, lane)
+        at = put_count(edit row, at, index + 1)
+        at = put_count(edit row, at, count)
+        at = put_amount(edit row, at, amounts.at(index))
+        at = put_amount(edit row, at, fees.at(index))
+        at = put_amount(edit row, at, amounts.at(index) - fees.at(index))
+        size += end_row(edit row, at)
+      }
+
+      size
+    },
+    (lane, edit rest) => add_schedule(audit, rows, lane, edit rest),
+  )
 }
 
 fn add_schedule(audit: Audit, rows: Rows, lane: Lane, edit out: Output) {
@@ -165,32 +170,43 @@ fn add_schedule(audit: Audit, rows: Rows, lane: Lane, edit out: Output) {
   }
 }
 
+const obstacle_names: List<Label> = Obstacle.all.map(obstacle => Label.new(obstacle.name))
+
 // A row for each obstacle that keeps a payment from a cheaper rule.
-simd fn add_near_misses(audit: Audit, rows: Rows, job: Job, edit out: Output) {
-  ids = Ids.of(rows)
-  audit.finder.each_saving(rows.batch().size, (place, saving) => {
-    (lane, obstacle) = (place / places_per_lane, place % places_per_lane)
-    (rule, due) = (audit.matcher.rules[lane], audit.matcher.fees[lane])
-    cheaper = audit.table.by_rank[audit.finder.ranks[place]]
-    if ids.is_plain(lane) and job.rules.is_plain(rule) and job.rules.is_plain(cheaper) {
-      out.put_row((edit room) => {
-        var at = ids.put(edit room, lane)
-        at = job.obstacles.put(edit room, at, obstacle)
-        at = job.rules.put(edit room, at, rule)
-        at = put_amount(edit room, at, due)
-        at = job.rules.put(edit room, at, cheaper)
-        at = put_amount(edit room, at, due - saving)
-        at = put_amount(edit room, at, saving)
-        end_row(edit room, at)
-      })
-    } else {
-      add_near_miss(audit, rows, lane, Obstacle.all[obstacle], edit out)
-    }
-  })
+simd fn add_near_misses(audit: Audit, rows: Rows, ids: Ids, names: [Label], edit out: Output) {
+  matcher = audit.matcher
+  finder = audit.finder
+  by_rank = audit.table.by_rank[..]
+  var places: [Place; place_count] = [0; place_count]
+  count = finder.list_places(rows.batch().size, edit places)
+  out.add_each(
+    count,
+    item => {
+      (place, lane) = (Int(places[item]), Int(places[item]) / places_per_lane)
+      ids.is_plain(lane)
+        and names[matcher.rules[lane]].is_plain()
+        and names[by_rank[finder.ranks[place]]].is_plain()
+        and matcher.fees[lane] < small_limit
+    },
+    (item, edit room) => {
+      (place, lane) = (Int(places[item]), Int(places[item]) / places_per_lane)
+      var at = ids.put(edit room, lane)
+      at = obstacle_names[place % places_per_lane].put(edit room, at)
+      at = names[matcher.rules[lane]].put(edit room, at)
+      at = put_amount(edit room, at, matcher.fees[lane])
+      at = names[by_rank[finder.ranks[place]]].put(edit room, at)
+      at = put_amount(edit room, at, matcher.fees[lane] - finder.savings[place])
+      at = put_amount(edit room, at, finder.savings[place])
+      end_row(edit room, at)
+    },
+    (item, edit rest) => add_near_miss(audit, rows, places[item], edit rest),
+  )
 }
 
-fn add_near_miss(audit: Audit, rows: Rows, lane: Lane, obstacle: Obstacle, edit out: Output) {
-  (some(due), some(miss)) = (audit.matcher.due(lane), audit.near_miss(lane, obstacle)) else return
+fn add_near_miss(audit: Audit, rows: Rows, place: Int, edit out: Output) {
+  (lane, obstacle) = (place / places_per_lane, Obstacle.all[place % places_per_lane])
+  (some(due), some(miss)) = (audit.matcher.due(lane), audit.near_miss(lane, obstacle))
+    else panic("only places with a cheaper rule are listed")
   out.add_row([
     :label(rows.id(lane)),
     :label(obstacle.name),

@@ -1,5 +1,4 @@
 // Finds the cheaper rates of a batch's payments, by pricing the rules on their shortlists.
-import masks
 import ./batch { Batch }
 import ./cheaper { Obstacle }
 import ./columns { Columns }
@@ -13,7 +12,7 @@ import ./table { shared }
 pub const places_per_lane = 8
 pub const place_count = lanes * places_per_lane
 
-pub type Place = Int where 0 <= it < place_count
+pub type Place = u16 where it < place_count
 
 // A key is a fee followed by a rank, so the least is the one to show.
 const rank_bits = 32 - rank_shift
@@ -36,18 +35,38 @@ pub fn Finder.miss(self, matcher: Matcher, lane: Lane, obstacle: Obstacle) -> Ma
   Match { rule: matcher.table.by_rank[@ranks[place]], fee: matcher.fees[lane] - @savings[place] }
 }
 
-// Visits the places of the first `size` payments that have a cheaper rule, in order.
-pub inline fn Finder.each_saving(self, size: LaneCount, visit: fn(Place, Int)) {
-  end = size * places_per_lane
-  for word in 0..(end + 63) / 64 {
-    var left = masks.bitmask_x64(at => @savings[64 * word + at] != 0)
-    if end - 64 * word < 64 { left &= (u64(1) << (end - 64 * word)) - 1 }
-    while left != 0 {
-      place = 64 * word + masks.first_set_bit(left)
-      visit(place, @savings[place])
-      left = masks.clear_first_set_bit(left)
+// Lists in order the places of the first `size` payments that have a cheaper rule, and returns how
+// many there are.
+pub simd fn Finder.list_places(self, size: LaneCount, edit places: [Place; place_count]) -> Size {
+  var count: Size = 0
+  for lane in 0..size {
+    first = lane * places_per_lane
+    var found = u8(0)
+    for at in 0..places_per_lane {
+      found |= if @savings[first + at] != 0 { u8(1) << at } else { 0 }
+    }
+
+    edit next = places[count..count + places_per_lane]
+    for at in 0..places_per_lane { next[at] = u16(first) + set_bits[found][at] }
+    count += found.count_ones()
+  }
+
+  count
+}
+
+// For each byte, the positions of its set bits, and then 0s.
+type BitPosition = u16 where it < 8
+const set_bits = list_set_bits()
+
+fn list_set_bits() -> [[BitPosition; 8]; 256] {
+  var all: [[BitPosition; 8]; 256] = [[0; 8]; 256]
+  for byte, edit positions in all {
+    for bit in 0..8 {
+      if (byte >> bit) & 1 == 1 { positions[(byte % (1 << bit)).count_ones()] = u16(bit) }
     }
   }
+
+  all
 }
 
 // `matcher` has just matched this batch. With no shortlists, this searches the whole table.

@@ -1,48 +1,44 @@
 // The words that the CSV commands write again and again, ready for a vector to copy.
 import ./mask { Lane, lanes }
 import ./output { LabelSize, label_bytes }
-import ./page { Places, Rows }
+import ./page { Rows }
 
-// A label that isn't plain has a size of 0.
-type Place { start: Size, size: LabelSize }
+// A label that isn't plain has a size of 0, and can't be stored directly.
+pub type Label { bytes: [u8; label_bytes] = [0; label_bytes], size: LabelSize = 0 }
 
-// Numbered labels, such as the names of the rules.
-pub type Labels { text: List<u8>, places: List<Place> }
+pub fn Label.new(word: Str) -> Label {
+  if not output.is_plain(word) { return Label {} }
 
-pub fn Labels.new(words: [Str]) -> Labels {
-  var text = List<u8>(), places = List<Place>()
-  for word in words {
-    places.push(Place { start: text.size, size: if output.is_plain(word) { word.size } else { 0 } })
-    text.extend(word)
-  }
-
-  text.grow_by(label_bytes, 0)
-  Labels { text, places }
+  var label = Label { size: u8(word.size) }
+  label.bytes[..word.size].copy_from(word)
+  label
 }
 
-pub inline fn Labels.is_plain(self, number: Size) -> Bool { @places[number].size > 0 }
+pub inline fn Label.is_plain(self) -> Bool { @size > 0 }
 
-pub inline fn Labels.put(self, edit room: [u8], at: Int, number: Size) -> Int {
-  output.put_label(edit room, at, @text, @places[number].start, @places[number].size)
+pub inline fn Label.put(self, edit room: [u8], at: Int) -> Int {
+  output.put_label(edit room, at, @bytes, @size)
 }
 
-// The ids of one batch, which stay where they were read.
-pub type Ids { text: [u8], places: read Places, sizes: [LabelSize; lanes] }
+// The ids of one batch, kept in the same way.
+pub type Ids { bytes: [[u8; label_bytes]; lanes], sizes: [LabelSize; lanes] }
 
-pub inline fn Ids.of(rows: Rows) -> Ids {
-  var sizes: [LabelSize; lanes] = [0; lanes]
-  text = rows.text
+pub fn Ids.new() -> Ids { Ids { bytes: [[0; label_bytes]; lanes], sizes: [0; lanes] } }
+
+pub simd fn Ids.read(edit self, rows: Rows) {
   places = rows.parsed.ids
   for lane in 0..rows.batch().size {
     (start, size) = (places.starts[lane], places.ends[lane] - places.starts[lane])
-    if output.starts_with_simple(text[start..start + label_bytes], size) { sizes[lane] = size }
+    text = rows.text[start..start + label_bytes]
+    var row = [u8(0); label_bytes]
+    for k in 0..label_bytes { row[k] = text[k] }
+    for k in 0..label_bytes { @bytes[lane][k] = row[k] }
+    @sizes[lane] = if output.starts_with_simple(text, size) { u8(size) } else { 0 }
   }
-
-  Ids { text, places: rows.parsed.ids, sizes }
 }
 
 pub inline fn Ids.is_plain(self, lane: Lane) -> Bool { @sizes[lane] > 0 }
 
 pub inline fn Ids.put(self, edit room: [u8], lane: Lane) -> Int {
-  output.put_label(edit room, 0, @text, @places.starts[lane], @sizes[lane])
+  output.put_label(edit room, 0, @bytes[lane], @sizes[lane])
 }

@@ -2,14 +2,13 @@
 //
 // Rows come out as `csv.Writer.for_people` writes them, so that an id can't run as a formula when
 // the output is opened. That writer is only called for a row whose labels might need escaping.
-import arrays
 import csv
 import masks
 import ./installments
 import ./money { Centavos, amount_text }
 
-// A row of short labels fits in this, with whatever is stored past the end of its last cell.
-const room_bytes = 512
+// The rows of one item fit in this, with whatever is stored past the end of the last cell.
+pub const room_bytes = 4096
 
 // Only the first `size` bytes have been written.
 pub type Output { bytes: List<u8> = [], size: Size = 0 }
@@ -28,16 +27,37 @@ inline fn Output.make_room(edit self, size: Size) {
   if @bytes.size - @size < size { @bytes.grow_by(size + 16 * 1024, 0) }
 }
 
-// `put` stores a row at the start of its room, with this module's functions, and returns its size.
-pub inline fn Output.put_row(edit self, put: fn(edit [u8]) -> Int) {
-  @make_room(room_bytes)
-  start = @size
-  @size = start + put(edit @bytes[start..start + room_bytes])
+// Adds the rows of each of `count` items. For a usual item, `put` stores them at the start of its
+// room, with this module's functions, and returns their size. That loop makes no calls, so it keeps
+// its values in registers. Any other item is passed to `add`.
+pub inline fn Output.add_each(
+  edit self,
+  count: Size,
+  is_usual: fn(Size) -> Bool,
+  put: fn(Size, edit [u8]) -> Int,
+  add: fn(Size, edit Output),
+) {
+  var item: Size = 0
+  while item < count {
+    @make_room(room_bytes)
+    edit bytes = @bytes[..]
+    var size: Int = @size
+    while item < count and size + room_bytes <= bytes.size and is_usual(item) {
+      size += put(item, edit bytes[size..size + room_bytes])
+      item += 1
+    }
+
+    @size = size
+    if item < count and not is_usual(item) {
+      add(item, edit self)
+      item += 1
+    }
+  }
 }
 
 pub type Cell = label([u8]) | amount(Int) | count(installments.Count) | blank
 
-// Adds any row. It takes a few times as long as `put_row`.
+// Adds any row. It takes a few times as long as a usual item's.
 pub fn Output.add_row(edit self, cells: [Cell]) {
   if cells.any(cell => cell is :label(text) and not is_simple(text)) {
     return @add_escaped_row(cells)
@@ -46,12 +66,13 @@ pub fn Output.add_row(edit self, cells: [Cell]) {
   // A minus sign has the whole row quoted.
   is_quoted = cells.any(cell => cell is :amount(centavos) and centavos < 0)
   for cell in cells {
-    @put_row((edit room) => {
-      room[0] = '"'
-      end = put_cell(edit room, Int(is_quoted), cell)
-      if is_quoted { (room[end - 1], room[end]) = ('"', ',') }
-      end + Int(is_quoted)
-    })
+    @make_room(room_bytes)
+    start = @size
+    edit room = @bytes[start..start + room_bytes]
+    room[0] = '"'
+    end = put_cell(edit room, Int(is_quoted), cell)
+    if is_quoted { (room[end - 1], room[end]) = ('"', ',') }
+    @size = start + end + Int(is_quoted)
   }
 
   @bytes[@size - 1] = '\n'
@@ -65,7 +86,7 @@ inline fn put_cell(edit room: [u8], at: Int, cell: Cell) -> Int {
     }
     :amount(centavos) => {
       room[at] = '-'
-      put_amount(edit room, at + Int(centavos < 0), centavos.abs())
+      put_any_amount(edit room, at + Int(centavos < 0), centavos.abs())
     }
     :count(count) => put_count(edit room, at, count)
     :blank => put_blank(edit room, at)
@@ -90,7 +111,7 @@ fn escaped(row: [Text]) -> Text {
 // The most that `put_label` takes. A text has to go on for this long from the start of each label.
 pub const label_bytes = 64
 
-pub type LabelSize = Int where 0 <= it <= label_bytes
+pub type LabelSize = u8 where it <= label_bytes
 
 // Whether the label is short, and is written just as it is.
 pub fn is_plain(label: Str) -> Bool {
@@ -127,11 +148,13 @@ pub inline fn put_blank(edit room: [u8], at: Int) -> Int {
   at + 1
 }
 
-// The label has to be plain.
-pub inline fn put_label(edit room: [u8], at: Int, text: [u8], start: Size, size: LabelSize) -> Int {
-  label = text[start..start + label_bytes]
-  room[at..at + 32].copy_from(label[..32])
-  if size > 32 { room[at + 32..at + label_bytes].copy_from(label[32..]) }
+// The label has to be plain, and is the first `size` bytes of the text.
+pub inline fn put_label(edit room: [u8], at: Int, text: [u8], size: LabelSize) -> Int {
+  room[at..at + 32].copy_from(text[..32])
+  if size > 32 {
+    room[at + 32..at + label_bytes].copy_from(text[32..label_bytes])
+  }
+
   put_blank(edit room, at + size)
 }
 
@@ -140,24 +163,23 @@ pub inline fn put_count(edit room: [u8], at: Int, count: installments.Count) -> 
   put_blank(edit room, end)
 }
 
-pub inline fn put_amount(edit room: [u8], at: Int, centavos: Centavos) -> Int {
-  if centavos >= 10_000_00 {
-    return at + put_large_amount(edit room[at..at + 16], centavos)
-  }
+pub const small_limit = 10_000_00
+pub type SmallAmount = Int where 0 <= it < small_limit
 
+pub inline fn put_amount(edit room: [u8], at: Int, centavos: SmallAmount) -> Int {
   end = put_digits(edit room, at, centavos / 100)
   room.store_le32(end, decimals[centavos % 100])
   end + 4
 }
 
-type AmountSize = Int where 0 <= it <= 16
+fn put_any_amount(edit room: [u8], at: Int, centavos: Centavos) -> Int {
+  if centavos < small_limit { return put_amount(edit room, at, centavos) }
 
-fn put_large_amount(edit room: [u8], centavos: Centavos) -> AmountSize {
   var whole: Int = centavos / 100
-  size = u64(whole).ilog10() + 1
-  for edit digit in reverse room[..size] { (digit, whole) = ('0' + u8(whole % 10), whole / 10) }
-  room.store_le32(size, decimals[centavos % 100])
-  size + 4
+  end = at + u64(whole).ilog10() + 1
+  for edit digit in reverse room[at..end] { (digit, whole) = ('0' + u8(whole % 10), whole / 10) }
+  room.store_le32(end, decimals[centavos % 100])
+  end + 4
 }
 
 // Turns the last cell's comma into the row's end.
@@ -167,12 +189,25 @@ pub inline fn end_row(edit room: [u8], at: Int) -> Int {
 }
 
 inline fn put_digits(edit room: [u8], at: Int, number: Int) -> Int {
-  room.store_le32(at, numerals[number])
-  at + 4 - numerals[number].leading_zeros() / 8
+  size = numerals.sizes[number]
+  room.store_le32(at, numerals.words[number])
+  at + size
 }
 
-// The text of each number, with its first character in the lowest byte.
-const numerals: [u32; 10_000] = arrays.filled_by(number => word_of("{number}"))
-const decimals: [u32; 100] = arrays.filled_by(number => word_of(".{number.zero_pad(2)},"))
+type WordSize = u8 where it <= 4
 
-fn word_of(text: [u8]) -> u32 { u32(text.load_le64_padded()) }
+// A text for each number, with its first character in a word's lowest byte.
+type Spellings<n> { words: [u32; n], sizes: [WordSize; n] }
+
+const numerals = spell<10_000>(number => "{number}")
+const decimals = spell<100>(number => ".{number.zero_pad(2)},").words
+
+fn spell<n>(text_of: fn(Int) -> Text) -> Spellings<n> {
+  var all: Spellings<n> = Spellings { words: [0; n], sizes: [0; n] }
+  for number in 0..n {
+    text = text_of(number)
+    (all.words[number], all.sizes[number]) = (u32(text.bytes.load_le64_padded()), u8(text.size))
+  }
+
+  all
+}
