@@ -39,10 +39,10 @@ pub simd fn Cells.find(edit self, window: [u8], size: Size) -> Bool {
 
   // Every row has the right width if its last separator is a line's end, and no others are.
   for row in 1..@row_count + 1 {
-    if window[@starts[row * @width] -% 1] != '\n' { return false }
+    if window[@starts[row * @width] - 1] != '\n' { return false }
   }
 
-  beyond = @starts[@row_count * @width + 1..count + 1].count(start => window[start -% 1] == '\n')
+  beyond = @starts[@row_count * @width + 1..count + 1].count(start => window[start - 1] == '\n')
   @row_count > 0 and line_ends - beyond == @row_count and (@is_tidy or @is_well_formed(window))
 }
 
@@ -128,21 +128,27 @@ simd fn Cells.is_well_formed(self, window: [u8]) -> Bool {
 pub inline fn Cells.each_in(self, window: [u8], column: Size, visit: fn(Lane, u16, u16)) {
   require window.size >= window_bytes
 
-  (starts, width) = (@starts[..], @width)
-  var at = column
+  // A row that was found is shorter than a window, so its width fits.
+  (starts, width) = (@starts[column..], u16(@width))
   if @is_tidy {
     for lane in 0..@row_count {
-      end = starts[at + 1] -% 1
-      visit(lane, starts[at], end)
-      at += width
+      end = starts[lane * width + 1] - 1
+      visit(lane, starts[lane * width], end)
     }
   } else {
     for lane in 0..@row_count {
-      var end = starts[at + 1] -% 1, start = starts[at]
-      while start < end and is_padding(window[start]) { start += 1 }
-      while start < end and is_padding(window[end - 1]) { end -= 1 }
+      var end = starts[lane * width + 1] - 1, start = starts[lane * width]
+      while start < end {
+        if is_padding(window[start]) {
+          start += 1
+        } else if is_padding(window[end - 1]) {
+          end -= 1
+        } else {
+          break
+        }
+      }
+
       visit(lane, start, end)
-      at += width
     }
   }
 }

@@ -15,7 +15,8 @@ pub data Division { part: Centavos, larger: Size }
 pub inline fn divide(total: Centavos, count: Count) -> Division {
   claim result.part * count + result.larger == total and result.larger < count
 
-  Division { part: total / count, larger: total % count }
+  part = total / count
+  Division { part, larger: total - part * count }
 }
 
 pub inline fn Division.at(self, index: Int) -> Int { @part + Int(index < @larger) }

@@ -61,7 +61,7 @@ inline fn hash(text: [u8], size: Size) -> Int {
   Int(((own ^ (own >> 32)) *% 0xd6e8_feb8_6659_fd93) >> 36)
 }
 
-// The number of the name in the text's first `size` bytes, which mustn't be empty. Whether a name
+// The number of the name in the text's first `size` bytes. Whether a name
 // is known is hard to predict, so that takes no branch.
 pub inline fn Names.number_at(self, text: [u8], size: Size) -> Size {
   require text.size >= short_bytes

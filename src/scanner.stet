@@ -100,7 +100,7 @@ simd fn Scanner.read_names(
   @cells.each_in(window, @header.positions[Int(column)], (lane, start, end) => {
     (places.starts[lane], places.ends[lane]) = (start, end)
     is_any_empty |= start == end
-    numbers[lane] = names.number_at(window[start..], end -% start)
+    numbers[lane] = names.number_at(window[start..], end - start)
   })
 
   not is_any_empty
@@ -110,7 +110,7 @@ inline fn Scanner.gather(edit self, window: [u8], column: Column) {
   require window.size >= window_bytes
 
   @cells.each_in(window, @header.positions[Int(column)], (lane, start, end) => {
-    (@starts[lane], @sizes[lane]) = (start, end -% start)
+    (@starts[lane], @sizes[lane]) = (start, end - start)
     @words[lane] = window.load_le64(start)
     if column is :date { @tails[lane] = window.load_le16(Int(start) + 8) }
   })

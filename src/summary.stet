@@ -3,7 +3,7 @@ import ./audit { Audit }
 import ./causes { Cause }
 import ./cheaper { Obstacle }
 import ./finder { places_per_lane }
-import ./mask { Lane }
+import ./mask { Lane, lanes }
 import ./page { Rows }
 import ./ranking { Ranking }
 import ./rules { Match, Payment }
@@ -116,31 +116,38 @@ fn Summary.add_payment(edit self, audit: Audit, rows: Rows, lane: Lane) {
 
 // A vector holds one payment's savings, and so adds up all the obstacles' at once.
 simd fn Summary.add_near_misses(edit self, audit: Audit, rows: Rows) {
-  var counts = [0; places_per_lane], totals = [0; places_per_lane], largest = [0; places_per_lane]
+  var counts = [0; places_per_lane], totals = [0; places_per_lane], floors = [0; places_per_lane]
+  for at, group in @near_misses { floors[at] = max(group.floor, 0) }
+  var large: [Lane; lanes] = [0; lanes], large_count = 0
   for lane in 0..rows.batch().size {
+    var savings = [0; places_per_lane], above_floor = u8(0)
     for at in 0..places_per_lane {
-      saving = audit.finder.savings[lane * places_per_lane + at]
-      counts[at] += min(saving, 1)
-      totals[at] += saving
-      largest[at] = max(largest[at], saving)
+      savings[at] = audit.finder.savings[lane * places_per_lane + at]
     }
+
+    for at in 0..places_per_lane {
+      counts[at] += min(savings[at], 1)
+      totals[at] += savings[at]
+    }
+
+    for at in 0..places_per_lane {
+      above_floor |= if savings[at] > floors[at] { u8(1) << at } else { 0 }
+    }
+
+    large[large_count] = lane
+    large_count += Int(above_floor != 0)
   }
 
-  for at, obstacle in Obstacle.all {
-    @near_misses[at].add_totals(counts[at], totals[at])
-    if largest[at] > max(@near_misses[at].floor, 0) { @offer_near_misses(audit, rows, obstacle) }
-  }
+  for at, edit group in @near_misses { group.add_totals(counts[at], totals[at]) }
+  for lane in large[..large_count] { @offer_near_misses(audit, rows, lane) }
 }
 
-fn Summary.offer_near_misses(edit self, audit: Audit, rows: Rows, obstacle: Obstacle) {
-  edit group = @near_misses[Int(obstacle)]
-  for lane in 0..rows.batch().size {
-    saving = audit.finder.savings[lane * places_per_lane + Int(obstacle)]
-    if saving > group.floor
-        and audit.matcher.due(lane) is some(due)
-        and audit.near_miss(lane, obstacle) is some(cheaper) {
-      group.offer(saving, () => NearMiss { listed: listed(rows, lane), due, cheaper })
-    }
+fn Summary.offer_near_misses(edit self, audit: Audit, rows: Rows, lane: Lane) {
+  due = audit.matcher.due(lane) else return
+  for obstacle in Obstacle.all {
+    cheaper = audit.near_miss(lane, obstacle) else continue
+    edit group = @near_misses[Int(obstacle)]
+    group.offer(due.fee - cheaper.fee, () => NearMiss { listed: listed(rows, lane), due, cheaper })
   }
 }
 
