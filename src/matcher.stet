@@ -104,18 +104,26 @@ simd fn Matcher.compare(edit self, batch: Columns) {
 }
 
 simd fn Matcher.sort_by_owner(edit self, batch: Columns) {
+  count = @of_owner.size
+  edit of_owner = @of_owner[..count]
+  edit has_owner = @has_owner[..count]
+  edit seen = @tally.seen[Int(Condition.merchant)][..count]
+
   // Clearing only what the last batch set is quicker if there are many merchants.
   for lane, owner in @owners {
-    @of_owner[owner].clear_around(lane)
-    @has_owner[owner] = false
+    of_owner[owner].clear_around(lane)
+    has_owner[owner] = false
   }
 
-  edit seen = @tally.seen[Int(Condition.merchant)][..]
+  table = @table
   for lane in 0..batch.size {
-    owner = @table.owner_of_merchant(batch.merchants[lane])
-    @owners[lane] = owner
-    @of_owner[owner].add(lane)
-    (@has_owner[owner], seen[owner]) = (true, true)
+    @owners[lane] = table.owner_of_merchant(batch.merchants[lane])
+  }
+
+  for lane in 0..batch.size {
+    owner = @owners[lane]
+    of_owner[owner].add(lane)
+    (has_owner[owner], seen[owner]) = (true, true)
   }
 
   @has_owner[shared] = true
@@ -129,6 +137,8 @@ simd fn Matcher.first_fits(edit self, batch: Columns) {
     count += Int(@has_owner[group.owner] & @dates.meets(group.dates))
   }
 
+  of_shape = @of_shape[..]
+  edit of_slot = @of_slot[..]
   var waiting = mask.first_lanes(batch.size)
   for at in @chosen_groups[..count] {
     group = @table.plan.groups[at]
@@ -140,8 +150,8 @@ simd fn Matcher.first_fits(edit self, batch: Columns) {
 
     in_group = merchants.intersection(@dates.within(group.dates))
     for member in group.members {
-      fitting = in_group.intersection(@of_shape[member.shape])
-      @of_slot[member.slot] = @of_slot[member.slot].union(fitting.intersection(waiting))
+      fitting = in_group.intersection(of_shape[member.shape])
+      of_slot[member.slot] = of_slot[member.slot].union(fitting.intersection(waiting))
       taken = fitting.without(waiting)
       if not taken.is_empty() { @tally.outranked[member.rule] += taken.count() }
       waiting = waiting.without(fitting)
@@ -173,11 +183,13 @@ simd fn Matcher.read_slots(edit self) {
 }
 
 fn Matcher.price(edit self, batch: Columns) {
+  plan = @table.plan
+  edit won = @tally.won[..plan.prices.size]
   for lane in 0..batch.size {
-    rule = @table.plan.rule_in(@rules[lane], @owners[lane])
+    rule = plan.rule_in(@rules[lane], @owners[lane])
     @rules[lane] = rule
-    @tally.won[rule] += 1
-    @prices.set(lane, @table.plan.prices[rule])
+    won[rule] += 1
+    @prices.set(lane, plan.prices[rule])
   }
 
   @prices.apply(batch.amounts, edit @fees)

@@ -34,6 +34,8 @@ pub data Shortlists {
 // The leads of some cells, kept in the same way, before they're joined with the others.
 type Draft { starts: List<u32> = [0], leads: List<Lead> = [] }
 
+fn Draft.sizes(self) -> (Int, Int) { (@starts.size - 1, @leads.size) }
+
 fn Shortlists.add_cell(edit self, draft: Draft, cell: Size) {
   @leads.extend(draft.leads[draft.starts[cell]..draft.starts[cell + 1]])
   @starts.push(u32(@leads.size))
@@ -50,6 +52,9 @@ fn Shortlists.start_period(edit self, table: Table, owner: Size, dates: Span) {
 pub fn for_statement(table: Table, payments: Size) -> Shortlists? {
   if are_worthwhile(table, payments) { Shortlists.new(table) } else { none }
 }
+
+// A cell takes some tens of bytes. More than this are only made for even more payments.
+const affordable_cells = 1 << 23
 
 // Whether making shortlists is quicker than searching the table for each of this many payments. A
 // table whose rules all have limits of their own has far too many cells.
@@ -68,7 +73,8 @@ fn are_worthwhile(table: Table, payments: Size) -> Bool {
     steps += shapes * periods * (sides + rules / 8) + rules * sides
   }
 
-  cells <= max(payments, 1 << 20) and steps <= i128(payments) * (8 + table.rules.size / 16)
+  search_steps = i128(payments) * (8 + table.rules.size / 16)
+  steps <= search_steps and cells <= max(payments, affordable_cells)
 }
 
 // The table's numbers have to fit, and each rule has to be for one merchant or all, as in a file.
@@ -85,16 +91,18 @@ pub fn Shortlists.new(table: Table) -> Shortlists {
   require are_possible(table)
 
   layout = Layout.of(table)
+  var surveys = parallel.filled_by(table.rules_by_owner.size, owner => survey(table, u32(owner)))
+  elsewhere = best_elsewhere(table, edit surveys)
+
+  // These are the program's largest lists, so they're given just the room that they need.
   first_cells = List.filled(table.axis(:date).cuts.size * table.rules_by_owner.size, u32(0))
   var all = Shortlists { layout, first_cells }
-  var wins_by_shape = List.filled(layout.amounts * layout.cards * layout.counts, List<Win>())
-  surveys = parallel.filled_by(table.rules_by_owner.size, owner => survey(table, u32(owner)))
-  for owner, found in take surveys {
-    all.add_merchant(table, owner, found)
-    for win in found.wins { wins_by_shape[win.shape].push(win) }
-  }
+  sizes = surveys.map(found => found.draft.sizes()) + elsewhere.map(Draft.sizes)
+  all.starts.reserve_exact(sizes.sum(((cells, _)) => cells))
+  all.leads.reserve_exact(sizes.sum(((_, leads)) => leads) + lead_width)
 
-  all.add_elsewhere(table, wins_by_shape)
+  for owner, found in take surveys { all.add_merchant(table, owner, found) }
+  all.add_elsewhere(table, elsewhere)
   all.leads.grow_by(lead_width, 0)
   all
 }
@@ -112,13 +120,7 @@ fn Shortlists.add_merchant(edit self, table: Table, owner: Size, found: Survey) 
 }
 
 // Here each of the table's bands of dates is a period.
-fn Shortlists.add_elsewhere(edit self, table: Table, wins_by_shape: [List<Win>]) {
-  shapes_per_band = @layout.cards * @layout.counts
-  by_shape = parallel.filled_by(
-    wins_by_shape.size,
-    shape => best_by_date(table, wins_by_shape[shape], amounts_in(table, shape / shapes_per_band)),
-  )
-
+fn Shortlists.add_elsewhere(edit self, table: Table, by_shape: [Draft]) {
   for date in 0..table.axis(:date).cuts.size - 1 {
     @start_period(table, shared, Span { first: date, end: date + 1 })
     for draft in by_shape { @add_cell(draft, date) }
@@ -163,6 +165,7 @@ fn survey(table: Table, owner: Owner) -> Survey {
     draft.starts.push(u32(draft.leads.size))
   })
 
+  draft.leads.shrink_to_fit()
   Survey { period_cuts: kinds.period_cuts, draft, wins }
 }
 
@@ -217,6 +220,21 @@ fn Search.add_leads(
     @front.move_to(edit leads, obstacle)
     stride *= band_count
   }
+}
+
+// Returns each shape's leads among all the merchants' own rules, and uses up the surveys' wins.
+fn best_elsewhere(table: Table, edit surveys: [Survey]) -> List<Draft> {
+  layout = Layout.of(table)
+  shapes_per_band = layout.cards * layout.counts
+  var by_shape = List.filled(layout.amounts * shapes_per_band, List<Win>())
+  for edit found in surveys {
+    for win in found.wins.take() { by_shape[win.shape].push(win) }
+  }
+
+  parallel.filled_by(
+    by_shape.size,
+    shape => best_by_date(table, by_shape[shape], amounts_in(table, shape / shapes_per_band)),
+  )
 }
 
 // Returns one shape's leads, with a cell for each band of dates.
