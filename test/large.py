@@ -203,9 +203,42 @@ def check_needs(rules, payments):
             assert search(rules, payment | {column: needs})[0] == cheaper, (payment, cheaper, needs)
 
 
+def check_reading():
+    """A pipe gives what a file does, and a bad or changed file never passes for a whole one."""
+    command = [os.environ["PROGRAM"], "lines", "rules.csv"]
+    with open("payments.csv", "rb") as file:
+        whole = file.read()
+    piped = subprocess.run(command + ["/dev/stdin"], input=whole, capture_output=True, check=True)
+    assert piped.stdout.decode() == run("lines", 0).read()
+
+    def write(mode, contents):
+        with open("other.csv", mode) as file:
+            file.write(contents)
+
+    write("wb", whole + b"last\n")
+    bad = subprocess.run(command + ["other.csv"], capture_output=True, text=True)
+    reason = f"cardfees: other.csv, line {PAYMENTS + 2}: has 1 cell, and the header has 7\n"
+    assert (bad.returncode, bad.stdout, bad.stderr) == (2, "", reason), bad.stderr
+
+    def print_while(mode, contents):
+        """The full pipe holds the program near the statement's start while the file is written."""
+        write("wb", whole)
+        with subprocess.Popen(command + ["other.csv"], stdout=subprocess.PIPE,
+                              stderr=subprocess.PIPE) as child:
+            header = child.stdout.readline()
+            write(mode, contents)
+            return header + child.stdout.read(), child.stderr.read(), child.wait()
+
+    assert print_while("ab", b"last\n") == (piped.stdout, b"", 0)
+    for rewritten in [whole[:1000], whole.replace(b"\np", b"\npp")]:
+        _, message, code = print_while("wb", rewritten)
+        assert code == 3 and message.startswith(b"cardfees: the output is incomplete: "), message
+
+
 table = make_rules()
 statement = write_inputs(table)
 check_lines(statement)
 check_installments(statement)
 check_report(statement, check_cheaper(statement))
 check_needs(table, statement)
+check_reading()
