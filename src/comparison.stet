@@ -15,8 +15,26 @@ pub type Comparison {
 
 pub fn Comparison.new() -> Comparison { Comparison {} }
 
+// Whether this is the comparison of a column's first `size` values with these cuts.
+pub spec fn Comparison.is_of(self, column: [Int], size: Int, cuts: [Int]) -> Bool {
+  opaque
+  column.size == lanes
+    and 0 <= size <= lanes
+    and @masks.size >= 2
+    and @reached + @masks.size - 2 <= cuts.size
+    and every lane in 0..lanes {
+      @masks[0].has(lane) == (lane < size)
+        and not @masks[@masks.size - 1].has(lane)
+        and every cut in 0..cuts.size {
+          @at_least(cut).has(lane) == (lane < size and column[lane] >= cuts[cut])
+        }
+    }
+}
+
 pub simd fn Comparison.compare(edit self, column: [Int], size: LaneCount, cuts: [Int]) {
   require column.size == lanes
+  proved require cuts.is_sorted()
+  claim @is_of(column, size, cuts)
 
   (least, greatest) = extremes(column, size)
   @reached = cuts.partition_point(cut => cut <= least)
@@ -28,12 +46,17 @@ pub simd fn Comparison.compare(edit self, column: [Int], size: LaneCount, cuts: 
     // A vector holds four times as many of these. Only the lanes with no payment can wrap.
     var offsets = [u16(0); lanes]
     for lane in 0..lanes { offsets[lane] = u16.wrap(column[lane] -% least) }
-    for cut in between {
+    prove every lane in 0..size { offsets[lane] == column[lane] - least }
+    for at, cut in between {
+      invariant are_at_least(@masks, column, size, between, at)
+
       offset = u16(cut - least)
       @masks.push(mask.of_lanes(lane => offsets[lane] >= offset).intersection(present))
     }
   } else {
-    for cut in between {
+    for at, cut in between {
+      invariant are_at_least(@masks, column, size, between, at)
+
       @masks.push(mask.of_lanes(lane => column[lane] >= cut).intersection(present))
     }
   }
@@ -41,11 +64,26 @@ pub simd fn Comparison.compare(edit self, column: [Int], size: LaneCount, cuts: 
   @masks.push(mask.empty())
 }
 
+// Whether the masks have all the payments, and then those that are at least each of `count` cuts.
+spec fn are_at_least(masks: [Mask], column: [Int], size: Int, cuts: [Int], count: Int) -> Bool {
+  masks.size == count + 1
+    and 0 <= count <= cuts.size
+    and column.size == lanes
+    and every at, each in masks {
+      every lane in 0..lanes {
+        each.has(lane) == (lane < size and (at == 0 or column[lane] >= cuts[at - 1]))
+      }
+    }
+}
+
 inline fn extremes(column: [Int], size: LaneCount) -> (Int, Int) {
   require column.size == lanes
+  claim every lane in 0..size { result.0 <= column[lane] <= result.1 }
 
   var least = [column[0]; 8], greatest = [column[0]; 8]
   for row in 0..size / 8 {
+    invariant every lane in 0..8 * row { least[lane % 8] <= column[lane] <= greatest[lane % 8] }
+
     for k in 0..8 {
       least[k] = min(least[k], column[8 * row + k])
       greatest[k] = max(greatest[k], column[8 * row + k])
@@ -65,6 +103,26 @@ inline fn Comparison.at_least(self, cut: Size) -> Mask {
 // The payments whose value is in this span.
 pub inline fn Comparison.within(self, span: Span) -> Mask {
   @at_least(span.first).without(@at_least(span.end))
+}
+
+pub proof fn span_is_tested(
+  comparison: Comparison,
+  column: [Int],
+  size: Int,
+  cuts: [Int],
+  span: Span,
+) {
+  require comparison.is_of(column, size, cuts), span.first < cuts.size, span.end < cuts.size
+  claim column.size == lanes and 0 <= size <= lanes
+  claim every lane in 0..size {
+    comparison.within(span).has(lane) == (cuts[span.first] <= column[lane] < cuts[span.end])
+  }
+
+  claim every lane in 0..size {
+    if cuts[span.first] <= column[lane] < cuts[span.end] { comparison.meets(span) }
+  }
+
+  unfold comparison.is_of(column, size, cuts)
 }
 
 // If this is false, the span is wholly below or above the column's values.

@@ -15,9 +15,15 @@ pub spec fn Mask.has(self, lane: Int) -> Bool {
   0 <= lane < lanes and has_bit(@words[lane / 64], lane % 64)
 }
 
-pub inline fn empty() -> Mask { Mask { words: [0; word_count] } }
+pub inline fn empty() -> Mask {
+  claim every lane in 0..lanes { not result.has(lane) }
+
+  Mask { words: [0; word_count] }
+}
 
 pub inline fn first_lanes(count: LaneCount) -> Mask {
+  claim every lane in 0..lanes { result.has(lane) == (lane < count) }
+
   var words = [u64(0); word_count]
   for word in 0..word_count {
     left = max(count - 64 * word, 0)
@@ -48,6 +54,8 @@ pub inline fn Mask.intersection(self, other: Mask) -> Mask {
 }
 
 pub inline fn Mask.union(self, other: Mask) -> Mask {
+  claim every lane in 0..lanes { result.has(lane) == (@has(lane) or other.has(lane)) }
+
   var words = @words
   for word in 0..word_count { words[word] |= other.words[word] }
   Mask { words }
@@ -77,10 +85,20 @@ pub inline fn Mask.contains(self, lane: Lane) -> Bool {
   (@words[lane / 64] >> (lane % 64)) & 1 == 1
 }
 
-pub inline fn Mask.add(edit self, lane: Lane) { @words[lane / 64] |= u64(1) << (lane % 64) }
+pub inline fn Mask.add(edit self, lane: Lane) {
+  claim every other in 0..lanes { @has(other) == ((old self).has(other) or other == lane) }
+
+  @words[lane / 64] |= u64(1) << (lane % 64)
+}
 
 // Removes this lane, and the 63 others that share its word.
-pub inline fn Mask.clear_around(edit self, lane: Lane) { @words[lane / 64] = 0 }
+pub inline fn Mask.clear_around(edit self, lane: Lane) {
+  claim every other in 0..lanes {
+    @has(other) == ((old self).has(other) and other / 64 != lane / 64)
+  }
+
+  @words[lane / 64] = 0
+}
 
 pub inline fn Mask.count(self) -> Int { @words.sum(word => Int(word.count_ones())) }
 
@@ -99,9 +117,24 @@ pub inline fn Mask.each(self, visit: fn(Lane)) {
 
 // Adds `value` to the item of each lane that's in the mask, with no branches.
 pub inline fn Mask.add_to(self, edit items: [u32; lanes], value: u32) {
+  claim every lane in 0..lanes {
+    items[lane] == (old items)[lane] + if @has(lane) { value } else { 0 }
+  }
+
   for word in 0..word_count {
+    invariant every lane in 0..lanes {
+      items[lane] == (old items)[lane] + if lane < 64 * word and @has(lane) { value } else { 0 }
+    }
+
     for quarter in 0..4 {
+      invariant every lane in 0..lanes {
+        items[lane]
+          == (old items)[lane]
+            + if lane < 64 * word + 16 * quarter and @has(lane) { value } else { 0 }
+      }
+
       (first, bits) = (64 * word + 16 * quarter, u32.wrap(@words[word] >> (16 * quarter)))
+      prove every k in 0..16 { ((bits >> k) & 1 == 1) == @has(first + k) }
       var row = [u32(0); 16]
       for k in 0..16 { row[k] = items[first + k] }
       for k in 0..16 {

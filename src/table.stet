@@ -23,6 +23,14 @@ pub const shared: Owner = 0
 
 // One condition's cuts, and each rule's span of them.
 pub type Axis { pub readonly cuts: List<Int>, pub readonly spans: List<Span> }
+  claim is_rising(@cuts)
+
+// Sorted, and with no repeats.
+pub spec fn is_rising(items: [Int]) -> Bool {
+  every later in 0..items.size {
+    every earlier in 0..later { items[earlier] < items[later] }
+  }
+}
 
 pub spec fn Axis.describes(self, rule: Int, range: Range) -> Bool {
   0 <= rule < @spans.size
@@ -33,6 +41,7 @@ pub spec fn Axis.describes(self, rule: Int, range: Range) -> Bool {
 }
 
 fn Axis.new(ranges: [Range]) -> Axis {
+  claim result.spans.size == ranges.size
   claim every rule, range in ranges { result.describes(rule, range) }
 
   cuts = cuts_of(ranges)
@@ -45,7 +54,7 @@ fn Axis.new(ranges: [Range]) -> Axis {
 }
 
 fn cuts_of(ranges: [Range]) -> List<Int> {
-  claim result.is_sorted()
+  claim is_rising(result)
   claim every range in ranges { result.has(range.low) and result.has(range.high + 1) }
 
   var cuts = List<Int>()
@@ -87,6 +96,7 @@ pub type Table {
   pub readonly card_shelves: List<Shelf>,
 }
   claim @axes.size == Condition.all.size
+  claim every axis in @axes { axis.spans.size == @rules.size }
   claim every condition: Condition {
     every index, rule in @rules {
       @axes[Int(condition)].describes(index, rule.range(condition))
