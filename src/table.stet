@@ -95,13 +95,20 @@ pub type Table {
   pub readonly owner_shelves: List<Shelf>,
   pub readonly card_shelves: List<Shelf>,
 }
-  claim @axes.size == Condition.all.size
-  claim every axis in @axes { axis.spans.size == @rules.size }
-  claim every condition: Condition {
-    every index, rule in @rules {
-      @axes[Int(condition)].describes(index, rule.range(condition))
-    }
+  claim are_axes_of(@axes, @rules)
+  claim @plan.is_for(@rules, @axes)
+  claim @axes[Int(Condition.merchant)].is_sorted_into(@rules_by_owner)
+  claim every merchant, owner in @owners {
+    @axes[Int(Condition.merchant)].is_owner_at(merchant, owner)
   }
+
+pub spec fn are_axes_of(axes: [Axis], rules: [Rule]) -> Bool {
+  axes.size == Condition.all.size
+    and (every axis in axes { axis.spans.size == rules.size })
+    and every condition: Condition {
+      every index, rule in rules { axes[Int(condition)].describes(index, rule.range(condition)) }
+    }
+}
 
 pub fn Table.new(take rules: List<Rule>) -> Table {
   claim result.rules == old rules
@@ -139,9 +146,43 @@ pub fn Table.new(take rules: List<Rule>) -> Table {
 }
 
 fn Axis.rules_by_owner(self) -> List<List<Size>> {
+  claim @is_sorted_into(result)
+
   var found = List.filled(@cuts.size + 1, List<Size>())
-  for rule, span in @spans { found[@owner_of(span)].push(rule) }
+  for rule, span in @spans {
+    invariant every earlier in 0..rule {
+      @owner(earlier) < found.size and found[@owner(earlier)].has(earlier)
+    }
+
+    invariant every owner, own in found {
+      every each in own { each < rule and @owner(each) == owner }
+    }
+
+    found[@owner_of(span)].push(rule)
+  }
+
   found
+}
+
+// Whether each owner's list has just its own rules, and all of them.
+pub spec fn Axis.is_sorted_into(self, by_owner: [List<Size>]) -> Bool {
+  by_owner.size == @cuts.size + 1
+    and (every rule in 0..@spans.size {
+      @owner(rule) < by_owner.size and by_owner[@owner(rule)].has(rule)
+    })
+    and every owner, own in by_owner {
+      every rule in own { rule < @spans.size and @owner(rule) == owner }
+    }
+}
+
+pub spec fn Axis.owner(self, rule: Int) -> Int {
+  span = @spans.get(rule) else return shared
+  if span.end == span.first + 1 and @cuts.size > 2 { span.end } else { shared }
+}
+
+// Whether this owner's rules, and no other's, are for this merchant.
+pub spec fn Axis.is_owner_at(self, merchant: Int, owner: Int) -> Bool {
+  every end in 1..@cuts.size { (@cuts[end - 1] <= merchant < @cuts[end]) == (owner == end) }
 }
 
 pub fn Axis.owner_of(self, span: Span) -> Owner {
@@ -150,11 +191,15 @@ pub fn Axis.owner_of(self, span: Span) -> Owner {
 
 // The merchants that are outside all the cuts get the last number, which owns no rules.
 fn Axis.owner_at(self, merchant: Size) -> Owner {
+  claim @is_owner_at(merchant, result)
+
   end = @cuts.partition_point(cut => cut <= merchant)
   u32(if end == 0 { @cuts.size } else { end })
 }
 
 pub inline fn Table.owner_of_merchant(self, merchant: Size) -> Owner {
+  claim @axis(:merchant).is_owner_at(merchant, result)
+
   if merchant < @owners.size { @owners[merchant] } else { @axis(:merchant).owner_at(merchant) }
 }
 
