@@ -3,15 +3,16 @@
 // A statement is usually in date order, so a batch spans few of the table's dates. Only the cuts
 // between a column's least and greatest values need comparing.
 import ./mask { LaneCount, Mask, lanes }
-import ./table { Span }
+import ./table { Axis, Span }
 
 pub type Comparison {
   // The number of cuts that every payment has reached.
   reached: Size = 0,
 
   // All the payments, then those that are at least each of the next cuts, and last an empty mask.
-  masks: List<Mask> = [],
+  masks: List<Mask> = [mask.empty(), mask.empty()],
 }
+  claim @masks.size >= 2
 
 pub fn Comparison.new() -> Comparison { Comparison {} }
 
@@ -20,7 +21,6 @@ pub spec fn Comparison.is_of(self, column: [Int], size: Int, cuts: [Int]) -> Boo
   opaque
   column.size == lanes
     and 0 <= size <= lanes
-    and @masks.size >= 2
     and @reached + @masks.size - 2 <= cuts.size
     and every lane in 0..lanes {
       @masks[0].has(lane) == (lane < size)
@@ -109,20 +109,22 @@ pub proof fn span_is_tested(
   comparison: Comparison,
   column: [Int],
   size: Int,
-  cuts: [Int],
+  axis: Axis,
   span: Span,
 ) {
-  require comparison.is_of(column, size, cuts), span.first < cuts.size, span.end < cuts.size
+  require comparison.is_of(column, size, axis.cuts)
   claim column.size == lanes and 0 <= size <= lanes
-  claim every lane in 0..size {
-    comparison.within(span).has(lane) == (cuts[span.first] <= column[lane] < cuts[span.end])
+  claim if axis.covers(span) {
+    every lane in 0..size {
+      comparison.within(span).has(lane) == axis.has(span, column[lane])
+    }
   }
 
   claim every lane in 0..size {
-    if cuts[span.first] <= column[lane] < cuts[span.end] { comparison.meets(span) }
+    if axis.has(span, column[lane]) { comparison.meets(span) }
   }
 
-  unfold comparison.is_of(column, size, cuts)
+  unfold comparison.is_of(column, size, axis.cuts)
 }
 
 // If this is false, the span is wholly below or above the column's values.

@@ -26,6 +26,16 @@ pub spec fn is_first_fit(rules: [Rule], payment: Payment, winner: Size?) -> Bool
   }
 }
 
+// The position of the first rule that fits, or the number of rules if none does.
+pub spec fn first_fit(rules: [Rule], payment: Payment) -> Int {
+  opaque
+
+  claim 0 <= result <= rules.size and none_fits(rules, result, payment)
+  claim if result < rules.size { fits(rules[result], payment) }
+
+  rules.find_where(rule => fits(rule, payment)) else rules.size
+}
+
 pub fn search(rules: [Rule], payment: Payment) -> Match? {
   claim is_first_fit(rules, payment, result?.rule)
   claim if result is some(due) { due.fee == rules[due.rule].price.fee(payment.amount) }

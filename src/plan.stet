@@ -5,8 +5,9 @@
 // fits is the same as in the table.
 part proofs/plan
 
+import ./plain
 import ./price { Price }
-import ./rules { Condition, Range, Rule }
+import ./rules { Condition, Payment, Range, Rule }
 import ./table { Axis, Owner, Span, shared }
 
 // How many of an owner's groups a rule may move past. This keeps planning a large table quick.
@@ -141,9 +142,7 @@ fn shape_of(axes: [Axis], rule: Size) -> Shape {
 // The rule that a slot stands for at this merchant. Slot 0 gives the number of rules.
 pub inline fn Plan.rule_in(self, slot: u32, owner: Owner) -> u32 {
   claim every rule: Size {
-    if @numbering.leads_to(slot, owner, rule) or @numbering.leads_to(slot, shared, rule) {
-      result == rule
-    }
+    if slot == @slot_of(rule) and @can_find(rule, owner) { result == rule }
   }
 
   is_own = slot >= @numbering.first_own_slot

@@ -40,6 +40,14 @@ pub spec fn Axis.describes(self, rule: Int, range: Range) -> Bool {
     and @cuts[@spans[rule].end] == range.high + 1
 }
 
+pub spec fn Axis.covers(self, span: Span) -> Bool {
+  span.first < @cuts.size and span.end < @cuts.size
+}
+
+pub spec fn Axis.has(self, span: Span, value: Int) -> Bool {
+  @covers(span) and @cuts[span.first] <= value < @cuts[span.end]
+}
+
 fn Axis.new(ranges: [Range]) -> Axis {
   claim result.spans.size == ranges.size
   claim every rule, range in ranges { result.describes(rule, range) }
@@ -77,7 +85,7 @@ fn position(cuts: [Int], cut: Int) -> Size {
 
 pub type Table {
   pub readonly rules: List<Rule>,
-  axes: List<Axis>,
+  pub readonly axes: List<Axis>,
 
   // The rules' positions, in groups that share a minimum and a cap. Each is sorted by percentage.
   pub readonly price_families: List<List<Size>>,
@@ -108,6 +116,15 @@ pub spec fn are_axes_of(axes: [Axis], rules: [Rule]) -> Bool {
     and every condition: Condition {
       every index, rule in rules { axes[Int(condition)].describes(index, rule.range(condition)) }
     }
+}
+
+pub proof fn Table.rule_is_described(self, rule: Int) {
+  require 0 <= rule < @rules.size
+  claim @axis(:date).describes(rule, @rules[rule].dates)
+  claim @axis(:card).describes(rule, @rules[rule].cards)
+  claim @axis(:merchant).describes(rule, @rules[rule].merchants)
+  claim @axis(:amount).describes(rule, @rules[rule].amounts)
+  claim @axis(:installments).describes(rule, @rules[rule].installments)
 }
 
 pub fn Table.new(take rules: List<Rule>) -> Table {

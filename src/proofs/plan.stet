@@ -61,7 +61,7 @@ spec fn are_apart(one: Group, other: Group) -> Bool {
 }
 
 // Whether a group's two conditions and its member's three are this rule's.
-spec fn stands_for(
+pub spec fn stands_for(
   group: Group,
   member: Member,
   shapes: [Shape],
@@ -94,4 +94,109 @@ spec fn Numbering.leads_to(self, slot: Int, owner: Int, rule: Int) -> Bool {
     and 0 <= owner < @own_offsets.size
     and slot + @own_offsets[owner] < @rules.size
     and @rules[slot + @own_offsets[owner]] == rule
+}
+
+// The number of rules stands for no rule here.
+pub spec fn Plan.slot_of(self, rule: Int) -> Int {
+  home = @homes.get(rule) else return 0
+  group = @groups.get(home.group) else return 0
+  member = group.members.get(home.member) else return 0
+  member.slot
+}
+
+// Whether the plan has this rule before that place.
+pub spec fn Plan.is_before(self, rule: Int, group: Int, member: Int) -> Bool {
+  @homes.get(rule) is some(home) and home.is_before(group, member)
+}
+
+pub proof fn member_is_a_rule(plan: Plan, rules: [Rule], axes: [Axis], at: Int, index: Int) {
+  require plan.is_for(rules, axes)
+  require 0 <= at < plan.groups.size, 0 <= index < plan.groups[at].members.size
+
+  spec group = plan.groups[at]
+  spec member = group.members[index]
+  claim stands_for(group, member, plan.shapes, rules, axes, member.rule)
+  claim plan.slot_of(member.rule) == member.slot and member.slot > 0
+  claim every rule in 0..=rules.size {
+    plan.is_before(rule, at, index + 1) == (plan.is_before(rule, at, index) or rule == member.rule)
+  }
+
+  claim not plan.is_before(member.rule, at, index)
+
+  unfold plan.is_for(rules, axes)
+}
+
+pub proof fn rules_have_places(plan: Plan, rules: [Rule], axes: [Axis]) {
+  require plan.is_for(rules, axes)
+  claim plan.homes.size == rules.size and are_homes(plan.homes, plan.groups)
+  claim plan.slot_bits <= 32
+  claim every rule in 0..=rules.size { 0 <= plan.slot_of(rule) < 1 << plan.slot_bits }
+  claim plan.prices.size == rules.size + 1 and plan.prices[rules.size] == Price { rate: 0 }
+  claim every at, rule in rules { plan.prices[at] == rule.price }
+
+  unfold plan.is_for(rules, axes)
+}
+
+// A payment's first fit in the table is also the first in the plan.
+pub proof fn first_fit_comes_first(
+  plan: Plan,
+  rules: [Rule],
+  axes: [Axis],
+  payment: Payment,
+  at: Int,
+  index: Int,
+) {
+  require plan.is_for(rules, axes)
+  require 0 <= at < plan.groups.size, 0 <= index < plan.groups[at].members.size
+
+  spec rule = plan.groups[at].members[index].rule
+  claim rule < rules.size
+  claim if plain.fits(rules[rule], payment) {
+    plan.is_before(plain.first_fit(rules, payment), at, index + 1)
+  }
+
+  unfold plan.is_for(rules, axes)
+  first = plain.first_fit(rules, payment)
+  if plain.fits(rules[rule], payment) and first != rule {
+    prove first < rule
+    (dates, merchants) = (axes[Int(Condition.date)], axes[Int(Condition.merchant)])
+    prove dates.describes(first, rules[first].range(:date))
+      and dates.describes(rule, rules[rule].range(:date))
+    prove merchants.describes(first, rules[first].range(:merchant))
+      and merchants.describes(rule, rules[rule].range(:merchant))
+    prove not are_apart(plan.groups[plan.homes[first].group], plan.groups[at])
+  }
+}
+
+// Whether `rule_in` gives this rule for its slot, at a merchant of this owner.
+pub spec fn Plan.can_find(self, rule: Int, owner: Int) -> Bool {
+  slot = @slot_of(rule)
+  if slot == 0 { return @numbering.has_no_rule_at_0(rule) }
+  @numbering.leads_to(slot, owner, rule) or @numbering.leads_to(slot, shared, rule)
+}
+
+// A payment's first fit is in a group for its owner and its date.
+pub proof fn first_fit_is_found(
+  plan: Plan,
+  rules: [Rule],
+  axes: [Axis],
+  payment: Payment,
+  owner: Int,
+) {
+  require plan.is_for(rules, axes), table.are_axes_of(axes, rules)
+  require axes[Int(Condition.merchant)].is_owner_at(payment.merchant, owner)
+
+  spec first = plain.first_fit(rules, payment)
+  claim plan.can_find(first, owner)
+  claim if plan.homes.get(first) is some(home) {
+    plan.groups.get(home.group) is some(group)
+      and (group.owner == shared or group.owner == owner)
+      and axes[Int(Condition.date)].has(group.dates, payment.day)
+  }
+
+  unfold plan.is_for(rules, axes)
+  if first < rules.size {
+    prove axes[Int(Condition.date)].describes(first, rules[first].range(:date))
+    prove axes[Int(Condition.merchant)].describes(first, rules[first].range(:merchant))
+  }
 }
