@@ -18,10 +18,15 @@ pub type Audit {
 
 pub fn Audit.new(table: Table) -> Audit { Audit { table, matcher: Matcher.new(table) } }
 
-pub fn Audit.match_all(edit self, batch: Columns) { @matcher.match_all(batch) }
+pub fn Audit.match_all(edit self, batch: Columns) {
+  claim @matcher.has_matched(batch)
 
-// The batch has to be the one that was just matched.
+  @matcher.match_all(batch)
+}
+
 pub fn Audit.find_near_misses(edit self, batch: Columns, shortlists: Shortlists?) {
+  proved require @matcher.has_matched(batch)
+
   @finder.find_all(@matcher, batch, shortlists)
 }
 

@@ -32,7 +32,7 @@ pub fn near_misses(batch: Batch, dues: [Match?], obstacle: Obstacle) -> List<Mat
 }
 
 // Whether each miss has its rule's real fee, and that's less than the fee that's due.
-spec fn are_cheaper(batch: Batch, dues: [Match?], misses: [Match?]) -> Bool {
+pub spec fn are_cheaper(batch: Batch, dues: [Match?], misses: [Match?]) -> Bool {
   misses.size == dues.size == batch.payments.size and every lane, payment in batch.payments {
     if misses[lane] is some(miss) {
       miss.rule < batch.table.rules.size

@@ -1,4 +1,6 @@
 // Finds the cheaper rates of a batch's payments, by pricing the rules on their shortlists.
+part proofs/finder
+
 import ./batch { Batch }
 import ./cheaper { Obstacle }
 import ./columns { Columns }
@@ -16,6 +18,7 @@ pub type Place = u16 where it < place_count
 
 // A key is a fee followed by a rank, so the least is the one to show.
 const rank_bits = 32 - rank_shift
+const rank_count = 1 << rank_bits
 
 // One core's working memory, with its answers for the latest batch.
 pub type Finder {
@@ -69,17 +72,24 @@ fn list_set_bits() -> [[BitPosition; 8]; 256] {
   all
 }
 
-// `matcher` has just matched this batch. With no shortlists, this searches the whole table.
+// With no shortlists, this searches the whole table.
 pub fn Finder.find_all(edit self, matcher: Matcher, batch: Columns, shortlists: Shortlists?) {
+  proved require matcher.has_matched(batch)
+
   // A cheaper rate's fee is that rule's real fee, and is less than the one that's due.
-  tested claim every lane in 0..batch.size {
+  claim every lane in 0..batch.size {
     every obstacle in Obstacle.all {
-      if @miss(matcher, lane, obstacle) is some(miss) {
-        miss.fee == matcher.table.rules[miss.rule].price.fee(batch.amounts[lane])
-          and matcher.due(lane) is some(due)
-          and miss.fee < due.fee
-      }
+      @miss(matcher, lane, obstacle) returns _
+        and if @miss(matcher, lane, obstacle) is some(miss) {
+          miss.fee == matcher.table.rules[miss.rule].price.fee(batch.amounts[lane])
+            and matcher.due(lane) is some(due)
+            and miss.fee < due.fee
+        }
     }
+  }
+
+  claim every place in 0..batch.size * places_per_lane {
+    is_priced(@savings[place], @ranks[place], matcher, batch, place)
   }
 
   match shortlists {
@@ -89,12 +99,25 @@ pub fn Finder.find_all(edit self, matcher: Matcher, batch: Columns, shortlists: 
 }
 
 fn Finder.search_table(edit self, matcher: Matcher, batch: Columns) {
+  proved require matcher.has_matched(batch)
+  claim every place in 0..batch.size * places_per_lane {
+    is_priced(@savings[place], @ranks[place], matcher, batch, place)
+  }
+
   payments = batch.payments()
   compared = Batch.new(matcher.table, payments)
   dues = List.filled_by(batch.size, lane => matcher.due(lane))
   @savings[..batch.size * places_per_lane].fill(0)
   for obstacle in Obstacle.all {
+    invariant every place in 0..batch.size * places_per_lane {
+      is_priced(@savings[place], @ranks[place], matcher, batch, place)
+    }
+
     for lane, found in cheaper.near_misses(compared, dues, obstacle) {
+      invariant every place in 0..batch.size * places_per_lane {
+        is_priced(@savings[place], @ranks[place], matcher, batch, place)
+      }
+
       miss = found else continue
       place = lane * places_per_lane + Int(obstacle)
       @savings[place] = matcher.fees[lane] - miss.fee
@@ -164,24 +187,50 @@ inline fn copy_leads(source: [Lead], from: Int, mark: u32, edit target: [Lead], 
 }
 
 simd fn Finder.price_leads(edit self, matcher: Matcher, batch: Columns, count: Size) {
+  claim every place in 0..batch.size * places_per_lane {
+    is_priced(@savings[place], @ranks[place], matcher, batch, place)
+  }
+
   // Until the last loop, each place has the least key so far.
   for lane in 0..batch.size {
+    invariant every place in 0..lane * places_per_lane {
+      @savings[place] == matcher.fees[place / places_per_lane] * rank_count
+    }
+
     key = matcher.fees[lane] << rank_bits
     for k in 0..places_per_lane { @savings[lane * places_per_lane + k] = key }
   }
 
   prices = matcher.table.prices_by_rank[..]
   for lead in @leads[..count] {
+    invariant every place in 0..batch.size * places_per_lane {
+      key = @savings[place]
+      due = matcher.fees[place / places_per_lane]
+      0 <= key <= due * rank_count
+        and is_priced(due - key / rank_count, key % rank_count, matcher, batch, place)
+    }
+
     (rank, place) = (Int(lead >> rank_shift), Int(lead) % place_count)
     fee = prices[rank].fee(batch.amounts[place / places_per_lane])
+    prove (fee << rank_bits) | rank == fee * rank_count + rank
     @savings[place] = min(@savings[place], (fee << rank_bits) | rank)
   }
 
+  spec least = @savings
   for lane in 0..batch.size {
+    invariant every place in 0..batch.size * places_per_lane {
+      if place < lane * places_per_lane {
+        @ranks[place] == least[place] % rank_count
+          and @savings[place] == matcher.fees[place / places_per_lane] - least[place] / rank_count
+      } else {
+        @savings[place] == least[place]
+      }
+    }
+
     var keys = [0; places_per_lane]
     for k in 0..places_per_lane { keys[k] = @savings[lane * places_per_lane + k] }
     for k in 0..places_per_lane {
-      @ranks[lane * places_per_lane + k] = u32(keys[k] & ((1 << rank_bits) - 1))
+      @ranks[lane * places_per_lane + k] = u32(keys[k] & (rank_count - 1))
     }
 
     due = matcher.fees[lane]

@@ -104,6 +104,7 @@ pub type Table {
   pub readonly card_shelves: List<Shelf>,
 }
   claim are_axes_of(@axes, @rules)
+  claim are_ranked(@rules, @by_rank, @prices_by_rank, @ranks)
   claim @plan.is_for(@rules, @axes)
   claim @axes[Int(Condition.merchant)].is_sorted_into(@rules_by_owner)
   claim every merchant, owner in @owners {
@@ -116,6 +117,13 @@ pub spec fn are_axes_of(axes: [Axis], rules: [Rule]) -> Bool {
     and every condition: Condition {
       every index, rule in rules { axes[Int(condition)].describes(index, rule.range(condition)) }
     }
+}
+
+// Whether each rule's rank leads back to it, and each rank has its rule's price.
+spec fn are_ranked(rules: [Rule], by_rank: [Size], prices: [Price], ranks: [u32]) -> Bool {
+  by_rank.size == prices.size == ranks.size == rules.size
+    and (every rule, rank in ranks { by_rank.get(rank) == rule })
+    and every rank, rule in by_rank { rule < rules.size and prices[rank] == rules[rule].price }
 }
 
 pub proof fn Table.rule_is_described(self, rule: Int) {
@@ -135,7 +143,11 @@ pub fn Table.new(take rules: List<Rule>) -> Table {
   by_rank = price_families.flatten()
   prices_by_rank = by_rank.map(rule => rules[rule].price)
   var ranks = List.filled(rules.size, u32(0))
-  for rank, rule in by_rank { ranks[rule] = u32(rank) }
+  for rank, rule in by_rank {
+    invariant every done in by_rank[..rank] { by_rank.get(ranks[done]) == done }
+
+    ranks[rule] = u32(rank)
+  }
 
   merchants = axes[Int(Condition.merchant)]
   rules_by_owner = merchants.rules_by_owner()
@@ -221,6 +233,10 @@ pub inline fn Table.owner_of_merchant(self, merchant: Size) -> Owner {
 }
 
 fn families_of(prices: [Price]) -> List<List<Size>> {
+  spec all = result.flat_map(family => family)
+  claim all.size == prices.size and every rule in all { rule < prices.size }
+  claim every rule in 0..prices.size { all.has(rule) }
+
   var order: List<Size> = List.filled_by(prices.size, rule => rule)
   order.sort_by(rule => (prices[rule].minimum, prices[rule].cap, prices[rule].rate))
   order.chunks_by(rule => (prices[rule].minimum, prices[rule].cap)).map(family => copy family)
