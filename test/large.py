@@ -1,11 +1,12 @@
 #!/usr/bin/env python3
-"""Runs the built program, $PROGRAM, on a large statement, and checks it against a plain search.
+"""Runs the built program, $PROGRAM, on large statements, and checks it against a plain search.
 
 The search here works on the files' own text, with exact decimals, so it also checks how the program
 reads names, dates and amounts. Usage: large.py [PAYMENTS [MERCHANTS]]
 """
 import csv
 import datetime
+import functools
 import os
 import random
 import subprocess
@@ -16,6 +17,9 @@ from decimal import ROUND_HALF_UP, Decimal
 PAYMENTS = int(sys.argv[1]) if len(sys.argv) > 1 else 300_000
 MERCHANTS = int(sys.argv[2]) if len(sys.argv) > 2 else 200
 
+# A statement of this many is too small for shortlists, so the whole table is searched.
+FEW_PAYMENTS = 300
+
 # The plain search is slow, so the statement repeats this many payments under different ids.
 DISTINCT = 5003
 
@@ -24,6 +28,7 @@ RULE_COLUMNS = ("rule from to card merchant min_amount max_amount min_installmen
 PLANS = [("debit", 1, 1, 120), ("credit", 1, 1, 250), ("credit", 2, 6, 300), ("credit", 7, 12, 360)]
 HALF_YEARS = [("2026-01-01", "2026-06-30"), ("2026-07-01", "2026-12-31")]
 DEAL_DATES = HALF_YEARS + [("2026-02-10", "2026-08-08"), ("2026-03-01", "2026-04-15")]
+LAST_DEAL_START = 300
 rng = random.Random(1)
 
 
@@ -31,9 +36,14 @@ def hundredths(n):
     return f"{n // 100}.{n % 100:02}"
 
 
+def day_of_2026(n):
+    return str(datetime.date(2026, 1, 1) + datetime.timedelta(n))
+
+
 # The payment's column that each group of cheaper rates would change.
 GROUPS = {"With another number of installments": "installments", "With another amount": "amount",
           "On another date": "date", "With another card type": "card", "At another merchant": "merchant"}
+OBSTACLES = GROUPS | {"With the rules in another order": "order"}
 
 # For a column that has ranges: the rule's two columns, the least and the most that it can be, and
 # how to turn its text into a whole number and back.
@@ -48,7 +58,7 @@ SCALES = {
 
 
 def make_rules():
-    """Each merchant's own rates for some months, and then the standard ones in two amount bands."""
+    """Each merchant's own rates for some months or days, then the standard ones in two amount bands."""
     rows = []
 
     def add(dates, merchant, amounts, plan, markup):
@@ -60,6 +70,10 @@ def make_rules():
     for merchant in range(MERCHANTS):
         for plan in PLANS:
             add(rng.choice(DEAL_DATES), f"shop-{merchant}", ("", ""), plan, rng.randrange(-60, 10))
+    for merchant in range(0, MERCHANTS, 2):
+        start = rng.randrange(LAST_DEAL_START)
+        dates = day_of_2026(start), day_of_2026(start + rng.choice([0, 1, 30, 60]))
+        add(dates, f"shop-{merchant}", ("", ""), rng.choice(PLANS), rng.randrange(-70, 10))
     for dates in HALF_YEARS:
         for plan in PLANS:
             add(dates, "", ("1000.00", ""), plan, rng.randrange(-20, 0))
@@ -71,7 +85,7 @@ def make_payment():
     card = rng.choices(["debit", "credit", "prepaid"], [400, 599, 1])[0]
     centavos = rng.choice([99_999, 100_000, 999_999_999_999] + [int(10 ** rng.uniform(1, 6))] * 97)
     return {
-        "date": str(datetime.date(2026, 1, 1) + datetime.timedelta(rng.randrange(366))),
+        "date": day_of_2026(rng.randrange(366)),
         "card": card,
         "merchant": f"shop-{rng.randrange(2 * MERCHANTS)}",
         "amount": hundredths(centavos),
@@ -79,40 +93,98 @@ def make_payment():
     }
 
 
+def moved_to_edge(rule):
+    """A payment at a rule's merchant, on its first or last day or the one beside that."""
+    *_, number, text = SCALES["date"]
+    day = rng.choice([number(rule["from"]) - rng.randrange(2), number(rule["to"]) + rng.randrange(2)])
+    return make_payment() | {"date": text(day), "card": rule["card"], "merchant": rule["merchant"],
+                             "installments": int(rule["min_installments"])}
+
+
+@functools.cache
 def within(value, low, high, parse):
     return (low == "" or parse(low) <= parse(value)) and (high == "" or parse(value) <= parse(high))
+
+
+def passes(rule, payment, column):
+    if column not in SCALES:
+        return rule[column] in ("", payment[column])
+    low, high, _, _, number, _ = SCALES[column]
+    return within(payment[column], rule[low], rule[high], number)
+
+
+def fee_of(rule, payment):
+    fee = Decimal(payment["amount"]) * Decimal(rule["percent"]) / 100
+    fee = max(fee.quantize(Decimal("0.01"), ROUND_HALF_UP), Decimal(rule["min_fee"] or 0))
+    return min(fee, Decimal(rule["max_fee"] or fee))
 
 
 def search(rules, payment):
     """Returns the first fitting rule's name and fee."""
     for rule in rules:
-        if (rule["merchant"] in ("", payment["merchant"]) and rule["card"] in ("", payment["card"])
-                and within(payment["date"], rule["from"], rule["to"], str)
-                and within(payment["amount"], rule["min_amount"], rule["max_amount"], Decimal)
-                and within(payment["installments"], rule["min_installments"],
-                           rule["max_installments"], int)):
-            fee = Decimal(payment["amount"]) * Decimal(rule["percent"]) / 100
-            fee = max(fee.quantize(Decimal("0.01"), ROUND_HALF_UP), Decimal(rule["min_fee"] or 0))
-            return rule["rule"], min(fee, Decimal(rule["max_fee"] or fee))
+        if rule["merchant"] in ("", payment["merchant"]) and all(
+                passes(rule, payment, column) for column in GROUPS.values()):
+            return rule["rule"], fee_of(rule, payment)
     return "", None
 
 
-def write_inputs(rules):
-    """Returns each distinct payment, with its rule and the fee that's due. 2% are overcharged."""
+def values_to_try(rules, rule, column):
+    """If any value gets this rule, then its lowest does, or one just past another rule's highest."""
+    if column not in SCALES:
+        return [rule[column]]
+    low, high, least, _, number, text = SCALES[column]
+    return {rule[low] or least} | {text(number(other[high]) + 1) for other in rules if other[high]}
+
+
+def cheaper_rates(rules, rules_at, payment):
+    """Changes one thing at a time and searches again. Returns each obstacle's cheapest rule and fee."""
+    offers = []
+    for position, rule in enumerate(rules):
+        is_elsewhere = rule["merchant"] not in ("", payment["merchant"])
+        if payment["due"] is None or (is_elsewhere and rule["card"] != payment["card"]):
+            continue
+        failed = [column for column in GROUPS.values() if not passes(rule, payment, column)]
+        if len(failed) <= 1 and (fee := fee_of(rule, payment)) < payment["due"]:
+            terms = [rule["min_fee"] or 0, rule["max_fee"] or "inf", rule["percent"]]
+            offers.append((fee, *map(Decimal, terms), position, failed[0] if failed else "order"))
+
+    found = {}
+    for fee, *_, position, column in sorted(offers):
+        rule = rules[position]
+        nearby = rules_at(rule["merchant"] or payment["merchant"])
+        if column not in found and (column == "order" or any(
+                search(nearby, payment | {column: value})[0] == rule["rule"]
+                for value in values_to_try(nearby, rule, column))):
+            found[column] = rule["rule"], fee
+    return found
+
+
+def make_payments(rules):
+    """Returns each distinct payment, with what it's due and its cheaper rates. 2% are overcharged."""
+    @functools.cache
+    def rules_at(merchant):
+        return [rule for rule in rules if rule["merchant"] in ("", merchant)]
+
+    payments = [moved_to_edge(rule) for rule in rules if rule["merchant"]][-DISTINCT // 5:]
+    payments += [make_payment() for _ in range(DISTINCT - len(payments))]
+    rng.shuffle(payments)
+    for payment in payments:
+        payment["rule"], payment["due"] = search(rules, payment)
+        payment["fee"] = (payment["due"] or 0) + Decimal("0.01" if rng.random() < 0.02 else "0.00")
+        payment["cheaper"] = cheaper_rates(rules, rules_at, payment)
+        payment["row"] = "{date},{card},{merchant},{amount},{installments},{fee}".format(**payment)
+    return payments
+
+
+def write_inputs(rules, payments):
     with open("rules.csv", "w", newline="") as file:
         writer = csv.DictWriter(file, RULE_COLUMNS)
         writer.writeheader()
         writer.writerows(rules)
 
-    payments = [make_payment() for _ in range(DISTINCT)]
-    for payment in payments:
-        payment["rule"], payment["due"] = search(rules, payment)
-        payment["fee"] = (payment["due"] or 0) + Decimal("0.01" if rng.random() < 0.02 else "0.00")
-    rows = ["{date},{card},{merchant},{amount},{installments},{fee}\n".format(**p) for p in payments]
     with open("payments.csv", "w") as file:
         file.write("id,date,card,merchant,amount,installments,fee\n")
-        file.writelines(f"p{n},{rows[n % DISTINCT]}" for n in range(PAYMENTS))
-    return [payments[n % DISTINCT] for n in range(PAYMENTS)]
+        file.writelines(f"p{n},{payment['row']}\n" for n, payment in enumerate(payments))
 
 
 def run(command, exit_code, *options):
@@ -143,26 +215,31 @@ def check_installments(payments):
 
 
 def check_cheaper(payments):
-    """Returns the number of near misses and what they'd save."""
-    count = total = 0
-    for row in csv.DictReader(run("cheaper", 0)):
-        saving = payments[int(row["id"][1:])]["due"] - Decimal(row["cheaper_fee"])
-        assert 0 < saving == Decimal(row["saving"]), row
-        count, total = count + 1, total + saving
-    return count, total
+    rows = csv.reader(run("cheaper", 0))
+    next(rows)
+    expected = ([f"p{n}", obstacle, payment["rule"], str(payment["due"]), rule, str(fee),
+                 str(payment["due"] - fee)]
+                for n, payment in enumerate(payments)
+                for obstacle in OBSTACLES.values() if obstacle in payment["cheaper"]
+                for rule, fee in [payment["cheaper"][obstacle]])
+    for row, wanted in zip(rows, expected, strict=True):
+        assert row == wanted, (row, wanted)
 
 
-def check_report(payments, near_misses):
+def check_report(payments):
+    unmatched = [f"p{n}" for n, payment in enumerate(payments) if not payment["rule"]]
     lines = [line.replace(",", "").split() for line in run("report", 1)]
     over = [p["fee"] - p["due"] for p in payments if p["rule"] and p["fee"] > p["due"]]
     totals = next(line for line in lines if line[:1] == ["overcharged"])
     assert (int(totals[1]), Decimal(totals[-1])) == (len(over), sum(over)), totals
 
-    groups = [line for line in lines if line[-2:] == ["to", "save"]]
-    assert (sum(int(g[-5]) for g in groups), sum(Decimal(g[-3]) for g in groups)) == near_misses
+    groups = {OBSTACLES[" ".join(line[:-5]).rstrip(":")]: (int(line[-5]), Decimal(line[-3]))
+              for line in lines if line[-2:] == ["to", "save"]}
+    for obstacle in OBSTACLES.values():
+        savings = [p["due"] - p["cheaper"][obstacle][1] for p in payments if obstacle in p["cheaper"]]
+        assert groups[obstacle] == (len(savings), sum(savings)), (obstacle, groups)
 
-    listed = [line[0] for line in lines[lines.index(["UNMATCHED", "PAYMENTS"]) + 2:]]
-    assert listed == [f"p{n}" for n, payment in enumerate(payments) if not payment["rule"]]
+    assert [line[0] for line in lines[lines.index(["UNMATCHED", "PAYMENTS"]) + 2:]] == unmatched
 
 
 def check_run(rules, payment, column, cheaper, needs):
@@ -235,10 +312,23 @@ def check_reading():
         assert code == 3 and message.startswith(b"cardfees: the output is incomplete: "), message
 
 
+def check_commands(rules, payments):
+    write_inputs(rules, payments)
+    check_lines(payments)
+    check_installments(payments)
+    check_cheaper(payments)
+    check_report(payments)
+
+
 table = make_rules()
-statement = write_inputs(table)
-check_lines(statement)
-check_installments(statement)
-check_report(statement, check_cheaper(statement))
+distinct = make_payments(table)
+statement = [distinct[n % DISTINCT] for n in range(PAYMENTS)]
+check_commands(table, statement[:FEW_PAYMENTS])
+
+# In date order, as real statements are, a batch spans a day or two and most rules are skipped.
+check_commands(table, sorted(statement, key=lambda payment: payment["date"]))
+
+# In no order, each batch spans the year.
+check_commands(table, statement)
 check_needs(table, statement)
 check_reading()
