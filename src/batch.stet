@@ -96,6 +96,11 @@ pub inline fn Batch.fitting(self, rule: Size) -> Mask {
 
 // For each rule, the payments that pass all of its conditions.
 pub simd fn Batch.fitting_each(self) -> List<Mask> {
+  claim result.size == @table.rules.size
+  claim every at, rule in @table.rules {
+    every lane, payment in @payments { result[at].has(lane) == plain.fits(rule, payment) }
+  }
+
   List.filled_by(@table.rules.size, rule => @fitting(rule))
 }
 

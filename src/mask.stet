@@ -102,16 +102,46 @@ pub inline fn Mask.clear_around(edit self, lane: Lane) {
 
 pub inline fn Mask.count(self) -> Int { @words.sum(word => Int(word.count_ones())) }
 
-// Visits the lanes that are in the mask, in order.
-pub inline fn Mask.each(self, visit: fn(Lane)) {
-  if @is_empty() { return }
+// The lanes that are in the mask, in order.
+pub inline fn Mask.members(self) -> Members {
+  claim every lane in 0..lanes { result.has(lane) == @has(lane) }
 
-  for word in 0..word_count {
-    var left = @words[word]
-    while left != 0 {
-      visit(64 * word + masks.first_set_bit(left))
-      left = masks.clear_first_set_bit(left)
+  Members { mask: self, word: if @is_empty() { word_count - 1 } else { 0 }, left: @words[0] }
+}
+
+// `left` has the bits that are still to come from the current word.
+pub type Members { mask: Mask, word: WordIndex, left: u64 }
+
+type WordIndex = Int where 0 <= it < word_count
+
+pub spec fn Members.has(self, lane: Int) -> Bool {
+  if lane / 64 == @word {
+    lane >= 0 and has_bit(@left, lane % 64)
+  } else {
+    lane / 64 > @word and @mask.has(lane)
+  }
+}
+
+pub Members is Iterator {
+  inline fn next(edit self) -> Lane? {
+    claim every lane in 0..lanes { (old self).has(lane) == (@has(lane) or result == lane) }
+    claim if result is some(lane) {
+      not @has(lane)
+    } else {
+      every lane in 0..lanes { not @has(lane) }
     }
+
+    while @left == 0 {
+      invariant every lane in 0..lanes { @has(lane) == (old self).has(lane) }
+
+      if @word == word_count - 1 { return none }
+      @word += 1
+      @left = @mask.words[@word]
+    }
+
+    lane = 64 * @word + masks.first_set_bit(@left)
+    @left = masks.clear_first_set_bit(@left)
+    lane
   }
 }
 

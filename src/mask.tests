@@ -1,8 +1,4 @@
-fn Mask.list(self) -> List<Lane> {
-  var found = List<Lane>()
-  @each(lane => found.push(lane))
-  found
-}
+fn Mask.list(self) -> List<Lane> { @members().list() }
 
 test "a mask has the lanes that pass its test, at either end of a word" {
   chosen: List<Lane> = [0, 63, 64, 300, 511]

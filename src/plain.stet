@@ -61,3 +61,41 @@ pub fn moved(payment: Payment, condition: Condition, value: Int) -> Payment {
     :installments => Payment { ..payment, installments: value }
   }
 }
+
+// Whether a rule would fit the payment, if it had this value for one condition.
+pub spec fn would_fit(rule: Rule, payment: Payment, condition: Condition, value: Int) -> Bool {
+  every each: Condition {
+    range = rule.range(each)
+    range.low <= (if each == condition { value } else { payment.value(each) }) <= range.high
+  }
+}
+
+// Whether it would be the first that fits.
+pub spec fn would_get(
+  rules: [Rule],
+  payment: Payment,
+  condition: Condition,
+  value: Int,
+  rule: Int,
+) -> Bool {
+  0 <= rule < rules.size
+    and would_fit(rules[rule], payment, condition, value)
+    and every earlier in 0..rule { not would_fit(rules[earlier], payment, condition, value) }
+}
+
+// So that's the rule that the search gives the changed payment.
+pub proof fn change_gets_rule(
+  rules: [Rule],
+  payment: Payment,
+  condition: Condition,
+  value: Int,
+  rule: Size,
+) {
+  require condition.lowest <= value <= condition.highest
+  claim would_get(rules, payment, condition, value, rule)
+    == (search(rules, moved(payment, condition, value))?.rule == rule)
+
+  prove every each in rules {
+    would_fit(each, payment, condition, value) == fits(each, moved(payment, condition, value))
+  }
+}

@@ -26,3 +26,8 @@ pub fn Price.fee(self, amount: Centavos) -> Centavos {
 
   @limit(share(amount, @rate))
 }
+
+pub proof fn lower_rate_is_never_dearer(amount: Centavos, lower: Rate, higher: Rate) {
+  require lower <= higher
+  claim share(amount, lower) <= share(amount, higher)
+}

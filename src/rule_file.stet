@@ -24,9 +24,15 @@ type Column =
 pub data Contract { table: Table, cards: Names, merchants: Names }
 
 pub fn read(bytes: [u8]) -> Contract {
+  claim if succeeds {
+    every rule in result.table.rules { rule.is_within_limits() }
+  }
+
   var header: Header? = none, rules = List<Rule>(), rule_names = Set<Text>()
   var cards = Names.new(), merchants = Names.new()
   sheet.each_row(bytes, cells => {
+    invariant every rule in rules { rule.is_within_limits() }
+
     if header is some(known) {
       known.check_width(cells)
       rule = Row { header: known, cells }.rule(edit cards, edit merchants)
@@ -65,6 +71,8 @@ fn Row.filled(self, column: Column) -> Cell? {
 }
 
 fn Row.rule(self, edit cards: Names, edit merchants: Names) -> Rule {
+  claim if succeeds { result.is_within_limits() }
+
   name = @cell(:rule).name()
   fees = @range(:min_fee, :max_fee, Range { low: 0, high: money.max_centavos }, Cell.amount)
   Rule {

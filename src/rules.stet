@@ -54,6 +54,13 @@ pub fn Rule.range(self, condition: Condition) -> Range {
   }
 }
 
+// Whether a payment could have each value that the rule names.
+pub spec fn Rule.is_within_limits(self) -> Bool {
+  every condition: Condition {
+    condition.lowest <= @range(condition).low and @range(condition).high <= condition.highest
+  }
+}
+
 pub fn Payment.value(self, condition: Condition) -> Value {
   match condition {
     :date => @day

@@ -120,13 +120,12 @@ inline fn Scanner.gather(edit self, window: [u8], column: Column) {
 // all.
 inline fn Scanner.read_rest(self, window: [u8], parse: fn(Lane, Str) -> Bool) -> Bool {
   var are_good = true
-  mask
-    .of_lanes(lane => @unread[lane] != 0)
-    .intersection(mask.first_lanes(@cells.row_count))
-    .each(lane => {
-      text = window[@starts[lane]..][..@sizes[lane]].utf8() else panic("cells are UTF-8")
-      are_good &= parse(lane, text)
-    })
+  unread =
+    mask.of_lanes(lane => @unread[lane] != 0).intersection(mask.first_lanes(@cells.row_count))
+  for lane in unread.members() {
+    text = window[@starts[lane]..][..@sizes[lane]].utf8() else panic("cells are UTF-8")
+    are_good &= parse(lane, text)
+  }
 
   are_good
 }

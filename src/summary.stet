@@ -84,11 +84,11 @@ simd fn Summary.add_payments(edit self, audit: Audit, rows: Rows) {
     charged += batch.charged[lane]
   }
 
-  others.each(lane => {
+  for lane in others.members() {
     amount -= batch.amounts[lane]
     charged -= batch.charged[lane]
     @add_payment(audit, rows, lane)
-  })
+  }
 
   @correct.merge(Totals { count: batch.size - others.count(), amount, charged, due: charged })
 }

@@ -48,6 +48,21 @@ pub spec fn Axis.has(self, span: Span, value: Int) -> Bool {
   @covers(span) and @cuts[span.first] <= value < @cuts[span.end]
 }
 
+// A *band* has the values from one cut up to the next, and is numbered by the first of those.
+pub spec fn Axis.is_in_band(self, value: Int, band: Int) -> Bool {
+  0 <= band < @cuts.size - 1 and @cuts[band] <= value < @cuts[band + 1]
+}
+
+// A value that's below every cut has -1.
+pub spec fn Axis.band_of(self, value: Int) -> Int {
+  opaque
+
+  claim -1 <= result < @cuts.size
+  claim every at, cut in @cuts { (cut <= value) == (at <= result) }
+
+  (@cuts.find_where(cut => cut > value) else @cuts.size) - 1
+}
+
 fn Axis.new(ranges: [Range]) -> Axis {
   claim result.spans.size == ranges.size
   claim every rule, range in ranges { result.describes(rule, range) }
@@ -105,6 +120,7 @@ pub type Table {
 }
   claim are_axes_of(@axes, @rules)
   claim are_ranked(@rules, @by_rank, @prices_by_rank, @ranks)
+  claim are_families(@price_families, @rules)
   claim @plan.is_for(@rules, @axes)
   claim @axes[Int(Condition.merchant)].is_sorted_into(@rules_by_owner)
   claim every merchant, owner in @owners {
@@ -124,6 +140,23 @@ spec fn are_ranked(rules: [Rule], by_rank: [Size], prices: [Price], ranks: [u32]
   by_rank.size == prices.size == ranks.size == rules.size
     and (every rule, rank in ranks { by_rank.get(rank) == rule })
     and every rank, rule in by_rank { rule < rules.size and prices[rank] == rules[rule].price }
+}
+
+// Whether each rule is in a family, whose fees never go down from one rule to the next.
+pub spec fn are_families(families: [List<Size>], rules: [Rule]) -> Bool {
+  opaque
+  (every rule in 0..rules.size {
+    any family in families { family.has(rule) }
+  }) and every family in families { is_family(family, rules.map(rule => rule.price)) }
+}
+
+pub spec fn is_family(family: [Size], prices: [Price]) -> Bool {
+  (every rule in family { rule < prices.size }) and every later in 0..family.size {
+    every earlier in 0..later {
+      (first, second) = (prices[family[earlier]], prices[family[later]])
+      first.minimum == second.minimum and first.cap == second.cap and first.rate <= second.rate
+    }
+  }
 }
 
 pub proof fn Table.rule_is_described(self, rule: Int) {
@@ -236,11 +269,42 @@ fn families_of(prices: [Price]) -> List<List<Size>> {
   spec all = result.flat_map(family => family)
   claim all.size == prices.size and every rule in all { rule < prices.size }
   claim every rule in 0..prices.size { all.has(rule) }
+  claim every rule in 0..prices.size {
+    any family in result { family.has(rule) }
+  }
+
+  claim every family in result { is_family(family, prices) }
 
   var order: List<Size> = List.filled_by(prices.size, rule => rule)
   order.sort_by(rule => (prices[rule].minimum, prices[rule].cap, prices[rule].rate))
-  order.chunks_by(rule => (prices[rule].minimum, prices[rule].cap)).map(family => copy family)
+  var families = List<List<Size>>(), start: Size = 0
+  for at, rule in order {
+    invariant start <= at and (start < order.size or start == at)
+    invariant families.flat_map(family => family) == order[..start]
+    invariant every family in families { is_family(family, prices) }
+    invariant every done in order[..start] {
+      any family in families { family.has(done) }
+    }
+
+    invariant every each in start..min(at + 1, order.size) {
+      limits_of(prices[order[each]]) == limits_of(prices[order[start]])
+    }
+
+    invariant at < order.size or start == at
+
+    if order.get(at + 1) is some(next) and limits_of(prices[next]) == limits_of(prices[rule]) {
+      continue
+    }
+
+    prove is_family(order[start..at + 1], prices)
+    families.push(copy order[start..at + 1])
+    start = at + 1
+  }
+
+  families
 }
+
+fn limits_of(terms: Price) -> (Int, Int) { (terms.minimum, terms.cap) }
 
 pub fn Table.axis(self, condition: Condition) -> read Axis { @axes[Int(condition)] }
 
