@@ -25,7 +25,7 @@ test "a payment's cell has just the rules that fit it" (seed: u32) {
     grid = Grid.new(table, table.owner_of_merchant(payment.merchant))
     var found = List<rules.Rule>()
     if cell_of(table, grid, payment) is some(cell) {
-      grid.each_fit(cell, local => found.push(table.rules[grid.rules[local]]))
+      for local in grid.fitting(cell) { found.push(table.rules[grid.rules[local]]) }
     }
 
     expect found == table.rules.filter(rule => plain.fits(rule, payment))

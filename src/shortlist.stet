@@ -134,27 +134,26 @@ type Survey { period_cuts: List<Size>, draft: Draft, wins: List<Win> }
 
 // Finds the leads of a merchant's cells, and where its own rules apply.
 fn survey(table: Table, owner: Owner) -> Survey {
-  (kinds, layout) = (Grid.new(table, owner), Layout.of(table))
-  var winners = List<u32>()
-  kinds.each_cell(layout, cell => {
-    var winner = kinds.rules.size
-    kinds.each_fit(cell, rule => { winner = min(winner, rule) })
-    winners.push(u32(winner))
-  })
+  kinds = Grid.new(table, owner)
+  var draft = Draft {}, wins = List<Win>(), cell = first_cell
+  var search = Search {
+    winners: winners_of(kinds),
+    fitted_at: List.filled(kinds.rules.size + 1, -1),
+  }
 
-  var draft = Draft {}, wins = List<Win>()
-  var search = Search { winners, fitted_at: List.filled(kinds.rules.size + 1, -1) }
-  kinds.each_cell(layout, cell => {
-    at = draft.starts.size - 1
+  for at in 0..kinds.cell_count() {
+    invariant kinds.index(cell) == at
+      and (kinds.has(cell) or at == kinds.layout.cell_count(kinds.period_count()))
+
     if (cell.period, cell.card, cell.count) == (0, 0, 0) {
       search.enter_band(table, kinds, cell.amount)
     }
 
     if kinds.rules.get(search.winners[at]) is some(rule) {
-      search.add_leads(kinds, layout, cell, at, edit draft.leads)
+      search.add_leads(kinds, cell, at, edit draft.leads)
       if table.axis(:merchant).owner_of(table.axis(:merchant).spans[rule]) != shared {
         wins.push(Win {
-          shape: u32(layout.shape(cell.amount, cell.card, cell.count)),
+          shape: u32(kinds.layout.shape(cell.amount, cell.card, cell.count)),
           rule: u32(rule),
           first: u16(kinds.period_cuts[cell.period]),
           end: u16(kinds.period_cuts[cell.period + 1]),
@@ -163,10 +162,26 @@ fn survey(table: Table, owner: Owner) -> Survey {
     }
 
     draft.starts.push(u32(draft.leads.size))
-  })
+    cell = kinds.next(cell)
+  }
 
   draft.leads.shrink_to_fit()
   Survey { period_cuts: kinds.period_cuts, draft, wins }
+}
+
+const first_cell = Cell { amount: 0, period: 0, card: 0, count: 0 }
+
+fn winners_of(kinds: Grid) -> List<u32> {
+  var winners = List<u32>(), cell = first_cell
+  for at in 0..kinds.cell_count() {
+    invariant kinds.index(cell) == at
+      and (kinds.has(cell) or at == kinds.layout.cell_count(kinds.period_count()))
+
+    winners.push(u32(kinds.winner(cell)))
+    cell = kinds.next(cell)
+  }
+
+  winners
 }
 
 // Finds the leads of one grid's cells. A cell with no rule has a last one that's dearer than any.
@@ -184,41 +199,26 @@ fn Search.enter_band(edit self, table: Table, kinds: Grid, band: Size) {
   @bids.push(Bid { rank: 0, rate: 0, least: money.max_centavos, most: money.max_centavos })
 }
 
-fn Search.add_leads(
-  edit self,
-  kinds: Grid,
-  layout: Layout,
-  cell: Cell,
-  at: Size,
-  edit leads: List<Lead>,
-) {
+fn Search.add_leads(edit self, kinds: Grid, cell: Cell, at: Size, edit leads: List<Lead>) {
   due = @bids[@winners[at]]
-  kinds.each_fit(cell, rule => {
+  for rule in kinds.fitting(cell) {
     @fitted_at[rule] = at
     if not due.is_never_dearer(@bids[rule]) { @front.add(@bids[rule]) }
-  })
+  }
 
   @front.move_to(edit leads, :order)
 
   // Changing one condition moves a payment along a line of cells, to whichever rules win those.
-  lines = [
-    (Obstacle.installments, cell.count, layout.counts),
-    (Obstacle.card, cell.card, layout.cards),
-    (Obstacle.date, cell.period, kinds.period_count()),
-    (Obstacle.amount, cell.amount, layout.amounts),
-  ]
-
-  var stride = 1
-  for (obstacle, own_band, band_count) in lines {
-    for band in 0..band_count {
-      rule = @winners[at + (band - own_band) * stride]
+  for obstacle in [Obstacle.installments, :card, :date, :amount] {
+    line = kinds.line(cell, obstacle.condition else never)
+    for band in 0..line.size {
+      rule = @winners[at + (band - line.own_band) * line.stride]
       if (@fitted_at[rule] != at) & (not due.is_never_dearer(@bids[rule])) {
         @front.add(@bids[rule])
       }
     }
 
     @front.move_to(edit leads, obstacle)
-    stride *= band_count
   }
 }
 

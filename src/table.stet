@@ -12,6 +12,8 @@ import ./shelf { Shelf }
 // and below the end one.
 pub data Span { first: Size, end: Size }
 
+pub spec fn Span.has(self, band: Int) -> Bool { @first <= band < @end }
+
 pub fn Span.overlaps(self, other: Span) -> Bool { (@first < other.end) & (other.first < @end) }
 
 // Most of a large table is rules for just one merchant. Those have that merchant as their *owner*,

@@ -2,7 +2,7 @@
 part of cheaper
 
 // Whether one of the first `count` rules would take the payment, if it were moved into this band.
-spec fn is_taken(
+pub spec fn is_taken(
   table: Table,
   payment: Payment,
   condition: Condition,

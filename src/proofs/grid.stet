@@ -1,0 +1,280 @@
+// How a grid's cells and local rules stand for the table's kinds of payment and rules.
+part of grid
+
+pub spec fn Layout.is_for(self, table: Table) -> Bool {
+  @amounts == table.axis(:amount).cuts.size - 1
+    and @cards == table.axis(:card).cuts.size - 1
+    and @counts == table.axis(:installments).cuts.size - 1
+}
+
+pub spec fn Layout.cell_count(self, periods: Int) -> Int { @amounts * periods * @cards * @counts }
+
+// A cell's position in a grid that has this many periods.
+pub spec fn Layout.index(
+  self,
+  periods: Int,
+  amount: Int,
+  period: Int,
+  card: Int,
+  count: Int,
+) -> Int {
+  opaque
+  ((amount * periods + period) * @cards + card) * @counts + count
+}
+
+pub spec fn Grid.index(self, cell: Cell) -> Int {
+  @layout.index(@period_count(), cell.amount, cell.period, cell.card, cell.count)
+}
+
+pub spec fn Grid.has(self, cell: Cell) -> Bool {
+  cell.amount < @layout.amounts
+    and cell.period < @period_count()
+    and cell.card < @layout.cards
+    and cell.count < @layout.counts
+}
+
+pub spec fn Grid.band_count(self, condition: Condition) -> Size {
+  match condition {
+    :date => @period_count()
+    :card => @layout.cards
+    :merchant => 0
+    :amount => @layout.amounts
+    :installments => @layout.counts
+  }
+}
+
+pub spec fn Cell.moved(self, condition: Condition, band: Size) -> Cell {
+  match condition {
+    :date => Cell { ..self, period: band }
+    :card => Cell { ..self, card: band }
+    :merchant => self
+    :amount => Cell { ..self, amount: band }
+    :installments => Cell { ..self, count: band }
+  }
+}
+
+// The kind that a cell has at the start of its period.
+pub spec fn Grid.kind(self, owner: Int, cell: Cell) -> Kind {
+  date = @period_cuts.get(cell.period) else 0
+  Kind { date, card: cell.card, merchant: owner - 1, amount: cell.amount, count: cell.count }
+}
+
+pub spec fn Grid.fits(self, cell: Cell, local: Int) -> Bool {
+  opaque
+  0 <= local < 64 * @amounts.word_count
+    and has_rule(@amounts.words, @amounts.word_count, cell.amount, local)
+    and has_rule(@periods.words, @periods.word_count, cell.period, local)
+    and has_rule(@cards.words, @cards.word_count, cell.card, local)
+    and has_rule(@counts.words, @counts.word_count, cell.count, local)
+}
+
+pub spec fn Fitting.has(self, local: Int) -> Bool {
+  if local / 64 == @next_word - 1 {
+    has_bit(@left, local % 64)
+  } else {
+    local / 64 >= @next_word and @grid.fits(@cell, local)
+  }
+}
+
+spec fn has_rule(words: [u64], word_count: Int, band: Int, rule: Int) -> Bool {
+  opaque
+  words.get(band * word_count + rule / 64) is some(word) and has_bit(word, rule % 64)
+}
+
+spec fn Passing.is_for(self, bands: Int, spans: [Span]) -> Bool {
+  spans.size <= 64 * @word_count < spans.size + 64 and every band in 0..bands {
+    every rule in 0..64 * @word_count {
+      has_rule(@words, @word_count, band, rule) == (rule < spans.size and spans[rule].has(band))
+    }
+  }
+}
+
+// Whether these are all the rules for this owner's merchant, in order.
+spec fn are_rules_for(rules: [Size], table: Table, owner: Int) -> Bool {
+  merchants = table.axis(:merchant).spans
+  rules.is_sorted()
+    and (every rule in rules { rule < table.rules.size and merchants[rule].has(owner - 1) })
+    and every rule, span in merchants {
+      if span.has(owner - 1) { rules.has(rule) }
+    }
+}
+
+spec fn are_date_cuts(cuts: [Size], table: Table, rules: [Size]) -> Bool {
+  dates = table.axis(:date)
+  is_rising(cuts) and (every cut in cuts { cut < dates.cuts.size }) and every rule in rules {
+    dates.spans.get(rule) is some(span) and cuts.has(span.first) and cuts.has(span.end)
+  }
+}
+
+pub spec fn Grid.is_for(self, table: Table, owner: Int) -> Bool {
+  opaque
+
+  claim if result {
+    @layout.is_for(table)
+      and is_rising(@period_cuts)
+      and (every cut in @period_cuts { cut < table.axis(:date).cuts.size })
+      and every rule in @rules { rule < table.rules.size }
+  }
+
+  @layout.is_for(table)
+    and are_rules_for(@rules, table, owner)
+    and are_date_cuts(@period_cuts, table, @rules)
+    and @amounts.is_for(@layout.amounts, @rules.map(rule => table.axis(:amount).spans[rule]))
+    and @cards.is_for(@layout.cards, @rules.map(rule => table.axis(:card).spans[rule]))
+    and @counts.is_for(@layout.counts, @rules.map(rule => table.axis(:installments).spans[rule]))
+    and @periods.word_count == @amounts.word_count
+    and every period in 0..@period_count() {
+      every local, rule in @rules {
+        has_rule(@periods.words, @periods.word_count, period, local)
+          == table.axis(:date).spans[rule].has(@period_cuts[period])
+      }
+    }
+}
+
+// A number has only one pair of digits, in any base.
+pub proof fn digits_are_unique(base: Int, high: Int, low: Int, other_high: Int, other_low: Int) {
+  require 0 <= low < base, 0 <= other_low < base
+  claim (high * base + low == other_high * base + other_low)
+    == (high == other_high and low == other_low)
+  claim if high < other_high { high * base + low < other_high * base }
+}
+
+pub proof fn cell_has_its_own_index(grid: Grid, cell: Cell) {
+  require grid.has(cell)
+
+  spec (periods, cards, counts) = (grid.period_count(), grid.layout.cards, grid.layout.counts)
+  spec row = cell.amount * periods + cell.period
+  claim 0 <= grid.index(cell) < grid.layout.cell_count(periods)
+  claim every other: Cell {
+    if grid.has(other) and grid.index(other) == grid.index(cell) { other == cell }
+  } by {
+    other_row = other.amount * periods + other.period
+    digits_are_unique(
+      counts,
+      row * cards + cell.card,
+      cell.count,
+      other_row * cards + other.card,
+      other.count,
+    )
+    digits_are_unique(cards, row, cell.card, other_row, other.card)
+    digits_are_unique(periods, cell.amount, cell.period, other.amount, other.period)
+  }
+
+  digits_are_unique(periods, cell.amount, cell.period, grid.layout.amounts, 0)
+  digits_are_unique(cards, row, cell.card, grid.layout.amounts * periods, 0)
+  digits_are_unique(
+    counts,
+    row * cards + cell.card,
+    cell.count,
+    grid.layout.amounts * periods * cards,
+    0,
+  )
+}
+
+// The rules that fit a cell are those that fit its kind.
+pub proof fn cell_is_like_its_kind(grid: Grid, table: Table, owner: Int, cell: Cell) {
+  require grid.is_for(table, owner), grid.has(cell)
+
+  spec kind = grid.kind(owner, cell)
+  claim grid.rules.is_sorted()
+  claim every local: Size {
+    grid.fits(cell, local) == (local < grid.rules.size and kind.fits(table, grid.rules[local]))
+  }
+
+  claim every rule in 0..table.rules.size {
+    if kind.fits(table, rule) { grid.rules.has(rule) }
+  }
+
+  unfold grid.is_for(table, owner)
+}
+
+// No rule of the merchant's can tell a date from the start of its period.
+pub proof fn period_is_like_its_start(grid: Grid, table: Table, kind: Kind, period: Int) {
+  require grid.is_for(table, kind.merchant + 1)
+  require 0 <= period < grid.period_count(),
+    grid.period_cuts[period] <= kind.date < grid.period_cuts[period + 1]
+
+  spec start = kind.moved(:date, grid.period_cuts[period])
+  claim every rule in 0..table.rules.size { kind.fits(table, rule) == start.fits(table, rule) }
+  claim kind.winner(table) == start.winner(table)
+
+  unfold grid.is_for(table, kind.merchant + 1)
+  prove every rule in grid.rules {
+    table.axis(:date).spans[rule].has(kind.date) == table.axis(:date).spans[rule].has(start.date)
+  }
+}
+
+pub spec fn period_of(cuts: [Size], date: Int) -> Int {
+  opaque
+
+  claim -1 <= result < cuts.size
+  claim result < 0 or cuts[result] <= date
+  claim result + 1 == cuts.size or date < cuts[result + 1]
+
+  (cuts.find_where(cut => cut > date) else cuts.size) - 1
+}
+
+// A kind that some rule fits is in one of its merchant's cells.
+pub proof fn matched_kind_has_a_cell(grid: Grid, table: Table, kind: Kind) {
+  require grid.is_for(table, kind.merchant + 1), kind.winner(table) < table.rules.size
+  claim 0 <= period_of(grid.period_cuts, kind.date) < grid.period_count()
+  claim grid.layout.has(kind)
+
+  unfold grid.is_for(table, kind.merchant + 1)
+  table.rule_is_described(kind.winner(table))
+  prove grid.rules.has(kind.winner(table))
+}
+
+pub spec fn Layout.has(self, kind: Kind) -> Bool {
+  0 <= kind.amount < @amounts and 0 <= kind.card < @cards and 0 <= kind.count < @counts
+}
+
+// A rule is one step away just if it wins a cell of the line, and doesn't fit this one.
+pub proof fn line_has_the_steps(
+  grid: Grid,
+  table: Table,
+  owner: Int,
+  cell: Cell,
+  obstacle: Obstacle,
+  condition: Condition,
+  rule: Int,
+) {
+  require grid.is_for(table, owner), grid.has(cell), 0 <= rule < table.rules.size
+  require obstacle.condition == condition, condition != :merchant
+
+  spec kind = grid.kind(owner, cell)
+  claim kind.is_step(table, obstacle, rule)
+    == (not kind.fits(table, rule) and any band in 0..grid.band_count(condition) {
+      grid.kind(owner, cell.moved(condition, band)).winner(table) == rule
+    })
+
+  unfold kind.is_step(table, obstacle, rule)
+  table.rule_is_described(rule)
+  span = table.axis(condition).spans[rule]
+  if condition == :date {
+    prove every band in 0..grid.period_count() {
+      grid.kind(owner, cell.moved(:date, band)) == kind.moved(:date, grid.period_cuts[band])
+    }
+
+    prove every date in span.first..span.end {
+      period = period_of(grid.period_cuts, date)
+      if kind.moved(:date, date).winner(table) == rule {
+        0 <= period < grid.period_count()
+          and grid.kind(owner, cell.moved(:date, period)).winner(table) == rule
+      }
+    } by {
+      matched_kind_has_a_cell(grid, table, kind.moved(:date, date))
+      period_is_like_its_start(
+        grid,
+        table,
+        kind.moved(:date, date),
+        period_of(grid.period_cuts, date),
+      )
+    }
+  } else {
+    prove span.end <= grid.band_count(condition)
+    prove every band in 0..grid.band_count(condition) {
+      grid.kind(owner, cell.moved(condition, band)) == kind.moved(condition, band)
+    }
+  }
+}
