@@ -224,9 +224,10 @@ simd fn cheapest(batch: Batch, dues: [Match?], candidates: [Mask]) -> List<Match
         if offered.has(lane) { to_beat[lane] <= terms.fee(payment.amount) }
       } by {
         if at > 0 {
-          price.lower_rate_is_never_dearer(
+          price.less_is_never_dearer(
             payment.amount,
             batch.table.rules[family[at - 1]].price.rate,
+            payment.amount,
             terms.rate,
           )
         }

@@ -128,8 +128,7 @@ pub fn Grid.cell_count(self) -> Size {
 // The cells are in order of amount, then period, card and count.
 pub inline fn Grid.next(self, cell: Cell) -> Cell {
   proved require @has(cell)
-  claim @index(result) == @index(cell) + 1
-    and (@has(result) or @index(result) == @layout.cell_count(@period_count()))
+  claim @is_at(result, @index(cell) + 1)
   claim result.amount == cell.amount or (result.period, result.card, result.count) == (0, 0, 0)
 
   if cell.count + 1 < @layout.counts { return Cell { ..cell, count: cell.count + 1 } }

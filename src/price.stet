@@ -27,7 +27,7 @@ pub fn Price.fee(self, amount: Centavos) -> Centavos {
   @limit(share(amount, @rate))
 }
 
-pub proof fn lower_rate_is_never_dearer(amount: Centavos, lower: Rate, higher: Rate) {
-  require lower <= higher
-  claim share(amount, lower) <= share(amount, higher)
+pub proof fn less_is_never_dearer(amount: Centavos, rate: Rate, more: Centavos, higher: Rate) {
+  require amount <= more, rate <= higher
+  claim share(amount, rate) <= share(more, higher)
 }

@@ -2,12 +2,17 @@
 //
 // Which rules are one step from a payment depends only on its cell, so that's worked out once for
 // each cell. Which of them is cheapest also depends on the amount, and is left for finder.stet.
+part proofs/shortlist
+
 import parallel
 import ./bid { Amounts, Bid }
 import ./cheaper { Obstacle }
 import ./grid { Cell, Grid, Layout }
+import ./kind { Kind }
 import ./money
-import ./table { Owner, Span, Table, shared }
+import ./plan
+import ./price { Price }
+import ./table { Owner, Span, Table, is_rising, shared }
 
 // A lead is a rule's rank and an obstacle's position, with room between them for a payment's lane.
 pub type Lead = u32
@@ -32,7 +37,34 @@ pub data Shortlists {
 }
 
 // The leads of some cells, kept in the same way, before they're joined with the others.
-type Draft { starts: List<u32> = [0], leads: List<Lead> = [] }
+type Draft {
+  starts: List<u32> = [0],
+  leads: List<Lead> = [],
+  cells: ProofOnly<List<List<Lead>>> = proof_only([]),
+  open: ProofOnly<List<Lead>> = proof_only([]),  // Those of the cell that's being made.
+}
+  claim are_cells(@starts, @leads, @cells) and @leads[@starts[@cells.size]..] == @open
+
+// Adds a lead for each bid to the cell that's being made.
+fn Draft.add(edit self, bids: [Bid], obstacle: Obstacle) {
+  claim @cells == old @cells
+    and @open == old @open + bids.map(offer => lead_of(offer.rank, obstacle))
+
+  for at, offer in bids {
+    invariant @leads == old @leads + bids[..at].map(each => lead_of(each.rank, obstacle))
+
+    @leads.push(lead(offer, obstacle))
+  }
+
+  @open = proof_only(@open + bids.map(offer => lead_of(offer.rank, obstacle)))
+}
+
+fn Draft.end_cell(edit self) {
+  claim @cells == old @cells + [old @open] and @open.is_empty()
+
+  @starts.push(u32(@leads.size))
+  (@cells, @open) = (proof_only(@cells + [@open]), proof_only([]))
+}
 
 fn Draft.sizes(self) -> (Int, Int) { (@starts.size - 1, @leads.size) }
 
@@ -134,23 +166,32 @@ type Survey { period_cuts: List<Size>, draft: Draft, wins: List<Win> }
 
 // Finds the leads of a merchant's cells, and where its own rules apply.
 fn survey(table: Table, owner: Owner) -> Survey {
+  proved require are_possible(table)
+  claim has_cells(result.period_cuts, result.draft.cells, table, owner)
+
   kinds = Grid.new(table, owner)
+  winners = winners_of(kinds, proof_only(table), proof_only(owner))
   var draft = Draft {}, wins = List<Win>(), cell = first_cell
-  var search = Search {
-    winners: winners_of(kinds),
-    fitted_at: List.filled(kinds.rules.size + 1, -1),
-  }
-
+  var search = Search { fitted_at: List.filled(kinds.rules.size + 1, -1) }
   for at in 0..kinds.cell_count() {
-    invariant kinds.index(cell) == at
-      and (kinds.has(cell) or at == kinds.layout.cell_count(kinds.period_count()))
+    invariant kinds.is_at(cell, at) and draft.cells.size == at and draft.open.is_empty()
+    invariant search.front.bids.is_empty() and every latest in search.fitted_at { latest < at }
+    invariant (cell.period, cell.card, cell.count) == (0, 0, 0)
+      or are_bids(search.bids, table, kinds.rules, cell.amount)
+    invariant every done: Cell {
+      if kinds.has(done) and kinds.index(done) < at {
+        draft.cells.get(kinds.index(done)) is some(leads)
+          and is_own_cell(table, kinds.kind(owner, done), leads)
+      }
+    }
 
+    proof grid.cell_has_its_own_index(kinds, cell)
     if (cell.period, cell.card, cell.count) == (0, 0, 0) {
       search.enter_band(table, kinds, cell.amount)
     }
 
-    if kinds.rules.get(search.winners[at]) is some(rule) {
-      search.add_leads(kinds, cell, at, edit draft.leads)
+    if kinds.rules.get(winners[at]) is some(rule) {
+      search.add_leads(kinds, winners, cell, at, edit draft, proof_only(table), proof_only(owner))
       if table.axis(:merchant).owner_of(table.axis(:merchant).spans[rule]) != shared {
         wins.push(Win {
           shape: u32(kinds.layout.shape(cell.amount, cell.card, cell.count)),
@@ -161,8 +202,17 @@ fn survey(table: Table, owner: Owner) -> Survey {
       }
     }
 
-    draft.starts.push(u32(draft.leads.size))
+    prove is_own_cell(table, kinds.kind(owner, cell), draft.open)
+    draft.end_cell()
     cell = kinds.next(cell)
+  }
+
+  prove every each: Kind {
+    if each.merchant + 1 == owner and each.winner(table) < table.rules.size {
+      has_cell(kinds.period_cuts, draft.cells, table, each)
+    }
+  } by {
+    kind_is_in_its_cell(kinds, table, draft.cells, each)
   }
 
   draft.leads.shrink_to_fit()
@@ -171,13 +221,20 @@ fn survey(table: Table, owner: Owner) -> Survey {
 
 const first_cell = Cell { amount: 0, period: 0, card: 0, count: 0 }
 
-fn winners_of(kinds: Grid) -> List<u32> {
+// Each cell's local rule.
+fn winners_of(kinds: Grid, table: ProofOnly<Table>, owner: ProofOnly<Owner>) -> List<u32> {
+  proved require kinds.is_for(table, owner)
+  claim are_winners(result, kinds, table, owner, kinds.layout.cell_count(kinds.period_count()))
+
   var winners = List<u32>(), cell = first_cell
   for at in 0..kinds.cell_count() {
-    invariant kinds.index(cell) == at
-      and (kinds.has(cell) or at == kinds.layout.cell_count(kinds.period_count()))
+    invariant kinds.is_at(cell, at) and are_winners(winners, kinds, table, owner, at)
 
-    winners.push(u32(kinds.winner(cell)))
+    proof grid.cell_has_its_own_index(kinds, cell)
+    proof grid.cell_is_like_its_kind(kinds, table, owner, cell)
+    winner = kinds.winner(cell)
+    prove (kinds.rules.get(winner) else table.rules.size) == kinds.kind(owner, cell).winner(table)
+    winners.push(u32(winner))
     cell = kinds.next(cell)
   }
 
@@ -186,41 +243,133 @@ fn winners_of(kinds: Grid) -> List<u32> {
 
 // Finds the leads of one grid's cells. A cell with no rule has a last one that's dearer than any.
 type Search {
-  winners: List<u32>,    // Each cell's local rule.
   fitted_at: List<Int>,  // The latest cell that each local rule fitted.
   bids: List<Bid> = [],  // Each local rule's, in the current band of amounts.
   front: Front = Front { amounts: Amounts { low: 0, high: 0 } },
 }
 
 fn Search.enter_band(edit self, table: Table, kinds: Grid, band: Size) {
+  claim are_bids(@bids, table, kinds.rules, band) and @front.bids == old @front.bids
+
   amounts = amounts_in(table, band)
   @front.amounts = amounts
   @bids = kinds.rules.map(rule => bid_of(table, rule, amounts))
   @bids.push(Bid { rank: 0, rate: 0, least: money.max_centavos, most: money.max_centavos })
 }
 
-fn Search.add_leads(edit self, kinds: Grid, cell: Cell, at: Size, edit leads: List<Lead>) {
-  due = @bids[@winners[at]]
+fn Search.add_leads(
+  edit self,
+  kinds: Grid,
+  winners: [u32],
+  cell: Cell,
+  at: Size,
+  edit draft: Draft,
+  table: ProofOnly<Table>,
+  owner: ProofOnly<Owner>,
+) {
+  spec here = kinds.kind(owner, cell)
+  proved require are_possible(table)
+    and kinds.is_for(table, owner)
+    and kinds.has(cell)
+    and kinds.index(cell) == at
+  proved require are_winners(
+    winners,
+    kinds,
+    table,
+    owner,
+    kinds.layout.cell_count(kinds.period_count()),
+  )
+  proved require are_bids(@bids, table, kinds.rules, cell.amount)
+    and here.winner(table) < table.rules.size
+  proved require @front.bids.is_empty()
+    and draft.open.is_empty()
+    and every latest in @fitted_at { latest < at }
+  claim is_own_cell(table, here, draft.open) and draft.cells == old draft.cells
+  claim @front.bids.is_empty() and every latest in @fitted_at { latest <= at }
+
+  proof grid.cell_has_its_own_index(kinds, cell)
+  proof grid.cell_is_like_its_kind(kinds, table, owner, cell)
+  due = @bids[winners[at]]
+  prove due == due_bid(table, here)
   for rule in kinds.fitting(cell) {
+    invariant every local: Size {
+      if _rest.has(local) { kinds.fits(cell, local) }
+    }
+
+    invariant every local, latest in @fitted_at {
+      latest <= at and (latest == at) == (kinds.fits(cell, local) and not _rest.has(local))
+    }
+
+    invariant are_offers(table, here, :order, @front.bids)
+    invariant every local, each in kinds.rules {
+      if kinds.fits(cell, local) and not _rest.has(local) {
+        is_settled(table, here, @front.bids, each)
+      }
+    }
+
+    prove is_offer(table, here, :order, kinds.rules[rule], @bids[rule])
     @fitted_at[rule] = at
     if not due.is_never_dearer(@bids[rule]) { @front.add(@bids[rule]) }
   }
 
-  @front.move_to(edit leads, :order)
+  prove every rule in 0..table.rules.size {
+    if here.is_step(table, :order, rule) { is_settled(table, here, @front.bids, rule) }
+  }
+
+  proof bids_make_leads(table, here, :order, @front.bids, draft.open)
+  draft.add(@front.bids, :order)
+  @front.bids.clear()
 
   // Changing one condition moves a payment along a line of cells, to whichever rules win those.
-  for obstacle in [Obstacle.installments, :card, :date, :amount] {
-    line = kinds.line(cell, obstacle.condition else never)
+  for done, obstacle in line_obstacles {
+    invariant @front.bids.is_empty() and draft.cells == old draft.cells
+    invariant are_true(table, here, draft.open) and are_at_home(draft.open)
+    invariant leave_none_out(table, here, :order, draft.open)
+    invariant every earlier in line_obstacles[..done] {
+      leave_none_out(table, here, earlier, draft.open)
+    }
+
+    condition = obstacle.condition else never
+    line = kinds.line(cell, condition)
     for band in 0..line.size {
-      rule = @winners[at + (band - line.own_band) * line.stride]
+      invariant are_offers(table, here, obstacle, @front.bids)
+      invariant every tried in 0..band {
+        winner = kinds.kind(owner, cell.moved(condition, tried)).winner(table)
+        winner == table.rules.size
+          or here.fits(table, winner)
+          or is_settled(table, here, @front.bids, winner)
+      }
+
+      spec there = cell.moved(condition, band)
+      proof grid.cell_has_its_own_index(kinds, there)
+      rule = winners[at + (band - line.own_band) * line.stride]
+      spec winner = kinds.kind(owner, there).winner(table)
+      prove rule == winners[kinds.index(there)]
+        and (kinds.rules.get(rule) else table.rules.size) == winner
+      prove if rule < kinds.rules.size and not here.fits(table, winner) {
+        is_offer(table, here, obstacle, winner, @bids[rule])
+      } by {
+        grid.line_has_the_steps(kinds, table, owner, cell, obstacle, condition, winner)
+      }
+
       if (@fitted_at[rule] != at) & (not due.is_never_dearer(@bids[rule])) {
         @front.add(@bids[rule])
       }
     }
 
-    @front.move_to(edit leads, obstacle)
+    prove every rule in 0..table.rules.size {
+      if here.is_step(table, obstacle, rule) { is_settled(table, here, @front.bids, rule) }
+    } by {
+      grid.line_has_the_steps(kinds, table, owner, cell, obstacle, condition, rule)
+    }
+
+    proof bids_make_leads(table, here, obstacle, @front.bids, draft.open)
+    draft.add(@front.bids, obstacle)
+    @front.bids.clear()
   }
 }
+
+const line_obstacles: [Obstacle; 4] = [:installments, :card, :date, :amount]
 
 // Returns each shape's leads among all the merchants' own rules, and uses up the surveys' wins.
 fn best_elsewhere(table: Table, edit surveys: [Survey]) -> List<Draft> {
@@ -262,8 +411,8 @@ fn best_by_date(table: Table, wins: [Win], amounts: Amounts) -> Draft {
       if front.add(offer) { front_ends = min(front_ends, win.end) }
     }
 
-    for each in front.bids { draft.leads.push(lead(each, :merchant)) }
-    draft.starts.push(u32(draft.leads.size))
+    draft.add(front.bids, :merchant)
+    draft.end_cell()
   }
 
   draft
@@ -274,27 +423,41 @@ type Front { amounts: Amounts, bids: List<Bid> = [] }
 
 // Returns whether the bid was kept.
 fn Front.add(edit self, offer: Bid) -> ignorable Bool {
+  claim @amounts == old @amounts and (result or @bids == old @bids)
+  claim every kept in @bids { (old @bids).has(kept) or (result and kept == offer) }
+  claim every other: Bid {
+    if covers(old @bids, other) or other == offer { covers(@bids, other) }
+  }
+
   amounts = @amounts
   if @bids.any(kept => kept.always_beats(offer, amounts)) { return false }
 
   @bids.retain(kept => not offer.always_beats(kept, amounts))
   @bids.push(offer)
+  prove @bids[@bids.size - 1] == offer
+  prove every kept in old @bids { @bids.has(kept) or offer.is_never_dearer(kept) }
   true
 }
 
-fn Front.move_to(edit self, edit leads: List<Lead>, obstacle: Obstacle) {
-  for each in @bids { leads.push(lead(each, obstacle)) }
-  @bids.clear()
+fn lead(offer: Bid, obstacle: Obstacle) -> Lead {
+  claim result == lead_of(offer.rank, obstacle) and offer.rank < 1 << (32 - rank_shift)
+
+  (offer.rank << rank_shift) | u32(Int(obstacle))
 }
 
-fn lead(offer: Bid, obstacle: Obstacle) -> Lead { (offer.rank << rank_shift) | u32(Int(obstacle)) }
-
 fn bid_of(table: Table, rule: Size, amounts: Amounts) -> Bid {
+  claim every band: Size {
+    if amounts == band_amounts(table, band) { result == bid_at(table, band, rule) }
+  }
+
+  proof plan.rules_have_places(table.plan, table.rules, table.axes)
   Bid.new(table.ranks[rule], table.plan.prices[rule], amounts)
 }
 
 // A range may go beyond the amounts that a payment can have.
 fn amounts_in(table: Table, band: Size) -> Amounts {
+  claim result == band_amounts(table, band)
+
   cuts = table.axis(:amount).cuts
   Amounts {
     low: cuts[band].clamp(0, money.max_centavos),

@@ -33,6 +33,11 @@ pub spec fn Grid.has(self, cell: Cell) -> Bool {
     and cell.count < @layout.counts
 }
 
+// Whether a walk through the cells is at this one after `count` steps, or else has ended.
+pub spec fn Grid.is_at(self, cell: Cell, count: Int) -> Bool {
+  @index(cell) == count and (@has(cell) or count == @layout.cell_count(@period_count()))
+}
+
 pub spec fn Grid.band_count(self, condition: Condition) -> Size {
   match condition {
     :date => @period_count()
@@ -275,6 +280,39 @@ pub proof fn line_has_the_steps(
     prove span.end <= grid.band_count(condition)
     prove every band in 0..grid.band_count(condition) {
       grid.kind(owner, cell.moved(condition, band)) == kind.moved(condition, band)
+    }
+  }
+}
+
+pub proof fn period_has_the_same_steps(
+  grid: Grid,
+  table: Table,
+  kind: Kind,
+  period: Int,
+  obstacle: Obstacle,
+  rule: Int,
+) {
+  require grid.is_for(table, kind.merchant + 1),
+    0 <= rule < table.rules.size,
+    0 <= period < grid.period_count()
+  require grid.period_cuts[period] <= kind.date < grid.period_cuts[period + 1]
+
+  spec start = kind.moved(:date, grid.period_cuts[period])
+  claim obstacle == :merchant
+    or kind.is_step(table, obstacle, rule) == start.is_step(table, obstacle, rule)
+
+  period_is_like_its_start(grid, table, kind, period)
+  unfold kind.is_step(table, obstacle, rule)
+  unfold start.is_step(table, obstacle, rule)
+  if obstacle.condition is some(condition) and condition != :merchant {
+    span = table.axis(condition).spans[rule]
+    prove every band in span.first..span.end {
+      kind.moved(condition, band).winner(table) == start.moved(condition, band).winner(table)
+    } by {
+      if condition != :date {
+        period_is_like_its_start(grid, table, kind.moved(condition, band), period)
+        prove kind.moved(condition, band).moved(:date, start.date) == start.moved(condition, band)
+      }
     }
   }
 }

@@ -1,0 +1,244 @@
+// What a cell's leads have to be, for the cheapest of them to be the cheapest of all.
+part of shortlist
+
+// Whether each cell's leads are from its start to the next one's.
+spec fn are_cells(starts: [u32], leads: [Lead], cells: [List<Lead>]) -> Bool {
+  starts.size == cells.size + 1 and starts[cells.size] <= leads.size and every at, cell in cells {
+    starts[at] <= starts[at + 1] <= leads.size and leads[starts[at]..starts[at + 1]] == cell
+  }
+}
+
+spec fn lead_of(rank: u32, obstacle: Obstacle) -> Lead {
+  u32(rank % (1 << (32 - rank_shift)) * (1 << rank_shift) + Int(obstacle))
+}
+
+// The number of rules stands for a lead that has none.
+pub spec fn rule_of(table: Table, found: Lead) -> Int {
+  table.by_rank.get(found / (1 << rank_shift)) else table.rules.size
+}
+
+pub spec fn is_for_obstacle(found: Lead, obstacle: Obstacle) -> Bool {
+  found % (1 << rank_shift) == Int(obstacle)
+}
+
+spec fn band_amounts(table: Table, band: Int) -> Amounts {
+  opaque
+  cuts = table.axis(:amount).cuts
+  if band < 0 or band + 1 >= cuts.size { return Amounts { low: 0, high: 0 } }
+  Amounts {
+    low: cuts[band].clamp(0, money.max_centavos),
+    high: (cuts[band + 1] - 1).clamp(0, money.max_centavos),
+  }
+}
+
+// A rule's bid in a band of amounts.
+spec fn bid_at(table: Table, band: Int, rule: Int) -> Bid {
+  opaque
+
+  claim if 0 <= rule < table.rules.size { table.by_rank.get(result.rank) == rule }
+
+  if rule < 0 or rule >= table.rules.size { return Bid { rank: 0, rate: 0, least: 0, most: 0 } }
+  Bid.of(table.ranks[rule], table.rules[rule].price, band_amounts(table, band))
+}
+
+spec fn due_bid(table: Table, kind: Kind) -> Bid { bid_at(table, kind.amount, kind.winner(table)) }
+
+// Whether one of the bids is never dearer than the other.
+spec fn covers(bids: [Bid], other: Bid) -> Bool {
+  any kept in bids { kept.is_never_dearer(other) }
+}
+
+// Whether a rule is never cheaper than the one that's due, or than one of these bids.
+spec fn is_settled(table: Table, kind: Kind, bids: [Bid], rule: Int) -> Bool {
+  offer = bid_at(table, kind.amount, rule)
+  due_bid(table, kind).is_never_dearer(offer) or covers(bids, offer)
+}
+
+// Whether this is the bid of a rule that's one step away. The rule that's due is allowed too, since
+// it saves nothing and so is never shown.
+spec fn is_offer(table: Table, kind: Kind, obstacle: Obstacle, rule: Int, offer: Bid) -> Bool {
+  0 <= rule < table.rules.size
+    and offer == bid_at(table, kind.amount, rule)
+    and (kind.is_step(table, obstacle, rule) or rule == kind.winner(table))
+}
+
+spec fn are_offers(table: Table, kind: Kind, obstacle: Obstacle, bids: [Bid]) -> Bool {
+  every offer in bids {
+    table.by_rank.get(offer.rank) is some(rule) and is_offer(table, kind, obstacle, rule, offer)
+  }
+}
+
+// Whether each lead's rule is one step away by the lead's obstacle, or is the one that's due.
+pub spec fn are_true(table: Table, kind: Kind, leads: [Lead]) -> Bool {
+  every found in leads { is_true(table, kind, found) }
+}
+
+pub spec fn is_true(table: Table, kind: Kind, found: Lead) -> Bool {
+  rule = rule_of(table, found)
+  obstacle = Obstacle.all.get(found % (1 << rank_shift)) else return false
+  rule < table.rules.size and (kind.is_step(table, obstacle, rule) or rule == kind.winner(table))
+}
+
+// Whether no rule that's one step away by this obstacle is ever cheaper than both the rule that's
+// due and all of the obstacle's leads.
+pub spec fn leave_none_out(table: Table, kind: Kind, obstacle: Obstacle, leads: [Lead]) -> Bool {
+  opaque
+  every rule in 0..table.rules.size {
+    offer = bid_at(table, kind.amount, rule)
+    if kind.is_step(table, obstacle, rule) and not due_bid(table, kind).is_never_dearer(offer) {
+      any found in leads {
+        is_for_obstacle(found, obstacle)
+          and bid_at(table, kind.amount, rule_of(table, found)).is_never_dearer(offer)
+      }
+    }
+  }
+}
+
+spec fn are_at_home(leads: [Lead]) -> Bool {
+  every found in leads { not is_for_obstacle(found, :merchant) }
+}
+
+// Whether these are the kind's leads at its own merchant. A kind with no rule needs none.
+pub spec fn is_own_cell(table: Table, kind: Kind, leads: [Lead]) -> Bool {
+  opaque
+  kind.winner(table) == table.rules.size
+    or (are_true(table, kind, leads) and are_at_home(leads) and every obstacle: Obstacle {
+      obstacle == :merchant or leave_none_out(table, kind, obstacle, leads)
+    })
+}
+
+// Adding one obstacle's bids to a cell settles that obstacle, and spoils no other.
+proof fn bids_make_leads(
+  table: Table,
+  kind: Kind,
+  obstacle: Obstacle,
+  bids: [Bid],
+  earlier: [Lead],
+) {
+  require table.rules.size < 1 << (32 - rank_shift)
+  require are_offers(table, kind, obstacle, bids), are_true(table, kind, earlier)
+  require every rule in 0..table.rules.size {
+    if kind.is_step(table, obstacle, rule) { is_settled(table, kind, bids, rule) }
+  }
+
+  spec leads = earlier + bids.map(offer => lead_of(offer.rank, obstacle))
+  claim are_true(table, kind, leads) and leave_none_out(table, kind, obstacle, leads)
+  claim if are_at_home(earlier) and obstacle != :merchant { are_at_home(leads) }
+  claim every other: Obstacle {
+    if leave_none_out(table, kind, other, earlier) { leave_none_out(table, kind, other, leads) }
+  } by {
+    unfold leave_none_out(table, kind, other, earlier)
+    unfold leave_none_out(table, kind, other, leads)
+  }
+
+  prove every at, found in earlier { leads[at] == found }
+  prove every at, offer in bids {
+    found = leads[earlier.size + at]
+    is_for_obstacle(found, obstacle)
+      and is_offer(table, kind, obstacle, rule_of(table, found), offer)
+      and is_true(table, kind, found)
+  }
+
+  unfold leave_none_out(table, kind, obstacle, leads)
+}
+
+// Whether these are the bids of the local rules, and then one that's dearer than any.
+spec fn are_bids(bids: [Bid], table: Table, rules: [Size], band: Int) -> Bool {
+  bids.size == rules.size + 1
+    and bids[rules.size].least == money.max_centavos
+    and every local, rule in rules { bids[local] == bid_at(table, band, rule) }
+}
+
+// Whether these are the local rules that win the first `count` cells.
+spec fn are_winners(winners: [u32], kinds: Grid, table: Table, owner: Int, count: Int) -> Bool {
+  winners.size == count and every cell: Cell {
+    if kinds.has(cell) and 0 <= kinds.index(cell) < count {
+      local = winners[kinds.index(cell)]
+      local <= kinds.rules.size
+        and (kinds.rules.get(local) else table.rules.size) == kinds.kind(owner, cell).winner(table)
+    }
+  }
+}
+
+spec fn layout_of(table: Table) -> Layout {
+  Layout {
+    amounts: max(table.axis(:amount).cuts.size - 1, 0),
+    cards: max(table.axis(:card).cuts.size - 1, 0),
+    counts: max(table.axis(:installments).cuts.size - 1, 0),
+  }
+}
+
+// Whether a grid with these periods has the kind's leads.
+spec fn has_cell(cuts: [Size], cells: [List<Lead>], table: Table, kind: Kind) -> Bool {
+  (layout, period) = (layout_of(table), grid.period_of(cuts, kind.date))
+  layout.has(kind)
+    and 0 <= period < cuts.size - 1
+    and cells.get(layout.index(cuts.size - 1, kind.amount, period, kind.card, kind.count))
+      is some(leads)
+    and is_own_cell(table, kind, leads)
+}
+
+// Whether it has those of each of this owner's kinds that has a rule.
+spec fn has_cells(cuts: [Size], cells: [List<Lead>], table: Table, owner: Int) -> Bool {
+  opaque
+  is_rising(cuts) and every each: Kind {
+    if each.merchant + 1 == owner and each.winner(table) < table.rules.size {
+      has_cell(cuts, cells, table, each)
+    }
+  }
+}
+
+proof fn kind_is_in_its_cell(kinds: Grid, table: Table, cells: [List<Lead>], kind: Kind) {
+  require kinds.is_for(table, kind.merchant + 1), kind.winner(table) < table.rules.size
+  require every cell: Cell {
+    if kinds.has(cell) and kinds.index(cell) < kinds.layout.cell_count(kinds.period_count()) {
+      cells.get(kinds.index(cell)) is some(leads)
+        and is_own_cell(table, kinds.kind(kind.merchant + 1, cell), leads)
+    }
+  }
+
+  claim has_cell(kinds.period_cuts, cells, table, kind)
+
+  grid.matched_kind_has_a_cell(kinds, table, kind)
+  period = grid.period_of(kinds.period_cuts, kind.date)
+  cell = Cell { amount: kind.amount, period, card: kind.card, count: kind.count }
+  grid.cell_has_its_own_index(kinds, cell)
+  start = kind.moved(:date, kinds.period_cuts[period])
+  prove kinds.kind(kind.merchant + 1, cell) == start and kinds.layout == layout_of(table)
+  grid.period_is_like_its_start(kinds, table, kind, period)
+  prove every obstacle: Obstacle {
+    every rule in 0..table.rules.size {
+      obstacle == :merchant
+        or kind.is_step(table, obstacle, rule) == start.is_step(table, obstacle, rule)
+    }
+  } by {
+    grid.period_has_the_same_steps(kinds, table, kind, period, obstacle, rule)
+  }
+
+  like_kinds_share_a_cell(table, start, kind, cells[kinds.index(cell)])
+}
+
+proof fn like_kinds_share_a_cell(table: Table, kind: Kind, other: Kind, leads: [Lead]) {
+  require is_own_cell(table, kind, leads),
+    kind.amount == other.amount,
+    kind.winner(table) == other.winner(table)
+  require every obstacle: Obstacle {
+    every rule in 0..table.rules.size {
+      obstacle == :merchant
+        or kind.is_step(table, obstacle, rule) == other.is_step(table, obstacle, rule)
+    }
+  }
+
+  claim is_own_cell(table, other, leads)
+
+  unfold is_own_cell(table, kind, leads)
+  unfold is_own_cell(table, other, leads)
+  prove every obstacle: Obstacle {
+    obstacle == :merchant
+      or leave_none_out(table, kind, obstacle, leads)
+        == leave_none_out(table, other, obstacle, leads)
+  } by {
+    unfold leave_none_out(table, kind, obstacle, leads)
+    unfold leave_none_out(table, other, obstacle, leads)
+  }
+}
