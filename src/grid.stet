@@ -27,6 +27,8 @@ pub fn Layout.of(table: Table) -> Layout {
 
 // Numbers the combinations of these three conditions' bands.
 pub fn Layout.shape(self, amount: Size, card: Size, count: Size) -> Size {
+  claim result == @shape_of(amount, card, count)
+
   (amount * @cards + card) * @counts + count
 }
 

@@ -316,3 +316,40 @@ pub proof fn period_has_the_same_steps(
     }
   }
 }
+
+pub spec fn Layout.shape_of(self, amount: Int, card: Int, count: Int) -> Int {
+  opaque
+  (amount * @cards + card) * @counts + count
+}
+
+pub spec fn Layout.shape_for(self, kind: Kind) -> Int {
+  @shape_of(kind.amount, kind.card, kind.count)
+}
+
+pub proof fn kind_has_its_own_shape(layout: Layout, kind: Kind) {
+  require layout.has(kind)
+
+  spec row = kind.amount * layout.cards + kind.card
+  claim 0 <= layout.shape_for(kind) < layout.amounts * (layout.cards * layout.counts)
+  claim layout.cards * layout.counts > 0
+    and layout.shape_for(kind) / (layout.cards * layout.counts) == kind.amount
+  claim every other: Kind {
+    if layout.has(other) and layout.shape_for(other) == layout.shape_for(kind) {
+      (other.amount, other.card, other.count) == (kind.amount, kind.card, kind.count)
+    }
+  } by {
+    digits_are_unique(
+      layout.counts,
+      row,
+      kind.count,
+      other.amount * layout.cards + other.card,
+      other.count,
+    )
+    digits_are_unique(layout.cards, kind.amount, kind.card, other.amount, other.card)
+  }
+
+  (base, low) = (layout.cards * layout.counts, kind.card * layout.counts + kind.count)
+  digits_are_unique(layout.counts, kind.card, kind.count, layout.cards, 0)
+  prove layout.shape_for(kind) == kind.amount * base + low
+  digits_are_unique(base, kind.amount, low, layout.amounts, 0)
+}

@@ -242,3 +242,263 @@ proof fn like_kinds_share_a_cell(table: Table, kind: Kind, other: Kind, leads: [
     unfold leave_none_out(table, other, obstacle, leads)
   }
 }
+
+spec fn is_owned(table: Table, rule: Int) -> Bool {
+  0 <= rule < table.rules.size and table.axis(:merchant).owner(rule) != shared
+}
+
+spec fn at_merchant_of(table: Table, kind: Kind, rule: Int) -> Kind {
+  kind.moved(:merchant, table.axis(:merchant).owner(rule) - 1)
+}
+
+// Whether the win is for this kind's shape and date.
+spec fn Win.has(self, table: Table, kind: Kind) -> Bool {
+  layout_of(table).has(kind)
+    and layout_of(table).shape_for(kind) == @shape
+    and @first <= kind.date < @end
+}
+
+// Whether each such kind really gets the win's rule, at that rule's merchant.
+spec fn Win.is_true(self, table: Table) -> Bool {
+  opaque
+
+  claim if result { @first < @end and is_owned(table, @rule) }
+
+  @first < @end and is_owned(table, @rule) and every each: Kind {
+    if @has(table, each) { at_merchant_of(table, each, @rule).winner(table) == @rule }
+  }
+}
+
+spec fn Win.is_for(self, kinds: Grid, cell: Cell, rule: Int) -> Bool {
+  @rule == rule
+    and @shape == kinds.layout.shape_of(cell.amount, cell.card, cell.count)
+    and kinds.period_cuts.get(cell.period) == Size(@first)
+    and kinds.period_cuts.get(cell.period + 1) == Size(@end)
+}
+
+spec fn has_win(wins: [Win], table: Table, kind: Kind, rule: Int) -> Bool {
+  any win in wins { win.rule == rule and win.has(table, kind) }
+}
+
+// Whether these say just where this owner's own rules apply.
+spec fn are_wins(wins: [Win], table: Table, owner: Int) -> Bool {
+  (every win in wins { win.is_true(table) }) and every each: Kind {
+    if each.merchant + 1 == owner and is_owned(table, each.winner(table)) {
+      has_win(wins, table, each, each.winner(table))
+    }
+  }
+}
+
+proof fn cell_is_won(kinds: Grid, table: Table, owner: Int, cell: Cell, win: Win) {
+  require kinds.is_for(table, owner), kinds.has(cell), is_owned(table, win.rule)
+  require win.is_for(kinds, cell, kinds.kind(owner, cell).winner(table))
+  claim win.is_true(table)
+
+  start = kinds.kind(owner, cell)
+  prove kinds.layout == layout_of(table) and table.axis(:merchant).owner(win.rule) == owner
+  grid.kind_has_its_own_shape(kinds.layout, start)
+  prove every each: Kind {
+    if win.has(table, each) {
+      at_merchant_of(table, each, win.rule).winner(table) == win.rule
+    }
+  } by {
+    there = at_merchant_of(table, each, win.rule)
+    prove there.moved(:date, start.date) == start
+    grid.period_is_like_its_start(kinds, table, there, cell.period)
+  }
+
+  unfold win.is_true(table)
+}
+
+proof fn kind_is_won(kinds: Grid, table: Table, wins: [Win], kind: Kind) {
+  require kinds.is_for(table, kind.merchant + 1), is_owned(table, kind.winner(table))
+  require every cell: Cell {
+    rule = kinds.kind(kind.merchant + 1, cell).winner(table)
+    if kinds.has(cell)
+        and kinds.index(cell) < kinds.layout.cell_count(kinds.period_count())
+        and is_owned(table, rule) {
+      any win in wins { win.is_for(kinds, cell, rule) }
+    }
+  }
+
+  claim has_win(wins, table, kind, kind.winner(table))
+
+  grid.matched_kind_has_a_cell(kinds, table, kind)
+  period = grid.period_of(kinds.period_cuts, kind.date)
+  cell = Cell { amount: kind.amount, period, card: kind.card, count: kind.count }
+  grid.cell_has_its_own_index(kinds, cell)
+  grid.period_is_like_its_start(kinds, table, kind, period)
+  prove kinds.kind(kind.merchant + 1, cell) == kind.moved(:date, kinds.period_cuts[period])
+  prove kinds.layout == layout_of(table)
+  prove any win in wins { win.is_for(kinds, cell, kind.winner(table)) }
+}
+
+spec fn are_by_shape(by_shape: [List<Win>], table: Table) -> Bool {
+  every shape, wins in by_shape {
+    every win in wins { win.shape == shape and win.is_true(table) }
+  }
+}
+
+spec fn are_filed(wins: [Win], by_shape: [List<Win>]) -> Bool {
+  every win in wins { win.shape < by_shape.size and by_shape[win.shape].has(win) }
+}
+
+// Whether a sweep that has come to this date has each win with its bid, unless it has ended. Those
+// that are waiting haven't started, and the next to start is last.
+spec fn is_swept(
+  table: Table,
+  wins: [Win],
+  band: Int,
+  date: Int,
+  waiting: [(Win, Bid)],
+  running: [(Win, Bid)],
+) -> Bool {
+  (every entry in waiting {
+    wins.has(entry.0)
+      and entry.1 == bid_at(table, band, entry.0.rule)
+      and date <= entry.0.first < entry.0.end
+  })
+    and (every entry in running {
+      wins.has(entry.0) and entry.1 == bid_at(table, band, entry.0.rule) and entry.0.first <= date
+    })
+    and (every later in 0..waiting.size {
+      every earlier in 0..later { waiting[earlier].0.first >= waiting[later].0.first }
+    })
+    and every win in wins {
+      entry = (win, bid_at(table, band, win.rule))
+      win.end <= date or waiting.has(entry) or running.has(entry)
+    }
+}
+
+// Whether each bid is of a running win that lasts until `end`.
+spec fn is_front_of(bids: [Bid], running: [(Win, Bid)], end: Int) -> Bool {
+  every offer in bids {
+    any entry in running { entry.1 == offer and entry.0.end >= end }
+  }
+}
+
+// Whether each lead is a win on this date, and no other win then is ever cheaper than all of them.
+spec fn are_best_wins(table: Table, wins: [Win], band: Int, date: Int, leads: [Lead]) -> Bool {
+  opaque
+  (every found in leads {
+    is_for_obstacle(found, :merchant) and any win in wins {
+      win.rule == rule_of(table, found) and win.first <= date < win.end
+    }
+  })
+    and every win in wins {
+      if win.first <= date < win.end {
+        any found in leads {
+          bid_at(table, band, rule_of(table, found)).is_never_dearer(bid_at(table, band, win.rule))
+        }
+      }
+    }
+}
+
+proof fn front_is_best(
+  table: Table,
+  wins: [Win],
+  band: Int,
+  date: Int,
+  waiting: [(Win, Bid)],
+  running: [(Win, Bid)],
+  bids: [Bid],
+  end: Int,
+) {
+  require table.rules.size < 1 << (32 - rank_shift),
+    every win in wins { win.rule < table.rules.size }
+  require is_swept(table, wins, band, date, waiting, running),
+    every entry in waiting { entry.0.first > date }
+  require end > date,
+    is_front_of(bids, running, end),
+    every entry in running { covers(bids, entry.1) }
+
+  spec leads = bids.map(offer => lead_of(offer.rank, :merchant))
+  claim are_best_wins(table, wins, band, date, leads)
+
+  prove every at, offer in bids {
+    is_for_obstacle(leads[at], :merchant)
+      and offer == bid_at(table, band, rule_of(table, leads[at]))
+      and any win in wins {
+        win.rule == rule_of(table, leads[at]) and win.first <= date < win.end
+      }
+  }
+
+  prove every win in wins {
+    if win.first <= date < win.end { covers(bids, bid_at(table, band, win.rule)) }
+  }
+
+  unfold are_best_wins(table, wins, band, date, leads)
+}
+
+// Whether these are the kind's leads at other merchants.
+pub spec fn is_other_cell(table: Table, kind: Kind, leads: [Lead]) -> Bool {
+  opaque
+  are_true(table, kind, leads) and leave_none_out(table, kind, :merchant, leads)
+}
+
+spec fn has_other_cell(by_shape: [Draft], table: Table, kind: Kind) -> Bool {
+  by_shape.get(layout_of(table).shape_for(kind)) is some(draft)
+    and draft.cells.get(kind.date) is some(leads)
+    and is_other_cell(table, kind, leads)
+}
+
+spec fn has_other_cells(by_shape: [Draft], table: Table) -> Bool {
+  opaque
+  every each: Kind {
+    if each.winner(table) < table.rules.size { has_other_cell(by_shape, table, each) }
+  }
+}
+
+pub proof fn matched_kind_is_in_the_table(table: Table, kind: Kind) {
+  require kind.winner(table) < table.rules.size
+  claim layout_of(table).has(kind) and 0 <= kind.date < table.axis(:date).cuts.size - 1
+  claim 0 <= kind.merchant < table.axis(:merchant).cuts.size - 1
+
+  table.rule_is_described(kind.winner(table))
+}
+
+// A shared rule is for every merchant, so only a merchant's own can be one step away by that.
+proof fn best_wins_are_leads(table: Table, kind: Kind, wins: [Win], leads: [Lead]) {
+  require are_possible(table), kind.winner(table) < table.rules.size
+  require every win in wins {
+    win.shape == layout_of(table).shape_for(kind) and win.is_true(table)
+  }
+
+  require every rule in 0..table.rules.size {
+    if is_owned(table, rule) and at_merchant_of(table, kind, rule).winner(table) == rule {
+      has_win(wins, table, kind, rule)
+    }
+  }
+
+  require are_best_wins(table, wins, kind.amount, kind.date, leads)
+  claim is_other_cell(table, kind, leads)
+
+  matched_kind_is_in_the_table(table, kind)
+  prove every rule in 0..table.rules.size {
+    is_won = is_owned(table, rule) and at_merchant_of(table, kind, rule).winner(table) == rule
+    kind.is_step(table, :merchant, rule) == (is_won and rule != kind.winner(table))
+  } by {
+    unfold kind.is_step(table, :merchant, rule)
+    prove is_owned(table, rule) or table.rules_by_owner[shared].has(rule)
+    prove if is_owned(table, rule) and kind.fits(table, rule) {
+      at_merchant_of(table, kind, rule) == kind
+    }
+  }
+
+  prove every win in wins {
+    if win.first <= kind.date < win.end {
+      at_merchant_of(table, kind, win.rule).winner(table) == win.rule
+    }
+  } by {
+    unfold win.is_true(table)
+    prove win.has(table, kind)
+  }
+
+  unfold are_best_wins(table, wins, kind.amount, kind.date, leads)
+  prove are_true(table, kind, leads)
+  prove leave_none_out(table, kind, :merchant, leads) by {
+    unfold leave_none_out(table, kind, :merchant, leads)
+  }
+
+  unfold is_other_cell(table, kind, leads)
+}
