@@ -21,20 +21,22 @@ pub const rank_shift = 12
 // Leads are copied this many at a time, so their list ends with this many spare ones.
 pub const lead_width = 16
 
-pub data Shortlists {
-  layout: Layout,
+pub type Shortlists {
+  pub readonly layout: Layout,
 
   // For each band of dates and each owner, the first cell of that period. The cell of each of the
   // layout's shapes follows.
   //
   // The shared owner's cells have the leads at other merchants, which are the same for everyone. If
   // one is the payment's own rule, it's no cheaper, and so is never shown.
-  first_cells: List<u32>,
+  pub readonly first_cells: List<u32>,
 
   // The leads of cell c are from `starts[c]` to `starts[c + 1]`. Cell 0 has none.
-  starts: List<u32> = [0, 0],
-  leads: List<Lead> = [],
+  pub readonly starts: List<u32> = [0, 0],
+  pub readonly leads: List<Lead> = [],
+  pub readonly cells: ProofOnly<List<List<Lead>>> = proof_only([[]]),
 }
+  claim are_cells(@starts, @leads, @cells) and @cells.size > 0 and @cells[0].is_empty()
 
 // The leads of some cells, kept in the same way, before they're joined with the others.
 type Draft {
@@ -69,19 +71,57 @@ fn Draft.end_cell(edit self) {
 fn Draft.sizes(self) -> (Int, Int) { (@starts.size - 1, @leads.size) }
 
 fn Shortlists.add_cell(edit self, draft: Draft, cell: Size) {
+  proved require @is_open()
+  claim @is_open() and cell < draft.cells.size and @cells == old @cells + [draft.cells[cell]]
+
   @leads.extend(draft.leads[draft.starts[cell]..draft.starts[cell + 1]])
   @starts.push(u32(@leads.size))
+  @cells = proof_only(@cells + [draft.cells.get(cell) else []])
 }
 
 // Says that the next cells are the owner's for these bands of dates.
 fn Shortlists.start_period(edit self, table: Table, owner: Size, dates: Span) {
+  proved require owner < table.rules_by_owner.size
+  claim every date: Size {
+    every each in 0..table.rules_by_owner.size {
+      first_cell_at(@first_cells, table, date, each)
+        == if each == owner and dates.has(date) {
+          @cells.size
+        } else {
+          first_cell_at(old @first_cells, table, date, each)
+        }
+    }
+  }
+
   for date in dates.first..dates.end {
+    invariant every other: Size {
+      every each in 0..table.rules_by_owner.size {
+        first_cell_at(@first_cells, table, other, each)
+          == if each == owner and dates.first <= other < date {
+            @cells.size
+          } else {
+            first_cell_at(old @first_cells, table, other, each)
+          }
+      }
+    }
+
+    prove every other: Size {
+      every each in 0..table.rules_by_owner.size {
+        (other * table.rules_by_owner.size + each == date * table.rules_by_owner.size + owner)
+          == (other == date and each == owner)
+      }
+    } by {
+      grid.digits_are_unique(table.rules_by_owner.size, other, each, date, owner)
+    }
+
     @first_cells[date * table.rules_by_owner.size + owner] = u32(@starts.size - 1)
   }
 }
 
 // Returns none if this many payments are better served by searching the table for each.
 pub fn for_statement(table: Table, payments: Size) -> Shortlists? {
+  claim if result is some(lists) { lists.is_for(table) }
+
   if are_worthwhile(table, payments) { Shortlists.new(table) } else { none }
 }
 
@@ -121,6 +161,7 @@ fn are_possible(table: Table) -> Bool {
 
 pub fn Shortlists.new(table: Table) -> Shortlists {
   require are_possible(table)
+  claim result.is_for(table)
 
   layout = Layout.of(table)
   var surveys = parallel.filled_by(table.rules_by_owner.size, owner => survey(table, u32(owner)))
@@ -133,29 +174,162 @@ pub fn Shortlists.new(table: Table) -> Shortlists {
   all.starts.reserve_exact(sizes.sum(((cells, _)) => cells))
   all.leads.reserve_exact(sizes.sum(((_, leads)) => leads) + lead_width)
 
-  for owner, found in take surveys { all.add_merchant(table, owner, found) }
+  for owner, found in take surveys {
+    invariant all.is_open() and all.has_own_cells(table, owner, 0)
+
+    all.add_merchant(table, owner, found)
+  }
+
+  prove every each: Kind {
+    if each.winner(table) < table.rules.size { all.has_own_cell(table, each) }
+  } by {
+    matched_kind_is_in_the_table(table, each)
+  }
+
   all.add_elsewhere(table, elsewhere)
   all.leads.grow_by(lead_width, 0)
   all
 }
 
-// A grid's cells are in order of amount first, but here those of one period go together.
 fn Shortlists.add_merchant(edit self, table: Table, owner: Size, found: Survey) {
-  (cuts, shapes_per_band) = (found.period_cuts[..], @layout.cards * @layout.counts)
+  proved require @is_open() and @layout == layout_of(table) and owner < table.rules_by_owner.size
+  proved require @has_own_cells(table, owner, 0)
+    and has_cells(found.period_cuts, found.draft.cells, table, owner)
+  claim @is_open() and @has_own_cells(table, owner + 1, 0)
+
+  proof unfold has_cells(found.period_cuts, found.draft.cells, table, owner)
+  cuts = found.period_cuts[..]
   for period in 0..cuts.size - 1 {
+    invariant @is_open() and @has_own_cells(table, owner, cuts.get(period) else 0)
+
+    spec before = self
     @start_period(table, owner, Span { first: cuts[period], end: cuts[period + 1] })
-    for amount in 0..@layout.amounts {
-      first = (amount * (cuts.size - 1) + period) * shapes_per_band
-      for cell in first..first + shapes_per_band { @add_cell(found.draft, cell) }
+    @add_period(found.draft, cuts.size - 1, period)
+    prove every each: Kind {
+      if each.winner(table) < table.rules.size and is_before(each, owner, cuts[period + 1]) {
+        @has_own_cell(table, each)
+      }
+    } by {
+      matched_kind_is_in_the_table(table, each)
+      if is_before(each, owner, cuts[period]) {
+        prove before.has_own_cell(table, each)
+      } else {
+        prove has_cell(cuts, found.draft.cells, table, each)
+          and grid.period_of(cuts, each.date) == period
+      }
+    }
+  }
+
+  prove every each: Kind {
+    if each.winner(table) < table.rules.size and is_before(each, owner + 1, 0) {
+      @has_own_cell(table, each)
+    }
+  } by {
+    matched_kind_is_in_the_table(table, each)
+    if each.merchant + 1 == owner {
+      prove has_cell(cuts, found.draft.cells, table, each) and each.date < cuts[cuts.size - 1]
+    }
+  }
+}
+
+// A grid's cells are in order of amount first, but here those of one period go together.
+inline fn Shortlists.add_period(edit self, draft: Draft, periods: Size, period: Size) {
+  proved require @is_open()
+  claim @is_open() and (old @cells).is_prefix_of(@cells)
+  claim every each: Kind {
+    if @layout.has(each) {
+      @cells.get(old @cells.size + @layout.shape_for(each))
+        == draft.cells.get(@layout.index(periods, each.amount, period, each.card, each.count))
+    }
+  }
+
+  shapes_per_band = @layout.cards * @layout.counts
+  for amount in 0..@layout.amounts {
+    invariant @is_open()
+      and (old @cells).is_prefix_of(@cells)
+      and @cells.size == old @cells.size + amount * shapes_per_band
+    invariant every each: Kind {
+      if @layout.has(each) and each.amount < amount {
+        at = old @cells.size + @layout.shape_for(each)
+        old @cells.size <= at < @cells.size
+          and draft.cells.get(@layout.index(periods, each.amount, period, each.card, each.count))
+            == @cells[at]
+      }
+    }
+
+    spec before = @cells
+    first = (amount * periods + period) * shapes_per_band
+    for cell in first..first + shapes_per_band {
+      invariant @is_open()
+        and before.is_prefix_of(@cells)
+        and @cells.size == before.size + cell - first
+      invariant every done in 0..cell - first {
+        draft.cells.get(first + done) == @cells[before.size + done]
+      }
+
+      @add_cell(draft, cell)
+    }
+
+    prove every each: Kind {
+      if @layout.has(each) and each.amount == amount {
+        at = old @cells.size + @layout.shape_for(each)
+        before.size <= at < @cells.size
+          and draft.cells.get(@layout.index(periods, each.amount, period, each.card, each.count))
+            == @cells[at]
+      }
+    } by {
+      grid.digits_are_unique(@layout.counts, each.card, each.count, @layout.cards, 0)
+      done = each.card * @layout.counts + each.count
+      prove @layout.shape_for(each) == amount * shapes_per_band + done
+      prove @layout.index(periods, amount, period, each.card, each.count) == first + done
     }
   }
 }
 
 // Here each of the table's bands of dates is a period.
 fn Shortlists.add_elsewhere(edit self, table: Table, by_shape: [Draft]) {
+  proved require @is_open() and @layout == layout_of(table) and has_other_cells(by_shape, table)
+  proved require every each: Kind {
+    if each.winner(table) < table.rules.size { @has_own_cell(table, each) }
+  }
+
+  claim @is_for(table)
+
+  proof unfold has_other_cells(by_shape, table)
   for date in 0..table.axis(:date).cuts.size - 1 {
+    invariant @is_open() and every each: Kind {
+      if each.winner(table) < table.rules.size {
+        @has_own_cell(table, each) and (each.date >= date or @has_other_cell(table, each))
+      }
+    }
+
+    spec before = self
     @start_period(table, shared, Span { first: date, end: date + 1 })
-    for draft in by_shape { @add_cell(draft, date) }
+    for shape, draft in by_shape {
+      invariant @is_open()
+        and before.cells.is_prefix_of(@cells)
+        and @cells.size == before.cells.size + shape
+      invariant every done in 0..shape {
+        by_shape[done].cells.get(date) == @cells[before.cells.size + done]
+      }
+
+      @add_cell(draft, date)
+    }
+
+    prove every each: Kind {
+      if each.winner(table) < table.rules.size {
+        @has_own_cell(table, each) and (each.date > date or @has_other_cell(table, each))
+      }
+    } by {
+      matched_kind_is_in_the_table(table, each)
+      prove before.has_own_cell(table, each) and has_other_cell(by_shape, table, each)
+    }
+  }
+
+  prove every each: Kind {
+    if each.winner(table) < table.rules.size { @has_other_cell(table, each) }
+  } by {
+    matched_kind_is_in_the_table(table, each)
   }
 }
 

@@ -502,3 +502,50 @@ proof fn best_wins_are_leads(table: Table, kind: Kind, wins: [Win], leads: [Lead
 
   unfold is_other_cell(table, kind, leads)
 }
+
+// Whether the spare leads haven't been added yet.
+spec fn Shortlists.is_open(self) -> Bool { @starts.last() is some(end) and end == @leads.size }
+
+pub spec fn first_cell_at(first_cells: [u32], table: Table, date: Int, owner: Int) -> Int {
+  opaque
+  first_cells.get(date * table.rules_by_owner.size + owner) else 0
+}
+
+// The position of a kind's cell among an owner's.
+pub spec fn Shortlists.cell_of(self, table: Table, kind: Kind, owner: Int) -> Int {
+  first_cell_at(@first_cells, table, kind.date, owner) + @layout.shape_for(kind)
+}
+
+pub spec fn Shortlists.has_own_cell(self, table: Table, kind: Kind) -> Bool {
+  @cells.get(@cell_of(table, kind, kind.merchant + 1)) is some(leads)
+    and is_own_cell(table, kind, leads)
+}
+
+pub spec fn Shortlists.has_other_cell(self, table: Table, kind: Kind) -> Bool {
+  @cells.get(@cell_of(table, kind, shared)) is some(leads) and is_other_cell(table, kind, leads)
+}
+
+spec fn is_before(kind: Kind, owner: Int, date: Int) -> Bool {
+  kind.merchant + 1 < owner or (kind.merchant + 1 == owner and kind.date < date)
+}
+
+// Whether it has the cells of earlier owners, and of this one before this band of dates.
+spec fn Shortlists.has_own_cells(self, table: Table, owner: Int, date: Int) -> Bool {
+  every each: Kind {
+    if each.winner(table) < table.rules.size
+        and 0 <= each.merchant
+        and 0 <= each.date
+        and is_before(each, owner, date) {
+      @has_own_cell(table, each)
+    }
+  }
+}
+
+// Whether it has both cells of each kind of payment that has a rule.
+pub spec fn Shortlists.is_for(self, table: Table) -> Bool {
+  every each: Kind {
+    if each.winner(table) < table.rules.size {
+      @has_own_cell(table, each) and @has_other_cell(table, each)
+    }
+  }
+}
