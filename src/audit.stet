@@ -7,27 +7,26 @@ import ./finder { Finder }
 import ./mask { Lane }
 import ./matcher { Matcher }
 import ./rules { Match }
-import ./shortlist { Shortlists }
+import ./shortlist { Catalog }
 import ./table { Table }
 
 pub type Audit {
   pub readonly table: read Table,
   pub readonly matcher: Matcher,
   pub readonly finder: Finder = Finder.new(),
+  catalog: read Catalog,
+}
+  claim identical(@matcher.table, @table) and identical(@catalog.table, @table)
+
+pub fn Audit.new(catalog: Catalog) -> Audit {
+  Audit { table: catalog.table, matcher: Matcher.new(catalog.table), catalog }
 }
 
-pub fn Audit.new(table: Table) -> Audit { Audit { table, matcher: Matcher.new(table) } }
+pub fn Audit.match_all(edit self, batch: Columns) { @matcher.match_all(batch) }
 
-pub fn Audit.match_all(edit self, batch: Columns) {
-  claim @matcher.has_matched(batch)
-
+pub fn Audit.match_with_near_misses(edit self, batch: Columns) {
   @matcher.match_all(batch)
-}
-
-pub fn Audit.find_near_misses(edit self, batch: Columns, shortlists: Shortlists?) {
-  proved require @matcher.has_matched(batch)
-
-  @finder.find_all(@matcher, batch, shortlists)
+  @finder.find_all(@matcher, batch, @catalog.shortlists)
 }
 
 // Returns none if the payment's fee is right, or it has no rule.

@@ -139,11 +139,62 @@ pub inline fn Comparison.mark_bands(self, edit seen: [Bool]) {
   }
 }
 
+// Whether each payment is in this band.
+pub spec fn Comparison.has_bands(self, bands: [Int]) -> Bool {
+  bands.size <= lanes and every lane, band in bands {
+    @reached - 1 <= band <= @reached + @masks.size - 3
+      and every at, payments in @masks { payments.has(lane) == (band >= @reached + at - 1) }
+  }
+}
+
+pub spec fn bands_of(axis: Axis, column: [Int], size: Int) -> [Int] {
+  opaque
+
+  claim if 0 <= size <= column.size {
+    result.size == size and every lane in 0..size { result[lane] == axis.band_of(column[lane]) }
+  }
+
+  column[..size.clamp(0, column.size)].map(value => axis.band_of(value))
+}
+
+pub proof fn bands_are_found(comparison: Comparison, column: [Int], size: Int, axis: Axis) {
+  require comparison.is_of(column, size, axis.cuts)
+  claim column.size == lanes
+    and 0 <= size <= lanes
+    and comparison.has_bands(bands_of(axis, column, size))
+
+  unfold comparison.is_of(column, size, axis.cuts)
+  prove every lane in 0..size {
+    every at, payments in comparison.masks {
+      payments.has(lane) == (axis.band_of(column[lane]) >= comparison.reached + at - 1)
+    }
+  } by {
+    cut = comparison.reached + at - 1
+    if 0 <= cut < axis.cuts.size {
+      prove comparison.at_least(cut).has(lane) == (column[lane] >= axis.cuts[cut])
+    }
+  }
+
+  prove every lane in 0..size { comparison.masks[0].has(lane) }
+}
+
 // Adds each payment's band, times `weight`, to its item. A band is the position of the cut that
 // starts it, and a payment below every cut has 0.
-pub simd fn Comparison.add_bands(self, edit items: [u32; lanes], weight: u32) {
+pub simd fn Comparison.add_bands(
+  self,
+  edit items: [u32; lanes],
+  weight: u32,
+  bands: ProofOnly<List<Int>>,
+) {
+  proved require @has_bands(bands)
+  claim every lane, band in bands { items[lane] == (old items)[lane] + weight * max(band, 0) }
+
   @masks[0].add_to(edit items, weight * u32(max(@reached - 1, 0)))
   for at in (if @reached == 0 { 2 } else { 1 })..@masks.size - 1 {
+    invariant every lane, band in bands {
+      items[lane] == (old items)[lane] + weight * max(min(band, @reached + at - 2), 0)
+    }
+
     @masks[at].add_to(edit items, weight)
   }
 }

@@ -11,7 +11,7 @@ import ./output { Cell, Output, end_row, put_amount, put_blank, put_count, small
 import ./page { Rows }
 import ./relay
 import ./rule_file { Contract }
-import ./shortlist { Shortlists }
+import ./shortlist { Catalog }
 import ./statement { Cursor, Statement }
 
 pub table Format | header: Str {
@@ -22,25 +22,25 @@ pub table Format | header: Str {
 
 // The statement has to have been checked.
 pub fn print(format: Format, statement: Statement, contract: Contract) {
-  shortlists = if format is :near_misses {
+  catalog = if format is :near_misses {
     shortlist.for_statement(contract.table, statement.rough_payment_count())
   } else {
-    none
+    Catalog.new(contract.table)
   }
 
   names = contract.table.rules.map(rule => Label.new(rule.name)) + [Label.new("")]
-  job = Job { format, shortlists, names }
+  job = Job { format, names }
   io.write_stdout("{format.header}\n")
   relay.print(
     statement.page_count(),
-    () => Worker { cursor: Cursor.new(statement, contract), audit: Audit.new(contract.table) },
+    () => Worker { cursor: Cursor.new(statement, contract), audit: Audit.new(catalog) },
     (edit worker, page, edit out) => worker.write_page(page, job, edit out),
   )
   statement.fail_if_changed()
 }
 
 // What all the cores share. The last of the rules' names is for no rule, and isn't plain.
-type Job { format: Format, shortlists: Shortlists?, names: List<Label> }
+type Job { format: Format, names: List<Label> }
 
 type Worker { cursor: Cursor, audit: Audit, ids: Ids = Ids.new() }
 
@@ -49,14 +49,16 @@ fn Worker.write_page(edit self, page: Size, job: Job, edit out: Output) {
   edit ids = @ids
   @cursor.each_batch(page, rows => {
     ids.read(rows)
-    audit.match_all(rows.batch())
+    if job.format is :near_misses {
+      audit.match_with_near_misses(rows.batch())
+    } else {
+      audit.match_all(rows.batch())
+    }
+
     match job.format {
       :lines => add_lines(audit, rows, ids, job.names, edit out)
       :schedule => add_schedules(audit, rows, ids, edit out)
-      :near_misses => {
-        audit.find_near_misses(rows.batch(), job.shortlists)
-        add_near_misses(audit, rows, ids, job.names, edit out)
-      }
+      :near_misses => add_near_misses(audit, rows, ids, job.names, edit out)
     }
   })
 }

@@ -4,11 +4,14 @@ part proofs/finder
 import ./batch { Batch }
 import ./cheaper { Obstacle }
 import ./columns { Columns }
+import ./comparison { bands_of }
+import ./kind { Kind }
 import ./mask { Lane, LaneCount, lanes }
 import ./matcher { Matcher }
+import ./plain
 import ./rules { Match }
-import ./shortlist { Lead, Shortlists, lead_width, rank_shift }
-import ./table { shared }
+import ./shortlist { Lead, Shortlists, are_leads_of, lead_width, rank_shift, rule_of }
+import ./table { Table, shared }
 
 // Each payment has a *place* for each obstacle, and two that are unused, so that it fills a vector.
 pub const places_per_lane = 8
@@ -75,6 +78,7 @@ fn list_set_bits() -> [[BitPosition; 8]; 256] {
 // With no shortlists, this searches the whole table.
 pub fn Finder.find_all(edit self, matcher: Matcher, batch: Columns, shortlists: Shortlists?) {
   proved require matcher.has_matched(batch)
+  proved require shortlists is not some(lists) or lists.is_for(matcher.table)
 
   // A cheaper rate's fee is that rule's real fee, and is less than the one that's due.
   claim every lane in 0..batch.size {
@@ -88,56 +92,181 @@ pub fn Finder.find_all(edit self, matcher: Matcher, batch: Columns, shortlists: 
     }
   }
 
+  // Changing just that one thing would get the rule, and no other such rule costs less. There's
+  // none only if no such rule is cheaper than what's due.
+  claim every lane in 0..batch.size {
+    every obstacle in Obstacle.all {
+      @miss(matcher, lane, obstacle) returns _
+        and cheaper.is_cheapest_step(
+          matcher.table.rules,
+          batch.payment(lane),
+          obstacle,
+          matcher.due(lane)?.fee else 0,
+          @miss(matcher, lane, obstacle),
+        )
+    }
+  }
+
+  // The commands count and list all the places, so the unused ones have to save nothing.
   claim every place in 0..batch.size * places_per_lane {
-    is_priced(@savings[place], @ranks[place], matcher, batch, place)
+    if place % places_per_lane >= Obstacle.all.size { @savings[place] == 0 }
   }
 
   match shortlists {
-    some(lists) => @price_leads(matcher, batch, @gather_leads(matcher, batch, lists))
+    some(lists) => @search_shortlists(matcher, batch, lists)
     none => @search_table(matcher, batch)
+  }
+
+  prove every lane in 0..batch.size {
+    every obstacle in Obstacle.all {
+      @miss(matcher, lane, obstacle) returns _
+        and cheaper.is_cheapest_step(
+          matcher.table.rules,
+          batch.payment(lane),
+          obstacle,
+          matcher.fees[lane],
+          @miss(matcher, lane, obstacle),
+        )
+    }
+  } by {
+    place = lane * places_per_lane + Int(obstacle)
+    unfold is_best(@savings[place], @ranks[place], matcher, batch, place)
   }
 }
 
 fn Finder.search_table(edit self, matcher: Matcher, batch: Columns) {
   proved require matcher.has_matched(batch)
   claim every place in 0..batch.size * places_per_lane {
-    is_priced(@savings[place], @ranks[place], matcher, batch, place)
+    is_best(@savings[place], @ranks[place], matcher, batch, place)
   }
 
   payments = batch.payments()
   compared = Batch.new(matcher.table, payments)
   dues = List.filled_by(batch.size, lane => matcher.due(lane))
   @savings[..batch.size * places_per_lane].fill(0)
-  for obstacle in Obstacle.all {
+  for done, obstacle in Obstacle.all {
     invariant every place in 0..batch.size * places_per_lane {
-      is_priced(@savings[place], @ranks[place], matcher, batch, place)
+      if place % places_per_lane < done {
+        is_best(@savings[place], @ranks[place], matcher, batch, place)
+      } else {
+        @savings[place] == 0
+      }
     }
 
     for lane, found in cheaper.near_misses(compared, dues, obstacle) {
       invariant every place in 0..batch.size * places_per_lane {
-        is_priced(@savings[place], @ranks[place], matcher, batch, place)
+        if place % places_per_lane < done + Int(place / places_per_lane < lane) {
+          is_best(@savings[place], @ranks[place], matcher, batch, place)
+        } else {
+          @savings[place] == 0
+        }
       }
 
-      miss = found else continue
       place = lane * places_per_lane + Int(obstacle)
-      @savings[place] = matcher.fees[lane] - miss.fee
-      @ranks[place] = matcher.table.ranks[miss.rule]
+      if found is some(miss) {
+        @savings[place] = matcher.fees[lane] - miss.fee
+        @ranks[place] = matcher.table.ranks[miss.rule]
+      }
+
+      prove is_best(@savings[place], @ranks[place], matcher, batch, place) by {
+        unfold is_best(@savings[place], @ranks[place], matcher, batch, place)
+      }
     }
   }
 }
 
-// Returns two cells for each payment: its own, and the one for other merchants.
-fn cells_of(matcher: Matcher, size: LaneCount, lists: Shortlists) -> [u32; 2 * lanes] {
-  var dates = [u32(0); lanes], shapes = [u32(0); lanes], cells = [u32(0); 2 * lanes]
-  matcher.dates.add_bands(edit dates, u32(matcher.table.rules_by_owner.size))
-  matcher.amounts.add_bands(edit shapes, u32(lists.layout.shape(1, 0, 0)))
-  matcher.cards.add_bands(edit shapes, u32(lists.layout.shape(0, 1, 0)))
-  matcher.counts.add_bands(edit shapes, u32(lists.layout.shape(0, 0, 1)))
-  for lane in 0..size {
-    if matcher.due(lane) is none { continue }
+fn Finder.search_shortlists(edit self, matcher: Matcher, batch: Columns, lists: Shortlists) {
+  proved require matcher.has_matched(batch) and lists.is_for(matcher.table)
+  claim every place in 0..batch.size * places_per_lane {
+    is_best(@savings[place], @ranks[place], matcher, batch, place)
+  }
 
+  cells = cells_of(matcher, batch, lists)
+  count = @gather_leads(cells, batch.size, lists)
+  @price_leads(matcher, batch, count)
+  prove every place in 0..batch.size * places_per_lane {
+    is_best(@savings[place], @ranks[place], matcher, batch, place)
+  } by {
+    least_lead_is_best(
+      @savings[place],
+      @ranks[place],
+      matcher,
+      batch,
+      place,
+      @leads[..count],
+      lists,
+      cells,
+    )
+  }
+}
+
+// Returns two cells for each payment: its own, and the one for other merchants.
+fn cells_of(matcher: Matcher, batch: Columns, lists: Shortlists) -> [u32; 2 * lanes] {
+  proved require matcher.has_matched(batch) and lists.is_for(matcher.table)
+  claim every lane in 0..batch.size { has_leads(result, lists, matcher.table, batch, lane) }
+
+  table = matcher.table
+  proof {
+    comparison.bands_are_found(matcher.dates, batch.days, batch.size, table.axis(:date))
+    comparison.bands_are_found(matcher.amounts, batch.amounts, batch.size, table.axis(:amount))
+    comparison.bands_are_found(matcher.cards, batch.cards, batch.size, table.axis(:card))
+    comparison.bands_are_found(matcher.counts, batch.counts, batch.size, table.axis(:installments))
+  }
+
+  var dates = [u32(0); lanes], shapes = [u32(0); lanes], cells = [u32(0); 2 * lanes]
+  matcher.dates.add_bands(
+    edit dates,
+    u32(table.rules_by_owner.size),
+    proof_only(bands_of(table.axis(:date), batch.days, batch.size)),
+  )
+  matcher.amounts.add_bands(
+    edit shapes,
+    u32(lists.layout.shape(1, 0, 0)),
+    proof_only(bands_of(table.axis(:amount), batch.amounts, batch.size)),
+  )
+  matcher.cards.add_bands(
+    edit shapes,
+    u32(lists.layout.shape(0, 1, 0)),
+    proof_only(bands_of(table.axis(:card), batch.cards, batch.size)),
+  )
+  matcher.counts.add_bands(
+    edit shapes,
+    u32(lists.layout.shape(0, 0, 1)),
+    proof_only(bands_of(table.axis(:installments), batch.counts, batch.size)),
+  )
+  for lane in 0..batch.size {
+    invariant every done in 0..lane { has_leads(cells, lists, table, batch, done) }
+    invariant every at in 2 * lane..2 * lanes { cells[at] == 0 }
+
+    spec payment = batch.payment(lane)
+    if matcher.due(lane) is none {
+      prove are_leads_of(table, payment, lists.cells[0] + lists.cells[0]) by {
+        unfold are_leads_of(table, payment, lists.cells[0] + lists.cells[0])
+      }
+
+      continue
+    }
+
+    spec here = Kind.of(table, payment)
+    proof {
+      kind.payment_is_like_its_kind(table, payment)
+      shortlist.matched_kind_is_in_the_table(table, here)
+      unfold lists.is_for(table)
+    }
+
+    prove dates[lane] == here.date * table.rules_by_owner.size
+      and matcher.owners[lane] == here.merchant + 1
+    prove shapes[lane] == lists.layout.shape_for(here)
     cells[2 * lane] = lists.first_cells[Int(dates[lane]) + matcher.owners[lane]] + shapes[lane]
     cells[2 * lane + 1] = lists.first_cells[dates[lane] + shared] + shapes[lane]
+    prove cells[2 * lane] == lists.cell_of(table, here, here.merchant + 1)
+      and cells[2 * lane + 1] == lists.cell_of(table, here, shared)
+    proof shortlist.cells_have_the_leads(
+      table,
+      payment,
+      lists.cells[cells[2 * lane]],
+      lists.cells[cells[2 * lane + 1]],
+    )
     lists.starts.prefetch(cells[2 * lane])
   }
 
@@ -148,13 +277,20 @@ fn cells_of(matcher: Matcher, size: LaneCount, lists: Shortlists) -> [u32; 2 * l
 // long loop and not a short one for each payment. Returns how many there are.
 simd fn Finder.gather_leads(
   edit self,
-  matcher: Matcher,
-  batch: Columns,
+  cells: [u32; 2 * lanes],
+  size: LaneCount,
   lists: Shortlists,
 ) -> Size {
-  cells = cells_of(matcher, batch.size, lists)
+  claim result <= @leads.size and are_gathered(@leads[..result], lists, cells, 2 * size)
+
   var starts = [u32(0); 2 * lanes], sizes = [u32(0); 2 * lanes], total = 0
-  for at in 0..2 * batch.size {
+  for at in 0..2 * size {
+    invariant every done in 0..at {
+      cells[done] < lists.cells.size
+        and starts[done] == lists.starts[cells[done]]
+        and sizes[done] == lists.cells[cells[done]].size
+    }
+
     end = lists.starts[Int(cells[at]) + 1]
     starts[at] = lists.starts[cells[at]]
     sizes[at] = end - starts[at]
@@ -165,20 +301,59 @@ simd fn Finder.gather_leads(
   @leads.grow_to(total + lead_width, 0)
   edit gathered = @leads[..]
   var count = 0
-  for at in 0..2 * batch.size {
-    mark = u32(at / 2 * places_per_lane)
-    copy_leads(lists.leads, starts[at], mark, edit gathered, count)
-    for done in lead_width..Int(sizes[at]) by lead_width {
-      copy_leads(lists.leads, starts[at] + done, mark, edit gathered, count + done)
-    }
+  for at in 0..2 * size {
+    invariant 0 <= count <= gathered.size and are_gathered(gathered[..count], lists, cells, at)
 
+    spec before = gathered[..count]
+    copy_cell(
+      lists.leads,
+      starts[at],
+      sizes[at],
+      u32(at / 2 * places_per_lane),
+      edit gathered,
+      count,
+    )
     count += sizes[at]
+    proof one_more_is_gathered(before, gathered[..count], lists, cells, at)
   }
 
-  total
+  count
+}
+
+// What's copied after the last lead means nothing.
+inline fn copy_cell(
+  source: [Lead],
+  from: Size,
+  size: Size,
+  mark: u32,
+  edit target: [Lead],
+  to: Size,
+) {
+  claim from + size <= source.size
+    and to + size <= target.size
+    and target[..to] == (old target)[..to]
+  claim every k in 0..size { target[to + k] == source[from + k] | mark }
+
+  copy_leads(source, from, mark, edit target, to)
+  var done: Size = lead_width
+  while done < size {
+    invariant from + done <= source.size
+      and to + done <= target.size
+      and target[..to] == (old target)[..to]
+    invariant every k in 0..done { target[to + k] == source[from + k] | mark }
+
+    copy_leads(source, from + done, mark, edit target, to + done)
+    done += lead_width
+  }
 }
 
 inline fn copy_leads(source: [Lead], from: Int, mark: u32, edit target: [Lead], to: Int) {
+  claim 0 <= from <= source.size - lead_width and 0 <= to <= target.size - lead_width
+  claim every at, lead in target {
+    lead
+      == if to <= at < to + lead_width { source[from + at - to] | mark } else { (old target)[at] }
+  }
+
   leads = source[from..from + lead_width]
   edit marked = target[to..to + lead_width]
   var row = [u32(0); lead_width]
@@ -187,8 +362,8 @@ inline fn copy_leads(source: [Lead], from: Int, mark: u32, edit target: [Lead], 
 }
 
 simd fn Finder.price_leads(edit self, matcher: Matcher, batch: Columns, count: Size) {
-  claim every place in 0..batch.size * places_per_lane {
-    is_priced(@savings[place], @ranks[place], matcher, batch, place)
+  claim count <= @leads.size and every place in 0..batch.size * places_per_lane {
+    is_least(@savings[place], @ranks[place], matcher, batch, place, @leads[..count])
   }
 
   // Until the last loop, each place has the least key so far.
@@ -202,12 +377,19 @@ simd fn Finder.price_leads(edit self, matcher: Matcher, batch: Columns, count: S
   }
 
   prices = matcher.table.prices_by_rank[..]
-  for lead in @leads[..count] {
+  for done, lead in @leads[..count] {
     invariant every place in 0..batch.size * places_per_lane {
       key = @savings[place]
       due = matcher.fees[place / places_per_lane]
       0 <= key <= due * rank_count
-        and is_priced(due - key / rank_count, key % rank_count, matcher, batch, place)
+        and is_least(
+          due - key / rank_count,
+          key % rank_count,
+          matcher,
+          batch,
+          place,
+          @leads[..done],
+        )
     }
 
     (rank, place) = (Int(lead >> rank_shift), Int(lead) % place_count)

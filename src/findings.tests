@@ -4,12 +4,13 @@ import ./cheaper { Obstacle }
 import ./columns { Columns }
 import ./mask { lanes }
 import ./rules { Match, Payment }
-import ./shortlist { Shortlists }
+import ./shortlist { Catalog, Shortlists }
 import ./table { Table }
 import ./usage { Tally }
 
 pub fn dues(table: Table, payments: [Payment]) -> List<Match?> {
-  var audit = Audit.new(table), found = List<Match?>()
+  catalog = Catalog.new(table)
+  var audit = Audit.new(catalog), found = List<Match?>()
   for batch in payments.chunks(lanes) {
     audit.match_all(Columns.of(batch))
     for lane in 0..batch.size { found.push(audit.matcher.due(lane)) }
@@ -19,7 +20,8 @@ pub fn dues(table: Table, payments: [Payment]) -> List<Match?> {
 }
 
 pub fn tally(table: Table, payments: [Payment]) -> Tally {
-  var audit = Audit.new(table)
+  catalog = Catalog.new(table)
+  var audit = Audit.new(catalog)
   for batch in payments.chunks(lanes) { audit.match_all(Columns.of(batch)) }
   audit.matcher.tally
 }
@@ -30,11 +32,10 @@ pub fn near_misses(
   payments: [Payment],
   shortlists: Shortlists? = none,
 ) -> List<List<Match?>> {
-  var audit = Audit.new(table), found = List.filled(Obstacle.all.size, List<Match?>())
+  catalog = Catalog.new(table, shortlists)
+  var audit = Audit.new(catalog), found = List.filled(Obstacle.all.size, List<Match?>())
   for batch in payments.chunks(lanes) {
-    columns = Columns.of(batch)
-    audit.match_all(columns)
-    audit.find_near_misses(columns, shortlists)
+    audit.match_with_near_misses(Columns.of(batch))
     for at, obstacle in Obstacle.all {
       for lane in 0..batch.size { found[at].push(audit.near_miss(lane, obstacle)) }
     }

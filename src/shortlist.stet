@@ -10,8 +10,9 @@ import ./cheaper { Obstacle }
 import ./grid { Cell, Grid, Layout }
 import ./kind { Kind }
 import ./money
+import ./plain
 import ./plan
-import ./price { Price }
+import ./rules { Payment }
 import ./table { Owner, Span, Table, is_rising, shared }
 
 // A lead is a rule's rank and an obstacle's position, with room between them for a payment's lane.
@@ -118,11 +119,22 @@ fn Shortlists.start_period(edit self, table: Table, owner: Size, dates: Span) {
   }
 }
 
-// Returns none if this many payments are better served by searching the table for each.
-pub fn for_statement(table: Table, payments: Size) -> Shortlists? {
-  claim if result is some(lists) { lists.is_for(table) }
+// A table with its own shortlists. If it has none, it's searched whole for cheaper rates.
+pub type Catalog { pub readonly table: read Table, pub readonly shortlists: Shortlists? }
+  claim @shortlists is not some(lists) or lists.is_for(@table)
 
-  if are_worthwhile(table, payments) { Shortlists.new(table) } else { none }
+pub fn Catalog.new(table: Table, take shortlists: Shortlists? = none) -> Catalog {
+  proved require shortlists is not some(lists) or lists.is_for(table)
+  claim identical(result.table, table)
+
+  Catalog { table, shortlists }
+}
+
+// Makes no shortlists if this many payments are better served by searching the table for each.
+pub fn for_statement(table: Table, payments: Size) -> Catalog {
+  claim identical(result.table, table)
+
+  Catalog.new(table, if are_worthwhile(table, payments) { Shortlists.new(table) } else { none })
 }
 
 // A cell takes some tens of bytes. More than this are only made for even more payments.

@@ -106,12 +106,7 @@ fn Cursor.check(edit self, page: Size) {
   @statement.with_page(page, edit @buffer, (bytes, size) => reader.check(bytes, size))
 }
 
-pub type Stretch {
-  pub readonly contract: read Contract,
-  statement: read Statement,
-  first: Size,
-  end: Size,
-}
+pub type Stretch { contract: read Contract, statement: read Statement, first: Size, end: Size }
 
 pub fn Stretch.each_batch(self, visit: fn(Rows)) {
   var cursor = Cursor.new(@statement, @contract)

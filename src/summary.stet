@@ -7,7 +7,7 @@ import ./mask { Lane, lanes }
 import ./page { Rows }
 import ./ranking { Ranking }
 import ./rules { Match, Payment }
-import ./shortlist { Shortlists }
+import ./shortlist { Catalog }
 import ./statement { Statement, Stretch }
 import ./table { Table }
 import ./usage { Tally }
@@ -45,21 +45,19 @@ pub fn Summary.empty(table: Table, top: Size) -> Summary {
 }
 
 pub fn Summary.of(edit statement: Statement, contract: Contract, top: Size) -> Summary {
-  shortlists = shortlist.for_statement(contract.table, statement.rough_payment_count())
+  catalog = shortlist.for_statement(contract.table, statement.rough_payment_count())
   statement.fold(
     contract,
     Summary.empty(contract.table, top),
-    stretch => Summary.of_stretch(stretch, shortlists, top),
+    stretch => Summary.of_stretch(stretch, catalog, top),
     Summary.merge,
   )
 }
 
-fn Summary.of_stretch(stretch: Stretch, shortlists: Shortlists?, top: Size) -> Summary {
-  table = stretch.contract.table
-  var audit = Audit.new(table), summary = Summary.empty(table, top)
+fn Summary.of_stretch(stretch: Stretch, catalog: Catalog, top: Size) -> Summary {
+  var audit = Audit.new(catalog), summary = Summary.empty(catalog.table, top)
   stretch.each_batch(rows => {
-    audit.match_all(rows.batch())
-    audit.find_near_misses(rows.batch(), shortlists)
+    audit.match_with_near_misses(rows.batch())
     summary.add_payments(audit, rows)
     summary.add_near_misses(audit, rows)
   })

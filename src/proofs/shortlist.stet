@@ -543,9 +543,99 @@ spec fn Shortlists.has_own_cells(self, table: Table, owner: Int, date: Int) -> B
 
 // Whether it has both cells of each kind of payment that has a rule.
 pub spec fn Shortlists.is_for(self, table: Table) -> Bool {
+  opaque
   every each: Kind {
     if each.winner(table) < table.rules.size {
       @has_own_cell(table, each) and @has_other_cell(table, each)
     }
   }
+}
+
+// Whether each lead is for a rule that's one step from the payment, or is its own, and no cheaper
+// step costs less than every lead for its obstacle.
+pub spec fn are_leads_of(table: Table, payment: Payment, leads: [Lead]) -> Bool {
+  opaque
+  (rules, own) = (table.rules, plain.first_fit(table.rules, payment))
+  if own == rules.size { return leads.is_empty() }
+
+  are_real = every found in leads {
+    rule = rule_of(table, found)
+    rule < rules.size
+      and Obstacle.all.get(found % (1 << rank_shift)) is some(obstacle)
+      and (rule == own or cheaper.is_one_step(rules, payment, obstacle, rule))
+  }
+
+  are_real and every obstacle: Obstacle {
+    every rule in 0..rules.size {
+      fee = fee_of(table, rule, payment)
+      if cheaper.is_one_step(rules, payment, obstacle, rule) and fee < fee_of(table, own, payment) {
+        any found in leads {
+          is_for_obstacle(found, obstacle) and fee_of(table, rule_of(table, found), payment) <= fee
+        }
+      }
+    }
+  }
+}
+
+pub spec fn fee_of(table: Table, rule: Int, payment: Payment) -> Int {
+  if table.rules.get(rule) is some(found) { found.price.fee(payment.amount) } else { 0 }
+}
+
+pub proof fn cells_have_the_leads(table: Table, payment: Payment, own: [Lead], other: [Lead]) {
+  spec here = Kind.of(table, payment)
+
+  require here.winner(table) < table.rules.size,
+    is_own_cell(table, here, own),
+    is_other_cell(table, here, other)
+
+  claim are_leads_of(table, payment, own + other)
+
+  kind.payment_is_like_its_kind(table, payment)
+  matched_kind_is_in_the_table(table, here)
+  unfold is_own_cell(table, here, own)
+  unfold is_other_cell(table, here, other)
+  leads = own + other
+  prove every at, found in own { leads[at] == found }
+  prove every at, found in other { leads[own.size + at] == found }
+  prove are_true(table, here, leads)
+  prove every obstacle: Obstacle { leave_none_out(table, here, obstacle, leads) } by {
+    unfold leave_none_out(table, here, obstacle, leads)
+    unfold leave_none_out(table, here, obstacle, own)
+    unfold leave_none_out(table, here, obstacle, other)
+  }
+
+  amounts = band_amounts(table, here.amount)
+  prove amounts.low <= payment.amount <= amounts.high by { unfold band_amounts(table, here.amount) }
+  prove every one in 0..table.rules.size {
+    every another in 0..table.rules.size {
+      if bid_at(table, here.amount, one).is_never_dearer(bid_at(table, here.amount, another)) {
+        fee_of(table, one, payment) <= fee_of(table, another, payment)
+      }
+    }
+  } by {
+    unfold bid_at(table, here.amount, one)
+    unfold bid_at(table, here.amount, another)
+    bid.never_dearer_is_right(
+      (table.ranks[one], table.ranks[another]),
+      table.rules[one].price,
+      table.rules[another].price,
+      amounts,
+      payment.amount,
+    )
+  }
+
+  prove every obstacle: Obstacle {
+    every rule in 0..table.rules.size {
+      fee = fee_of(table, rule, payment)
+      if here.is_step(table, obstacle, rule) and fee < fee_of(table, here.winner(table), payment) {
+        any found in leads {
+          is_for_obstacle(found, obstacle) and fee_of(table, rule_of(table, found), payment) <= fee
+        }
+      }
+    }
+  } by {
+    unfold leave_none_out(table, here, obstacle, leads)
+  }
+
+  unfold are_leads_of(table, payment, leads)
 }
