@@ -2,6 +2,8 @@
 //
 // This takes what statements nearly always look like, and declines anything else, such as a blank
 // line, a quote inside a cell or a row of the wrong width. The CSV library then has the last word.
+part proofs/cells
+
 import masks
 import ./mask { Lane, LaneCount, lanes }
 
@@ -21,6 +23,7 @@ pub type Cells {
   width: Size,
   starts: List<u16>,  // Where each cell starts, row by row, and then where the next row would.
 }
+  claim @starts.size > 0 and @starts[0] == 0
 
 pub fn Cells.new(width: Size) -> Cells {
   Cells { width, starts: List.filled(min(lanes * width, most_row_bytes) + 128, 0) }
@@ -34,27 +37,51 @@ pub fn Cells.size(self) -> Size { @starts[@row_count * @width] }
 pub simd fn Cells.find(edit self, window: [u8], size: Size) -> Bool {
   require window.size >= window_bytes
 
+  // The rows are all that the first bytes have, each once and in order.
+  claim if result {
+    @are_rows_of(window) and 0 < @size() <= size and window[@size() - 1] == '\n'
+  }
+
   (count, line_ends) = @find_separators(window, min(size, most_row_bytes))
   @row_count = min(count / @width, lanes)
 
   // Every row has the right width if its last separator is a line's end, and no others are.
   for row in 1..@row_count + 1 {
+    invariant every done in 1..row { ends_a_line(window, @starts[done * @width]) }
+
     if window[@starts[row * @width] - 1] != '\n' { return false }
   }
 
   beyond = @starts[@row_count * @width + 1..count + 1].count(start => window[start - 1] == '\n')
-  @row_count > 0 and line_ends - beyond == @row_count and (@is_tidy or @is_well_formed(window))
+  if @row_count == 0 or line_ends - beyond != @row_count { return false }
+
+  prove beyond == line_ends_in(window, @starts[@row_count * @width + 1..count + 1])
+  prove line_ends - beyond == line_ends_in(window, @starts[1..@row_count * @width + 1])
+  proof no_other_line_ends(window, @starts, @width, @row_count)
+  prove @are_rows_of(window) by { unfold @are_rows_of(window) }
+  @is_tidy or @is_well_formed(window)
 }
 
 // Returns the number of commas and LFs that it found outside quotes, and how many were LFs.
 inline fn Cells.find_separators(edit self, window: [u8], size: Size) -> (Size, Size) {
   require window.size >= window_bytes, size <= most_row_bytes
+  claim any end in 0..=size {
+    are_starts(window, @starts, result.0, end) and (not @is_tidy or is_plain(window, end))
+  }
+
+  claim result.0 < @starts.size and result.1 == line_ends_in(window, @starts[1..result.0 + 1])
 
   wanted = lanes * @width
-  edit starts = @starts[1..]
+  edit starts = @starts[..]
   var at: Size = 0, count: Size = 0, line_ends: Size = 0
   var untidy = u64(0), after_separator = u64(1), in_quotes = u64(0)
   while at < size and count < wanted {
+    invariant are_starts(window, starts, count, min(at, size))
+    invariant count < starts.size and line_ends == line_ends_in(window, starts[1..count + 1])
+    invariant untidy != 0 or is_plain(window, min(at, size))
+    invariant at >= size or in_quotes == if is_quoted(window, at - 1) { u64.max_value() } else { 0 }
+    invariant untidy != 0 or in_quotes == 0
+
     present = if size - at >= 64 { u64.max_value() } else { (u64(1) << (size - at)) - 1 }
     breaks = masks.bitmask_x64(k => window[at + k] == '\n')
     var found = (masks.bitmask_x64(k => window[at + k] == ',') | breaks) & present
@@ -63,16 +90,34 @@ inline fn Cells.find_separators(edit self, window: [u8], size: Size) -> (Size, S
     unusual = masks.bitmask_x64(k => i8.wrap(window[at + k]) <= 0x22) & ~breaks
     untidy |= (unusual & present) | (found & ((found <<% 1) | after_separator))
     after_separator = found >> 63
-    if untidy != 0 {
-      quoted = running_parity(masks.bitmask_x64(k => window[at + k] == '"')) ^ in_quotes
-      found &= ~quoted
-      in_quotes = 0 -% (quoted >> 63)
+    spec end = min(at + 64, size)
+    prove every k in 0..64 { has_bit(present, k) == (at + k < size) }
+    prove every k in 0..64 {
+      has_bit(found, k) == (at + k < size and window[at + k] is ',' | '\n')
     }
 
+    if untidy != 0 {
+      quoted = quoted_bytes(window, at, in_quotes)
+      found &= ~quoted
+      in_quotes = 0 -% (quoted >> 63)
+    } else {
+      prove every k in 0..end - at { not has_bit(unusual, k) }
+      prove every k in at..end { window[k] > '"' or window[k] == '\n' } by {
+        prove not has_bit(unusual, k - at)
+      }
+
+      prove every k in at - 1..end { not is_quoted(window, k) }
+    }
+
+    prove every k in 0..64 {
+      has_bit(found, k) == (at + k < size and is_separator(window, at + k))
+    }
+
+    spec before = starts
     line_ends += (found & breaks).count_ones()
-    edit next = starts[count..count + 64]
+    store_starts(found, at + 1, edit starts[count + 1..count + 65], proof_only(breaks))
+    proof block_is_stored(window, before, starts, count, at, end, found, breaks)
     count += found.count_ones()
-    store_starts(found, at + 1, edit next)
     at += 64
   }
 
@@ -81,23 +126,64 @@ inline fn Cells.find_separators(edit self, window: [u8], size: Size) -> (Size, S
 }
 
 // What's stored after the last set bit's position means nothing.
-inline fn store_starts(separators: u64, offset: Size, edit starts: [u16]) {
+inline fn store_starts(separators: u64, offset: Size, edit starts: [u16], marked: ProofOnly<u64>) {
   require starts.size == 64
+  proved require offset <= most_row_bytes
+  claim are_set_bits(starts, offset, separators, separators.count_ones(), 0, marked)
 
   var left = separators
   for k in 0..usual_separators {
+    invariant are_set_bits(
+      starts,
+      offset,
+      separators,
+      min(k, separators.count_ones()),
+      left,
+      marked,
+    )
+
+    proof first_bit_is_counted(left, marked)
     starts[k] = u16.wrap(offset + left.trailing_zeros())
     left = masks.clear_first_set_bit(left)
   }
 
   for k in usual_separators..separators.count_ones() {
+    invariant are_set_bits(
+      starts,
+      offset,
+      separators,
+      min(k, separators.count_ones()),
+      left,
+      marked,
+    )
+
+    proof first_bit_is_counted(left, marked)
     starts[k] = u16.wrap(offset + left.trailing_zeros())
     left = masks.clear_first_set_bit(left)
   }
 }
 
+// A bit for each of 64 bytes that's inside quotes. `in_quotes` is all 1s if they start inside some.
+inline fn quoted_bytes(window: [u8], at: Size, in_quotes: u64) -> u64 {
+  require at + 64 <= window.size
+  proved require in_quotes == if is_quoted(window, at - 1) { u64.max_value() } else { 0 }
+  claim every k in 0..64 { has_bit(result, k) == is_quoted(window, at + k) }
+
+  quotes = masks.bitmask_x64(k => window[at + k] == '"')
+  parity = running_parity(quotes)
+  prove every k in 0..64 {
+    is_quoted(window, at + k) == (has_bit(parity, k) != is_quoted(window, at - 1))
+  }
+
+  parity ^ in_quotes
+}
+
 // Sets each bit that has an odd number of set bits at or below it.
 inline fn running_parity(bits: u64) -> u64 {
+  claim every k in 0..64 {
+    has_bit(result, k) == (has_bit(result, k - 1) != has_bit(bits, k))
+  }
+
   var parity = bits
   for step in 0..6 { parity ^= parity <<% (1 << step) }
   parity
