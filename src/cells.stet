@@ -5,7 +5,7 @@
 part proofs/cells
 
 import masks
-import ./mask { Lane, LaneCount, lanes }
+import ./mask { LaneCount, lanes }
 
 // A batch's rows are at the start of a *window* of this many bytes. So a position fits in a u16,
 // and a vector can be loaded from any position with no check.
@@ -211,7 +211,7 @@ simd fn Cells.is_well_formed(self, window: [u8]) -> Bool {
 }
 
 // Passes on where each row's cell in this column starts and ends, without its quotes or spaces.
-pub inline fn Cells.each_in(self, window: [u8], column: Size, visit: fn(Lane, u16, u16)) {
+pub inline fn Cells.each_in(self, window: [u8], column: Size, visit: fn(Int, u16, u16)) {
   require window.size >= window_bytes
 
   // A row that was found is shorter than a window, so its width fits.
@@ -225,6 +225,9 @@ pub inline fn Cells.each_in(self, window: [u8], column: Size, visit: fn(Lane, u1
     for lane in 0..@row_count {
       var end = starts[lane * width + 1] - 1, start = starts[lane * width]
       while start < end {
+        invariant trimmed(window, start, end)
+          == trimmed(window, starts[lane * width], starts[lane * width + 1] - 1)
+
         if is_padding(window[start]) {
           start += 1
         } else if is_padding(window[end - 1]) {

@@ -10,7 +10,31 @@ pub type Centavos = Int where 0 <= it <= max_centavos
 pub type Rate = Int where 0 <= it <= whole_rate
 
 // Reads an amount such as 12, 12.5 or 12.50.
-pub fn parse_amount(text: Str) -> Centavos? { Centavos.of(try parse_fixed(text, 2)) }
+pub fn parse_amount(text: Str) -> Centavos? {
+  claim if result is some(amount) { spells(text, amount) }
+
+  Centavos.of(try parse_fixed(text, 2))
+}
+
+// Whether the text is digits, which may be followed by a point and one or two more, and is this
+// many centavos.
+pub spec fn spells(text: [u8], centavos: Int) -> Bool {
+  opaque
+  (is_number(text) and centavos == 100 * value_of_digits(text, 10)) or any places in 1..=2 {
+    point = text.size - 1 - places
+    point > 0
+      and text[point] == '.'
+      and is_number(text[..point])
+      and is_number(text[point + 1..])
+      and centavos
+        == 100 * value_of_digits(text[..point], 10)
+          + (if places == 1 { 10 } else { 1 }) * value_of_digits(text[point + 1..], 10)
+  }
+}
+
+spec fn is_number(text: [u8]) -> Bool {
+  text.size > 0 and every byte in text { '0' <= byte <= '9' }
+}
 
 // Reads a percentage such as 2.49.
 pub fn parse_percent(text: Str) -> Rate? { Rate.of(try parse_fixed(text, 4)) }

@@ -3,11 +3,13 @@
 // Each cell's first bytes are copied into a lane, and vector loops then read all the cells that
 // have the usual form. The others, such as 12.5 or 29 February, go to the plain code for that one
 // cell.
+part proofs/scanner
+
 import time
 import ./cells { Cells, window_bytes }
 import ./columns { Columns }
 import ./installments
-import ./mask { Lane, lanes }
+import ./mask { Lane, Mask, lanes }
 import ./money { Centavos }
 import ./names { Names }
 import ./page { Column, Parsed, Places }
@@ -40,6 +42,9 @@ pub fn Scanner.read(
 ) -> Size? {
   require window.size >= window_bytes
 
+  // The batch has a payment for each row of the bytes that it takes, with that row's numbers.
+  claim if result is some(taken) { 0 < taken <= size and @has_read(window, taken, parsed.batch) }
+
   is_read = @read_numbers(window, size, edit parsed.batch)
     and @find_labels(window, :id, edit parsed.ids)
     and @read_names(window, :card, contract.cards, edit parsed.cards, edit parsed.batch.cards)
@@ -64,6 +69,10 @@ pub fn Scanner.check(edit self, window: [u8], size: Size, edit parsed: Parsed) -
 }
 
 fn Scanner.read_numbers(edit self, window: [u8], size: Size, edit batch: Columns) -> Bool {
+  claim if result {
+    0 < @cells.size() <= size and @has_read(window, @cells.size(), batch)
+  }
+
   if not @cells.find(window, size) { return false }
 
   batch.size = @cells.row_count
@@ -108,26 +117,28 @@ simd fn Scanner.read_names(
 
 inline fn Scanner.gather(edit self, window: [u8], column: Column) {
   require window.size >= window_bytes
+  claim every lane in 0..@cells.row_count { @is_gathered(window, column, lane) }
 
   @cells.each_in(window, @header.positions[Int(column)], (lane, start, end) => {
+    invariant every done in 0..lane { @is_gathered(window, column, done) }
+
     (@starts[lane], @sizes[lane]) = (start, end - start)
     @words[lane] = window.load_le64(start)
     if column is :date { @tails[lane] = window.load_le16(Int(start) + 8) }
   })
 }
 
-// Passes on the cells that the vector loop couldn't read, and returns whether `parse` took them
-// all.
-inline fn Scanner.read_rest(self, window: [u8], parse: fn(Lane, Str) -> Bool) -> Bool {
-  var are_good = true
-  unread =
-    mask.of_lanes(lane => @unread[lane] != 0).intersection(mask.first_lanes(@cells.row_count))
-  for lane in unread.members() {
-    text = window[@starts[lane]..][..@sizes[lane]].utf8() else panic("cells are UTF-8")
-    are_good &= parse(lane, text)
+// The cells that the vector loop couldn't read.
+inline fn Scanner.unread_lanes(self) -> Mask {
+  claim every lane in 0..lanes {
+    result.has(lane) == (lane < @cells.row_count and @unread[lane] != 0)
   }
 
-  are_good
+  mask.of_lanes(lane => @unread[lane] != 0).intersection(mask.first_lanes(@cells.row_count))
+}
+
+inline fn Scanner.gathered_text(self, window: [u8], lane: Lane) -> Str {
+  window[@starts[lane]..][..@sizes[lane]].utf8() else panic("cells are UTF-8")
 }
 
 // In the loops below, a lane that's marked as unread holds nonsense, which is free to wrap.
@@ -139,32 +150,70 @@ simd fn Scanner.read_amounts(
   edit amounts: [Centavos; lanes],
 ) -> Bool {
   require window.size >= window_bytes
+  claim if result {
+    every lane in 0..@cells.row_count { money.spells(@text(window, lane, column), amounts[lane]) }
+  }
 
   @gather(window, column)
   for row in 0..(@cells.row_count + 7) / 8 {
+    invariant every lane in 0..min(8 * row, @cells.row_count) {
+      @unread[lane] != 0 or money.spells(@text(window, lane, column), amounts[lane])
+    }
+
     var values: [Centavos; 8] = [0; 8], unread = [u32(0); 8]
     for k in 0..8 {
-      // From 0.00 to 99999.99. Moving it to the word's end drops what follows, and pads it with 0s.
-      size = u64(@sizes[8 * row + k])
-      padded = (@words[8 * row + k] ^ 0x3030_3030_3030_3030) <<% Int((0 -% (size << 3)) & 63)
-      digits = padded ^ 0x0000_1e00_0000_0000
-      too_high = ((digits +% 0x7676_7f76_7676_7676) | digits) & 0x8080_8080_8080_8080
-      unread[k] = if (too_high != 0) | (size -% 4 > 4) { 1 } else { 0 }
-      values[k] = eight_digits((digits & 0x0f0f_0000_0000_0000) | ((digits & 0x0f_0f0f_0f0f) << 8))
+      invariant every done in 0..min(k, @cells.row_count - 8 * row) {
+        unread[done] != 0 or money.spells(@text(window, 8 * row + done, column), values[done])
+      }
+
+      lane = 8 * row + k
+      (values[k], unread[k]) =
+        usual_amount(@words[lane], @sizes[lane], proof_only(@text(window, lane, column)))
     }
 
     for k in 0..8 { amounts[8 * row + k] = values[k] }
     for k in 0..8 { @unread[8 * row + k] = unread[k] }
   }
 
-  @read_rest(window, (lane, text) => {
-    amounts[lane] = money.parse_amount(text) else return false
-    true
-  })
+  for lane in @unread_lanes().members() {
+    invariant every each in 0..@cells.row_count {
+      _rest.has(each) or money.spells(@text(window, each, column), amounts[each])
+    }
+
+    amounts[lane] = money.parse_amount(@gathered_text(window, lane)) else return false
+  }
+
+  true
+}
+
+// Reads from 0.00 to 99999.99. This and the two like it also return 1 if the cell is anything else.
+inline fn usual_amount(word: u64, cell_size: u32, text: ProofOnly<List<u8>>) -> (Centavos, u32) {
+  claim if result.1 == 0 and is_start_of(word, cell_size, text) { money.spells(text, result.0) }
+
+  // Moving it to the word's end drops what follows, and pads it with 0s.
+  size = u64(cell_size)
+  padded = (word ^ 0x3030_3030_3030_3030) <<% Int((0 -% (size << 3)) & 63)
+  digits = padded ^ 0x0000_1e00_0000_0000
+  too_high = ((digits +% 0x7676_7f76_7676_7676) | digits) & 0x8080_8080_8080_8080
+  joined = (digits & 0x0f0f_0000_0000_0000) | ((digits & 0x0f_0f0f_0f0f) << 8)
+  amount = eight_digits(joined)
+  prove if too_high == 0 and 4 <= size <= 8 { is_amount_in(word, size, joined) } by {
+    cases size == 4, size == 5, size == 6, size == 7
+  }
+
+  proof if is_start_of(word, cell_size, text)
+      and 4 <= size <= 8
+      and is_amount_in(word, size, joined) {
+    amount_is_spelled(word, size, joined, text)
+  }
+
+  (amount, if (too_high != 0) | (size -% 4 > 4) { 1 } else { 0 })
 }
 
 // Each byte is a digit, and the lowest byte is the first.
 inline fn eight_digits(digits: u64) -> Int {
+  claim if every k in 0..8 { byte_at(digits, k) <= 9 } { result == value_of_bytes(digits) }
+
   pairs = ((digits <<% 3) +% (digits <<% 1) +% (digits >> 8)) & 0x00ff_00ff_00ff_00ff
   (first, last) = (pairs & 0xffff_ffff, pairs >> 32)
   Int((((first * 0x64_0001) >> 16) & 0xffff) * 10_000 + (((last * 0x64_0001) >> 16) & 0xffff))
@@ -176,27 +225,63 @@ simd fn Scanner.read_counts(
   edit counts: [installments.Count; lanes],
 ) -> Bool {
   require window.size >= window_bytes
+  claim if result {
+    every lane in 0..@cells.row_count { is_count(@text(window, lane, :installments), counts[lane]) }
+  }
 
   @gather(window, :installments)
   for row in 0..(@cells.row_count + 15) / 16 {
+    invariant every lane in 0..min(16 * row, @cells.row_count) {
+      @unread[lane] != 0 or is_count(@text(window, lane, :installments), counts[lane])
+    }
+
     var values: [installments.Count; 16] = [1; 16], unread = [u32(0); 16]
     for k in 0..16 {
-      // From 1 to 99.
-      size = @sizes[16 * row + k]
-      digits = (u32.wrap(@words[16 * row + k]) ^ 0x3030) <<% Int((0 -% (size <<% 3)) & 31)
-      count = ((digits >> 16) & 15) * 10 + ((digits >> 24) & 15)
-      unread[k] = if (not_digits(digits) != 0) | (size -% 1 > 1) | (count == 0) { 1 } else { 0 }
-      values[k] = max(count, 1)
+      invariant every done in 0..min(k, @cells.row_count - 16 * row) {
+        unread[done] != 0 or is_count(@text(window, 16 * row + done, :installments), values[done])
+      }
+
+      lane = 16 * row + k
+      (values[k], unread[k]) =
+        usual_count(@words[lane], @sizes[lane], proof_only(@text(window, lane, :installments)))
     }
 
     for k in 0..16 { counts[16 * row + k] = values[k] }
     for k in 0..16 { @unread[16 * row + k] = unread[k] }
   }
 
-  @read_rest(window, (lane, text) => {
-    counts[lane] = installments.parse_count(text) else return false
-    true
-  })
+  for lane in @unread_lanes().members() {
+    invariant every each in 0..@cells.row_count {
+      _rest.has(each) or is_count(@text(window, each, :installments), counts[each])
+    }
+
+    counts[lane] = installments.parse_count(@gathered_text(window, lane)) else return false
+  }
+
+  true
+}
+
+// Reads from 1 to 99.
+inline fn usual_count(
+  word: u64,
+  size: u32,
+  text: ProofOnly<List<u8>>,
+) -> (installments.Count, u32) {
+  claim if result.1 == 0 and is_start_of(word, size, text) { is_count(text, result.0) }
+
+  digits = (u32.wrap(word) ^ 0x3030) <<% Int((0 -% (size <<% 3)) & 31)
+  count = ((digits >> 16) & 15) * 10 + ((digits >> 24) & 15)
+  prove if not_digits(digits) == 0 and size == 1 {
+    is_digit_at(word, 0) and count == digit_at(word, 0)
+  }
+
+  prove if not_digits(digits) == 0 and size == 2 {
+    is_digit_at(word, 0)
+      and is_digit_at(word, 1)
+      and count == 10 * digit_at(word, 0) + digit_at(word, 1)
+  }
+
+  (max(count, 1), if (not_digits(digits) != 0) | (size -% 1 > 1) | (count == 0) { 1 } else { 0 })
 }
 
 // This is 0 only if each byte is from 0 to 9.
@@ -204,32 +289,74 @@ inline fn not_digits(bytes: u32) -> u32 { ((bytes +% 0x7676_7676) | bytes) & 0x8
 
 simd fn Scanner.read_days(edit self, window: [u8], edit days: [time.DayNumber; lanes]) -> Bool {
   require window.size >= window_bytes
+  claim if result {
+    every lane in 0..@cells.row_count { is_day(@text(window, lane, :date), days[lane]) }
+  }
 
   @gather(window, :date)
   for row in 0..(@cells.row_count + 15) / 16 {
+    invariant every lane in 0..min(16 * row, @cells.row_count) {
+      @unread[lane] != 0 or is_day(@text(window, lane, :date), days[lane])
+    }
+
     var values: [time.DayNumber; 16] = [0; 16], unread = [u32(0); 16]
     for k in 0..16 {
-      // 20YY-MM-DD, where every fourth year is a leap year.
-      yy = u32.wrap(@words[16 * row + k]) ^ 0x3030_3032
-      mm = u32(@words[16 * row + k] >> 32) ^ 0x2d30_302d
-      dd = @tails[16 * row + k] ^ 0x3030
-      wrong_bytes =
-        not_digits(yy) | not_digits(mm) | not_digits(dd) | (yy & 0xffff) | (mm & 0xff00_00ff)
-      (year, month, day) = (two_digits(yy >> 16), two_digits(mm >> 8), two_digits(dd))
-      month_days = if month == 2 { 28 } else { 30 + ((month ^ (month >> 3)) & 1) }
-      is_unusual = (@sizes[16 * row + k] != 10) | (month -% 1 >= 12) | (day -% 1 >= month_days)
-      unread[k] = if (wrong_bytes != 0) | is_unusual { 1 } else { 0 }
-      values[k] = day_number(year, month, day)
+      invariant every done in 0..min(k, @cells.row_count - 16 * row) {
+        unread[done] != 0 or is_day(@text(window, 16 * row + done, :date), values[done])
+      }
+
+      lane = 16 * row + k
+      (values[k], unread[k]) =
+        usual_day(@words[lane], @tails[lane], @sizes[lane], proof_only(@text(window, lane, :date)))
     }
 
     for k in 0..16 { days[16 * row + k] = values[k] }
     for k in 0..16 { @unread[16 * row + k] = unread[k] }
   }
 
-  @read_rest(window, (lane, text) => {
-    days[lane] = time.Date.parse(text)?.day_number() else return false
-    true
-  })
+  for lane in @unread_lanes().members() {
+    invariant every each in 0..@cells.row_count {
+      _rest.has(each) or is_day(@text(window, each, :date), days[each])
+    }
+
+    days[lane] = time.Date.parse(@gathered_text(window, lane))?.day_number() else return false
+  }
+
+  true
+}
+
+// Reads 20YY-MM-DD, where every fourth year is a leap year.
+inline fn usual_day(
+  word: u64,
+  tail: u32,
+  size: u32,
+  text: ProofOnly<List<u8>>,
+) -> (time.DayNumber, u32) {
+  claim if result.1 == 0 and is_start_of(word, size, text) and is_tail_of(tail, text) {
+    is_day(text, result.0)
+  }
+
+  yy = u32.wrap(word) ^ 0x3030_3032
+  mm = u32(word >> 32) ^ 0x2d30_302d
+  dd = tail ^ 0x3030
+  wrong_bytes =
+    not_digits(yy) | not_digits(mm) | not_digits(dd) | (yy & 0xffff) | (mm & 0xff00_00ff)
+  (year, month, day) = (two_digits(yy >> 16), two_digits(mm >> 8), two_digits(dd))
+  month_days = if month == 2 { 28 } else { 30 + ((month ^ (month >> 3)) & 1) }
+  is_unusual = (size != 10) | (month -% 1 >= 12) | (day -% 1 >= month_days)
+  prove if wrong_bytes == 0 { is_date_in(word, tail, year, month, day) }
+  prove if not is_unusual {
+    1 <= month <= 12 and 1 <= day <= time.days_in_month(2001, month)
+  }
+
+  proof if wrong_bytes == 0
+      and not is_unusual
+      and is_start_of(word, size, text)
+      and is_tail_of(tail, text) {
+    date_is_spelled(word, tail, year, month, day, text)
+  }
+
+  (day_number(year, month, day), if (wrong_bytes != 0) | is_unusual { 1 } else { 0 })
 }
 
 inline fn two_digits(bytes: u32) -> u32 { (bytes & 15) * 10 + ((bytes >> 8) & 15) }

@@ -166,3 +166,24 @@ proof fn block_is_stored(
 
   prove starts[1..total + 1] == before[1..count + 1] + added[..total - count]
 }
+
+// What's left of these bytes without the quotes and spaces at their ends.
+spec fn trimmed(text: [u8], start: Int, end: Int) -> (Int, Int) {
+  decreases max(end - start, 0)
+
+  if not (0 <= start < end <= text.size) { return (start, end) }
+  if is_padding(text[start]) { return trimmed(text, start + 1, end) }
+  if is_padding(text[end - 1]) { trimmed(text, start, end - 1) } else { (start, end) }
+}
+
+// Where a row's cell in this column starts and ends. Tidy rows have nothing to trim.
+pub spec fn Cells.bounds(self, window: [u8], row: Int, column: Int) -> (Int, Int) {
+  cell = row * @width + column
+  (start, end) = (@starts.get(cell) else 0, (@starts.get(cell + 1) else 0) - 1)
+  if @is_tidy { (start, end) } else { trimmed(window, start, end) }
+}
+
+pub spec fn Cells.text(self, window: [u8], row: Int, column: Int) -> [u8] {
+  (start, end) = @bounds(window, row, column)
+  if 0 <= start <= end <= window.size { window[start..end] } else { [] }
+}
