@@ -39,9 +39,14 @@ pub type Reader {
   contract: read Contract,
   scanner: Scanner,
   parsed: Parsed = Parsed {},
+
+  // The bytes whose rows have been visited, in order.
+  pub readonly visited: ProofOnly<List<u8>> = proof_only([]),
 }
 
 pub fn Reader.new(header: Header, contract: Contract) -> Reader {
+  claim result.visited.is_empty()
+
   Reader { header, contract, scanner: Scanner.new(header) }
 }
 
@@ -50,13 +55,29 @@ pub fn Reader.new(header: Header, contract: Contract) -> Reader {
 pub fn Reader.each_batch(edit self, bytes: [u8], size: Size, visit: fn(Rows)) {
   require size + window_bytes <= bytes.size
 
+  // Each batch starts where the last one ended, and none stops short of the page's end.
+  claim if succeeds { @visited == old @visited + bytes[..size] }
+
   var at: Size = 0
   while at < size {
+    invariant is_line_start(bytes[..size], at) and @visited == old @visited + bytes[..at]
+
     window = bytes[at..]
-    at += @scanner.read(window, size - at, @contract, edit @parsed)
+    taken = @scanner.read(window, size - at, @contract, edit @parsed)
       else return @each_plain_batch(bytes[..size], at, visit)
-    visit(Rows { parsed: @parsed, text: window })
+    @visit_scanned(window, taken, visit)
+    at += taken
   }
+}
+
+spec fn is_line_start(page: [u8], at: Int) -> Bool { at == 0 or page.get(at - 1) == '\n' }
+
+inline fn Reader.visit_scanned(edit self, window: [u8], taken: Size, visit: fn(Rows)) {
+  proved require taken <= window.size and @scanner.has_read(window, taken, @parsed.batch)
+  claim @visited == old @visited + window[..taken]
+
+  visit(Rows { parsed: @parsed, text: window })
+  @visited = proof_only(@visited + window[..taken])
 }
 
 // Fails just as `each_batch` would, and takes less time.
@@ -65,6 +86,8 @@ pub fn Reader.check(edit self, bytes: [u8], size: Size) {
 
   var at: Size = 0
   while at < size {
+    invariant is_line_start(bytes[..size], at)
+
     at += @scanner.check(bytes[at..], size - at, edit @parsed)
       else return @each_plain_batch(bytes[..size], at, _ => {})
   }
@@ -72,6 +95,13 @@ pub fn Reader.check(edit self, bytes: [u8], size: Size) {
 
 // Reads the rest of the page with the CSV library, which takes any row, or says what's wrong.
 fn Reader.each_plain_batch(edit self, page: [u8], from: Size, visit: fn(Rows)) {
+  proved require is_line_start(page, from)
+  claim if succeeds { @visited == old @visited + page[from..] }
+
+  // The library gets just the rest of the page, and no row is left in a batch that isn't visited.
+  claim before sheet.each_row(rest, _) { rest == page[from..] or rest == "\n" + page[from..] }
+  claim if succeeds { sheet.each_row.calls.size == 1 and @parsed.batch.size == 0 }
+
   // Starting at the last row's LF keeps the next bytes from being taken for a byte-order mark.
   start = max(from - 1, 0)
   var labels = List<u8>()
@@ -84,6 +114,7 @@ fn Reader.each_plain_batch(edit self, page: [u8], from: Size, visit: fn(Rows)) {
   }
 
   if @parsed.batch.size > 0 { hand_on(edit @parsed, edit labels, visit) }
+  @visited = proof_only(@visited + page[from..])
 }
 
 fn hand_on(edit parsed: Parsed, edit labels: List<u8>, visit: fn(Rows)) {
@@ -94,6 +125,8 @@ fn hand_on(edit parsed: Parsed, edit labels: List<u8>, visit: fn(Rows)) {
 }
 
 fn Reader.add_row(edit self, cells: [Text], edit labels: List<u8>) {
+  claim if succeeds { @parsed.batch.size == old @parsed.batch.size + 1 }
+
   @header.check_width(cells)
   id = @cell(cells, :id).name()
   card = @cell(cells, :card).name()

@@ -61,6 +61,7 @@ pub fn Scanner.read(
 // Returns what `read` would, and only uses `parsed` as scratch space.
 pub fn Scanner.check(edit self, window: [u8], size: Size, edit parsed: Parsed) -> Size? {
   require window.size >= window_bytes
+  claim if result is some(taken) { 0 < taken <= size and @has_read(window, taken, parsed.batch) }
 
   if not @read_numbers(window, size, edit parsed.batch) { return none }
   has_labels = @cells.is_tidy

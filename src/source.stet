@@ -17,7 +17,51 @@ pub fn Source.size(self) -> Size {
   }
 }
 
+// Whether every read so far has agreed with these bytes. A file may have had more added since it
+// was opened.
+pub spec fn Source.holds(self, contents: [u8]) -> Bool {
+  match self {
+    :file(file, size) => size <= contents.size and io.holds(file.name, contents)
+    :memory(bytes) => bytes == contents
+  }
+}
+
+// Where the page with this mark starts, which is after the first LF from there on, or at the end.
+pub spec fn page_start(text: [u8], mark: Int) -> Int {
+  opaque
+
+  claim 0 <= result <= text.size
+  claim if 0 <= mark <= text.size {
+    mark <= result
+      and (result == text.size or (mark < result and text[result - 1] == '\n'))
+      and every at in mark..result - 1 { text[at] != '\n' }
+  }
+
+  if mark < 0 or mark > text.size { return text.size }
+  if text[mark..].find_where(byte => byte == '\n') is some(at) { mark + at + 1 } else { text.size }
+}
+
+// The pages from one mark's up to another's.
+pub spec fn Source.pages(self, contents: [u8], mark: Int, next_mark: Int) -> [u8] {
+  text = contents[..min(@size(), contents.size)]
+  text[page_start(text, mark)..max(page_start(text, mark), page_start(text, next_mark))]
+}
+
+// No byte is skipped or read twice where two pages meet.
+pub proof fn pages_meet(source: Source, contents: [u8], mark: Int, middle: Int, end: Int) {
+  require 0 <= mark <= middle <= end <= source.size() <= contents.size
+  claim source.pages(contents, mark, middle) + source.pages(contents, middle, end)
+    == source.pages(contents, mark, end)
+}
+
 fn Source.read(self, at: Size, edit into: [u8]) {
+  claim never uses files except [files.read]
+  claim every contents: List<u8> {
+    if succeeds and @holds(contents) {
+      into.is_empty() or (at + into.size <= contents.size and into == contents[at..at + into.size])
+    }
+  }
+
   match self {
     :file(file, _) => if file.read_at(at, edit into) < into.size { fail file.error(:changed) }
     :memory(bytes) => into.copy_from(bytes[at..at + into.size])
@@ -47,8 +91,18 @@ pub fn Source.lines_before(self, end: Size) -> Int {
 // them.
 pub fn Source.divide(self, page_bytes: Size) -> (List<u8>, List<Size>) {
   require page_bytes > 0
+  claim never uses files except [files.read]
 
-  (start, end) = @find_header()
+  // The pages begin where the header ends, and go on to the end of the statement.
+  claim if succeeds { result.1.size >= 2 and result.1.last() == @size() }
+  claim every contents: List<u8> {
+    if succeeds and @holds(contents) {
+      result.0 + @pages(contents, result.1[0], @size()) == contents[..@size()]
+    }
+  }
+
+  (start, header) = @find_header()
+  end = header.size
   var marks: List<Size> = [max(end - 1, 0)]
   if self is :memory(bytes) {
     for offset in split.split_offsets(bytes[start..], page_bytes) { marks.push(start + offset - 1) }
@@ -57,16 +111,31 @@ pub fn Source.divide(self, page_bytes: Size) -> (List<u8>, List<Size>) {
   }
 
   marks.push(@size())
-  (@bytes(0, end), marks)
+  (header, marks)
 }
 
-fn Source.find_header(self) -> (Size, Size) {
+// Returns where the header starts, and all the bytes up to its end.
+fn Source.find_header(self) -> (Size, List<u8>) {
+  claim never uses files except [files.read]
+  claim if succeeds {
+    result.1.size == @size() or (result.1.size < @size() and result.1.last() == '\n')
+  }
+
+  claim every contents: List<u8> {
+    if succeeds and @holds(contents) { result.1.is_prefix_of(contents) }
+  }
+
   var look: Size = first_look
   loop {
-    bytes = @bytes(0, min(look, @size()))
+    var bytes = @bytes(0, min(look, @size()))
     start = bytes.skip(if bytes.starts_with("\u{feff}") { 3 } else { 0 }, line_ends)
-    if split.split_offsets(bytes[start..], 1).first() is some(end) { return (start, start + end) }
-    if bytes.size == @size() { return (start, bytes.size) }
+    if split.split_offsets(bytes[start..], 1).first() is some(end) {
+      bytes.truncate(start + end)
+      if bytes.last() != '\n' { panic("the CSV library ends a row at an LF") }
+      return (start, bytes)
+    }
+
+    if bytes.size == @size() { return (start, bytes) }
     look *= 2
   }
 }
@@ -74,12 +143,32 @@ fn Source.find_header(self) -> (Size, Size) {
 // Reads from the first mark on into the buffer, and returns where in it the page between the two
 // marks starts and ends. The buffer goes on for at least a window after that.
 pub fn Source.read_page(self, mark: Size, next_mark: Size, edit buffer: List<u8>) -> (Size, Size) {
+  require mark <= next_mark <= @size()
+  claim never uses files except [files.read]
+  claim every contents: List<u8> {
+    if succeeds and @holds(contents) {
+      result.0 <= result.1 <= buffer.size
+        and buffer[result.0..result.1] == @pages(contents, mark, next_mark)
+    }
+  }
+
   (between, left) = (next_mark - mark, @size() - mark)
   var filled: Size = 0, look: Size = first_look
   loop {
+    invariant filled <= min(between + look, left) and filled <= buffer.size
+    invariant every contents: List<u8> {
+      if @holds(contents) { buffer[..filled] == contents[mark..mark + filled] }
+    }
+
     wanted = min(between + look, left)
     buffer.grow_to(wanted + window_bytes, 0)
     @read(mark + filled, edit buffer[filled..wanted])
+    prove every contents: List<u8> {
+      if @holds(contents) {
+        every at in mark..mark + wanted { contents[at] == buffer[at - mark] }
+      }
+    }
+
     first_break = buffer[..between].find('\n') else return (0, 0)
     if buffer[between..wanted].find('\n') is some(at) { return (first_break + 1, between + at + 1) }
     if wanted == left { return (first_break + 1, left) }

@@ -26,6 +26,12 @@ pub type Statement {
   page_bytes: Size,
   opened_as: (io.Stat, List<u8>)?,  // A file's details and its last bytes, to tell if it changes.
 }
+  claim @marks.size >= 2 and @marks.last() == @source.size()
+
+// The bytes of the pages from `first` up to `end`, if the statement has these contents.
+spec fn Statement.pages(self, contents: [u8], first: Int, end: Int) -> [u8] {
+  @source.pages(contents, @marks.get(first) else 0, @marks.get(end) else 0)
+}
 
 // Only a pipe, which can't be read twice, or a file of one page is held in memory.
 pub fn open(path: Path, page_bytes: Size = default_page_bytes) -> Statement {
@@ -97,6 +103,13 @@ pub fn Cursor.new(statement: Statement, contract: Contract) -> Cursor {
 }
 
 pub fn Cursor.each_batch(edit self, page: Size, visit: fn(Rows)) {
+  // The rows that it visits are those of just this page.
+  claim every contents: List<u8> {
+    if succeeds and @statement.source.holds(contents) {
+      @reader.visited == old @reader.visited + @statement.pages(contents, page, page + 1)
+    }
+  }
+
   edit reader = @reader
   @statement.with_page(page, edit @buffer, (bytes, size) => reader.each_batch(bytes, size, visit))
 }
@@ -109,8 +122,36 @@ fn Cursor.check(edit self, page: Size) {
 pub type Stretch { contract: read Contract, statement: read Statement, first: Size, end: Size }
 
 pub fn Stretch.each_batch(self, visit: fn(Rows)) {
+  // It reads each of its pages once, in order.
+  claim before Cursor.each_batch(_, page, _) { page == @first + Cursor.each_batch.calls.size }
+  claim if succeeds { Cursor.each_batch.calls.size == max(@end - @first, 0) }
+
   var cursor = Cursor.new(@statement, @contract)
   for page in @first..@end { cursor.each_batch(page, visit) }
+}
+
+// Returns each stretch's first page, and the one after its last.
+fn stretches_of(pages: Size) -> List<(Size, Size)> {
+  claim follow_on(result, pages)
+
+  step = (pages / fewest_stretches).clamp(1, most_pages_in_stretch)
+  var stretches = List<(Size, Size)>(), first: Size = 0
+  while first < pages {
+    invariant first <= pages and follow_on(stretches, first)
+
+    end = min(first + step, pages)
+    stretches.push((first, end))
+    first = end
+  }
+
+  stretches
+}
+
+// Whether each stretch starts where the last one ended, from the first page up to this one.
+spec fn follow_on(stretches: [(Size, Size)], end: Int) -> Bool {
+  (stretches.last()?.1 else 0) == end and every at, stretch in stretches {
+    stretch.0 < stretch.1 and stretch.0 == if at == 0 { 0 } else { stretches[at - 1].1 }
+  }
 }
 
 // Fails if any row is bad. A command that prints as it reads calls this first, so that nothing is
@@ -152,15 +193,13 @@ fn Statement.try_fold<T: Copy + Owned>(
   work: concurrent fn(Stretch) -> T fails BadPage | io.Error,
   add: concurrent fn(edit T, take T),
 ) -> T? {
-  (pages, step) =
-    (@page_count(), (@page_count() / fewest_stretches).clamp(1, most_pages_in_stretch))
-  firsts = List.filled_by(pages.ceil_div(step), at => at * step)
+  stretches = stretches_of(@page_count())
   {
     total = cores.fold(
-      firsts,
+      stretches,
       :in_order,
       initial,
-      first => work(Stretch { contract, statement: self, first, end: min(first + step, pages) }),
+      ((first, end)) => work(Stretch { contract, statement: self, first, end }),
       (edit total, take part) => add(edit total, part),
     ) catch BadPage(bad) {
       if bad.has_odd_quotes and @source is :file(_, _) { return none }

@@ -1,4 +1,6 @@
+import random { Rng }
 import system { FakeDisk }
+import ./money
 import ./rules { Payment }
 
 const header = "id,date,card,merchant,amount,installments,fee"
@@ -116,4 +118,33 @@ test "a file that's rewritten is read again, and rows that are added are left" {
   file.resize(0)
   file.add("{header}\n{now.char_list().map(id => "{id}{rest}").join("")}")
   expect read_from(edit statement).map(((_, labels)) => labels[0]).join("") == expected
+}
+
+// A row in one of the forms that the vector code takes, or leaves to the CSV library.
+fn any_row(edit rng: Rng, number: Int, variety: Int) -> Text {
+  rest = ",2026-01-01,debit,acme,{money.amount_text(number)},1,0.00"
+  match if rng.below(40) == 0 { rng.below(variety) } else { 0 } {
+    0 => "{number}{rest},\n"
+    1 => "\"{number}\"{rest},\"a,b\"\r\n"
+    2 => " {number} {rest},{"x".repeat(rng.below(3000))}\n"
+    3 => "\n{number}{rest},\n"
+    4 => "{number}{rest},\"\"\"\"\n"
+    else => "{number}{rest},\"\n0{rest},\n\"\n"  // A cell that has what looks like a row.
+  }
+}
+
+test "rows of every form are each read once, wherever pages and batches meet" (seed: u32) {
+  var rng = random.new(seed)
+  (count, variety) = ([30, 512, 513, 1100][rng.below(4)], 1 + rng.below(6))
+  rows = List.filled_by(count, number => any_row(edit rng, number, variety)).join("")
+  text = "{header},note\n{rows[..rows.size - rng.below(2)]}"
+  page_bytes = text.size / (1 + rng.below(40)) + rng.below(3)
+  var statement = if rng.below(2) == 0 {
+    opened(text, page_bytes)
+  } else {
+    of_bytes(copy text.bytes, page_bytes)
+  }
+
+  expect read_from(edit statement).map(((payment, labels)) => (labels[0], Int(payment.amount)))
+    == List.filled_by(count, number => ("{number}", Int(number)))
 }

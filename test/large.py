@@ -280,6 +280,22 @@ def check_needs(rules, payments):
             assert search(rules, payment | {column: needs})[0] == cheaper, (payment, cheaper, needs)
 
 
+def check_untidy_rows(payments):
+    """Rows of every form are each read once, wherever a page or a batch happens to end."""
+    expected = run("lines", 0).read()
+    forms = ['"{}",{},"a,b"\r\n', " {} ,{}," + "x" * 1500 + "\n", "\n{},{},\n", '{},{},""""\n',
+             '{0},{1},"\n{0},{1},\n"\n']
+    for variety, rarity in [(2, 50), (4, 2000), (5, 2)]:
+        with open("untidy.csv", "w", newline="") as file:
+            file.write("id,date,card,merchant,amount,installments,fee,note\n")
+            for n, payment in enumerate(payments):
+                form = rng.choice(forms[:variety]) if rng.randrange(rarity) == 0 else "{},{},\n"
+                file.write(form.format(f"p{n}", payment["row"]))
+        done = subprocess.run([os.environ["PROGRAM"], "lines", "rules.csv", "untidy.csv"],
+                              capture_output=True, text=True, check=True)
+        assert done.stdout == expected, (variety, rarity)
+
+
 def check_reading():
     """A pipe gives what a file does, and a bad or changed file never passes for a whole one."""
     command = [os.environ["PROGRAM"], "lines", "rules.csv"]
@@ -331,4 +347,5 @@ check_commands(table, sorted(statement, key=lambda payment: payment["date"]))
 # In no order, each batch spans the year.
 check_commands(table, statement)
 check_needs(table, statement)
+check_untidy_rows(statement)
 check_reading()
