@@ -44,6 +44,10 @@ pub fn Scanner.read(
 
   // The batch has a payment for each row of the bytes that it takes, with that row's numbers.
   claim if result is some(taken) { 0 < taken <= size and @has_read(window, taken, parsed.batch) }
+  claim if result is not none {
+    @has_names(window, :card, contract.cards, parsed.batch.cards)
+      and @has_names(window, :merchant, contract.merchants, parsed.batch.merchants)
+  }
 
   is_read = @read_numbers(window, size, edit parsed.batch)
     and @find_labels(window, :id, edit parsed.ids)
@@ -105,9 +109,14 @@ simd fn Scanner.read_names(
   edit numbers: [Size; lanes],
 ) -> Bool {
   require window.size >= window_bytes
+  claim if result { @has_names(window, column, names, numbers) }
 
   var is_any_empty = false
   @cells.each_in(window, @header.positions[Int(column)], (lane, start, end) => {
+    invariant is_any_empty or every done in 0..lane {
+      names.is_number_of(@text(window, done, column), numbers[done])
+    }
+
     (places.starts[lane], places.ends[lane]) = (start, end)
     is_any_empty |= start == end
     numbers[lane] = names.number_at(window[start..], end - start)

@@ -15,6 +15,18 @@ pub spec fn Scanner.has_read(self, window: [u8], taken: Int, batch: Columns) -> 
     }
 }
 
+spec fn Scanner.has_names(
+  self,
+  window: [u8],
+  column: Column,
+  names: Names,
+  numbers: [Size; lanes],
+) -> Bool {
+  every lane in 0..@cells.row_count {
+    names.is_number_of(@text(window, lane, column), numbers[lane])
+  }
+}
+
 spec fn Scanner.text(self, window: [u8], lane: Int, column: Column) -> [u8] {
   @cells.text(window, lane, @header.positions.get(Int(column)) else 0)
 }
