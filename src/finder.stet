@@ -44,16 +44,23 @@ pub fn Finder.miss(self, matcher: Matcher, lane: Lane, obstacle: Obstacle) -> Ma
 // Lists in order the places of the first `size` payments that have a cheaper rule, and returns how
 // many there are.
 pub simd fn Finder.list_places(self, size: LaneCount, edit places: [Place; place_count]) -> Size {
+  claim are_listed(places, result, @savings, size * places_per_lane)
+
   var count: Size = 0
   for lane in 0..size {
+    invariant are_listed(places, count, @savings, lane * places_per_lane)
+
     first = lane * places_per_lane
     var found = u8(0)
     for at in 0..places_per_lane {
       found |= if @savings[first + at] != 0 { u8(1) << at } else { 0 }
     }
 
+    prove every at in 0..places_per_lane { has_bit(found, at) == (@savings[first + at] != 0) }
+    spec before = places
     edit next = places[count..count + places_per_lane]
     for at in 0..places_per_lane { next[at] = u16(first) + set_bits[found][at] }
+    proof lane_is_listed(before, places, count, @savings, first, found)
     count += found.count_ones()
   }
 

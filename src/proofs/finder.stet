@@ -196,3 +196,62 @@ proof fn lanes_have_their_own_leads(
     own[lists.cells[cells[2 * lane]].size + k] == found
   }
 }
+
+// Whether the first `count` places are, in order, just those before `end` that save something.
+spec fn are_listed(
+  places: [Place; place_count],
+  count: Int,
+  savings: [Int; place_count],
+  end: Int,
+) -> Bool {
+  0 <= count <= end <= place_count
+    and (every at in 0..count {
+      places[at] < end and savings[places[at]] != 0 and (at == 0 or places[at - 1] < places[at])
+    })
+    and every place in 0..end {
+      savings[place] == 0 or any at in 0..count { places[at] == place }
+    }
+}
+
+proof fn lane_is_listed(
+  before: [Place; place_count],
+  places: [Place; place_count],
+  count: Int,
+  savings: [Int; place_count],
+  first: Int,
+  found: u8,
+) {
+  require are_listed(before, count, savings, first), first + places_per_lane <= place_count
+  require every at in 0..places_per_lane { has_bit(found, at) == (savings[first + at] != 0) }
+  require every at in 0..count { places[at] == before[at] }
+  require every at in 0..places_per_lane { places[count + at] == first + set_bits[found][at] }
+  claim are_listed(places, count + found.count_ones(), savings, first + places_per_lane)
+
+  set_bits_are_listed(found)
+  prove every place in first..first + places_per_lane {
+    at = bits_below(found, place - first)
+    savings[place] == 0 or (at < found.count_ones() and places[count + at] == place)
+  }
+}
+
+spec fn bits_below(byte: u8, bit: Int) -> Int {
+  if 0 <= bit < 8 { (byte & u8((1 << bit) - 1)).count_ones() } else { 0 }
+}
+
+proof fn set_bits_are_listed(byte: u8) {
+  claim 0 <= byte.count_ones() <= 8
+  claim every at in 0..8 {
+    at >= byte.count_ones()
+      or (has_bit(byte, set_bits[byte][at])
+        and (at == 0 or set_bits[byte][at - 1] < set_bits[byte][at]))
+  } by {
+    cases byte
+  }
+
+  claim every bit in 0..8 {
+    at = bits_below(byte, bit)
+    if has_bit(byte, bit) { 0 <= at < byte.count_ones() and set_bits[byte][at] == bit }
+  } by {
+    cases byte
+  }
+}
