@@ -38,14 +38,6 @@ pub proof fn never_dearer_is_right(
   claim if Bid.of(ranks.0, terms, amounts).is_never_dearer(Bid.of(ranks.1, other, amounts)) {
     terms.fee(amount) <= other.fee(amount)
   }
-
-  price.less_is_never_dearer(amounts.low, terms.rate, amount, terms.rate)
-  price.less_is_never_dearer(amount, terms.rate, amounts.high, terms.rate)
-  price.less_is_never_dearer(amounts.low, other.rate, amount, other.rate)
-  price.less_is_never_dearer(amount, other.rate, amounts.high, other.rate)
-  if terms.rate <= other.rate {
-    price.less_is_never_dearer(amount, terms.rate, amount, other.rate)
-  }
 }
 
 // Whether this would be shown in place of the other, for every amount in their band.

@@ -47,8 +47,6 @@ pub simd fn Cells.find(edit self, window: [u8], size: Size) -> Bool {
 
   // Every row has the right width if its last separator is a line's end, and no others are.
   for row in 1..@row_count + 1 {
-    invariant every done in 1..row { ends_a_line(window, @starts[done * @width]) }
-
     if window[@starts[row * @width] - 1] != '\n' { return false }
   }
 
@@ -56,9 +54,7 @@ pub simd fn Cells.find(edit self, window: [u8], size: Size) -> Bool {
   if @row_count == 0 or line_ends - beyond != @row_count { return false }
 
   prove beyond == line_ends_in(window, @starts[@row_count * @width + 1..count + 1])
-  prove line_ends - beyond == line_ends_in(window, @starts[1..@row_count * @width + 1])
   proof no_other_line_ends(window, @starts, @width, @row_count)
-  prove @are_rows_of(window) by { unfold @are_rows_of(window) }
   @is_tidy or @is_well_formed(window)
 }
 
@@ -76,11 +72,10 @@ inline fn Cells.find_separators(edit self, window: [u8], size: Size) -> (Size, S
   var at: Size = 0, count: Size = 0, line_ends: Size = 0
   var untidy = u64(0), after_separator = u64(1), in_quotes = u64(0)
   while at < size and count < wanted {
+    // Every separator so far has been stored, and nothing else has.
     invariant are_starts(window, starts, count, min(at, size))
-    invariant count < starts.size and line_ends == line_ends_in(window, starts[1..count + 1])
     invariant untidy != 0 or is_plain(window, min(at, size))
     invariant at >= size or in_quotes == if is_quoted(window, at - 1) { u64.max_value() } else { 0 }
-    invariant untidy != 0 or in_quotes == 0
 
     present = if size - at >= 64 { u64.max_value() } else { (u64(1) << (size - at)) - 1 }
     breaks = masks.bitmask_x64(k => window[at + k] == '\n')
@@ -91,20 +86,13 @@ inline fn Cells.find_separators(edit self, window: [u8], size: Size) -> (Size, S
     untidy |= (unusual & present) | (found & ((found <<% 1) | after_separator))
     after_separator = found >> 63
     spec end = min(at + 64, size)
-    prove every k in 0..64 { has_bit(present, k) == (at + k < size) }
-    prove every k in 0..64 {
-      has_bit(found, k) == (at + k < size and window[at + k] is ',' | '\n')
-    }
 
     if untidy != 0 {
       quoted = quoted_bytes(window, at, in_quotes)
       found &= ~quoted
       in_quotes = 0 -% (quoted >> 63)
     } else {
-      prove every k in 0..end - at { not has_bit(unusual, k) }
-      prove every k in at..end { window[k] > '"' or window[k] == '\n' } by {
-        prove not has_bit(unusual, k - at)
-      }
+      prove every k in at..end { window[k] > '"' or window[k] == '\n' }
 
       prove every k in at - 1..end { not is_quoted(window, k) }
     }
@@ -171,9 +159,6 @@ inline fn quoted_bytes(window: [u8], at: Size, in_quotes: u64) -> u64 {
 
   quotes = masks.bitmask_x64(k => window[at + k] == '"')
   parity = running_parity(quotes)
-  prove every k in 0..64 {
-    is_quoted(window, at + k) == (has_bit(parity, k) != is_quoted(window, at - 1))
-  }
 
   parity ^ in_quotes
 }

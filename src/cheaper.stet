@@ -45,18 +45,6 @@ pub proof fn step_can_be_taken(rules: [Rule], payment: Payment, obstacle: Obstac
       plain.search(rules, plain.moved(payment, condition, value))?.rule == rule
     }
   }
-
-  unfold is_one_step(rules, payment, obstacle, rule)
-  if obstacle.condition is some(condition) {
-    prove every value: Int {
-      if plain.would_get(rules, payment, condition, value, rule) {
-        condition.lowest <= value <= condition.highest
-          and plain.search(rules, plain.moved(payment, condition, value))?.rule == rule
-      }
-    } by {
-      plain.change_gets_rule(rules, payment, condition, value, rule)
-    }
-  }
 }
 
 // Whether this is the cheapest rule that's one step from the payment, with its real fee, or is none

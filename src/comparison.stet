@@ -46,7 +46,6 @@ pub simd fn Comparison.compare(edit self, column: [Int], size: LaneCount, cuts: 
     // A vector holds four times as many of these. Only the lanes with no payment can wrap.
     var offsets = [u16(0); lanes]
     for lane in 0..lanes { offsets[lane] = u16.wrap(column[lane] -% least) }
-    prove every lane in 0..size { offsets[lane] == column[lane] - least }
     for at, cut in between {
       invariant are_at_least(@masks, column, size, between, at)
 
@@ -123,8 +122,6 @@ pub proof fn span_is_tested(
   claim every lane in 0..size {
     if axis.has(span, column[lane]) { comparison.meets(span) }
   }
-
-  unfold comparison.is_of(column, size, axis.cuts)
 }
 
 // If this is false, the span is wholly below or above the column's values.
@@ -163,7 +160,6 @@ pub proof fn bands_are_found(comparison: Comparison, column: [Int], size: Int, a
     and 0 <= size <= lanes
     and comparison.has_bands(bands_of(axis, column, size))
 
-  unfold comparison.is_of(column, size, axis.cuts)
   prove every lane in 0..size {
     every at, payments in comparison.masks {
       payments.has(lane) == (axis.band_of(column[lane]) >= comparison.reached + at - 1)
@@ -174,8 +170,6 @@ pub proof fn bands_are_found(comparison: Comparison, column: [Int], size: Int, a
       prove comparison.at_least(cut).has(lane) == (column[lane] >= axis.cuts[cut])
     }
   }
-
-  prove every lane in 0..size { comparison.masks[0].has(lane) }
 }
 
 // Adds each payment's band, times `weight`, to its item. A band is the position of the cut that

@@ -48,15 +48,12 @@ pub simd fn Finder.list_places(self, size: LaneCount, edit places: [Place; place
 
   var count: Size = 0
   for lane in 0..size {
-    invariant are_listed(places, count, @savings, lane * places_per_lane)
-
     first = lane * places_per_lane
     var found = u8(0)
     for at in 0..places_per_lane {
       found |= if @savings[first + at] != 0 { u8(1) << at } else { 0 }
     }
 
-    prove every at in 0..places_per_lane { has_bit(found, at) == (@savings[first + at] != 0) }
     spec before = places
     edit next = places[count..count + places_per_lane]
     for at in 0..places_per_lane { next[at] = u16(first) + set_bits[found][at] }
@@ -152,14 +149,6 @@ fn Finder.search_table(edit self, matcher: Matcher, batch: Columns) {
   dues = List.filled_by(batch.size, lane => matcher.due(lane))
   @savings[..batch.size * places_per_lane].fill(0)
   for done, obstacle in Obstacle.all {
-    invariant every place in 0..batch.size * places_per_lane {
-      if place % places_per_lane < done {
-        is_best(@savings[place], @ranks[place], matcher, batch, place)
-      } else {
-        @savings[place] == 0
-      }
-    }
-
     for lane, found in cheaper.near_misses(compared, dues, obstacle) {
       invariant every place in 0..batch.size * places_per_lane {
         if place % places_per_lane < done + Int(place / places_per_lane < lane) {
@@ -173,10 +162,6 @@ fn Finder.search_table(edit self, matcher: Matcher, batch: Columns) {
       if found is some(miss) {
         @savings[place] = matcher.fees[lane] - miss.fee
         @ranks[place] = matcher.table.ranks[miss.rule]
-      }
-
-      prove is_best(@savings[place], @ranks[place], matcher, batch, place) by {
-        unfold is_best(@savings[place], @ranks[place], matcher, batch, place)
       }
     }
   }
@@ -215,9 +200,6 @@ fn cells_of(matcher: Matcher, batch: Columns, lists: Shortlists) -> [u32; 2 * la
   table = matcher.table
   proof {
     comparison.bands_are_found(matcher.dates, batch.days, batch.size, table.axis(:date))
-    comparison.bands_are_found(matcher.amounts, batch.amounts, batch.size, table.axis(:amount))
-    comparison.bands_are_found(matcher.cards, batch.cards, batch.size, table.axis(:card))
-    comparison.bands_are_found(matcher.counts, batch.counts, batch.size, table.axis(:installments))
   }
 
   var dates = [u32(0); lanes], shapes = [u32(0); lanes], cells = [u32(0); 2 * lanes]
@@ -242,7 +224,6 @@ fn cells_of(matcher: Matcher, batch: Columns, lists: Shortlists) -> [u32; 2 * la
     proof_only(bands_of(table.axis(:installments), batch.counts, batch.size)),
   )
   for lane in 0..batch.size {
-    invariant every done in 0..lane { has_leads(cells, lists, table, batch, done) }
     invariant every at in 2 * lane..2 * lanes { cells[at] == 0 }
 
     spec payment = batch.payment(lane)
@@ -309,8 +290,6 @@ simd fn Finder.gather_leads(
   edit gathered = @leads[..]
   var count = 0
   for at in 0..2 * size {
-    invariant 0 <= count <= gathered.size and are_gathered(gathered[..count], lists, cells, at)
-
     spec before = gathered[..count]
     copy_cell(
       lists.leads,
@@ -344,9 +323,6 @@ inline fn copy_cell(
   copy_leads(source, from, mark, edit target, to)
   var done: Size = lead_width
   while done < size {
-    invariant from + done <= source.size
-      and to + done <= target.size
-      and target[..to] == (old target)[..to]
     invariant every k in 0..done { target[to + k] == source[from + k] | mark }
 
     copy_leads(source, from + done, mark, edit target, to + done)

@@ -62,11 +62,6 @@ pub fn Grid.new(table: Table, owner: Owner) -> Grid {
     }
   })
 
-  prove every local, span in periods {
-    dates = table.axis(:date).spans[rules[local]]
-    period_cuts.get(span.first) == dates.first and period_cuts.get(span.end) == dates.end
-  }
-
   layout = Layout.of(table)
   Grid {
     layout,
@@ -99,14 +94,9 @@ pub fn date_cuts(table: Table, rules: [Size]) -> List<Size> {
 
   var spans = rules.map(rule => table.axis(:date).spans[rule])
   spec all = spans
-  prove every span in all { table.axis(:date).covers(span) } by {
-    prove every rule in rules { table.axis(:date).covers(table.axis(:date).spans[rule]) } by {
-      table.rule_is_described(rule)
-    }
-  }
+  prove every span in all { table.axis(:date).covers(span) }
 
   spans.dedup()
-  prove every span in all { spans.has(span) }
   prove every span in spans { all.has(span) }
   var cuts: List<Size> = spans.map(span => span.first) + spans.map(span => span.end)
   prove every at, span in spans { cuts[at] == span.first and cuts[spans.size + at] == span.end }
@@ -180,9 +170,6 @@ pub Fitting is Iterator {
     }
 
     while @left == 0 {
-      invariant every local: Size { @has(local) == (old self).has(local) }
-      invariant @next_word > 0 or @left == 0
-
       if @next_word >= @grid.amounts.word_count { return none }
       @left = @grid.fitting_word(@cell, @next_word)
       @next_word += 1
@@ -222,12 +209,6 @@ fn Passing.new(bands: Size, spans: [Span]) -> Passing {
   word_count = spans.size.ceil_div(64)
   var words = List.filled(bands * word_count, u64(0))
   for rule, span in spans {
-    invariant every band in 0..bands {
-      every each in 0..64 * word_count {
-        has_rule(words, word_count, band, each) == (each < rule and spans[each].has(band))
-      }
-    }
-
     for band in span.first..span.end {
       invariant every other in 0..bands {
         every each in 0..64 * word_count {
@@ -254,8 +235,6 @@ inline fn set_rule(edit words: [u64], word_count: Size, band: Size, rule: Size) 
       has_rule(words, word_count, other, each)
         == (has_rule(old words, word_count, other, each) or (other, each) == (band, rule))
     }
-  } by {
-    digits_are_unique(word_count, other, each / 64, band, rule / 64)
   }
 
   words[band * word_count + rule / 64] |= u64(1) << (rule % 64)

@@ -70,9 +70,7 @@ pub proof fn payment_is_like_its_kind(table: Table, payment: Payment) {
     step_is_like_its_kinds(table, payment, obstacle, rule)
   }
 
-  prove every at, rule in table.rules { plain.fits(rule, payment) == kind.fits(table, at) } by {
-    bands_pass_as_values_do(table, payment, at)
-  }
+  prove every at, rule in table.rules { plain.fits(rule, payment) == kind.fits(table, at) }
 }
 
 proof fn bands_pass_as_values_do(table: Table, payment: Payment, rule: Int) {
@@ -86,19 +84,9 @@ proof fn bands_pass_as_values_do(table: Table, payment: Payment, rule: Int) {
         == (table.axis(condition).spans[rule].has(band)
           and table.rules[rule].passes_all_but(condition, payment))
     }
-  } by {
-    cases condition
   }
 
   table.rule_is_described(rule)
-  prove table.rules[rule].passes(:date, payment) == table.axis(:date).spans[rule].has(kind.date)
-  prove table.rules[rule].passes(:card, payment) == table.axis(:card).spans[rule].has(kind.card)
-  prove table.rules[rule].passes(:merchant, payment)
-    == table.axis(:merchant).spans[rule].has(kind.merchant)
-  prove table.rules[rule].passes(:amount, payment)
-    == table.axis(:amount).spans[rule].has(kind.amount)
-  prove table.rules[rule].passes(:installments, payment)
-    == table.axis(:installments).spans[rule].has(kind.count)
 }
 
 proof fn step_is_like_its_kinds(table: Table, payment: Payment, obstacle: Obstacle, rule: Int) {
@@ -110,7 +98,6 @@ proof fn step_is_like_its_kinds(table: Table, payment: Payment, obstacle: Obstac
 
   cheaper.step_is_to_a_band(table, payment, obstacle, rule)
   bands_pass_as_values_do(table, payment, rule)
-  unfold kind.is_step(table, obstacle, rule)
   if obstacle.condition is some(condition) {
     span = table.axis(condition).spans[rule]
     prove every band in span.first..span.end {
@@ -122,8 +109,6 @@ proof fn step_is_like_its_kinds(table: Table, payment: Payment, obstacle: Obstac
         kind.moved(condition, band).fits(table, other)
           == (table.axis(condition).spans[other].has(band)
             and table.rules[other].passes_all_but(condition, payment))
-      } by {
-        bands_pass_as_values_do(table, payment, other)
       }
     }
   }

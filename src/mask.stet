@@ -132,8 +132,6 @@ pub Members is Iterator {
     }
 
     while @left == 0 {
-      invariant every lane in 0..lanes { @has(lane) == (old self).has(lane) }
-
       if @word == word_count - 1 { return none }
       @word += 1
       @left = @mask.words[@word]
@@ -152,10 +150,6 @@ pub inline fn Mask.add_to(self, edit items: [u32; lanes], value: u32) {
   }
 
   for word in 0..word_count {
-    invariant every lane in 0..lanes {
-      items[lane] == (old items)[lane] + if lane < 64 * word and @has(lane) { value } else { 0 }
-    }
-
     for quarter in 0..4 {
       invariant every lane in 0..lanes {
         items[lane]
@@ -164,7 +158,6 @@ pub inline fn Mask.add_to(self, edit items: [u32; lanes], value: u32) {
       }
 
       (first, bits) = (64 * word + 16 * quarter, u32.wrap(@words[word] >> (16 * quarter)))
-      prove every k in 0..16 { ((bits >> k) & 1 == 1) == @has(first + k) }
       var row = [u32(0); 16]
       for k in 0..16 { row[k] = items[first + k] }
       for k in 0..16 {

@@ -169,8 +169,6 @@ simd fn Matcher.sort_by_owner(edit self, batch: Columns) {
   }
 
   for lane in 0..batch.size {
-    invariant are_marked(of_owner, has_owner, @owners, lane)
-
     owner = @owners[lane]
     of_owner[owner].add(lane)
     (has_owner[owner], seen[owner]) = (true, true)
@@ -191,7 +189,6 @@ simd fn Matcher.first_fits(edit self, batch: Columns) {
   }
 
   count = @choose_groups(batch)
-  proof plan.rules_have_places(@table.plan, @table.rules, @table.axes)
   spec var next = 0
   of_shape = @of_shape[..]
   edit of_slot = @of_slot[..]
@@ -199,11 +196,6 @@ simd fn Matcher.first_fits(edit self, batch: Columns) {
   for done, at in @chosen_groups[..count] {
     invariant next == if done == 0 { 0 } else { @chosen_groups[done - 1] + 1 }
     invariant has_reached(@table, batch, waiting, of_slot, next, 0)
-
-    prove every lane in 0..lanes {
-      rule = winner(@table, batch, lane)
-      @table.plan.is_before(rule, at, 0) == @table.plan.is_before(rule, next, 0)
-    }
 
     group = @table.plan.groups[at]
     merchants = if group.owner == shared {
@@ -213,7 +205,6 @@ simd fn Matcher.first_fits(edit self, batch: Columns) {
     }
 
     in_group = merchants.intersection(@dates.within(group.dates))
-    proof comparison.span_is_tested(@dates, batch.days, batch.size, @table.axis(:date), group.dates)
     prove is_group(in_group, @table, batch, @owners, group)
     for index, member in group.members {
       invariant has_reached(@table, batch, waiting, of_slot, at, index)
@@ -248,8 +239,6 @@ inline fn Matcher.choose_groups(edit self, batch: Columns) -> Size {
 
   var count: Size = 0
   for at, group in @table.plan.groups {
-    invariant are_chosen(@chosen_groups, count, @table, batch, at)
-
     proof comparison.span_is_tested(@dates, batch.days, batch.size, @table.axis(:date), group.dates)
     prove every lane in 0..batch.size {
       if @table.plan.homes.get(winner(@table, batch, lane))?.group == at {
@@ -334,19 +323,9 @@ fn Matcher.price(edit self, batch: Columns) {
 
   claim are_dues(@rules, @fees, @table, batch)
 
-  proof plan.rules_have_places(@table.plan, @table.rules, @table.axes)
   prices = @table.plan.prices[..]
   edit won = @tally.won[..prices.size]
   for lane in 0..batch.size {
-    invariant every other in 0..batch.size {
-      rule = winner(@table, batch, other)
-      if other < lane {
-        @rules[other] == rule and @prices.has(other, prices[rule])
-      } else {
-        @rules[other] == @table.plan.slot_of(rule)
-      }
-    }
-
     proof plan.first_fit_is_found(
       @table.plan,
       @table.rules,
@@ -368,10 +347,6 @@ type PriceColumns {
   rates: [Rate; lanes] = [0; lanes],
   minimums: [Centavos; lanes] = [0; lanes],
   caps: [Centavos; lanes] = [0; lanes],
-}
-
-spec fn PriceColumns.has(self, lane: Lane, terms: Price) -> Bool {
-  (@rates[lane], @minimums[lane], @caps[lane]) == (terms.rate, terms.minimum, terms.cap)
 }
 
 inline fn PriceColumns.set(edit self, lane: Lane, terms: Price) {

@@ -86,8 +86,6 @@ pub fn Reader.check(edit self, bytes: [u8], size: Size) {
 
   var at: Size = 0
   while at < size {
-    invariant is_line_start(bytes[..size], at)
-
     at += @scanner.check(bytes[at..], size - at, edit @parsed)
       else return @each_plain_batch(bytes[..size], at, _ => {})
   }

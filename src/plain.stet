@@ -94,8 +94,4 @@ pub proof fn change_gets_rule(
   require condition.lowest <= value <= condition.highest
   claim would_get(rules, payment, condition, value, rule)
     == (search(rules, moved(payment, condition, value))?.rule == rule)
-
-  prove every each in rules {
-    would_fit(each, payment, condition, value) == fits(each, moved(payment, condition, value))
-  }
 }

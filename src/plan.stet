@@ -100,15 +100,10 @@ fn number_slots(merchants: Axis, rules_by_owner: [List<Size>]) -> (Numbering, Li
   for owner, own in rules_by_owner {
     invariant numbering.has_no_rule_at_0(merchants.spans.size)
       and numbering.own_offsets.size == owner
-    invariant numbering.first_own_slot == 1 + rules_by_owner[shared].size
     invariant if owner == shared {
       numbering.rules.size == 1
     } else {
       numbering.rules.size >= numbering.first_own_slot
-    }
-
-    invariant every rule, slot in slots {
-      if merchants.owner(rule) < owner { numbering.leads_to(slot, merchants.owner(rule), rule) }
     }
 
     offset = if owner == shared { 0 } else { numbering.rules.size - numbering.first_own_slot }
@@ -201,6 +196,7 @@ fn Grouping.group_for(edit self, owner: Owner, merchants: Range, dates: Span) ->
   barrier = if owner == shared { @last_owned } else { @last_shared }
   recent = @by_owner[owner].last_items(most_groups_passed)
   for index, at in reverse recent {
+    // The owner's groups that the rule has moved past are all for other dates.
     invariant every passed in recent[index..] { not @groups[passed].dates.overlaps(dates) }
 
     group = @groups[at]

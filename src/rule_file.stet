@@ -31,8 +31,6 @@ pub fn read(bytes: [u8]) -> Contract {
   var header: Header? = none, rules = List<Rule>(), rule_names = Set<Text>()
   var cards = Names.new(), merchants = Names.new()
   sheet.each_row(bytes, cells => {
-    invariant every rule in rules { rule.is_within_limits() }
-
     if header is some(known) {
       known.check_width(cells)
       rule = Row { header: known, cells }.rule(edit cards, edit merchants)

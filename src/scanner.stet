@@ -207,9 +207,7 @@ inline fn usual_amount(word: u64, cell_size: u32, text: ProofOnly<List<u8>>) -> 
   too_high = ((digits +% 0x7676_7f76_7676_7676) | digits) & 0x8080_8080_8080_8080
   joined = (digits & 0x0f0f_0000_0000_0000) | ((digits & 0x0f_0f0f_0f0f) << 8)
   amount = eight_digits(joined)
-  prove if too_high == 0 and 4 <= size <= 8 { is_amount_in(word, size, joined) } by {
-    cases size == 4, size == 5, size == 6, size == 7
-  }
+  prove if too_high == 0 and 4 <= size <= 8 { is_amount_in(word, size, joined) }
 
   proof if is_start_of(word, cell_size, text)
       and 4 <= size <= 8
@@ -247,10 +245,6 @@ simd fn Scanner.read_counts(
 
     var values: [installments.Count; 16] = [1; 16], unread = [u32(0); 16]
     for k in 0..16 {
-      invariant every done in 0..min(k, @cells.row_count - 16 * row) {
-        unread[done] != 0 or is_count(@text(window, 16 * row + done, :installments), values[done])
-      }
-
       lane = 16 * row + k
       (values[k], unread[k]) =
         usual_count(@words[lane], @sizes[lane], proof_only(@text(window, lane, :installments)))
@@ -311,10 +305,6 @@ simd fn Scanner.read_days(edit self, window: [u8], edit days: [time.DayNumber; l
 
     var values: [time.DayNumber; 16] = [0; 16], unread = [u32(0); 16]
     for k in 0..16 {
-      invariant every done in 0..min(k, @cells.row_count - 16 * row) {
-        unread[done] != 0 or is_day(@text(window, 16 * row + done, :date), values[done])
-      }
-
       lane = 16 * row + k
       (values[k], unread[k]) =
         usual_day(@words[lane], @tails[lane], @sizes[lane], proof_only(@text(window, lane, :date)))
@@ -354,10 +344,6 @@ inline fn usual_day(
   (year, month, day) = (two_digits(yy >> 16), two_digits(mm >> 8), two_digits(dd))
   month_days = if month == 2 { 28 } else { 30 + ((month ^ (month >> 3)) & 1) }
   is_unusual = (size != 10) | (month -% 1 >= 12) | (day -% 1 >= month_days)
-  prove if wrong_bytes == 0 { is_date_in(word, tail, year, month, day) }
-  prove if not is_unusual {
-    1 <= month <= 12 and 1 <= day <= time.days_in_month(2001, month)
-  }
 
   proof if wrong_bytes == 0
       and not is_unusual

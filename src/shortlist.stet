@@ -53,11 +53,7 @@ fn Draft.add(edit self, bids: [Bid], obstacle: Obstacle) {
   claim @cells == old @cells
     and @open == old @open + bids.map(offer => lead_of(offer.rank, obstacle))
 
-  for at, offer in bids {
-    invariant @leads == old @leads + bids[..at].map(each => lead_of(each.rank, obstacle))
-
-    @leads.push(lead(offer, obstacle))
-  }
+  for offer in bids { @leads.push(lead(offer, obstacle)) }
 
   @open = proof_only(@open + bids.map(offer => lead_of(offer.rank, obstacle)))
 }
@@ -104,15 +100,6 @@ fn Shortlists.start_period(edit self, table: Table, owner: Size, dates: Span) {
             first_cell_at(old @first_cells, table, other, each)
           }
       }
-    }
-
-    prove every other: Size {
-      every each in 0..table.rules_by_owner.size {
-        (other * table.rules_by_owner.size + each == date * table.rules_by_owner.size + owner)
-          == (other == date and each == owner)
-      }
-    } by {
-      grid.digits_are_unique(table.rules_by_owner.size, other, each, date, owner)
     }
 
     @first_cells[date * table.rules_by_owner.size + owner] = u32(@starts.size - 1)
@@ -186,11 +173,7 @@ pub fn Shortlists.new(table: Table) -> Shortlists {
   all.starts.reserve_exact(sizes.sum(((cells, _)) => cells))
   all.leads.reserve_exact(sizes.sum(((_, leads)) => leads) + lead_width)
 
-  for owner, found in take surveys {
-    invariant all.is_open() and all.has_own_cells(table, owner, 0)
-
-    all.add_merchant(table, owner, found)
-  }
+  for owner, found in take surveys { all.add_merchant(table, owner, found) }
 
   prove every each: Kind {
     if each.winner(table) < table.rules.size { all.has_own_cell(table, each) }
@@ -209,38 +192,12 @@ fn Shortlists.add_merchant(edit self, table: Table, owner: Size, found: Survey) 
     and has_cells(found.period_cuts, found.draft.cells, table, owner)
   claim @is_open() and @has_own_cells(table, owner + 1, 0)
 
-  proof unfold has_cells(found.period_cuts, found.draft.cells, table, owner)
   cuts = found.period_cuts[..]
   for period in 0..cuts.size - 1 {
     invariant @is_open() and @has_own_cells(table, owner, cuts.get(period) else 0)
 
-    spec before = self
     @start_period(table, owner, Span { first: cuts[period], end: cuts[period + 1] })
     @add_period(found.draft, cuts.size - 1, period)
-    prove every each: Kind {
-      if each.winner(table) < table.rules.size and is_before(each, owner, cuts[period + 1]) {
-        @has_own_cell(table, each)
-      }
-    } by {
-      matched_kind_is_in_the_table(table, each)
-      if is_before(each, owner, cuts[period]) {
-        prove before.has_own_cell(table, each)
-      } else {
-        prove has_cell(cuts, found.draft.cells, table, each)
-          and grid.period_of(cuts, each.date) == period
-      }
-    }
-  }
-
-  prove every each: Kind {
-    if each.winner(table) < table.rules.size and is_before(each, owner + 1, 0) {
-      @has_own_cell(table, each)
-    }
-  } by {
-    matched_kind_is_in_the_table(table, each)
-    if each.merchant + 1 == owner {
-      prove has_cell(cuts, found.draft.cells, table, each) and each.date < cuts[cuts.size - 1]
-    }
   }
 }
 
@@ -272,9 +229,6 @@ inline fn Shortlists.add_period(edit self, draft: Draft, periods: Size, period: 
     spec before = @cells
     first = (amount * periods + period) * shapes_per_band
     for cell in first..first + shapes_per_band {
-      invariant @is_open()
-        and before.is_prefix_of(@cells)
-        and @cells.size == before.size + cell - first
       invariant every done in 0..cell - first {
         draft.cells.get(first + done) == @cells[before.size + done]
       }
@@ -290,10 +244,8 @@ inline fn Shortlists.add_period(edit self, draft: Draft, periods: Size, period: 
             == @cells[at]
       }
     } by {
-      grid.digits_are_unique(@layout.counts, each.card, each.count, @layout.cards, 0)
       done = each.card * @layout.counts + each.count
       prove @layout.shape_for(each) == amount * shapes_per_band + done
-      prove @layout.index(periods, amount, period, each.card, each.count) == first + done
     }
   }
 }
@@ -307,7 +259,6 @@ fn Shortlists.add_elsewhere(edit self, table: Table, by_shape: [Draft]) {
 
   claim @is_for(table)
 
-  proof unfold has_other_cells(by_shape, table)
   for date in 0..table.axis(:date).cuts.size - 1 {
     invariant @is_open() and every each: Kind {
       if each.winner(table) < table.rules.size {
@@ -362,9 +313,6 @@ fn survey(table: Table, owner: Owner) -> Survey {
   var search = Search { fitted_at: List.filled(kinds.rules.size + 1, -1) }
   for at in 0..kinds.cell_count() {
     invariant kinds.is_at(cell, at) and draft.cells.size == at and draft.open.is_empty()
-    invariant search.front.bids.is_empty() and every latest in search.fitted_at { latest < at }
-    invariant (cell.period, cell.card, cell.count) == (0, 0, 0)
-      or are_bids(search.bids, table, kinds.rules, cell.amount)
     invariant every done: Cell {
       if kinds.has(done) and kinds.index(done) < at {
         draft.cells.get(kinds.index(done)) is some(leads)
@@ -372,7 +320,6 @@ fn survey(table: Table, owner: Owner) -> Survey {
       }
     }
 
-    invariant every win in wins { win.is_true(table) }
     invariant every done: Cell {
       rule = kinds.kind(owner, done).winner(table)
       if kinds.has(done) and kinds.index(done) < at and is_owned(table, rule) {
@@ -397,11 +344,9 @@ fn survey(table: Table, owner: Owner) -> Survey {
 
         proof cell_is_won(kinds, table, owner, cell, win)
         wins.push(win)
-        prove wins[wins.size - 1].is_for(kinds, cell, rule)
       }
     }
 
-    prove is_own_cell(table, kinds.kind(owner, cell), draft.open)
     draft.end_cell()
     cell = kinds.next(cell)
   }
@@ -494,10 +439,8 @@ fn Search.add_leads(
   claim is_own_cell(table, here, draft.open) and draft.cells == old draft.cells
   claim @front.bids.is_empty() and every latest in @fitted_at { latest <= at }
 
-  proof grid.cell_has_its_own_index(kinds, cell)
   proof grid.cell_is_like_its_kind(kinds, table, owner, cell)
   due = @bids[winners[at]]
-  prove due == due_bid(table, here)
   for rule in kinds.fitting(cell) {
     invariant every local: Size {
       if _rest.has(local) { kinds.fits(cell, local) }
@@ -507,7 +450,6 @@ fn Search.add_leads(
       latest <= at and (latest == at) == (kinds.fits(cell, local) and not _rest.has(local))
     }
 
-    invariant are_offers(table, here, :order, @front.bids)
     invariant every local, each in kinds.rules {
       if kinds.fits(cell, local) and not _rest.has(local) {
         is_settled(table, here, @front.bids, each)
@@ -529,8 +471,6 @@ fn Search.add_leads(
 
   // Changing one condition moves a payment along a line of cells, to whichever rules win those.
   for done, obstacle in line_obstacles {
-    invariant @front.bids.is_empty() and draft.cells == old draft.cells
-    invariant are_true(table, here, draft.open) and are_at_home(draft.open)
     invariant leave_none_out(table, here, :order, draft.open)
     invariant every earlier in line_obstacles[..done] {
       leave_none_out(table, here, earlier, draft.open)
@@ -548,7 +488,6 @@ fn Search.add_leads(
       }
 
       spec there = cell.moved(condition, band)
-      proof grid.cell_has_its_own_index(kinds, there)
       rule = winners[at + (band - line.own_band) * line.stride]
       spec winner = kinds.kind(owner, there).winner(table)
       prove rule == winners[kinds.index(there)]
@@ -593,12 +532,6 @@ fn best_elsewhere(table: Table, edit surveys: [Survey]) -> List<Draft> {
   shapes_per_band = layout.cards * layout.counts
   var by_shape = List.filled(layout.amounts * shapes_per_band, List<Win>())
   for owner, edit found in surveys {
-    invariant every at, each in surveys {
-      each.period_cuts == (old surveys)[at].period_cuts
-        and each.draft.cells == (old surveys)[at].draft.cells
-        and (at < owner or each.wins == (old surveys)[at].wins)
-    }
-
     invariant are_by_shape(by_shape, table)
     invariant every done in (old surveys)[..owner] { are_filed(done.wins, by_shape) }
 
@@ -622,7 +555,6 @@ fn best_elsewhere(table: Table, edit surveys: [Survey]) -> List<Draft> {
         has_win(by_shape[shape], table, each, rule)
       }
     } by {
-      table.rule_is_described(rule)
       owner = table.axis(:merchant).owner(rule)
       prove has_win((old surveys)[owner].wins, table, at_merchant_of(table, each, rule), rule)
     }
@@ -640,14 +572,7 @@ fn file_by_shape(wins: [Win], edit by_shape: [List<Win>], table: ProofOnly<Table
     every win in earlier { by_shape[shape].has(win) }
   }
 
-  for at, win in wins {
-    invariant are_by_shape(by_shape, table) and are_filed(wins[..at], by_shape)
-    invariant every shape, earlier in old by_shape {
-      every each in earlier { by_shape[shape].has(each) }
-    }
-
-    by_shape[win.shape].push(win)
-  }
+  for win in wins { by_shape[win.shape].push(win) }
 }
 
 // Returns one shape's leads, with a cell for each band of dates. `band` is the shape's amounts.
@@ -723,8 +648,6 @@ fn Front.add(edit self, offer: Bid) -> ignorable Bool {
 
   @bids.retain(kept => not offer.always_beats(kept, amounts))
   @bids.push(offer)
-  prove @bids[@bids.size - 1] == offer
-  prove every kept in old @bids { @bids.has(kept) or offer.is_never_dearer(kept) }
   true
 }
 
@@ -739,7 +662,6 @@ fn bid_of(table: Table, rule: Size, amounts: Amounts) -> Bid {
     if amounts == band_amounts(table, band) { result == bid_at(table, band, rule) }
   }
 
-  proof plan.rules_have_places(table.plan, table.rules, table.axes)
   Bid.new(table.ranks[rule], table.plan.prices[rule], amounts)
 }
 

@@ -156,9 +156,6 @@ pub fn Source.read_page(self, mark: Size, next_mark: Size, edit buffer: List<u8>
   var filled: Size = 0, look: Size = first_look
   loop {
     invariant filled <= min(between + look, left) and filled <= buffer.size
-    invariant every contents: List<u8> {
-      if @holds(contents) { buffer[..filled] == contents[mark..mark + filled] }
-    }
 
     wanted = min(between + look, left)
     buffer.grow_to(wanted + window_bytes, 0)

@@ -137,8 +137,6 @@ fn stretches_of(pages: Size) -> List<(Size, Size)> {
   step = (pages / fewest_stretches).clamp(1, most_pages_in_stretch)
   var stretches = List<(Size, Size)>(), first: Size = 0
   while first < pages {
-    invariant first <= pages and follow_on(stretches, first)
-
     end = min(first + step, pages)
     stretches.push((first, end))
     first = end

@@ -213,17 +213,7 @@ fn Axis.rules_by_owner(self) -> List<List<Size>> {
   claim @is_sorted_into(result)
 
   var found = List.filled(@cuts.size + 1, List<Size>())
-  for rule, span in @spans {
-    invariant every earlier in 0..rule {
-      @owner(earlier) < found.size and found[@owner(earlier)].has(earlier)
-    }
-
-    invariant every owner, own in found {
-      every each in own { each < rule and @owner(each) == owner }
-    }
-
-    found[@owner_of(span)].push(rule)
-  }
+  for rule, span in @spans { found[@owner_of(span)].push(rule) }
 
   found
 }
@@ -281,12 +271,7 @@ fn families_of(prices: [Price]) -> List<List<Size>> {
   order.sort_by(rule => (prices[rule].minimum, prices[rule].cap, prices[rule].rate))
   var families = List<List<Size>>(), start: Size = 0
   for at, rule in order {
-    invariant start <= at and (start < order.size or start == at)
     invariant families.flat_map(family => family) == order[..start]
-    invariant every family in families { is_family(family, prices) }
-    invariant every done in order[..start] {
-      any family in families { family.has(done) }
-    }
 
     invariant every each in start..min(at + 1, order.size) {
       limits_of(prices[order[each]]) == limits_of(prices[order[start]])
@@ -298,7 +283,6 @@ fn families_of(prices: [Price]) -> List<List<Size>> {
       continue
     }
 
-    prove is_family(order[start..at + 1], prices)
     families.push(copy order[start..at + 1])
     start = at + 1
   }

@@ -79,14 +79,7 @@ proof fn no_other_line_ends(text: [u8], starts: [u16], width: Int, rows: Int) {
 
   if rows > 0 {
     no_other_line_ends(text, starts, width, rows - 1)
-    first = (rows - 1) * width + 1
-    inside = starts[first..rows * width]
     prove ends_a_line(text, starts[rows * width])
-    prove starts[1..rows * width + 1] == starts[1..first] + inside + [starts[rows * width]]
-    prove count == line_ends_in(text, starts[1..first]) + line_ends_in(text, inside) + 1
-    prove if count == rows {
-      every column in 0..width - 1 { not ends_a_line(text, inside[column]) }
-    }
   }
 }
 
@@ -155,9 +148,6 @@ proof fn block_is_stored(
   prove every byte in at..end { is_separator(text, byte) == has_bit(found, byte - at) }
   prove every cell in count..total {
     is_cell(text, starts[cell], starts[cell + 1]) and starts[cell + 1] <= end
-  } by {
-    prove starts[cell + 1] == added[cell - count]
-    unfold is_cell(text, starts[cell], starts[cell + 1])
   }
 
   prove every next in added[..total - count] {

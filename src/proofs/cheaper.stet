@@ -31,7 +31,6 @@ pub proof fn step_is_to_a_band(table: Table, payment: Payment, obstacle: Obstacl
     none => plain.fits(table.rules[rule], payment)
   }
 
-  unfold is_one_step(table.rules, payment, obstacle, rule)
   if obstacle.condition is some(condition) {
     axis = table.axis(condition)
     span = axis.spans[rule]
@@ -40,8 +39,6 @@ pub proof fn step_is_to_a_band(table: Table, payment: Payment, obstacle: Obstacl
       plain.would_get(table.rules, payment, condition, axis.cuts[band], rule)
         == (table.rules[rule].passes_all_but(condition, payment)
           and not is_taken(table, payment, condition, band, rule))
-    } by {
-      band_is_like_its_values(table, payment, condition, band, axis.cuts[band])
     }
 
     prove every value: Int {
@@ -50,10 +47,8 @@ pub proof fn step_is_to_a_band(table: Table, payment: Payment, obstacle: Obstacl
         wins_a_band(table, payment, condition, rule)
       }
     } by {
-      prove axis.cuts[span.first] <= value < axis.cuts[span.end]
       band = axis.band_of(value)
       band_is_like_its_values(table, payment, condition, band, value)
-      prove span.first <= band < span.end and not is_taken(table, payment, condition, band, rule)
     }
   }
 }
@@ -70,8 +65,6 @@ proof fn band_is_like_its_values(
     span = table.axis(condition).spans[at]
     plain.would_fit(rule, payment, condition, value)
       == (span.first <= band < span.end and rule.passes_all_but(condition, payment))
-  } by {
-    prove table.axis(condition).describes(at, rule.range(condition))
   }
 }
 

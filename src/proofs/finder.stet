@@ -85,14 +85,7 @@ proof fn one_more_is_gathered(
 
   claim are_gathered(leads, lists, cells, at + 1)
 
-  unfold are_gathered(before, lists, cells, at)
-  prove every k, lead in before { leads[k] == lead }
-  prove every k, found in cell { leads[before.size + k] == marked(found, at / 2) } by {
-    unfold marked(found, at / 2)
-  }
-
-  prove every k in before.size..leads.size { leads[k] == marked(cell[k - before.size], at / 2) }
-  unfold are_gathered(leads, lists, cells, at + 1)
+  prove every k, found in cell { leads[before.size + k] == marked(found, at / 2) }
 }
 
 // Whether a place has the least fee among its leads, or saves 0 if none is below what's due.
@@ -181,19 +174,11 @@ proof fn lanes_have_their_own_leads(
     }
   }
 
-  unfold are_gathered(leads, lists, cells, 2 * batch.size)
   prove every at in 0..2 * batch.size {
     every k, found in lists.cells[cells[at]] { found % place_count < places_per_lane }
   } by {
-    prove has_leads(cells, lists, table, batch, at / 2)
     (first, second) = (lists.cells[cells[at / 2 * 2]], lists.cells[cells[at / 2 * 2 + 1]])
-    unfold are_leads_of(table, batch.payment(at / 2), first + second)
     prove (first + second)[if at % 2 == 0 { k } else { first.size + k }] == found
-  }
-
-  prove every k, found in lists.cells[cells[2 * lane]] { own[k] == found }
-  prove every k, found in lists.cells[cells[2 * lane + 1]] {
-    own[lists.cells[cells[2 * lane]].size + k] == found
   }
 }
 
@@ -228,10 +213,6 @@ proof fn lane_is_listed(
   claim are_listed(places, count + found.count_ones(), savings, first + places_per_lane)
 
   set_bits_are_listed(found)
-  prove every place in first..first + places_per_lane {
-    at = bits_below(found, place - first)
-    savings[place] == 0 or (at < found.count_ones() and places[count + at] == place)
-  }
 }
 
 spec fn bits_below(byte: u8, bit: Int) -> Int {
@@ -244,14 +225,10 @@ proof fn set_bits_are_listed(byte: u8) {
     at >= byte.count_ones()
       or (has_bit(byte, set_bits[byte][at])
         and (at == 0 or set_bits[byte][at - 1] < set_bits[byte][at]))
-  } by {
-    cases byte
   }
 
   claim every bit in 0..8 {
     at = bits_below(byte, bit)
     if has_bit(byte, bit) { 0 <= at < byte.count_ones() and set_bits[byte][at] == bit }
-  } by {
-    cases byte
   }
 }

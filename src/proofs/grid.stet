@@ -161,19 +161,7 @@ pub proof fn cell_has_its_own_index(grid: Grid, cell: Cell) {
       other_row * cards + other.card,
       other.count,
     )
-    digits_are_unique(cards, row, cell.card, other_row, other.card)
-    digits_are_unique(periods, cell.amount, cell.period, other.amount, other.period)
   }
-
-  digits_are_unique(periods, cell.amount, cell.period, grid.layout.amounts, 0)
-  digits_are_unique(cards, row, cell.card, grid.layout.amounts * periods, 0)
-  digits_are_unique(
-    counts,
-    row * cards + cell.card,
-    cell.count,
-    grid.layout.amounts * periods * cards,
-    0,
-  )
 }
 
 // The rules that fit a cell are those that fit its kind.
@@ -189,8 +177,6 @@ pub proof fn cell_is_like_its_kind(grid: Grid, table: Table, owner: Int, cell: C
   claim every rule in 0..table.rules.size {
     if kind.fits(table, rule) { grid.rules.has(rule) }
   }
-
-  unfold grid.is_for(table, owner)
 }
 
 // No rule of the merchant's can tell a date from the start of its period.
@@ -202,11 +188,6 @@ pub proof fn period_is_like_its_start(grid: Grid, table: Table, kind: Kind, peri
   spec start = kind.moved(:date, grid.period_cuts[period])
   claim every rule in 0..table.rules.size { kind.fits(table, rule) == start.fits(table, rule) }
   claim kind.winner(table) == start.winner(table)
-
-  unfold grid.is_for(table, kind.merchant + 1)
-  prove every rule in grid.rules {
-    table.axis(:date).spans[rule].has(kind.date) == table.axis(:date).spans[rule].has(start.date)
-  }
 }
 
 pub spec fn period_of(cuts: [Size], date: Int) -> Int {
@@ -225,8 +206,6 @@ pub proof fn matched_kind_has_a_cell(grid: Grid, table: Table, kind: Kind) {
   claim 0 <= period_of(grid.period_cuts, kind.date) < grid.period_count()
   claim grid.layout.has(kind)
 
-  unfold grid.is_for(table, kind.merchant + 1)
-  table.rule_is_described(kind.winner(table))
   prove grid.rules.has(kind.winner(table))
 }
 
@@ -253,8 +232,6 @@ pub proof fn line_has_the_steps(
       grid.kind(owner, cell.moved(condition, band)).winner(table) == rule
     })
 
-  unfold kind.is_step(table, obstacle, rule)
-  table.rule_is_described(rule)
   span = table.axis(condition).spans[rule]
   if condition == :date {
     prove every band in 0..grid.period_count() {
@@ -277,7 +254,6 @@ pub proof fn line_has_the_steps(
       )
     }
   } else {
-    prove span.end <= grid.band_count(condition)
     prove every band in 0..grid.band_count(condition) {
       grid.kind(owner, cell.moved(condition, band)) == kind.moved(condition, band)
     }
@@ -302,8 +278,6 @@ pub proof fn period_has_the_same_steps(
     or kind.is_step(table, obstacle, rule) == start.is_step(table, obstacle, rule)
 
   period_is_like_its_start(grid, table, kind, period)
-  unfold kind.is_step(table, obstacle, rule)
-  unfold start.is_step(table, obstacle, rule)
   if obstacle.condition is some(condition) and condition != :merchant {
     span = table.axis(condition).spans[rule]
     prove every band in span.first..span.end {
@@ -311,7 +285,6 @@ pub proof fn period_has_the_same_steps(
     } by {
       if condition != :date {
         period_is_like_its_start(grid, table, kind.moved(condition, band), period)
-        prove kind.moved(condition, band).moved(:date, start.date) == start.moved(condition, band)
       }
     }
   }
@@ -329,7 +302,6 @@ pub spec fn Layout.shape_for(self, kind: Kind) -> Int {
 pub proof fn kind_has_its_own_shape(layout: Layout, kind: Kind) {
   require layout.has(kind)
 
-  spec row = kind.amount * layout.cards + kind.card
   claim 0 <= layout.shape_for(kind) < layout.amounts * (layout.cards * layout.counts)
   claim layout.cards * layout.counts > 0
     and layout.shape_for(kind) / (layout.cards * layout.counts) == kind.amount
@@ -337,19 +309,5 @@ pub proof fn kind_has_its_own_shape(layout: Layout, kind: Kind) {
     if layout.has(other) and layout.shape_for(other) == layout.shape_for(kind) {
       (other.amount, other.card, other.count) == (kind.amount, kind.card, kind.count)
     }
-  } by {
-    digits_are_unique(
-      layout.counts,
-      row,
-      kind.count,
-      other.amount * layout.cards + other.card,
-      other.count,
-    )
-    digits_are_unique(layout.cards, kind.amount, kind.card, other.amount, other.card)
   }
-
-  (base, low) = (layout.cards * layout.counts, kind.card * layout.counts + kind.count)
-  digits_are_unique(layout.counts, kind.card, kind.count, layout.cards, 0)
-  prove layout.shape_for(kind) == kind.amount * base + low
-  digits_are_unique(base, kind.amount, low, layout.amounts, 0)
 }

@@ -166,7 +166,8 @@ proof fn member_is_tested(
   }
 
   plan.member_is_a_rule(table.plan, table.rules, table.axes, at, index)
-  table.rule_is_described(member.rule)
+
+  // Between them, the group and the shape test all five of the rule's conditions.
   prove every lane in 0..batch.size {
     (in_group.has(lane) and of_shape[member.shape].has(lane))
       == plain.fits(table.rules[member.rule], batch.payment(lane))

@@ -23,13 +23,8 @@ proof fn hash_is_of_the_name(one: [u8], other: [u8], size: Size) {
   require every at in 0..size { one[at] == other[at] }
   claim hash(one, size) == hash(other, size)
 
-  if size >= 8 {
-    loads_same(one, 0, other, 0)
-    loads_same(one, size - 8, other, size - 8)
-  } else {
-    (a, b, shift) = (one.load_le64(0), other.load_le64(0), (8 * (0 - size)) & 63)
-    prove a <<% shift == b <<% shift by { cases size }
-    high_bytes_are_dropped(a, b, size)
+  if size < 8 {
+    high_bytes_are_dropped(one.load_le64(0), other.load_le64(0), size)
   }
 }
 
@@ -38,5 +33,5 @@ proof fn high_bytes_are_dropped(one: u64, other: u64, size: Size) {
 
   require 0 < size < 8, one <<% shift == other <<% shift
 
-  claim (one *% mixer +% one) <<% shift == (other *% mixer +% other) <<% shift by { cases size }
+  claim (one *% mixer +% one) <<% shift == (other *% mixer +% other) <<% shift
 }

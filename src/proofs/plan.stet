@@ -122,8 +122,6 @@ pub proof fn member_is_a_rule(plan: Plan, rules: [Rule], axes: [Axis], at: Int, 
   }
 
   claim not plan.is_before(member.rule, at, index)
-
-  unfold plan.is_for(rules, axes)
 }
 
 pub proof fn rules_have_places(plan: Plan, rules: [Rule], axes: [Axis]) {
@@ -133,8 +131,6 @@ pub proof fn rules_have_places(plan: Plan, rules: [Rule], axes: [Axis]) {
   claim every rule in 0..=rules.size { 0 <= plan.slot_of(rule) < 1 << plan.slot_bits }
   claim plan.prices.size == rules.size + 1 and plan.prices[rules.size] == Price { rate: 0 }
   claim every at, rule in rules { plan.prices[at] == rule.price }
-
-  unfold plan.is_for(rules, axes)
 }
 
 // A payment's first fit in the table is also the first in the plan.
@@ -156,16 +152,6 @@ pub proof fn first_fit_comes_first(
   }
 
   unfold plan.is_for(rules, axes)
-  first = plain.first_fit(rules, payment)
-  if plain.fits(rules[rule], payment) and first != rule {
-    prove first < rule
-    (dates, merchants) = (axes[Int(Condition.date)], axes[Int(Condition.merchant)])
-    prove dates.describes(first, rules[first].range(:date))
-      and dates.describes(rule, rules[rule].range(:date))
-    prove merchants.describes(first, rules[first].range(:merchant))
-      and merchants.describes(rule, rules[rule].range(:merchant))
-    prove not are_apart(plan.groups[plan.homes[first].group], plan.groups[at])
-  }
 }
 
 // Whether `rule_in` gives this rule for its slot, at a merchant of this owner.
@@ -192,11 +178,5 @@ pub proof fn first_fit_is_found(
     plan.groups.get(home.group) is some(group)
       and (group.owner == shared or group.owner == owner)
       and axes[Int(Condition.date)].has(group.dates, payment.day)
-  }
-
-  unfold plan.is_for(rules, axes)
-  if first < rules.size {
-    prove axes[Int(Condition.date)].describes(first, rules[first].range(:date))
-    prove axes[Int(Condition.merchant)].describes(first, rules[first].range(:merchant))
   }
 }

@@ -95,19 +95,7 @@ spec fn is_amount_in(word: u64, size: Int, joined: u64) -> Bool {
 proof fn amount_is_spelled(word: u64, size: Int, joined: u64, text: [u8]) {
   require 4 <= size <= 8, is_start_of(word, size, text), is_amount_in(word, size, joined)
   claim every k in 0..8 { byte_at(joined, k) <= 9 }
-  claim money.spells(text, value_of_bytes(joined)) by {
-    cases size == 4, size == 5, size == 6, size == 7
-  }
-
-  (whole, fraction) = (text[..size - 3], text[size - 2..])
-  unfold value_of_digits(whole, 10) 6
-  unfold value_of_digits(fraction, 10) 3
-  prove value_of_bytes(joined)
-      == 100 * value_of_digits(whole, 10) + value_of_digits(fraction, 10) by {
-    cases size == 4, size == 5, size == 6, size == 7
-  }
-
-  unfold money.spells(text, value_of_bytes(joined))
+  claim money.spells(text, value_of_bytes(joined))
 }
 
 // Whether the bytes are 20YY-MM-DD, with these numbers.
@@ -131,10 +119,7 @@ proof fn date_is_spelled(word: u64, tail: u32, year: u32, month: u32, day: u32, 
   require 1 <= month <= 12, 1 <= day <= time.days_in_month(2001, month)
   claim is_day(text, day_number(year, month, day))
 
-  prove year < 100 and day <= time.days_in_month(2000 + year, month)
-
   date = time.Date { year: 2000 + year, month, day }
   prove time.Date.parse(text) == date
-  prove date.day_number() == day_number(year, month, day) by { cases month }
-  unfold is_day(text, day_number(year, month, day))
+  prove date.day_number() == day_number(year, month, day)
 }

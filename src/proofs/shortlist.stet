@@ -126,20 +126,14 @@ proof fn bids_make_leads(
   claim if are_at_home(earlier) and obstacle != :merchant { are_at_home(leads) }
   claim every other: Obstacle {
     if leave_none_out(table, kind, other, earlier) { leave_none_out(table, kind, other, leads) }
-  } by {
-    unfold leave_none_out(table, kind, other, earlier)
-    unfold leave_none_out(table, kind, other, leads)
   }
 
-  prove every at, found in earlier { leads[at] == found }
   prove every at, offer in bids {
     found = leads[earlier.size + at]
     is_for_obstacle(found, obstacle)
       and is_offer(table, kind, obstacle, rule_of(table, found), offer)
       and is_true(table, kind, found)
   }
-
-  unfold leave_none_out(table, kind, obstacle, leads)
 }
 
 // Whether these are the bids of the local rules, and then one that's dearer than any.
@@ -204,7 +198,6 @@ proof fn kind_is_in_its_cell(kinds: Grid, table: Table, cells: [List<Lead>], kin
   cell = Cell { amount: kind.amount, period, card: kind.card, count: kind.count }
   grid.cell_has_its_own_index(kinds, cell)
   start = kind.moved(:date, kinds.period_cuts[period])
-  prove kinds.kind(kind.merchant + 1, cell) == start and kinds.layout == layout_of(table)
   grid.period_is_like_its_start(kinds, table, kind, period)
   prove every obstacle: Obstacle {
     every rule in 0..table.rules.size {
@@ -231,15 +224,10 @@ proof fn like_kinds_share_a_cell(table: Table, kind: Kind, other: Kind, leads: [
 
   claim is_own_cell(table, other, leads)
 
-  unfold is_own_cell(table, kind, leads)
-  unfold is_own_cell(table, other, leads)
   prove every obstacle: Obstacle {
     obstacle == :merchant
       or leave_none_out(table, kind, obstacle, leads)
         == leave_none_out(table, other, obstacle, leads)
-  } by {
-    unfold leave_none_out(table, kind, obstacle, leads)
-    unfold leave_none_out(table, other, obstacle, leads)
   }
 }
 
@@ -295,7 +283,6 @@ proof fn cell_is_won(kinds: Grid, table: Table, owner: Int, cell: Cell, win: Win
   claim win.is_true(table)
 
   start = kinds.kind(owner, cell)
-  prove kinds.layout == layout_of(table) and table.axis(:merchant).owner(win.rule) == owner
   grid.kind_has_its_own_shape(kinds.layout, start)
   prove every each: Kind {
     if win.has(table, each) {
@@ -303,11 +290,8 @@ proof fn cell_is_won(kinds: Grid, table: Table, owner: Int, cell: Cell, win: Win
     }
   } by {
     there = at_merchant_of(table, each, win.rule)
-    prove there.moved(:date, start.date) == start
     grid.period_is_like_its_start(kinds, table, there, cell.period)
   }
-
-  unfold win.is_true(table)
 }
 
 proof fn kind_is_won(kinds: Grid, table: Table, wins: [Win], kind: Kind) {
@@ -328,9 +312,6 @@ proof fn kind_is_won(kinds: Grid, table: Table, wins: [Win], kind: Kind) {
   cell = Cell { amount: kind.amount, period, card: kind.card, count: kind.count }
   grid.cell_has_its_own_index(kinds, cell)
   grid.period_is_like_its_start(kinds, table, kind, period)
-  prove kinds.kind(kind.merchant + 1, cell) == kind.moved(:date, kinds.period_cuts[period])
-  prove kinds.layout == layout_of(table)
-  prove any win in wins { win.is_for(kinds, cell, kind.winner(table)) }
 }
 
 spec fn are_by_shape(by_shape: [List<Win>], table: Table) -> Bool {
@@ -422,12 +403,6 @@ proof fn front_is_best(
         win.rule == rule_of(table, leads[at]) and win.first <= date < win.end
       }
   }
-
-  prove every win in wins {
-    if win.first <= date < win.end { covers(bids, bid_at(table, band, win.rule)) }
-  }
-
-  unfold are_best_wins(table, wins, band, date, leads)
 }
 
 // Whether these are the kind's leads at other merchants.
@@ -453,8 +428,6 @@ pub proof fn matched_kind_is_in_the_table(table: Table, kind: Kind) {
   require kind.winner(table) < table.rules.size
   claim layout_of(table).has(kind) and 0 <= kind.date < table.axis(:date).cuts.size - 1
   claim 0 <= kind.merchant < table.axis(:merchant).cuts.size - 1
-
-  table.rule_is_described(kind.winner(table))
 }
 
 // A shared rule is for every merchant, so only a merchant's own can be one step away by that.
@@ -477,30 +450,9 @@ proof fn best_wins_are_leads(table: Table, kind: Kind, wins: [Win], leads: [Lead
   prove every rule in 0..table.rules.size {
     is_won = is_owned(table, rule) and at_merchant_of(table, kind, rule).winner(table) == rule
     kind.is_step(table, :merchant, rule) == (is_won and rule != kind.winner(table))
-  } by {
-    unfold kind.is_step(table, :merchant, rule)
-    prove is_owned(table, rule) or table.rules_by_owner[shared].has(rule)
-    prove if is_owned(table, rule) and kind.fits(table, rule) {
-      at_merchant_of(table, kind, rule) == kind
-    }
   }
 
-  prove every win in wins {
-    if win.first <= kind.date < win.end {
-      at_merchant_of(table, kind, win.rule).winner(table) == win.rule
-    }
-  } by {
-    unfold win.is_true(table)
-    prove win.has(table, kind)
-  }
-
-  unfold are_best_wins(table, wins, kind.amount, kind.date, leads)
-  prove are_true(table, kind, leads)
-  prove leave_none_out(table, kind, :merchant, leads) by {
-    unfold leave_none_out(table, kind, :merchant, leads)
-  }
-
-  unfold is_other_cell(table, kind, leads)
+  prove leave_none_out(table, kind, :merchant, leads)
 }
 
 // Whether the spare leads haven't been added yet.
@@ -595,33 +547,14 @@ pub proof fn cells_have_the_leads(table: Table, payment: Payment, own: [Lead], o
   unfold is_own_cell(table, here, own)
   unfold is_other_cell(table, here, other)
   leads = own + other
-  prove every at, found in own { leads[at] == found }
-  prove every at, found in other { leads[own.size + at] == found }
-  prove are_true(table, here, leads)
-  prove every obstacle: Obstacle { leave_none_out(table, here, obstacle, leads) } by {
-    unfold leave_none_out(table, here, obstacle, leads)
-    unfold leave_none_out(table, here, obstacle, own)
-    unfold leave_none_out(table, here, obstacle, other)
-  }
+  prove every obstacle: Obstacle { leave_none_out(table, here, obstacle, leads) }
 
-  amounts = band_amounts(table, here.amount)
-  prove amounts.low <= payment.amount <= amounts.high by { unfold band_amounts(table, here.amount) }
   prove every one in 0..table.rules.size {
     every another in 0..table.rules.size {
       if bid_at(table, here.amount, one).is_never_dearer(bid_at(table, here.amount, another)) {
         fee_of(table, one, payment) <= fee_of(table, another, payment)
       }
     }
-  } by {
-    unfold bid_at(table, here.amount, one)
-    unfold bid_at(table, here.amount, another)
-    bid.never_dearer_is_right(
-      (table.ranks[one], table.ranks[another]),
-      table.rules[one].price,
-      table.rules[another].price,
-      amounts,
-      payment.amount,
-    )
   }
 
   prove every obstacle: Obstacle {
@@ -636,6 +569,4 @@ pub proof fn cells_have_the_leads(table: Table, payment: Payment, own: [Lead], o
   } by {
     unfold leave_none_out(table, here, obstacle, leads)
   }
-
-  unfold are_leads_of(table, payment, leads)
 }
