@@ -12,7 +12,9 @@ None.
 3. A payment's installments add up to the payment, to the centavo.
 4. A fee is never below its rule's minimum or above its cap.
 5. A cheaper rate is only shown if it really costs less, and changing that one thing would get it.
-6. No payment is skipped. A file with a bad row is refused whole, with that row's line.
+   No rule that the same kind of change would get is cheaper, and none is missed.
+6. No payment is skipped or read twice. A file with a bad row is refused whole, with that row's
+   line.
 7. Every value that "it needs" names really gets the payment that row's cheaper rule.
 8. No value nearer to the payment's own gets it that rule, and neither does the value just past the
    run's far end.
