@@ -98,6 +98,11 @@ test "a refund, a decimal comma or a stray quote is refused" {
   expect refusal("{header}\na\",2026-01-01,debit,acme,1,1,0\n", each(1, 1000)).starts_with("2: ")
 }
 
+test "so is a statement that's cut off between a CR and its LF" {
+  expect refusal("{header}\r\na,2026-01-01,debit,acme,1,1,0\r", each(1, 1000))
+    == "2: a CR isn't followed by an LF"
+}
+
 test "an unusual row after a batch of ordinary ones is read, or reported with its line" {
   rest = ",2026-01-01,debit,acme,1.00,1,0.00\n"
   start = "{header}\n{"a{rest}".repeat(512)}"
@@ -137,7 +142,7 @@ test "rows of every form are each read once, wherever pages and batches meet" (s
   var rng = random.new(seed)
   (count, variety) = ([30, 512, 513, 1100][rng.below(4)], 1 + rng.below(6))
   rows = List.filled_by(count, number => any_row(edit rng, number, variety)).join("")
-  text = "{header},note\n{rows[..rows.size - rng.below(2)]}"
+  text = "{header},note\n{if rng.below(2) == 0 { rows[..] } else { rows.trim_end() }}"
   page_bytes = text.size / (1 + rng.below(40)) + rng.below(3)
   var statement = if rng.below(2) == 0 {
     opened(text, page_bytes)
