@@ -125,6 +125,43 @@ test "a file that's rewritten is read again, and rows that are added are left" {
   expect read_from(edit statement).map(((_, labels)) => labels[0]).join("") == expected
 }
 
+// Rows of one width, each with its position as its id.
+fn with_fees(fees: [Int]) -> Text {
+  var text = "{header}\n"
+  for at, fee in fees {
+    text.add("{at.zero_pad(3)},2026-01-01,debit,acme,1.00,1,0.0{fee}\n")
+  }
+
+  text
+}
+
+fn rewrite(text: [u8]) {
+  file = io.open_to_write("payments.csv")
+  file.resize(0)
+  file.add(text)
+}
+
+// Reads the fees, and rewrites the file just before this page is read.
+fn fees_read_around(edit statement: Statement, page: Int, text: [u8]) -> List<Int> {
+  statement.fold(
+    contract(),
+    List<Int>(),
+    stretch => {
+      if stretch.first <= page < stretch.end { rewrite(text) }
+      var fees = List<Int>()
+      stretch.each_batch(rows => for sale in rows.batch().payments() { fees.push(sale.charged) })
+      fees
+    },
+    (edit all, take fees) => all.append(fees),
+  )
+}
+
+test "a file whose fees are corrected is read again, even if it also gains a row" {
+  corrected = List.filled(401, 1)
+  var statement = opened(with_fees(List.filled(200, 9) + List.filled(200, 1)), 2000)
+  expect fees_read_around(edit statement, 2, with_fees(corrected)) == corrected
+}
+
 // A row in one of the forms that the vector code takes, or leaves to the CSV library.
 fn any_row(edit rng: Rng, number: Int, variety: Int) -> Text {
   rest = ",2026-01-01,debit,acme,{money.amount_text(number)},1,0.00"

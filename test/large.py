@@ -323,8 +323,9 @@ def check_reading():
             return header + child.stdout.read(), child.stderr.read(), child.wait()
 
     assert print_while("ab", b"last\n") == (piped.stdout, b"", 0)
-    for rewritten in [whole[:1000], whole.replace(b"\np", b"\npp")]:
-        _, message, code = print_while("wb", rewritten)
+    corrected = whole[:-10_000].replace(b"\np", b"\nq") + whole[-10_000:] + b"last\n"
+    for change in [("wb", whole[:1000]), ("wb", whole.replace(b"\np", b"\npp")), ("r+b", corrected)]:
+        _, message, code = print_while(*change)
         assert code == 3 and message.startswith(b"cardfees: the output is incomplete: "), message
 
 
