@@ -1,5 +1,6 @@
 import random { Rng }
-import system { FakeDisk }
+import system { FakeDisk, FakeStdout }
+import ./export
 import ./money
 import ./rules { Payment }
 
@@ -160,6 +161,52 @@ test "a file whose fees are corrected is read again, even if it also gains a row
   corrected = List.filled(401, 1)
   var statement = opened(with_fees(List.filled(200, 9) + List.filled(200, 1)), 2000)
   expect fees_read_around(edit statement, 2, with_fees(corrected)) == corrected
+}
+
+// A statement's fees before and after a few edits, each of which may be anywhere.
+fn any_versions(edit rng: Rng) -> (List<Int>, List<Int>) {
+  before: List<Int> = List.filled_by(20 + rng.below(300), _ => rng.below(10))
+  var after = before
+  for _ in 0..1 + rng.below(4) {
+    at = rng.below(after.size)
+    match rng.below(4) {
+      0 => after[at] = rng.below(10)
+      1 => after.insert(at, rng.below(10))
+      2 => _ = after.remove(at)
+      else => after.push(rng.below(10))
+    }
+  }
+
+  (before, after)
+}
+
+test "however a file changes while it's read, the payments are those of one version" (seed: u32) {
+  var rng = random.new(seed)
+  (before, after) = any_versions(edit rng)
+  var statement = opened(with_fees(before), 500)
+  page = rng.below(statement.page_count())
+  expect [before, after].has(fees_read_around(edit statement, page, with_fees(after)))
+}
+
+// What `lines` prints if the file gets this text once it's been checked, and whether it says that
+// that's complete.
+fn printed_around(text: [u8], later: [u8]) -> (List<u8>, Bool) {
+  var statement = opened(text, 500)
+  statement.check(contract())
+  if later != text { rewrite(later) }
+  with Stdout, Console = FakeStdout.new() {
+    export.print(:lines, statement, contract()) catch _ { return (Stdout.out, false) }
+    (Stdout.out, true)
+  }
+}
+
+test "however a file changes once it's checked, only what was checked is printed" (seed: u32) {
+  var rng = random.new(seed)
+  (before, after) = any_versions(edit rng)
+  (whole, _) = printed_around(with_fees(before), with_fees(before))
+  (printed, is_complete) = printed_around(with_fees(before), with_fees(after))
+  expect whole.starts_with(printed) and is_complete == (printed == whole)
+  if after.first_items(before.size) == before { expect is_complete }
 }
 
 // A row in one of the forms that the vector code takes, or leaves to the CSV library.
