@@ -18,6 +18,7 @@ None.
 7. Every value that "it needs" names really gets the payment that row's cheaper rule.
 8. No value nearer to the payment's own gets it that rule, and neither does the value just past the
    run's far end.
+9. An answer is for one version of the statement, and never mixes two.
 
 ## Other rules that a user would notice
 
@@ -49,5 +50,6 @@ None.
 - In CSV output, a cell that a spreadsheet could run as a formula gets a `'` before it, and a row with
   a negative number is quoted.
 - Rows that are added to a statement after it's opened are left out. One that's rewritten while it's
-  being checked is read again. If that happens once CSV is being printed, the command says that its
-  output is incomplete, and exits with 3.
+  being checked is read again, with any rows that it has by then, and so is one with a page that ends
+  inside quotes. Once CSV is being printed, a change to a row that's still to come makes the command
+  say that its output is incomplete, and exit with 3.

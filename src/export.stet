@@ -36,7 +36,6 @@ pub fn print(format: Format, statement: Statement, contract: Contract) {
     () => Worker { cursor: Cursor.new(statement, contract), audit: Audit.new(catalog) },
     (edit worker, page, edit out) => worker.write_page(page, job, edit out),
   )
-  statement.fail_if_changed()
 }
 
 // What all the cores share. The last of the rules' names is for no rule, and isn't plain.

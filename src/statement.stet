@@ -1,5 +1,6 @@
 // Reads a settlement statement from CSV, a page at a time and on all cores.
 import cores
+import crc
 import io
 import ./page { Column, Reader, Rows }
 import ./rule_file { Contract }
@@ -16,15 +17,15 @@ const usual_row_bytes = 64
 const most_pages_in_stretch = 16
 const fewest_stretches = 32
 
-// A file that has grown counts as added to if this much of its old end is still in place.
-const tail_bytes = 4096
-
 pub type Statement {
   pub readonly header: Header,
   source: Source,
   marks: List<Size>,
   page_bytes: Size,
-  opened_as: (io.Stat, List<u8>)?,  // A file's details and its last bytes, to tell if it changes.
+
+  // Those of a file's pages when it was opened. Its size and time can't tell whether it's been
+  // rewritten since, or only added to.
+  checksums: List<u64> = [],
 }
   claim @marks.size >= 2 and @marks.last() == @source.size()
 
@@ -33,7 +34,7 @@ spec fn Statement.pages(self, contents: [u8], first: Int, end: Int) -> [u8] {
   @source.pages(contents, @marks.get(first) else 0, @marks.get(end) else 0)
 }
 
-// Only a pipe, which can't be read twice, or a file of one page is held in memory.
+// A pipe, a file of one page and one that's being written are held in memory.
 pub fn open(path: Path, page_bytes: Size = default_page_bytes) -> Statement {
   file = io.open(path)
   stat = file.stat()
@@ -41,20 +42,16 @@ pub fn open(path: Path, page_bytes: Size = default_page_bytes) -> Statement {
     return of_bytes(file.read_all(), page_bytes)
   }
 
-  source = Source.file(file, stat.size)
-  tail = source.bytes(max(stat.size - tail_bytes, 0), stat.size)
-  Statement.new(source, page_bytes, (stat, tail))
+  var statement = Statement.new(:file(file, stat.size), page_bytes)
+  statement.take_checksums(stat) catch io.Error { reason: :changed, .. } { statement.read_whole() }
+  statement
 }
 
 pub fn of_bytes(take bytes: List<u8>, page_bytes: Size) -> Statement {
-  Statement.new(:memory(bytes), page_bytes, none)
+  Statement.new(:memory(bytes), page_bytes)
 }
 
-fn Statement.new(
-  take source: Source,
-  page_bytes: Size,
-  take opened_as: (io.Stat, List<u8>)?,
-) -> Statement {
+fn Statement.new(take source: Source, page_bytes: Size) -> Statement {
   (first_row, marks) = source.divide(page_bytes)
   var found: Header? = none
   sheet.each_row(first_row, cells => {
@@ -62,20 +59,38 @@ fn Statement.new(
   })
 
   header = found else fail BadFile { line: 1, message: "the header is missing" }
-  Statement { header, source, marks, page_bytes, opened_as }
+  Statement { header, source, marks, page_bytes }
 }
 
 pub fn Statement.page_count(self) -> Size { @marks.size - 1 }
 
 pub fn Statement.rough_payment_count(self) -> Size { @source.size() / usual_row_bytes }
 
-// Rows that were added after the file was opened are never read, so they don't count as a change.
-pub fn Statement.fail_if_changed(self) {
-  if @source is :file(file, size) and @opened_as is some((before, tail)) {
-    now = file.stat()
-    was_added_to = now.size > size and @source.bytes(size - tail.size, size) == tail
-    if now != before and not was_added_to { fail file.error(:changed) }
-  }
+fn checksum(page: [u8]) -> u64 { crc.crc64(0, page) }
+
+// Fails if the file no longer has the details that it was opened with.
+fn Statement.take_checksums(edit self, opened_as: io.Stat) {
+  by_stretch = cores.map(stretches_of(@page_count()), ((first, end)) => {
+    var buffer = List<u8>(), checksums = List<u64>()
+    for page in first..end {
+      (from, to) = @source.read_page(@marks[page], @marks[page + 1], edit buffer)
+      checksums.push(checksum(buffer[from..to]))
+    }
+
+    checksums
+  })
+
+  if @source is :file(file, _) and file.stat() != opened_as { fail file.error(:changed) }
+  @checksums = by_stretch.flatten()
+}
+
+fn Statement.fail_if_changed(self, index: Size, page: [u8]) {
+  if @source is :file(file, _) and checksum(page) != @checksums[index] { fail file.error(:changed) }
+}
+
+fn Statement.read_whole(edit self) {
+  :file(file, _) = @source else panic("a statement in memory is read at the first try")
+  self = of_bytes(file.read_all(), @page_bytes)
 }
 
 // A failure whose line is counted from `start`, which is where its page does.
@@ -89,6 +104,7 @@ fn Statement.with_page(
   read: fn([u8], Size) fails BadFile,
 ) {
   (start, end) = @source.read_page(@marks[index], @marks[index + 1], edit buffer)
+  @fail_if_changed(index, buffer[start..end])
   read(buffer[start..], end - start) catch problem {
     has_odd_quotes = buffer[start..end].count(byte => byte == '"') % 2 == 1
     fail BadPage { start: @marks[index] + start, problem, has_odd_quotes }
@@ -176,9 +192,7 @@ pub fn Statement.fold<T: Copy + Owned>(
 ) -> T {
   loop {
     if @try_fold(contract, initial, work, add) is some(total) { return total }
-
-    :file(file, _) = @source else panic("a statement in memory is read at the first try")
-    self = of_bytes(file.read_all(), @page_bytes)
+    @read_whole()
   }
 }
 
@@ -201,12 +215,9 @@ fn Statement.try_fold<T: Copy + Owned>(
       (edit total, take part) => add(edit total, part),
     ) catch BadPage(bad) {
       if bad.has_odd_quotes and @source is :file(_, _) { return none }
-
-      @fail_if_changed()
       fail BadFile { ..bad.problem, line: bad.problem.line + @source.lines_before(bad.start) }
     }
 
-    @fail_if_changed()
     some(total)
   } catch io.Error { reason: :changed, .. } {
     none

@@ -163,6 +163,13 @@ test "a file whose fees are corrected is read again, even if it also gains a row
   expect fees_read_around(edit statement, 2, with_fees(corrected)) == corrected
 }
 
+test "checksums aren't kept if the file changed before they were all taken" {
+  var statement = opened(with_fees([1, 2, 3]), 20)
+  opened_as = io.open("payments.csv").stat()
+  rewrite(with_fees([4, 5, 6, 7]))
+  expect statement.take_checksums(opened_as) fails io.Error { reason: :changed, .. }
+}
+
 // A statement's fees before and after a few edits, each of which may be anywhere.
 fn any_versions(edit rng: Rng) -> (List<Int>, List<Int>) {
   before: List<Int> = List.filled_by(20 + rng.below(300), _ => rng.below(10))
