@@ -216,6 +216,12 @@ test "however a file changes once it's checked, only what was checked is printed
   if after.first_items(before.size) == before { expect is_complete }
 }
 
+test "a fee that was half written when the file was opened isn't taken for the whole" {
+  text = with_fees([1, 2, 3])
+  var statement = opened(text.bytes[..text.size - 2], 50)
+  expect fees_read_around(edit statement, 0, text) == [1, 2, 3]
+}
+
 // A row in one of the forms that the vector code takes, or leaves to the CSV library.
 fn any_row(edit rng: Rng, number: Int, variety: Int) -> Text {
   rest = ",2026-01-01,debit,acme,{money.amount_text(number)},1,0.00"
