@@ -222,6 +222,30 @@ test "a fee that was half written when the file was opened isn't taken for the w
   expect fees_read_around(edit statement, 0, text) == [1, 2, 3]
 }
 
+test "wherever a writer has got to, only whole rows become payments" {
+  (fees, row_bytes) = ([1, 2, 3, 4], 38)
+  text = with_fees(fees).bytes
+  first = text.size - row_bytes - each(0..row_bytes)
+  later = first + each(1..=row_bytes)
+  var statement = opened(text[..first], 50)
+  rewrite(text[..later])
+  read = read_from(edit statement) catch io.Error { reason: :changed, .. } {
+    expect text[later - 1] != '\n'
+    return
+  }
+
+  expect read.size >= text[..first].count(byte => byte == '\n') - 1
+  expect read.map(((payment, _)) => Int(payment.charged)) == fees.first_items(read.size)
+}
+
+test "a half-written fee isn't printed, but a row that only lacked its line break is" {
+  text = with_fees([1, 2, 3]).bytes
+  (whole, _) = printed_around(text, text)
+  missing = each(1, 2, 4)
+  (printed, is_complete) = printed_around(text[..text.size - missing], text)
+  expect whole.starts_with(printed) and is_complete == (missing == 1)
+}
+
 // A row in one of the forms that the vector code takes, or leaves to the CSV library.
 fn any_row(edit rng: Rng, number: Int, variety: Int) -> Text {
   rest = ",2026-01-01,debit,acme,{money.amount_text(number)},1,0.00"
