@@ -53,3 +53,5 @@ None.
   being checked is read again, with any rows that it has by then, and so is one with a page that ends
   inside quotes. Once CSV is being printed, a change to a row that's still to come makes the command
   say that its output is incomplete, and exit with 3.
+- The last row needs no line break, but one that's seen to go on counts as a change. A statement that
+  has changed its size, and has no last line break when it's read again, is refused.

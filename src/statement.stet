@@ -34,13 +34,11 @@ spec fn Statement.pages(self, contents: [u8], first: Int, end: Int) -> [u8] {
   @source.pages(contents, @marks.get(first) else 0, @marks.get(end) else 0)
 }
 
-// A pipe, a file of one page and one that's being written are held in memory.
+// Only a pipe, which can't be read twice, or a file that's being written is held in memory.
 pub fn open(path: Path, page_bytes: Size = default_page_bytes) -> Statement {
   file = io.open(path)
   stat = file.stat()
-  if stat.kind is not :file or stat.size <= page_bytes {
-    return of_bytes(file.read_all(), page_bytes)
-  }
+  if stat.kind is not :file { return of_bytes(file.read_all(), page_bytes) }
 
   var statement = Statement.new(:file(file, stat.size), page_bytes)
   statement.take_checksums(stat) catch io.Error { reason: :changed, .. } { statement.read_whole() }
@@ -85,12 +83,24 @@ fn Statement.take_checksums(edit self, opened_as: io.Stat) {
 }
 
 fn Statement.fail_if_changed(self, index: Size, page: [u8]) {
-  if @source is :file(file, _) and checksum(page) != @checksums[index] { fail file.error(:changed) }
+  :file(file, size) = @source else return
+
+  // The last row needs no line break, but it was only half written if it's gone on since.
+  has_gone_on = ends_inside_a_line(page)
+    and file.read_exact(size, 1) is some(next)
+    and next[0] is not '\r' | '\n'
+  if has_gone_on or checksum(page) != @checksums[index] { fail file.error(:changed) }
 }
 
+fn ends_inside_a_line(text: [u8]) -> Bool { text.last() is some(last) and last != '\n' }
+
 fn Statement.read_whole(edit self) {
-  :file(file, _) = @source else panic("a statement in memory is read at the first try")
-  self = of_bytes(file.read_all(), @page_bytes)
+  :file(file, size) = @source else panic("a statement in memory is read at the first try")
+  bytes = file.read_all()
+
+  // Whoever has been writing the file may be in the middle of a row.
+  if bytes.size != size and ends_inside_a_line(bytes) { fail file.error(:changed) }
+  self = of_bytes(bytes, @page_bytes)
 }
 
 // A failure whose line is counted from `start`, which is where its page does.
