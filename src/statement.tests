@@ -111,6 +111,11 @@ test "an unusual row after a batch of ordinary ones is read, or reported with it
   expect refusal("{start}b{rest}{rest}", 100_000) == "515: id is empty"
 }
 
+test "a byte-order mark after the header is part of its cell, however the statement ends" {
+  row = "\u{feff}a,2026-01-01,debit,acme,1.00,1,0.00"
+  expect ids("{header}\n{row}{each("\n", "")}", 1000) == ["\u{feff}a"]
+}
+
 test "a header or a row may be longer than many pages" {
   (long, rest) = ("x".repeat(5000), ",2026-01-01,debit,acme,1.00,1,0.00,\n")
   expect ids("{header},{long}\na{rest}{long}{rest}b{rest}", each(300, 6000)) == ["a", long, "b"]
