@@ -1,3 +1,4 @@
+import csv
 import random { Rng }
 import system { FakeDisk, FakeStdout }
 import ./export
@@ -278,4 +279,22 @@ test "rows of every form are each read once, wherever pages and batches meet" (s
 
   expect read_from(edit statement).map(((payment, labels)) => (labels[0], Int(payment.amount)))
     == List.filled_by(count, number => ("{number}", Int(number)))
+}
+
+// A cell of the kind that one reader might trim, unquote or skip, and another keep.
+fn any_label(edit rng: Rng) -> Text {
+  pieces = ["", "", "", " ", "\t", "\u{b}", "\u{c}", "\0", "#", "\u{a0}", "\u{feff}", "é"]
+  label = "{pieces[rng.below(pieces.size)]}x{pieces[rng.below(pieces.size)]}"
+  if rng.below(4) == 0 { "\"{label}{["", ",", "\n", "\"\""][rng.below(4)]}\"" } else { label }
+}
+
+test "wherever pages start, the names are those of one reading of the whole file" (seed: u32) {
+  var rng = random.new(seed), text = "card,id,date,amount,installments,fee,merchant"
+  for _ in 0..rng.below(20) {
+    text.add(["\n", "\r\n", "\n\n"][rng.below(3)])
+    text.add("{any_label(edit rng)},{any_label(edit rng)},2026-01-01,1,1,0,{any_label(edit rng)}")
+  }
+
+  expect read_all(text, 1 + rng.below(200)).map(((_, labels)) => labels)
+    == csv.rows(text, ',')[1..].map(row => [1, 0, 6].map(column => Text(row[column].trim())))
 }
