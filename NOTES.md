@@ -29,7 +29,7 @@ None.
 - A statement has no refunds. A negative amount or fee is refused.
 - The first installments take the odd centavos, one each.
 - Names of card types and merchants are compared exactly, with their case. Spaces around any cell are
-  dropped.
+  dropped, but not no-break spaces. A byte-order mark is only dropped at the start of a file.
 - Each row of the statement is one whole payment. An id is only a label, so a repeated one isn't
   refused or reported.
 - A rule's name can't be repeated. An unknown column in the rule table is refused, since it may be a

@@ -97,18 +97,18 @@ fn Reader.each_plain_batch(edit self, page: [u8], from: Size, visit: fn(Rows)) {
   claim if succeeds { @visited == old @visited + page[from..] }
 
   // The library gets just the rest of the page, and no row is left in a batch that isn't visited.
-  claim before sheet.each_row(rest, _) { rest == page[from..] or rest == "\n" + page[from..] }
+  claim before sheet.each_row(rest, _) { rest == "\n" + page[from..] }
   claim if succeeds { sheet.each_row.calls.size == 1 and @parsed.batch.size == 0 }
 
-  // Starting at the last row's LF keeps the next bytes from being taken for a byte-order mark.
-  start = max(from - 1, 0)
+  // The library drops a byte-order mark that starts its text, and skips a blank line.
+  text = concat(["\n", page[from..]])
   var labels = List<u8>()
   @parsed.batch.size = 0
-  sheet.each_row(page[start..], cells => {
+  sheet.each_row(text, cells => {
     @add_row(cells, edit labels)
     if @parsed.batch.size == lanes { hand_on(edit @parsed, edit labels, visit) }
   }) catch e {
-    fail BadFile { ..e, line: e.line + page[..start].count(byte => byte == '\n') }
+    fail BadFile { ..e, line: e.line - 1 + page[..from].count(byte => byte == '\n') }
   }
 
   if @parsed.batch.size > 0 { hand_on(edit @parsed, edit labels, visit) }
