@@ -2,7 +2,23 @@
 
 ## Open questions about the spec
 
-None.
+1. **Should a statement have to end with a line break?** Today it needn't, as in any CSV. So one that
+   was cut off inside its last fee is read without warning: 27.90 cut to 2 is an undercharge of 25.90.
+   Requiring the line break would catch that, and refuse some good files. Only a count or a total from
+   the acquirer would catch a file that's cut between rows.
+2. **Should a repeated id be reported?** Today it isn't, so a payment that's billed on two rows is
+   "correct" twice, and `report` exits with 0. Reporting it means keeping every id in memory.
+3. **Should names that look alike match?** Today "Loja" isn't "loja", and "São" differs from the same
+   word with a combining accent or a no-break space after it. Such a payment gets the general rule
+   instead of its merchant's, so an overcharge can pass as correct. The alternative is to fold names,
+   which could join two merchants.
+4. **Should a cell be allowed to hold line breaks?** Today it may, as in any CSV. So if two rows each
+   have a lone `"` as their last cell, in a column that's ignored, the rows after the first and up to
+   the second become part of that cell, and aren't checked. Refusing line breaks would catch that.
+5. **Should refunds be read?** Today one negative amount or fee has the whole statement refused.
+6. **Should the report limit its unmatched payments?** Today it lists them all, and pads each column to
+   its widest cell. One id of 10,000 letters among 100,000 of them takes 3 GB. The alternative is to
+   apply `--top`, and leave the full list to `lines`.
 
 ## Rules that must always hold
 
