@@ -205,3 +205,92 @@ test "bad input prints nothing but the reason, and exits with 2" with scenarios 
     expect run_command("lines rules.csv").exit_code == 2
   })
 }
+
+const rules_header = "rule,from,to,card,merchant,min_amount,max_amount,"
+  + "min_installments,max_installments,percent,min_fee,max_fee"
+
+const noted_payments_header = "id,date,card,merchant,amount,installments,fee,note"
+const one_rule = "{rules_header}\nall,,,,,,,,,2,,\n"
+
+fn run_on(command: Str, rules: Str, payments: Str) -> CommandResult {
+  write_file("rules.csv", rules)
+  write_file("payments.csv", payments)
+  run_command("{command} rules.csv payments.csv")
+}
+
+fn expect_line_break_refused(rules: Str, payments: Str, place: Str) {
+  reason = "a quote isn't closed on its line, and no cell may hold a line break"
+  for command in ["report", "lines", "installments", "cheaper"] {
+    expect run_on(command, rules, payments)
+      == CommandResult { exit_code: 2, stderr: "cardfees: {place}: {reason}\n" }
+  }
+}
+
+test "two ditto marks can't hide the payments between them" with scenarios {
+  payments = """
+    {noted_payments_header}
+    p1,2026-01-05,debit,loja,100.00,1,2.00,counter
+    p2,2026-01-05,debit,loja,100.00,1,2.00,"
+    p3,2026-01-06,debit,loja,100.00,1,9.00,online
+    p4,2026-01-06,debit,loja,100.00,1,9.00,"
+
+    """
+  with_example(() => expect_line_break_refused(one_rule, payments, "payments.csv, line 3"))
+}
+
+test "two ditto marks can't hide a rule" with scenarios {
+  rules = """
+    {rules_header},note
+    promo,2025-11-01,2025-12-31,,,,,,,0.5,,,contract 12
+    debit,,,debit,,,,,,1,,,"
+    credit,,,credit,,,,,,2,,,"
+    other,,,,,,,,,3,,,
+
+    """
+  payments = "{payments_header}p1,2026-01-05,credit,loja,100.00,1,3.00\n"
+  with_example(() => expect_line_break_refused(rules, payments, "rules.csv, line 3"))
+}
+
+test "a CRLF or a CR in a cell is refused, with the line on which its row begins" with scenarios {
+  with_example(() => {
+    rows = "p1,2026-01-05,credit,loja,100.00,2,2.00\r\n\r\n"
+      + "p2,2026-01-05,credit,\"loja\r\nazul\",100.00,2,2.00\r\n"
+    expect_line_break_refused(
+      one_rule,
+      "{payments_header.trim()}\r\n{rows}",
+      "payments.csv, line 4",
+    )
+    expect_line_break_refused(
+      one_rule,
+      "{noted_payments_header}\np1,2026-01-05,debit,loja,100.00,1,2.00,\"a\rb\"\n",
+      "payments.csv, line 2",
+    )
+  })
+}
+
+test "quoted commas, doubled quotes, blank lines and CRLF between rows are read" with scenarios {
+  rules = [
+    "{rules_header},note",
+    `bakery,,,,padaria,,,,,1,,,"contract 12, clause 3"`,
+    `all,,,,,,,,,2,,,""""`,
+    "",
+  ]
+  payments = [
+    noted_payments_header,
+    `p1,2026-01-05,debit,padaria,100.00,1,1.00,""""`,
+    "",
+    `p2,2026-01-05,debit,PADARIA,100.00,1,2.00,"a, b"`,
+    `p3,2026-01-06,debit,"loja, azul",100.00,1,9.00,""""`,
+  ]
+  with_example(() => {
+    expect run_on("lines", rules.join("\r\n"), payments.join("\r\n")) == CommandResult {
+      stdout: """
+        id,status,rule,amount,charged,due,difference,cause,rule_used
+        p1,correct,bakery,100.00,1.00,1.00,0.00,,
+        p2,correct,all,100.00,2.00,2.00,0.00,,
+        p3,overcharged,all,100.00,9.00,2.00,7.00,unexplained,
+
+        """,
+    }
+  })
+}
