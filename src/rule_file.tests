@@ -1,3 +1,6 @@
+import random
+import ./samples
+
 const header = "rule,from,to,card,merchant,min_amount,max_amount,"
   + "min_installments,max_installments,percent,min_fee,max_fee"
 
@@ -58,4 +61,20 @@ test "a bad rule is refused, with its line" {
     == "2: percent is \"\", which isn't a number from 0 to 100, with up to four decimals"
   expect refusal_of_row("\"a,,,,,,,,,1,,") == "2: a quote isn't closed"
   expect refusal(concat([header, "\ncart", [0xe3], "o,,,,,,,,,1,,"])) == "2: isn't UTF-8"
+}
+
+test "each line is one rule, or the first that isn't is refused" (seed: u32) {
+  var rng = random.new(seed), text = "{header},note"
+  names = List.filled_by(rng.below(8), number => "r{number}")
+  for name in names {
+    text.add(["\n", "\r\n", "\n\n"][rng.below(3)])
+    text.add("{name},,,,,,,,,1,,,{samples.any_note(edit rng, 4)}")
+  }
+
+  match samples.first_broken_line(text) {
+    some(line) => { expect refusal(text).starts_with("{line}: ") }
+    none => {
+      expect read(text).table.rules.map(rule => rule.name) == names
+    }
+  }
 }

@@ -1,4 +1,6 @@
-// Rules and payments from a small world, where limits meet and rules overlap all the time.
+// Rules and payments from a small world, where limits meet and rules overlap all the time, and
+// notes for their rows.
+import csv
 import random { Rng }
 import ./money
 import ./price { Price }
@@ -79,4 +81,22 @@ pub fn any_payments(edit rng: Rng, count: Size) -> List<Payment> {
     installments: any_value(edit rng, :installments),
     charged: rng.below(30),
   })
+}
+
+// A row's last cell, as it's written in a file. Most are whole, and the rest have stray quotes or
+// line breaks, which two rows may pair up.
+pub fn any_note(edit rng: Rng, rarity: Int) -> Str {
+  whole = ["", "x", `"a,b"`, `""`, `""""`]
+  stray = [`"`, `"`, `"a`, `a"`, `"""`, `"a"b`, "\"a\nb\"", "\"\r\n\"", "\"a\rb\"", "\"\r\""]
+  if rng.below(rarity) == 0 { stray[rng.below(stray.size)] } else { whole[rng.below(whole.size)] }
+}
+
+// The first line that isn't blank or one whole row, when it's read by itself.
+pub fn first_broken_line(text: Str) -> Int? {
+  at = try text.lines().find_where(line => {
+    _ = csv.rows(line, ',') catch _ { return true }
+    line.has('\r')
+  })
+
+  at + 1
 }

@@ -4,6 +4,7 @@ import system { FakeDisk, FakeStdout }
 import ./export
 import ./money
 import ./rules { Payment }
+import ./samples
 
 const header = "id,date,card,merchant,amount,installments,fee"
 
@@ -50,11 +51,17 @@ fn ids(text: [u8], page_bytes: Size) -> List<Text> {
   read_all(text, page_bytes).map(((_, labels)) => labels[0])
 }
 
-// Checking a statement has to say just what reading it does.
+// Checking a statement has to say just what reading it does, from a file or from a pipe.
 fn refusal(text: [u8], page_bytes: Size = 1000) -> Text {
-  answers = [true, false].map(only_checks => {
+  ways = [(true, true), (true, false), (false, true), (false, false)]
+  answers = ways.map(((is_file, only_checks)) => {
     {
-      var statement = opened(text, page_bytes)
+      var statement = if is_file {
+        opened(text, page_bytes)
+      } else {
+        of_bytes(copy text, page_bytes)
+      }
+
       if only_checks { statement.check(contract()) } else { _ = read_from(edit statement) }
     } catch BadFile(e) {
       return "{e.line}: {e.message}"
@@ -63,7 +70,7 @@ fn refusal(text: [u8], page_bytes: Size = 1000) -> Text {
     "accepted"
   })
 
-  expect answers[0] == answers[1]
+  expect answers.all(answer => answer == answers[0])
   answers[0]
 }
 
@@ -297,4 +304,25 @@ test "wherever pages start, the names are those of one reading of the whole file
 
   expect read_all(text, 1 + rng.below(200)).map(((_, labels)) => labels)
     == csv.rows(text, ',')[1..].map(row => [1, 0, 6].map(column => Text(row[column].trim())))
+}
+
+test "each line is one payment, or the first that isn't is refused" (seed: u32) {
+  var rng = random.new(seed)
+  count = [3, 30, 600][rng.below(3)]
+  (rarity, endings) = (1 + rng.below(count), ["\n", "\r\n", "\n\n"][..1 + rng.below(3)])
+  var text = "{header},{samples.any_note(edit rng, 20)}"
+  for number in 0..count {
+    text.add(endings[rng.below(endings.size)])
+    text.add("{number},2026-01-01,debit,acme,1.00,1,0.00,{samples.any_note(edit rng, rarity)}")
+  }
+
+  text.add(["", "\n"][rng.below(2)])
+  page_bytes = 1 + text.size / (1 + rng.below(20))
+  line = samples.first_broken_line(text) else {
+    expect ids(text, page_bytes) == List.filled_by(count, number => "{number}")
+    return
+  }
+
+  expect refusal(text, page_bytes).starts_with("{line}: ")
+  expect refusal(text, page_bytes) == refusal(text, text.size)
 }

@@ -8,8 +8,9 @@ spec fn is_quoted(text: [u8], at: Int) -> Bool {
   0 <= at < text.size and is_quoted(text, at - 1) != (text[at] == '"')
 }
 
+// Quotes can hide a comma, but never the end of a line.
 spec fn is_separator(text: [u8], at: Int) -> Bool {
-  text.get(at) is some(',' | '\n') and not is_quoted(text, at)
+  text.get(at) == '\n' or (text.get(at) == ',' and not is_quoted(text, at))
 }
 
 // Whether these are the first `count` cells and the start of the next, with no other separator
