@@ -12,11 +12,8 @@
    word with a combining accent or a no-break space after it. Such a payment gets the general rule
    instead of its merchant's, so an overcharge can pass as correct. The alternative is to fold names,
    which could join two merchants.
-4. **Should a cell be allowed to hold line breaks?** Today it may, as in any CSV. So if two rows each
-   have a lone `"` as their last cell, in a column that's ignored, the rows after the first and up to
-   the second become part of that cell, and aren't checked. Refusing line breaks would catch that.
-5. **Should refunds be read?** Today one negative amount or fee has the whole statement refused.
-6. **Should the report limit its unmatched payments?** Today it lists them all, and pads each column to
+4. **Should refunds be read?** Today one negative amount or fee has the whole statement refused.
+5. **Should the report limit its unmatched payments?** Today it lists them all, and pads each column to
    its widest cell. One id of 10,000 letters among 100,000 of them takes 3 GB. The alternative is to
    apply `--top`, and leave the full list to `lines`.
 
@@ -35,6 +32,8 @@
 8. No value nearer to the payment's own gets it that rule, and neither does the value just past the
    run's far end.
 9. An answer is for one version of the statement, and never mixes two.
+10. In a file that's accepted, each line after the header that isn't blank is exactly one payment or
+    one rule.
 
 ## Other rules that a user would notice
 
@@ -46,6 +45,8 @@
 - The first installments take the odd centavos, one each.
 - Names of card types and merchants are compared exactly, with their case. Spaces around any cell are
   dropped, but not no-break spaces. A byte-order mark is only dropped at the start of a file.
+- A quote that's still open at the end of its line is refused as a line break in a cell, whether or
+  not a later line closes it.
 - Each row of the statement is one whole payment. An id is only a label, so a repeated one isn't
   refused or reported.
 - A rule's name can't be repeated. An unknown column in the rule table is refused, since it may be a
@@ -66,8 +67,7 @@
 - In CSV output, a cell that a spreadsheet could run as a formula gets a `'` before it, and a row with
   a negative number is quoted.
 - Rows that are added to a statement after it's opened are left out. One that's rewritten while it's
-  being checked is read again, with any rows that it has by then, and so is one with a page that ends
-  inside quotes. Once CSV is being printed, a change to a row that's still to come makes the command
-  say that its output is incomplete, and exit with 3.
+  being checked is read again, with any rows that it has by then. Once CSV is being printed, a change
+  to a row that's still to come makes the command say that its output is incomplete, and exit with 3.
 - The last row needs no line break, but one that's seen to go on counts as a change. A statement that
   has changed its size, and has no last line break when it's read again, is refused.

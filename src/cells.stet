@@ -58,7 +58,7 @@ pub simd fn Cells.find(edit self, window: [u8], size: Size) -> Bool {
   @is_tidy or @is_well_formed(window)
 }
 
-// Returns the number of commas and LFs that it found outside quotes, and how many were LFs.
+// Finds the LFs, and the commas outside quotes. Returns their number, and how many were LFs.
 inline fn Cells.find_separators(edit self, window: [u8], size: Size) -> (Size, Size) {
   require window.size >= window_bytes, size <= most_row_bytes
   claim any end in 0..=size {
@@ -89,7 +89,7 @@ inline fn Cells.find_separators(edit self, window: [u8], size: Size) -> (Size, S
 
     if untidy != 0 {
       quoted = quoted_bytes(window, at, in_quotes)
-      found &= ~quoted
+      found &= ~quoted | breaks
       in_quotes = 0 -% (quoted >> 63)
     } else {
       prove every k in at..end { window[k] > '"' or window[k] == '\n' }
@@ -149,6 +149,35 @@ inline fn store_starts(separators: u64, offset: Size, edit starts: [u16], marked
     starts[k] = u16.wrap(offset + left.trailing_zeros())
     left = masks.clear_first_set_bit(left)
   }
+}
+
+// Where the first CR or LF is that a cell would hold.
+pub simd fn first_quoted_line_break(text: [u8]) -> Size? {
+  claim if result is some(at) { is_quoted_line_break(text, at) }
+  claim every at in 0..(result else text.size) { not is_quoted_line_break(text, at) }
+
+  // This skips 64 bytes at a time, and the last few are then searched one by one.
+  var skipped: Size = 0, in_quotes = u64(0)
+  while skipped + 64 <= text.size {
+    invariant in_quotes == if is_quoted(text, skipped - 1) { u64.max_value() } else { 0 }
+    invariant every at in 0..skipped { not is_quoted_line_break(text, at) }
+
+    quoted = quoted_bytes(text, skipped, in_quotes)
+    breaks = masks.bitmask_x64(k => (text[skipped + k] == '\n') | (text[skipped + k] == '\r'))
+    if quoted & breaks != 0 { break }
+    (skipped, in_quotes) = (skipped + 64, 0 -% (quoted >> 63))
+  }
+
+  var is_inside = in_quotes != 0
+  for at in skipped..text.size {
+    invariant is_inside == is_quoted(text, at - 1)
+    invariant every done in 0..at { not is_quoted_line_break(text, done) }
+
+    if text[at] == '"' { is_inside = not is_inside }
+    if is_inside and text[at] is '\r' | '\n' { return at }
+  }
+
+  none
 }
 
 // A bit for each of 64 bytes that's inside quotes. `in_quotes` is all 1s if they start inside some.
@@ -227,6 +256,4 @@ pub inline fn Cells.each_in(self, window: [u8], column: Size, visit: fn(Int, u16
   }
 }
 
-inline fn is_padding(byte: u8) -> Bool {
-  byte <= '"' and byte is '"' | ' ' | '\t' | '\n' | 0x0c | '\r'
-}
+inline fn is_padding(byte: u8) -> Bool { byte <= '"' and byte is '"' | ' ' | '\t' | 0x0c | '\r' }

@@ -1,5 +1,6 @@
 import csv
 import random
+import ./samples
 
 // The rows that are found at the start of the text, and the bytes that they take.
 fn found_in(text: [u8], width: Size) -> (List<List<Text>>, Size)? {
@@ -23,7 +24,7 @@ fn found_in(text: [u8], width: Size) -> (List<List<Text>>, Size)? {
 
 test "quotes, spaces and CRs are dropped, and an unfinished row is left" {
   expect found_in("a,b\nc,d\ne,", 2) == ([["a", "b"], ["c", "d"]], 8)
-  expect found_in(" a b\t,\" c,\nd \"\r\n\"\",é\n", 2) == ([["a b", "c,\nd"], ["", "é"]], 22)
+  expect found_in(" a b\t,\" c, d \"\r\n\"\",é\n", 2) == ([["a b", "c, d"], ["", "é"]], 22)
 }
 
 test "anything unusual is declined" {
@@ -36,6 +37,11 @@ test "anything unusual is declined" {
     "a\"b\",c\n",
     "\"a\" ,b\n",
     "\"a\"\"\",b\n",
+    "a,\"b\nc\"\n",
+    "a,\"\nb,\"\n",
+    "a,\"\r\nb,\"\r\n",
+    "a,\"b\rc\"\n",
+    "a,\"b\r\"\n",
   )
   expect found_in(text, 2) is none
   expect found_in([0xe3, ',', 'b', '\n'], 2) is none
@@ -49,7 +55,7 @@ test "a batch ends after 512 rows, or with its window" {
 
 test "whatever is found is what the CSV library reads" (seed: u32) {
   var rng = random.new(seed), text = List<u8>()
-  choices = ["a", "some-longer-cell", "é", "", " b ", "\"c,d\"", "\"e\nf\"", "\"\"", "\u{c}\u{b}"]
+  choices = ["a", "some-longer-cell", "é", "", " b ", "\"c,d\"", "\"e f\"", "\"\"", "\u{c}\u{b}"]
   (variety, ending) = (1 + rng.below(choices.size), ["\n", "\r\n"][rng.below(2)])
   for at in 0..3 * (1 + rng.below(20)) {
     text.extend(choices[rng.below(variety)])
@@ -65,6 +71,7 @@ test "whatever is found is what the CSV library reads" (seed: u32) {
     some((rows, size)) => {
       whole = text[..size].utf8() else panic("it isn't UTF-8")
       expect rows == csv.rows(whole, ',').map(row => row.map(cell => Text(cell.trim())))
+      expect samples.first_broken_line(whole) is none
     }
     none => { expect damage > 0 }
   }

@@ -48,7 +48,7 @@ test "--top never hides a total or an unmatched payment" with scenarios {
 
 test "a name can't send control codes to the terminal" with scenarios {
   with_example(() => {
-    write_file("odd.csv", "{payments_header}\"a\nb\u{1b}[2J\",2026-01-05,gift,x,1,1,0\n")
+    write_file("odd.csv", "{payments_header}\"a\tb\u{1b}[2J\",2026-01-05,gift,x,1,1,0\n")
     expect run_command("report rules.csv odd.csv").stdout.contains("a\u{fffd}b\u{fffd}[2J")
   })
 }

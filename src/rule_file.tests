@@ -45,6 +45,8 @@ test "a bad header is refused" {
   expect refusal("rule,percent") == "1: the column from is missing"
   expect refusal("{header},card") == "1: the column card is there twice"
   expect refusal("{header},brand") == "1: the column \"brand\" isn't known"
+  expect refusal("\n{header},\"note{each("\n", "\r")}\"\n")
+    == "2: a quote isn't closed on its line, and no cell may hold a line break"
 }
 
 test "a bad rule is refused, with its line" {
@@ -59,7 +61,9 @@ test "a bad rule is refused, with its line" {
     == "2: min_installments is \"0\", which isn't a whole number from 1 to 999"
   expect refusal_of_row("a,,,,,,,,,,,")
     == "2: percent is \"\", which isn't a number from 0 to 100, with up to four decimals"
-  expect refusal_of_row("\"a,,,,,,,,,1,,") == "2: a quote isn't closed"
+  expect refusal("{header}\n\"a,,,,,,,,,1,,") == "2: a quote isn't closed"
+  expect refusal_of_row("\"a,,,,,,,,,1,,")
+    == "2: a quote isn't closed on its line, and no cell may hold a line break"
   expect refusal(concat([header, "\ncart", [0xe3], "o,,,,,,,,,1,,"])) == "2: isn't UTF-8"
 }
 

@@ -1,6 +1,7 @@
 // What the two input files have in common: rows of CSV, named columns, and the kinds of cell.
 import csv
 import time
+import ./cells { first_quoted_line_break }
 import ./installments
 import ./money { Centavos, Rate }
 
@@ -9,13 +10,31 @@ pub data BadRow { message: Text }
 
 pub data BadFile { line: Int, message: Text }
 
-// Passes on the cells of each row that isn't blank. Lines are counted from the start of `bytes`.
+// Passes on the cells of each line that isn't blank. Lines are counted from the start of `bytes`.
 pub fn each_row(bytes: [u8], visit: fn([Text]) fails BadRow) {
-  text = bytes.utf8() else fail BadFile { line: first_line_not_utf8(bytes), message: "isn't UTF-8" }
+  // The library would read on past a line break in quotes. Its text stops there instead, so it
+  // refuses that row, and for a reason that no later line can change.
+  cut = first_quoted_line_break(bytes)
+  text = bytes[..cut else bytes.size].utf8()
+    else fail BadFile { line: first_line_not_utf8(bytes), message: "isn't UTF-8" }
   var reader = csv.reader(text, ',')
-  while reader.next() catch e { fail BadFile { line: e.line, message: "{e.kind.message()}" } } {
+  while reader.next() catch e { fail bad_csv(e, is_cut: cut is not none) } {
     visit(reader.row) catch e { fail BadFile { line: reader.line, message: e.message } }
   }
+
+  if cut is not none {
+    panic("the CSV library refuses a text that ends inside quotes")
+  }
+}
+
+fn bad_csv(error: csv.ParseError, is_cut: Bool) -> BadFile {
+  message = if is_cut and error.kind is :unclosed_quote {
+    "a quote isn't closed on its line, and no cell may hold a line break"
+  } else {
+    "{error.kind.message()}"
+  }
+
+  BadFile { line: error.line, message }
 }
 
 fn first_line_not_utf8(bytes: [u8]) -> Int {

@@ -1,6 +1,5 @@
 // A statement's bytes, and how they're divided into pages of whole rows.
 import io
-import csv/split
 import ./cells { window_bytes }
 
 const line_ends = ascii_set("\r\n")
@@ -84,11 +83,8 @@ pub fn Source.lines_before(self, end: Size) -> Int {
 }
 
 // Returns the header with whatever comes before it, and the pages' *marks*. A page starts after the
-// first LF from its mark on, and ends where the next one starts.
-//
-// In a file the marks are evenly spaced, so that nothing has to be read to place them. That's wrong
-// if one of those LFs is inside quotes, and the first page that it spoils has an odd number of
-// them.
+// first LF from its mark on, and ends where the next one starts. Every LF ends a row, so the marks
+// are evenly spaced, and nothing has to be read to place them.
 pub fn Source.divide(self, page_bytes: Size) -> (List<u8>, List<Size>) {
   require page_bytes > 0
   claim never uses files except [files.read]
@@ -104,12 +100,7 @@ pub fn Source.divide(self, page_bytes: Size) -> (List<u8>, List<Size>) {
   (start, header) = @find_header()
   end = header.size
   var marks: List<Size> = [max(end - 1, 0)]
-  if self is :memory(bytes) {
-    for offset in split.split_offsets(bytes[start..], page_bytes) { marks.push(start + offset - 1) }
-  } else {
-    for mark in start + page_bytes..@size() by page_bytes { marks.push(max(mark, marks[0])) }
-  }
-
+  for mark in start + page_bytes..@size() by page_bytes { marks.push(max(mark, marks[0])) }
   marks.push(@size())
   (header, marks)
 }
@@ -129,9 +120,8 @@ fn Source.find_header(self) -> (Size, List<u8>) {
   loop {
     var bytes = @bytes(0, min(look, @size()))
     start = bytes.skip(if bytes.starts_with("\u{feff}") { 3 } else { 0 }, line_ends)
-    if split.split_offsets(bytes[start..], 1).first() is some(end) {
-      bytes.truncate(start + end)
-      if bytes.last() != '\n' { panic("the CSV library ends a row at an LF") }
+    if bytes[start..].find('\n') is some(at) {
+      bytes.truncate(start + at + 1)
       return (start, bytes)
     }
 

@@ -104,7 +104,7 @@ fn Statement.read_whole(edit self) {
 }
 
 // A failure whose line is counted from `start`, which is where its page does.
-pub data BadPage { start: Size, problem: BadFile, has_odd_quotes: Bool }
+pub data BadPage { start: Size, problem: BadFile }
 
 // Passes on a page's bytes and its size, in the form that a Reader takes.
 fn Statement.with_page(
@@ -116,8 +116,7 @@ fn Statement.with_page(
   (start, end) = @source.read_page(@marks[index], @marks[index + 1], edit buffer)
   @fail_if_changed(index, buffer[start..end])
   read(buffer[start..], end - start) catch problem {
-    has_odd_quotes = buffer[start..end].count(byte => byte == '"') % 2 == 1
-    fail BadPage { start: @marks[index] + start, problem, has_odd_quotes }
+    fail BadPage { start: @marks[index] + start, problem }
   }
 }
 
@@ -206,8 +205,7 @@ pub fn Statement.fold<T: Copy + Owned>(
   }
 }
 
-// Returns none if the file has to be read whole, because it changed meanwhile, or because a page
-// ended at a line break inside quotes.
+// Returns none if the file has to be read whole, because it changed meanwhile.
 fn Statement.try_fold<T: Copy + Owned>(
   self,
   contract: Contract,
@@ -224,7 +222,6 @@ fn Statement.try_fold<T: Copy + Owned>(
       ((first, end)) => work(Stretch { contract, statement: self, first, end }),
       (edit total, take part) => add(edit total, part),
     ) catch BadPage(bad) {
-      if bad.has_odd_quotes and @source is :file(_, _) { return none }
       fail BadFile { ..bad.problem, line: bad.problem.line + @source.lines_before(bad.start) }
     }
 

@@ -83,8 +83,8 @@ test "each column goes to its own part of the payment, and others are ignored" {
 test "every payment is read once, wherever the pages end" {
   rest = "2026-01-01,debit,acme,1,1,0"
   start = each("", "\u{feff}\r\n\n")
-  text = "{start}{header}\r\na,{rest}\r\n\n\"b\n\"\"b\",{rest}\na,{rest}{each("", "\n")}"
-  expect ids(text, each(1, 2, 7, 31, 46, 47, 48, 80, 1000)) == ["a", "b\n\"b", "a"]
+  text = "{start}{header}\r\na,{rest}\r\n\n\"b,\"\"b\",{rest}\na,{rest}{each("", "\n")}"
+  expect ids(text, each(1, 2, 7, 31, 46, 47, 48, 80, 1000)) == ["a", "b,\"b", "a"]
 }
 
 test "a statement may have no payments, but needs its header" {
@@ -94,9 +94,9 @@ test "a statement may have no payments, but needs its header" {
 }
 
 test "the first bad row is reported with its line in the whole file" {
-  good = "\"a\nb\",2026-01-01,debit,acme,1,1,0\n"
+  good = "\"a,b\",2026-01-01,debit,acme,1,1,0\n"
   text = "{header}\n{good}\n{good}c,2026-01-01,debit,,1,1,0\n{good}d\n"
-  expect refusal(text, each(1, 40, 1000)) == "7: merchant is empty"
+  expect refusal(text, each(1, 40, 1000)) == "5: merchant is empty"
 }
 
 test "a refund, a decimal comma or a stray quote is refused" {
@@ -105,6 +105,14 @@ test "a refund, a decimal comma or a stray quote is refused" {
   expect refusal("{header}\na,2026-01-01,debit,acme,1,50,1,0")
     == "2: has 8 cells, and the header has 7"
   expect refusal("{header}\na\",2026-01-01,debit,acme,1,1,0\n", each(1, 1000)).starts_with("2: ")
+}
+
+test "so is a line break in a cell, whatever the lines after it have" {
+  row = "a,2026-01-01,debit,acme,1,1,0,"
+  later: List<u8> = each(concat(["\"\n"]), concat(["b\"c\n"]), concat([[0xe3], "\"\n"]), [])
+  text = concat(["{header},note\n{row}\n{row}\"{each("\n", "\r", "\r\n")}", later])
+  expect refusal(text, each(1, 1000))
+    == "3: a quote isn't closed on its line, and no cell may hold a line break"
 }
 
 test "so is a statement that's cut off between a CR and its LF" {
@@ -268,7 +276,7 @@ fn any_row(edit rng: Rng, number: Int, variety: Int) -> Text {
     2 => " {number} {rest},{"x".repeat(rng.below(3000))}\n"
     3 => "\n{number}{rest},\n"
     4 => "{number}{rest},\"\"\"\"\n"
-    else => "{number}{rest},\"\n0{rest},\n\"\n"  // A cell that has what looks like a row.
+    else => "{number}{rest},\"0{rest},\"\n"  // A cell that has what looks like a row.
   }
 }
 
@@ -292,7 +300,7 @@ test "rows of every form are each read once, wherever pages and batches meet" (s
 fn any_label(edit rng: Rng) -> Text {
   pieces = ["", "", "", " ", "\t", "\u{b}", "\u{c}", "\0", "#", "\u{a0}", "\u{feff}", "é"]
   label = "{pieces[rng.below(pieces.size)]}x{pieces[rng.below(pieces.size)]}"
-  if rng.below(4) == 0 { "\"{label}{["", ",", "\n", "\"\""][rng.below(4)]}\"" } else { label }
+  if rng.below(4) == 0 { "\"{label}{["", ",", " ", "\"\""][rng.below(4)]}\"" } else { label }
 }
 
 test "wherever pages start, the names are those of one reading of the whole file" (seed: u32) {

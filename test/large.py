@@ -7,6 +7,7 @@ reads names, dates and amounts. Usage: large.py [PAYMENTS [MERCHANTS]]
 import csv
 import datetime
 import functools
+import itertools
 import os
 import random
 import subprocess
@@ -284,7 +285,7 @@ def check_untidy_rows(payments):
     """Rows of every form are each read once, wherever a page or a batch happens to end."""
     expected = run("lines", 0).read()
     forms = ['"{}",{},"a,b"\r\n', " {} ,{}," + "x" * 1500 + "\n", "\n{},{},\n", '{},{},""""\n',
-             '{0},{1},"\n{0},{1},\n"\n']
+             '{0},{1},"{0},{1},"\n']
     for variety, rarity in [(2, 50), (4, 2000), (5, 2)]:
         with open("untidy.csv", "w", newline="") as file:
             file.write("id,date,card,merchant,amount,installments,fee,note\n")
@@ -294,6 +295,24 @@ def check_untidy_rows(payments):
         done = subprocess.run([os.environ["PROGRAM"], "lines", "rules.csv", "untidy.csv"],
                               capture_output=True, text=True, check=True)
         assert done.stdout == expected, (variety, rarity)
+
+
+def check_line_breaks(payments):
+    """A line break in a cell is refused in the same words wherever it is, from a file or a pipe."""
+    header = b"id,date,card,merchant,amount,installments,fee,note\n"
+    rows = [f"p{n},{payment['row']},\n".encode() for n, payment in enumerate(payments)]
+    last_of_page = (header + b"".join(rows))[:256 * 1024].count(b"\n") - 1
+    reason = "a quote isn't closed on its line, and no cell may hold a line break"
+    for n in [0, 511, 512, last_of_page, last_of_page + 1, len(rows) // 2, len(rows) - 1]:
+        for note in [b'"\n' + rows[0][:-1] + b'"\n', b'"a\rb"\n']:
+            contents = b"".join([header, *rows[:n], rows[n][:-1], note, *rows[n + 1:]])
+            with open("other.csv", "wb") as file:
+                file.write(contents)
+            for command, path in itertools.product(["report", "lines"], ["other.csv", "/dev/stdin"]):
+                done = subprocess.run([os.environ["PROGRAM"], command, "rules.csv", path],
+                                      input=contents, capture_output=True)
+                message = f"cardfees: {path}, line {n + 2}: {reason}\n".encode()
+                assert (done.returncode, done.stdout, done.stderr) == (2, b"", message), done.stderr
 
 
 def check_reading():
@@ -349,4 +368,5 @@ check_commands(table, sorted(statement, key=lambda payment: payment["date"]))
 check_commands(table, statement)
 check_needs(table, statement)
 check_untidy_rows(statement)
+check_line_breaks(statement)
 check_reading()

@@ -8,6 +8,10 @@ spec fn is_quoted(text: [u8], at: Int) -> Bool {
   0 <= at < text.size and is_quoted(text, at - 1) != (text[at] == '"')
 }
 
+spec fn is_quoted_line_break(text: [u8], at: Int) -> Bool {
+  text.get(at) is some('\r' | '\n') and is_quoted(text, at)
+}
+
 // Quotes can hide a comma, but never the end of a line.
 spec fn is_separator(text: [u8], at: Int) -> Bool {
   text.get(at) == '\n' or (text.get(at) == ',' and not is_quoted(text, at))
