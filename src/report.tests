@@ -1,4 +1,4 @@
-import random
+import random { Rng }
 import ./findings
 import ./names { Names }
 import ./plain
@@ -94,4 +94,55 @@ test "in a long group, some rows need less than their rule's range, and all are 
   rules = samples.any_rules(edit rng, 40)
   payments = samples.any_payments(edit rng, 2000)
   expect follow_advice(rules, payments, each(Obstacle.installments, :amount, :date)) > 0
+}
+
+// A cell of 64 columns or fewer. Some characters take two columns or none, some are replaced, and
+// some are left out.
+fn any_narrow_cell(edit rng: Rng) -> Text {
+  pieces = [
+    "a",
+    " ",
+    "é",
+    "e\u{301}",
+    "店",
+    "👍🏽",
+    "\t",
+    "\u{7f}",
+    "\u{200e}",
+    "\u{202e}",
+    "\u{200b}",
+  ]
+  match rng.below(12) {
+    0 => ["a".repeat(64), "店".repeat(32), "e\u{301}".repeat(64), "\u{200e}".repeat(70)][rng.below(
+      4
+    )]
+    else => List.filled_by(rng.below(5), _ => pieces[rng.below(pieces.size)]).join("")
+  }
+}
+
+test "a table is the library's, but for each wide cell in its own place" (seed: u32) {
+  var rng = random.new(seed)
+  headings: List<Text> = ["id", "amount", "rule", "due", "why"]
+  var rows = [headings] + List.filled_by(rng.below(6), _ => {
+    List.filled_by(1 + rng.below(headings.size), _ => any_narrow_cell(edit rng))
+  })
+
+  // The library gets a stand-in for each wide cell, which just fills its column.
+  var stand_ins = copy rows, replacements = List<(Text, Text)>()
+  for column in 0..headings.size {
+    wide_rows = List
+      .filled_by(rows.size, at => at)
+      .filter(at => at > 0 and column < rows[at].size and rng.below(4) == 0)
+    for at in wide_rows { stand_ins[at][column] = "" }
+    alone = unicode.format_table(stand_ins.map(row => [Text(row.get(column) else "")]), [])
+    width = alone.lines().map(unicode.display_width).max() else panic("there's a heading")
+    stand_in = "{Char(u8('A' + column))}".repeat(width)
+    wide = ["x".repeat(65), "店".repeat(33), "\t".repeat(65), "é".repeat(1000)][rng.below(4)]
+    for at in wide_rows { (rows[at][column], stand_ins[at][column]) = (wide, stand_in) }
+    replacements.push((stand_in, wide.replace("\t", "\u{fffd}")))
+  }
+
+  var expected = unicode.format_table(stand_ins, [:left, :right, :left, :right, :left])
+  for (stand_in, shown) in replacements { expected = expected.replace(stand_in, shown) }
+  expect grid(rows, indent: "") == expected
 }
