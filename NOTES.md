@@ -34,6 +34,7 @@
 9. An answer is for one version of the statement, and never mixes two.
 10. In a file that's accepted, each line after the header that isn't blank is exactly one payment or
     one rule.
+11. A cell wider than 64 columns is never cut, and never changes how another row is printed.
 
 ## Other rules that a user would notice
 

@@ -1,6 +1,7 @@
 // Writes a summary as text for a person to read.
 import time
 import unicode
+import ./aligner { Aligner }
 import ./causes { Cause }
 import ./cheaper { Obstacle }
 import ./money
@@ -189,12 +190,21 @@ fn group_text(
   "  {title}\n{grid([headings] + rows, indent: "    ")}{more}"
 }
 
-// Lines up rows, of which the first has the headings. This also makes control characters harmless.
+// Lines up rows, of which the first has the headings.
 fn grid(rows: [List<Text>], indent: Str = "  ") -> Text {
-  alignments =
-    rows[0].map(heading => if number_headings.has(heading) { unicode.Align.right } else { :left })
+  var aligner = Aligner.new(rows[0].map(heading => if number_headings.has(heading) {
+    unicode.Align.right
+  } else {
+    :left
+  }))
+
+  for row in rows { aligner.measure(row) }
   var out = ""
-  for line in unicode.format_table(rows, alignments).lines() { out.add("{indent}{line}\n") }
+  for row in rows {
+    out.add(indent)
+    aligner.add_line(row, edit out)
+  }
+
   out
 }
 
