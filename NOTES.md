@@ -13,9 +13,6 @@
    instead of its merchant's, so an overcharge can pass as correct. The alternative is to fold names,
    which could join two merchants.
 4. **Should refunds be read?** Today one negative amount or fee has the whole statement refused.
-5. **Should the report limit its unmatched payments?** Today it lists them all, and pads each column to
-   its widest cell. One id of 10,000 letters among 100,000 of them takes 3 GB. The alternative is to
-   apply `--top`, and leave the full list to `lines`.
 
 ## Rules that must always hold
 

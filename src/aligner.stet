@@ -7,10 +7,10 @@ const widest_column = 64
 type Width = Int where 0 <= it <= widest_column
 
 // Each row is measured first, and then turned into a line.
-pub type Aligner { alignments: List<Align>, widths: List<Width> }
+pub type Aligner { alignments: List<Align>, widths: List<Width>, indent: Text }
 
-pub fn Aligner.new(take alignments: List<Align>) -> Aligner {
-  Aligner { widths: List.filled(alignments.size, 0), alignments }
+pub fn Aligner.new(take alignments: List<Align>, indent: Str) -> Aligner {
+  Aligner { widths: List.filled(alignments.size, 0), alignments, indent }
 }
 
 pub fn Aligner.measure(edit self, row: [Text]) {
@@ -25,7 +25,10 @@ fn widened(column: Width, cell: Size) -> Width {
   max(column, Width.of(cell) else column)
 }
 
-pub fn Aligner.add_line(self, row: [Text], edit out: Text) {
+pub fn Aligner.line(self, row: [Text]) -> Text {
+  var out = @indent
+  out.reserve(@widths.sum(width => width + 2))
+
   // Spaces are owed until some text follows them, so that no line ends with padding.
   var owed = 0
   for column, cell in row {
@@ -44,6 +47,7 @@ pub fn Aligner.add_line(self, row: [Text], edit out: Text) {
   }
 
   out.push('\n')
+  out
 }
 
 // Passes on the text that's printed for a cell, and its width in terminal columns.

@@ -67,7 +67,7 @@ fn print_report(rules: cli.File, payments: cli.File, top: Size) -> u8 {
   contract = read_contract(rules)
   var opened = reading(payments, () => statement.open(payments.path()))
   summary = reading(payments, () => Summary.of(edit opened, contract, top))
-  io.with_stdout(add => add(report.text(contract, summary))) catch e {
+  io.with_stdout(add => report.write(contract, summary, add)) catch e {
     fail Failure.lost_output("the output is incomplete: {e.text()}")
   }
 

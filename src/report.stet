@@ -1,15 +1,17 @@
 // Writes a summary as text for a person to read.
+import io
 import time
 import unicode
 import ./aligner { Aligner }
 import ./causes { Cause }
 import ./cheaper { Obstacle }
+import ./listing { Listed, Listing }
 import ./money
 import ./needs
 import ./ranking { Ranked, Ranking }
 import ./rule_file { Contract }
 import ./rules { Condition, Range, Rule }
-import ./summary { Discrepancy, Listed, NearMiss, Summary, Totals }
+import ./summary { Discrepancy, NearMiss, Summary, Totals }
 import ./table { Table }
 import ./usage { Idleness }
 
@@ -20,12 +22,12 @@ const number_headings: List<Text> = [
   "payments", "amount", "inst.", "charged", "due", "difference", "its fee", "saving",
 ]
 
-pub fn text(contract: Contract, summary: Summary) -> Text {
+pub fn write(contract: Contract, summary: Summary, add: fn([u8]) fails io.Error) {
   rules = contract.table.rules
   near_misses = Obstacle.all.filter_map(
     obstacle => near_miss_group(contract, obstacle, summary.near_misses[Int(obstacle)])
   )
-  [
+  sections = [
     section("TOTALS", [totals_table(summary)]),
     section("OVERCHARGES, BY LIKELY CAUSE", cause_groups(rules, summary.overcharges, "too much")),
     section(
@@ -34,8 +36,9 @@ pub fn text(contract: Contract, summary: Summary) -> Text {
     ),
     section("RULES THAT NEVER APPLIED", idle_rules(contract.table, summary)),
     section("ONE STEP FROM A CHEAPER RATE", near_misses),
-    section("UNMATCHED PAYMENTS", unmatched(summary.unmatched_payments)),
-  ].join("\n")
+  ]
+  for text in sections { add("{text}\n") }
+  write_unmatched(summary.unmatched_payments, add)
 }
 
 fn section(title: Str, blocks: [Text]) -> Text {
@@ -159,15 +162,24 @@ fn value_text(contract: Contract, condition: Condition, value: Int) -> Text {
   }
 }
 
-fn unmatched(all: [Listed]) -> List<Text> {
-  if all.is_empty() { return [] }
+// This table may have every payment. So its rows are made once to be measured and again to be
+// written, and none is kept.
+fn write_unmatched(all: Listing, add: fn([u8]) fails io.Error) {
+  title = "UNMATCHED PAYMENTS"
+  if all.is_empty() { return add(section(title, [])) }
 
-  var rows: List<List<Text>> = [payment_headings + ["charged"]]
-  for listed in all {
-    rows.push(payment_cells(listed) + [reais(listed.payment.charged)])
-  }
+  headings = payment_headings + ["charged"]
+  var aligner = aligner_for(headings)
+  aligner.measure(headings)
+  all.each(listed => aligner.measure(unmatched_row(listed)))
+  add(section(title, [aligner.line(headings)]))
+  all.each(listed => add(aligner.line(unmatched_row(listed))))
+}
 
-  [grid(rows)]
+fn unmatched_row(listed: Listed) -> List<Text> {
+  var row = payment_cells(listed)
+  row.push(reais(listed.payment.charged))
+  row
 }
 
 fn payment_cells(listed: Listed) -> List<Text> {
@@ -192,20 +204,17 @@ fn group_text(
 
 // Lines up rows, of which the first has the headings.
 fn grid(rows: [List<Text>], indent: Str = "  ") -> Text {
-  var aligner = Aligner.new(rows[0].map(heading => if number_headings.has(heading) {
-    unicode.Align.right
-  } else {
-    :left
-  }))
-
+  var aligner = aligner_for(rows[0], indent)
   for row in rows { aligner.measure(row) }
   var out = ""
-  for row in rows {
-    out.add(indent)
-    aligner.add_line(row, edit out)
-  }
-
+  for row in rows { out.add(aligner.line(row)) }
   out
+}
+
+fn aligner_for(headings: [Text], indent: Str = "  ") -> Aligner {
+  alignments =
+    headings.map(heading => if number_headings.has(heading) { unicode.Align.right } else { :left })
+  Aligner.new(alignments, indent)
 }
 
 fn reais(centavos: i128) -> Text { money.amount_text(centavos).with_commas() }

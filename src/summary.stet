@@ -3,6 +3,7 @@ import ./audit { Audit }
 import ./causes { Cause }
 import ./cheaper { Obstacle }
 import ./finder { places_per_lane }
+import ./listing { Listed, Listing }
 import ./mask { Lane, lanes }
 import ./page { Rows }
 import ./ranking { Ranking }
@@ -12,9 +13,6 @@ import ./statement { Statement, Stretch }
 import ./table { Table }
 import ./usage { Tally }
 import ./rule_file { Contract }
-
-// A payment that the report shows, with its labels copied out of the page.
-pub data Listed { id: Text, card: Text, merchant: Text, payment: Payment }
 
 pub data Discrepancy { listed: Listed, due: Match, rule_used: Size? }
 pub data NearMiss { listed: Listed, due: Match, cheaper: Match }
@@ -31,7 +29,7 @@ pub data Summary {
   undercharges: List<Ranking<Discrepancy>>,  // One for each Cause.
   near_misses: List<Ranking<NearMiss>>,      // One for each Obstacle.
   tally: Tally,
-  unmatched_payments: List<Listed> = [],
+  unmatched_payments: Listing = Listing.new(),
 }
 
 // Each group keeps its `top` largest payments.

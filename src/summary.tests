@@ -15,7 +15,9 @@ test "each payment is counted once, however the statement is divided into pages"
   expect summary.overcharged == Totals { count: 6, amount: 4573_50, charged: 96_74, due: 71_71 }
   expect summary.undercharged == Totals { count: 1, amount: 200_00, charged: 3_98, due: 5_58 }
   expect summary.unmatched == Totals { count: 1, amount: 35_00, charged: 70 }
-  expect summary.unmatched_payments.map(each => each.id) == ["p10"]
+  var unmatched = List<Text>()
+  summary.unmatched_payments.each(listed => unmatched.push(listed.id))
+  expect unmatched == ["p10"]
   expect summary.overcharges.sum(group => Int(group.total)) == 96_74 - 71_71
   expect summary.undercharges[Int(Cause.expired_rule)].total == 1_60
   usages = summary.tally.usages(rule_file.read(example_rules).table)

@@ -348,6 +348,22 @@ def check_reading():
         assert code == 3 and message.startswith(b"cardfees: the output is incomplete: "), message
 
 
+def check_all_unmatched():
+    """With no rules, a million payments are all listed in order, and a long id widens no other row."""
+    ids = [f"p{n}" for n in range(1_000_000)]
+    ids[len(ids) // 2] = "x" * 10_000
+    write_inputs([], [])
+    with open("payments.csv", "a") as file:
+        file.writelines(f"{label},2026-01-05,debit,shop-{n % 20},{n % 1000}.50,1,2.00\n"
+                        for n, label in enumerate(ids))
+
+    lines = run("report", 1, "--top", "0")
+    assert "UNMATCHED PAYMENTS\n" in lines
+    assert next(lines) == "  id       date        card   merchant  amount  inst.  charged\n"
+    for (n, label), line in zip(enumerate(ids), lines, strict=True):
+        assert line == f"  {label:7}  2026-01-05  debit  shop-{n % 20:<3}  {n % 1000:3}.50      1     2.00\n", line
+
+
 def check_commands(rules, payments):
     write_inputs(rules, payments)
     check_lines(payments)
@@ -370,3 +386,4 @@ check_needs(table, statement)
 check_untidy_rows(statement)
 check_line_breaks(statement)
 check_reading()
+check_all_unmatched()
