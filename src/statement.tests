@@ -191,6 +191,17 @@ test "checksums aren't kept if the file changed before they were all taken" {
   expect statement.take_checksums(opened_as) fails io.Error { reason: :changed, .. }
 }
 
+test "new rows aren't read under the old header, though the size and the time are the same" {
+  rewrite("{header}\na,2026-01-01,debit,acme,100.00,1,2.00\n")
+  file = io.open("payments.csv")
+  size = file.size()
+  var statement = Statement.new(:file(file, size), 1000)
+  rewrite("id,date,card,merchant,fee,installments,amount\na,2026-01-01,debit,acme,2.00,1,100.00\n")
+  statement.take_checksums(io.open("payments.csv").stat())
+  expect read_from(edit statement).map(((sale, _)) => (sale.amount, sale.charged))
+    == [(100_00, 2_00)]
+}
+
 // A statement's fees before and after a few edits, each of which may be anywhere.
 fn any_versions(edit rng: Rng) -> (List<Int>, List<Int>) {
   before: List<Int> = List.filled_by(20 + rng.below(300), _ => rng.below(10))
