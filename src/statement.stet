@@ -40,8 +40,15 @@ pub fn open(path: Path, page_bytes: Size = default_page_bytes) -> Statement {
   stat = file.stat()
   if stat.kind is not :file { return of_bytes(file.read_all(), page_bytes) }
 
-  var statement = Statement.new(:file(file, stat.size), page_bytes)
-  statement.take_checksums(stat) catch io.Error { reason: :changed, .. } { statement.read_whole() }
+  of_file(file, stat, page_bytes)
+}
+
+fn of_file(take file: io.File, opened_as: io.Stat, page_bytes: Size) -> Statement {
+  var statement = Statement.new(:file(file, opened_as.size), page_bytes)
+  statement.take_checksums(opened_as) catch io.Error { reason: :changed, .. } {
+    statement.read_whole()
+  }
+
   statement
 }
 

@@ -278,6 +278,56 @@ test "a half-written fee isn't printed, but a row that only lacked its line brea
   expect whole.starts_with(printed) and is_complete == (missing == 1)
 }
 
+// A statement's payments, or why it's refused.
+fn outcome(open_it: fn() -> Statement fails BadFile | io.Error) -> Text {
+  {
+    var statement = open_it()
+    "{read_from(edit statement)}"
+  } catch failure {
+    match failure {
+      BadFile(e) => "{e.line}: {e.message}"
+      io.Error(e) => "{e.reason}"
+    }
+  }
+}
+
+test "a change to any one byte is noticed, in the header as in a row" {
+  before = concat(["\n", with_fees([1, 2])])
+  var after = copy before
+  after[each(0..before.size)] = '7'
+  after.push('\n')
+  expect outcome(() => {
+    statement = opened(before, 30)
+    rewrite(after)
+    statement
+  }) == outcome(() => opened(after, 30))
+
+  (_, is_complete) = printed_around(before, after)
+  expect is_complete == after.starts_with(before)
+}
+
+test "a file that's written as it's opened is read again, wherever the writer had got to" {
+  text = with_fees([1, 2]).bytes
+  part = text[..each(0..text.size)]
+  (before, after) = each((part, text), (text, part))
+  rewrite(before)
+  file = io.open("payments.csv")
+  opened_as = file.stat()
+  rewrite(after)
+  found = outcome(() => of_file(io.open("payments.csv"), opened_as, 30))
+  expect found
+    == if ends_inside_a_line(after) { "changed" } else { outcome(() => opened(after, 30)) }
+}
+
+test "a header that lacked its line break has changed if it goes on" {
+  (more, expected) = each(("s\n", "1: the column fee is missing"), ("\n", "[]"))
+  expect expected == outcome(() => {
+    statement = opened(header, 30)
+    rewrite("{header}{more}")
+    statement
+  })
+}
+
 // A row in one of the forms that the vector code takes, or leaves to the CSV library.
 fn any_row(edit rng: Rng, number: Int, variety: Int) -> Text {
   rest = ",2026-01-01,debit,acme,{money.amount_text(number)},1,0.00"
