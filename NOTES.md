@@ -67,5 +67,7 @@
 - Rows that are added to a statement after it's opened are left out. One that's rewritten while it's
   being checked is read again, with any rows that it has by then. Once CSV is being printed, a change
   to a row that's still to come makes the command say that its output is incomplete, and exit with 3.
+- The header counts as the statement's first row, for a change to it. So once CSV has been printed
+  for a payment, a change to just the header leaves the output whole.
 - The last row needs no line break, but one that's seen to go on counts as a change. A statement that
   has changed its size, and has no last line break when it's read again, is refused.

@@ -19,6 +19,7 @@ const fewest_stretches = 32
 
 pub type Statement {
   pub readonly header: Header,
+  header_bytes: List<u8>,  // All that comes before the first page, as `header` was read from it.
   source: Source,
   marks: List<Size>,
   page_bytes: Size,
@@ -44,27 +45,37 @@ pub fn open(path: Path, page_bytes: Size = default_page_bytes) -> Statement {
 }
 
 fn of_file(take file: io.File, opened_as: io.Stat, page_bytes: Size) -> Statement {
-  var statement = Statement.new(:file(file, opened_as.size), page_bytes)
+  source = Source.file(file, opened_as.size)
+  (header, header_bytes, marks) = read_start(source, page_bytes) catch failure {
+    // A header that was read while it was being written gets a second reading, as a row does.
+    if source is :file(same, _) and same.stat() == opened_as { fail failure }
+    return read_whole(source, page_bytes)
+  }
+
+  var statement = Statement { header, header_bytes, source, marks, page_bytes }
   statement.take_checksums(opened_as) catch io.Error { reason: :changed, .. } {
-    statement.read_whole()
+    return read_whole(statement.source, page_bytes)
   }
 
   statement
 }
 
 pub fn of_bytes(take bytes: List<u8>, page_bytes: Size) -> Statement {
-  Statement.new(:memory(bytes), page_bytes)
+  source = Source.memory(bytes)
+  (header, header_bytes, marks) = read_start(source, page_bytes)
+  Statement { header, header_bytes, source, marks, page_bytes }
 }
 
-fn Statement.new(take source: Source, page_bytes: Size) -> Statement {
-  (first_row, marks) = source.divide(page_bytes)
+// Returns the header, its bytes and the pages' marks.
+fn read_start(source: Source, page_bytes: Size) -> (Header, List<u8>, List<Size>) {
+  (header_bytes, marks) = source.divide(page_bytes)
   var found: Header? = none
-  sheet.each_row(first_row, cells => {
+  sheet.each_row(header_bytes, cells => {
     found = Header.new(cells, Column.all.map(column => column.name))
   })
 
   header = found else fail BadFile { line: 1, message: "the header is missing" }
-  Statement { header, source, marks, page_bytes }
+  (header, header_bytes, marks)
 }
 
 pub fn Statement.page_count(self) -> Size { @marks.size - 1 }
@@ -91,23 +102,32 @@ fn Statement.take_checksums(edit self, opened_as: io.Stat) {
 
 fn Statement.fail_if_changed(self, index: Size, page: [u8]) {
   :file(file, size) = @source else return
+  if checksum(page) != @checksums[index] or has_gone_on(page, file, size) {
+    fail file.error(:changed)
+  }
 
-  // The last row needs no line break, but it was only half written if it's gone on since.
-  has_gone_on = ends_inside_a_line(page)
-    and file.read_exact(size, 1) is some(next)
-    and next[0] is not '\r' | '\n'
-  if has_gone_on or checksum(page) != @checksums[index] { fail file.error(:changed) }
+  // The header counts as a row of the first page.
+  if index == 0 {
+    now = @source.bytes(0, @header_bytes.size)
+    if now != @header_bytes or has_gone_on(now, file, size) { fail file.error(:changed) }
+  }
+}
+
+// The last row needs no line break, but it was only half written if the file has more of it now
+// than in its first `size` bytes.
+fn has_gone_on(rows: [u8], file: io.File, size: Size) -> Bool {
+  ends_inside_a_line(rows) and file.read_exact(size, 1) is some(next) and next[0] is not '\r' | '\n'
 }
 
 fn ends_inside_a_line(text: [u8]) -> Bool { text.last() is some(last) and last != '\n' }
 
-fn Statement.read_whole(edit self) {
-  :file(file, size) = @source else panic("a statement in memory is read at the first try")
+fn read_whole(source: Source, page_bytes: Size) -> Statement {
+  :file(file, size) = source else panic("a statement in memory is read at the first try")
   bytes = file.read_all()
 
   // Whoever has been writing the file may be in the middle of a row.
   if bytes.size != size and ends_inside_a_line(bytes) { fail file.error(:changed) }
-  self = of_bytes(bytes, @page_bytes)
+  of_bytes(bytes, page_bytes)
 }
 
 // A failure whose line is counted from `start`, which is where its page does.
@@ -208,7 +228,7 @@ pub fn Statement.fold<T: Copy + Owned>(
 ) -> T {
   loop {
     if @try_fold(contract, initial, work, add) is some(total) { return total }
-    @read_whole()
+    self = read_whole(@source, @page_bytes)
   }
 }
 

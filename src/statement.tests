@@ -192,10 +192,9 @@ test "checksums aren't kept if the file changed before they were all taken" {
 }
 
 test "new rows aren't read under the old header, though the size and the time are the same" {
-  rewrite("{header}\na,2026-01-01,debit,acme,100.00,1,2.00\n")
-  file = io.open("payments.csv")
-  size = file.size()
-  var statement = Statement.new(:file(file, size), 1000)
+  var statement = opened("{header}\na,2026-01-01,debit,acme,100.00,1,2.00\n", 1000)
+
+  // The pages' checksums are taken again, as if the file had been rewritten just before them.
   rewrite("id,date,card,merchant,fee,installments,amount\na,2026-01-01,debit,acme,2.00,1,100.00\n")
   statement.take_checksums(io.open("payments.csv").stat())
   expect read_from(edit statement).map(((sale, _)) => (sale.amount, sale.charged))
@@ -315,8 +314,11 @@ test "a file that's written as it's opened is read again, wherever the writer ha
   opened_as = file.stat()
   rewrite(after)
   found = outcome(() => of_file(io.open("payments.csv"), opened_as, 30))
-  expect found
-    == if ends_inside_a_line(after) { "changed" } else { outcome(() => opened(after, 30)) }
+  if ends_inside_a_line(after) {
+    expect found == "it has changed since it was read"
+  } else {
+    expect found == outcome(() => opened(after, 30))
+  }
 }
 
 test "a header that lacked its line break has changed if it goes on" {
