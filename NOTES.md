@@ -2,17 +2,7 @@
 
 ## Open questions about the spec
 
-1. **Should a statement have to end with a line break?** Today it needn't, as in any CSV. So one that
-   was cut off inside its last fee is read without warning: 27.90 cut to 2 is an undercharge of 25.90.
-   Requiring the line break would catch that, and refuse some good files. Only a count or a total from
-   the acquirer would catch a file that's cut between rows.
-2. **Should a repeated id be reported?** Today it isn't, so a payment that's billed on two rows is
-   "correct" twice, and `report` exits with 0. Reporting it means keeping every id in memory.
-3. **Should names that look alike match?** Today "Loja" isn't "loja", and "São" differs from the same
-   word with a combining accent or a no-break space after it. Such a payment gets the general rule
-   instead of its merchant's, so an overcharge can pass as correct. The alternative is to fold names,
-   which could join two merchants.
-4. **Should refunds be read?** Today one negative amount or fee has the whole statement refused.
+None.
 
 ## Rules that must always hold
 
@@ -39,14 +29,11 @@
   under the cause "rounding".
 - A minimum fee may be more than the payment. A payment of 0.05 under a minimum of 0.10 has a fee of
   0.10, and its net is negative.
-- A statement has no refunds. A negative amount or fee is refused.
 - The first installments take the odd centavos, one each.
-- Names of card types and merchants are compared exactly, with their case. Spaces around any cell are
-  dropped, but not no-break spaces. A byte-order mark is only dropped at the start of a file.
+- Spaces around any cell are dropped, but not no-break spaces. A byte-order mark is only dropped at
+  the start of a file.
 - A quote that's still open at the end of its line is refused as a line break in a cell, whether or
   not a later line closes it.
-- Each row of the statement is one whole payment. An id is only a label, so a repeated one isn't
-  refused or reported.
 - A rule's name can't be repeated. An unknown column in the rule table is refused, since it may be a
   condition.
 - There's no tolerance: a fee that's one centavo off is a discrepancy.
