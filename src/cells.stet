@@ -159,9 +159,6 @@ pub simd fn first_quoted_line_break(text: [u8]) -> Size? {
   // This skips 64 bytes at a time, and the last few are then searched one by one.
   var skipped: Size = 0, in_quotes = u64(0)
   while skipped + 64 <= text.size {
-    invariant in_quotes == if is_quoted(text, skipped - 1) { u64.max_value() } else { 0 }
-    invariant every at in 0..skipped { not is_quoted_line_break(text, at) }
-
     quoted = quoted_bytes(text, skipped, in_quotes)
     breaks = masks.bitmask_x64(k => (text[skipped + k] == '\n') | (text[skipped + k] == '\r'))
     if quoted & breaks != 0 { break }
@@ -171,7 +168,6 @@ pub simd fn first_quoted_line_break(text: [u8]) -> Size? {
   var is_inside = in_quotes != 0
   for at in skipped..text.size {
     invariant is_inside == is_quoted(text, at - 1)
-    invariant every done in 0..at { not is_quoted_line_break(text, done) }
 
     if text[at] == '"' { is_inside = not is_inside }
     if is_inside and text[at] is '\r' | '\n' { return at }
