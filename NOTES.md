@@ -2,26 +2,36 @@
 
 ## Open questions about the spec
 
-None.
+- **Is an amount of -0.00 a sale?** It isn't negative, so it's no refund, and the ticket only makes
+  -0.00 zero for a refund's fee. For now an amount of -0.00, or a sale's fee of -0.00, is a bad row,
+  as it was before refunds were read.
 
 ## Rules that must always hold
 
+A *payment* is a sale. A *refund* is a row with a negative amount.
+
 1. Every payment gets exactly the rule and fee that a plain top-to-bottom search gives, or is listed
    as unmatched.
-2. A rule never applies outside its dates.
-3. A payment's installments add up to the payment, to the centavo.
-4. A fee is never below its rule's minimum or above its cap.
+2. A rule never applies to a payment outside its dates. A refund shows its sale's rule, even one that
+   has since expired.
+3. The installments of a payment or a refund add up to its amount, to the centavo.
+4. A payment's fee is never below its rule's minimum or above its cap.
 5. A cheaper rate is only shown if it really costs less, and changing that one thing would get it.
    No rule that the same kind of change would get is cheaper, and none is missed.
-6. No payment is skipped or read twice. A file with a bad row is refused whole, with that row's
-   line.
+6. No payment or refund is skipped or read twice. A file with a bad row is refused whole, with that
+   row's line.
 7. Every value that "it needs" names really gets the payment that row's cheaper rule.
 8. No value nearer to the payment's own gets it that rule, and neither does the value just past the
    run's far end.
-9. An answer is for one version of the statement, and never mixes two.
-10. In a file that's accepted, each line after the header that isn't blank is exactly one payment or
-    one rule.
+9. An answer is for one version of the statement, and never mixes two. So a refund is never checked
+   against another version's sale.
+10. In a file that's accepted, each line after the header that isn't blank is exactly one payment,
+    one refund or one rule.
 11. A cell wider than 64 columns is never cut, and never changes how another row is printed.
+12. A sale's checked refunds never total more than its amount, nor are they due more than its due fee
+    back. When they reach its amount, they're due exactly that fee back.
+13. Every refund is checked against its one sale, or listed as unchecked.
+14. Refunds never change a sale's rule, fee, cause or cheaper rates.
 
 ## Other rules that a user would notice
 
@@ -49,12 +59,20 @@ None.
   the order date, card, merchant, amount, installments.
 - `installments` splits the fee that's due in the same way as the amount. An unmatched payment's
   installments have no fee or net.
+- A minus sign goes right before its digits, and a plus sign is refused, in a refund's fee too.
+- `refund_of` can't be in the header twice. A refund is never another refund's sale.
+- A refund that's too large for what's left of its sale doesn't stop a later, smaller one from being
+  checked.
+- A refund that's due nothing back, and gets nothing back, is correct.
+- A refund that was priced as a sale names the rule that its own row would get, even if that's its
+  sale's rule. A row that no rule would fit never has that cause.
+- A rule that only refunds would fit counts as never applied.
 - In CSV output, a cell that a spreadsheet could run as a formula gets a `'` before it, and a row with
   a negative number is quoted.
 - Rows that are added to a statement after it's opened are left out. One that's rewritten while it's
   being checked is read again, with any rows that it has by then. Once CSV is being printed, a change
   to a row that's still to come makes the command say that its output is incomplete, and exit with 3.
 - The header counts as the statement's first row, for a change to it. So once CSV has been printed
-  for a payment, a change to just the header leaves the output whole.
+  for a row, a change to just the header leaves the output whole.
 - The last row needs no line break, but one that's seen to go on counts as a change. A statement that
   has changed its size, and has no last line break when it's read again, is refused.
