@@ -48,7 +48,7 @@ fn read_contract(file: cli.File) -> Contract {
 fn print_csv(rules: cli.File, payments: cli.File, format: export.Format) -> u8 {
   contract = read_contract(rules)
   var opened = reading(payments, () => statement.open(payments.path()))
-  reading(payments, () => opened.check(contract))
+  reading(payments, () => opened.with_one_version(version => version.check(contract)))
   export.print(format, opened, contract) catch failure {
     reason = match failure {
       io.Error { reason: :closed, .. } => return closed_pipe_code
@@ -66,7 +66,8 @@ fn print_csv(rules: cli.File, payments: cli.File, format: export.Format) -> u8 {
 fn print_report(rules: cli.File, payments: cli.File, top: Size) -> u8 {
   contract = read_contract(rules)
   var opened = reading(payments, () => statement.open(payments.path()))
-  summary = reading(payments, () => Summary.of(edit opened, contract, top))
+  summary =
+    reading(payments, () => opened.with_one_version(version => Summary.of(version, contract, top)))
   io.with_stdout(add => report.write(contract, summary, add)) catch e {
     fail Failure.lost_output("the output is incomplete: {e.text()}")
   }

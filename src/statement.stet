@@ -206,7 +206,7 @@ spec fn follow_on(stretches: [(Size, Size)], end: Int) -> Bool {
 
 // Fails if any row is bad. A command that prints as it reads calls this first, so that nothing is
 // printed for part of a statement.
-pub fn Statement.check(edit self, contract: Contract) {
+pub fn Statement.check(self, contract: Contract) {
   @fold(
     contract,
     (),
@@ -218,42 +218,34 @@ pub fn Statement.check(edit self, contract: Contract) {
   )
 }
 
-// Adds up what `work` makes of each stretch, in order. It fails with the first bad row, if any.
-pub fn Statement.fold<T: Copy + Owned>(
+// Returns what `read` makes of the statement, which may take several passes. If the file changes
+// during any of them, it's read whole and `read` starts again, so they all see the same version.
+pub fn Statement.with_one_version<T: Owned>(
   edit self,
-  contract: Contract,
-  initial: T,
-  work: concurrent fn(Stretch) -> T fails BadPage | io.Error,
-  add: concurrent fn(edit T, take T),
+  read: fn(Statement) -> T fails BadFile | io.Error,
 ) -> T {
-  loop {
-    if @try_fold(contract, initial, work, add) is some(total) { return total }
+  read(self) catch io.Error { reason: :changed, .. } {
     self = read_whole(@source, @page_bytes)
+    read(self)
   }
 }
 
-// Returns none if the file has to be read whole, because it changed meanwhile.
-fn Statement.try_fold<T: Copy + Owned>(
+// Adds up what `work` makes of each stretch, in order. It fails with the first bad row, if any, or
+// if the file has changed.
+pub fn Statement.fold<T: Copy + Owned>(
   self,
   contract: Contract,
   initial: T,
   work: concurrent fn(Stretch) -> T fails BadPage | io.Error,
   add: concurrent fn(edit T, take T),
-) -> T? {
-  stretches = stretches_of(@page_count())
-  {
-    total = cores.fold(
-      stretches,
-      :in_order,
-      initial,
-      ((first, end)) => work(Stretch { contract, statement: self, first, end }),
-      (edit total, take part) => add(edit total, part),
-    ) catch BadPage(bad) {
-      fail BadFile { ..bad.problem, line: bad.problem.line + @source.lines_before(bad.start) }
-    }
-
-    some(total)
-  } catch io.Error { reason: :changed, .. } {
-    none
+) -> T {
+  cores.fold(
+    stretches_of(@page_count()),
+    :in_order,
+    initial,
+    ((first, end)) => work(Stretch { contract, statement: self, first, end }),
+    (edit total, take part) => add(edit total, part),
+  ) catch BadPage(bad) {
+    fail BadFile { ..bad.problem, line: bad.problem.line + @source.lines_before(bad.start) }
   }
 }

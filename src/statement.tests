@@ -25,6 +25,10 @@ fn opened(text: [u8], page_bytes: Size) -> Statement {
 
 // Each payment, with its id, card type and merchant.
 fn read_from(edit statement: Statement) -> List<(Payment, List<Text>)> {
+  statement.with_one_version(read_once)
+}
+
+fn read_once(statement: Statement) -> List<(Payment, List<Text>)> {
   statement.fold(
     contract(),
     List<(Payment, List<Text>)>(),
@@ -165,6 +169,10 @@ fn rewrite(text: [u8]) {
 
 // Reads the fees, and rewrites the file just before this page is read.
 fn fees_read_around(edit statement: Statement, page: Int, text: [u8]) -> List<Int> {
+  statement.with_one_version(version => fees_read_once(version, page, text))
+}
+
+fn fees_read_once(statement: Statement, page: Int, text: [u8]) -> List<Int> {
   statement.fold(
     contract(),
     List<Int>(),
@@ -182,6 +190,17 @@ test "a file whose fees are corrected is read again, even if it also gains a row
   corrected = List.filled(401, 1)
   var statement = opened(with_fees(List.filled(200, 9) + List.filled(200, 1)), 2000)
   expect fees_read_around(edit statement, 2, with_fees(corrected)) == corrected
+}
+
+test "a change between two passes has both of them made again" {
+  var statement = opened(with_fees([1, 2, 3]), 50)
+  passes = statement.with_one_version(version => {
+    first = read_once(version)
+    rewrite(with_fees([1, 2, 4]))
+    first + read_once(version)
+  })
+
+  expect passes.map(((sale, _)) => Int(sale.charged)) == [1, 2, 4, 1, 2, 4]
 }
 
 test "checksums aren't kept if the file changed before they were all taken" {
@@ -229,7 +248,7 @@ test "however a file changes while it's read, the payments are those of one vers
 // What `lines` prints if the file gets this text once it's been checked, and whether it says that
 // that's complete.
 fn printed_around(text: [u8], later: [u8]) -> (List<u8>, Bool) {
-  var statement = opened(text, 500)
+  statement = opened(text, 500)
   statement.check(contract())
   if later != text { rewrite(later) }
   with Stdout, Console = FakeStdout.new() {

@@ -42,7 +42,7 @@ pub fn Summary.empty(table: Table, top: Size) -> Summary {
   }
 }
 
-pub fn Summary.of(edit statement: Statement, contract: Contract, top: Size) -> Summary {
+pub fn Summary.of(statement: Statement, contract: Contract, top: Size) -> Summary {
   catalog = shortlist.for_statement(contract.table, statement.rough_payment_count())
   statement.fold(
     contract,

@@ -5,8 +5,8 @@ const example_rules: Str = embed "../example/rules.csv"
 const example_payments: Str = embed "../example/payments.csv"
 
 fn example_summary(page_bytes: Size) -> Summary {
-  var payments = statement.of_bytes(copy example_payments.bytes, page_bytes)
-  Summary.of(edit payments, rule_file.read(example_rules), 2)
+  payments = statement.of_bytes(copy example_payments.bytes, page_bytes)
+  Summary.of(payments, rule_file.read(example_rules), 2)
 }
 
 test "each payment is counted once, however the statement is divided into pages" {
