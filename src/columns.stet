@@ -1,7 +1,7 @@
 // Up to 512 payments, with an array for each of their values, which is what vector loops need.
 import time { DayNumber }
 import ./installments
-import ./mask { Lane, LaneCount, lanes }
+import ./mask { Lane, LaneCount, Mask, lanes }
 import ./money { Centavos }
 import ./rules { Payment }
 
@@ -34,6 +34,17 @@ pub fn Columns.push(edit self, payment: Payment) {
   @counts[@size] = payment.installments
   @charged[@size] = payment.charged
   @size += 1
+}
+
+// Closes up the payments that aren't in the mask.
+pub fn Columns.remove(edit self, removed: Mask) {
+  removed.remove_from(edit @days, @size)
+  removed.remove_from(edit @cards, @size)
+  removed.remove_from(edit @merchants, @size)
+  removed.remove_from(edit @amounts, @size)
+  removed.remove_from(edit @counts, @size)
+  removed.remove_from(edit @charged, @size)
+  @size = mask.first_lanes(@size).without(removed).count()
 }
 
 pub fn Columns.payment(self, lane: Lane) -> Payment {

@@ -433,3 +433,42 @@ test "a wide name is left out of the widths in every table" with scenarios {
     expect run_on("report", rules, payments) == CommandResult { exit_code: 1, stdout }
   })
 }
+
+const refund_rules = """
+  {rules_header}
+  promo,2026-01-01,2026-01-31,credit,,,,,,2,,
+  credit,2026-02-01,,credit,,,,,,3,0.50,
+  debit,,,debit,,,,,,1,0.10,15.00
+
+  """
+
+// Runs a command on these rows, under a header that ends with refund_of.
+fn expect_with_refunds(command: Str, rows: Str, expected: CommandResult) {
+  payments = "{payments_header.trim()},refund_of\n{rows}\n"
+  with_example(() => expect run_on(command, refund_rules, payments) == expected)
+}
+
+test "cheaper leaves refunds out" with scenarios {
+  rows = """
+    s1,2026-02-03,credit,loja,100.00,1,3.00,
+    b1,2026-02-10,credit,loja,-100.00,1,-3.00,s1
+    """
+  stdout = """
+    id,obstacle,rule,due,cheaper_rule,cheaper_fee,saving
+    s1,date,credit,3.00,promo,2.00,1.00
+    s1,card,credit,3.00,debit,1.00,2.00
+
+    """
+  expect_with_refunds("cheaper", rows, CommandResult { stdout })
+}
+
+test "a sale that names another is a bad row" with scenarios {
+  rows = """
+    s1,2026-02-03,credit,loja,100.00,1,3.00,
+    b1,2026-02-10,credit,loja,-40.00,1,-1.20,s1
+    b2,2026-02-11,credit,loja,60.00,1,1.80,s1
+    """
+  stderr = "cardfees: payments.csv, line 4: refund_of is filled in, but the amount isn't negative\n"
+  command = each("report", "lines", "installments", "cheaper")
+  expect_with_refunds(command, rows, CommandResult { exit_code: 2, stderr })
+}

@@ -168,3 +168,12 @@ pub inline fn Mask.add_to(self, edit items: [u32; lanes], value: u32) {
     }
   }
 }
+
+// Moves the first `count` items whose lanes aren't in the mask to the front, in order.
+pub fn Mask.remove_from<T: Plain>(self, edit items: [T; lanes], count: LaneCount) {
+  var kept = 0
+  for lane in 0..count {
+    items[kept] = items[lane]
+    kept += Int(not @contains(lane))
+  }
+}

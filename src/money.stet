@@ -16,6 +16,22 @@ pub fn parse_amount(text: Str) -> Centavos? {
   Centavos.of(try parse_fixed(text, 2))
 }
 
+// Reads an amount that may have a minus sign before it, and says whether it does.
+pub fn parse_signed(text: Str) -> (Centavos, Bool)? {
+  claim if result is some((amount, has_minus)) { spells_signed(text, amount, has_minus) }
+
+  if text.strip_prefix("-") is some(digits) { return (try parse_amount(digits), true) }
+  (try parse_amount(text), false)
+}
+
+pub spec fn spells_signed(text: [u8], centavos: Int, has_minus: Bool) -> Bool {
+  if has_minus {
+    text.size > 0 and text[0] == '-' and spells(text[1..], centavos)
+  } else {
+    spells(text, centavos)
+  }
+}
+
 // Whether the text is digits, which may be followed by a point and one or two more, and is this
 // many centavos.
 pub spec fn spells(text: [u8], centavos: Int) -> Bool {

@@ -15,6 +15,13 @@ test "an amount that's too large is refused" {
   expect parse_amount(text) is none
 }
 
+test "a minus sign goes right before the digits" {
+  expect parse_signed("12.5") == (12_50, false)
+  expect parse_signed("-0.00") == (0, true)
+  expect parse_signed("-9999999999.99") == (max_centavos, true)
+  expect parse_signed(each("-", "--1", "- 1", "-+1", "+1", "1-", "-.5", "-10000000000.00")) is none
+}
+
 test "a percentage has up to four decimals, and is at most 100" {
   expect parse_percent("2.49") == 24_900
   expect parse_percent("0.0001") == 1

@@ -1,37 +1,74 @@
 // Reads the rows of one page of a statement, a batch at a time.
 import ./cells { window_bytes }
 import ./columns { Columns }
-import ./mask { Lane, lanes }
+import ./mask { Lane, LaneCount, Mask, lanes }
 import ./output { label_bytes }
+import ./refund { Refund }
 import ./rule_file { Contract }
 import ./rules { Payment }
 import ./scanner { Scanner }
-import ./sheet { BadFile, Cell, Header }
+import ./sheet { BadFile, BadRow, Cell, Header }
 
 pub type Column = id | date | card | merchant | amount | installments | fee
+
+// The optional column in which a refund names its sale.
+pub const sale_id_column = "refund_of"
 
 // Where one cell of each row is in a text.
 pub data Places { starts: [Size; lanes] = [0; lanes], ends: [Size; lanes] = [0; lanes] }
 
+// The rows whose amounts have a minus sign, which are the refunds, and those whose fees have one.
+pub data Minuses { amounts: Mask = mask.empty(), fees: Mask = mask.empty() }
+
+// A refund, and how many of its batch's payments come before it.
+pub data RefundRow { refund: Refund, payments_before: LaneCount }
+
 // A batch of payments, and where to find the cells of their rows that are words.
+//
+// Every row is first read into a lane, without its minus signs. The refunds are set aside before
+// the batch is visited, so no code that works on payments ever sees one.
 pub data Parsed {
   batch: Columns = Columns {},
   ids: Places = Places {},
   cards: Places = Places {},
   merchants: Places = Places {},
+  sale_ids: Places = Places {},  // All are empty if the statement doesn't have the column.
+  minuses: Minuses = Minuses {},
+  refunds: List<RefundRow> = [],
+}
+
+fn Parsed.set_refunds_aside(edit self, text: [u8]) {
+  @refunds.clear()
+  refund_lanes = @minuses.amounts
+  if refund_lanes.is_empty() { return }
+
+  for lane in refund_lanes.members() {
+    (id, named) = (@ids.label(text, lane), @sale_ids.label(text, lane))
+    refund = Refund {
+      id,
+      merchant: @merchants.label(text, lane),
+      sale_id: if named.is_empty() { id } else { named },
+      as_sale: @batch.payment(lane),
+      is_fee_negative: @minuses.fees.contains(lane),
+    }
+
+    @refunds.push(RefundRow { refund, payments_before: lane - @refunds.size })
+  }
+
+  @ids.remove(refund_lanes, @batch.size)
+  @cards.remove(refund_lanes, @batch.size)
+  @merchants.remove(refund_lanes, @batch.size)
+  @batch.remove(refund_lanes)
 }
 
 // The text goes on for at least `label_bytes` from the start of any label, for a vector to load.
 pub data Rows { parsed: read Parsed, text: [u8] }
 
 pub inline fn Rows.batch(self) -> read Columns { @parsed.batch }
-pub fn Rows.id(self, lane: Lane) -> Str { @label(@parsed.ids, lane) }
-pub fn Rows.card(self, lane: Lane) -> Str { @label(@parsed.cards, lane) }
-pub fn Rows.merchant(self, lane: Lane) -> Str { @label(@parsed.merchants, lane) }
-
-fn Rows.label(self, places: Places, lane: Lane) -> Str {
-  @text[places.starts[lane]..places.ends[lane]].utf8() else panic("a page is UTF-8")
-}
+pub fn Rows.refunds(self) -> [RefundRow] { @parsed.refunds }
+pub fn Rows.id(self, lane: Lane) -> Str { @parsed.ids.label(@text, lane) }
+pub fn Rows.card(self, lane: Lane) -> Str { @parsed.cards.label(@text, lane) }
+pub fn Rows.merchant(self, lane: Lane) -> Str { @parsed.merchants.label(@text, lane) }
 
 // One core's working memory for reading pages.
 pub type Reader {
@@ -73,9 +110,11 @@ pub fn Reader.each_batch(edit self, bytes: [u8], size: Size, visit: fn(Rows)) {
 spec fn is_line_start(page: [u8], at: Int) -> Bool { at == 0 or page.get(at - 1) == '\n' }
 
 inline fn Reader.visit_scanned(edit self, window: [u8], taken: Size, visit: fn(Rows)) {
-  proved require taken <= window.size and @scanner.has_read(window, taken, @parsed.batch)
+  proved require taken <= window.size
+    and @scanner.has_read(window, taken, @parsed.batch, @parsed.minuses)
   claim @visited == old @visited + window[..taken]
 
+  @parsed.set_refunds_aside(window)
   visit(Rows { parsed: @parsed, text: window })
   @visited = proof_only(@visited + window[..taken])
 }
@@ -103,7 +142,7 @@ fn Reader.each_plain_batch(edit self, page: [u8], from: Size, visit: fn(Rows)) {
   // The library drops a byte-order mark that starts its text, and skips a blank line.
   text = concat(["\n", page[from..]])
   var labels = List<u8>()
-  @parsed.batch.size = 0
+  @parsed.clear()
   sheet.each_row(text, cells => {
     @add_row(cells, edit labels)
     if @parsed.batch.size == lanes { hand_on(edit @parsed, edit labels, visit) }
@@ -117,10 +156,13 @@ fn Reader.each_plain_batch(edit self, page: [u8], from: Size, visit: fn(Rows)) {
 
 fn hand_on(edit parsed: Parsed, edit labels: List<u8>, visit: fn(Rows)) {
   labels.grow_by(label_bytes, 0)
+  parsed.set_refunds_aside(labels)
   visit(Rows { parsed, text: labels })
-  parsed.batch.size = 0
+  parsed.clear()
   labels.clear()
 }
+
+fn Parsed.clear(edit self) { (@batch.size, @minuses) = (0, Minuses {}) }
 
 fn Reader.add_row(edit self, cells: [Text], edit labels: List<u8>) {
   claim if succeeds { @parsed.batch.size == old @parsed.batch.size + 1 }
@@ -133,17 +175,41 @@ fn Reader.add_row(edit self, cells: [Text], edit labels: List<u8>) {
   @parsed.ids.add(lane, id, edit labels)
   @parsed.cards.add(lane, card, edit labels)
   @parsed.merchants.add(lane, merchant, edit labels)
+  day = @cell(cells, :date).day()
+  (amount_cell, fee_cell) = (@cell(cells, :amount), @cell(cells, :fee))
+  is_refund = amount_cell.text.starts_with("-")
+  amount = if is_refund { amount_cell.negative_amount() } else { amount_cell.amount() }
+  installments = @cell(cells, :installments).count()
+  (charged, is_fee_negative) = if is_refund {
+    fee_cell.signed_amount()
+  } else {
+    (fee_cell.amount(), false)
+  }
+
+  if @header.optional is some(position) {
+    sale_id = cells[position].trim()
+    if not (is_refund or sale_id.is_empty()) {
+      fail BadRow { message: "{sale_id_column} is filled in, but the amount isn't negative" }
+    }
+
+    @parsed.sale_ids.add(lane, sale_id, edit labels)
+  }
+
+  if is_refund { @parsed.minuses.amounts.add(lane) }
+  if is_fee_negative { @parsed.minuses.fees.add(lane) }
   @parsed.batch.push(Payment {
-    day: @cell(cells, :date).day(),
+    day,
     card: @contract.cards.number(card),
     merchant: @contract.merchants.number(merchant),
-    amount: @cell(cells, :amount).amount(),
-    installments: @cell(cells, :installments).count(),
-    charged: @cell(cells, :fee).amount(),
+    amount,
+    installments,
+    charged,
   })
 }
 
 fn Reader.cell(self, cells: [Text], column: Column) -> Cell {
+  from cells
+
   @header.cell(cells, Int(column), column.name)
 }
 
@@ -151,4 +217,13 @@ fn Places.add(edit self, lane: Lane, label: Str, edit labels: List<u8>) {
   @starts[lane] = labels.size
   labels.extend(label)
   @ends[lane] = labels.size
+}
+
+fn Places.label(self, text: [u8], lane: Lane) -> Str {
+  text[@starts[lane]..@ends[lane]].utf8() else panic("a page is UTF-8")
+}
+
+fn Places.remove(edit self, removed: Mask, count: LaneCount) {
+  removed.remove_from(edit @starts, count)
+  removed.remove_from(edit @ends, count)
 }

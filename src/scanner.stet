@@ -1,8 +1,8 @@
 // Reads a batch of ordinary rows, a column at a time.
 //
 // Each cell's first bytes are copied into a lane, and vector loops then read all the cells that
-// have the usual form. The others, such as 12.5 or 29 February, go to the plain code for that one
-// cell.
+// have the usual form. The others, such as 12.5, -1.00 or 29 February, go to the plain code for
+// that one cell.
 part proofs/scanner
 
 import time
@@ -12,7 +12,7 @@ import ./installments
 import ./mask { Lane, Mask, lanes }
 import ./money { Centavos }
 import ./names { Names }
-import ./page { Column, Parsed, Places }
+import ./page { Column, Minuses, Parsed, Places }
 import ./rule_file { Contract }
 import ./sheet { Header }
 
@@ -42,14 +42,18 @@ pub fn Scanner.read(
 ) -> Size? {
   require window.size >= window_bytes
 
-  // The batch has a payment for each row of the bytes that it takes, with that row's numbers.
-  claim if result is some(taken) { 0 < taken <= size and @has_read(window, taken, parsed.batch) }
+  // The batch has a lane for each row of the bytes that it takes, with that row's numbers.
+  claim if result is some(taken) {
+    0 < taken <= size and @has_read(window, taken, parsed.batch, parsed.minuses)
+  }
+
   claim if result is not none {
     @has_names(window, :card, contract.cards, parsed.batch.cards)
       and @has_names(window, :merchant, contract.merchants, parsed.batch.merchants)
   }
 
-  is_read = @read_numbers(window, size, edit parsed.batch)
+  is_read = @read_numbers(window, size, edit parsed.batch, edit parsed.minuses)
+    and @find_sale_ids(window, parsed.minuses.amounts, edit parsed.sale_ids)
     and @find_labels(window, :id, edit parsed.ids)
     and @read_names(window, :card, contract.cards, edit parsed.cards, edit parsed.batch.cards)
     and @read_names(
@@ -65,26 +69,51 @@ pub fn Scanner.read(
 // Returns what `read` would, and only uses `parsed` as scratch space.
 pub fn Scanner.check(edit self, window: [u8], size: Size, edit parsed: Parsed) -> Size? {
   require window.size >= window_bytes
-  claim if result is some(taken) { 0 < taken <= size and @has_read(window, taken, parsed.batch) }
+  claim if result is some(taken) {
+    0 < taken <= size and @has_read(window, taken, parsed.batch, parsed.minuses)
+  }
 
-  if not @read_numbers(window, size, edit parsed.batch) { return none }
+  if not @read_numbers(window, size, edit parsed.batch, edit parsed.minuses) { return none }
+  if not @find_sale_ids(window, parsed.minuses.amounts, edit parsed.sale_ids) { return none }
   has_labels = @cells.is_tidy
     or [Column.id, :card, :merchant].all(column => @find_labels(window, column, edit parsed.ids))
   if has_labels { @cells.size() } else { none }
 }
 
-fn Scanner.read_numbers(edit self, window: [u8], size: Size, edit batch: Columns) -> Bool {
+fn Scanner.read_numbers(
+  edit self,
+  window: [u8],
+  size: Size,
+  edit batch: Columns,
+  edit minuses: Minuses,
+) -> Bool {
   claim if result {
-    0 < @cells.size() <= size and @has_read(window, @cells.size(), batch)
+    0 < @cells.size() <= size and @has_read(window, @cells.size(), batch, minuses)
   }
 
   if not @cells.find(window, size) { return false }
 
   batch.size = @cells.row_count
   @read_days(window, edit batch.days)
-    and @read_amounts(window, :amount, edit batch.amounts)
+    and @read_amounts(window, :amount, edit batch.amounts, edit minuses.amounts)
     and @read_counts(window, edit batch.counts)
-    and @read_amounts(window, :fee, edit batch.charged)
+    and @read_amounts(window, :fee, edit batch.charged, edit minuses.fees)
+    and minuses.fees.without(minuses.amounts).is_empty()
+    and minuses.amounts.members().all(lane => batch.amounts[lane] > 0)
+}
+
+// Returns false if a row that isn't a refund names a sale.
+fn Scanner.find_sale_ids(self, window: [u8], refunds: Mask, edit places: Places) -> Bool {
+  require window.size >= window_bytes
+
+  position = @header.optional else return true
+  var is_any_misplaced = false
+  @cells.each_in(window, position, (lane, start, end) => {
+    (places.starts[lane], places.ends[lane]) = (start, end)
+    is_any_misplaced |= start != end and not refunds.contains(lane)
+  })
+
+  not is_any_misplaced
 }
 
 // Returns false if a label is empty.
@@ -158,10 +187,13 @@ simd fn Scanner.read_amounts(
   window: [u8],
   column: Column,
   edit amounts: [Centavos; lanes],
+  edit minuses: Mask,
 ) -> Bool {
   require window.size >= window_bytes
   claim if result {
-    every lane in 0..@cells.row_count { money.spells(@text(window, lane, column), amounts[lane]) }
+    every lane in 0..@cells.row_count {
+      money.spells_signed(@text(window, lane, column), amounts[lane], minuses.has(lane))
+    }
   }
 
   @gather(window, column)
@@ -185,12 +217,19 @@ simd fn Scanner.read_amounts(
     for k in 0..8 { @unread[8 * row + k] = unread[k] }
   }
 
+  minuses = mask.empty()
   for lane in @unread_lanes().members() {
     invariant every each in 0..@cells.row_count {
-      _rest.has(each) or money.spells(@text(window, each, column), amounts[each])
+      if _rest.has(each) {
+        not minuses.has(each)
+      } else {
+        money.spells_signed(@text(window, each, column), amounts[each], minuses.has(each))
+      }
     }
 
-    amounts[lane] = money.parse_amount(@gathered_text(window, lane)) else return false
+    (amount, has_minus) = money.parse_signed(@gathered_text(window, lane)) else return false
+    amounts[lane] = amount
+    if has_minus { minuses.add(lane) }
   }
 
   true

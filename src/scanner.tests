@@ -17,7 +17,11 @@ fn scanned(rows: [[Text; 3]]) -> List<Payment>? {
 }
 
 fn plainly(row: [Text; 3]) -> Payment? {
-  (day, amount) = (try time.Date.parse(row[0])?.day_number(), try money.parse_amount(row[1]))
+  day = try time.Date.parse(row[0])?.day_number()
+  is_refund = row[1].starts_with("-")
+  amount = try money.parse_amount(row[1].trim_prefix("-"))
+  if is_refund and amount == 0 { return none }
+
   count = try installments.parse_count(row[2])
   Payment { day, card: 0, merchant: 0, amount, installments: count, charged: amount }
 }
@@ -44,7 +48,7 @@ test "so are cells that are nearly of the usual form" {
     ],
     [
       "12", "12.5", ".50", "5.", "1.500", "00000.01", "100000.00", "1234", "1.2.", "12.345678.90",
-      "",
+      "", "-1.00", "-12", "-9999999999.99", "-0.00", "-", "--1.00", "- 1.00",
     ],
     ["0", "00", "01", "007", "1000", "10001", "+1", ""],
   ]

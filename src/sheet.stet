@@ -45,21 +45,29 @@ fn first_line_not_utf8(bytes: [u8]) -> Int {
   panic("text is UTF-8 if each of its lines is")
 }
 
-// Where each column that's needed is, in a file's rows.
-pub type Header { pub readonly positions: List<Size>, pub readonly width: Size }
+// Where each column that's needed is, in a file's rows, and the optional one if the file has it.
+pub type Header {
+  pub readonly positions: List<Size>,
+  pub readonly optional: Size?,
+  pub readonly width: Size,
+}
 
-pub fn Header.new(cells: [Text], names: [Str]) -> Header {
+pub fn Header.new(cells: [Text], names: [Str], optional_name: Str? = none) -> Header {
   positions: List<Size> = names.map(name => {
-    position = cells.find_where(cell => cell.trim() == name)
-      else fail BadRow { message: "the column {name} is missing" }
-    if cells[position + 1..].any(cell => cell.trim() == name) {
-      fail BadRow { message: "the column {name} is there twice" }
-    }
-
-    position
+    find_column(cells, name) else fail BadRow { message: "the column {name} is missing" }
   })
 
-  Header { positions, width: cells.size }
+  optional = if optional_name is some(name) { find_column(cells, name) } else { none }
+  Header { positions, optional, width: cells.size }
+}
+
+fn find_column(cells: [Text], name: Str) -> Size? {
+  position = try cells.find_where(cell => cell.trim() == name)
+  if cells[position + 1..].any(cell => cell.trim() == name) {
+    fail BadRow { message: "the column {name} is there twice" }
+  }
+
+  position
 }
 
 // A row with too many cells may have had an amount such as 1,50 split in two.
@@ -73,6 +81,8 @@ pub fn Header.check_width(self, cells: [Text]) {
 
 // `column` is a position among the names that the header was made with.
 pub fn Header.cell(self, cells: [Text], column: Size, name: Str) -> Cell {
+  from cells, name
+
   Cell { column: name, text: cells[@positions[column]].trim() }
 }
 
@@ -95,6 +105,18 @@ pub fn Cell.day(self) -> time.DayNumber {
 pub fn Cell.amount(self) -> Centavos {
   money.parse_amount(@text)
     else fail @refusal("an amount from 0.00 to 9999999999.99, with up to two decimals")
+}
+
+// Returns the amount without its minus sign.
+pub fn Cell.negative_amount(self) -> Centavos {
+  if money.parse_signed(@text) is some((amount, true)) and amount > 0 { return amount }
+  fail @refusal("an amount from -0.01 to -9999999999.99, with up to two decimals")
+}
+
+// Returns the amount, and whether it has a minus sign.
+pub fn Cell.signed_amount(self) -> (Centavos, Bool) {
+  money.parse_signed(@text)
+    else fail @refusal("an amount from -9999999999.99 to 9999999999.99, with up to two decimals")
 }
 
 pub fn Cell.percent(self) -> Rate {

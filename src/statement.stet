@@ -2,7 +2,7 @@
 import cores
 import crc
 import io
-import ./page { Column, Reader, Rows }
+import ./page { Column, Reader, Rows, sale_id_column }
 import ./rule_file { Contract }
 import ./sheet { BadFile, Header }
 import ./source { Source }
@@ -71,7 +71,7 @@ fn read_start(source: Source, page_bytes: Size) -> (Header, List<u8>, List<Size>
   (header_bytes, marks) = source.divide(page_bytes)
   var found: Header? = none
   sheet.each_row(header_bytes, cells => {
-    found = Header.new(cells, Column.all.map(column => column.name))
+    found = Header.new(cells, Column.all.map(column => column.name), sale_id_column)
   })
 
   header = found else fail BadFile { line: 1, message: "the header is missing" }

@@ -3,6 +3,8 @@ import random { Rng }
 import system { FakeDisk, FakeStdout }
 import ./export
 import ./money
+import ./page { RefundRow }
+import ./refund { Refund }
 import ./rules { Payment }
 import ./samples
 
@@ -103,9 +105,7 @@ test "the first bad row is reported with its line in the whole file" {
   expect refusal(text, each(1, 40, 1000)) == "5: merchant is empty"
 }
 
-test "a refund, a decimal comma or a stray quote is refused" {
-  expect refusal("{header}\na,2026-01-01,debit,acme,-1.00,1,0")
-    .starts_with("2: amount is \"-1.00\"")
+test "a decimal comma or a stray quote is refused" {
   expect refusal("{header}\na,2026-01-01,debit,acme,1,50,1,0")
     == "2: has 8 cells, and the header has 7"
   expect refusal("{header}\na\",2026-01-01,debit,acme,1,1,0\n", each(1, 1000)).starts_with("2: ")
@@ -415,4 +415,87 @@ test "each line is one payment, or the first that isn't is refused" (seed: u32) 
 
   expect refusal(text, page_bytes).starts_with("{line}: ")
   expect refusal(text, page_bytes) == refusal(text, text.size)
+}
+
+// Each row in order. A payment is its labels, amount and fee, and a refund has its sale for a card.
+fn rows_read(text: Str, page_bytes: Size) -> List<Text> {
+  opened(text, page_bytes).fold(
+    contract(),
+    List<Text>(),
+    stretch => {
+      var found = List<Text>()
+      stretch.each_batch(rows => {
+        var batch = List.filled_by(rows.batch().size, lane => {
+          sale = rows.batch().payment(lane)
+          "{rows.id(lane)} {rows.card(lane)} {rows.merchant(lane)} {sale.amount} {sale.charged}"
+        })
+
+        for earlier, RefundRow { refund, payments_before } in rows.refunds() {
+          batch.insert(payments_before + earlier, described(refund))
+        }
+
+        found.append(batch)
+      })
+
+      found
+    },
+    (edit all, take found) => all.append(found),
+  )
+}
+
+fn described(refund: Refund) -> Text {
+  "{refund.id} of {refund.sale_id} {refund.merchant} {refund.amount()} {refund.charged()}"
+}
+
+test "a refund names its sale in refund_of, or else by its own id" {
+  rows = [
+    "a,2026-01-01,debit,x,-1.00,1,-0.02", "b,2026-01-01,debit,y,2,1,0",
+    "c,2026-01-01,debit,z,-3,1,-0.00",
+  ]
+  end = each("\n", "")  // With no last line break, the CSV library reads the rows.
+  expect rows_read("{header}\n{rows[0]}\n{rows[1]}\n{rows[2]}{end}", 1000)
+    == ["a of a x -100 -2", "b debit y 200 0", "c of c z -300 0"]
+  expect rows_read(
+    "refund_of,{header}\n \t,{rows[0]}\n\" \",{rows[1]}\n\" b,1\",{rows[2]}{end}",
+    1000,
+  ) == ["a of a x -100 -2", "b debit y 200 0", "c of b,1 z -300 0"]
+}
+
+test "only a refund may have a negative fee or name a sale, and no amount is -0.00" {
+  (cells, reason) = each(
+    ("1.00,1,-0.01,", `fee is "-0.01", which isn't an amount from 0.00 to`),
+    ("1.00,1,-0.00,", `fee is "-0.00", which isn't an amount from 0.00 to`),
+    ("0.00,1,0.01,a", "refund_of is filled in, but the amount isn't negative"),
+    ("-0.00,1,0.00,", `amount is "-0.00", which isn't an amount from -0.01 to`),
+    ("-10000000000.00,1,0.00,a", `amount is "-10000000000.00", which isn't`),
+    ("-1.00,1,+0.01,a", `fee is "+0.01", which isn't an amount from -9999999999.99 to`),
+    ("-1.00,0,0.01,a", `installments is "0"`),
+  )
+  before = each("1.00,1,0.01,", "-1.00,1,-0.01,a")
+  text = "{header},refund_of\na,2026-01-01,debit,acme,{before}\nb,2026-01-01,debit,acme,{cells}\n"
+  expect refusal(text, each(1, 1000)).starts_with("3: {reason}")
+}
+
+test "refund_of can't be there twice" {
+  expect refusal("{header},refund_of, refund_of\n") == "1: the column refund_of is there twice"
+}
+
+test "payments and refunds are each read once and in order, however they're mixed" (seed: u32) {
+  var rng = random.new(seed), text = "{header},refund_of\n", expected = List<Text>()
+  (count, rarity) = ([30, 512, 513, 1100][rng.below(4)], [1, 2, 100, 700][rng.below(4)])
+  for n in 1..=count {
+    if rng.below(1000) == 0 { text.add("\n") }
+    (amount, fee) = (money.amount_text(n), money.amount_text(n % 7))
+    if rng.below(rarity) > 0 {
+      text.add("p{n},2026-01-01,c{n},m{n},{amount},1,{fee},\n")
+      expected.push("p{n} c{n} m{n} {n} {n % 7}")
+    } else {
+      (sign, named) = (["", "-"][rng.below(2)], rng.below(2) == 0)
+      text.add("p{n},2026-01-01,c{n},m{n},-{amount},1,{sign}{fee},{if named { "s" } else { "" }}\n")
+      charged = if sign == "-" { -(n % 7) } else { n % 7 }
+      expected.push("p{n} of {if named { "s" } else { "p{n}" }} m{n} -{n} {charged}")
+    }
+  }
+
+  expect rows_read(text, text.size / (1 + rng.below(5))) == expected
 }

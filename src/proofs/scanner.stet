@@ -2,16 +2,30 @@
 part of scanner
 
 // Whether the batch has the rows of a window's first bytes, which end with a line.
-pub spec fn Scanner.has_read(self, window: [u8], taken: Int, batch: Columns) -> Bool {
+pub spec fn Scanner.has_read(
+  self,
+  window: [u8],
+  taken: Int,
+  batch: Columns,
+  minuses: Minuses,
+) -> Bool {
   @cells.are_rows_of(window)
     and taken == @cells.size()
     and window.get(taken - 1) == '\n'
     and batch.size == @cells.row_count
     and every lane in 0..batch.size {
       is_day(@text(window, lane, :date), batch.days[lane])
-        and money.spells(@text(window, lane, :amount), batch.amounts[lane])
+        and money.spells_signed(
+          @text(window, lane, :amount),
+          batch.amounts[lane],
+          minuses.amounts.has(lane),
+        )
         and is_count(@text(window, lane, :installments), batch.counts[lane])
-        and money.spells(@text(window, lane, :fee), batch.charged[lane])
+        and money.spells_signed(
+          @text(window, lane, :fee),
+          batch.charged[lane],
+          minuses.fees.has(lane),
+        )
     }
 }
 
