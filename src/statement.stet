@@ -232,12 +232,12 @@ pub fn Statement.with_one_version<T: Owned>(
 
 // Adds up what `work` makes of each stretch, in order. It fails with the first bad row, if any, or
 // if the file has changed.
-pub fn Statement.fold<T: Copy + Owned>(
+pub fn Statement.fold<T: Owned, Part: Copy + Owned>(
   self,
   contract: Contract,
-  initial: T,
-  work: concurrent fn(Stretch) -> T fails BadPage | io.Error,
-  add: concurrent fn(edit T, take T),
+  take initial: T,
+  work: concurrent fn(Stretch) -> Part fails BadPage | io.Error,
+  add: concurrent fn(edit T, take Part),
 ) -> T {
   cores.fold(
     stretches_of(@page_count()),

@@ -1,0 +1,93 @@
+// Finds each refund's sale, and checks the refund against it.
+//
+// A sale may be anywhere in the statement, and there are too many to keep. So the refunds are
+// gathered first, and another pass then picks out just the sales that they name.
+import ./columns { Columns }
+import ./ledger { Account, Outcome, Request }
+import ./mask { lanes }
+import ./matcher { Matcher }
+import ./refund { Explanation, Refund }
+import ./rule_file { Contract }
+import ./rules { Match, Payment }
+import ./statement { Statement, Stretch }
+import ./table { Table }
+
+// There's only an explanation if the refund is checked, and its fee is wrong.
+pub data Verdict { outcome: Outcome, explanation: Explanation? }
+
+// Returns a verdict on each refund. They have to be all of the statement's, in file order.
+pub fn verdicts(statement: Statement, contract: Contract, refunds: [Refund]) -> List<Verdict> {
+  if refunds.is_empty() { return [] }
+
+  var numbers = Map<Text, Size>(), requests = List<Request>()
+  for each in refunds {
+    account = numbers.get_or_insert(each.sale_id, numbers.size)
+    requests.push(Request { account, day: each.as_sale.day, amount: each.as_sale.amount })
+  }
+
+  outcomes =
+    ledger.settle(accounts(contract.table, find_sales(statement, contract, numbers)), requests)
+  as_sales = dues(contract.table, refunds.map(each => each.as_sale))
+  List.filled_by(refunds.size, at => {
+    :checked(share) = outcomes[at] else return Verdict { outcome: outcomes[at], explanation: none }
+    Verdict {
+      outcome: outcomes[at],
+      explanation: refund.explain(refunds[at].charged(), share, as_sales[at]),
+    }
+  })
+}
+
+// The sales that have one id.
+type Sales = zero | one(Payment) | several
+
+// Returns the sales with each id, in the order of the ids' numbers.
+fn find_sales(statement: Statement, contract: Contract, numbers: Map<Text, Size>) -> List<Sales> {
+  statement.fold(
+    contract,
+    List.filled(numbers.size, Sales.zero),
+    stretch => named_sales(stretch, numbers),
+    (edit all, take found) => for (number, sale) in found {
+      all[number] = if all[number] is :zero { :one(sale) } else { :several }
+    },
+  )
+}
+
+fn named_sales(stretch: Stretch, numbers: Map<Text, Size>) -> List<(Size, Payment)> {
+  var found = List<(Size, Payment)>()
+  stretch.each_batch(
+    rows => for lane in 0..rows.batch().size {
+      if numbers.get(rows.id(lane)) is some(number) {
+        found.push((number, rows.batch().payment(lane)))
+      }
+    }
+  )
+
+  found
+}
+
+fn accounts(table: Table, sales: [Sales]) -> List<Account> {
+  var all = List<Account>(), next = 0
+  found = dues(table, sales.filter_map(each => if each is :one(sale) { sale } else { none }))
+  for each in sales {
+    match each {
+      :zero => all.push(:no_sale)
+      :several => all.push(:several_sales)
+      :one(sale) => {
+        all.push(:one_sale(sale, found[next]))
+        next += 1
+      }
+    }
+  }
+
+  all
+}
+
+fn dues(table: Table, payments: [Payment]) -> List<Match?> {
+  var matcher = Matcher.new(table), found = List<Match?>()
+  for batch in payments.chunks(lanes) {
+    matcher.match_all(Columns.of(batch))
+    for lane in 0..batch.size { found.push(matcher.due(lane)) }
+  }
+
+  found
+}
