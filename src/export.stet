@@ -6,11 +6,14 @@ import ./cheaper { Obstacle }
 import ./finder { Place, place_count, places_per_lane }
 import ./installments
 import ./labels { Ids, Label }
-import ./mask { Lane }
+import ./mask { Lane, LaneCount }
 import ./output { Cell, Output, end_row, put_amount, put_blank, put_count, small_limit }
 import ./page { Rows }
+import ./pairing { Verdict }
+import ./refund { Refund }
 import ./relay
 import ./rule_file { Contract }
+import ./rules { Rule }
 import ./shortlist { Catalog }
 import ./statement { Cursor, Statement }
 
@@ -20,8 +23,27 @@ pub table Format | header: Str {
   near_misses    | "id,obstacle,rule,due,cheaper_rule,cheaper_fee,saving"
 }
 
-// The statement has to have been checked.
-pub fn print(format: Format, statement: Statement, contract: Contract) {
+// The verdict on each refund in file order, and how many refunds come before each page.
+pub type Verdicts { all: List<Verdict> = [], before_page: List<Size> = [] }
+
+// Checks every row, and works out what the format says about refunds.
+pub fn prepare(format: Format, statement: Statement, contract: Contract) -> Verdicts {
+  if format is :near_misses {
+    statement.check(contract)
+    return Verdicts {}
+  }
+
+  var refunds = List<Refund>(), before_page = List<Size>()
+  for on_page in take statement.refunds_by_page(contract) {
+    before_page.push(refunds.size)
+    refunds.append(on_page)
+  }
+
+  Verdicts { all: pairing.verdicts(statement, contract, refunds), before_page }
+}
+
+// The verdicts have to have been prepared from this version of the statement.
+pub fn print(format: Format, statement: Statement, contract: Contract, verdicts: Verdicts) {
   catalog = if format is :near_misses {
     shortlist.for_statement(contract.table, statement.rough_payment_count())
   } else {
@@ -29,7 +51,7 @@ pub fn print(format: Format, statement: Statement, contract: Contract) {
   }
 
   names = contract.table.rules.map(rule => Label.new(rule.name)) + [Label.new("")]
-  job = Job { format, names }
+  job = Job { format, names, verdicts }
   io.write_stdout("{format.header}\n")
   relay.print(
     statement.page_count(),
@@ -39,35 +61,69 @@ pub fn print(format: Format, statement: Statement, contract: Contract) {
 }
 
 // What all the cores share. The last of the rules' names is for no rule, and isn't plain.
-type Job { format: Format, names: List<Label> }
+type Job { format: Format, names: List<Label>, verdicts: read Verdicts }
 
 type Worker { cursor: Cursor, audit: Audit, ids: Ids = Ids.new() }
 
 fn Worker.write_page(edit self, page: Size, job: Job, edit out: Output) {
   edit audit = @audit
   edit ids = @ids
+  var refund_count = 0
   @cursor.each_batch(page, rows => {
     ids.read(rows)
     if job.format is :near_misses {
       audit.match_with_near_misses(rows.batch())
-    } else {
-      audit.match_all(rows.batch())
+      return add_near_misses(audit, rows, ids, job.names, edit out)
     }
 
-    match job.format {
-      :lines => add_lines(audit, rows, ids, job.names, edit out)
-      :schedule => add_schedules(audit, rows, ids, edit out)
-      :near_misses => add_near_misses(audit, rows, ids, job.names, edit out)
+    audit.match_all(rows.batch())
+    var first: LaneCount = 0
+    for row in rows.refunds() {
+      add_payments(job, audit, rows, ids, first, row.payments_before, edit out)
+      verdict = job.verdicts.all[job.verdicts.before_page[page] + refund_count]
+      if job.format is :lines {
+        add_refund_line(audit.table.rules, row.refund, verdict, edit out)
+      }
+
+      (first, refund_count) = (row.payments_before, refund_count + 1)
     }
+
+    add_payments(job, audit, rows, ids, first, rows.batch().size, edit out)
   })
 }
 
+// The payments from `first` up to `end`, which have no refund between them.
+fn add_payments(
+  job: Job,
+  audit: Audit,
+  rows: Rows,
+  ids: Ids,
+  first: LaneCount,
+  end: LaneCount,
+  edit out: Output,
+) {
+  if job.format is :lines {
+    add_lines(audit, rows, ids, job.names, first, end, edit out)
+  } else {
+    add_schedules(audit, rows, ids, first, end, edit out)
+  }
+}
+
 // A row for each payment.
-simd fn add_lines(audit: Audit, rows: Rows, ids: Ids, names: [Label], edit out: Output) {
+simd fn add_lines(
+  audit: Audit,
+  rows: Rows,
+  ids: Ids,
+  names: [Label],
+  first: LaneCount,
+  end: LaneCount,
+  edit out: Output,
+) {
   batch = rows.batch()
   matcher = audit.matcher
   out.add_each(
-    batch.size,
+    first,
+    end,
     lane => ids.is_plain(lane)
       and names[matcher.rules[lane]].is_plain()
       and batch.charged[lane] == matcher.fees[lane]
@@ -117,6 +173,36 @@ fn add_line(audit: Audit, rows: Rows, lane: Lane, edit out: Output) {
   ])
 }
 
+fn add_refund_line(rules: [Rule], refund: Refund, verdict: Verdict, edit out: Output) {
+  (id, amount, charged) =
+    (Cell.label(refund.id), Cell.amount(refund.amount()), Cell.amount(refund.charged()))
+  explanation = verdict.explanation
+  match verdict.outcome {
+    :unchecked(reason) => out.add_row([
+      id,
+      :label("unchecked"),
+      :blank,
+      amount,
+      charged,
+      :blank,
+      :blank,
+      :label(reason.name),
+      :blank,
+    ])
+    :checked(share) => out.add_row([
+      id,
+      :label(status(share.difference(refund.charged()))),
+      :label(rules[share.rule].name),
+      amount,
+      charged,
+      :amount(share.due()),
+      :amount(share.difference(refund.charged())),
+      if explanation is some(found) { :label(found.cause.name) } else { :blank },
+      if explanation?.rule_used is some(rule) { :label(rules[rule].name) } else { :blank },
+    ])
+  }
+}
+
 fn status(difference: Int) -> Str {
   if difference > 0 { "overcharged" } else if difference < 0 { "undercharged" } else { "correct" }
 }
@@ -125,11 +211,19 @@ fn status(difference: Int) -> Str {
 const installment_bytes = 100
 
 // A row for each installment, with its part of the payment and of the fee that's due.
-simd fn add_schedules(audit: Audit, rows: Rows, ids: Ids, edit out: Output) {
+simd fn add_schedules(
+  audit: Audit,
+  rows: Rows,
+  ids: Ids,
+  first: LaneCount,
+  end: LaneCount,
+  edit out: Output,
+) {
   batch = rows.batch()
   matcher = audit.matcher
   out.add_each(
-    batch.size,
+    first,
+    end,
     lane => ids.is_plain(lane)
       and matcher.due(lane) is not none
       and matcher.fees[lane] <= batch.amounts[lane] < small_limit
@@ -181,6 +275,7 @@ simd fn add_near_misses(audit: Audit, rows: Rows, ids: Ids, names: [Label], edit
   var places: [Place; place_count] = [0; place_count]
   count = finder.list_places(rows.batch().size, edit places)
   out.add_each(
+    0,
     count,
     item => {
       (place, lane) = (Int(places[item]), Int(places[item]) / places_per_lane)

@@ -18,6 +18,12 @@ pub type Reason = no_sale | several_sales | sale_unmatched | before_sale | excee
 // The sale's rule, and the refund's shares of the sale's due fee and of its charged fee.
 pub data Share { rule: Size, of_due: Centavos, of_charged: Centavos }
 
+// The fee that's due on the refund, which is negative since it goes back.
+pub fn Share.due(self) -> Int { -@of_due }
+
+// This is positive for an overcharge.
+pub fn Share.difference(self, charged: Int) -> Int { charged - @due() }
+
 pub type Outcome = checked(Share) | unchecked(Reason)
 
 // Returns each refund's outcome. A sale's refunds are taken by date, and then in the order given.

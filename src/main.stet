@@ -48,8 +48,11 @@ fn read_contract(file: cli.File) -> Contract {
 fn print_csv(rules: cli.File, payments: cli.File, format: export.Format) -> u8 {
   contract = read_contract(rules)
   var opened = reading(payments, () => statement.open(payments.path()))
-  reading(payments, () => opened.with_one_version(version => version.check(contract)))
-  export.print(format, opened, contract) catch failure {
+  verdicts = reading(
+    payments,
+    () => opened.with_one_version(version => export.prepare(format, version, contract)),
+  )
+  export.print(format, opened, contract, verdicts) catch failure {
     reason = match failure {
       io.Error { reason: :closed, .. } => return closed_pipe_code
       io.Error(e) => "{e.text()}"

@@ -7,6 +7,10 @@ pub const max_centavos = 999_999_999_999
 pub const whole_rate = 1_000_000
 
 pub type Centavos = Int where 0 <= it <= max_centavos
+
+// How far a fee is from what's due. A refund's can be charged where as much was due back.
+pub type Gap = Int where 0 <= it <= 2 * max_centavos
+
 pub type Rate = Int where 0 <= it <= whole_rate
 
 // Reads an amount such as 12, 12.5 or 12.50.

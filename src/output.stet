@@ -5,7 +5,7 @@
 import csv
 import masks
 import ./installments
-import ./money { Centavos, amount_text }
+import ./money { Gap, amount_text }
 
 // The rows of one item fit in this, with whatever is stored past the end of the last cell.
 pub const room_bytes = 4096
@@ -27,28 +27,29 @@ inline fn Output.make_room(edit self, size: Size) {
   if @bytes.size - @size < size { @bytes.grow_by(size + 16 * 1024, 0) }
 }
 
-// Adds the rows of each of `count` items. For a usual item, `put` stores them at the start of its
-// room, with this module's functions, and returns their size. That loop makes no calls, so it keeps
-// its values in registers. Any other item is passed to `add`.
+// Adds the rows of each item from `first` up to `end`. For a usual item, `put` stores them at the
+// start of its room, with this module's functions, and returns their size. That loop makes no
+// calls, so it keeps its values in registers. Any other item is passed to `add`.
 pub inline fn Output.add_each(
   edit self,
-  count: Size,
+  first: Size,
+  end: Size,
   is_usual: fn(Size) -> Bool,
   put: fn(Size, edit [u8]) -> Int,
   add: fn(Size, edit Output),
 ) {
-  var item: Size = 0
-  while item < count {
+  var item = first
+  while item < end {
     @make_room(room_bytes)
     edit bytes = @bytes[..]
     var size: Int = @size
-    while item < count and size + room_bytes <= bytes.size and is_usual(item) {
+    while item < end and size + room_bytes <= bytes.size and is_usual(item) {
       size += put(item, edit bytes[size..size + room_bytes])
       item += 1
     }
 
     @size = size
-    if item < count and not is_usual(item) {
+    if item < end and not is_usual(item) {
       add(item, edit self)
       item += 1
     }
@@ -172,7 +173,7 @@ pub inline fn put_amount(edit room: [u8], at: Int, centavos: SmallAmount) -> Int
   end + 4
 }
 
-fn put_any_amount(edit room: [u8], at: Int, centavos: Centavos) -> Int {
+fn put_any_amount(edit room: [u8], at: Int, centavos: Gap) -> Int {
   if centavos < small_limit { return put_amount(edit room, at, centavos) }
 
   var whole: Int = centavos / 100

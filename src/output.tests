@@ -1,4 +1,5 @@
 import random
+import ./money { Centavos }
 
 fn expect_as_library(cells: [Cell]) {
   var quick = Output.new(), plain = Output.new()
@@ -28,6 +29,10 @@ test "numbers of every length are written as the library writes them" {
 
 test "so is any amount" (amount: Centavos, less: Centavos, count: installments.Count) {
   expect_as_library([:amount(amount), :amount(amount - less), :count(count)])
+}
+
+test "so is the widest difference that a refund can have" {
+  expect_as_library([:amount(2 * money.max_centavos), :amount(each(0, -money.max_centavos))])
 }
 
 test "so is a label with any ASCII character at its start, its end or before a dash" {

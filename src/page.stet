@@ -61,6 +61,10 @@ fn Parsed.set_refunds_aside(edit self, text: [u8]) {
   @batch.remove(refund_lanes)
 }
 
+fn Parsed.each_refund(self, visit: fn(Refund)) {
+  for row in @refunds { visit(row.refund) }
+}
+
 // The text goes on for at least `label_bytes` from the start of any label, for a vector to load.
 pub data Rows { parsed: read Parsed, text: [u8] }
 
@@ -119,14 +123,17 @@ inline fn Reader.visit_scanned(edit self, window: [u8], taken: Size, visit: fn(R
   @visited = proof_only(@visited + window[..taken])
 }
 
-// Fails just as `each_batch` would, and takes less time.
-pub fn Reader.check(edit self, bytes: [u8], size: Size) {
+// Passes on just the refunds. It fails just as `each_batch` would, and takes less time.
+pub fn Reader.each_refund(edit self, bytes: [u8], size: Size, visit: fn(Refund)) {
   require size + window_bytes <= bytes.size
 
   var at: Size = 0
   while at < size {
-    at += @scanner.check(bytes[at..], size - at, edit @parsed)
-      else return @each_plain_batch(bytes[..size], at, _ => {})
+    window = bytes[at..]
+    at += @scanner.check(window, size - at, @contract, edit @parsed)
+      else return @each_plain_batch(bytes[..size], at, rows => rows.parsed.each_refund(visit))
+    @parsed.set_refunds_aside(window)
+    @parsed.each_refund(visit)
   }
 }
 

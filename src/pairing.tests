@@ -12,18 +12,7 @@ fn verdicts_on(rows: [Str], page_bytes: Size) -> List<Verdict> {
   text = "id,date,card,amount,fee,refund_of,merchant,installments\n{lines}"
   (payments, contract) =
     (statement.of_bytes(text.into_bytes(), page_bytes), rule_file.read(rule_text))
-  refunds = payments.fold(
-    contract,
-    List<Refund>(),
-    stretch => {
-      var found = List<Refund>()
-      stretch.each_batch(batch => for row in batch.refunds() { found.push(row.refund) })
-      found
-    },
-    (edit all, take found) => all.append(found),
-  )
-
-  verdicts(payments, contract, refunds)
+  verdicts(payments, contract, payments.refunds_by_page(contract).flatten())
 }
 
 test "a refund's sale is the one with just that id, wherever it is" {

@@ -27,7 +27,7 @@ pub data Explanation { cause: Cause, rule_used: Size? = none }
 pub fn explain(charged: Int, share: Share, as_sale: Match?) -> Explanation? {
   claim (result is none) == (charged + share.of_due == 0)
 
-  difference = charged + share.of_due
+  difference = share.difference(charged)
   if difference == 0 { return none }
   if charged == 0 { return Explanation { cause: :fee_kept } }
   if charged == -share.of_charged { return Explanation { cause: :share_of_charged } }

@@ -53,7 +53,12 @@ pub fn Scanner.read(
   }
 
   is_read = @read_numbers(window, size, edit parsed.batch, edit parsed.minuses)
-    and @find_sale_ids(window, parsed.minuses.amounts, edit parsed.sale_ids)
+    and @read_labels(window, contract, edit parsed)
+  if is_read { @cells.size() } else { none }
+}
+
+inline fn Scanner.read_labels(self, window: [u8], contract: Contract, edit parsed: Parsed) -> Bool {
+  @find_sale_ids(window, parsed.minuses.amounts, edit parsed.sale_ids)
     and @find_labels(window, :id, edit parsed.ids)
     and @read_names(window, :card, contract.cards, edit parsed.cards, edit parsed.batch.cards)
     and @read_names(
@@ -63,17 +68,26 @@ pub fn Scanner.read(
       edit parsed.merchants,
       edit parsed.batch.merchants,
     )
-  if is_read { @cells.size() } else { none }
 }
 
-// Returns what `read` would, and only uses `parsed` as scratch space.
-pub fn Scanner.check(edit self, window: [u8], size: Size, edit parsed: Parsed) -> Size? {
+// Returns what `read` would. It only reads the labels if there's a refund among the rows.
+pub fn Scanner.check(
+  edit self,
+  window: [u8],
+  size: Size,
+  contract: Contract,
+  edit parsed: Parsed,
+) -> Size? {
   require window.size >= window_bytes
   claim if result is some(taken) {
     0 < taken <= size and @has_read(window, taken, parsed.batch, parsed.minuses)
   }
 
   if not @read_numbers(window, size, edit parsed.batch, edit parsed.minuses) { return none }
+  if not parsed.minuses.amounts.is_empty() {
+    return if @read_labels(window, contract, edit parsed) { @cells.size() } else { none }
+  }
+
   if not @find_sale_ids(window, parsed.minuses.amounts, edit parsed.sale_ids) { return none }
   has_labels = @cells.is_tidy
     or [Column.id, :card, :merchant].all(column => @find_labels(window, column, edit parsed.ids))

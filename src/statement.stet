@@ -3,6 +3,7 @@ import cores
 import crc
 import io
 import ./page { Column, Reader, Rows, sale_id_column }
+import ./refund { Refund }
 import ./rule_file { Contract }
 import ./sheet { BadFile, Header }
 import ./source { Source }
@@ -166,9 +167,9 @@ pub fn Cursor.each_batch(edit self, page: Size, visit: fn(Rows)) {
   @statement.with_page(page, edit @buffer, (bytes, size) => reader.each_batch(bytes, size, visit))
 }
 
-fn Cursor.check(edit self, page: Size) {
+fn Cursor.each_refund(edit self, page: Size, visit: fn(Refund)) {
   edit reader = @reader
-  @statement.with_page(page, edit @buffer, (bytes, size) => reader.check(bytes, size))
+  @statement.with_page(page, edit @buffer, (bytes, size) => reader.each_refund(bytes, size, visit))
 }
 
 pub type Stretch { contract: read Contract, statement: read Statement, first: Size, end: Size }
@@ -212,9 +213,29 @@ pub fn Statement.check(self, contract: Contract) {
     (),
     stretch => {
       var cursor = Cursor.new(stretch.statement, contract)
-      for page in stretch.first..stretch.end { cursor.check(page) }
+      for page in stretch.first..stretch.end {
+        cursor.each_refund(page, _ => {})
+      }
     },
     (edit _, take _) => {},
+  )
+}
+
+// Checks the rows in the same way, and returns each page's refunds.
+pub fn Statement.refunds_by_page(self, contract: Contract) -> List<List<Refund>> {
+  @fold(
+    contract,
+    List<List<Refund>>(),
+    stretch => {
+      var cursor = Cursor.new(stretch.statement, contract)
+      var pages = List.filled(stretch.end - stretch.first, List<Refund>())
+      for at, edit found in pages {
+        cursor.each_refund(stretch.first + at, each => found.push(each))
+      }
+
+      pages
+    },
+    (edit all, take pages) => all.append(pages),
   )
 }
 

@@ -249,10 +249,10 @@ test "however a file changes while it's read, the payments are those of one vers
 // that's complete.
 fn printed_around(text: [u8], later: [u8]) -> (List<u8>, Bool) {
   statement = opened(text, 500)
-  statement.check(contract())
+  verdicts = export.prepare(:lines, statement, contract())
   if later != text { rewrite(later) }
   with Stdout, Console = FakeStdout.new() {
-    export.print(:lines, statement, contract()) catch _ { return (Stdout.out, false) }
+    export.print(:lines, statement, contract(), verdicts) catch _ { return (Stdout.out, false) }
     (Stdout.out, true)
   }
 }
@@ -498,4 +498,6 @@ test "payments and refunds are each read once and in order, however they're mixe
   }
 
   expect rows_read(text, text.size / (1 + rng.below(5))) == expected
+  by_page = opened(text, text.size / (1 + rng.below(5))).refunds_by_page(contract())
+  expect by_page.flatten().map(described) == expected.filter(row => row.contains(" of "))
 }
