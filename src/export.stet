@@ -7,13 +7,14 @@ import ./finder { Place, place_count, places_per_lane }
 import ./installments
 import ./labels { Ids, Label }
 import ./mask { Lane, LaneCount }
+import ./money { Centavos }
 import ./output { Cell, Output, end_row, put_amount, put_blank, put_count, small_limit }
 import ./page { Rows }
 import ./pairing { Verdict }
 import ./refund { Refund }
 import ./relay
 import ./rule_file { Contract }
-import ./rules { Rule }
+import ./rules { Payment, Rule }
 import ./shortlist { Catalog }
 import ./statement { Cursor, Statement }
 
@@ -83,6 +84,8 @@ fn Worker.write_page(edit self, page: Size, job: Job, edit out: Output) {
       verdict = job.verdicts.all[job.verdicts.before_page[page] + refund_count]
       if job.format is :lines {
         add_refund_line(audit.table.rules, row.refund, verdict, edit out)
+      } else {
+        add_refund_schedule(row.refund, verdict, edit out)
       }
 
       (first, refund_count) = (row.payments_before, refund_count + 1)
@@ -251,17 +254,34 @@ simd fn add_schedules(
 }
 
 fn add_schedule(audit: Audit, rows: Rows, lane: Lane, edit out: Output) {
-  (id, count) = (Cell.label(rows.id(lane)), rows.batch().counts[lane])
-  amounts = installments.divide(rows.batch().amounts[lane], count)
-  fees = audit.matcher.due(lane).map(due => installments.divide(due.fee, count))
+  add_installments(
+    rows.id(lane),
+    rows.batch().payment(lane),
+    audit.matcher.due(lane)?.fee,
+    1,
+    edit out,
+  )
+}
+
+fn add_refund_schedule(refund: Refund, verdict: Verdict, edit out: Output) {
+  due = if verdict.outcome is :checked(share) { some(share.of_due) } else { none }
+  add_installments(refund.id, refund.as_sale, due, -1, edit out)
+}
+
+// A refund is split as a payment is, and has -1 as its `sign`.
+inline fn add_installments(id: Str, payment: Payment, due: Centavos?, sign: Int, edit out: Output) {
+  count = payment.installments
+  amounts = installments.divide(payment.amount, count)
+  fees = due.map(fee => installments.divide(fee, count))
   for index in 0..count {
-    amount = amounts.at(index)
+    amount = sign * amounts.at(index)
     (fee, net) = match fees {
-      some(parts) => (Cell.amount(parts.at(index)), Cell.amount(amount - parts.at(index)))
+      some(parts) =>
+        (Cell.amount(sign * parts.at(index)), Cell.amount(amount - sign * parts.at(index)))
       none => (Cell.blank, Cell.blank)
     }
 
-    out.add_row([id, :count(index + 1), :count(count), :amount(amount), fee, net])
+    out.add_row([:label(id), :count(index + 1), :count(count), :amount(amount), fee, net])
   }
 }
 

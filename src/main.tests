@@ -571,3 +571,42 @@ test "lines gives a wrong refund's cause" with scenarios {
     """
   expect_with_refunds("lines", wrong_refunds, CommandResult { stdout })
 }
+
+test "a refund's installments are a sale's with the signs reversed" with scenarios {
+  rows = """
+    s1,2026-02-03,credit,loja,100.00,3,3.00,
+    b1,2026-02-10,credit,loja,-50.02,4,0.00,s1
+    b2,2026-02-10,credit,loja,-0.01,2,0.00,s9
+    """
+  stdout = """
+    id,installment,of,amount,fee,net
+    s1,1,3,33.34,1.00,32.34
+    s1,2,3,33.33,1.00,32.33
+    s1,3,3,33.33,1.00,32.33
+    "b1","1","4","-12.51","-0.38","-12.13"
+    "b1","2","4","-12.51","-0.38","-12.13"
+    "b1","3","4","-12.50","-0.37","-12.13"
+    "b1","4","4","-12.50","-0.37","-12.13"
+    "b2","1","2","-0.01","",""
+    b2,2,2,0.00,,
+
+    """
+  expect_with_refunds("installments", rows, CommandResult { stdout })
+}
+
+test "a refund's net is positive where a minimum fee was more than the sale" with scenarios {
+  rows = """
+    s1,2026-02-03,debit,loja,0.03,1,0.10,
+    s1,2026-02-03,debit,loja,-0.03,4,-0.10,
+    """
+  stdout = """
+    id,installment,of,amount,fee,net
+    "s1","1","1","0.03","0.10","-0.07"
+    "s1","1","4","-0.01","-0.03","0.02"
+    "s1","2","4","-0.01","-0.03","0.02"
+    "s1","3","4","-0.01","-0.02","0.01"
+    "s1","4","4","0.00","-0.02","0.02"
+
+    """
+  expect_with_refunds("installments", rows, CommandResult { stdout })
+}
