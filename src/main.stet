@@ -10,9 +10,10 @@ import ./summary { Summary }
 
 // Recalculates the fee on every card payment from an ordered table of rules.
 type Command =
-  // explain wrong fees, and list unused rules, cheaper rates and unmatched payments
+  // explain wrong fees, and list unused rules, cheaper rates, unmatched payments and unchecked
+  // refunds
   | report(rules: cli.File, payments: cli.File, ReportOptions)
-  // write each payment's rule, fee and likely cause as CSV
+  // write each payment's or refund's rule, fee and likely cause as CSV
   | lines(rules: cli.File, payments: cli.File)
   // write each installment's amount, fee and net as CSV
   | installments(rules: cli.File, payments: cli.File)
@@ -65,7 +66,8 @@ fn print_csv(rules: cli.File, payments: cli.File, format: export.Format) -> u8 {
   0
 }
 
-// Returns 1 if there's a wrong fee or an unmatched payment, as diff does for a difference.
+// Returns 1 if there's a wrong fee, an unmatched payment or an unchecked refund, as diff does for a
+// difference.
 fn print_report(rules: cli.File, payments: cli.File, top: Size) -> u8 {
   contract = read_contract(rules)
   var opened = reading(payments, () => statement.open(payments.path()))

@@ -1,7 +1,7 @@
 // Counts and adds up a group of amounts, and keeps the items with the largest.
-import ./money { Centavos }
+import ./money { Gap }
 
-pub data Ranked<T> { size: Centavos, item: T }
+pub data Ranked<T> { size: Gap, item: T }
 
 pub type Ranking<T> {
   pub readonly count: Int = 0,
@@ -18,7 +18,7 @@ pub type Ranking<T> {
 pub fn Ranking.new<T>(limit: Size) -> Ranking<T> { Ranking { limit } }
 
 // `make_item` is only called if the item may be among the largest.
-pub fn Ranking.add(edit self, size: Centavos, make_item: fn() -> T) {
+pub fn Ranking.add(edit self, size: Gap, make_item: fn() -> T) {
   @add_totals(1, size)
   @offer(size, make_item)
 }
@@ -29,7 +29,7 @@ pub fn Ranking.add_totals(edit self, count: Int, total: Int) {
   @total += total
 }
 
-pub fn Ranking.offer(edit self, size: Centavos, make_item: fn() -> T) {
+pub fn Ranking.offer(edit self, size: Gap, make_item: fn() -> T) {
   if size > @floor { @keep(Ranked { size, item: make_item() }) }
 }
 

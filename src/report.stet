@@ -5,10 +5,13 @@ import unicode
 import ./aligner { Aligner }
 import ./causes { Cause }
 import ./cheaper { Obstacle }
+import ./ledger { Reason }
 import ./listing { Listed, Listing }
 import ./money
 import ./needs
 import ./ranking { Ranked, Ranking }
+import ./refund { Refund }
+import ./refund_summary { RefundSummary, UncheckedRefund, WrongRefund }
 import ./rule_file { Contract }
 import ./rules { Condition, Range, Rule }
 import ./summary { Discrepancy, NearMiss, Summary, Totals }
@@ -16,10 +19,11 @@ import ./table { Table }
 import ./usage { Idleness }
 
 const payment_headings: List<Text> = ["id", "date", "card", "merchant", "amount", "inst."]
+const refund_headings: List<Text> = ["id", "date", "merchant", "sale", "amount"]
 
 // The columns with these headings hold numbers, and are aligned right.
 const number_headings: List<Text> = [
-  "payments", "amount", "inst.", "charged", "due", "difference", "its fee", "saving",
+  "payments", "refunds", "amount", "inst.", "charged", "due", "difference", "its fee", "saving",
 ]
 
 pub fn write(contract: Contract, summary: Summary, add: fn([u8]) fails io.Error) {
@@ -39,6 +43,7 @@ pub fn write(contract: Contract, summary: Summary, add: fn([u8]) fails io.Error)
   ]
   for text in sections { add("{text}\n") }
   write_unmatched(summary.unmatched_payments, add)
+  if not summary.refunds.all.is_empty() { write_refunds(rules, summary.refunds, add) }
 }
 
 fn section(title: Str, blocks: [Text]) -> Text {
@@ -46,19 +51,22 @@ fn section(title: Str, blocks: [Text]) -> Text {
 }
 
 fn totals_table(summary: Summary) -> Text {
-  unmatched = summary.unmatched
   grid([
     ["", "payments", "amount", "charged", "due", "difference"],
     totals_row("correct", summary.correct),
     totals_row("overcharged", summary.overcharged),
     totals_row("undercharged", summary.undercharged),
-    ["unmatched", unmatched.count.with_commas(), reais(unmatched.amount), reais(unmatched.charged)],
+    row_with_no_due("unmatched", summary.unmatched),
   ])
 }
 
 fn totals_row(name: Str, totals: Totals) -> List<Text> {
   amounts = [totals.amount, totals.charged, totals.due, totals.charged - totals.due]
   [Text(name), totals.count.with_commas()] + amounts.map(reais)
+}
+
+fn row_with_no_due(name: Str, totals: Totals) -> List<Text> {
+  [name, totals.count.with_commas(), reais(totals.amount), reais(totals.charged)]
 }
 
 // The causes that cost the most come first.
@@ -188,6 +196,83 @@ fn payment_cells(listed: Listed) -> List<Text> {
   [listed.id, date, listed.card, listed.merchant, reais(payment.amount), "{payment.installments}"]
 }
 
+fn write_refunds(rules: [Rule], found: RefundSummary, add: fn([u8]) fails io.Error) {
+  totals = grid([
+    ["", "refunds", "amount", "charged", "due", "difference"],
+    totals_row("correct", found.correct),
+    totals_row("overcharged", found.overcharged),
+    totals_row("undercharged", found.undercharged),
+    row_with_no_due("unchecked", found.unchecked),
+  ])
+  sections = [
+    section("REFUND TOTALS", [totals]),
+    section(
+      "REFUND OVERCHARGES, BY LIKELY CAUSE",
+      refund_groups(rules, found.all, found.overcharges, "too much"),
+    ),
+    section(
+      "REFUND UNDERCHARGES, BY LIKELY CAUSE",
+      refund_groups(rules, found.all, found.undercharges, "too little"),
+    ),
+  ]
+  for text in sections { add("\n{text}") }
+  add("\n")
+  write_unchecked(found.all, found.unchecked_refunds, add)
+}
+
+fn refund_groups(
+  rules: [Rule],
+  all: [Refund],
+  groups: [Ranking<WrongRefund>],
+  direction: Str,
+) -> List<Text> {
+  causes = refund.Cause.all.filter(cause => groups[Int(cause)].count > 0)
+  causes.sorted_by(cause => -groups[Int(cause)].total).map(cause => {
+    group = groups[Int(cause)]
+    largest = group.largest()
+    var headings = refund_headings + ["rule", "due", "charged", "difference"]
+    if largest.any(ranked => ranked.item.rule_used is not none) { headings.push("rule used") }
+    rows = largest.map(ranked => wrong_refund_row(rules, all[ranked.item.at], ranked.item))
+    title = "{cause.heading}: {refunds(group.count)}, {reais(group.total)} {direction}"
+    group_text(title, headings, rows, group.count)
+  })
+}
+
+fn wrong_refund_row(rules: [Rule], listed: Refund, found: WrongRefund) -> List<Text> {
+  (share, charged) = (found.share, listed.charged())
+  var row = refund_cells(listed)
+  row.append([
+    rules[share.rule].name,
+    reais(share.due()),
+    reais(charged),
+    reais(share.difference(charged)),
+  ])
+  if found.rule_used is some(rule) { row.push(rules[rule].name) }
+  row
+}
+
+// This table may have every refund, so it's written as the unmatched payments are.
+fn write_unchecked(all: [Refund], unchecked: [UncheckedRefund], add: fn([u8]) fails io.Error) {
+  title = "UNCHECKED REFUNDS"
+  if unchecked.is_empty() { return add(section(title, [])) }
+
+  headings = refund_headings + ["charged", "why"]
+  var aligner = aligner_for(headings)
+  aligner.measure(headings)
+  for each in unchecked { aligner.measure(unchecked_row(all[each.at], each.reason)) }
+  add(section(title, [aligner.line(headings)]))
+  for each in unchecked { add(aligner.line(unchecked_row(all[each.at], each.reason))) }
+}
+
+fn unchecked_row(listed: Refund, reason: Reason) -> List<Text> {
+  refund_cells(listed) + [reais(listed.charged()), reason.name.replace("_", " ")]
+}
+
+fn refund_cells(listed: Refund) -> List<Text> {
+  date = time.Date.from_day_number(listed.as_sale.day).text()
+  [listed.id, date, listed.merchant, listed.sale_id, reais(listed.amount())]
+}
+
 // `count` is the size of the whole group, of which `rows` are the largest.
 fn group_text(
   title: Str,
@@ -220,3 +305,5 @@ fn aligner_for(headings: [Text], indent: Str = "  ") -> Aligner {
 fn reais(centavos: i128) -> Text { money.amount_text(centavos).with_commas() }
 
 fn payments(count: Int) -> Text { count.with_noun("payment", "payments").with_commas() }
+
+fn refunds(count: Int) -> Text { count.with_noun("refund", "refunds").with_commas() }

@@ -6,7 +6,9 @@ import ./finder { places_per_lane }
 import ./listing { Listed, Listing }
 import ./mask { Lane, lanes }
 import ./page { Rows }
+import ./pairing
 import ./ranking { Ranking }
+import ./refund_summary { RefundSummary }
 import ./rules { Match, Payment }
 import ./shortlist { Catalog }
 import ./statement { Statement, Stretch }
@@ -30,6 +32,7 @@ pub data Summary {
   near_misses: List<Ranking<NearMiss>>,      // One for each Obstacle.
   tally: Tally,
   unmatched_payments: Listing = Listing.new(),
+  refunds: RefundSummary,
 }
 
 // Each group keeps its `top` largest payments.
@@ -39,17 +42,21 @@ pub fn Summary.empty(table: Table, top: Size) -> Summary {
     undercharges: List.filled(Cause.all.size, Ranking.new<Discrepancy>(top)),
     near_misses: List.filled(Obstacle.all.size, Ranking.new<NearMiss>(top)),
     tally: Tally.new(table),
+    refunds: RefundSummary.empty(top),
   }
 }
 
 pub fn Summary.of(statement: Statement, contract: Contract, top: Size) -> Summary {
   catalog = shortlist.for_statement(contract.table, statement.rough_payment_count())
-  statement.fold(
+  var summary = statement.fold(
     contract,
     Summary.empty(contract.table, top),
     stretch => Summary.of_stretch(stretch, catalog, top),
     Summary.merge,
   )
+
+  summary.refunds.add_verdicts(pairing.verdicts(statement, contract, summary.refunds.all))
+  summary
 }
 
 fn Summary.of_stretch(stretch: Stretch, catalog: Catalog, top: Size) -> Summary {
@@ -58,6 +65,7 @@ fn Summary.of_stretch(stretch: Stretch, catalog: Catalog, top: Size) -> Summary 
     audit.match_with_near_misses(rows.batch())
     summary.add_payments(audit, rows)
     summary.add_near_misses(audit, rows)
+    for row in rows.refunds() { summary.refunds.all.push(row.refund) }
   })
 
   summary.tally = audit.matcher.tally
@@ -156,7 +164,7 @@ fn listed(rows: Rows, lane: Lane) -> Listed {
   }
 }
 
-// Adds the summary of the next stretch.
+// Adds the summary of the next stretch. Its refunds have only been gathered, and not yet checked.
 pub fn Summary.merge(edit self, take later: Summary) {
   @correct.merge(later.correct)
   @overcharged.merge(later.overcharged)
@@ -167,18 +175,22 @@ pub fn Summary.merge(edit self, take later: Summary) {
   for index, group in take later.near_misses { @near_misses[index].merge(group) }
   @tally.merge(later.tally)
   @unmatched_payments.append(take later.unmatched_payments)
+  @refunds.all.append(take later.refunds.all)
 }
 
-// Whether every payment has a rule, and was charged that rule's fee.
+// Whether every payment has a rule, and was charged that rule's fee, and every refund is correct.
 pub fn Summary.is_clean(self) -> Bool {
-  @overcharged.count == 0 and @undercharged.count == 0 and @unmatched.count == 0
+  @overcharged.count == 0
+    and @undercharged.count == 0
+    and @unmatched.count == 0
+    and @refunds.is_clean()
 }
 
 fn Totals.add(edit self, payment: Payment, due: Int) {
   @merge(Totals { count: 1, amount: payment.amount, charged: payment.charged, due })
 }
 
-fn Totals.merge(edit self, other: Totals) {
+pub fn Totals.merge(edit self, other: Totals) {
   @count += other.count
   @amount += other.amount
   @charged += other.charged
