@@ -18,6 +18,8 @@ pub data Columns {
 
 pub fn Columns.of(payments: [Payment]) -> Columns {
   require payments.size <= lanes
+  claim result.size == payments.size
+    and every lane, payment in payments { result.payment(lane) == payment }
 
   var columns = Columns {}
   for payment in payments { columns.push(payment) }
@@ -36,15 +38,22 @@ pub fn Columns.push(edit self, payment: Payment) {
   @size += 1
 }
 
+// Whether these are just the payments of `all` that aren't in the mask, in order.
+pub spec fn Columns.are_others_of(self, all: Columns, removed: Mask) -> Bool {
+  kept = removed.lanes_below(all.size, false)
+  @size == kept.size and every at, lane in kept { @payment(at) == all.payment(lane) }
+}
+
 // Closes up the payments that aren't in the mask.
 pub fn Columns.remove(edit self, removed: Mask) {
+  claim @are_others_of(old self, removed)
+
   removed.remove_from(edit @days, @size)
   removed.remove_from(edit @cards, @size)
   removed.remove_from(edit @merchants, @size)
   removed.remove_from(edit @amounts, @size)
   removed.remove_from(edit @counts, @size)
-  removed.remove_from(edit @charged, @size)
-  @size = mask.first_lanes(@size).without(removed).count()
+  @size = removed.remove_from(edit @charged, @size)
 }
 
 pub fn Columns.payment(self, lane: Lane) -> Payment {

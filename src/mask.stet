@@ -169,11 +169,44 @@ pub inline fn Mask.add_to(self, edit items: [u32; lanes], value: u32) {
   }
 }
 
-// Moves the first `count` items whose lanes aren't in the mask to the front, in order.
-pub fn Mask.remove_from<T: Plain>(self, edit items: [T; lanes], count: LaneCount) {
+// The lanes below `end` that are in the mask, or else those that aren't, in order.
+pub spec fn Mask.lanes_below(self, end: Int, are_in: Bool) -> List<Int> {
+  claim result.size <= max(end, 0) and every lane in result { 0 <= lane < end }
+
+  if end <= 0 { return [] }
+  earlier = @lanes_below(end - 1, are_in)
+  if @has(end - 1) == are_in { earlier + [end - 1] } else { earlier }
+}
+
+pub proof fn all_are_outside(mask: Mask, end: LaneCount) {
+  require every lane in 0..lanes { not mask.has(lane) }
+  claim mask.lanes_below(end, true).is_empty()
+    and mask.lanes_below(end, false) == range_list(0, end)
+
+  if end > 0 { all_are_outside(mask, end - 1) }
+}
+
+// Of the first `count` items, moves those that aren't in the mask to the front, and counts them.
+pub fn Mask.remove_from<T: Plain>(
+  self,
+  edit items: [T; lanes],
+  count: LaneCount,
+) -> ignorable LaneCount {
+  claim result == @lanes_below(count, false).size
+  claim every at, lane in @lanes_below(count, false) { identical(items[at], (old items)[lane]) }
+
   var kept = 0
   for lane in 0..count {
+    invariant kept == @lanes_below(lane, false).size
+    invariant every at, from in @lanes_below(lane, false) {
+      identical(items[at], (old items)[from])
+    }
+
+    invariant every later in lane..lanes { identical(items[later], (old items)[later]) }
+
     items[kept] = items[lane]
     kept += Int(not @contains(lane))
   }
+
+  kept
 }

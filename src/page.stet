@@ -38,11 +38,24 @@ pub data Parsed {
 }
 
 fn Parsed.set_refunds_aside(edit self, text: [u8]) {
+  // The rows with no minus sign before their amounts stay as they were read, and in order.
+  claim @batch.are_others_of(old @batch, old @minuses.amounts)
+
+  // Each of the others becomes one refund, with its own row's numbers.
+  claim are_refunds_of(@refunds, old @batch, old @minuses, old @batch.size)
+
   @refunds.clear()
   refund_lanes = @minuses.amounts
-  if refund_lanes.is_empty() { return }
+  if refund_lanes.is_empty() {
+    proof mask.all_are_outside(refund_lanes, @batch.size)
+    return
+  }
 
-  for lane in refund_lanes.members() {
+  for lane in 0..@batch.size {
+    invariant are_refunds_of(@refunds, @batch, @minuses, lane)
+
+    if not refund_lanes.contains(lane) { continue }
+
     (id, named) = (@ids.label(text, lane), @sale_ids.label(text, lane))
     refund = Refund {
       id,
@@ -59,6 +72,20 @@ fn Parsed.set_refunds_aside(edit self, text: [u8]) {
   @cards.remove(refund_lanes, @batch.size)
   @merchants.remove(refund_lanes, @batch.size)
   @batch.remove(refund_lanes)
+}
+
+spec fn are_refunds_of(
+  refunds: [RefundRow],
+  batch: Columns,
+  minuses: Minuses,
+  end: LaneCount,
+) -> Bool {
+  found = minuses.amounts.lanes_below(end, true)
+  refunds.size == found.size and every at, lane in found {
+    refunds[at].refund.as_sale == batch.payment(lane)
+      and refunds[at].refund.is_fee_negative == minuses.fees.has(lane)
+      and refunds[at].payments_before == lane - at
+  }
 }
 
 fn Parsed.each_refund(self, visit: fn(Refund)) {

@@ -6,6 +6,7 @@ import ./columns { Columns }
 import ./ledger { Account, Outcome, Request }
 import ./mask { lanes }
 import ./matcher { Matcher }
+import ./plain
 import ./refund { Explanation, Refund }
 import ./rule_file { Contract }
 import ./rules { Match, Payment }
@@ -40,6 +41,10 @@ pub fn verdicts(statement: Statement, contract: Contract, refunds: [Refund]) -> 
 // The sales that have one id.
 type Sales = zero | one(Payment) | several
 
+fn Sales.sole(self) -> Payment? {
+  if self is :one(sale) { sale } else { none }
+}
+
 // Returns the sales with each id, in the order of the ids' numbers.
 fn find_sales(statement: Statement, contract: Contract, numbers: Map<Text, Size>) -> List<Sales> {
   statement.fold(
@@ -65,14 +70,23 @@ fn named_sales(stretch: Stretch, numbers: Map<Text, Size>) -> List<(Size, Paymen
   found
 }
 
+// Gives each sale that's alone with its id the rule and fee of the plain search.
 fn accounts(table: Table, sales: [Sales]) -> List<Account> {
+  claim result.size == sales.size
+    and every at, each in sales { is_account_of(result[at], each, table) }
+
   var all = List<Account>(), next = 0
-  found = dues(table, sales.filter_map(each => if each is :one(sale) { sale } else { none }))
-  for each in sales {
+  found = dues(table, sales.filter_map(Sales.sole))
+  for done, each in sales {
+    invariant next == sales[..done].filter_map(Sales.sole).size
+    invariant all.size == done and every at in 0..done { is_account_of(all[at], sales[at], table) }
+
     match each {
       :zero => all.push(:no_sale)
       :several => all.push(:several_sales)
       :one(sale) => {
+        prove sales == sales[..done] + [each] + sales[done + 1..]
+        prove sales.filter_map(Sales.sole).get(next) == sale
         all.push(:one_sale(sale, found[next]))
         next += 1
       }
@@ -82,11 +96,26 @@ fn accounts(table: Table, sales: [Sales]) -> List<Account> {
   all
 }
 
+spec fn is_account_of(account: Account, sales: Sales, table: Table) -> Bool {
+  match sales {
+    :zero => account is :no_sale
+    :several => account is :several_sales
+    :one(sale) => account == :one_sale(sale, plain.search(table.rules, sale))
+  }
+}
+
 fn dues(table: Table, payments: [Payment]) -> List<Match?> {
+  claim result.size == payments.size
+  claim every at, payment in payments { result[at] == plain.search(table.rules, payment) }
+
   var matcher = Matcher.new(table), found = List<Match?>()
-  for batch in payments.chunks(lanes) {
-    matcher.match_all(Columns.of(batch))
-    for lane in 0..batch.size { found.push(matcher.due(lane)) }
+  while found.size < payments.size {
+    invariant identical(matcher.table, table) and found.size <= payments.size
+    invariant every at, due in found { due == plain.search(table.rules, payments[at]) }
+
+    batch = Columns.of(payments[found.size..].first_items(lanes))
+    matcher.match_all(batch)
+    found.append(List.filled_by(batch.size, lane => matcher.due(lane)))
   }
 
   found
