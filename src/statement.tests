@@ -1,12 +1,14 @@
 import csv
 import random { Rng }
 import system { FakeDisk, FakeStdout }
+import tasks
 import ./export
 import ./money
 import ./page { RefundRow }
 import ./refund { Refund }
 import ./rules { Payment }
 import ./samples
+import ./summary { Summary }
 
 const header = "id,date,card,merchant,amount,installments,fee"
 
@@ -500,4 +502,36 @@ test "payments and refunds are each read once and in order, however they're mixe
   expect rows_read(text, text.size / (1 + rng.below(5))) == expected
   by_page = opened(text, text.size / (1 + rng.below(5))).refunds_by_page(contract())
   expect by_page.flatten().map(described) == expected.filter(row => row.contains(" of "))
+}
+
+// A sale that's refunded in full, so that neither row fits a version with another amount.
+fn refunded_sale(reais: Int) -> Text {
+  rest = "2026-01-01,debit,acme"
+  "{header}\na,{rest},{reais}00.00,1,{reais}.00\na,{rest},-{reais}00.00,1,-{reais}.00\n"
+}
+
+test "whenever a file is rewritten, a refund is checked against its own version's sale" {
+  var amounts = Set<i128>()
+  for delay in 0..20 {
+    var statement = opened(refunded_sale(2), 30)
+    (summary, _) = tasks.all(
+      () => statement.with_one_version(version => Summary.of(version, contract(), 1)),
+      () => {
+        _ = tasks.sleep(Duration.from_ms(delay))
+        io.open_to_write("payments.csv").write_at(0, refunded_sale(1))
+      },
+    )
+
+    expect summary.is_clean() and summary.refunds.correct.amount == -summary.correct.amount
+    amounts.add(summary.correct.amount)
+  }
+
+  expect amounts.size == 2
+}
+
+test "a refund isn't printed once it or its sale has changed" {
+  (whole, _) = printed_around(refunded_sale(2), refunded_sale(2))
+  changed = refunded_sale(2).replace(each(",200.00", ",-200.00"), ",100.00")
+  (printed, is_complete) = printed_around(refunded_sale(2), changed)
+  expect whole.starts_with(printed) and not is_complete
 }
