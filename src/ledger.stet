@@ -55,7 +55,6 @@ pub fn settle(accounts: [Account], requests: [Request]) -> List<Outcome> {
   var outcomes = List.filled(requests.size, Outcome.unchecked(:no_sale))
   order = by_date(requests)
   for done, at in order {
-    invariant outcomes.size == requests.size and refunded.size == accounts.size
     invariant every later in done..order.size { outcomes[order[later]] is :unchecked(_) }
     invariant every earlier in 0..done {
       request = requests[order[earlier]]

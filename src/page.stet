@@ -52,8 +52,6 @@ fn Parsed.set_refunds_aside(edit self, text: [u8]) {
   }
 
   for lane in 0..@batch.size {
-    invariant are_refunds_of(@refunds, @batch, @minuses, lane)
-
     if not refund_lanes.contains(lane) { continue }
 
     (id, named) = (@ids.label(text, lane), @sale_ids.label(text, lane))

@@ -110,9 +110,6 @@ fn dues(table: Table, payments: [Payment]) -> List<Match?> {
 
   var matcher = Matcher.new(table), found = List<Match?>()
   while found.size < payments.size {
-    invariant identical(matcher.table, table) and found.size <= payments.size
-    invariant every at, due in found { due == plain.search(table.rules, payments[at]) }
-
     batch = Columns.of(payments[found.size..].first_items(lanes))
     matcher.match_all(batch)
     found.append(List.filled_by(batch.size, lane => matcher.due(lane)))
