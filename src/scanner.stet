@@ -83,6 +83,11 @@ pub fn Scanner.check(
     0 < taken <= size and @has_read(window, taken, parsed.batch, parsed.minuses)
   }
 
+  claim if result is not none and any lane in 0..lanes { parsed.minuses.amounts.has(lane) } {
+    @has_names(window, :card, contract.cards, parsed.batch.cards)
+      and @has_names(window, :merchant, contract.merchants, parsed.batch.merchants)
+  }
+
   if not @read_numbers(window, size, edit parsed.batch, edit parsed.minuses) { return none }
   if not parsed.minuses.amounts.is_empty() {
     return if @read_labels(window, contract, edit parsed) { @cells.size() } else { none }
