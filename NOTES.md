@@ -2,16 +2,15 @@
 
 ## Open questions about the spec
 
-- **Is an amount of -0.00 a sale?** It isn't negative, so it's no refund, and the ticket only makes
-  -0.00 zero for a refund's fee. For now an amount of -0.00, or a sale's fee of -0.00, is a bad row,
-  as it was before refunds were read.
+None.
 
 ## Rules that must always hold
 
-A *payment* is a sale. A *refund* is a row with a negative amount.
+A *payment* is a sale. A *refund* is a row with a negative amount. The *period* is the days from
+`--from` to `--to`, and has every day if neither is given.
 
-1. Every payment gets exactly the rule and fee that a plain top-to-bottom search gives, or is listed
-   as unmatched.
+1. Every payment in the period gets exactly the rule and fee that a plain top-to-bottom search gives,
+   or is listed as unmatched.
 2. A rule never applies to a payment outside its dates. A refund shows its sale's rule, even one that
    has since expired.
 3. The installments of a payment or a refund add up to its amount, to the centavo.
@@ -19,7 +18,7 @@ A *payment* is a sale. A *refund* is a row with a negative amount.
 5. A cheaper rate is only shown if it really costs less, and changing that one thing would get it.
    No rule that the same kind of change would get is cheaper, and none is missed.
 6. No payment or refund is skipped or read twice. A file with a bad row is refused whole, with that
-   row's line.
+   row's line, whatever its date.
 7. Every value that "it needs" names really gets the payment that row's cheaper rule.
 8. No value nearer to the payment's own gets it that rule, and neither does the value just past the
    run's far end.
@@ -30,8 +29,12 @@ A *payment* is a sale. A *refund* is a row with a negative amount.
 11. A cell wider than 64 columns is never cut, and never changes how another row is printed.
 12. A sale's checked refunds never total more than its amount, nor are they due more than its due fee
     back. When they reach its amount, they're due exactly that fee back.
-13. Every refund is checked against its one sale, or listed as unchecked.
+13. Every refund in the period is checked against its one sale, or listed as unchecked.
 14. Refunds never change a sale's rule, fee, cause or cheaper rates.
+15. Every row dated in the period is counted exactly once, and no other row is.
+16. A period never changes a row's rule, due fee, cause or cheaper rates. So a refund is checked against
+    the whole file: its sale, and that sale's other refunds, may have any date.
+17. Without `--from` and `--to`, periods cost no time or memory, and add nothing to the output.
 
 ## Other rules that a user would notice
 
@@ -60,6 +63,7 @@ A *payment* is a sale. A *refund* is a row with a negative amount.
 - `installments` splits the fee that's due in the same way as the amount. An unmatched payment's
   installments have no fee or net.
 - A minus sign goes right before its digits, and a plus sign is refused, in a refund's fee too.
+- An amount of -0.00, or a sale's fee of -0.00, is a bad row. A refund's fee of -0.00 is zero.
 - `refund_of` can't be in the header twice. A refund is never another refund's sale.
 - A refund that's too large for what's left of its sale doesn't stop a later, smaller one from being
   checked.
