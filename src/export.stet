@@ -11,6 +11,7 @@ import ./money { Centavos }
 import ./output { Cell, Output, end_row, put_amount, put_blank, put_count, small_limit }
 import ./page { Rows }
 import ./pairing { Verdict }
+import ./period
 import ./refund { Refund }
 import ./relay
 import ./rule_file { Contract }
@@ -56,7 +57,10 @@ pub fn print(format: Format, statement: Statement, contract: Contract, verdicts:
   io.write_stdout("{format.header}\n")
   relay.print(
     statement.page_count(),
-    () => Worker { cursor: Cursor.new(statement, contract), audit: Audit.new(catalog) },
+    () => Worker {
+      cursor: Cursor.new(statement, contract, period.whole),
+      audit: Audit.new(catalog),
+    },
     (edit worker, page, edit out) => worker.write_page(page, job, edit out),
   )
 }

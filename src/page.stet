@@ -3,6 +3,7 @@ import ./cells { window_bytes }
 import ./columns { Columns }
 import ./mask { Lane, LaneCount, Mask, lanes }
 import ./output { label_bytes }
+import ./period { Period }
 import ./refund { Refund }
 import ./rule_file { Contract }
 import ./rules { Payment }
@@ -25,8 +26,10 @@ pub data RefundRow { refund: Refund, payments_before: LaneCount }
 
 // A batch of payments, and where to find the cells of their rows that are words.
 //
-// Every row is first read into a lane, without its minus signs. The refunds are set aside before
-// the batch is visited, so no code that works on payments ever sees one.
+// Every row is first read into a lane, without its minus signs. Before the batch is visited, the
+// refunds are set aside and the payments outside the period are dropped, so no code that works on
+// payments ever sees either. A refund is kept whatever its date, since it can change what a later
+// one is due.
 pub data Parsed {
   batch: Columns = Columns {},
   ids: Places = Places {},
@@ -66,10 +69,35 @@ fn Parsed.set_refunds_aside(edit self, text: [u8]) {
     @refunds.push(RefundRow { refund, payments_before: lane - @refunds.size })
   }
 
-  @ids.remove(refund_lanes, @batch.size)
-  @cards.remove(refund_lanes, @batch.size)
-  @merchants.remove(refund_lanes, @batch.size)
-  @batch.remove(refund_lanes)
+  @remove(refund_lanes)
+}
+
+// The refunds have to have been set aside.
+fn Parsed.keep_payments_in(edit self, period: Period) {
+  if period.is_whole() { return }
+
+  outside = lanes_outside(period, @batch)
+  if outside.is_empty() { return }
+
+  for edit row in @refunds {
+    row.payments_before -= outside.intersection(mask.first_lanes(row.payments_before)).count()
+  }
+
+  @remove(outside)
+}
+
+simd fn lanes_outside(period: Period, batch: Columns) -> Mask {
+  (first, last) = period.days()
+  inside = mask.of_lanes(lane => (batch.days[lane] >= first) & (batch.days[lane] <= last))
+  mask.first_lanes(batch.size).without(inside)
+}
+
+// Closes up the payments that aren't in the mask, with their labels.
+fn Parsed.remove(edit self, removed: Mask) {
+  @ids.remove(removed, @batch.size)
+  @cards.remove(removed, @batch.size)
+  @merchants.remove(removed, @batch.size)
+  @batch.remove(removed)
 }
 
 spec fn are_refunds_of(
@@ -103,6 +131,7 @@ pub fn Rows.merchant(self, lane: Lane) -> Str { @parsed.merchants.label(@text, l
 pub type Reader {
   header: read Header,
   contract: read Contract,
+  period: Period,
   scanner: Scanner,
   parsed: Parsed = Parsed {},
 
@@ -110,10 +139,10 @@ pub type Reader {
   pub readonly visited: ProofOnly<List<u8>> = proof_only([]),
 }
 
-pub fn Reader.new(header: Header, contract: Contract) -> Reader {
+pub fn Reader.new(header: Header, contract: Contract, period: Period) -> Reader {
   claim result.visited.is_empty()
 
-  Reader { header, contract, scanner: Scanner.new(header) }
+  Reader { header, contract, period, scanner: Scanner.new(header) }
 }
 
 // The page is the first `size` bytes, and a window's worth of any bytes follows it. A failure's
@@ -144,6 +173,7 @@ inline fn Reader.visit_scanned(edit self, window: [u8], taken: Size, visit: fn(R
   claim @visited == old @visited + window[..taken]
 
   @parsed.set_refunds_aside(window)
+  @parsed.keep_payments_in(@period)
   visit(Rows { parsed: @parsed, text: window })
   @visited = proof_only(@visited + window[..taken])
 }
@@ -177,18 +207,19 @@ fn Reader.each_plain_batch(edit self, page: [u8], from: Size, visit: fn(Rows)) {
   @parsed.clear()
   sheet.each_row(text, cells => {
     @add_row(cells, edit labels)
-    if @parsed.batch.size == lanes { hand_on(edit @parsed, edit labels, visit) }
+    if @parsed.batch.size == lanes { hand_on(edit @parsed, edit labels, @period, visit) }
   }) catch e {
     fail BadFile { ..e, line: e.line - 1 + page[..from].count(byte => byte == '\n') }
   }
 
-  if @parsed.batch.size > 0 { hand_on(edit @parsed, edit labels, visit) }
+  if @parsed.batch.size > 0 { hand_on(edit @parsed, edit labels, @period, visit) }
   @visited = proof_only(@visited + page[from..])
 }
 
-fn hand_on(edit parsed: Parsed, edit labels: List<u8>, visit: fn(Rows)) {
+fn hand_on(edit parsed: Parsed, edit labels: List<u8>, period: Period, visit: fn(Rows)) {
   labels.grow_by(label_bytes, 0)
   parsed.set_refunds_aside(labels)
+  parsed.keep_payments_in(period)
   visit(Rows { parsed, text: labels })
   parsed.clear()
   labels.clear()

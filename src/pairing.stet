@@ -6,6 +6,7 @@ import ./columns { Columns }
 import ./ledger { Account, Outcome, Request }
 import ./mask { lanes }
 import ./matcher { Matcher }
+import ./period
 import ./plain
 import ./refund { Explanation, Refund }
 import ./rule_file { Contract }
@@ -60,11 +61,12 @@ fn find_sales(statement: Statement, contract: Contract, numbers: Map<Text, Size>
 fn named_sales(stretch: Stretch, numbers: Map<Text, Size>) -> List<(Size, Payment)> {
   var found = List<(Size, Payment)>()
   stretch.each_batch(
+    period.whole,
     rows => for lane in 0..rows.batch().size {
       if numbers.get(rows.id(lane)) is some(number) {
         found.push((number, rows.batch().payment(lane)))
       }
-    }
+    },
   )
 
   found

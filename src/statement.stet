@@ -3,6 +3,7 @@ import cores
 import crc
 import io
 import ./page { Column, Reader, Rows, sale_id_column }
+import ./period { Period }
 import ./refund { Refund }
 import ./rule_file { Contract }
 import ./sheet { BadFile, Header }
@@ -151,8 +152,8 @@ fn Statement.with_page(
 // One core's place in a statement, with the memory that it reads pages into.
 pub type Cursor { statement: read Statement, reader: Reader, buffer: List<u8> = [] }
 
-pub fn Cursor.new(statement: Statement, contract: Contract) -> Cursor {
-  Cursor { statement, reader: Reader.new(statement.header, contract) }
+pub fn Cursor.new(statement: Statement, contract: Contract, period: Period) -> Cursor {
+  Cursor { statement, reader: Reader.new(statement.header, contract, period) }
 }
 
 pub fn Cursor.each_batch(edit self, page: Size, visit: fn(Rows)) {
@@ -174,12 +175,13 @@ fn Cursor.each_refund(edit self, page: Size, visit: fn(Refund)) {
 
 pub type Stretch { contract: read Contract, statement: read Statement, first: Size, end: Size }
 
-pub fn Stretch.each_batch(self, visit: fn(Rows)) {
+// A batch has only the period's payments, but all its rows' refunds.
+pub fn Stretch.each_batch(self, period: Period, visit: fn(Rows)) {
   // It reads each of its pages once, in order.
   claim before Cursor.each_batch(_, page, _) { page == @first + Cursor.each_batch.calls.size }
   claim if succeeds { Cursor.each_batch.calls.size == max(@end - @first, 0) }
 
-  var cursor = Cursor.new(@statement, @contract)
+  var cursor = Cursor.new(@statement, @contract, period)
   for page in @first..@end { cursor.each_batch(page, visit) }
 }
 
@@ -212,7 +214,7 @@ pub fn Statement.check(self, contract: Contract) {
     contract,
     (),
     stretch => {
-      var cursor = Cursor.new(stretch.statement, contract)
+      var cursor = Cursor.new(stretch.statement, contract, period.whole)
       for page in stretch.first..stretch.end {
         cursor.each_refund(page, _ => {})
       }
@@ -227,7 +229,7 @@ pub fn Statement.refunds_by_page(self, contract: Contract) -> List<List<Refund>>
     contract,
     List<List<Refund>>(),
     stretch => {
-      var cursor = Cursor.new(stretch.statement, contract)
+      var cursor = Cursor.new(stretch.statement, contract, period.whole)
       var pages = List.filled(stretch.end - stretch.first, List<Refund>())
       for at, edit found in pages {
         cursor.each_refund(stretch.first + at, each => found.push(each))

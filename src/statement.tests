@@ -2,6 +2,7 @@ import csv
 import random { Rng }
 import system { FakeDisk, FakeStdout }
 import tasks
+import time { Date }
 import ./export
 import ./money
 import ./page { RefundRow }
@@ -39,9 +40,10 @@ fn read_once(statement: Statement) -> List<(Payment, List<Text>)> {
     stretch => {
       var found = List<(Payment, List<Text>)>()
       stretch.each_batch(
+        period.whole,
         rows => for lane, payment in rows.batch().payments() {
           found.push((payment, [rows.id(lane), rows.card(lane), rows.merchant(lane)]))
-        }
+        },
       )
 
       found
@@ -181,7 +183,10 @@ fn fees_read_once(statement: Statement, page: Int, text: [u8]) -> List<Int> {
     stretch => {
       if stretch.first <= page < stretch.end { rewrite(text) }
       var fees = List<Int>()
-      stretch.each_batch(rows => for sale in rows.batch().payments() { fees.push(sale.charged) })
+      stretch.each_batch(
+        period.whole,
+        rows => for sale in rows.batch().payments() { fees.push(sale.charged) },
+      )
       fees
     },
     (edit all, take fees) => all.append(fees),
@@ -420,13 +425,13 @@ test "each line is one payment, or the first that isn't is refused" (seed: u32) 
 }
 
 // Each row in order. A payment is its labels, amount and fee, and a refund has its sale for a card.
-fn rows_read(text: Str, page_bytes: Size) -> List<Text> {
+fn rows_read(text: Str, page_bytes: Size, period: Period = Period {}) -> List<Text> {
   opened(text, page_bytes).fold(
     contract(),
     List<Text>(),
     stretch => {
       var found = List<Text>()
-      stretch.each_batch(rows => {
+      stretch.each_batch(period, rows => {
         var batch = List.filled_by(rows.batch().size, lane => {
           sale = rows.batch().payment(lane)
           "{rows.id(lane)} {rows.card(lane)} {rows.merchant(lane)} {sale.amount} {sale.charged}"
@@ -502,6 +507,31 @@ test "payments and refunds are each read once and in order, however they're mixe
   expect rows_read(text, text.size / (1 + rng.below(5))) == expected
   by_page = opened(text, text.size / (1 + rng.below(5))).refunds_by_page(contract())
   expect by_page.flatten().map(described) == expected.filter(row => row.contains(" of "))
+}
+
+test "a period keeps just its own payments, and every refund stays in its place" (seed: u32) {
+  var rng = random.new(seed), text = "{header}\n", expected = List<Text>()
+  dates = ["0000-01-01", "1969-12-31", "2024-02-28", "2024-02-29", "2024-03-01", "9999-12-31"]
+
+  // An end that's past the list is missing.
+  (from, to) = (dates.get(rng.below(8)), dates.get(rng.below(8)))
+  (count, rarity) = ([30, 512, 513, 1100][rng.below(4)], [2, 100, 5000][rng.below(3)])
+  is_sorted = rng.below(2) == 0
+  for n in 1..=count {
+    if rng.below(1000) == 0 { text.add("\n") }
+    date = dates[if is_sorted { (n - 1) * dates.size / count } else { rng.below(dates.size) }]
+    (amount, fee) = (money.amount_text(n), money.amount_text(n % 7))
+    if rng.below(rarity) == 0 {
+      text.add("p{n},{date},c{n},m{n},-{amount},1,{fee}\n")
+      expected.push("p{n} of p{n} m{n} -{n} {n % 7}")
+    } else {
+      text.add("p{n},{date},c{n},m{n},{amount},1,{fee}\n")
+      if (from else date) <= date <= (to else date) { expected.push("p{n} c{n} m{n} {n} {n % 7}") }
+    }
+  }
+
+  period = Period { from: Date.parse(from else ""), to: Date.parse(to else "") }
+  expect rows_read(text, text.size / (1 + rng.below(5)), period) == expected
 }
 
 // A sale that's refunded in full, so that neither row fits a version with another amount.

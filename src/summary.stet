@@ -7,6 +7,7 @@ import ./listing { Listed, Listing }
 import ./mask { Lane, lanes }
 import ./page { Rows }
 import ./pairing
+import ./period
 import ./ranking { Ranking }
 import ./refund_summary { RefundSummary }
 import ./rules { Match, Payment }
@@ -61,7 +62,7 @@ pub fn Summary.of(statement: Statement, contract: Contract, top: Size) -> Summar
 
 fn Summary.of_stretch(stretch: Stretch, catalog: Catalog, top: Size) -> Summary {
   var audit = Audit.new(catalog), summary = Summary.empty(catalog.table, top)
-  stretch.each_batch(rows => {
+  stretch.each_batch(period.whole, rows => {
     audit.match_with_near_misses(rows.batch())
     summary.add_payments(audit, rows)
     summary.add_near_misses(audit, rows)
