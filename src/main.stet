@@ -2,6 +2,7 @@ import cli
 import io
 import system
 import ./export
+import ./period
 import ./report
 import ./rule_file { Contract }
 import ./sheet { BadFile }
@@ -71,8 +72,10 @@ fn print_csv(rules: cli.File, payments: cli.File, format: export.Format) -> u8 {
 fn print_report(rules: cli.File, payments: cli.File, top: Size) -> u8 {
   contract = read_contract(rules)
   var opened = reading(payments, () => statement.open(payments.path()))
-  summary =
-    reading(payments, () => opened.with_one_version(version => Summary.of(version, contract, top)))
+  summary = reading(
+    payments,
+    () => opened.with_one_version(version => Summary.of(version, contract, period.whole, top)),
+  )
   io.with_stdout(add => report.write(contract, summary, add)) catch e {
     fail Failure.lost_output("the output is incomplete: {e.text()}")
   }

@@ -17,7 +17,8 @@ import ./table { Table }
 // There's only an explanation if the refund is checked, and its fee is wrong.
 pub data Verdict { outcome: Outcome, explanation: Explanation? }
 
-// Returns a verdict on each refund. They have to be all of the statement's, in file order.
+// Returns a verdict on each refund. They have to be all of the statement's, in file order. No
+// period applies here, since a refund's sale and its earlier refunds may be from any month.
 pub fn verdicts(statement: Statement, contract: Contract, refunds: [Refund]) -> List<Verdict> {
   if refunds.is_empty() { return [] }
 

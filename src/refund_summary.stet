@@ -1,6 +1,7 @@
 // Everything that the report says about refunds.
 import ./ledger { Reason, Share }
 import ./pairing { Verdict }
+import ./period { Period }
 import ./ranking { Ranking }
 import ./refund { Cause, Refund }
 import ./summary { Totals }
@@ -10,7 +11,7 @@ pub data WrongRefund { at: Size, share: Share, rule_used: Size? }
 pub data UncheckedRefund { at: Size, reason: Reason }
 
 pub data RefundSummary {
-  all: List<Refund> = [],  // In file order.
+  all: List<Refund> = [],  // In file order, with those outside the period.
   correct: Totals = Totals {},
   overcharged: Totals = Totals {},
   undercharged: Totals = Totals {},
@@ -26,11 +27,13 @@ pub fn RefundSummary.empty(top: Size) -> RefundSummary {
   RefundSummary { overcharges: groups, undercharges: groups }
 }
 
-// Counts each refund in `all` under its verdict.
-pub fn RefundSummary.add_verdicts(edit self, verdicts: [Verdict]) {
+// Counts each of the period's refunds under its verdict. There's one for each refund in `all`.
+pub fn RefundSummary.add_verdicts(edit self, verdicts: [Verdict], period: Period) {
   require verdicts.size == @all.size
 
-  for at, verdict in verdicts { @add_verdict(at, verdict) }
+  for at, verdict in verdicts {
+    if period.has(@all[at].as_sale.day) { @add_verdict(at, verdict) }
+  }
 }
 
 fn RefundSummary.add_verdict(edit self, at: Size, verdict: Verdict) {
@@ -58,5 +61,10 @@ fn RefundSummary.add_verdict(edit self, at: Size, verdict: Verdict) {
   }
 }
 
-// Whether every refund was checked, and got back just what it's due.
-pub fn RefundSummary.is_clean(self) -> Bool { @correct.count == @all.size }
+// How many refunds have been counted.
+pub fn RefundSummary.count(self) -> Int {
+  @correct.count + @overcharged.count + @undercharged.count + @unchecked.count
+}
+
+// Whether each of them was checked, and got back just what it's due.
+pub fn RefundSummary.is_clean(self) -> Bool { @correct.count == @count() }

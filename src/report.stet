@@ -43,7 +43,7 @@ pub fn write(contract: Contract, summary: Summary, add: fn([u8]) fails io.Error)
   ]
   for text in sections { add("{text}\n") }
   write_unmatched(summary.unmatched_payments, add)
-  if not summary.refunds.all.is_empty() { write_refunds(rules, summary.refunds, add) }
+  if summary.refunds.count() > 0 { write_refunds(rules, summary.refunds, add) }
 }
 
 fn section(title: Str, blocks: [Text]) -> Text {

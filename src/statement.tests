@@ -545,7 +545,7 @@ test "whenever a file is rewritten, a refund is checked against its own version'
   for delay in 0..20 {
     var statement = opened(refunded_sale(2), 30)
     (summary, _) = tasks.all(
-      () => statement.with_one_version(version => Summary.of(version, contract(), 1)),
+      () => statement.with_one_version(version => Summary.of(version, contract(), period.whole, 1)),
       () => {
         _ = tasks.sleep(Duration.from_ms(delay))
         io.open_to_write("payments.csv").write_at(0, refunded_sale(1))

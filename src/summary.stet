@@ -7,7 +7,7 @@ import ./listing { Listed, Listing }
 import ./mask { Lane, lanes }
 import ./page { Rows }
 import ./pairing
-import ./period
+import ./period { Period }
 import ./ranking { Ranking }
 import ./refund_summary { RefundSummary }
 import ./rules { Match, Payment }
@@ -47,22 +47,22 @@ pub fn Summary.empty(table: Table, top: Size) -> Summary {
   }
 }
 
-pub fn Summary.of(statement: Statement, contract: Contract, top: Size) -> Summary {
+pub fn Summary.of(statement: Statement, contract: Contract, period: Period, top: Size) -> Summary {
   catalog = shortlist.for_statement(contract.table, statement.rough_payment_count())
   var summary = statement.fold(
     contract,
     Summary.empty(contract.table, top),
-    stretch => Summary.of_stretch(stretch, catalog, top),
+    stretch => Summary.of_stretch(stretch, catalog, period, top),
     Summary.merge,
   )
 
-  summary.refunds.add_verdicts(pairing.verdicts(statement, contract, summary.refunds.all))
+  summary.refunds.add_verdicts(pairing.verdicts(statement, contract, summary.refunds.all), period)
   summary
 }
 
-fn Summary.of_stretch(stretch: Stretch, catalog: Catalog, top: Size) -> Summary {
+fn Summary.of_stretch(stretch: Stretch, catalog: Catalog, period: Period, top: Size) -> Summary {
   var audit = Audit.new(catalog), summary = Summary.empty(catalog.table, top)
-  stretch.each_batch(period.whole, rows => {
+  stretch.each_batch(period, rows => {
     audit.match_with_near_misses(rows.batch())
     summary.add_payments(audit, rows)
     summary.add_near_misses(audit, rows)

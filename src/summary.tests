@@ -1,3 +1,4 @@
+import time { Date }
 import ./rule_file
 import ./statement
 
@@ -6,7 +7,7 @@ const example_payments: Str = embed "../example/payments.csv"
 
 fn example_summary(page_bytes: Size) -> Summary {
   payments = statement.of_bytes(copy example_payments.bytes, page_bytes)
-  Summary.of(payments, rule_file.read(example_rules), 2)
+  Summary.of(payments, rule_file.read(example_rules), period.whole, 2)
 }
 
 test "each payment is counted once, however the statement is divided into pages" {
@@ -29,4 +30,33 @@ test "a group counts all its payments, and keeps the largest" {
   expect group.count == 4
   expect group.largest().map(ranked => (ranked.item.listed.id, ranked.size))
     == [("p11", 20_85), ("p05", 15_40)]
+}
+
+// The sale is due 1.00, so its refunds are due 0.33, 0.34 and 0.33 in date order.
+fn summary_between(from: Str, to: Str) -> Summary {
+  text = """
+    id,date,card,merchant,amount,installments,fee
+    s,2026-04-01,debit,loja,-26.66,1,0.00
+    s,2026-03-01,debit,loja,-26.67,1,-0.34
+    s,2026-01-31,debit,loja,80.00,1,1.00
+    s,2026-02-28,debit,loja,-26.67,1,-0.33
+    t,2026-05-01,gift,loja,5.00,1,0.10
+    """
+  payments = statement.of_bytes(copy text.bytes, each(1, 10_000))
+  period = Period { from: Date.parse(from), to: Date.parse(to) }
+  Summary.of(payments, rule_file.read(example_rules), period, 2)
+}
+
+test "a period's refund is checked against a sale and an earlier refund from outside it" {
+  march = summary_between("2026-03-01", "2026-03-31")
+  expect march.refunds.correct == Totals { count: 1, amount: -26_67, charged: -34, due: -34 }
+  expect march.refunds.count() == 1 and march.correct == Totals {} and march.is_clean()
+  expect march.tally.won.sum() == 0
+}
+
+test "only a row in the period makes its summary unclean" {
+  expect summary_between("2026-01-01", "2026-03-31").is_clean()
+  expect not summary_between("2026-01-01", "2026-04-01").is_clean()
+  expect summary_between("2026-04-02", "2026-04-30").is_clean()
+  expect not summary_between("2026-04-02", "2026-05-01").is_clean()
 }
