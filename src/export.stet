@@ -11,7 +11,7 @@ import ./money { Centavos }
 import ./output { Cell, Output, end_row, put_amount, put_blank, put_count, small_limit }
 import ./page { Rows }
 import ./pairing { Verdict }
-import ./period
+import ./period { Period }
 import ./refund { Refund }
 import ./relay
 import ./rule_file { Contract }
@@ -45,7 +45,13 @@ pub fn prepare(format: Format, statement: Statement, contract: Contract) -> Verd
 }
 
 // The verdicts have to have been prepared from this version of the statement.
-pub fn print(format: Format, statement: Statement, contract: Contract, verdicts: Verdicts) {
+pub fn print(
+  format: Format,
+  statement: Statement,
+  contract: Contract,
+  period: Period,
+  verdicts: Verdicts,
+) {
   catalog = if format is :near_misses {
     shortlist.for_statement(contract.table, statement.rough_payment_count())
   } else {
@@ -53,20 +59,17 @@ pub fn print(format: Format, statement: Statement, contract: Contract, verdicts:
   }
 
   names = contract.table.rules.map(rule => Label.new(rule.name)) + [Label.new("")]
-  job = Job { format, names, verdicts }
+  job = Job { format, period, names, verdicts }
   io.write_stdout("{format.header}\n")
   relay.print(
     statement.page_count(),
-    () => Worker {
-      cursor: Cursor.new(statement, contract, period.whole),
-      audit: Audit.new(catalog),
-    },
+    () => Worker { cursor: Cursor.new(statement, contract, period), audit: Audit.new(catalog) },
     (edit worker, page, edit out) => worker.write_page(page, job, edit out),
   )
 }
 
 // What all the cores share. The last of the rules' names is for no rule, and isn't plain.
-type Job { format: Format, names: List<Label>, verdicts: read Verdicts }
+type Job { format: Format, period: Period, names: List<Label>, verdicts: read Verdicts }
 
 type Worker { cursor: Cursor, audit: Audit, ids: Ids = Ids.new() }
 
@@ -86,13 +89,14 @@ fn Worker.write_page(edit self, page: Size, job: Job, edit out: Output) {
     for row in rows.refunds() {
       add_payments(job, audit, rows, ids, first, row.payments_before, edit out)
       verdict = job.verdicts.all[job.verdicts.before_page[page] + refund_count]
+      (first, refund_count) = (row.payments_before, refund_count + 1)
+      if not job.period.has(row.refund.as_sale.day) { continue }
+
       if job.format is :lines {
         add_refund_line(audit.table.rules, row.refund, verdict, edit out)
       } else {
         add_refund_schedule(row.refund, verdict, edit out)
       }
-
-      (first, refund_count) = (row.payments_before, refund_count + 1)
     }
 
     add_payments(job, audit, rows, ids, first, rows.batch().size, edit out)

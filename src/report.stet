@@ -9,6 +9,7 @@ import ./ledger { Reason }
 import ./listing { Listed, Listing }
 import ./money
 import ./needs
+import ./period { Period }
 import ./ranking { Ranked, Ranking }
 import ./refund { Refund }
 import ./refund_summary { RefundSummary, UncheckedRefund, WrongRefund }
@@ -26,7 +27,7 @@ const number_headings: List<Text> = [
   "payments", "refunds", "amount", "inst.", "charged", "due", "difference", "its fee", "saving",
 ]
 
-pub fn write(contract: Contract, summary: Summary, add: fn([u8]) fails io.Error) {
+pub fn write(contract: Contract, period: Period, summary: Summary, add: fn([u8]) fails io.Error) {
   rules = contract.table.rules
   near_misses = Obstacle.all.filter_map(
     obstacle => near_miss_group(contract, obstacle, summary.near_misses[Int(obstacle)])
@@ -41,6 +42,7 @@ pub fn write(contract: Contract, summary: Summary, add: fn([u8]) fails io.Error)
     section("RULES THAT NEVER APPLIED", idle_rules(contract.table, summary)),
     section("ONE STEP FROM A CHEAPER RATE", near_misses),
   ]
+  if period_text(period) is some(days) { add("PERIOD\n  {days}\n\n") }
   for text in sections { add("{text}\n") }
   write_unmatched(summary.unmatched_payments, add)
   if summary.refunds.count() > 0 { write_refunds(rules, summary.refunds, add) }
@@ -48,6 +50,16 @@ pub fn write(contract: Contract, summary: Summary, add: fn([u8]) fails io.Error)
 
 fn section(title: Str, blocks: [Text]) -> Text {
   if blocks.is_empty() { "{title}\n  None.\n" } else { "{title}\n{blocks.join("\n")}" }
+}
+
+// Returns none if neither end was given.
+fn period_text(period: Period) -> Text? {
+  match (period.from, period.to) {
+    (none, none) => none
+    (some(first), none) => "from {first}"
+    (none, some(last)) => "up to {last}"
+    (some(first), some(last)) => if first == last { "{first}" } else { "{first} to {last}" }
+  }
 }
 
 fn totals_table(summary: Summary) -> Text {

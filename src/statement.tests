@@ -259,7 +259,10 @@ fn printed_around(text: [u8], later: [u8]) -> (List<u8>, Bool) {
   verdicts = export.prepare(:lines, statement, contract())
   if later != text { rewrite(later) }
   with Stdout, Console = FakeStdout.new() {
-    export.print(:lines, statement, contract(), verdicts) catch _ { return (Stdout.out, false) }
+    export.print(:lines, statement, contract(), period.whole, verdicts) catch _ {
+      return (Stdout.out, false)
+    }
+
     (Stdout.out, true)
   }
 }
