@@ -364,12 +364,37 @@ def check_all_unmatched():
         assert line == f"  {label:7}  2026-01-05  debit  shop-{n % 20:<3}  {n % 1000:3}.50      1     2.00\n", line
 
 
+def check_periods():
+    """A period gives what the statement does once the other rows are cut out of it by hand."""
+    def result(command, path, *options):
+        done = subprocess.run([os.environ["PROGRAM"], command, "rules.csv", path, *options],
+                              capture_output=True, text=True)
+        assert done.stderr == "", done.stderr
+        return done.returncode, done.stdout
+
+    with open("payments.csv") as file:
+        header, *rows = file
+    for options, words, is_kept in [
+            ("--from 2026-02-01 --to 2026-02-28", "2026-02-01 to 2026-02-28", lambda day: day[:7] == "2026-02"),
+            ("--from 2026-06-30 --to 2026-06-30", "2026-06-30", lambda day: day == "2026-06-30"),
+            ("--from 2026-01-02", "from 2026-01-02", lambda day: day > "2026-01-01"),
+            ("--to 2026-07-01", "up to 2026-07-01", lambda day: day < "2026-07-02"),
+            ("--to 2025-01-01", "up to 2025-01-01", lambda day: False)]:
+        with open("other.csv", "w") as file:
+            file.writelines([header] + [row for row in rows if is_kept(row.split(",")[1])])
+        for command in ["report", "lines", "installments", "cheaper"]:
+            code, printed = result(command, "other.csv")
+            start = f"PERIOD\n  {words}\n\n" if command == "report" else ""
+            assert result(command, "payments.csv", *options.split()) == (code, start + printed), (command, options)
+
+
 def check_commands(rules, payments):
     write_inputs(rules, payments)
     check_lines(payments)
     check_installments(payments)
     check_cheaper(payments)
     check_report(payments)
+    check_periods()
 
 
 table = make_rules()

@@ -2,7 +2,8 @@
 """Runs the built program, $PROGRAM, on statements with refunds, and checks it against the plain rules.
 
 The model here keeps every row, and works in exact fractions. What's printed for the sales has to be
-just what's printed when the refunds are deleted from the file.
+just what's printed when the refunds are deleted from the file. With a period, each of its refunds
+has to keep the verdict that the model gives it in the whole file.
 """
 import collections
 import csv
@@ -187,6 +188,25 @@ def report_rows(rows, verdicts, top):
         yield [*start(row), *amounts(row.fee), verdict.cause.replace("_", " ")]
 
 
+def check_report(rows, verdicts, top, report, for_sales):
+    assert report.startswith(for_sales + "\n")
+    lines = [re.split("  +", line.strip()) for line in report[len(for_sales):].splitlines() if line]
+    found = [cells for cells in lines if cells[0] not in ("id", "refunds")]
+    for cells, expected in zip(found, report_rows(rows, verdicts, top), strict=True):
+        assert cells == expected, (cells, expected)
+
+
+def check_period(rows, verdicts, text, first, last):
+    kept = [at for at, row in enumerate(rows) if first <= row.date <= last]
+    rows, verdicts = [rows[at] for at in kept], {n: verdicts[at] for n, at in enumerate(kept) if at in verdicts}
+    sales, period = statement([row for row in rows if row.amount >= 0]), ["--from", first, "--to", last]
+    assert run("cheaper", text, *period) == run("cheaper", sales)
+    for command in ["lines", "installments"]:
+        check_csv(command, rows, verdicts, run(command, text, *period), run(command, sales))
+    check_report(rows, verdicts, 10, run("report", text, *period, is_piped=True),
+                 f"PERIOD\n  {first} to {last}\n\n{run('report', sales)}")
+
+
 def check_no_harm(rows, printed):
     """Adds up what `lines` says of each sale's checked refunds, with no help from the model."""
     sales, back = {}, collections.defaultdict(lambda: [0, 0])
@@ -214,12 +234,7 @@ def check(rows):
     check_no_harm(rows, printed["lines"])
 
     for top in [0, 3, 1000]:
-        report, for_sales = (run("report", each, "--top", str(top)) for each in (text, sales))
-        assert report.startswith(for_sales + "\n")
-        lines = [re.split("  +", line.strip()) for line in report[len(for_sales):].splitlines() if line]
-        found = [cells for cells in lines if cells[0] not in ("id", "refunds")]
-        for cells, expected in zip(found, report_rows(rows, verdicts, top), strict=True):
-            assert cells == expected, (cells, expected)
+        check_report(rows, verdicts, top, *(run("report", each, "--top", str(top)) for each in (text, sales)))
 
     # A blank line sends the rest of its page to the CSV library.
     spaced = "".join(line + "\n" * (n % 5000 == 0) for n, line in enumerate(text.splitlines(True)))
@@ -227,6 +242,10 @@ def check(rows):
     for command, expected in printed.items():
         assert run(command, text, is_piped=True) == expected, command
         assert all(run(command, other) == expected for other in others), command
+
+    # Most refunds in the second period have a sale from before it.
+    check_period(rows, verdicts, text, "2026-01-04", "2026-01-09")
+    check_period(rows, verdicts, spaced, "2026-01-11", "2026-01-24")
 
 
 with open("rules.csv", "w") as rule_file:
