@@ -1,4 +1,6 @@
 // Reads the rows of one page of a statement, a batch at a time.
+part proofs/page
+
 import ./cells { window_bytes }
 import ./columns { Columns }
 import ./mask { Lane, LaneCount, Mask, lanes }
@@ -74,6 +76,13 @@ fn Parsed.set_refunds_aside(edit self, text: [u8]) {
 
 // The refunds have to have been set aside.
 fn Parsed.keep_payments_in(edit self, period: Period) {
+  // Each payment that's dated in the period stays, once and in order, and no other does.
+  claim @batch.payments() == (old @batch).payments().filter(payment => period.has(payment.day))
+
+  // No refund is lost or changed, whatever its date.
+  claim @refunds.size == (old @refunds).size
+    and every at, row in @refunds { row.refund == (old @refunds)[at].refund }
+
   if period.is_whole() { return }
 
   outside = lanes_outside(period, @batch)
@@ -83,10 +92,15 @@ fn Parsed.keep_payments_in(edit self, period: Period) {
     row.payments_before -= outside.intersection(mask.first_lanes(row.payments_before)).count()
   }
 
+  proof others_are_in(period, @batch.payments(), outside, @batch.size)
   @remove(outside)
 }
 
 simd fn lanes_outside(period: Period, batch: Columns) -> Mask {
+  claim every lane in 0..lanes {
+    result.has(lane) == (lane < batch.size and not period.has(batch.days[lane]))
+  }
+
   (first, last) = period.days()
   inside = mask.of_lanes(lane => (batch.days[lane] >= first) & (batch.days[lane] <= last))
   mask.first_lanes(batch.size).without(inside)

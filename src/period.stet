@@ -10,6 +10,11 @@ pub const whole = Period {}
 pub fn Period.is_whole(self) -> Bool { @from is none and @to is none }
 
 pub fn Period.has(self, day: DayNumber) -> Bool {
+  // A day is only left out for being before the first date, or after the last.
+  claim result
+    == not (@from is some(from) and day < from.day_number()
+      or @to is some(to) and day > to.day_number())
+
   (first, last) = @days()
   first <= day <= last
 }

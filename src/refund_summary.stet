@@ -31,6 +31,9 @@ pub fn RefundSummary.empty(top: Size) -> RefundSummary {
 pub fn RefundSummary.add_verdicts(edit self, verdicts: [Verdict], period: Period) {
   require verdicts.size == @all.size
 
+  // The totals count each refund that's dated in the period once, and no other.
+  claim @count() == old @count() + @all.count(each => period.has(each.as_sale.day))
+
   for at, verdict in verdicts {
     if period.has(@all[at].as_sale.day) { @add_verdict(at, verdict) }
   }
