@@ -8,8 +8,5 @@ proof fn others_are_in(period: Period, payments: [Payment], outside: Mask, end: 
   claim outside.lanes_below(end, false).map(lane => payments[lane])
     == payments[..end].filter(payment => period.has(payment.day))
 
-  if end > 0 {
-    others_are_in(period, payments, outside, end - 1)
-    prove payments[..end] == payments[..end - 1] + [payments[end - 1]]
-  }
+  if end > 0 { others_are_in(period, payments, outside, end - 1) }
 }
