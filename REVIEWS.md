@@ -1,5 +1,64 @@
 # Reviews
 
+## 2027-01-09, at b7bfc85
+
+**One bug was found, in speed.** No wrong answer was found. This looked where the review below didn't.
+
+### Bug: with a deal for each of 20,000 merchants, `report` and `cheaper` can take minutes
+
+The input is the year from slow/year.py, with a deal for all of its 20,000 merchants in place of 400.
+That's 240,216 rules and ten million payments, of which 97% are correct. It takes a minute to make:
+
+    sed 's/= 20_000, 400/= 20_000, 20_000/' slow/year.py > tmp/deals.py
+    python3 tmp/deals.py tmp/deals && cd tmp/deals
+    head -5000001 payments.csv > half.csv
+    head -1000001 payments.csv > tenth.csv
+    (cat rules.csv; echo 'fallback,,,,,,,,,3.00,,') > with-fallback.csv
+
+| Command, on four cores | Payments | Time |
+|-|-|-|
+| `report rules.csv payments.csv` | 10,000,000 | 3.4 s |
+| `report rules.csv half.csv` | 5,000,000 | **160 s** |
+| `report rules.csv tenth.csv` | 1,000,000 | **33 s** |
+| `report with-fallback.csv payments.csv` | 10,000,000 | **305 s** |
+| `cheaper rules.csv payments.csv` | 10,000,000 | 2.2 s |
+| `cheaper rules.csv tenth.csv` | 1,000,000 | **32 s** |
+
+**Each should take a few seconds,** as the whole year does. Half of the same statement takes 47 times as
+long as all of it, and one catch-all rule at the end of the table makes the year take 90 times as long.
+Nothing is printed to say why. `lines` took under 2 s on both of the slowest inputs. The slow answers
+seem right: `cheaper` prints the same 3.9 million rows for the tenth as for those payments in the year.
+
+README.md's warnings don't cover this. Few fees are wrong, and the rules don't "all have limits of their
+own": they share three ranges of amounts, three of installments and under 200 start dates.
+
+It starts suddenly. With another table of 12 rules for each merchant, whose deals start on days spread
+over two years, `cheaper` on a million payments took 0.8 s for 10,000 merchants and 44 s for 20,000.
+
+### What else was tried
+
+- 60,000 statements with a few bytes changed, against a strict reader in Python. Each was refused with
+  a bad row's line, or accepted, just as that reader said. Where `lines` ran, its rows agreed too.
+- A statement of 4.8 GB and 80 million rows, from a file and from a pipe, and with a bad last row.
+- 1, 3, 64 and 256 workers, and a build without AVX-512. All four commands printed the same for the year.
+- 280 runs that were interrupted, killed, paused or sent another signal. None passed off part of its
+  output as the whole.
+- Pipes that stall for 130 s, for the rules, the statement and the output. Named pipes, and output to a
+  socket, a non-blocking pipe, a closed descriptor, or the end of the statement itself.
+- The wrong kind of file: a folder, UTF-16, gzip, semicolons, 600 MB with CRs alone, and the two swapped.
+- Speed on 17 other tables, with daily rates, monthly rates or merchants' own amounts. Daily rates
+  for each card and number of installments, with 20,000 deals, took 18 s for 1.5 million payments.
+
+### Known gaps, for the owner to decide
+
+README.md names both, so neither is a bug. The seven in the review below weren't tried again.
+
+1. **A misspelled `refund_of` is ignored, like any other column.** Under `Refund_of`, a refund `s2` that
+   names the sale `s1` is checked against the sale `s2`, and `report` can exit with 0. If no sale has the
+   refund's own id, it's listed as `no_sale`, with no hint about the header.
+2. **A large table that doesn't match the statement is slow.** Against the 240,216 rules above, `lines`
+   took 42 s on ten million payments of which 90% had wrong fees.
+
 ## 2027-01-09, at 0971706
 
 **No bug was found.**
