@@ -1,14 +1,22 @@
+import random { Rng }
 import ./ledger { Share }
 
 const rule_text = """
   rule,from,to,card,merchant,min_amount,max_amount,min_installments,max_installments,percent,min_fee,max_fee
   promo,2026-01-01,2026-01-31,credit,,,,,,2,,
   credit,2026-02-01,,credit,,,,,,3,0.50,
+  deal,,,debit,bar,,,,,1,,
   """
 
 // Each row is an id, a date, a card type, an amount, a fee and a sale's id.
 fn verdicts_on(rows: [Str], page_bytes: Size) -> List<Verdict> {
-  lines = rows.map(row => "{row},loja,1\n").join("")
+  verdicts_at(rows.map(row => SampleRow { cells: row, merchant: "loja" }), page_bytes)
+}
+
+data SampleRow { cells: Text, merchant: Text }
+
+fn verdicts_at(rows: [SampleRow], page_bytes: Size) -> List<Verdict> {
+  lines = rows.map(row => "{row.cells},{row.merchant},1\n").join("")
   text = "id,date,card,amount,fee,refund_of,merchant,installments\n{lines}"
   (payments, contract) =
     (statement.of_bytes(text.into_bytes(), page_bytes), rule_file.read(rule_text))
@@ -63,4 +71,40 @@ test "each of several batches of refunds gets its own sale" {
       of_due: 2 * (n + 1),
       of_charged: 0,
     }))
+}
+
+// The rules name just the first. Some differ only in case, or run together with an id as others do.
+const merchants = ["bar", "Bar", "bar1", "bar 1", "loja"]
+const ids = ["1", "11", "1 1"]
+
+fn any_of(edit rng: Rng, choices: [Str]) -> Text { choices[rng.below(choices.size)] }
+
+fn any_row(edit rng: Rng) -> SampleRow {
+  (id, card) = (any_of(edit rng, ids), any_of(edit rng, ["credit", "credit", "debit"]))
+  rest = if rng.below(2) == 0 {
+    "{10 + rng.below(20)},0.{rng.below(9)}0,"
+  } else {
+    "-{1 + rng.below(15)},-0.{rng.below(4)}0,{any_of(edit rng, ["", any_of(edit rng, ids)])}"
+  }
+
+  SampleRow {
+    cells: "{id},2026-0{1 + rng.below(2)}-05,{card},{rest}",
+    merchant: any_of(edit rng, merchants),
+  }
+}
+
+test "a merchant's refunds get the verdicts that they would with no other's rows" (seed: u32) {
+  var rng = random.new(seed)
+  rows = List.filled_by(rng.below(50), _ => any_row(edit rng))
+  refunds = rows.filter(row => row.cells.contains(",-"))
+  together = verdicts_at(rows, 100 + rng.below(1000))
+  expect together.size == refunds.size
+  for merchant in merchants {
+    var own = List<Verdict>()
+    for at, row in refunds {
+      if row.merchant == merchant { own.push(together[at]) }
+    }
+
+    expect own == verdicts_at(rows.filter(row => row.merchant == merchant), 1000)
+  }
 }

@@ -53,24 +53,24 @@ def judge(rows):
     sales, refunded, verdicts = collections.defaultdict(list), collections.Counter(), {}
     for row in rows:
         if row.amount >= 0:
-            sales[row.id].append(row)
+            sales[row.merchant, row.id].append(row)
 
     for _, at in sorted((row.date, at) for at, row in enumerate(rows) if row.amount < 0):
         row = rows[at]
-        named = sales[row.refund_of or row.id]
+        named = sales[row.merchant, row.refund_of or row.id]
         if len(named) != 1:
             verdicts[at] = Verdict("unchecked", "several_sales" if named else "no_sale")
             continue
 
         sale = named[0]
-        (rule, fee), before = as_sale(sale), refunded[sale.id]
+        (rule, fee), before = as_sale(sale), refunded[sale]
         after = before - row.amount
         if reason := ("sale_unmatched" if fee is None else "before_sale" if row.date < sale.date
                       else "exceeds_sale" if after > sale.amount else ""):
             verdicts[at] = Verdict("unchecked", reason)
             continue
 
-        refunded[sale.id] = after
+        refunded[sale] = after
         due, followed = (nearest(Fraction(whole * before, sale.amount))
                          - nearest(Fraction(whole * after, sale.amount)) for whole in (fee, sale.fee))
         own_rule, own_fee = as_sale(row)
@@ -81,25 +81,32 @@ def judge(rows):
     return verdicts
 
 
-def any_row(label, amount):
+def any_merchant():
+    return f"shop-{rng.randrange(9)}"
+
+
+def any_row(label, merchant, amount):
     card = rng.choices(["credit", "debit", "whole", "gift"], [9, 9, 1, 1])[0]
     date = rng.choice([f"2026-01-{rng.randrange(1, 12 if amount >= 0 else 32):02}"] * 50 + ["9999-12-31"])
-    return Row(label, date, card, f"shop-{rng.randrange(9)}", amount, rng.choice([1, 1, 1, 2, 7]), 0, "")
+    return Row(label, date, card, merchant, amount, rng.choice([1, 1, 1, 2, 7]), 0, "")
 
 
 def make_rows(count, refunded_share):
-    """Sales and their refunds in no order. Some ids repeat, and some need quotes."""
-    rows = []
-    for n in range(count):
+    """Sales and their refunds in no order. Each merchant numbers its own, some ids repeat even
+    there, and some need quotes. A few refunds are booked at another merchant."""
+    rows, sold = [], collections.Counter()
+    for _ in range(count):
+        merchant = any_merchant()
+        n = sold[merchant] = sold[merchant] + 1
         label = rng.choices([f"s{n}", f"s{n // 2}", f"é,{n}", f"s{n}{'x' * 70}"], [90, 3, 3, 1])[0]
-        sale = any_row(label, rng.choice([0, 1, MOST] + [int(10 ** rng.uniform(0, 6))] * 40))
+        sale = any_row(label, merchant, rng.choice([0, 1, MOST] + [int(10 ** rng.uniform(0, 6))] * 40))
         sale = sale._replace(fee=rng.choice([as_sale(sale)[1] or 0] * 3 + [rng.randrange(900)]))
         rows += [sale] * (rng.randrange(30) > 0)
         left = sale.amount
         for part in range(rng.randrange(1, 5) if rng.random() < refunded_share else 0):
             amount = min(max(rng.choice([left, left + 1, left // 2, left // 3]), 1), MOST)
             left = max(left - amount, 0)
-            refund = any_row(label, -amount)
+            refund = any_row(label, merchant if rng.randrange(10) else any_merchant(), -amount)
             share, own = min(sale.fee * amount // max(sale.amount, 1), MOST), as_sale(refund)[1] or 0
             refund = refund._replace(fee=rng.choice([0, -share, -share, -min(share + 1, MOST), own, -own, 7]))
             rows.append(rng.choice([refund, refund._replace(id=f"b{n}.{part}", refund_of=label)]))
@@ -211,11 +218,12 @@ def check_no_harm(rows, printed):
     """Adds up what `lines` says of each sale's checked refunds, with no help from the model."""
     sales, back = {}, collections.defaultdict(lambda: [0, 0])
     for row, line in zip(rows, csv.DictReader(printed.splitlines()), strict=True):
+        label = row.merchant, row.refund_of or row.id
         if line["due"] and row.amount >= 0:
-            sales[row.id] = row.amount, int(line["due"].replace(".", ""))
+            sales[label] = row.amount, int(line["due"].replace(".", ""))
         elif line["due"]:
-            back[row.refund_of or row.id][0] -= row.amount
-            back[row.refund_of or row.id][1] -= int(line["due"].replace(".", ""))
+            back[label][0] -= row.amount
+            back[label][1] -= int(line["due"].replace(".", ""))
 
     for label, (amount, fee) in back.items():
         assert amount <= sales[label][0] and fee <= sales[label][1], label
