@@ -35,6 +35,8 @@ A *payment* is a sale. A *refund* is a row with a negative amount. The *period* 
 16. A period never changes a row's rule, due fee, cause or cheaper rates. So a refund is checked against
     the whole file: its sale, and that sale's other refunds, may have any date.
 17. Without `--from` and `--to`, periods cost no time or memory, and add nothing to the output.
+18. A refund is never checked against another merchant's sale, and another merchant's rows never change
+    its answer. That holds whether or not the rule table names either merchant.
 
 ## Other rules that a user would notice
 

@@ -6,7 +6,7 @@ import ./money { Centavos }
 import ./proration
 import ./rules { Match, Payment }
 
-// What a statement has under an id that a refund names. `due` is none if no rule fits the sale.
+// What a statement has under a refund's merchant and sale id. `due` is none if no rule fits.
 pub type Account = no_sale | one_sale(sale: Payment, due: Match?) | several_sales
 
 // A refund, with the position of the account that it names.

@@ -891,7 +891,10 @@ test "equal groups go in the causes' order, equal rows in file order, and a wide
     with scenarios {
   wide = "x".repeat(65)
   rows = [
-    "s,2026-01-05,a,b,50.00,1,50.00",
+    "s,2026-01-05,a,first,50.00,1,50.00",
+    "s,2026-01-05,a,second,50.00,1,50.00",
+    "s,2026-01-05,a,{wide},50.00,1,50.00",
+    "s,2026-01-05,a,b\u{1b},50.00,1,50.00",
     "s,2026-01-09,a,first,-3.00,1,-1.00",
     "s,2026-01-08,a,second,-1.00,1,-0.00",
     "s,2026-01-07,a,{wide},-1.00,1,0",

@@ -17,14 +17,19 @@ import ./table { Table }
 // There's only an explanation if the refund is checked, and its fee is wrong.
 pub data Verdict { outcome: Outcome, explanation: Explanation? }
 
+// Each merchant numbers its own sales, so an id alone names none. The merchant is its name, since a
+// Payment has the same number for all those that no rule names.
+data SaleName { merchant: Text, id: Text }
+
 // Returns a verdict on each refund. They have to be all of the statement's, in file order. No
 // period applies here, since a refund's sale and its earlier refunds may be from any month.
 pub fn verdicts(statement: Statement, contract: Contract, refunds: [Refund]) -> List<Verdict> {
   if refunds.is_empty() { return [] }
 
-  var numbers = Map<Text, Size>(), requests = List<Request>()
+  var numbers = Map<SaleName, Size>(), requests = List<Request>()
   for each in refunds {
-    account = numbers.get_or_insert(each.sale_id, numbers.size)
+    name = SaleName { merchant: each.merchant, id: each.sale_id }
+    account = numbers.get_or_insert(name, numbers.size)
     requests.push(Request { account, day: each.as_sale.day, amount: each.as_sale.amount })
   }
 
@@ -40,15 +45,19 @@ pub fn verdicts(statement: Statement, contract: Contract, refunds: [Refund]) -> 
   })
 }
 
-// The sales that have one id.
+// The sales that have one name.
 type Sales = zero | one(Payment) | several
 
 fn Sales.sole(self) -> Payment? {
   if self is :one(sale) { sale } else { none }
 }
 
-// Returns the sales with each id, in the order of the ids' numbers.
-fn find_sales(statement: Statement, contract: Contract, numbers: Map<Text, Size>) -> List<Sales> {
+// Returns the sales with each name, in the order of the names' numbers.
+fn find_sales(
+  statement: Statement,
+  contract: Contract,
+  numbers: Map<SaleName, Size>,
+) -> List<Sales> {
   statement.fold(
     contract,
     List.filled(numbers.size, Sales.zero),
@@ -59,21 +68,28 @@ fn find_sales(statement: Statement, contract: Contract, numbers: Map<Text, Size>
   )
 }
 
-fn named_sales(stretch: Stretch, numbers: Map<Text, Size>) -> List<(Size, Payment)> {
-  var found = List<(Size, Payment)>()
+fn named_sales(stretch: Stretch, numbers: Map<SaleName, Size>) -> List<(Size, Payment)> {
+  var found = List<(Size, Payment)>(), name = SaleName { merchant: "", id: "" }
   stretch.each_batch(
     period.whole,
     rows => for lane in 0..rows.batch().size {
-      if numbers.get(rows.id(lane)) is some(number) {
-        found.push((number, rows.batch().payment(lane)))
-      }
+      name.set(rows.merchant(lane), rows.id(lane))
+      if numbers.get(name) is some(number) { found.push((number, rows.batch().payment(lane))) }
     },
   )
 
   found
 }
 
-// Gives each sale that's alone with its id the rule and fee of the plain search.
+// Uses the same memory again, since every sale is looked up.
+fn SaleName.set(edit self, merchant: Str, id: Str) {
+  @merchant.clear()
+  @merchant.add(merchant)
+  @id.clear()
+  @id.add(id)
+}
+
+// Gives each sale that's alone with its name the rule and fee of the plain search.
 fn accounts(table: Table, sales: [Sales]) -> List<Account> {
   claim result.size == sales.size
     and every at, each in sales { is_account_of(result[at], each, table) }
