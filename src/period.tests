@@ -221,6 +221,39 @@ test "--from can't be later than --to" with scenarios {
   )
 }
 
+test "an option can't be given twice, with any values or on either side of the command"
+    with scenarios {
+  (option, first, other) = each(
+    ("--from", "2026-02-01", "2026-03-01"),
+    ("--to", "2026-02-28", "2026-03-31"),
+    ("--top", "1", "5"),
+  )
+  refused = CommandResult {
+    exit_code: 2,
+    stderr: "cardfees: {option} was given twice (see --help)\n",
+  }
+
+  with_statement(sales, () => {
+    for again in ["{option} {first}", "{option} {other}", "{option}={other}"] {
+      expect run("report", "{option} {first} {again}") == refused
+      expect run("report {option} {first}", again) == refused
+
+      // Only the report has --top, so before the command it's refused as unknown.
+      if option == "--top" {
+        stderr = "cardfees: unknown option --top. Did you mean --to? (see --help)\n"
+        expect run("--top {first} report", again) == CommandResult { exit_code: 2, stderr }
+        continue
+      }
+
+      for command in commands {
+        expect run(command, "{option} {first} {again}") == refused
+        expect run("{option} {first} {command}", again) == refused
+        expect run("{option} {first} {again} {command}", "") == refused
+      }
+    }
+  })
+}
+
 test "a date has to exist, and be written as in the files" with scenarios {
   option = each("--from", "--to")
   stderr = "cardfees: {option} must be a date, such as 2026-01-02 (see --help)\n"
