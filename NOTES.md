@@ -73,8 +73,8 @@ A *payment* is a sale. A *refund* is a row with a negative amount. The *period* 
 - A refund that was priced as a sale names the rule that its own row would get, even if that's its
   sale's rule. A row that no rule would fit never has that cause.
 - A rule that only refunds would fit counts as never applied.
-- `--from` and `--to` may also come before the command. If one is given twice, only its last value is
-  read, as for `--top`. Spaces around its date aren't dropped.
+- `--from` and `--to` may also come before the command, but `--top` may not. Spaces around their
+  dates aren't dropped.
 - In CSV output, a cell that a spreadsheet could run as a formula gets a `'` before it, and a row with
   a negative number is quoted.
 - Rows that are added to a statement after it's opened are left out. One that's rewritten while it's

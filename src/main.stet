@@ -108,7 +108,7 @@ fn run(command: Command, period: Period) -> u8 {
 }
 
 fn main() -> u8 {
-  options = cli.read<Options>("cardfees") catch e { return cli.report(e) }
+  options = cli.read<Options>("cardfees", reject_repeats: true) catch e { return cli.report(e) }
   run(options.command, Period { from: options.from, to: options.to }) catch failure {
     match failure {
       :bad_input(message) => io.report(2, "cardfees: {system.unquoted_line(message)}")
