@@ -473,6 +473,19 @@ test "a sale that names another is a bad row" with scenarios {
   expect_with_refunds(command, rows, CommandResult { exit_code: 2, stderr })
 }
 
+test "a misspelled refund_of has the statement refused, even with no refund" with scenarios {
+  sale = "s1,2026-01-05,credit,loja,10.00,1,0.20,\n"
+  others = "s2,2026-01-05,credit,loja,100.00,1,2.00,\ns2,2026-01-06,credit,loja,-50.00,1,-1.00,s1\n"
+  (column, rows) = each(("Refund_of", sale + others), ("refund of", sale))
+  stderr = "cardfees: payments.csv, line 1: the column \"{column}\" has to be spelled refund_of\n"
+  with_example(
+    () => for command in ["report", "lines", "installments", "cheaper"] {
+      expect run_on(command, one_rule, "{payments_header.trim()},{column}\n{rows}")
+        == CommandResult { exit_code: 2, stderr }
+    }
+  )
+}
+
 test "lines gives each refund its share of its sale's fee" with scenarios {
   rows = """
     b3,2026-02-20,credit,loja,-16.66,1,-0.33,s1
