@@ -490,6 +490,38 @@ test "refund_of can't be there twice" {
   expect refusal("{header},refund_of, refund_of\n") == "1: the column refund_of is there twice"
 }
 
+// Any of its letters may be a capital, and spaces, hyphens and underscores may be anywhere.
+fn any_spelling(edit rng: Rng, letters: Str) -> Text {
+  gaps = ["", "", "", "", "_", "-", " ", "_ -"]
+  var spelling = Text(gaps[rng.below(gaps.size)])
+  for letter in letters.chars {
+    spelling.add(if rng.below(4) == 0 { "{letter}".upper_ascii() } else { "{letter}" })
+    spelling.add(gaps[rng.below(gaps.size)])
+  }
+
+  spelling
+}
+
+test "a column that looks like refund_of is never ignored, and any other is" (seed: u32) {
+  var rng = random.new(seed)
+  var columns = (header + ["", ",refund_of"][rng.below(2)]).split(',').map(name => Text(name))
+  (at, blank_lines) = (rng.below(columns.size + 1), rng.below(3))
+  for letters in ["refundof", "refundoffice", "refund", "norefundof", "refund.of", "refúndof"] {
+    spelling = any_spelling(edit rng, letters)
+    if spelling.trim() == "refund_of" { continue }
+
+    columns.insert(at, ["{spelling}", "\"{spelling}\"", "\t{spelling}"][rng.below(3)])
+    expect refusal("{"\n".repeat(blank_lines)}{columns.join(",")}\n")
+      == if letters == "refundof" {
+        "{blank_lines + 1}: the column \"{spelling.trim()}\" has to be spelled refund_of"
+      } else {
+        "accepted"
+      }
+
+    _ = columns.remove(at)
+  }
+}
+
 test "payments and refunds are each read once and in order, however they're mixed" (seed: u32) {
   var rng = random.new(seed), text = "{header},refund_of\n", expected = List<Text>()
   (count, rarity) = ([30, 512, 513, 1100][rng.below(4)], [1, 2, 100, 700][rng.below(4)])
