@@ -67,6 +67,8 @@ A *payment* is a sale. A *refund* is a row with a negative amount. The *period* 
 - A minus sign goes right before its digits, and a plus sign is refused, in a refund's fee too.
 - An amount of -0.00, or a sale's fee of -0.00, is a bad row. A refund's fee of -0.00 is zero.
 - `refund_of` can't be in the header twice. A refund is never another refund's sale.
+- A misspelled `refund_of` is reported before a missing or repeated column. Spaces around the right
+  spelling are no mistake.
 - A refund that's too large for what's left of its sale doesn't stop a later, smaller one from being
   checked.
 - A refund that's due nothing back, and gets nothing back, is correct.

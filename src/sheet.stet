@@ -53,12 +53,28 @@ pub type Header {
 }
 
 pub fn Header.new(cells: [Text], names: [Str], optional_name: Str? = none) -> Header {
+  if optional_name is some(name) { refuse_misspellings(cells, name) }
+
   positions: List<Size> = names.map(name => {
     find_column(cells, name) else fail BadRow { message: "the column {name} is missing" }
   })
 
   optional = if optional_name is some(name) { find_column(cells, name) } else { none }
   Header { positions, optional, width: cells.size }
+}
+
+// An optional column that's misspelled would pass for absent.
+fn refuse_misspellings(cells: [Text], name: Str) {
+  for cell in cells {
+    written = cell.trim()
+    if written != name and simplified(written) == simplified(name) {
+      fail BadRow { message: "the column \"{written}\" has to be spelled {name}" }
+    }
+  }
+}
+
+fn simplified(name: Str) -> Text {
+  name.lower_ascii().replace(" ", "").replace("-", "").replace("_", "")
 }
 
 fn find_column(cells: [Text], name: Str) -> Size? {
