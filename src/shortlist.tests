@@ -41,3 +41,42 @@ test "shortlists aren't made for a few payments, for no rules or for too many ce
 
   expect not are_worthwhile(Table.new(scattered), 10_000_000)
 }
+
+// A table like slow/year.py's. Each merchant has a deal of twelve rules that starts on a day of its
+// own, and everyone has a rate for each quarter, card type, plan and range of amounts.
+fn with_deals(merchants: Size) -> List<Rule> {
+  plans = [Range { low: 1, high: 1 }, Range { low: 2, high: 6 }, Range { low: 7, high: 12 }]
+  sizes = [(0, 99_99), (100_00, 999_99), (1000_00, money.max_centavos)]
+  deals = List.filled_by(12 * merchants, at => {
+    merchant = 1 + at / 12
+    (start, card) = (merchant % 185, 1 + (merchant + at / 3 % 4) % 6)
+    Rule {
+      name: "",
+      dates: Range { low: start, high: start + 180 },
+      cards: Range { low: card, high: card },
+      merchants: Range { low: merchant, high: merchant },
+      installments: plans[at % 3],
+      price: Price { rate: 10_000 },
+    }
+  })
+
+  deals + List.filled_by(4 * 6 * 3 * 3, at => Rule {
+    name: "",
+    dates: Range { low: at / 54 * 91, high: at / 54 * 91 + 90 },
+    cards: Range { low: 1 + at / 9 % 6, high: 1 + at / 9 % 6 },
+    amounts: Range { low: sizes[at % 3].0, high: sizes[at % 3].1 },
+    installments: plans[at / 3 % 3],
+    price: Price { rate: 20_000 },
+  })
+}
+
+test "a deal for each of 20,000 merchants doesn't have the whole table searched for each payment" {
+  set_time_limit(120s)
+  var all = with_deals(20_000)
+  if each(false, true) {
+    all.push(Rule { name: "everything", price: Price { rate: 30_000 } })
+  }
+
+  table = Table.new(all)
+  for payments in [1_000_000, 5_000_000, 10_000_000] { expect are_worthwhile(table, payments) }
+}
