@@ -77,6 +77,10 @@ A *payment* is a sale. A *refund* is a row with a negative amount. The *period* 
 - A rule that only refunds would fit counts as never applied.
 - `--from` and `--to` may also come before the command, but `--top` may not. Spaces around their
   dates aren't dropped.
+- With a deal of twelve rules for each of up to 50,000 merchants, time and memory grow about in step
+  with the table, for any size of statement. With 20,000, `report` and `cheaper` take under 1 GB, and at
+  most three times as long as for a year of ten million payments, on any part of it or with a last rule
+  for everything.
 - In CSV output, a cell that a spreadsheet could run as a formula gets a `'` before it, and a row with
   a negative number is quoted.
 - Rows that are added to a statement after it's opened are left out. One that's rewritten while it's

@@ -124,8 +124,14 @@ pub fn for_statement(table: Table, payments: Size) -> Catalog {
   Catalog.new(table, if are_worthwhile(table, payments) { Shortlists.new(table) } else { none })
 }
 
-// A cell takes some tens of bytes. More than this are only made for even more payments.
-const affordable_cells = 1 << 23
+// A cell takes some tens of bytes. Each merchant with a deal has cells of its own, so the allowance
+// grows with the table, up to about 3 GB. More are only made for even more payments.
+fn affordable_cells(table: Table, payments: Size) -> Int {
+  max((cells_per_rule * table.rules.size).clamp(1 << 23, 1 << 27), payments)
+}
+
+// A merchant usually has some hundreds of cells, so this is enough even for deals of one rule.
+const cells_per_rule = 1024
 
 // Whether making shortlists is quicker than searching the table for each of this many payments. A
 // table whose rules all have limits of their own has far too many cells.
@@ -145,7 +151,7 @@ fn are_worthwhile(table: Table, payments: Size) -> Bool {
   }
 
   search_steps = i128(payments) * (8 + table.rules.size / 16)
-  steps <= search_steps and cells <= max(payments, affordable_cells)
+  steps <= search_steps and cells <= affordable_cells(table, payments)
 }
 
 // The table's numbers have to fit, and each rule has to be for one merchant or all, as in a file.

@@ -42,13 +42,23 @@ test "shortlists aren't made for a few payments, for no rules or for too many ce
   expect not are_worthwhile(Table.new(scattered), 10_000_000)
 }
 
-// A table like slow/year.py's. Each merchant has a deal of twelve rules that starts on a day of its
-// own, and everyone has a rate for each quarter, card type, plan and range of amounts.
-fn with_deals(merchants: Size) -> List<Rule> {
+test "nor are they made if they'd be quicker, but would take many gigabytes" {
+  daily = List.filled_by(365, day => Rule {
+    name: "",
+    dates: Range { low: day, high: day },
+    price: Price { rate: 0 },
+  })
+
+  expect not are_worthwhile(Table.new(with_deals(20_000, 12) + daily), 100_000_000)
+}
+
+// A table like slow/year.py's. Each merchant has a deal that starts on a day of its own, and
+// everyone has a rate for each quarter, card type, plan and range of amounts.
+fn with_deals(merchants: Size, rules_in_deal: Size) -> List<Rule> {
   plans = [Range { low: 1, high: 1 }, Range { low: 2, high: 6 }, Range { low: 7, high: 12 }]
   sizes = [(0, 99_99), (100_00, 999_99), (1000_00, money.max_centavos)]
-  deals = List.filled_by(12 * merchants, at => {
-    merchant = 1 + at / 12
+  deals = List.filled_by(rules_in_deal * merchants, at => {
+    merchant = 1 + at / rules_in_deal
     (start, card) = (merchant % 185, 1 + (merchant + at / 3 % 4) % 6)
     Rule {
       name: "",
@@ -70,9 +80,9 @@ fn with_deals(merchants: Size) -> List<Rule> {
   })
 }
 
-test "a deal for each of 20,000 merchants doesn't have the whole table searched for each payment" {
+test "a deal for every merchant doesn't have the whole table searched for each payment" {
   set_time_limit(120s)
-  var all = with_deals(20_000)
+  var all = with_deals(each(20_000, 50_000), each(12, 1))
   if each(false, true) {
     all.push(Rule { name: "everything", price: Price { rate: 30_000 } })
   }
