@@ -4,7 +4,8 @@
 Usage: year.py FOLDER PROGRAM...
 
 If FOLDER has no payments.csv, this first writes ten million payments there (600 MB, in about a
-minute) and 5,016 rules. Set PAYMENTS for another number.
+minute) and 5,016 rules. Set PAYMENTS for another number, or DEALS for more than 400 merchants with
+twelve rules of their own.
 """
 import datetime
 import hashlib
@@ -16,7 +17,8 @@ import sys
 import time
 
 PAYMENTS = int(os.environ.get("PAYMENTS", 10_000_000))
-MERCHANTS, DEALS = 20_000, 400
+DEALS = int(os.environ.get("DEALS", 400))
+MERCHANTS = max(20_000, DEALS)
 
 # Each card type's share of the payments, and its rate in hundredths of a percent.
 CARDS = {"visa-debit": (20, 120), "master-debit": (16, 125), "visa-credit": (28, 240),
