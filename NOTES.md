@@ -10,33 +10,27 @@ A *payment* is a sale. A *refund* is a row with a negative amount. The *period* 
 `--from` to `--to`, and has every day if neither is given.
 
 1. Every payment in the period gets exactly the rule and fee that a plain top-to-bottom search gives,
-   or is listed as unmatched.
-2. A rule never applies to a payment outside its dates. A refund shows its sale's rule, even one that
+   or is listed as unmatched. That fee is never below its rule's minimum or above its cap.
+2. The installments of a payment or a refund add up to its amount, to the centavo.
+3. A rule never applies to a payment outside its dates. A refund shows its sale's rule, even one that
    has since expired.
-3. The installments of a payment or a refund add up to its amount, to the centavo.
-4. A payment's fee is never below its rule's minimum or above its cap.
-5. A cheaper rate is only shown if it really costs less, and changing that one thing would get it.
-   No rule that the same kind of change would get is cheaper, and none is missed.
-6. No payment or refund is skipped or read twice. A file with a bad row is refused whole, with that
-   row's line, whatever its date.
-7. Every value that "it needs" names really gets the payment that row's cheaper rule.
-8. No value nearer to the payment's own gets it that rule, and neither does the value just past the
-   run's far end.
-9. An answer is for one version of the statement, and never mixes two. So a refund is never checked
+4. Each line after a header that isn't blank is exactly one payment, one refund or one rule. Otherwise
+   the file is refused whole, with the bad row's line, whatever its date. Every row that's dated in the
+   period is counted exactly once, and no other row is.
+5. An answer is for one version of the statement, and never mixes two. So a refund is never checked
    against another version's sale.
-10. In a file that's accepted, each line after the header that isn't blank is exactly one payment,
-    one refund or one rule.
+6. A cheaper rate is only shown if it really costs less, and changing that one thing would get it.
+   No rule that the same kind of change would get is cheaper, and none is missed.
+7. Every value that "it needs" names gets the payment that row's cheaper rule. No value nearer to the
+   payment's own does, and neither does the value just past the run's far end.
+8. Every refund in the period is checked against its one sale, or listed as unchecked. That's never
+   another merchant's sale, and another merchant's rows never change the refund's answer, whether or
+   not the rule table names either merchant.
+9. A sale's checked refunds never total more than its amount, nor are they due more than its due fee
+   back. When they reach its amount, they're due exactly that fee back.
+10. Refunds never change a sale's rule, due fee, cause or cheaper rates, and a period never changes any
+    row's. So a refund's sale, and that sale's other refunds, may have any date in the file.
 11. A cell wider than 64 columns is never cut, and never changes how another row is printed.
-12. A sale's checked refunds never total more than its amount, nor are they due more than its due fee
-    back. When they reach its amount, they're due exactly that fee back.
-13. Every refund in the period is checked against its one sale, or listed as unchecked.
-14. Refunds never change a sale's rule, fee, cause or cheaper rates.
-15. Every row dated in the period is counted exactly once, and no other row is.
-16. A period never changes a row's rule, due fee, cause or cheaper rates. So a refund is checked against
-    the whole file: its sale, and that sale's other refunds, may have any date.
-17. Without `--from` and `--to`, periods cost no time or memory, and add nothing to the output.
-18. A refund is never checked against another merchant's sale, and another merchant's rows never change
-    its answer. That holds whether or not the rule table names either merchant.
 
 ## Other rules that a user would notice
 
