@@ -938,3 +938,325 @@ test "equal groups go in the causes' order, equal rows in file order, and a wide
     () => expect report_on(rows.map(row => row[..])).stdout.last_bytes(expected.size) == expected
   )
 }
+
+// Between them, these rules and payments have each mistake that explains a payment's fee.
+const mistaken_rules = """
+  {rules_header}
+  old,,2025-12-31,credit,,,,1,3,1.10,,
+  next,2027-01-01,,credit,,,,1,3,1.20,,
+  bar,,,credit,bar,,,1,3,1.30,,
+  large,,,credit,,5000.00,,1,3,1.40,,
+  credit,,,credit,,,,1,3,2,0.50,30.00
+  long,,,credit,,,,4,12,3.50,,
+  debit,,,debit,,,,,,0.90,,
+  fallback,,,credit,,,,,,5,,
+
+  """
+
+const mistaken_payments = """
+  id,date,card,merchant,amount,installments,fee
+  p1,2026-03-10,credit,loja,2000.00,1,40.00
+  p2,2026-03-10,credit,loja,10.00,1,0.20
+  p3,2026-03-10,credit,loja,100.25,1,2.00
+  p4,2026-03-10,credit,loja,30.00,3,1.50
+  p5,2026-03-10,credit,loja,100.00,1,5.00
+  p6,2026-03-10,credit,loja,100.00,1,1.10
+  p7,2026-03-10,credit,loja,100.00,1,1.20
+  p8,2026-03-10,credit,loja,100.00,1,3.50
+  p9,2026-03-10,credit,loja,100.00,1,1.40
+  p10,2026-03-10,credit,loja,100.00,1,0.90
+  p11,2026-03-10,credit,loja,100.00,1,1.30
+  p12,2026-03-10,credit,loja,100.00,1,4.00
+  p13,2026-03-10,credit,loja,100.00,1,0.00
+  p14,2026-03-10,credit,loja,100.00,1,2.01
+
+  """
+
+test "lines names each likely cause" with scenarios {
+  stdout = """
+    id,status,rule,amount,charged,due,difference,cause,rule_used
+    p1,overcharged,credit,2000.00,40.00,30.00,10.00,cap_ignored,
+    "p2","undercharged","credit","10.00","0.20","0.50","-0.30","minimum_ignored",""
+    "p3","undercharged","credit","100.25","2.00","2.01","-0.01","rounding",""
+    p4,overcharged,credit,30.00,1.50,0.60,0.90,per_installment,
+    p5,overcharged,credit,100.00,5.00,2.00,3.00,later_rule,fallback
+    "p6","undercharged","credit","100.00","1.10","2.00","-0.90","expired_rule","old"
+    "p7","undercharged","credit","100.00","1.20","2.00","-0.80","future_rule","next"
+    p8,overcharged,credit,100.00,3.50,2.00,1.50,wrong_installments,long
+    "p9","undercharged","credit","100.00","1.40","2.00","-0.60","wrong_amount","large"
+    "p10","undercharged","credit","100.00","0.90","2.00","-1.10","wrong_card","debit"
+    "p11","undercharged","credit","100.00","1.30","2.00","-0.70","wrong_merchant","bar"
+    p12,overcharged,credit,100.00,4.00,2.00,2.00,charged_twice,
+    "p13","undercharged","credit","100.00","0.00","2.00","-2.00","not_charged",""
+    p14,overcharged,credit,100.00,2.01,2.00,0.01,unexplained,
+
+    """
+  with_example(() => {
+    expect run_on("lines", mistaken_rules, mistaken_payments) == CommandResult { stdout }
+  })
+}
+
+test "the report has a group for each likely cause, with the costliest first" with scenarios {
+  payments = "{mistaken_payments}p15,2026-03-10,credit,loja,3000.00,2,60.00\n"
+  stdout = """
+    TOTALS
+                    payments    amount  charged    due  difference
+      correct              0      0.00     0.00   0.00        0.00
+      overcharged          7  5,430.00   116.01  68.60       47.41
+      undercharged         8    710.25     8.10  14.51       -6.41
+      unmatched            0      0.00     0.00
+
+    OVERCHARGES, BY LIKELY CAUSE
+      The cap wasn't applied: 2 payments, 40.00 too much
+        id   date        card    merchant    amount  inst.  rule      due  charged  difference
+        p15  2026-03-10  credit  loja      3,000.00      2  credit  30.00    60.00       30.00
+        and 1 more
+
+      Used a rule further down the table: 1 payment, 3.00 too much
+        id  date        card    merchant  amount  inst.  rule     due  charged  difference  rule used
+        p5  2026-03-10  credit  loja      100.00      1  credit  2.00     5.00        3.00  fallback
+
+      Charged twice: 1 payment, 2.00 too much
+        id   date        card    merchant  amount  inst.  rule     due  charged  difference
+        p12  2026-03-10  credit  loja      100.00      1  credit  2.00     4.00        2.00
+
+      Used the rule for another number of installments: 1 payment, 1.50 too much
+        id  date        card    merchant  amount  inst.  rule     due  charged  difference  rule used
+        p8  2026-03-10  credit  loja      100.00      1  credit  2.00     3.50        1.50  long
+
+      Priced each installment by itself: 1 payment, 0.90 too much
+        id  date        card    merchant  amount  inst.  rule     due  charged  difference
+        p4  2026-03-10  credit  loja       30.00      3  credit  0.60     1.50        0.90
+
+      Unexplained: 1 payment, 0.01 too much
+        id   date        card    merchant  amount  inst.  rule     due  charged  difference
+        p14  2026-03-10  credit  loja      100.00      1  credit  2.00     2.01        0.01
+
+    UNDERCHARGES, BY LIKELY CAUSE
+      Not charged: 1 payment, 2.00 too little
+        id   date        card    merchant  amount  inst.  rule     due  charged  difference
+        p13  2026-03-10  credit  loja      100.00      1  credit  2.00     0.00       -2.00
+
+      Used the rule for another card type: 1 payment, 1.10 too little
+        id   date        card    merchant  amount  inst.  rule     due  charged  difference  rule used
+        p10  2026-03-10  credit  loja      100.00      1  credit  2.00     0.90       -1.10  debit
+
+      Used a rule that had expired: 1 payment, 0.90 too little
+        id  date        card    merchant  amount  inst.  rule     due  charged  difference  rule used
+        p6  2026-03-10  credit  loja      100.00      1  credit  2.00     1.10       -0.90  old
+
+      Used a rule that hadn't started: 1 payment, 0.80 too little
+        id  date        card    merchant  amount  inst.  rule     due  charged  difference  rule used
+        p7  2026-03-10  credit  loja      100.00      1  credit  2.00     1.20       -0.80  next
+
+      Used the rule for another merchant: 1 payment, 0.70 too little
+        id   date        card    merchant  amount  inst.  rule     due  charged  difference  rule used
+        p11  2026-03-10  credit  loja      100.00      1  credit  2.00     1.30       -0.70  bar
+
+      Used the rule for another amount: 1 payment, 0.60 too little
+        id  date        card    merchant  amount  inst.  rule     due  charged  difference  rule used
+        p9  2026-03-10  credit  loja      100.00      1  credit  2.00     1.40       -0.60  large
+
+      The minimum wasn't applied: 1 payment, 0.30 too little
+        id  date        card    merchant  amount  inst.  rule     due  charged  difference
+        p2  2026-03-10  credit  loja       10.00      1  credit  0.50     0.20       -0.30
+
+      Rounded the wrong way: 1 payment, 0.01 too little
+        id  date        card    merchant  amount  inst.  rule     due  charged  difference
+        p3  2026-03-10  credit  loja      100.25      1  credit  2.01     2.00       -0.01
+
+    RULES THAT NEVER APPLIED
+      rule      why
+      old       no payment is within its dates
+      next      no payment is within its dates
+      bar       no payment is from its merchant
+      large     no payment is within its amounts
+      long      no payment has its number of installments
+      debit     no payment has its card type
+      fallback  it fits 15 payments, but an earlier rule always came first
+
+    ONE STEP FROM A CHEAPER RATE
+      With another number of installments: 1 payment, 0.15 to save
+        id  date        card    merchant  amount  inst.  rule     due  cheaper rule  its fee  saving  it needs
+        p2  2026-03-10  credit  loja       10.00      1  credit  0.50  long             0.35    0.15  4 to 12
+
+      With another amount: 14 payments, 9.15 to save
+        id  date        card    merchant    amount  inst.  rule      due  cheaper rule  its fee  saving  it needs
+        p1  2026-03-10  credit  loja      2,000.00      1  credit  30.00  large           28.00    2.00  from 5,000.00
+        and 13 more
+
+      On another date: 14 payments, 18.57 to save
+        id  date        card    merchant    amount  inst.  rule      due  cheaper rule  its fee  saving  it needs
+        p1  2026-03-10  credit  loja      2,000.00      1  credit  30.00  old             22.00    8.00  up to 2025-12-31
+        and 13 more
+
+      With another card type: 15 payments, 27.85 to save
+        id  date        card    merchant    amount  inst.  rule      due  cheaper rule  its fee  saving  it needs
+        p1  2026-03-10  credit  loja      2,000.00      1  credit  30.00  debit           18.00   12.00  debit
+        and 14 more
+
+      At another merchant: 14 payments, 12.29 to save
+        id  date        card    merchant    amount  inst.  rule      due  cheaper rule  its fee  saving  it needs
+        p1  2026-03-10  credit  loja      2,000.00      1  credit  30.00  bar             26.00    4.00  bar
+        and 13 more
+
+    UNMATCHED PAYMENTS
+      None.
+
+    """
+  with_example(() => {
+    expect run_on("report --top 1", mistaken_rules, payments)
+      == CommandResult { exit_code: 1, stdout }
+  })
+}
+
+test "one payment may miss a cheaper rate by each obstacle" with scenarios {
+  rules = """
+    {rules_header}
+    promo,2026-01-01,2026-01-31,credit,,,,2,,2.50,,
+    bar,,,credit,bar,,,2,,2.40,,
+    feira,,,credit,feira,,,2,,2.40,,
+    large,,,credit,,1000.00,,2,,2.60,,
+    plan,,,credit,,,,2,,3,,
+    single,,,credit,,,,1,1,2,,
+    debit,,,debit,,,,,,1,,
+    buried,,,credit,loja,,,,,2.90,,
+
+    """
+  payments = """
+    id,date,card,merchant,amount,installments,fee
+    p1,2026-02-10,credit,loja,200.00,3,9.00
+    p2,2026-02-10,voucher,loja,200.00,1,9.00
+    p3,2026-02-10,debit,loja,200.00,1,2.00
+
+    """
+  stdout = """
+    id,obstacle,rule,due,cheaper_rule,cheaper_fee,saving
+    p1,installments,plan,6.00,single,4.00,2.00
+    p1,amount,plan,6.00,large,5.20,0.80
+    p1,date,plan,6.00,promo,5.00,1.00
+    p1,card,plan,6.00,debit,2.00,4.00
+    p1,merchant,plan,6.00,bar,4.80,1.20
+    p1,order,plan,6.00,buried,5.80,0.20
+
+    """
+  with_example(() => {
+    expect run_on("cheaper", rules, payments) == CommandResult { stdout }
+  })
+}
+
+test "--top 0 still lists each unmatched payment and unchecked refund" with scenarios {
+  rules = """
+    {rules_header}
+    bar-debit,,,debit,bar,,,,,2,,
+    all,,2026-12-31,,,,,,,2,,
+
+    """
+  payments = """
+    id,date,card,merchant,amount,installments,fee,refund_of
+    s1,2026-02-10,debit,loja,100.00,1,2.00,
+    s2,2026-02-10,credit,bar,40.00,1,0.80,
+    s2,2026-02-11,credit,bar,40.00,1,0.80,
+    s3,2027-01-02,credit,loja,20.00,1,0.40,
+    b1,2026-02-09,debit,loja,-10.00,1,-0.20,s1
+    b2,2026-02-12,debit,loja,-30.01,1,-0.60,s1
+    b3,2026-02-11,debit,loja,-70.00,1,-1.40,s1
+    b4,2026-02-12,credit,bar,-40.00,1,-0.80,s2
+    b5,2027-01-03,credit,loja,-20.00,1,-0.40,s3
+
+    """
+  stdout = """
+    TOTALS
+                    payments  amount  charged   due  difference
+      correct              3  180.00     3.60  3.60        0.00
+      overcharged          0    0.00     0.00  0.00        0.00
+      undercharged         0    0.00     0.00  0.00        0.00
+      unmatched            1   20.00     0.40
+
+    OVERCHARGES, BY LIKELY CAUSE
+      None.
+
+    UNDERCHARGES, BY LIKELY CAUSE
+      None.
+
+    RULES THAT NEVER APPLIED
+      rule       why
+      bar-debit  no payment meets all of its conditions at once
+
+    ONE STEP FROM A CHEAPER RATE
+      None.
+
+    UNMATCHED PAYMENTS
+      id  date        card    merchant  amount  inst.  charged
+      s3  2027-01-02  credit  loja       20.00      1     0.40
+
+    REFUND TOTALS
+                    refunds   amount  charged    due  difference
+      correct             1   -70.00    -1.40  -1.40        0.00
+      overcharged         0     0.00     0.00   0.00        0.00
+      undercharged        0     0.00     0.00   0.00        0.00
+      unchecked           4  -100.01    -2.00
+
+    REFUND OVERCHARGES, BY LIKELY CAUSE
+      None.
+
+    REFUND UNDERCHARGES, BY LIKELY CAUSE
+      None.
+
+    UNCHECKED REFUNDS
+      id  date        merchant  sale  amount  charged  why
+      b1  2026-02-09  loja      s1    -10.00    -0.20  before sale
+      b2  2026-02-12  loja      s1    -30.01    -0.60  exceeds sale
+      b4  2026-02-12  bar       s2    -40.00    -0.80  several sales
+      b5  2027-01-03  loja      s3    -20.00    -0.40  sale unmatched
+
+    """
+  with_example(() => {
+    expect run_on("report --top 0", rules, payments) == CommandResult { exit_code: 1, stdout }
+  })
+}
+
+test "the least and the largest amounts are split, whatever the columns' order" with scenarios {
+  rules = """
+    {rules_header}
+    credit,,,credit,,,,,,2.4999,0.10,
+
+    """
+  payments = """
+    fee,amount,terminal,installments,merchant,card,date,id
+    0.10,0.05,t1,2,loja,credit,2026-01-05,p1
+    0,100,t1,3,loja,voucher,2026-01-05,p2
+    0,0,t2,1,loja,credit,2028-02-29,p3
+    0,9999999999.99,t2,2,loja,credit,2026-01-05,p4
+
+    """
+  stdout = """
+    id,installment,of,amount,fee,net
+    "p1","1","2","0.03","0.05","-0.02"
+    "p1","2","2","0.02","0.05","-0.03"
+    p2,1,3,33.34,,
+    p2,2,3,33.33,,
+    p2,3,3,33.33,,
+    "p3","1","1","0.00","0.10","-0.10"
+    p4,1,2,5000000000.00,124995000.00,4875005000.00
+    p4,2,2,4999999999.99,124995000.00,4875004999.99
+
+    """
+  with_example(() => {
+    expect run_on("installments", rules, payments) == CommandResult { stdout }
+  })
+}
+
+test "a rule table is refused for an unknown column or a repeated name" with scenarios {
+  payments = "{payments_header}p1,2026-01-05,credit,loja,100.00,1,2.00\n"
+  with_example(() => {
+    expect run_on("report", "{rules_header},weekday\nall,,,,,,,,,2,,,monday\n", payments)
+      == CommandResult {
+        exit_code: 2,
+        stderr: "cardfees: rules.csv, line 1: the column \"weekday\" isn't known\n",
+      }
+
+    expect run_on("lines", "{rules_header}\nall,,,debit,,,,,,1,,\n\nall,,,,,,,,,2,,\n", payments)
+      == CommandResult { exit_code: 2, stderr: "cardfees: rules.csv, line 4: all is named twice\n" }
+  })
+}
