@@ -7,11 +7,15 @@ import ./rules { Condition, Payment, Rule }
 import ./shelf { Shelf, Wanted }
 import ./table { Table, shared }
 
-// The likeliest come first. Where several mistakes give the same fee, the first is reported.
+// The likeliest come first. Where several mistakes give the same fee, the first is reported. Those
+// that this module doesn't look for are a refund's, and `refund.explain` finds them.
 pub table Cause      | heading: Str {
   cap_ignored        | "The cap wasn't applied"
   minimum_ignored    | "The minimum wasn't applied"
+  fee_kept           | "The fee was kept"
+  share_of_charged   | "Followed the fee that was charged"
   rounding           | "Rounded the wrong way"
+  priced_as_sale     | "Priced as a sale"
   per_installment    | "Priced each installment by itself"
   later_rule         | "Used a rule further down the table"
   expired_rule       | "Used a rule that had expired"

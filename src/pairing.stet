@@ -2,13 +2,14 @@
 //
 // A sale may be anywhere in the statement, and there are too many to keep. So the refunds are
 // gathered first, and another pass then picks out just the sales that they name.
+import ./causes { Explanation }
 import ./columns { Columns }
 import ./ledger { Account, Outcome, Request }
 import ./mask { lanes }
 import ./matcher { Matcher }
 import ./period
 import ./plain
-import ./refund { Explanation, Refund }
+import ./refund { Refund }
 import ./rule_file { Contract }
 import ./rules { Match, Payment }
 import ./statement { Statement, Stretch }

@@ -1,4 +1,5 @@
 // A refund, and the likely cause of a wrong fee on one.
+import ./causes { Explanation }
 import ./ledger { Share }
 import ./rules { Match, Payment }
 
@@ -11,17 +12,6 @@ pub fn Refund.amount(self) -> Int { -@as_sale.amount }
 pub fn Refund.charged(self) -> Int {
   if @is_fee_negative { -@as_sale.charged } else { @as_sale.charged }
 }
-
-// Where several mistakes give the same fee, the first is reported.
-pub table Cause    | heading: Str {
-  fee_kept         | "The fee was kept"
-  share_of_charged | "Followed the fee that was charged"
-  rounding         | "Rounded the wrong way"
-  priced_as_sale   | "Priced as a sale"
-  unexplained      | "Unexplained"
-}
-
-pub data Explanation { cause: Cause, rule_used: Size? = none }
 
 // `as_sale` is what the refund's own row would be due as a sale. Returns none if the fee is right.
 pub fn explain(charged: Int, share: Share, as_sale: Match?) -> Explanation? {

@@ -1,9 +1,10 @@
 // Everything that the report says about refunds.
+import ./causes { Cause }
 import ./ledger { Reason, Share }
 import ./pairing { Verdict }
 import ./period { Period }
 import ./ranking { Ranking }
-import ./refund { Cause, Refund }
+import ./refund { Refund }
 import ./summary { Totals }
 
 // These two have a refund's position in `all`.

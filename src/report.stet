@@ -238,7 +238,7 @@ fn refund_groups(
   groups: [Ranking<WrongRefund>],
   direction: Str,
 ) -> List<Text> {
-  causes = refund.Cause.all.filter(cause => groups[Int(cause)].count > 0)
+  causes = Cause.all.filter(cause => groups[Int(cause)].count > 0)
   causes.sorted_by(cause => -groups[Int(cause)].total).map(cause => {
     group = groups[Int(cause)]
     largest = group.largest()
