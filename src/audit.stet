@@ -3,6 +3,7 @@
 import ./causes { Explanation }
 import ./cheaper { Obstacle }
 import ./columns { Columns }
+import ./fee_check { Due, FeeCheck, Status }
 import ./finder { Finder }
 import ./mask { Lane }
 import ./matcher { Matcher }
@@ -33,6 +34,17 @@ pub fn Audit.match_with_near_misses(edit self, batch: Columns) {
 pub fn Audit.explanation(self, batch: Columns, lane: Lane) -> Explanation? {
   due = try @matcher.due(lane)
   causes.explain(@table, @table.plan.prices[due.rule], batch.payment(lane))
+}
+
+pub fn Audit.fee_check(self, batch: Columns, lane: Lane) -> FeeCheck {
+  payment = batch.payment(lane)
+  status = match @matcher.due(lane) {
+    some(Match { rule, fee }) =>
+      Status.of(Due { rule, fee }, causes.explain(@table, @table.plan.prices[rule], payment))
+    none => Status.unmatched
+  }
+
+  FeeCheck { amount: payment.amount, charged: payment.charged, status }
 }
 
 pub fn Audit.near_miss(self, lane: Lane, obstacle: Obstacle) -> Match? {

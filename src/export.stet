@@ -3,6 +3,7 @@
 import io
 import ./audit { Audit }
 import ./cheaper { Obstacle }
+import ./fee_check { FeeCheck }
 import ./finder { Place, place_count, places_per_lane }
 import ./installments
 import ./labels { Ids, Label }
@@ -93,7 +94,7 @@ fn Worker.write_page(edit self, page: Size, job: Job, edit out: Output) {
       if not job.period.has(row.refund.as_sale.day) { continue }
 
       if job.format is :lines {
-        add_refund_line(audit.table.rules, row.refund, verdict, edit out)
+        add_line(audit.table.rules, row.refund.id, verdict.fee_check(row.refund), edit out)
       } else {
         add_refund_schedule(row.refund, verdict, edit out)
       }
@@ -149,73 +150,46 @@ simd fn add_lines(
       room[at..at + 7].copy_from("0.00,,\n")
       at + 7
     },
-    (lane, edit rest) => add_line(audit, rows, lane, edit rest),
+    (lane, edit rest) => add_line(
+      audit.table.rules,
+      rows.id(lane),
+      audit.fee_check(batch, lane),
+      edit rest,
+    ),
   )
 }
 
-fn add_line(audit: Audit, rows: Rows, lane: Lane, edit out: Output) {
-  (id, payment) = (Cell.label(rows.id(lane)), rows.batch().payment(lane))
-  (amount, charged) = (Cell.amount(payment.amount), Cell.amount(payment.charged))
-  due = audit.matcher.due(lane) else return out.add_row([
-    id,
-    :label("unmatched"),
-    :blank,
-    amount,
-    charged,
-    :blank,
-    :blank,
-    :blank,
-    :blank,
-  ])
-
-  rules = audit.table.rules
-  difference = payment.charged - due.fee
-  explanation = audit.explanation(rows.batch(), lane)
-  out.add_row([
-    id,
-    :label(status(difference)),
-    :label(rules[due.rule].name),
-    amount,
-    charged,
-    :amount(due.fee),
-    :amount(difference),
-    if explanation is some(found) { :label(found.cause.name) } else { :blank },
-    if explanation?.rule_used is some(rule) { :label(rules[rule].name) } else { :blank },
-  ])
-}
-
-fn add_refund_line(rules: [Rule], refund: Refund, verdict: Verdict, edit out: Output) {
-  (id, amount, charged) =
-    (Cell.label(refund.id), Cell.amount(refund.amount()), Cell.amount(refund.charged()))
-  explanation = verdict.explanation
-  match verdict.outcome {
-    :unchecked(reason) => out.add_row([
-      id,
-      :label("unchecked"),
-      :blank,
-      amount,
-      charged,
-      :blank,
-      :blank,
-      :label(reason.name),
-      :blank,
-    ])
-    :checked(share) => out.add_row([
-      id,
-      :label(status(share.difference(refund.charged()))),
-      :label(rules[share.rule].name),
-      amount,
-      charged,
-      :amount(share.due()),
-      :amount(share.difference(refund.charged())),
-      if explanation is some(found) { :label(found.cause.name) } else { :blank },
-      if explanation?.rule_used is some(rule) { :label(rules[rule].name) } else { :blank },
-    ])
+// The row of any payment or refund.
+fn add_line(rules: [Rule], id: Str, check: FeeCheck, edit out: Output) {
+  (status, cause, rule_used): (Str, Str?, Size?) = match check.status {
+    :correct(_) => ("correct", none, none)
+    :wrong(due, found) => {
+      direction = if check.charged > due.fee { "overcharged" } else { "undercharged" }
+      (direction, found.cause.name, found.rule_used)
+    }
+    :unmatched => ("unmatched", none, none)
+    :unchecked(reason) => ("unchecked", reason.name, none)
   }
+
+  out.add_row([
+    :label(id),
+    :label(status),
+    rule_or_blank(rules, check.due()?.rule),
+    :amount(check.amount),
+    :amount(check.charged),
+    amount_or_blank(check.due()?.fee),
+    amount_or_blank(check.difference()),
+    if cause is some(name) { :label(name) } else { :blank },
+    rule_or_blank(rules, rule_used),
+  ])
 }
 
-fn status(difference: Int) -> Str {
-  if difference > 0 { "overcharged" } else if difference < 0 { "undercharged" } else { "correct" }
+fn rule_or_blank(rules: [Rule], position: Size?) -> Cell {
+  if position is some(rule) { :label(rules[rule].name) } else { :blank }
+}
+
+fn amount_or_blank(amount: Int?) -> Cell {
+  if amount is some(centavos) { :amount(centavos) } else { :blank }
 }
 
 // The room that a usual installment's row needs.

@@ -4,6 +4,7 @@
 // gathered first, and another pass then picks out just the sales that they name.
 import ./causes { Explanation }
 import ./columns { Columns }
+import ./fee_check { Due, FeeCheck, Status }
 import ./ledger { Account, Outcome, Request }
 import ./mask { lanes }
 import ./matcher { Matcher }
@@ -17,6 +18,15 @@ import ./table { Table }
 
 // There's only an explanation if the refund is checked, and its fee is wrong.
 pub data Verdict { outcome: Outcome, explanation: Explanation? }
+
+pub fn Verdict.fee_check(self, judged: Refund) -> FeeCheck {
+  status = match @outcome {
+    :checked(share) => Status.of(Due { rule: share.rule, fee: share.due() }, @explanation)
+    :unchecked(reason) => Status.unchecked(reason)
+  }
+
+  FeeCheck { amount: judged.amount(), charged: judged.charged(), status }
+}
 
 // Each merchant numbers its own sales, so an id alone names none. The merchant is its name, since a
 // Payment has the same number for all those that no rule names.
