@@ -1,6 +1,6 @@
 // One core's view of a batch of payments: their rules and fees, the likely causes of wrong ones,
 // and their cheaper rates. It's used again for batch after batch.
-import ./causes { Explanation }
+import ./causes
 import ./cheaper { Obstacle }
 import ./columns { Columns }
 import ./fee_check { Due, FeeCheck, Status }
@@ -28,12 +28,6 @@ pub fn Audit.match_all(edit self, batch: Columns) { @matcher.match_all(batch) }
 pub fn Audit.match_with_near_misses(edit self, batch: Columns) {
   @matcher.match_all(batch)
   @finder.find_all(@matcher, batch, @catalog.shortlists)
-}
-
-// Returns none if the payment's fee is right, or it has no rule.
-pub fn Audit.explanation(self, batch: Columns, lane: Lane) -> Explanation? {
-  due = try @matcher.due(lane)
-  causes.explain(@table, @table.plan.prices[due.rule], batch.payment(lane))
 }
 
 pub fn Audit.fee_check(self, batch: Columns, lane: Lane) -> FeeCheck {

@@ -5,22 +5,41 @@ import unicode
 import ./aligner { Aligner }
 import ./causes { Cause }
 import ./cheaper { Obstacle }
+import ./fee_summary { FeeSummary, Totals, WrongFee }
 import ./ledger { Reason }
-import ./listing { Listed, Listing }
+import ./listing { Listed }
 import ./money
 import ./needs
 import ./period { Period }
 import ./ranking { Ranked, Ranking }
 import ./refund { Refund }
-import ./refund_summary { RefundSummary, UncheckedRefund, WrongRefund }
+import ./refund_summary { RefundSummary }
 import ./rule_file { Contract }
 import ./rules { Condition, Range, Rule }
-import ./summary { Discrepancy, NearMiss, Summary, Totals }
+import ./summary { NearMiss, Summary }
 import ./table { Table }
 import ./usage { Idleness }
 
-const payment_headings: List<Text> = ["id", "date", "card", "merchant", "amount", "inst."]
-const refund_headings: List<Text> = ["id", "date", "merchant", "sale", "amount"]
+// What the sections on fees call one kind of row, and the headings of that row's own cells.
+data Wording { title_prefix: Str, noun: Str, plural: Str, without_due: Str, headings: List<Text> }
+
+const for_payments = Wording {
+  title_prefix: "",
+  noun: "payment",
+  plural: "payments",
+  without_due: "unmatched",
+  headings: ["id", "date", "card", "merchant", "amount", "inst."],
+}
+
+const for_refunds = Wording {
+  title_prefix: "REFUND ",
+  noun: "refund",
+  plural: "refunds",
+  without_due: "unchecked",
+  headings: ["id", "date", "merchant", "sale", "amount"],
+}
+
+fn Wording.counted(self, count: Int) -> Text { count.with_noun(@noun, @plural).with_commas() }
 
 // The columns with these headings hold numbers, and are aligned right.
 const number_headings: List<Text> = [
@@ -32,20 +51,31 @@ pub fn write(contract: Contract, period: Period, summary: Summary, add: fn([u8])
   near_misses = Obstacle.all.filter_map(
     obstacle => near_miss_group(contract, obstacle, summary.near_misses[Int(obstacle)])
   )
-  sections = [
-    section("TOTALS", [totals_table(summary)]),
-    section("OVERCHARGES, BY LIKELY CAUSE", cause_groups(rules, summary.overcharges, "too much")),
-    section(
-      "UNDERCHARGES, BY LIKELY CAUSE",
-      cause_groups(rules, summary.undercharges, "too little"),
-    ),
+  sections = fee_sections(for_payments, rules, summary.fees, payment_cells) + [
     section("RULES THAT NEVER APPLIED", idle_rules(contract.table, summary)),
     section("ONE STEP FROM A CHEAPER RATE", near_misses),
   ]
   if period_text(period) is some(days) { add("PERIOD\n  {days}\n\n") }
   for text in sections { add("{text}\n") }
-  write_unmatched(summary.unmatched_payments, add)
-  if summary.refunds.count() > 0 { write_refunds(rules, summary.refunds, add) }
+  write_whole_table(
+    "UNMATCHED PAYMENTS",
+    for_payments.headings + ["charged"],
+    visit => summary.unmatched_payments.each(listed => visit(unmatched_row(listed))),
+    add,
+  )
+  if summary.refunds.fees.count() > 0 { write_refunds(rules, summary.refunds, add) }
+}
+
+fn write_refunds(rules: [Rule], found: RefundSummary, add: fn([u8]) fails io.Error) {
+  sections = fee_sections(for_refunds, rules, found.fees, at => refund_cells(found.all[at]))
+  add("\n")
+  for text in sections { add("{text}\n") }
+  write_whole_table(
+    "UNCHECKED REFUNDS",
+    for_refunds.headings + ["charged", "why"],
+    visit => for each in found.unchecked { visit(unchecked_row(found.all[each.at], each.reason)) },
+    add,
+  )
 }
 
 fn section(title: Str, blocks: [Text]) -> Text {
@@ -62,13 +92,29 @@ fn period_text(period: Period) -> Text? {
   }
 }
 
-fn totals_table(summary: Summary) -> Text {
+// The totals, overcharges and undercharges of one kind of row. `cells_of` gives a row's own cells.
+fn fee_sections<Row: Copy>(
+  wording: Wording,
+  rules: [Rule],
+  fees: FeeSummary<Row>,
+  cells_of: fn(Row) -> List<Text>,
+) -> List<Text> {
+  overcharges = cause_groups(wording, rules, fees.overcharges, "too much", cells_of)
+  undercharges = cause_groups(wording, rules, fees.undercharges, "too little", cells_of)
+  [
+    section("{wording.title_prefix}TOTALS", [totals_table(wording, fees)]),
+    section("{wording.title_prefix}OVERCHARGES, BY LIKELY CAUSE", overcharges),
+    section("{wording.title_prefix}UNDERCHARGES, BY LIKELY CAUSE", undercharges),
+  ]
+}
+
+fn totals_table<Row>(wording: Wording, fees: FeeSummary<Row>) -> Text {
   grid([
-    ["", "payments", "amount", "charged", "due", "difference"],
-    totals_row("correct", summary.correct),
-    totals_row("overcharged", summary.overcharged),
-    totals_row("undercharged", summary.undercharged),
-    row_with_no_due("unmatched", summary.unmatched),
+    ["", wording.plural, "amount", "charged", "due", "difference"],
+    totals_row("correct", fees.correct),
+    totals_row("overcharged", fees.overcharged),
+    totals_row("undercharged", fees.undercharged),
+    row_with_no_due(wording.without_due, fees.without_due),
   ])
 }
 
@@ -82,22 +128,32 @@ fn row_with_no_due(name: Str, totals: Totals) -> List<Text> {
 }
 
 // The causes that cost the most come first.
-fn cause_groups(rules: [Rule], groups: [Ranking<Discrepancy>], direction: Str) -> List<Text> {
+fn cause_groups<Row: Copy>(
+  wording: Wording,
+  rules: [Rule],
+  groups: [Ranking<WrongFee<Row>>],
+  direction: Str,
+  cells_of: fn(Row) -> List<Text>,
+) -> List<Text> {
   causes = Cause.all.filter(cause => groups[Int(cause)].count > 0)
   causes.sorted_by(cause => -groups[Int(cause)].total).map(cause => {
     group = groups[Int(cause)]
     largest = group.largest()
-    var headings = payment_headings + ["rule", "due", "charged", "difference"]
+    var headings = wording.headings + ["rule", "due", "charged", "difference"]
     if largest.any(ranked => ranked.item.rule_used is not none) { headings.push("rule used") }
-    rows = largest.map(ranked => discrepancy_row(rules, ranked.item))
-    title = "{cause.heading}: {payments(group.count)}, {reais(group.total)} {direction}"
+    rows = largest.map(ranked => wrong_fee_row(rules, ranked.item, cells_of))
+    title = "{cause.heading}: {wording.counted(group.count)}, {reais(group.total)} {direction}"
     group_text(title, headings, rows, group.count)
   })
 }
 
-fn discrepancy_row(rules: [Rule], found: Discrepancy) -> List<Text> {
-  (due, charged) = (found.due.fee, found.listed.payment.charged)
-  var row = payment_cells(found.listed)
+fn wrong_fee_row<Row>(
+  rules: [Rule],
+  found: WrongFee<Row>,
+  cells_of: fn(Row) -> List<Text>,
+) -> List<Text> {
+  (due, charged) = (found.due.fee, found.charged)
+  var row = cells_of(found.row)
   row.append([rules[found.due.rule].name, reais(due), reais(charged), reais(charged - due)])
   if found.rule_used is some(rule) { row.push(rules[rule].name) }
   row
@@ -129,7 +185,7 @@ fn near_miss_group(contract: Contract, obstacle: Obstacle, group: Ranking<NearMi
   if group.count == 0 { return none }
 
   rules = contract.table.rules
-  var headings = payment_headings + ["rule", "due", "cheaper rule", "its fee", "saving"]
+  var headings = for_payments.headings + ["rule", "due", "cheaper rule", "its fee", "saving"]
   largest = group.largest()
   var rows = largest.map(ranked => {
     NearMiss { listed, due, cheaper } = ranked.item
@@ -182,18 +238,25 @@ fn value_text(contract: Contract, condition: Condition, value: Int) -> Text {
   }
 }
 
-// This table may have every payment. So its rows are made once to be measured and again to be
-// written, and none is kept.
-fn write_unmatched(all: Listing, add: fn([u8]) fails io.Error) {
-  title = "UNMATCHED PAYMENTS"
-  if all.is_empty() { return add(section(title, [])) }
-
-  headings = payment_headings + ["charged"]
-  var aligner = aligner_for(headings)
+// Such a table may have every row of the statement. So `each_row` makes the rows once to be
+// measured and again to be written, and none is kept.
+fn write_whole_table(
+  title: Str,
+  headings: [Text],
+  each_row: fn(fn([Text]) fails io.Error) fails io.Error,
+  add: fn([u8]) fails io.Error,
+) {
+  var aligner = aligner_for(headings), is_empty = true
   aligner.measure(headings)
-  all.each(listed => aligner.measure(unmatched_row(listed)))
+  each_row(row => {
+    aligner.measure(row)
+    is_empty = false
+  })
+
+  if is_empty { return add(section(title, [])) }
+
   add(section(title, [aligner.line(headings)]))
-  all.each(listed => add(aligner.line(unmatched_row(listed))))
+  each_row(row => add(aligner.line(row)))
 }
 
 fn unmatched_row(listed: Listed) -> List<Text> {
@@ -206,74 +269,6 @@ fn payment_cells(listed: Listed) -> List<Text> {
   payment = listed.payment
   date = time.Date.from_day_number(payment.day).text()
   [listed.id, date, listed.card, listed.merchant, reais(payment.amount), "{payment.installments}"]
-}
-
-fn write_refunds(rules: [Rule], found: RefundSummary, add: fn([u8]) fails io.Error) {
-  totals = grid([
-    ["", "refunds", "amount", "charged", "due", "difference"],
-    totals_row("correct", found.correct),
-    totals_row("overcharged", found.overcharged),
-    totals_row("undercharged", found.undercharged),
-    row_with_no_due("unchecked", found.unchecked),
-  ])
-  sections = [
-    section("REFUND TOTALS", [totals]),
-    section(
-      "REFUND OVERCHARGES, BY LIKELY CAUSE",
-      refund_groups(rules, found.all, found.overcharges, "too much"),
-    ),
-    section(
-      "REFUND UNDERCHARGES, BY LIKELY CAUSE",
-      refund_groups(rules, found.all, found.undercharges, "too little"),
-    ),
-  ]
-  for text in sections { add("\n{text}") }
-  add("\n")
-  write_unchecked(found.all, found.unchecked_refunds, add)
-}
-
-fn refund_groups(
-  rules: [Rule],
-  all: [Refund],
-  groups: [Ranking<WrongRefund>],
-  direction: Str,
-) -> List<Text> {
-  causes = Cause.all.filter(cause => groups[Int(cause)].count > 0)
-  causes.sorted_by(cause => -groups[Int(cause)].total).map(cause => {
-    group = groups[Int(cause)]
-    largest = group.largest()
-    var headings = refund_headings + ["rule", "due", "charged", "difference"]
-    if largest.any(ranked => ranked.item.rule_used is not none) { headings.push("rule used") }
-    rows = largest.map(ranked => wrong_refund_row(rules, all[ranked.item.at], ranked.item))
-    title = "{cause.heading}: {refunds(group.count)}, {reais(group.total)} {direction}"
-    group_text(title, headings, rows, group.count)
-  })
-}
-
-fn wrong_refund_row(rules: [Rule], listed: Refund, found: WrongRefund) -> List<Text> {
-  (share, charged) = (found.share, listed.charged())
-  var row = refund_cells(listed)
-  row.append([
-    rules[share.rule].name,
-    reais(share.due()),
-    reais(charged),
-    reais(share.difference(charged)),
-  ])
-  if found.rule_used is some(rule) { row.push(rules[rule].name) }
-  row
-}
-
-// This table may have every refund, so it's written as the unmatched payments are.
-fn write_unchecked(all: [Refund], unchecked: [UncheckedRefund], add: fn([u8]) fails io.Error) {
-  title = "UNCHECKED REFUNDS"
-  if unchecked.is_empty() { return add(section(title, [])) }
-
-  headings = refund_headings + ["charged", "why"]
-  var aligner = aligner_for(headings)
-  aligner.measure(headings)
-  for each in unchecked { aligner.measure(unchecked_row(all[each.at], each.reason)) }
-  add(section(title, [aligner.line(headings)]))
-  for each in unchecked { add(aligner.line(unchecked_row(all[each.at], each.reason))) }
 }
 
 fn unchecked_row(listed: Refund, reason: Reason) -> List<Text> {
@@ -316,6 +311,4 @@ fn aligner_for(headings: [Text], indent: Str = "  ") -> Aligner {
 
 fn reais(centavos: i128) -> Text { money.amount_text(centavos).with_commas() }
 
-fn payments(count: Int) -> Text { count.with_noun("payment", "payments").with_commas() }
-
-fn refunds(count: Int) -> Text { count.with_noun("refund", "refunds").with_commas() }
+fn payments(count: Int) -> Text { for_payments.counted(count) }

@@ -587,8 +587,9 @@ test "whenever a file is rewritten, a refund is checked against its own version'
       },
     )
 
-    expect summary.is_clean() and summary.refunds.correct.amount == -summary.correct.amount
-    amounts.add(summary.correct.amount)
+    expect summary.is_clean()
+      and summary.refunds.fees.correct.amount == -summary.fees.correct.amount
+    amounts.add(summary.fees.correct.amount)
   }
 
   expect amounts.size == 2

@@ -1,7 +1,7 @@
 // Everything that the report says, gathered a stretch of pages at a time.
 import ./audit { Audit }
-import ./causes { Cause }
 import ./cheaper { Obstacle }
+import ./fee_summary { FeeSummary, Totals }
 import ./finder { places_per_lane }
 import ./listing { Listed, Listing }
 import ./mask { Lane, lanes }
@@ -10,27 +10,18 @@ import ./pairing
 import ./period { Period }
 import ./ranking { Ranking }
 import ./refund_summary { RefundSummary }
-import ./rules { Match, Payment }
+import ./rules { Match }
 import ./shortlist { Catalog }
 import ./statement { Statement, Stretch }
 import ./table { Table }
 import ./usage { Tally }
 import ./rule_file { Contract }
 
-pub data Discrepancy { listed: Listed, due: Match, rule_used: Size? }
 pub data NearMiss { listed: Listed, due: Match, cheaper: Match }
 
-pub data Totals { count: Int = 0, amount: i128 = 0, charged: i128 = 0, due: i128 = 0 }
-
-// Overcharges and undercharges are kept apart, so that neither can hide the other.
 pub data Summary {
-  correct: Totals = Totals {},
-  overcharged: Totals = Totals {},
-  undercharged: Totals = Totals {},
-  unmatched: Totals = Totals {},
-  overcharges: List<Ranking<Discrepancy>>,   // One for each Cause.
-  undercharges: List<Ranking<Discrepancy>>,  // One for each Cause.
-  near_misses: List<Ranking<NearMiss>>,      // One for each Obstacle.
+  fees: FeeSummary<Listed>,
+  near_misses: List<Ranking<NearMiss>>,  // One for each Obstacle.
   tally: Tally,
   unmatched_payments: Listing = Listing.new(),
   refunds: RefundSummary,
@@ -39,8 +30,7 @@ pub data Summary {
 // Each group keeps its `top` largest payments.
 pub fn Summary.empty(table: Table, top: Size) -> Summary {
   Summary {
-    overcharges: List.filled(Cause.all.size, Ranking.new<Discrepancy>(top)),
-    undercharges: List.filled(Cause.all.size, Ranking.new<Discrepancy>(top)),
+    fees: FeeSummary.empty<Listed>(top),
     near_misses: List.filled(Obstacle.all.size, Ranking.new<NearMiss>(top)),
     tally: Tally.new(table),
     refunds: RefundSummary.empty(top),
@@ -95,28 +85,13 @@ simd fn Summary.add_payments(edit self, audit: Audit, rows: Rows) {
     @add_payment(audit, rows, lane)
   }
 
-  @correct.merge(Totals { count: batch.size - others.count(), amount, charged, due: charged })
+  @fees.correct.merge(Totals { count: batch.size - others.count(), amount, charged, due: charged })
 }
 
 fn Summary.add_payment(edit self, audit: Audit, rows: Rows, lane: Lane) {
-  payment = rows.batch().payment(lane)
-  due = audit.matcher.due(lane) else {
-    @unmatched.add(payment, 0)
-    @unmatched_payments.push(listed(rows, lane))
-    return
-  }
-
-  explanation = audit.explanation(rows.batch(), lane) else return @correct.add(payment, due.fee)
-  is_over = payment.charged > due.fee
-  edit totals = if is_over { @overcharged } else { @undercharged }
-  totals.add(payment, due.fee)
-
-  edit groups = if is_over { @overcharges } else { @undercharges }
-  groups[Int(explanation.cause)].add((payment.charged - due.fee).abs(), () => Discrepancy {
-    listed: listed(rows, lane),
-    due,
-    rule_used: explanation.rule_used,
-  })
+  check = audit.fee_check(rows.batch(), lane)
+  @fees.add(check, () => listed(rows, lane))
+  if check.status is :unmatched { @unmatched_payments.push(listed(rows, lane)) }
 }
 
 // A vector holds one payment's savings, and so adds up all the obstacles' at once.
@@ -167,12 +142,7 @@ fn listed(rows: Rows, lane: Lane) -> Listed {
 
 // Adds the summary of the next stretch. Its refunds have only been gathered, and not yet checked.
 pub fn Summary.merge(edit self, take later: Summary) {
-  @correct.merge(later.correct)
-  @overcharged.merge(later.overcharged)
-  @undercharged.merge(later.undercharged)
-  @unmatched.merge(later.unmatched)
-  for index, group in take later.overcharges { @overcharges[index].merge(group) }
-  for index, group in take later.undercharges { @undercharges[index].merge(group) }
+  @fees.merge(take later.fees)
   for index, group in take later.near_misses { @near_misses[index].merge(group) }
   @tally.merge(later.tally)
   @unmatched_payments.append(take later.unmatched_payments)
@@ -180,20 +150,4 @@ pub fn Summary.merge(edit self, take later: Summary) {
 }
 
 // Whether every payment has a rule, and was charged that rule's fee, and every refund is correct.
-pub fn Summary.is_clean(self) -> Bool {
-  @overcharged.count == 0
-    and @undercharged.count == 0
-    and @unmatched.count == 0
-    and @refunds.is_clean()
-}
-
-fn Totals.add(edit self, payment: Payment, due: Int) {
-  @merge(Totals { count: 1, amount: payment.amount, charged: payment.charged, due })
-}
-
-pub fn Totals.merge(edit self, other: Totals) {
-  @count += other.count
-  @amount += other.amount
-  @charged += other.charged
-  @due += other.due
-}
+pub fn Summary.is_clean(self) -> Bool { @fees.is_clean() and @refunds.fees.is_clean() }

@@ -1,4 +1,5 @@
 import time { Date }
+import ./causes { Cause }
 import ./rule_file
 import ./statement
 
@@ -12,15 +13,16 @@ fn example_summary(page_bytes: Size) -> Summary {
 
 test "each payment is counted once, however the statement is divided into pages" {
   summary = example_summary(each(1, 100, 10_000))
-  expect summary.correct == Totals { count: 3, amount: 2479_90, charged: 81_96, due: 81_96 }
-  expect summary.overcharged == Totals { count: 6, amount: 4573_50, charged: 96_74, due: 71_71 }
-  expect summary.undercharged == Totals { count: 1, amount: 200_00, charged: 3_98, due: 5_58 }
-  expect summary.unmatched == Totals { count: 1, amount: 35_00, charged: 70 }
+  expect summary.fees.correct == Totals { count: 3, amount: 2479_90, charged: 81_96, due: 81_96 }
+  expect summary.fees.overcharged
+    == Totals { count: 6, amount: 4573_50, charged: 96_74, due: 71_71 }
+  expect summary.fees.undercharged == Totals { count: 1, amount: 200_00, charged: 3_98, due: 5_58 }
+  expect summary.fees.without_due == Totals { count: 1, amount: 35_00, charged: 70 }
   var unmatched = List<Text>()
   summary.unmatched_payments.each(listed => unmatched.push(listed.id))
   expect unmatched == ["p10"]
-  expect summary.overcharges.sum(group => Int(group.total)) == 96_74 - 71_71
-  expect summary.undercharges[Int(Cause.expired_rule)].total == 1_60
+  expect summary.fees.overcharges.sum(group => Int(group.total)) == 96_74 - 71_71
+  expect summary.fees.undercharges[Int(Cause.expired_rule)].total == 1_60
   usages = summary.tally.usages(rule_file.read(example_rules).table)
   expect usages.map(usage => usage.won) == [0, 1, 3, 0, 1, 2, 2, 1]
 }
@@ -49,8 +51,8 @@ fn summary_between(from: Str, to: Str) -> Summary {
 
 test "a period's refund is checked against a sale and an earlier refund from outside it" {
   march = summary_between("2026-03-01", "2026-03-31")
-  expect march.refunds.correct == Totals { count: 1, amount: -26_67, charged: -34, due: -34 }
-  expect march.refunds.count() == 1 and march.correct == Totals {} and march.is_clean()
+  expect march.refunds.fees.correct == Totals { count: 1, amount: -26_67, charged: -34, due: -34 }
+  expect march.refunds.fees.count() == 1 and march.fees.correct == Totals {} and march.is_clean()
   expect march.tally.won.sum() == 0
 }
 
