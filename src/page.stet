@@ -42,6 +42,14 @@ pub data Parsed {
   refunds: List<RefundRow> = [],
 }
 
+// Finishes a batch that has been read, and has it visited. The refunds are set aside first, or
+// those outside the period would be dropped with its payments.
+inline fn Parsed.hand_on(edit self, text: [u8], period: Period, visit: fn(Rows)) {
+  @set_refunds_aside(text)
+  @keep_payments_in(period)
+  visit(Rows { parsed: self, text })
+}
+
 fn Parsed.set_refunds_aside(edit self, text: [u8]) {
   // The rows with no minus sign before their amounts stay as they were read, and in order.
   claim @batch.are_others_of(old @batch, old @minuses.amounts)
@@ -128,10 +136,6 @@ spec fn are_refunds_of(
   }
 }
 
-fn Parsed.each_refund(self, visit: fn(Refund)) {
-  for row in @refunds { visit(row.refund) }
-}
-
 // The text goes on for at least `label_bytes` from the start of any label, for a vector to load.
 pub data Rows { parsed: read Parsed, text: [u8] }
 
@@ -140,6 +144,10 @@ pub fn Rows.refunds(self) -> [RefundRow] { @parsed.refunds }
 pub fn Rows.id(self, lane: Lane) -> Str { @parsed.ids.label(@text, lane) }
 pub fn Rows.card(self, lane: Lane) -> Str { @parsed.cards.label(@text, lane) }
 pub fn Rows.merchant(self, lane: Lane) -> Str { @parsed.merchants.label(@text, lane) }
+
+fn Rows.each_refund(self, visit: fn(Refund)) {
+  for row in @refunds() { visit(row.refund) }
+}
 
 // One core's working memory for reading pages.
 pub type Reader {
@@ -172,7 +180,7 @@ pub fn Reader.each_batch(edit self, bytes: [u8], size: Size, visit: fn(Rows)) {
     invariant is_line_start(bytes[..size], at) and @visited == old @visited + bytes[..at]
 
     window = bytes[at..]
-    taken = @scanner.read(window, size - at, @contract, edit @parsed)
+    taken = @scanner.read(window, size - at, @contract, :all_rows, edit @parsed)
       else return @each_plain_batch(bytes[..size], at, visit)
     @visit_scanned(window, taken, visit)
     at += taken
@@ -186,9 +194,7 @@ inline fn Reader.visit_scanned(edit self, window: [u8], taken: Size, visit: fn(R
     and @scanner.has_read(window, taken, @parsed.batch, @parsed.minuses)
   claim @visited == old @visited + window[..taken]
 
-  @parsed.set_refunds_aside(window)
-  @parsed.keep_payments_in(@period)
-  visit(Rows { parsed: @parsed, text: window })
+  @parsed.hand_on(window, @period, visit)
   @visited = proof_only(@visited + window[..taken])
 }
 
@@ -199,10 +205,9 @@ pub fn Reader.each_refund(edit self, bytes: [u8], size: Size, visit: fn(Refund))
   var at: Size = 0
   while at < size {
     window = bytes[at..]
-    at += @scanner.check(window, size - at, @contract, edit @parsed)
-      else return @each_plain_batch(bytes[..size], at, rows => rows.parsed.each_refund(visit))
-    @parsed.set_refunds_aside(window)
-    @parsed.each_refund(visit)
+    at += @scanner.read(window, size - at, @contract, :refunds, edit @parsed)
+      else return @each_plain_batch(bytes[..size], at, rows => rows.each_refund(visit))
+    @parsed.hand_on(window, @period, rows => rows.each_refund(visit))
   }
 }
 
@@ -221,21 +226,20 @@ fn Reader.each_plain_batch(edit self, page: [u8], from: Size, visit: fn(Rows)) {
   @parsed.clear()
   sheet.each_row(text, cells => {
     @add_row(cells, edit labels)
-    if @parsed.batch.size == lanes { hand_on(edit @parsed, edit labels, @period, visit) }
+    if @parsed.batch.size == lanes { @visit_plain(edit labels, visit) }
   }) catch e {
     fail BadFile { ..e, line: e.line - 1 + page[..from].count(byte => byte == '\n') }
   }
 
-  if @parsed.batch.size > 0 { hand_on(edit @parsed, edit labels, @period, visit) }
+  if @parsed.batch.size > 0 { @visit_plain(edit labels, visit) }
   @visited = proof_only(@visited + page[from..])
 }
 
-fn hand_on(edit parsed: Parsed, edit labels: List<u8>, period: Period, visit: fn(Rows)) {
+// Visits the rows that have been added, and starts another batch.
+fn Reader.visit_plain(edit self, edit labels: List<u8>, visit: fn(Rows)) {
   labels.grow_by(label_bytes, 0)
-  parsed.set_refunds_aside(labels)
-  parsed.keep_payments_in(period)
-  visit(Rows { parsed, text: labels })
-  parsed.clear()
+  @parsed.hand_on(labels, @period, visit)
+  @parsed.clear()
   labels.clear()
 }
 

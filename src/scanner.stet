@@ -31,6 +31,9 @@ pub type Scanner {
 
 pub fn Scanner.new(header: Header) -> Scanner { Scanner { header, cells: Cells.new(header.width) } }
 
+// The rows that the caller will use. The others are only checked, which is quicker.
+pub type Wanted = all_rows | refunds
+
 // Reads rows from a window's first `size` bytes, and returns how many bytes they take. Returns none
 // if any of them is bad or unusual.
 pub fn Scanner.read(
@@ -38,6 +41,7 @@ pub fn Scanner.read(
   window: [u8],
   size: Size,
   contract: Contract,
+  wanted: Wanted,
   edit parsed: Parsed,
 ) -> Size? {
   require window.size >= window_bytes
@@ -47,19 +51,29 @@ pub fn Scanner.read(
     0 < taken <= size and @has_read(window, taken, parsed.batch, parsed.minuses)
   }
 
-  claim if result is not none {
+  // If any of its rows is wanted, it has their card types and merchants too.
+  claim if result is not none
+      and (wanted is :all_rows or any lane in 0..lanes { parsed.minuses.amounts.has(lane) }) {
     @has_names(window, :card, contract.cards, parsed.batch.cards)
       and @has_names(window, :merchant, contract.merchants, parsed.batch.merchants)
   }
 
-  is_read = @read_numbers(window, size, edit parsed.batch, edit parsed.minuses)
-    and @read_labels(window, contract, edit parsed)
-  if is_read { @cells.size() } else { none }
+  if not @read_numbers(window, size, edit parsed.batch, edit parsed.minuses) { return none }
+  if not @find_sale_ids(window, parsed.minuses.amounts, edit parsed.sale_ids) { return none }
+
+  is_any_wanted = wanted is :all_rows or not parsed.minuses.amounts.is_empty()
+  has_labels = if is_any_wanted {
+    @read_labels(window, contract, edit parsed)
+  } else {
+    @check_labels(window)
+  }
+
+  if has_labels { @cells.size() } else { none }
 }
 
+// This and `check_labels` return false if an id, a card type or a merchant is empty.
 inline fn Scanner.read_labels(self, window: [u8], contract: Contract, edit parsed: Parsed) -> Bool {
-  @find_sale_ids(window, parsed.minuses.amounts, edit parsed.sale_ids)
-    and @find_labels(window, :id, edit parsed.ids)
+  @find_ids(window, edit parsed.ids)
     and @read_names(window, :card, contract.cards, edit parsed.cards, edit parsed.batch.cards)
     and @read_names(
       window,
@@ -70,33 +84,18 @@ inline fn Scanner.read_labels(self, window: [u8], contract: Contract, edit parse
     )
 }
 
-// Returns what `read` would. It only reads the labels if there's a refund among the rows.
-pub fn Scanner.check(
-  edit self,
-  window: [u8],
-  size: Size,
-  contract: Contract,
-  edit parsed: Parsed,
-) -> Size? {
+fn Scanner.check_labels(self, window: [u8]) -> Bool {
   require window.size >= window_bytes
-  claim if result is some(taken) {
-    0 < taken <= size and @has_read(window, taken, parsed.batch, parsed.minuses)
+
+  if @cells.is_tidy { return true }
+
+  var is_any_empty = false
+  for column in [Column.id, :card, :merchant] {
+    position = @header.positions[Int(column)]
+    @cells.each_in(window, position, (_, start, end) => is_any_empty |= start == end)
   }
 
-  claim if result is not none and any lane in 0..lanes { parsed.minuses.amounts.has(lane) } {
-    @has_names(window, :card, contract.cards, parsed.batch.cards)
-      and @has_names(window, :merchant, contract.merchants, parsed.batch.merchants)
-  }
-
-  if not @read_numbers(window, size, edit parsed.batch, edit parsed.minuses) { return none }
-  if not parsed.minuses.amounts.is_empty() {
-    return if @read_labels(window, contract, edit parsed) { @cells.size() } else { none }
-  }
-
-  if not @find_sale_ids(window, parsed.minuses.amounts, edit parsed.sale_ids) { return none }
-  has_labels = @cells.is_tidy
-    or [Column.id, :card, :merchant].all(column => @find_labels(window, column, edit parsed.ids))
-  if has_labels { @cells.size() } else { none }
+  not is_any_empty
 }
 
 fn Scanner.read_numbers(
@@ -135,12 +134,12 @@ fn Scanner.find_sale_ids(self, window: [u8], refunds: Mask, edit places: Places)
   not is_any_misplaced
 }
 
-// Returns false if a label is empty.
-fn Scanner.find_labels(self, window: [u8], column: Column, edit places: Places) -> Bool {
+// Returns false if an id is empty.
+fn Scanner.find_ids(self, window: [u8], edit places: Places) -> Bool {
   require window.size >= window_bytes
 
   var is_any_empty = false
-  @cells.each_in(window, @header.positions[Int(column)], (lane, start, end) => {
+  @cells.each_in(window, @header.positions[Int(Column.id)], (lane, start, end) => {
     (places.starts[lane], places.ends[lane]) = (start, end)
     is_any_empty |= start == end
   })

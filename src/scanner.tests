@@ -11,7 +11,7 @@ fn scanned(rows: [[Text; 3]]) -> List<Payment>? {
   text = rows.map(row => "a,{row[0]},b,c,{row[1]},{row[2]},{row[1]}\n").join("")
   var window = copy text.bytes, scanner = Scanner.new(header), parsed = Parsed {}
   window.grow_to(window_bytes, '1')
-  size = try scanner.read(window, text.size, contract, edit parsed)
+  size = try scanner.read(window, text.size, contract, :all_rows, edit parsed)
   expect size == text.size
   parsed.batch.payments()
 }

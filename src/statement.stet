@@ -210,21 +210,16 @@ spec fn follow_on(stretches: [(Size, Size)], end: Int) -> Bool {
 // Fails if any row is bad. A command that prints as it reads calls this first, so that nothing is
 // printed for part of a statement.
 pub fn Statement.check(self, contract: Contract) {
-  @fold(
-    contract,
-    (),
-    stretch => {
-      var cursor = Cursor.new(stretch.statement, contract, period.whole)
-      for page in stretch.first..stretch.end {
-        cursor.each_refund(page, _ => {})
-      }
-    },
-    (edit _, take _) => {},
-  )
+  _ = @check_pages(contract, keeps_refunds: false)
 }
 
 // Checks the rows in the same way, and returns each page's refunds.
 pub fn Statement.refunds_by_page(self, contract: Contract) -> List<List<Refund>> {
+  @check_pages(contract, keeps_refunds: true)
+}
+
+// Returns a list for each page, which has its refunds if they're to be kept. There may be millions.
+fn Statement.check_pages(self, contract: Contract, keeps_refunds: Bool) -> List<List<Refund>> {
   @fold(
     contract,
     List<List<Refund>>(),
@@ -232,7 +227,7 @@ pub fn Statement.refunds_by_page(self, contract: Contract) -> List<List<Refund>>
       var cursor = Cursor.new(stretch.statement, contract, period.whole)
       var pages = List.filled(stretch.end - stretch.first, List<Refund>())
       for at, edit found in pages {
-        cursor.each_refund(stretch.first + at, each => found.push(each))
+        cursor.each_refund(stretch.first + at, each => if keeps_refunds { found.push(each) })
       }
 
       pages
