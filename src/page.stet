@@ -6,11 +6,12 @@ import ./columns { Columns }
 import ./mask { Lane, LaneCount, Mask, lanes }
 import ./output { label_bytes }
 import ./period { Period }
+import ./plain_row { PlainRow }
 import ./refund { Refund }
 import ./rule_file { Contract }
 import ./rules { Payment }
 import ./scanner { Scanner }
-import ./sheet { BadFile, BadRow, Cell, Header }
+import ./sheet { BadFile, Header }
 
 pub type Column = id | date | card | merchant | amount | installments | fee
 
@@ -225,7 +226,7 @@ fn Reader.each_plain_batch(edit self, page: [u8], from: Size, visit: fn(Rows)) {
   var labels = List<u8>()
   @parsed.clear()
   sheet.each_row(text, cells => {
-    @add_row(cells, edit labels)
+    @add_row(plain_row.read(@header, cells), edit labels)
     if @parsed.batch.size == lanes { @visit_plain(edit labels, visit) }
   }) catch e {
     fail BadFile { ..e, line: e.line - 1 + page[..from].count(byte => byte == '\n') }
@@ -245,53 +246,26 @@ fn Reader.visit_plain(edit self, edit labels: List<u8>, visit: fn(Rows)) {
 
 fn Parsed.clear(edit self) { (@batch.size, @minuses) = (0, Minuses {}) }
 
-fn Reader.add_row(edit self, cells: [Text], edit labels: List<u8>) {
-  claim if succeeds { @parsed.batch.size == old @parsed.batch.size + 1 }
+// Puts a row in the next lane, as the scanner would, and adds its words to `labels`.
+fn Reader.add_row(edit self, row: PlainRow, edit labels: List<u8>) {
+  claim @parsed.batch.size == old @parsed.batch.size + 1
 
-  @header.check_width(cells)
-  id = @cell(cells, :id).name()
-  card = @cell(cells, :card).name()
-  merchant = @cell(cells, :merchant).name()
-  lane = @parsed.batch.size
-  @parsed.ids.add(lane, id, edit labels)
-  @parsed.cards.add(lane, card, edit labels)
-  @parsed.merchants.add(lane, merchant, edit labels)
-  day = @cell(cells, :date).day()
-  (amount_cell, fee_cell) = (@cell(cells, :amount), @cell(cells, :fee))
-  is_refund = amount_cell.text.starts_with("-")
-  amount = if is_refund { amount_cell.negative_amount() } else { amount_cell.amount() }
-  installments = @cell(cells, :installments).count()
-  (charged, is_fee_negative) = if is_refund {
-    fee_cell.signed_amount()
-  } else {
-    (fee_cell.amount(), false)
-  }
+  (lane, numbers) = (@parsed.batch.size, row.numbers)
+  @parsed.ids.add(lane, row.id, edit labels)
+  @parsed.cards.add(lane, row.card, edit labels)
+  @parsed.merchants.add(lane, row.merchant, edit labels)
+  if row.sale_id is some(sale_id) { @parsed.sale_ids.add(lane, sale_id, edit labels) }
 
-  if @header.optional is some(position) {
-    sale_id = cells[position].trim()
-    if not (is_refund or sale_id.is_empty()) {
-      fail BadRow { message: "{sale_id_column} is filled in, but the amount isn't negative" }
-    }
-
-    @parsed.sale_ids.add(lane, sale_id, edit labels)
-  }
-
-  if is_refund { @parsed.minuses.amounts.add(lane) }
-  if is_fee_negative { @parsed.minuses.fees.add(lane) }
+  if numbers.is_refund { @parsed.minuses.amounts.add(lane) }
+  if numbers.is_fee_negative { @parsed.minuses.fees.add(lane) }
   @parsed.batch.push(Payment {
-    day,
-    card: @contract.cards.number(card),
-    merchant: @contract.merchants.number(merchant),
-    amount,
-    installments,
-    charged,
+    day: numbers.day,
+    card: @contract.cards.number(row.card),
+    merchant: @contract.merchants.number(row.merchant),
+    amount: numbers.amount,
+    installments: numbers.installments,
+    charged: numbers.charged,
   })
-}
-
-fn Reader.cell(self, cells: [Text], column: Column) -> Cell {
-  from cells
-
-  @header.cell(cells, Int(column), column.name)
 }
 
 fn Places.add(edit self, lane: Lane, label: Str, edit labels: List<u8>) {

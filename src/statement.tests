@@ -486,6 +486,15 @@ test "only a refund may have a negative fee or name a sale, and no amount is -0.
   expect refusal(text, each(1, 1000)).starts_with("3: {reason}")
 }
 
+test "of several bad cells, the labels are reported first, and refund_of last" {
+  names = ["id", "card", "merchant", "date", "amount", "installments", "fee", "refund_of"]
+  good = ["a", "debit", "acme", "2026-01-01", "1.00", "1", "0.01", ""]
+  bad = ["", "", "", "x", "x", "x", "x", "x"]
+  at = each(0..names.size)
+  row = (good[..at] + bad[at..]).reversed().join(",")
+  expect refusal("{names.reversed().join(",")}\n{row}\n").starts_with("2: {names[at]} is ")
+}
+
 test "refund_of can't be there twice" {
   expect refusal("{header},refund_of, refund_of\n") == "1: the column refund_of is there twice"
 }
