@@ -10,7 +10,7 @@ import ./labels { Ids, Label }
 import ./mask { Lane, LaneCount }
 import ./money { Centavos }
 import ./output { Cell, Output, end_row, put_amount, put_blank, put_count, small_limit }
-import ./page { Rows }
+import ./page { RefundRow, Rows }
 import ./pairing { Verdict }
 import ./period { Period }
 import ./refund { Refund }
@@ -28,6 +28,23 @@ pub table Format | header: Str {
 
 // The verdict on each refund in file order, and how many refunds come before each page.
 pub type Verdicts { all: List<Verdict> = [], before_page: List<Size> = [] }
+
+fn Verdicts.from_page(self, page: Size) -> Pending {
+  Pending { verdicts: @all[@before_page[page]..] }
+}
+
+// The verdicts on the refunds that are still to be read, in file order.
+type Pending { verdicts: [Verdict] }
+
+// Passes on those of a batch's refunds that are in the period, each with its verdict. The others
+// have verdicts too, which are skipped.
+fn Pending.each_in(edit self, period: Period, refunds: [RefundRow], visit: fn(RefundRow, Verdict)) {
+  for at, row in refunds {
+    if period.has(row.refund.as_sale.day) { visit(row, @verdicts[at]) }
+  }
+
+  @verdicts = @verdicts[refunds.size..]
+}
 
 // Checks every row, and works out what the format says about refunds.
 pub fn prepare(format: Format, statement: Statement, contract: Contract) -> Verdicts {
@@ -74,63 +91,59 @@ type Job { format: Format, period: Period, names: List<Label>, verdicts: read Ve
 
 type Worker { cursor: Cursor, audit: Audit, ids: Ids = Ids.new() }
 
+// A batch whose payments have been matched, with the words that their rows need.
+type Matched { audit: read Audit, rows: Rows, ids: read Ids, names: [Label] }
+
 fn Worker.write_page(edit self, page: Size, job: Job, edit out: Output) {
-  edit audit = @audit
-  edit ids = @ids
-  var refund_count = 0
-  @cursor.each_batch(page, rows => {
-    ids.read(rows)
-    if job.format is :near_misses {
-      audit.match_with_near_misses(rows.batch())
-      return add_near_misses(audit, rows, ids, job.names, edit out)
-    }
-
-    audit.match_all(rows.batch())
-    var first: LaneCount = 0
-    for row in rows.refunds() {
-      add_payments(job, audit, rows, ids, first, row.payments_before, edit out)
-      verdict = job.verdicts.all[job.verdicts.before_page[page] + refund_count]
-      (first, refund_count) = (row.payments_before, refund_count + 1)
-      if not job.period.has(row.refund.as_sale.day) { continue }
-
-      if job.format is :lines {
-        add_line(audit.table.rules, row.refund.id, verdict.fee_check(row.refund), edit out)
-      } else {
-        add_refund_schedule(row.refund, verdict, edit out)
-      }
-    }
-
-    add_payments(job, audit, rows, ids, first, rows.batch().size, edit out)
-  })
-}
-
-// The payments from `first` up to `end`, which have no refund between them.
-fn add_payments(
-  job: Job,
-  audit: Audit,
-  rows: Rows,
-  ids: Ids,
-  first: LaneCount,
-  end: LaneCount,
-  edit out: Output,
-) {
-  if job.format is :lines {
-    add_lines(audit, rows, ids, job.names, first, end, edit out)
-  } else {
-    add_schedules(audit, rows, ids, first, end, edit out)
+  match job.format {
+    :lines => @write_rows(page, job, edit out, add_lines, add_refund_line)
+    :schedule => @write_rows(page, job, edit out, add_schedules, add_refund_schedule)
+    :near_misses => @write_near_misses(page, job, edit out)
   }
 }
 
-// A row for each payment.
-simd fn add_lines(
-  audit: Audit,
-  rows: Rows,
-  ids: Ids,
-  names: [Label],
-  first: LaneCount,
-  end: LaneCount,
+// Writes a page's payments and refunds in file order. `add_payments` gets each run of lanes that
+// no printed refund interrupts.
+fn Worker.write_rows(
+  edit self,
+  page: Size,
+  job: Job,
   edit out: Output,
+  add_payments: fn(Matched, LaneCount, LaneCount, edit Output),
+  add_refund: fn(Matched, Refund, Verdict, edit Output),
 ) {
+  edit audit = @audit
+  edit ids = @ids
+  var pending = job.verdicts.from_page(page)
+  @cursor.each_batch(page, rows => {
+    ids.read(rows)
+    audit.match_all(rows.batch())
+    matched = Matched { audit, rows, ids, names: job.names }
+    var first: LaneCount = 0
+    pending.each_in(job.period, rows.refunds(), (row, verdict) => {
+      add_payments(matched, first, row.payments_before, edit out)
+      add_refund(matched, row.refund, verdict, edit out)
+      first = row.payments_before
+    })
+
+    add_payments(matched, first, rows.batch().size, edit out)
+  })
+}
+
+// Refunds have no cheaper rates, and are left out.
+fn Worker.write_near_misses(edit self, page: Size, job: Job, edit out: Output) {
+  edit audit = @audit
+  edit ids = @ids
+  @cursor.each_batch(page, rows => {
+    ids.read(rows)
+    audit.match_with_near_misses(rows.batch())
+    add_near_misses(Matched { audit, rows, ids, names: job.names }, edit out)
+  })
+}
+
+// A row for each payment from `first` up to `end`.
+simd fn add_lines(matched: Matched, first: LaneCount, end: LaneCount, edit out: Output) {
+  Matched { audit, rows, ids, names } = matched
   batch = rows.batch()
   matcher = audit.matcher
   out.add_each(
@@ -157,6 +170,10 @@ simd fn add_lines(
       edit rest,
     ),
   )
+}
+
+fn add_refund_line(matched: Matched, refund: Refund, verdict: Verdict, edit out: Output) {
+  add_line(matched.audit.table.rules, refund.id, verdict.fee_check(refund), edit out)
 }
 
 // The row of any payment or refund.
@@ -196,14 +213,8 @@ fn amount_or_blank(amount: Int?) -> Cell {
 const installment_bytes = 100
 
 // A row for each installment, with its part of the payment and of the fee that's due.
-simd fn add_schedules(
-  audit: Audit,
-  rows: Rows,
-  ids: Ids,
-  first: LaneCount,
-  end: LaneCount,
-  edit out: Output,
-) {
+simd fn add_schedules(matched: Matched, first: LaneCount, end: LaneCount, edit out: Output) {
+  Matched { audit, rows, ids, .. } = matched
   batch = rows.batch()
   matcher = audit.matcher
   out.add_each(
@@ -245,7 +256,7 @@ fn add_schedule(audit: Audit, rows: Rows, lane: Lane, edit out: Output) {
   )
 }
 
-fn add_refund_schedule(refund: Refund, verdict: Verdict, edit out: Output) {
+fn add_refund_schedule(_matched: Matched, refund: Refund, verdict: Verdict, edit out: Output) {
   due = if verdict.outcome is :checked(share) { some(share.of_due) } else { none }
   add_installments(refund.id, refund.as_sale, due, -1, edit out)
 }
@@ -270,7 +281,8 @@ inline fn add_installments(id: Str, payment: Payment, due: Centavos?, sign: Int,
 const obstacle_names: List<Label> = Obstacle.all.map(obstacle => Label.new(obstacle.name))
 
 // A row for each obstacle that keeps a payment from a cheaper rule.
-simd fn add_near_misses(audit: Audit, rows: Rows, ids: Ids, names: [Label], edit out: Output) {
+simd fn add_near_misses(matched: Matched, edit out: Output) {
+  Matched { audit, rows, ids, names } = matched
   matcher = audit.matcher
   finder = audit.finder
   by_rank = audit.table.by_rank[..]
