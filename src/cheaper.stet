@@ -5,7 +5,7 @@
 // condition could have had.
 part proofs/cheaper
 
-import ./batch { Batch }
+import ./compared_batch { ComparedBatch }
 import ./mask { Mask }
 import ./money { Centavos }
 import ./plain
@@ -73,35 +73,35 @@ pub spec fn is_cheapest_step(
 
 // For each payment of the batch, returns the cheapest rule that only this obstacle keeps it from,
 // with the fee that the payment would have at that rule's price. `dues` are the payments' matches.
-pub fn near_misses(batch: Batch, dues: [Match?], obstacle: Obstacle) -> List<Match?> {
-  require dues.size == batch.payments.size
-  claim are_cheaper(batch, dues, result)
-  claim every lane, payment in batch.payments {
-    is_cheapest_step(batch.table.rules, payment, obstacle, dues[lane]?.fee else 0, result[lane])
+pub fn near_misses(compared: ComparedBatch, dues: [Match?], obstacle: Obstacle) -> List<Match?> {
+  require dues.size == compared.payments.size
+  claim are_cheaper(compared, dues, result)
+  claim every lane, payment in compared.payments {
+    is_cheapest_step(compared.table.rules, payment, obstacle, dues[lane]?.fee else 0, result[lane])
   }
 
   candidates = match obstacle.condition {
-    some(condition) => within_reach(batch, condition)
-    none => batch.fitting_each()
+    some(condition) => within_reach(compared, condition)
+    none => compared.fitting_each()
   }
 
   prove every rule, lanes in candidates {
-    every lane, payment in batch.payments {
-      lanes.has(lane) == is_one_step(batch.table.rules, payment, obstacle, rule)
+    every lane, payment in compared.payments {
+      lanes.has(lane) == is_one_step(compared.table.rules, payment, obstacle, rule)
     }
   } by {
-    step_is_to_a_band(batch.table, payment, obstacle, rule)
+    step_is_to_a_band(compared.table, payment, obstacle, rule)
   }
 
-  cheapest(batch, dues, candidates)
+  cheapest(compared, dues, candidates)
 }
 
 // Whether each miss has its rule's real fee, and that's less than the fee that's due.
-pub spec fn are_cheaper(batch: Batch, dues: [Match?], misses: [Match?]) -> Bool {
-  misses.size == dues.size == batch.payments.size and every lane, payment in batch.payments {
+pub spec fn are_cheaper(compared: ComparedBatch, dues: [Match?], misses: [Match?]) -> Bool {
+  misses.size == dues.size == compared.payments.size and every lane, payment in compared.payments {
     if misses[lane] is some(miss) {
-      miss.rule < batch.table.rules.size
-        and miss.fee == batch.table.rules[miss.rule].price.fee(payment.amount)
+      miss.rule < compared.table.rules.size
+        and miss.fee == compared.table.rules[miss.rule].price.fee(payment.amount)
         and dues[lane] is some(due)
         and miss.fee < due.fee
     }
@@ -111,46 +111,47 @@ pub spec fn are_cheaper(batch: Batch, dues: [Match?], misses: [Match?]) -> Bool 
 // For each rule, the payments that fail this condition, and would get the rule if they had some
 // other value for it. No rule can tell apart the values between two neighboring cuts, which make a
 // *band*, so trying each band is as good as trying each value.
-simd fn within_reach(batch: Batch, condition: Condition) -> List<Mask> {
-  claim result.size == batch.table.rules.size
+simd fn within_reach(compared: ComparedBatch, condition: Condition) -> List<Mask> {
+  claim result.size == compared.table.rules.size
   claim every rule, payments in result {
-    every lane, payment in batch.payments {
-      payments.has(lane) == wins_a_band(batch.table, payment, condition, rule)
+    every lane, payment in compared.payments {
+      payments.has(lane) == wins_a_band(compared.table, payment, condition, rule)
     }
   }
 
-  axis = batch.table.axis(condition)
+  axis = compared.table.axis(condition)
 
   // For each band, the payments that an earlier rule would take if they were moved into it.
   var taken = List.filled(axis.cuts.size, mask.empty())
   var reached = List.filled(axis.spans.size, mask.empty())
   for rule, span in axis.spans {
     invariant every band, payments in taken {
-      every lane, payment in batch.payments {
-        payments.has(lane) == is_taken(batch.table, payment, condition, band, rule)
+      every lane, payment in compared.payments {
+        payments.has(lane) == is_taken(compared.table, payment, condition, band, rule)
       }
     }
 
     invariant every each, payments in reached {
-      every lane, payment in batch.payments {
-        payments.has(lane) == (each < rule and wins_a_band(batch.table, payment, condition, each))
+      every lane, payment in compared.payments {
+        payments.has(lane)
+          == (each < rule and wins_a_band(compared.table, payment, condition, each))
       }
     }
 
-    others_pass = batch.passing_all_but(rule, condition)
+    others_pass = compared.passing_all_but(rule, condition)
     if others_pass.is_empty() { continue }
 
     var always_taken = others_pass
     spec before = taken
     for at, edit payments in taken[span.first..span.end] {
-      invariant every lane in 0..batch.payments.size {
+      invariant every lane in 0..compared.payments.size {
         always_taken.has(lane)
           == (others_pass.has(lane)
             and every band in span.first..span.first + at { before[band].has(lane) })
       }
 
       invariant every band in 0..before.size {
-        every lane in 0..batch.payments.size {
+        every lane in 0..compared.payments.size {
           taken[band].has(lane)
             == (before[band].has(lane)
               or (span.first <= band < span.first + at and others_pass.has(lane)))
@@ -161,20 +162,20 @@ simd fn within_reach(batch: Batch, condition: Condition) -> List<Mask> {
       payments = payments.union(others_pass)
     }
 
-    reached[rule] = others_pass.without(always_taken).without(batch.passing(rule, condition))
+    reached[rule] = others_pass.without(always_taken).without(compared.passing(rule, condition))
   }
 
   reached
 }
 
 // Gives each payment the cheapest rule whose mask has it, if that's cheaper than what's due.
-simd fn cheapest(batch: Batch, dues: [Match?], candidates: [Mask]) -> List<Match?> {
-  require dues.size == batch.payments.size
-  proved require candidates.size == batch.table.rules.size
-  claim are_cheaper(batch, dues, result)
-  claim every lane, payment in batch.payments {
+simd fn cheapest(compared: ComparedBatch, dues: [Match?], candidates: [Mask]) -> List<Match?> {
+  require dues.size == compared.payments.size
+  proved require candidates.size == compared.table.rules.size
+  claim are_cheaper(compared, dues, result)
+  claim every lane, payment in compared.payments {
     (result[lane] is not some(miss) or candidates[miss.rule].has(lane))
-      and every at, rule in batch.table.rules {
+      and every at, rule in compared.table.rules {
         if candidates[at].has(lane) {
           rule.price.fee(payment.amount) >= (result[lane]?.fee else (dues[lane]?.fee else 0))
         }
@@ -188,33 +189,33 @@ simd fn cheapest(batch: Batch, dues: [Match?], candidates: [Mask]) -> List<Match
 
   // Among rules with the same minimum and cap, a higher percentage is never cheaper. So a payment's
   // fee is only worked out for the first of those that has it, however many merchants have rules.
-  proof unfold table.are_families(batch.table.price_families, batch.table.rules)
-  for done, family in batch.table.price_families {
-    invariant are_best_so_far(batch, dues, candidates, best, to_beat)
-    invariant every earlier in batch.table.price_families[..done] {
-      every rule in earlier { is_beaten(batch, candidates, to_beat, rule) }
+  proof unfold table.are_families(compared.table.price_families, compared.table.rules)
+  for done, family in compared.table.price_families {
+    invariant are_best_so_far(compared, dues, candidates, best, to_beat)
+    invariant every earlier in compared.table.price_families[..done] {
+      every rule in earlier { is_beaten(compared, candidates, to_beat, rule) }
     }
 
     spec before = to_beat
     var offered = mask.empty()
     for at, rule in family {
-      invariant are_best_so_far(batch, dues, candidates, best, to_beat)
+      invariant are_best_so_far(compared, dues, candidates, best, to_beat)
       invariant every lane, fee in to_beat { fee <= before[lane] }
-      invariant every earlier in family[..at] { is_beaten(batch, candidates, to_beat, earlier) }
-      invariant every lane, payment in batch.payments {
+      invariant every earlier in family[..at] { is_beaten(compared, candidates, to_beat, earlier) }
+      invariant every lane, payment in compared.payments {
         if offered.has(lane) {
-          at > 0 and to_beat[lane] <= batch.table.rules[family[at - 1]].price.fee(payment.amount)
+          at > 0 and to_beat[lane] <= compared.table.rules[family[at - 1]].price.fee(payment.amount)
         }
       }
 
-      terms = batch.table.rules[rule].price
-      prove every lane, payment in batch.payments {
+      terms = compared.table.rules[rule].price
+      prove every lane, payment in compared.payments {
         if offered.has(lane) { to_beat[lane] <= terms.fee(payment.amount) }
       } by {
         if at > 0 {
           price.less_is_never_dearer(
             payment.amount,
-            batch.table.rules[family[at - 1]].price.rate,
+            compared.table.rules[family[at - 1]].price.rate,
             payment.amount,
             terms.rate,
           )
@@ -223,8 +224,8 @@ simd fn cheapest(batch: Batch, dues: [Match?], candidates: [Mask]) -> List<Match
 
       spec earlier_fees = to_beat
       for lane in candidates[rule].without(offered).members() {
-        invariant are_best_so_far(batch, dues, candidates, best, to_beat)
-        invariant every each, payment in batch.payments {
+        invariant are_best_so_far(compared, dues, candidates, best, to_beat)
+        invariant every each, payment in compared.payments {
           to_beat[each] <= earlier_fees[each]
             and if _rest.has(each) {
               candidates[rule].has(each)
@@ -233,7 +234,7 @@ simd fn cheapest(batch: Batch, dues: [Match?], candidates: [Mask]) -> List<Match
             }
         }
 
-        fee = terms.fee(batch.payments[lane].amount)
+        fee = terms.fee(compared.payments[lane].amount)
         if fee < to_beat[lane] { (best[lane], to_beat[lane]) = (Match { rule, fee }, fee) }
       }
 

@@ -1,7 +1,7 @@
 // Finds the cheaper rates of a batch's payments, by pricing the rules on their shortlists.
 part proofs/finder
 
-import ./batch { Batch }
+import ./compared_batch { ComparedBatch }
 import ./cheaper { Obstacle }
 import ./columns { Columns }
 import ./comparison { bands_of }
@@ -145,7 +145,7 @@ fn Finder.search_table(edit self, matcher: Matcher, batch: Columns) {
   }
 
   payments = batch.payments()
-  compared = Batch.new(matcher.table, payments)
+  compared = ComparedBatch.new(matcher.table, payments)
   dues = List.filled_by(batch.size, lane => matcher.due(lane))
   @savings[..batch.size * places_per_lane].fill(0)
   for done, obstacle in Obstacle.all {

@@ -1,7 +1,7 @@
 // Finds the values that would get a payment a rule that it missed by one condition.
 //
 // The rule's own range isn't the answer, since the rules above it may take any parts of that.
-import ./batch { Batch }
+import ./compared_batch { ComparedBatch }
 import ./mask { Lane, Mask, lanes }
 import ./plain
 import ./rules { Condition, Payment, Range, Rule }
@@ -33,9 +33,9 @@ pub fn nearest_runs(
     }
 
     spec start = runs.size
-    batch = Batch.new(table, payments[runs.size..].first_items(lanes))
-    offers = offers_to(batch, condition)
-    for lane, payment in batch.payments {
+    compared = ComparedBatch.new(table, payments[runs.size..].first_items(lanes))
+    offers = offers_to(compared, condition)
+    for lane, payment in compared.payments {
       invariant runs.size == start + lane
       invariant every index, run in runs {
         is_nearest_run(table.rules, payments[index], condition, wanted[index], run)
@@ -79,33 +79,38 @@ spec fn is_right_about(found: Range?, own: Int, value: Int, gets_rule: Bool) -> 
 data Offer { rule: Size, range: Range, payments: Mask }
 
 // This leaves out the rules that no payment of the batch could fit, which is most of a large table.
-simd fn offers_to(batch: Batch, condition: Condition) -> List<Offer> {
-  claim are_offers(result, batch, condition, batch.table.rules.size)
+simd fn offers_to(compared: ComparedBatch, condition: Condition) -> List<Offer> {
+  claim are_offers(result, compared, condition, compared.table.rules.size)
 
   var offers = List<Offer>()
-  for rule in 0..batch.table.rules.size {
-    payments = batch.passing_all_but(rule, condition)
+  for rule in 0..compared.table.rules.size {
+    payments = compared.passing_all_but(rule, condition)
     if payments.is_empty() { continue }
 
-    offers.push(Offer { rule, range: batch.table.rules[rule].range(condition), payments })
+    offers.push(Offer { rule, range: compared.table.rules[rule].range(condition), payments })
   }
 
   offers
 }
 
 // Whether each offer is true, and none is missing for the first `count` rules.
-spec fn are_offers(offers: [Offer], batch: Batch, condition: Condition, count: Int) -> Bool {
-  rules = batch.table.rules
+spec fn are_offers(
+  offers: [Offer],
+  compared: ComparedBatch,
+  condition: Condition,
+  count: Int,
+) -> Bool {
+  rules = compared.table.rules
   are_true = every offer in offers {
     offer.rule < rules.size
       and offer.range == rules[offer.rule].range(condition)
-      and every lane, payment in batch.payments {
+      and every lane, payment in compared.payments {
         offer.payments.has(lane) == rules[offer.rule].passes_all_but(condition, payment)
       }
   }
 
   are_true and every index, rule in rules {
-    every payment in batch.payments {
+    every payment in compared.payments {
       if index < count and rule.passes_all_but(condition, payment) {
         any offer in offers { offer.rule == index }
       }

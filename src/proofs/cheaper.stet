@@ -71,13 +71,13 @@ proof fn band_is_like_its_values(
 // Whether each payment's best is a candidate that's cheaper than what's due, and is the fee to
 // beat.
 spec fn are_best_so_far(
-  batch: Batch,
+  compared: ComparedBatch,
   dues: [Match?],
   candidates: [Mask],
   best: [Match?],
   to_beat: [Centavos],
 ) -> Bool {
-  are_cheaper(batch, dues, best) and to_beat.size == best.size and every lane, found in best {
+  are_cheaper(compared, dues, best) and to_beat.size == best.size and every lane, found in best {
     match found {
       some(miss) => to_beat[lane] == miss.fee
         and miss.rule < candidates.size
@@ -88,12 +88,17 @@ spec fn are_best_so_far(
 }
 
 // Whether a rule is no cheaper than the fee to beat, for any payment that it's a candidate for.
-spec fn is_beaten(batch: Batch, candidates: [Mask], to_beat: [Centavos], rule: Int) -> Bool {
-  0 <= rule < candidates.size == batch.table.rules.size
-    and to_beat.size == batch.payments.size
-    and every lane, payment in batch.payments {
+spec fn is_beaten(
+  compared: ComparedBatch,
+  candidates: [Mask],
+  to_beat: [Centavos],
+  rule: Int,
+) -> Bool {
+  0 <= rule < candidates.size == compared.table.rules.size
+    and to_beat.size == compared.payments.size
+    and every lane, payment in compared.payments {
       if candidates[rule].has(lane) {
-        to_beat[lane] <= batch.table.rules[rule].price.fee(payment.amount)
+        to_beat[lane] <= compared.table.rules[rule].price.fee(payment.amount)
       }
     }
 }

@@ -1,5 +1,8 @@
 // Up to 512 payments, compared with every cut of a table. After that, testing a rule on all of them
 // takes a few operations on masks.
+//
+// Only the whole-table search in cheaper.stet and "it needs" in needs.stet use this. The matcher
+// has its own comparisons, of just the cuts that a batch spans.
 import ./mask { Mask, lanes }
 import ./plain
 import ./rules { Condition, Payment }
@@ -8,7 +11,7 @@ import ./table { Table }
 // One value of each payment.
 type Column = [Int; lanes]
 
-pub type Batch {
+pub type ComparedBatch {
   pub readonly table: read Table,
   pub readonly payments: [Payment],
   pub readonly present: Mask,  // The lanes that have a payment.
@@ -35,7 +38,7 @@ spec fn are_compared(
   }
 }
 
-pub fn Batch.new(table: Table, payments: [Payment]) -> Batch {
+pub fn ComparedBatch.new(table: Table, payments: [Payment]) -> ComparedBatch {
   require payments.size <= lanes
   claim result.table.rules == table.rules and result.payments == payments
 
@@ -43,7 +46,7 @@ pub fn Batch.new(table: Table, payments: [Payment]) -> Batch {
     condition => compare(column_of(payments, condition), table.axis(condition).cuts)
   )
 
-  Batch { table, payments, present: mask.of_lanes(lane => lane < payments.size), at_least }
+  ComparedBatch { table, payments, present: mask.of_lanes(lane => lane < payments.size), at_least }
 }
 
 // The lanes after the last payment are below every cut, so they're in no rule's mask.
@@ -69,7 +72,7 @@ simd fn compare(column: Column, cuts: [Int]) -> List<Mask> {
 }
 
 // The payments that pass one condition of a rule.
-pub inline fn Batch.passing(self, rule: Size, condition: Condition) -> Mask {
+pub inline fn ComparedBatch.passing(self, rule: Size, condition: Condition) -> Mask {
   require rule < @table.rules.size
   claim every lane, payment in @payments {
     result.has(lane) == @table.rules[rule].passes(condition, payment)
@@ -81,7 +84,7 @@ pub inline fn Batch.passing(self, rule: Size, condition: Condition) -> Mask {
 }
 
 // The payments that pass all of a rule's conditions.
-pub inline fn Batch.fitting(self, rule: Size) -> Mask {
+pub inline fn ComparedBatch.fitting(self, rule: Size) -> Mask {
   require rule < @table.rules.size
   claim every lane, payment in @payments {
     result.has(lane) == plain.fits(@table.rules[rule], payment)
@@ -95,7 +98,7 @@ pub inline fn Batch.fitting(self, rule: Size) -> Mask {
 }
 
 // For each rule, the payments that pass all of its conditions.
-pub simd fn Batch.fitting_each(self) -> List<Mask> {
+pub simd fn ComparedBatch.fitting_each(self) -> List<Mask> {
   claim result.size == @table.rules.size
   claim every at, rule in @table.rules {
     every lane, payment in @payments { result[at].has(lane) == plain.fits(rule, payment) }
@@ -105,7 +108,7 @@ pub simd fn Batch.fitting_each(self) -> List<Mask> {
 }
 
 // The payments that pass a rule's other four conditions.
-pub inline fn Batch.passing_all_but(self, rule: Size, skipped: Condition) -> Mask {
+pub inline fn ComparedBatch.passing_all_but(self, rule: Size, skipped: Condition) -> Mask {
   claim every lane, payment in @payments {
     result.has(lane) == @table.rules[rule].passes_all_but(skipped, payment)
   }
