@@ -1,8 +1,8 @@
 // One core's view of a batch of payments: their rules and fees, the likely causes of wrong ones,
 // and their cheaper rates. It's used again for batch after batch.
+import ./batch { Batch }
 import ./causes
 import ./cheaper { Obstacle }
-import ./columns { Columns }
 import ./fee_check { Due, FeeCheck, Status }
 import ./finder { Finder }
 import ./mask { Lane }
@@ -23,14 +23,14 @@ pub fn Audit.new(catalog: Catalog) -> Audit {
   Audit { table: catalog.table, matcher: Matcher.new(catalog.table), catalog }
 }
 
-pub fn Audit.match_all(edit self, batch: Columns) { @matcher.match_all(batch) }
+pub fn Audit.match_all(edit self, batch: Batch) { @matcher.match_all(batch) }
 
-pub fn Audit.match_with_near_misses(edit self, batch: Columns) {
+pub fn Audit.match_with_near_misses(edit self, batch: Batch) {
   @matcher.match_all(batch)
   @finder.find_all(@matcher, batch, @catalog.shortlists)
 }
 
-pub fn Audit.fee_check(self, batch: Columns, lane: Lane) -> FeeCheck {
+pub fn Audit.fee_check(self, batch: Batch, lane: Lane) -> FeeCheck {
   payment = batch.payment(lane)
   status = match @matcher.due(lane) {
     some(Match { rule, fee }) =>

@@ -1,9 +1,9 @@
 // Finds the cheaper rates of a batch's payments, by pricing the rules on their shortlists.
 part proofs/finder
 
-import ./compared_batch { ComparedBatch }
+import ./batch { Batch }
 import ./cheaper { Obstacle }
-import ./columns { Columns }
+import ./compared_batch { ComparedBatch }
 import ./comparison { bands_of }
 import ./kind { Kind }
 import ./mask { Lane, LaneCount, lanes }
@@ -80,7 +80,7 @@ fn list_set_bits() -> [[BitPosition; 8]; 256] {
 }
 
 // With no shortlists, this searches the whole table.
-pub fn Finder.find_all(edit self, matcher: Matcher, batch: Columns, shortlists: Shortlists?) {
+pub fn Finder.find_all(edit self, matcher: Matcher, batch: Batch, shortlists: Shortlists?) {
   proved require matcher.has_matched(batch)
   proved require shortlists is not some(lists) or lists.is_for(matcher.table)
 
@@ -138,7 +138,7 @@ pub fn Finder.find_all(edit self, matcher: Matcher, batch: Columns, shortlists: 
   }
 }
 
-fn Finder.search_table(edit self, matcher: Matcher, batch: Columns) {
+fn Finder.search_table(edit self, matcher: Matcher, batch: Batch) {
   proved require matcher.has_matched(batch)
   claim every place in 0..batch.size * places_per_lane {
     is_best(@savings[place], @ranks[place], matcher, batch, place)
@@ -167,7 +167,7 @@ fn Finder.search_table(edit self, matcher: Matcher, batch: Columns) {
   }
 }
 
-fn Finder.search_shortlists(edit self, matcher: Matcher, batch: Columns, lists: Shortlists) {
+fn Finder.search_shortlists(edit self, matcher: Matcher, batch: Batch, lists: Shortlists) {
   proved require matcher.has_matched(batch) and lists.is_for(matcher.table)
   claim every place in 0..batch.size * places_per_lane {
     is_best(@savings[place], @ranks[place], matcher, batch, place)
@@ -193,7 +193,7 @@ fn Finder.search_shortlists(edit self, matcher: Matcher, batch: Columns, lists: 
 }
 
 // Returns two cells for each payment: its own, and the one for other merchants.
-fn cells_of(matcher: Matcher, batch: Columns, lists: Shortlists) -> [u32; 2 * lanes] {
+fn cells_of(matcher: Matcher, batch: Batch, lists: Shortlists) -> [u32; 2 * lanes] {
   proved require matcher.has_matched(batch) and lists.is_for(matcher.table)
   claim every lane in 0..batch.size { has_leads(result, lists, matcher.table, batch, lane) }
 
@@ -344,7 +344,7 @@ inline fn copy_leads(source: [Lead], from: Int, mark: u32, edit target: [Lead], 
   for k in 0..lead_width { marked[k] = row[k] }
 }
 
-simd fn Finder.price_leads(edit self, matcher: Matcher, batch: Columns, count: Size) {
+simd fn Finder.price_leads(edit self, matcher: Matcher, batch: Batch, count: Size) {
   claim count <= @leads.size and every place in 0..batch.size * places_per_lane {
     is_least(@savings[place], @ranks[place], matcher, batch, place, @leads[..count])
   }

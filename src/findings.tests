@@ -1,7 +1,7 @@
 // All that an audit finds for a list of payments, however many batches that takes.
 import ./audit { Audit }
+import ./batch { Batch }
 import ./cheaper { Obstacle }
-import ./columns { Columns }
 import ./mask { lanes }
 import ./rules { Match, Payment }
 import ./shortlist { Catalog, Shortlists }
@@ -12,7 +12,7 @@ pub fn dues(table: Table, payments: [Payment]) -> List<Match?> {
   catalog = Catalog.new(table)
   var audit = Audit.new(catalog), found = List<Match?>()
   for batch in payments.chunks(lanes) {
-    audit.match_all(Columns.of(batch))
+    audit.match_all(Batch.of(batch))
     for lane in 0..batch.size { found.push(audit.matcher.due(lane)) }
   }
 
@@ -22,7 +22,7 @@ pub fn dues(table: Table, payments: [Payment]) -> List<Match?> {
 pub fn tally(table: Table, payments: [Payment]) -> Tally {
   catalog = Catalog.new(table)
   var audit = Audit.new(catalog)
-  for batch in payments.chunks(lanes) { audit.match_all(Columns.of(batch)) }
+  for batch in payments.chunks(lanes) { audit.match_all(Batch.of(batch)) }
   audit.matcher.tally
 }
 
@@ -35,7 +35,7 @@ pub fn near_misses(
   catalog = Catalog.new(table, shortlists)
   var audit = Audit.new(catalog), found = List.filled(Obstacle.all.size, List<Match?>())
   for batch in payments.chunks(lanes) {
-    audit.match_with_near_misses(Columns.of(batch))
+    audit.match_with_near_misses(Batch.of(batch))
     for at, obstacle in Obstacle.all {
       for lane in 0..batch.size { found[at].push(audit.near_miss(lane, obstacle)) }
     }

@@ -2,7 +2,7 @@
 // batch's payments, and takes those that it fits and that are still waiting.
 part proofs/matcher
 
-import ./columns { Columns }
+import ./batch { Batch }
 import ./comparison { Comparison }
 import ./mask { Lane, Mask, lanes }
 import ./money { Centavos, Rate, whole_rate }
@@ -71,7 +71,7 @@ pub inline fn Matcher.due(self, lane: Lane) -> Match? {
   }
 }
 
-pub fn Matcher.match_all(edit self, batch: Columns) {
+pub fn Matcher.match_all(edit self, batch: Batch) {
   // Every payment gets the rule and the fee that the plain search gives, or none if that does.
   claim every lane in 0..batch.size {
     @due(lane) == plain.search(@table.rules, batch.payment(lane))
@@ -99,7 +99,7 @@ pub fn Matcher.match_all(edit self, batch: Columns) {
   @price(batch)
 }
 
-simd fn Matcher.compare(edit self, batch: Columns) {
+simd fn Matcher.compare(edit self, batch: Batch) {
   claim @has_compared(batch) and are_shapes(@of_shape, @table, batch, @of_shape.size)
 
   @dates.compare(batch.days, batch.size, @table.axis(:date).cuts)
@@ -137,7 +137,7 @@ simd fn Matcher.compare(edit self, batch: Columns) {
   }
 }
 
-simd fn Matcher.sort_by_owner(edit self, batch: Columns) {
+simd fn Matcher.sort_by_owner(edit self, batch: Batch) {
   claim are_owners(@owners, @table, batch)
     and are_marked(@of_owner, @has_owner, @owners, batch.size)
   claim @has_owner.get(shared) == true
@@ -179,7 +179,7 @@ simd fn Matcher.sort_by_owner(edit self, batch: Columns) {
 
 // Tests the rules in order, and gives each one the payments that fit it and are still waiting.
 // Leaves each payment's slot in `rules`.
-simd fn Matcher.first_fits(edit self, batch: Columns) {
+simd fn Matcher.first_fits(edit self, batch: Batch) {
   proved require @has_compared(batch) and are_shapes(@of_shape, @table, batch, @of_shape.size)
   proved require are_owners(@owners, @table, batch)
     and are_marked(@of_owner, @has_owner, @owners, batch.size)
@@ -231,7 +231,7 @@ simd fn Matcher.first_fits(edit self, batch: Columns) {
 }
 
 // Lists the groups that have a merchant and a date of the batch, and returns how many there are.
-inline fn Matcher.choose_groups(edit self, batch: Columns) -> Size {
+inline fn Matcher.choose_groups(edit self, batch: Batch) -> Size {
   proved require @has_compared(batch) and @has_owner.get(shared) == true
   proved require are_owners(@owners, @table, batch)
     and are_marked(@of_owner, @has_owner, @owners, batch.size)
@@ -261,7 +261,7 @@ inline fn Matcher.choose_groups(edit self, batch: Columns) -> Size {
   count
 }
 
-inline fn from_any_of(group: Group, batch: Columns) -> Mask {
+inline fn from_any_of(group: Group, batch: Batch) -> Mask {
   claim every lane in 0..lanes {
     result.has(lane) == group.merchants.has(batch.merchants[lane])
   }
@@ -315,7 +315,7 @@ simd fn read_slots(
   }
 }
 
-fn Matcher.price(edit self, batch: Columns) {
+fn Matcher.price(edit self, batch: Batch) {
   proved require are_owners(@owners, @table, batch)
   proved require every lane in 0..lanes {
     @rules[lane] == @table.plan.slot_of(winner(@table, batch, lane))

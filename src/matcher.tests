@@ -5,7 +5,7 @@ import ./samples
 fn expect_plain_answers(rules: [Rule], payments: [Payment]) {
   table = Table.new(copy rules)
   var matcher = Matcher.new(table)
-  matcher.match_all(Columns.of(payments))
+  matcher.match_all(Batch.of(payments))
   expect List.filled_by(payments.size, lane => matcher.due(lane))
     == payments.map(payment => plain.search(rules, payment))
 }
@@ -22,7 +22,7 @@ test "so do merchants' own rules, in a batch that skips some after one that didn
   payments = samples.any_payments(edit rng, 30)
   var matcher = Matcher.new(table)
   for batch in [payments[..], payments[..2], payments[2..3], payments[3..]] {
-    matcher.match_all(Columns.of(batch))
+    matcher.match_all(Batch.of(batch))
     for lane, payment in batch {
       expect matcher.due(lane) == plain.search(table.rules, payment)
     }

@@ -1,8 +1,8 @@
 // Reads the rows of one page of a statement, a batch at a time.
 part proofs/page
 
+import ./batch { Batch }
 import ./cells { window_bytes }
-import ./columns { Columns }
 import ./mask { Lane, LaneCount, Mask, lanes }
 import ./output { label_bytes }
 import ./period { Period }
@@ -34,7 +34,7 @@ pub data RefundRow { refund: Refund, payments_before: LaneCount }
 // payments ever sees either. A refund is kept whatever its date, since it can change what a later
 // one is due.
 pub data Parsed {
-  batch: Columns = Columns {},
+  batch: Batch = Batch {},
   ids: Places = Places {},
   cards: Places = Places {},
   merchants: Places = Places {},
@@ -105,7 +105,7 @@ fn Parsed.keep_payments_in(edit self, period: Period) {
   @remove(outside)
 }
 
-simd fn lanes_outside(period: Period, batch: Columns) -> Mask {
+simd fn lanes_outside(period: Period, batch: Batch) -> Mask {
   claim every lane in 0..lanes {
     result.has(lane) == (lane < batch.size and not period.has(batch.days[lane]))
   }
@@ -125,7 +125,7 @@ fn Parsed.remove(edit self, removed: Mask) {
 
 spec fn are_refunds_of(
   refunds: [RefundRow],
-  batch: Columns,
+  batch: Batch,
   minuses: Minuses,
   end: LaneCount,
 ) -> Bool {
@@ -140,7 +140,7 @@ spec fn are_refunds_of(
 // The text goes on for at least `label_bytes` from the start of any label, for a vector to load.
 pub data Rows { parsed: read Parsed, text: [u8] }
 
-pub inline fn Rows.batch(self) -> read Columns { @parsed.batch }
+pub inline fn Rows.batch(self) -> read Batch { @parsed.batch }
 pub fn Rows.refunds(self) -> [RefundRow] { @parsed.refunds }
 pub fn Rows.id(self, lane: Lane) -> Str { @parsed.ids.label(@text, lane) }
 pub fn Rows.card(self, lane: Lane) -> Str { @parsed.cards.label(@text, lane) }

@@ -2,8 +2,8 @@
 //
 // A sale may be anywhere in the statement, and there are too many to keep. So the refunds are
 // gathered first, and another pass then picks out just the sales that they name.
+import ./batch { Batch }
 import ./causes { Explanation }
-import ./columns { Columns }
 import ./fee_check { Due, FeeCheck, Status }
 import ./ledger { Account, Outcome, Request }
 import ./mask { lanes }
@@ -140,7 +140,7 @@ fn dues(table: Table, payments: [Payment]) -> List<Match?> {
 
   var matcher = Matcher.new(table), found = List<Match?>()
   while found.size < payments.size {
-    batch = Columns.of(payments[found.size..].first_items(lanes))
+    batch = Batch.of(payments[found.size..].first_items(lanes))
     matcher.match_all(batch)
     found.append(List.filled_by(batch.size, lane => matcher.due(lane)))
   }

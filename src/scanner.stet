@@ -6,8 +6,8 @@
 part proofs/scanner
 
 import time
+import ./batch { Batch }
 import ./cells { Cells, window_bytes }
-import ./columns { Columns }
 import ./installments
 import ./mask { Lane, Mask, lanes }
 import ./money { Centavos }
@@ -102,7 +102,7 @@ fn Scanner.read_numbers(
   edit self,
   window: [u8],
   size: Size,
-  edit batch: Columns,
+  edit batch: Batch,
   edit minuses: Minuses,
 ) -> Bool {
   claim if result {

@@ -3,7 +3,7 @@ part of finder
 
 // Whether a place has the cheapest rule that only its obstacle keeps its payment from, with what
 // that saves. It saves 0 if no such rule is cheaper, or if it's for no obstacle.
-spec fn is_best(saving: Int, rank: Int, matcher: Matcher, batch: Columns, place: Int) -> Bool {
+spec fn is_best(saving: Int, rank: Int, matcher: Matcher, batch: Batch, place: Int) -> Bool {
   opaque
 
   require 0 <= place < place_count
@@ -26,7 +26,7 @@ spec fn has_leads(
   cells: [u32; 2 * lanes],
   lists: Shortlists,
   table: Table,
-  batch: Columns,
+  batch: Batch,
   lane: Int,
 ) -> Bool {
   0 <= lane < lanes
@@ -93,7 +93,7 @@ spec fn is_least(
   saving: Int,
   rank: Int,
   matcher: Matcher,
-  batch: Columns,
+  batch: Batch,
   place: Int,
   leads: [Lead],
 ) -> Bool {
@@ -118,7 +118,7 @@ proof fn least_lead_is_best(
   saving: Int,
   rank: Int,
   matcher: Matcher,
-  batch: Columns,
+  batch: Batch,
   place: Int,
   leads: [Lead],
   lists: Shortlists,
@@ -156,7 +156,7 @@ proof fn least_lead_is_best(
 // A lead has nothing where its mark goes, so marking never moves one to another lane.
 proof fn lanes_have_their_own_leads(
   table: Table,
-  batch: Columns,
+  batch: Batch,
   leads: [Lead],
   lists: Shortlists,
   cells: [u32; 2 * lanes],

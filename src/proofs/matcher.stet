@@ -2,7 +2,7 @@
 part of matcher
 
 // The rule that the plain search gives a lane's payment. It's the number of rules if there's none.
-pub spec fn winner(table: Table, batch: Columns, lane: Int) -> Int {
+pub spec fn winner(table: Table, batch: Batch, lane: Int) -> Int {
   claim 0 <= result <= table.rules.size
 
   if 0 <= lane < batch.size {
@@ -13,13 +13,13 @@ pub spec fn winner(table: Table, batch: Columns, lane: Int) -> Int {
 }
 
 // Whether this batch is the one that the matcher has the answers for.
-pub spec fn Matcher.has_matched(self, batch: Columns) -> Bool {
+pub spec fn Matcher.has_matched(self, batch: Batch) -> Bool {
   @has_compared(batch)
     and are_owners(@owners, @table, batch)
     and are_dues(@rules, @fees, @table, batch)
 }
 
-spec fn Matcher.has_compared(self, batch: Columns) -> Bool {
+spec fn Matcher.has_compared(self, batch: Batch) -> Bool {
   @dates.is_of(batch.days, batch.size, @table.axis(:date).cuts)
     and @cards.is_of(batch.cards, batch.size, @table.axis(:card).cuts)
     and @amounts.is_of(batch.amounts, batch.size, @table.axis(:amount).cuts)
@@ -27,7 +27,7 @@ spec fn Matcher.has_compared(self, batch: Columns) -> Bool {
 }
 
 // Whether the first `count` shapes' masks have the payments that pass their three conditions.
-spec fn are_shapes(of_shape: [Mask], table: Table, batch: Columns, count: Int) -> Bool {
+spec fn are_shapes(of_shape: [Mask], table: Table, batch: Batch, count: Int) -> Bool {
   (cards, amounts, counts) = (table.axis(:card), table.axis(:amount), table.axis(:installments))
   of_shape.size == table.plan.shapes.size and every at, shape in table.plan.shapes {
     if at < count
@@ -44,7 +44,7 @@ spec fn are_shapes(of_shape: [Mask], table: Table, batch: Columns, count: Int) -
   }
 }
 
-spec fn are_owners(owners: [Owner; lanes], table: Table, batch: Columns) -> Bool {
+spec fn are_owners(owners: [Owner; lanes], table: Table, batch: Batch) -> Bool {
   every lane in 0..batch.size {
     table.axis(:merchant).is_owner_at(batch.merchants[lane], owners[lane])
   }
@@ -66,7 +66,7 @@ spec fn are_marked(
 
 // Whether the first `count` of these groups are in order, and leave out no payment's rule that's in
 // a group before `end`.
-spec fn are_chosen(groups: [u32], count: Int, table: Table, batch: Columns, end: Int) -> Bool {
+spec fn are_chosen(groups: [u32], count: Int, table: Table, batch: Batch, end: Int) -> Bool {
   0 <= count <= groups.size
     and (every later in 0..count {
       groups[later] < end and every earlier in 0..later { groups[earlier] < groups[later] }
@@ -82,7 +82,7 @@ spec fn are_chosen(groups: [u32], count: Int, table: Table, batch: Columns, end:
 spec fn is_group(
   payments: Mask,
   table: Table,
-  batch: Columns,
+  batch: Batch,
   owners: [Owner; lanes],
   group: Group,
 ) -> Bool {
@@ -103,7 +103,7 @@ spec fn is_group(
 // others are waiting. Slot 0's mask is never read.
 spec fn has_reached(
   table: Table,
-  batch: Columns,
+  batch: Batch,
   waiting: Mask,
   of_slot: [Mask],
   group: Int,
@@ -124,12 +124,7 @@ spec fn are_empty(of_slot: [Mask]) -> Bool {
   }
 }
 
-spec fn are_dues(
-  rules: [u32; lanes],
-  fees: [Centavos; lanes],
-  table: Table,
-  batch: Columns,
-) -> Bool {
+spec fn are_dues(rules: [u32; lanes], fees: [Centavos; lanes], table: Table, batch: Batch) -> Bool {
   every lane in 0..batch.size {
     rules[lane] == winner(table, batch, lane)
       and fees[lane]
@@ -144,7 +139,7 @@ spec fn are_dues(
 // A member's masks have each payment that gets its rule, and none that gets a later one or none.
 proof fn member_is_tested(
   table: Table,
-  batch: Columns,
+  batch: Batch,
   owners: [Owner; lanes],
   of_shape: [Mask],
   in_group: Mask,

@@ -6,7 +6,7 @@ pub spec fn Scanner.has_read(
   self,
   window: [u8],
   taken: Int,
-  batch: Columns,
+  batch: Batch,
   minuses: Minuses,
 ) -> Bool {
   @cells.are_rows_of(window)

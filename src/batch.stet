@@ -6,7 +6,7 @@ import ./money { Centavos }
 import ./rules { Payment }
 
 // The lanes from `size` on hold whatever was there before, and mean nothing.
-pub data Columns {
+pub data Batch {
   size: LaneCount = 0,
   days: [DayNumber; lanes] = [0; lanes],
   cards: [Size; lanes] = [0; lanes],
@@ -16,17 +16,17 @@ pub data Columns {
   charged: [Centavos; lanes] = [0; lanes],
 }
 
-pub fn Columns.of(payments: [Payment]) -> Columns {
+pub fn Batch.of(payments: [Payment]) -> Batch {
   require payments.size <= lanes
   claim result.size == payments.size
     and every lane, payment in payments { result.payment(lane) == payment }
 
-  var columns = Columns {}
-  for payment in payments { columns.push(payment) }
-  columns
+  var batch = Batch {}
+  for payment in payments { batch.push(payment) }
+  batch
 }
 
-pub fn Columns.push(edit self, payment: Payment) {
+pub fn Batch.push(edit self, payment: Payment) {
   require @size < lanes
 
   @days[@size] = payment.day
@@ -39,13 +39,13 @@ pub fn Columns.push(edit self, payment: Payment) {
 }
 
 // Whether these are just the payments of `all` that aren't in the mask, in order.
-pub spec fn Columns.are_others_of(self, all: Columns, removed: Mask) -> Bool {
+pub spec fn Batch.are_others_of(self, all: Batch, removed: Mask) -> Bool {
   kept = removed.lanes_below(all.size, false)
   @size == kept.size and every at, lane in kept { @payment(at) == all.payment(lane) }
 }
 
 // Closes up the payments that aren't in the mask.
-pub fn Columns.remove(edit self, removed: Mask) {
+pub fn Batch.remove(edit self, removed: Mask) {
   claim @are_others_of(old self, removed)
 
   removed.remove_from(edit @days, @size)
@@ -56,7 +56,7 @@ pub fn Columns.remove(edit self, removed: Mask) {
   @size = removed.remove_from(edit @charged, @size)
 }
 
-pub fn Columns.payment(self, lane: Lane) -> Payment {
+pub fn Batch.payment(self, lane: Lane) -> Payment {
   Payment {
     day: @days[lane],
     card: @cards[lane],
@@ -67,8 +67,8 @@ pub fn Columns.payment(self, lane: Lane) -> Payment {
   }
 }
 
-pub fn Columns.payments(self) -> List<Payment> { List.filled_by(@size, lane => @payment(lane)) }
+pub fn Batch.payments(self) -> List<Payment> { List.filled_by(@size, lane => @payment(lane)) }
 
 test "payments come out as they went in" (payments: List<Payment>) {
-  expect Columns.of(payments.first_items(lanes)).payments() == payments.first_items(lanes)
+  expect Batch.of(payments.first_items(lanes)).payments() == payments.first_items(lanes)
 }
