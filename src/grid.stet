@@ -2,7 +2,7 @@
 //
 // No rule can tell apart two payments that are in the same band of each condition. Such a
 // combination of bands is a *cell*. A merchant's rules name few of the table's dates, so its grid
-// has its own wider bands for those, which are its *periods*.
+// has its own wider bands for those, which are its *eras*.
 part proofs/grid
 
 import masks
@@ -32,7 +32,7 @@ pub fn Layout.shape(self, amount: Size, card: Size, count: Size) -> Size {
   (amount * @cards + card) * @counts + count
 }
 
-pub data Cell { amount: Size, period: Size, card: Size, count: Size }
+pub data Cell { amount: Size, era: Size, card: Size, count: Size }
 
 pub type Grid {
   pub readonly layout: Layout,
@@ -40,11 +40,11 @@ pub type Grid {
   // The shared rules and the merchant's own, in order. A position in this list is a *local* rule.
   pub readonly rules: List<Size>,
 
-  // Where each period starts, and the last ends, as positions in the table's cuts of dates.
-  pub readonly period_cuts: List<Size>,
+  // Where each era starts, and the last ends, as positions in the table's cuts of dates.
+  pub readonly era_cuts: List<Size>,
 
   amounts: Passing,
-  periods: Passing,
+  eras: Passing,
   cards: Passing,
   counts: Passing,
 }
@@ -53,12 +53,12 @@ pub fn Grid.new(table: Table, owner: Owner) -> Grid {
   claim result.is_for(table, owner)
 
   rules = rules_for(table, owner)
-  period_cuts = date_cuts(table, rules)
-  periods = rules.map(rule => {
+  era_cuts = date_cuts(table, rules)
+  eras = rules.map(rule => {
     dates = table.axis(:date).spans[rule]
     Span {
-      first: period_cuts.partition_point(cut => cut < dates.first),
-      end: period_cuts.partition_point(cut => cut < dates.end),
+      first: era_cuts.partition_point(cut => cut < dates.first),
+      end: era_cuts.partition_point(cut => cut < dates.end),
     }
   })
 
@@ -66,11 +66,11 @@ pub fn Grid.new(table: Table, owner: Owner) -> Grid {
   Grid {
     layout,
     amounts: Passing.new(layout.amounts, rules.map(rule => table.axis(:amount).spans[rule])),
-    periods: Passing.new(max(period_cuts.size - 1, 0), periods),
+    eras: Passing.new(max(era_cuts.size - 1, 0), eras),
     cards: Passing.new(layout.cards, rules.map(rule => table.axis(:card).spans[rule])),
     counts: Passing.new(layout.counts, rules.map(rule => table.axis(:installments).spans[rule])),
     rules,
-    period_cuts,
+    era_cuts,
   }
 }
 
@@ -109,27 +109,27 @@ pub fn date_cuts(table: Table, rules: [Size]) -> List<Size> {
   cuts
 }
 
-pub fn Grid.period_count(self) -> Size { max(@period_cuts.size - 1, 0) }
+pub fn Grid.era_count(self) -> Size { max(@era_cuts.size - 1, 0) }
 
 pub fn Grid.cell_count(self) -> Size {
-  claim result == @layout.cell_count(@period_count())
+  claim result == @layout.cell_count(@era_count())
 
-  @layout.amounts * @period_count() * @layout.cards * @layout.counts
+  @layout.amounts * @era_count() * @layout.cards * @layout.counts
 }
 
-// The cells are in order of amount, then period, card and count.
+// The cells are in order of amount, then era, card and count.
 pub inline fn Grid.next(self, cell: Cell) -> Cell {
   proved require @has(cell)
   claim @is_at(result, @index(cell) + 1)
-  claim result.amount == cell.amount or (result.period, result.card, result.count) == (0, 0, 0)
+  claim result.amount == cell.amount or (result.era, result.card, result.count) == (0, 0, 0)
 
   if cell.count + 1 < @layout.counts { return Cell { ..cell, count: cell.count + 1 } }
   if cell.card + 1 < @layout.cards { return Cell { ..cell, card: cell.card + 1, count: 0 } }
-  if cell.period + 1 < @period_count() {
-    return Cell { amount: cell.amount, period: cell.period + 1, card: 0, count: 0 }
+  if cell.era + 1 < @era_count() {
+    return Cell { amount: cell.amount, era: cell.era + 1, card: 0, count: 0 }
   }
 
-  Cell { amount: cell.amount + 1, period: 0, card: 0, count: 0 }
+  Cell { amount: cell.amount + 1, era: 0, card: 0, count: 0 }
 }
 
 // Changing one condition moves a payment along a *line* of cells, which are `stride` apart.
@@ -146,8 +146,8 @@ pub inline fn Grid.line(self, cell: Cell, condition: Condition) -> Line {
   match condition {
     :installments => Line { own_band: cell.count, size: counts, stride: 1 }
     :card => Line { own_band: cell.card, size: cards, stride: counts }
-    :date => Line { own_band: cell.period, size: @period_count(), stride: cards * counts }
-    else => Line { own_band: cell.amount, size: amounts, stride: @period_count() * cards * counts }
+    :date => Line { own_band: cell.era, size: @era_count(), stride: cards * counts }
+    else => Line { own_band: cell.amount, size: amounts, stride: @era_count() * cards * counts }
   }
 }
 
@@ -186,7 +186,7 @@ inline fn Grid.fitting_word(self, cell: Cell, word: Size) -> u64 {
   claim every bit in 0..64 { has_bit(result, bit) == @fits(cell, 64 * word + bit) }
 
   @amounts.word(cell.amount, word)
-    & @periods.word(cell.period, word)
+    & @eras.word(cell.era, word)
     & @cards.word(cell.card, word)
     & @counts.word(cell.count, word)
 }

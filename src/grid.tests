@@ -12,7 +12,7 @@ fn band(cuts: [Int], value: Int) -> Size? {
 fn cell_of(table: Table, grid: Grid, payment: rules.Payment) -> Cell? {
   Cell {
     amount: try band(table.axis(:amount).cuts, payment.amount),
-    period: try band(grid.period_cuts, try band(table.axis(:date).cuts, payment.day)),
+    era: try band(grid.era_cuts, try band(table.axis(:date).cuts, payment.day)),
     card: try band(table.axis(:card).cuts, payment.card),
     count: try band(table.axis(:installments).cuts, payment.installments),
   }

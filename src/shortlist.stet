@@ -25,7 +25,7 @@ pub const lead_width = 16
 pub type Shortlists {
   pub readonly layout: Layout,
 
-  // For each band of dates and each owner, the first cell of that period. The cell of each of the
+  // For each band of dates and each owner, the first cell of that era. The cell of each of the
   // layout's shapes follows.
   //
   // The shared owner's cells have the leads at other merchants, which are the same for everyone. If
@@ -77,7 +77,7 @@ fn Shortlists.add_cell(edit self, draft: Draft, cell: Size) {
 }
 
 // Says that the next cells are the owner's for these bands of dates.
-fn Shortlists.start_period(edit self, table: Table, owner: Size, dates: Span) {
+fn Shortlists.start_era(edit self, table: Table, owner: Size, dates: Span) {
   proved require owner < table.rules_by_owner.size
   claim every date: Size {
     every each in 0..table.rules_by_owner.size {
@@ -140,14 +140,14 @@ fn are_worthwhile(table: Table, payments: Size) -> Bool {
 
   Layout { amounts, cards, counts } = Layout.of(table)
   everyones = table.rules_by_owner[shared]
-  shared_periods = grid.date_cuts(table, everyones).size
+  shared_eras = grid.date_cuts(table, everyones).size
   shapes = i128(amounts) * cards * counts
   var cells = shapes * table.axis(:date).cuts.size, steps = 8 * cells
   for own in table.rules_by_owner[1..] {
-    periods = shared_periods + grid.date_cuts(table, own).size
-    (rules, sides) = (everyones.size + own.size, amounts + periods + cards + counts)
-    cells += shapes * periods + table.axis(:date).cuts.size / 8
-    steps += shapes * periods * (sides + rules / 8) + rules * sides
+    eras = shared_eras + grid.date_cuts(table, own).size
+    (rules, sides) = (everyones.size + own.size, amounts + eras + cards + counts)
+    cells += shapes * eras + table.axis(:date).cuts.size / 8
+    steps += shapes * eras * (sides + rules / 8) + rules * sides
   }
 
   search_steps = i128(payments) * (8 + table.rules.size / 16)
@@ -195,26 +195,26 @@ pub fn Shortlists.new(table: Table) -> Shortlists {
 fn Shortlists.add_merchant(edit self, table: Table, owner: Size, found: Survey) {
   proved require @is_open() and @layout == layout_of(table) and owner < table.rules_by_owner.size
   proved require @has_own_cells(table, owner, 0)
-    and has_cells(found.period_cuts, found.draft.cells, table, owner)
+    and has_cells(found.era_cuts, found.draft.cells, table, owner)
   claim @is_open() and @has_own_cells(table, owner + 1, 0)
 
-  cuts = found.period_cuts[..]
-  for period in 0..cuts.size - 1 {
-    invariant @is_open() and @has_own_cells(table, owner, cuts.get(period) else 0)
+  cuts = found.era_cuts[..]
+  for era in 0..cuts.size - 1 {
+    invariant @is_open() and @has_own_cells(table, owner, cuts.get(era) else 0)
 
-    @start_period(table, owner, Span { first: cuts[period], end: cuts[period + 1] })
-    @add_period(found.draft, cuts.size - 1, period)
+    @start_era(table, owner, Span { first: cuts[era], end: cuts[era + 1] })
+    @add_era(found.draft, cuts.size - 1, era)
   }
 }
 
-// A grid's cells are in order of amount first, but here those of one period go together.
-inline fn Shortlists.add_period(edit self, draft: Draft, periods: Size, period: Size) {
+// A grid's cells are in order of amount first, but here those of one era go together.
+inline fn Shortlists.add_era(edit self, draft: Draft, eras: Size, era: Size) {
   proved require @is_open()
   claim @is_open() and (old @cells).is_prefix_of(@cells)
   claim every each: Kind {
     if @layout.has(each) {
       @cells.get(old @cells.size + @layout.shape_for(each))
-        == draft.cells.get(@layout.index(periods, each.amount, period, each.card, each.count))
+        == draft.cells.get(@layout.index(eras, each.amount, era, each.card, each.count))
     }
   }
 
@@ -227,13 +227,13 @@ inline fn Shortlists.add_period(edit self, draft: Draft, periods: Size, period: 
       if @layout.has(each) and each.amount < amount {
         at = old @cells.size + @layout.shape_for(each)
         old @cells.size <= at < @cells.size
-          and draft.cells.get(@layout.index(periods, each.amount, period, each.card, each.count))
+          and draft.cells.get(@layout.index(eras, each.amount, era, each.card, each.count))
             == @cells[at]
       }
     }
 
     spec before = @cells
-    first = (amount * periods + period) * shapes_per_band
+    first = (amount * eras + era) * shapes_per_band
     for cell in first..first + shapes_per_band {
       invariant every done in 0..cell - first {
         draft.cells.get(first + done) == @cells[before.size + done]
@@ -246,7 +246,7 @@ inline fn Shortlists.add_period(edit self, draft: Draft, periods: Size, period: 
       if @layout.has(each) and each.amount == amount {
         at = old @cells.size + @layout.shape_for(each)
         before.size <= at < @cells.size
-          and draft.cells.get(@layout.index(periods, each.amount, period, each.card, each.count))
+          and draft.cells.get(@layout.index(eras, each.amount, era, each.card, each.count))
             == @cells[at]
       }
     } by {
@@ -256,7 +256,7 @@ inline fn Shortlists.add_period(edit self, draft: Draft, periods: Size, period: 
   }
 }
 
-// Here each of the table's bands of dates is a period.
+// Here each of the table's bands of dates is an era.
 fn Shortlists.add_elsewhere(edit self, table: Table, by_shape: [Draft]) {
   proved require @is_open() and @layout == layout_of(table) and has_other_cells(by_shape, table)
   proved require every each: Kind {
@@ -273,7 +273,7 @@ fn Shortlists.add_elsewhere(edit self, table: Table, by_shape: [Draft]) {
     }
 
     spec before = self
-    @start_period(table, shared, Span { first: date, end: date + 1 })
+    @start_era(table, shared, Span { first: date, end: date + 1 })
     for shape, draft in by_shape {
       invariant @is_open()
         and before.cells.is_prefix_of(@cells)
@@ -305,12 +305,12 @@ fn Shortlists.add_elsewhere(edit self, table: Table, by_shape: [Draft]) {
 // A merchant's own rule applies to the cells of this shape, from one band of dates up to another.
 type Win { shape: u32, rule: u32, first: u16, end: u16 }
 
-type Survey { period_cuts: List<Size>, draft: Draft, wins: List<Win> }
+type Survey { era_cuts: List<Size>, draft: Draft, wins: List<Win> }
 
 // Finds the leads of a merchant's cells, and where its own rules apply.
 fn survey(table: Table, owner: Owner) -> Survey {
   proved require are_possible(table)
-  claim has_cells(result.period_cuts, result.draft.cells, table, owner)
+  claim has_cells(result.era_cuts, result.draft.cells, table, owner)
   claim are_wins(result.wins, table, owner)
 
   kinds = Grid.new(table, owner)
@@ -334,7 +334,7 @@ fn survey(table: Table, owner: Owner) -> Survey {
     }
 
     proof grid.cell_has_its_own_index(kinds, cell)
-    if (cell.period, cell.card, cell.count) == (0, 0, 0) {
+    if (cell.era, cell.card, cell.count) == (0, 0, 0) {
       search.enter_band(table, kinds, cell.amount)
     }
 
@@ -344,8 +344,8 @@ fn survey(table: Table, owner: Owner) -> Survey {
         win = Win {
           shape: u32(kinds.layout.shape(cell.amount, cell.card, cell.count)),
           rule: u32(rule),
-          first: u16(kinds.period_cuts[cell.period]),
-          end: u16(kinds.period_cuts[cell.period + 1]),
+          first: u16(kinds.era_cuts[cell.era]),
+          end: u16(kinds.era_cuts[cell.era + 1]),
         }
 
         proof cell_is_won(kinds, table, owner, cell, win)
@@ -359,7 +359,7 @@ fn survey(table: Table, owner: Owner) -> Survey {
 
   prove every each: Kind {
     if each.merchant + 1 == owner and each.winner(table) < table.rules.size {
-      has_cell(kinds.period_cuts, draft.cells, table, each)
+      has_cell(kinds.era_cuts, draft.cells, table, each)
     }
   } by {
     kind_is_in_its_cell(kinds, table, draft.cells, each)
@@ -374,15 +374,15 @@ fn survey(table: Table, owner: Owner) -> Survey {
   }
 
   draft.leads.shrink_to_fit()
-  Survey { period_cuts: kinds.period_cuts, draft, wins }
+  Survey { era_cuts: kinds.era_cuts, draft, wins }
 }
 
-const first_cell = Cell { amount: 0, period: 0, card: 0, count: 0 }
+const first_cell = Cell { amount: 0, era: 0, card: 0, count: 0 }
 
 // Each cell's local rule.
 fn winners_of(kinds: Grid, table: ProofOnly<Table>, owner: ProofOnly<Owner>) -> List<u32> {
   proved require kinds.is_for(table, owner)
-  claim are_winners(result, kinds, table, owner, kinds.layout.cell_count(kinds.period_count()))
+  claim are_winners(result, kinds, table, owner, kinds.layout.cell_count(kinds.era_count()))
 
   var winners = List<u32>(), cell = first_cell
   for at in 0..kinds.cell_count() {
@@ -435,7 +435,7 @@ fn Search.add_leads(
     kinds,
     table,
     owner,
-    kinds.layout.cell_count(kinds.period_count()),
+    kinds.layout.cell_count(kinds.era_count()),
   )
   proved require are_bids(@bids, table, kinds.rules, cell.amount)
     and here.winner(table) < table.rules.size
@@ -528,7 +528,7 @@ fn best_elsewhere(table: Table, edit surveys: [Survey]) -> List<Draft> {
   proved require are_possible(table) and surveys.size == table.rules_by_owner.size
   proved require every owner, found in surveys { are_wins(found.wins, table, owner) }
   claim every owner, found in surveys {
-    found.period_cuts == (old surveys)[owner].period_cuts
+    found.era_cuts == (old surveys)[owner].era_cuts
       and found.draft.cells == (old surveys)[owner].draft.cells
   }
 

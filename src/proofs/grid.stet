@@ -7,40 +7,33 @@ pub spec fn Layout.is_for(self, table: Table) -> Bool {
     and @counts == table.axis(:installments).cuts.size - 1
 }
 
-pub spec fn Layout.cell_count(self, periods: Int) -> Int { @amounts * periods * @cards * @counts }
+pub spec fn Layout.cell_count(self, eras: Int) -> Int { @amounts * eras * @cards * @counts }
 
-// A cell's position in a grid that has this many periods.
-pub spec fn Layout.index(
-  self,
-  periods: Int,
-  amount: Int,
-  period: Int,
-  card: Int,
-  count: Int,
-) -> Int {
+// A cell's position in a grid that has this many eras.
+pub spec fn Layout.index(self, eras: Int, amount: Int, era: Int, card: Int, count: Int) -> Int {
   opaque
-  ((amount * periods + period) * @cards + card) * @counts + count
+  ((amount * eras + era) * @cards + card) * @counts + count
 }
 
 pub spec fn Grid.index(self, cell: Cell) -> Int {
-  @layout.index(@period_count(), cell.amount, cell.period, cell.card, cell.count)
+  @layout.index(@era_count(), cell.amount, cell.era, cell.card, cell.count)
 }
 
 pub spec fn Grid.has(self, cell: Cell) -> Bool {
   cell.amount < @layout.amounts
-    and cell.period < @period_count()
+    and cell.era < @era_count()
     and cell.card < @layout.cards
     and cell.count < @layout.counts
 }
 
 // Whether a walk through the cells is at this one after `count` steps, or else has ended.
 pub spec fn Grid.is_at(self, cell: Cell, count: Int) -> Bool {
-  @index(cell) == count and (@has(cell) or count == @layout.cell_count(@period_count()))
+  @index(cell) == count and (@has(cell) or count == @layout.cell_count(@era_count()))
 }
 
 pub spec fn Grid.band_count(self, condition: Condition) -> Size {
   match condition {
-    :date => @period_count()
+    :date => @era_count()
     :card => @layout.cards
     :merchant => 0
     :amount => @layout.amounts
@@ -50,7 +43,7 @@ pub spec fn Grid.band_count(self, condition: Condition) -> Size {
 
 pub spec fn Cell.moved(self, condition: Condition, band: Size) -> Cell {
   match condition {
-    :date => Cell { ..self, period: band }
+    :date => Cell { ..self, era: band }
     :card => Cell { ..self, card: band }
     :merchant => self
     :amount => Cell { ..self, amount: band }
@@ -58,9 +51,9 @@ pub spec fn Cell.moved(self, condition: Condition, band: Size) -> Cell {
   }
 }
 
-// The kind that a cell has at the start of its period.
+// The kind that a cell has at the start of its era.
 pub spec fn Grid.kind(self, owner: Int, cell: Cell) -> Kind {
-  date = @period_cuts.get(cell.period) else 0
+  date = @era_cuts.get(cell.era) else 0
   Kind { date, card: cell.card, merchant: owner - 1, amount: cell.amount, count: cell.count }
 }
 
@@ -68,7 +61,7 @@ pub spec fn Grid.fits(self, cell: Cell, local: Int) -> Bool {
   opaque
   0 <= local < 64 * @amounts.word_count
     and has_rule(@amounts.words, @amounts.word_count, cell.amount, local)
-    and has_rule(@periods.words, @periods.word_count, cell.period, local)
+    and has_rule(@eras.words, @eras.word_count, cell.era, local)
     and has_rule(@cards.words, @cards.word_count, cell.card, local)
     and has_rule(@counts.words, @counts.word_count, cell.count, local)
 }
@@ -116,22 +109,22 @@ pub spec fn Grid.is_for(self, table: Table, owner: Int) -> Bool {
 
   claim if result {
     @layout.is_for(table)
-      and is_rising(@period_cuts)
-      and (every cut in @period_cuts { cut < table.axis(:date).cuts.size })
+      and is_rising(@era_cuts)
+      and (every cut in @era_cuts { cut < table.axis(:date).cuts.size })
       and every rule in @rules { rule < table.rules.size }
   }
 
   @layout.is_for(table)
     and are_rules_for(@rules, table, owner)
-    and are_date_cuts(@period_cuts, table, @rules)
+    and are_date_cuts(@era_cuts, table, @rules)
     and @amounts.is_for(@layout.amounts, @rules.map(rule => table.axis(:amount).spans[rule]))
     and @cards.is_for(@layout.cards, @rules.map(rule => table.axis(:card).spans[rule]))
     and @counts.is_for(@layout.counts, @rules.map(rule => table.axis(:installments).spans[rule]))
-    and @periods.word_count == @amounts.word_count
-    and every period in 0..@period_count() {
+    and @eras.word_count == @amounts.word_count
+    and every era in 0..@era_count() {
       every local, rule in @rules {
-        has_rule(@periods.words, @periods.word_count, period, local)
-          == table.axis(:date).spans[rule].has(@period_cuts[period])
+        has_rule(@eras.words, @eras.word_count, era, local)
+          == table.axis(:date).spans[rule].has(@era_cuts[era])
       }
     }
 }
@@ -147,13 +140,13 @@ pub proof fn digits_are_unique(base: Int, high: Int, low: Int, other_high: Int, 
 pub proof fn cell_has_its_own_index(grid: Grid, cell: Cell) {
   require grid.has(cell)
 
-  spec (periods, cards, counts) = (grid.period_count(), grid.layout.cards, grid.layout.counts)
-  spec row = cell.amount * periods + cell.period
-  claim 0 <= grid.index(cell) < grid.layout.cell_count(periods)
+  spec (eras, cards, counts) = (grid.era_count(), grid.layout.cards, grid.layout.counts)
+  spec row = cell.amount * eras + cell.era
+  claim 0 <= grid.index(cell) < grid.layout.cell_count(eras)
   claim every other: Cell {
     if grid.has(other) and grid.index(other) == grid.index(cell) { other == cell }
   } by {
-    other_row = other.amount * periods + other.period
+    other_row = other.amount * eras + other.era
     digits_are_unique(
       counts,
       row * cards + cell.card,
@@ -179,18 +172,17 @@ pub proof fn cell_is_like_its_kind(grid: Grid, table: Table, owner: Int, cell: C
   }
 }
 
-// No rule of the merchant's can tell a date from the start of its period.
-pub proof fn period_is_like_its_start(grid: Grid, table: Table, kind: Kind, period: Int) {
+// No rule of the merchant's can tell a date from the start of its era.
+pub proof fn era_is_like_its_start(grid: Grid, table: Table, kind: Kind, era: Int) {
   require grid.is_for(table, kind.merchant + 1)
-  require 0 <= period < grid.period_count(),
-    grid.period_cuts[period] <= kind.date < grid.period_cuts[period + 1]
+  require 0 <= era < grid.era_count(), grid.era_cuts[era] <= kind.date < grid.era_cuts[era + 1]
 
-  spec start = kind.moved(:date, grid.period_cuts[period])
+  spec start = kind.moved(:date, grid.era_cuts[era])
   claim every rule in 0..table.rules.size { kind.fits(table, rule) == start.fits(table, rule) }
   claim kind.winner(table) == start.winner(table)
 }
 
-pub spec fn period_of(cuts: [Size], date: Int) -> Int {
+pub spec fn era_of(cuts: [Size], date: Int) -> Int {
   opaque
 
   claim -1 <= result < cuts.size
@@ -203,7 +195,7 @@ pub spec fn period_of(cuts: [Size], date: Int) -> Int {
 // A kind that some rule fits is in one of its merchant's cells.
 pub proof fn matched_kind_has_a_cell(grid: Grid, table: Table, kind: Kind) {
   require grid.is_for(table, kind.merchant + 1), kind.winner(table) < table.rules.size
-  claim 0 <= period_of(grid.period_cuts, kind.date) < grid.period_count()
+  claim 0 <= era_of(grid.era_cuts, kind.date) < grid.era_count()
   claim grid.layout.has(kind)
 
   prove grid.rules.has(kind.winner(table))
@@ -234,24 +226,19 @@ pub proof fn line_has_the_steps(
 
   span = table.axis(condition).spans[rule]
   if condition == :date {
-    prove every band in 0..grid.period_count() {
-      grid.kind(owner, cell.moved(:date, band)) == kind.moved(:date, grid.period_cuts[band])
+    prove every band in 0..grid.era_count() {
+      grid.kind(owner, cell.moved(:date, band)) == kind.moved(:date, grid.era_cuts[band])
     }
 
     prove every date in span.first..span.end {
-      period = period_of(grid.period_cuts, date)
+      era = era_of(grid.era_cuts, date)
       if kind.moved(:date, date).winner(table) == rule {
-        0 <= period < grid.period_count()
-          and grid.kind(owner, cell.moved(:date, period)).winner(table) == rule
+        0 <= era < grid.era_count()
+          and grid.kind(owner, cell.moved(:date, era)).winner(table) == rule
       }
     } by {
       matched_kind_has_a_cell(grid, table, kind.moved(:date, date))
-      period_is_like_its_start(
-        grid,
-        table,
-        kind.moved(:date, date),
-        period_of(grid.period_cuts, date),
-      )
+      era_is_like_its_start(grid, table, kind.moved(:date, date), era_of(grid.era_cuts, date))
     }
   } else {
     prove every band in 0..grid.band_count(condition) {
@@ -260,31 +247,31 @@ pub proof fn line_has_the_steps(
   }
 }
 
-pub proof fn period_has_the_same_steps(
+pub proof fn era_has_the_same_steps(
   grid: Grid,
   table: Table,
   kind: Kind,
-  period: Int,
+  era: Int,
   obstacle: Obstacle,
   rule: Int,
 ) {
   require grid.is_for(table, kind.merchant + 1),
     0 <= rule < table.rules.size,
-    0 <= period < grid.period_count()
-  require grid.period_cuts[period] <= kind.date < grid.period_cuts[period + 1]
+    0 <= era < grid.era_count()
+  require grid.era_cuts[era] <= kind.date < grid.era_cuts[era + 1]
 
-  spec start = kind.moved(:date, grid.period_cuts[period])
+  spec start = kind.moved(:date, grid.era_cuts[era])
   claim obstacle == :merchant
     or kind.is_step(table, obstacle, rule) == start.is_step(table, obstacle, rule)
 
-  period_is_like_its_start(grid, table, kind, period)
+  era_is_like_its_start(grid, table, kind, era)
   if obstacle.condition is some(condition) and condition != :merchant {
     span = table.axis(condition).spans[rule]
     prove every band in span.first..span.end {
       kind.moved(condition, band).winner(table) == start.moved(condition, band).winner(table)
     } by {
       if condition != :date {
-        period_is_like_its_start(grid, table, kind.moved(condition, band), period)
+        era_is_like_its_start(grid, table, kind.moved(condition, band), era)
       }
     }
   }

@@ -162,12 +162,12 @@ spec fn layout_of(table: Table) -> Layout {
   }
 }
 
-// Whether a grid with these periods has the kind's leads.
+// Whether a grid with these eras has the kind's leads.
 spec fn has_cell(cuts: [Size], cells: [List<Lead>], table: Table, kind: Kind) -> Bool {
-  (layout, period) = (layout_of(table), grid.period_of(cuts, kind.date))
+  (layout, era) = (layout_of(table), grid.era_of(cuts, kind.date))
   layout.has(kind)
-    and 0 <= period < cuts.size - 1
-    and cells.get(layout.index(cuts.size - 1, kind.amount, period, kind.card, kind.count))
+    and 0 <= era < cuts.size - 1
+    and cells.get(layout.index(cuts.size - 1, kind.amount, era, kind.card, kind.count))
       is some(leads)
     and is_own_cell(table, kind, leads)
 }
@@ -185,27 +185,27 @@ spec fn has_cells(cuts: [Size], cells: [List<Lead>], table: Table, owner: Int) -
 proof fn kind_is_in_its_cell(kinds: Grid, table: Table, cells: [List<Lead>], kind: Kind) {
   require kinds.is_for(table, kind.merchant + 1), kind.winner(table) < table.rules.size
   require every cell: Cell {
-    if kinds.has(cell) and kinds.index(cell) < kinds.layout.cell_count(kinds.period_count()) {
+    if kinds.has(cell) and kinds.index(cell) < kinds.layout.cell_count(kinds.era_count()) {
       cells.get(kinds.index(cell)) is some(leads)
         and is_own_cell(table, kinds.kind(kind.merchant + 1, cell), leads)
     }
   }
 
-  claim has_cell(kinds.period_cuts, cells, table, kind)
+  claim has_cell(kinds.era_cuts, cells, table, kind)
 
   grid.matched_kind_has_a_cell(kinds, table, kind)
-  period = grid.period_of(kinds.period_cuts, kind.date)
-  cell = Cell { amount: kind.amount, period, card: kind.card, count: kind.count }
+  era = grid.era_of(kinds.era_cuts, kind.date)
+  cell = Cell { amount: kind.amount, era, card: kind.card, count: kind.count }
   grid.cell_has_its_own_index(kinds, cell)
-  start = kind.moved(:date, kinds.period_cuts[period])
-  grid.period_is_like_its_start(kinds, table, kind, period)
+  start = kind.moved(:date, kinds.era_cuts[era])
+  grid.era_is_like_its_start(kinds, table, kind, era)
   prove every obstacle: Obstacle {
     every rule in 0..table.rules.size {
       obstacle == :merchant
         or kind.is_step(table, obstacle, rule) == start.is_step(table, obstacle, rule)
     }
   } by {
-    grid.period_has_the_same_steps(kinds, table, kind, period, obstacle, rule)
+    grid.era_has_the_same_steps(kinds, table, kind, era, obstacle, rule)
   }
 
   like_kinds_share_a_cell(table, start, kind, cells[kinds.index(cell)])
@@ -260,8 +260,8 @@ spec fn Win.is_true(self, table: Table) -> Bool {
 spec fn Win.is_for(self, kinds: Grid, cell: Cell, rule: Int) -> Bool {
   @rule == rule
     and @shape == kinds.layout.shape_of(cell.amount, cell.card, cell.count)
-    and kinds.period_cuts.get(cell.period) == Size(@first)
-    and kinds.period_cuts.get(cell.period + 1) == Size(@end)
+    and kinds.era_cuts.get(cell.era) == Size(@first)
+    and kinds.era_cuts.get(cell.era + 1) == Size(@end)
 }
 
 spec fn has_win(wins: [Win], table: Table, kind: Kind, rule: Int) -> Bool {
@@ -290,7 +290,7 @@ proof fn cell_is_won(kinds: Grid, table: Table, owner: Int, cell: Cell, win: Win
     }
   } by {
     there = at_merchant_of(table, each, win.rule)
-    grid.period_is_like_its_start(kinds, table, there, cell.period)
+    grid.era_is_like_its_start(kinds, table, there, cell.era)
   }
 }
 
@@ -299,7 +299,7 @@ proof fn kind_is_won(kinds: Grid, table: Table, wins: [Win], kind: Kind) {
   require every cell: Cell {
     rule = kinds.kind(kind.merchant + 1, cell).winner(table)
     if kinds.has(cell)
-        and kinds.index(cell) < kinds.layout.cell_count(kinds.period_count())
+        and kinds.index(cell) < kinds.layout.cell_count(kinds.era_count())
         and is_owned(table, rule) {
       any win in wins { win.is_for(kinds, cell, rule) }
     }
@@ -308,10 +308,10 @@ proof fn kind_is_won(kinds: Grid, table: Table, wins: [Win], kind: Kind) {
   claim has_win(wins, table, kind, kind.winner(table))
 
   grid.matched_kind_has_a_cell(kinds, table, kind)
-  period = grid.period_of(kinds.period_cuts, kind.date)
-  cell = Cell { amount: kind.amount, period, card: kind.card, count: kind.count }
+  era = grid.era_of(kinds.era_cuts, kind.date)
+  cell = Cell { amount: kind.amount, era, card: kind.card, count: kind.count }
   grid.cell_has_its_own_index(kinds, cell)
-  grid.period_is_like_its_start(kinds, table, kind, period)
+  grid.era_is_like_its_start(kinds, table, kind, era)
 }
 
 spec fn are_by_shape(by_shape: [List<Win>], table: Table) -> Bool {
