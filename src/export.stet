@@ -9,7 +9,7 @@ import ./installments
 import ./labels { Ids, Label }
 import ./mask { Lane, LaneCount }
 import ./money { Centavos }
-import ./output { Cell, Output, end_row, put_amount, put_blank, put_count, small_limit }
+import ./output { OutputCell, Output, end_row, put_amount, put_blank, put_count, small_limit }
 import ./page { RefundRow, Rows }
 import ./pairing { Verdict }
 import ./period { Period }
@@ -201,11 +201,11 @@ fn add_line(rules: [Rule], id: Str, check: FeeCheck, edit out: Output) {
   ])
 }
 
-fn rule_or_blank(rules: [Rule], position: Size?) -> Cell {
+fn rule_or_blank(rules: [Rule], position: Size?) -> OutputCell {
   if position is some(rule) { :label(rules[rule].name) } else { :blank }
 }
 
-fn amount_or_blank(amount: Int?) -> Cell {
+fn amount_or_blank(amount: Int?) -> OutputCell {
   if amount is some(centavos) { :amount(centavos) } else { :blank }
 }
 
@@ -269,9 +269,11 @@ inline fn add_installments(id: Str, payment: Payment, due: Centavos?, sign: Int,
   for index in 0..count {
     amount = sign * amounts.at(index)
     (fee, net) = match fees {
-      some(parts) =>
-        (Cell.amount(sign * parts.at(index)), Cell.amount(amount - sign * parts.at(index)))
-      none => (Cell.blank, Cell.blank)
+      some(parts) => (
+        OutputCell.amount(sign * parts.at(index)),
+        OutputCell.amount(amount - sign * parts.at(index)),
+      )
+      none => (OutputCell.blank, OutputCell.blank)
     }
 
     out.add_row([:label(id), :count(index + 1), :count(count), :amount(amount), fee, net])

@@ -32,7 +32,7 @@ pub fn Layout.shape(self, amount: Size, card: Size, count: Size) -> Size {
   (amount * @cards + card) * @counts + count
 }
 
-pub data Cell { amount: Size, era: Size, card: Size, count: Size }
+pub data GridCell { amount: Size, era: Size, card: Size, count: Size }
 
 pub type Grid {
   pub readonly layout: Layout,
@@ -118,24 +118,24 @@ pub fn Grid.cell_count(self) -> Size {
 }
 
 // The cells are in order of amount, then era, card and count.
-pub inline fn Grid.next(self, cell: Cell) -> Cell {
+pub inline fn Grid.next(self, cell: GridCell) -> GridCell {
   proved require @has(cell)
   claim @is_at(result, @index(cell) + 1)
   claim result.amount == cell.amount or (result.era, result.card, result.count) == (0, 0, 0)
 
-  if cell.count + 1 < @layout.counts { return Cell { ..cell, count: cell.count + 1 } }
-  if cell.card + 1 < @layout.cards { return Cell { ..cell, card: cell.card + 1, count: 0 } }
+  if cell.count + 1 < @layout.counts { return GridCell { ..cell, count: cell.count + 1 } }
+  if cell.card + 1 < @layout.cards { return GridCell { ..cell, card: cell.card + 1, count: 0 } }
   if cell.era + 1 < @era_count() {
-    return Cell { amount: cell.amount, era: cell.era + 1, card: 0, count: 0 }
+    return GridCell { amount: cell.amount, era: cell.era + 1, card: 0, count: 0 }
   }
 
-  Cell { amount: cell.amount + 1, era: 0, card: 0, count: 0 }
+  GridCell { amount: cell.amount + 1, era: 0, card: 0, count: 0 }
 }
 
 // Changing one condition moves a payment along a *line* of cells, which are `stride` apart.
 pub data Line { own_band: Size, size: Size, stride: Size }
 
-pub inline fn Grid.line(self, cell: Cell, condition: Condition) -> Line {
+pub inline fn Grid.line(self, cell: GridCell, condition: Condition) -> Line {
   require condition != :merchant
   claim result.size == @band_count(condition)
   claim every band: Size {
@@ -152,14 +152,14 @@ pub inline fn Grid.line(self, cell: Cell, condition: Condition) -> Line {
 }
 
 // The local rules that fit a cell, in order.
-pub inline fn Grid.fitting(self, cell: Cell) -> Fitting {
+pub inline fn Grid.fitting(self, cell: GridCell) -> Fitting {
   claim every local: Size { result.has(local) == @fits(cell, local) }
 
   Fitting { grid: self, cell }
 }
 
 // `left` has the bits that are still to come from the words before `next_word`.
-pub type Fitting { grid: read Grid, cell: Cell, next_word: Size = 0, left: u64 = 0 }
+pub type Fitting { grid: read Grid, cell: GridCell, next_word: Size = 0, left: u64 = 0 }
   claim @next_word > 0 or @left == 0
 
 pub Fitting is Iterator {
@@ -181,7 +181,7 @@ pub Fitting is Iterator {
   }
 }
 
-inline fn Grid.fitting_word(self, cell: Cell, word: Size) -> u64 {
+inline fn Grid.fitting_word(self, cell: GridCell, word: Size) -> u64 {
   proved require word < @amounts.word_count
   claim every bit in 0..64 { has_bit(result, bit) == @fits(cell, 64 * word + bit) }
 
@@ -192,7 +192,7 @@ inline fn Grid.fitting_word(self, cell: Cell, word: Size) -> u64 {
 }
 
 // The first local rule that fits a cell, or the number of them if none does.
-pub inline fn Grid.winner(self, cell: Cell) -> Size {
+pub inline fn Grid.winner(self, cell: GridCell) -> Size {
   claim (result == @rules.size and every local: Size { not @fits(cell, local) })
     or (@fits(cell, result) and every local in 0..result { not @fits(cell, local) })
 

@@ -9,8 +9,8 @@ fn band(cuts: [Int], value: Int) -> Size? {
   if 0 < end < cuts.size { end - 1 } else { none }
 }
 
-fn cell_of(table: Table, grid: Grid, payment: rules.Payment) -> Cell? {
-  Cell {
+fn cell_of(table: Table, grid: Grid, payment: rules.Payment) -> GridCell? {
+  GridCell {
     amount: try band(table.axis(:amount).cuts, payment.amount),
     era: try band(grid.era_cuts, try band(table.axis(:date).cuts, payment.day)),
     card: try band(table.axis(:card).cuts, payment.card),

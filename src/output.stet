@@ -56,10 +56,10 @@ pub inline fn Output.add_each(
   }
 }
 
-pub type Cell = label([u8]) | amount(Int) | count(installments.Count) | blank
+pub type OutputCell = label([u8]) | amount(Int) | count(installments.Count) | blank
 
 // Adds any row. It takes a few times as long as a usual item's.
-pub fn Output.add_row(edit self, cells: [Cell]) {
+pub fn Output.add_row(edit self, cells: [OutputCell]) {
   if cells.any(cell => cell is :label(text) and not is_simple(text)) {
     return @add_escaped_row(cells)
   }
@@ -79,7 +79,7 @@ pub fn Output.add_row(edit self, cells: [Cell]) {
   @bytes[@size - 1] = '\n'
 }
 
-inline fn put_cell(edit room: [u8], at: Int, cell: Cell) -> Int {
+inline fn put_cell(edit room: [u8], at: Int, cell: OutputCell) -> Int {
   match cell {
     :label(text) => {
       room[at..at + text.size].copy_from(text)
@@ -94,7 +94,7 @@ inline fn put_cell(edit room: [u8], at: Int, cell: Cell) -> Int {
   }
 }
 
-fn Output.add_escaped_row(edit self, cells: [Cell]) {
+fn Output.add_escaped_row(edit self, cells: [OutputCell]) {
   @add(escaped(cells.map(cell => match cell {
     :label(text) => Text(text.utf8() else panic("labels are UTF-8"))
     :amount(centavos) => amount_text(centavos)

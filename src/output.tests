@@ -1,7 +1,7 @@
 import random
 import ./money { Centavos }
 
-fn expect_as_library(cells: [Cell]) {
+fn expect_as_library(cells: [OutputCell]) {
   var quick = Output.new(), plain = Output.new()
   quick.add_row(cells)
   plain.add_escaped_row(cells)

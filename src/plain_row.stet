@@ -4,7 +4,7 @@ import time { DayNumber }
 import ./installments
 import ./money { Centavos }
 import ./page { Column, sale_id_column }
-import ./sheet { BadRow, Cell, Header }
+import ./sheet { BadRow, InputCell, Header }
 
 // `sale_id` is none if the statement doesn't have that column.
 pub data PlainRow { id: Str, card: Str, merchant: Str, numbers: Numbers, sale_id: Str? }
@@ -60,7 +60,7 @@ fn read_sale_id(header: Header, cells: [Text], is_refund: Bool) -> Str? {
   sale_id
 }
 
-fn cell(header: Header, cells: [Text], column: Column) -> Cell {
+fn cell(header: Header, cells: [Text], column: Column) -> InputCell {
   from cells
 
   header.cell(cells, Int(column), column.name)

@@ -3,7 +3,7 @@ import ./money
 import ./names { Names }
 import ./price { Price }
 import ./rules { Condition, Range, Rule, Value }
-import ./sheet { BadFile, BadRow, Cell, Header }
+import ./sheet { BadFile, BadRow, InputCell, Header }
 import ./table { Table }
 
 type Column =
@@ -60,10 +60,10 @@ fn read_header(cells: [Text]) -> Header {
 
 type Row { header: read Header, cells: [Text] }
 
-fn Row.cell(self, column: Column) -> Cell { @header.cell(@cells, Int(column), column.name) }
+fn Row.cell(self, column: Column) -> InputCell { @header.cell(@cells, Int(column), column.name) }
 
 // Returns none for a cell that's left open.
-fn Row.filled(self, column: Column) -> Cell? {
+fn Row.filled(self, column: Column) -> InputCell? {
   cell = @cell(column)
   if cell.text is "" | "*" { none } else { cell }
 }
@@ -72,18 +72,18 @@ fn Row.rule(self, edit cards: Names, edit merchants: Names) -> Rule {
   claim if succeeds { result.is_within_limits() }
 
   name = @cell(:rule).name()
-  fees = @range(:min_fee, :max_fee, Range { low: 0, high: money.max_centavos }, Cell.amount)
+  fees = @range(:min_fee, :max_fee, Range { low: 0, high: money.max_centavos }, InputCell.amount)
   Rule {
     name,
-    dates: @range(:from, :to, Condition.date.open_range(), Cell.day),
+    dates: @range(:from, :to, Condition.date.open_range(), InputCell.day),
     cards: @name_range(:card, edit cards) else Condition.card.open_range(),
     merchants: @name_range(:merchant, edit merchants) else Condition.merchant.open_range(),
-    amounts: @range(:min_amount, :max_amount, Condition.amount.open_range(), Cell.amount),
+    amounts: @range(:min_amount, :max_amount, Condition.amount.open_range(), InputCell.amount),
     installments: @range(
       :min_installments,
       :max_installments,
       Condition.installments.open_range(),
-      Cell.count,
+      InputCell.count,
     ),
     price: Price { rate: @cell(:percent).percent(), minimum: fees.low, cap: fees.high },
   }
@@ -94,7 +94,7 @@ fn Row.range(
   low_column: Column,
   high_column: Column,
   open: Range,
-  parse: fn(Cell) -> Value fails BadRow,
+  parse: fn(InputCell) -> Value fails BadRow,
 ) -> Range {
   low = if @filled(low_column) is some(cell) { parse(cell) } else { open.low }
   high = if @filled(high_column) is some(cell) { parse(cell) } else { open.high }

@@ -96,50 +96,50 @@ pub fn Header.check_width(self, cells: [Text]) {
 }
 
 // `column` is a position among the names that the header was made with.
-pub fn Header.cell(self, cells: [Text], column: Size, name: Str) -> Cell {
+pub fn Header.cell(self, cells: [Text], column: Size, name: Str) -> InputCell {
   from cells, name
 
-  Cell { column: name, text: cells[@positions[column]].trim() }
+  InputCell { column: name, text: cells[@positions[column]].trim() }
 }
 
-pub data Cell { column: Str, text: Str }
+pub data InputCell { column: Str, text: Str }
 
-fn Cell.refusal(self, expected: Str) -> BadRow {
+fn InputCell.refusal(self, expected: Str) -> BadRow {
   BadRow { message: "{@column} is \"{@text}\", which isn't {expected}" }
 }
 
-pub fn Cell.name(self) -> Str {
+pub fn InputCell.name(self) -> Str {
   if @text.is_empty() { fail BadRow { message: "{@column} is empty" } }
   @text
 }
 
-pub fn Cell.day(self) -> time.DayNumber {
+pub fn InputCell.day(self) -> time.DayNumber {
   date = time.Date.parse(@text) else fail @refusal("a date such as 2026-01-31")
   date.day_number()
 }
 
-pub fn Cell.amount(self) -> Centavos {
+pub fn InputCell.amount(self) -> Centavos {
   money.parse_amount(@text)
     else fail @refusal("an amount from 0.00 to 9999999999.99, with up to two decimals")
 }
 
 // Returns the amount without its minus sign.
-pub fn Cell.negative_amount(self) -> Centavos {
+pub fn InputCell.negative_amount(self) -> Centavos {
   if money.parse_signed(@text) is some((amount, true)) and amount > 0 { return amount }
   fail @refusal("an amount from -0.01 to -9999999999.99, with up to two decimals")
 }
 
 // Returns the amount, and whether it has a minus sign.
-pub fn Cell.signed_amount(self) -> (Centavos, Bool) {
+pub fn InputCell.signed_amount(self) -> (Centavos, Bool) {
   money.parse_signed(@text)
     else fail @refusal("an amount from -9999999999.99 to 9999999999.99, with up to two decimals")
 }
 
-pub fn Cell.percent(self) -> Rate {
+pub fn InputCell.percent(self) -> Rate {
   money.parse_percent(@text) else fail @refusal("a number from 0 to 100, with up to four decimals")
 }
 
-pub fn Cell.count(self) -> installments.Count {
+pub fn InputCell.count(self) -> installments.Count {
   installments.parse_count(@text)
     else fail @refusal("a whole number from 1 to {installments.max_count}")
 }

@@ -7,7 +7,7 @@ part proofs/shortlist
 import parallel
 import ./bid { Amounts, Bid }
 import ./cheaper { Obstacle }
-import ./grid { Cell, Grid, Layout }
+import ./grid { GridCell, Grid, Layout }
 import ./kind { Kind }
 import ./money
 import ./plain
@@ -319,14 +319,14 @@ fn survey(table: Table, owner: Owner) -> Survey {
   var search = Search { fitted_at: List.filled(kinds.rules.size + 1, -1) }
   for at in 0..kinds.cell_count() {
     invariant kinds.is_at(cell, at) and draft.cells.size == at and draft.open.is_empty()
-    invariant every done: Cell {
+    invariant every done: GridCell {
       if kinds.has(done) and kinds.index(done) < at {
         draft.cells.get(kinds.index(done)) is some(leads)
           and is_own_cell(table, kinds.kind(owner, done), leads)
       }
     }
 
-    invariant every done: Cell {
+    invariant every done: GridCell {
       rule = kinds.kind(owner, done).winner(table)
       if kinds.has(done) and kinds.index(done) < at and is_owned(table, rule) {
         any win in wins { win.is_for(kinds, done, rule) }
@@ -377,7 +377,7 @@ fn survey(table: Table, owner: Owner) -> Survey {
   Survey { era_cuts: kinds.era_cuts, draft, wins }
 }
 
-const first_cell = Cell { amount: 0, era: 0, card: 0, count: 0 }
+const first_cell = GridCell { amount: 0, era: 0, card: 0, count: 0 }
 
 // Each cell's local rule.
 fn winners_of(kinds: Grid, table: ProofOnly<Table>, owner: ProofOnly<Owner>) -> List<u32> {
@@ -419,7 +419,7 @@ fn Search.add_leads(
   edit self,
   kinds: Grid,
   winners: [u32],
-  cell: Cell,
+  cell: GridCell,
   at: Size,
   edit draft: Draft,
   table: ProofOnly<Table>,

@@ -15,11 +15,11 @@ pub spec fn Layout.index(self, eras: Int, amount: Int, era: Int, card: Int, coun
   ((amount * eras + era) * @cards + card) * @counts + count
 }
 
-pub spec fn Grid.index(self, cell: Cell) -> Int {
+pub spec fn Grid.index(self, cell: GridCell) -> Int {
   @layout.index(@era_count(), cell.amount, cell.era, cell.card, cell.count)
 }
 
-pub spec fn Grid.has(self, cell: Cell) -> Bool {
+pub spec fn Grid.has(self, cell: GridCell) -> Bool {
   cell.amount < @layout.amounts
     and cell.era < @era_count()
     and cell.card < @layout.cards
@@ -27,7 +27,7 @@ pub spec fn Grid.has(self, cell: Cell) -> Bool {
 }
 
 // Whether a walk through the cells is at this one after `count` steps, or else has ended.
-pub spec fn Grid.is_at(self, cell: Cell, count: Int) -> Bool {
+pub spec fn Grid.is_at(self, cell: GridCell, count: Int) -> Bool {
   @index(cell) == count and (@has(cell) or count == @layout.cell_count(@era_count()))
 }
 
@@ -41,23 +41,23 @@ pub spec fn Grid.band_count(self, condition: Condition) -> Size {
   }
 }
 
-pub spec fn Cell.moved(self, condition: Condition, band: Size) -> Cell {
+pub spec fn GridCell.moved(self, condition: Condition, band: Size) -> GridCell {
   match condition {
-    :date => Cell { ..self, era: band }
-    :card => Cell { ..self, card: band }
+    :date => GridCell { ..self, era: band }
+    :card => GridCell { ..self, card: band }
     :merchant => self
-    :amount => Cell { ..self, amount: band }
-    :installments => Cell { ..self, count: band }
+    :amount => GridCell { ..self, amount: band }
+    :installments => GridCell { ..self, count: band }
   }
 }
 
 // The kind that a cell has at the start of its era.
-pub spec fn Grid.kind(self, owner: Int, cell: Cell) -> Kind {
+pub spec fn Grid.kind(self, owner: Int, cell: GridCell) -> Kind {
   date = @era_cuts.get(cell.era) else 0
   Kind { date, card: cell.card, merchant: owner - 1, amount: cell.amount, count: cell.count }
 }
 
-pub spec fn Grid.fits(self, cell: Cell, local: Int) -> Bool {
+pub spec fn Grid.fits(self, cell: GridCell, local: Int) -> Bool {
   opaque
   0 <= local < 64 * @amounts.word_count
     and has_rule(@amounts.words, @amounts.word_count, cell.amount, local)
@@ -137,13 +137,13 @@ pub proof fn digits_are_unique(base: Int, high: Int, low: Int, other_high: Int, 
   claim if high < other_high { high * base + low < other_high * base }
 }
 
-pub proof fn cell_has_its_own_index(grid: Grid, cell: Cell) {
+pub proof fn cell_has_its_own_index(grid: Grid, cell: GridCell) {
   require grid.has(cell)
 
   spec (eras, cards, counts) = (grid.era_count(), grid.layout.cards, grid.layout.counts)
   spec row = cell.amount * eras + cell.era
   claim 0 <= grid.index(cell) < grid.layout.cell_count(eras)
-  claim every other: Cell {
+  claim every other: GridCell {
     if grid.has(other) and grid.index(other) == grid.index(cell) { other == cell }
   } by {
     other_row = other.amount * eras + other.era
@@ -158,7 +158,7 @@ pub proof fn cell_has_its_own_index(grid: Grid, cell: Cell) {
 }
 
 // The rules that fit a cell are those that fit its kind.
-pub proof fn cell_is_like_its_kind(grid: Grid, table: Table, owner: Int, cell: Cell) {
+pub proof fn cell_is_like_its_kind(grid: Grid, table: Table, owner: Int, cell: GridCell) {
   require grid.is_for(table, owner), grid.has(cell)
 
   spec kind = grid.kind(owner, cell)
@@ -210,7 +210,7 @@ pub proof fn line_has_the_steps(
   grid: Grid,
   table: Table,
   owner: Int,
-  cell: Cell,
+  cell: GridCell,
   obstacle: Obstacle,
   condition: Condition,
   rule: Int,

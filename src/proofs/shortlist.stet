@@ -145,7 +145,7 @@ spec fn are_bids(bids: [Bid], table: Table, rules: [Size], band: Int) -> Bool {
 
 // Whether these are the local rules that win the first `count` cells.
 spec fn are_winners(winners: [u32], kinds: Grid, table: Table, owner: Int, count: Int) -> Bool {
-  winners.size == count and every cell: Cell {
+  winners.size == count and every cell: GridCell {
     if kinds.has(cell) and 0 <= kinds.index(cell) < count {
       local = winners[kinds.index(cell)]
       local <= kinds.rules.size
@@ -184,7 +184,7 @@ spec fn has_cells(cuts: [Size], cells: [List<Lead>], table: Table, owner: Int) -
 
 proof fn kind_is_in_its_cell(kinds: Grid, table: Table, cells: [List<Lead>], kind: Kind) {
   require kinds.is_for(table, kind.merchant + 1), kind.winner(table) < table.rules.size
-  require every cell: Cell {
+  require every cell: GridCell {
     if kinds.has(cell) and kinds.index(cell) < kinds.layout.cell_count(kinds.era_count()) {
       cells.get(kinds.index(cell)) is some(leads)
         and is_own_cell(table, kinds.kind(kind.merchant + 1, cell), leads)
@@ -195,7 +195,7 @@ proof fn kind_is_in_its_cell(kinds: Grid, table: Table, cells: [List<Lead>], kin
 
   grid.matched_kind_has_a_cell(kinds, table, kind)
   era = grid.era_of(kinds.era_cuts, kind.date)
-  cell = Cell { amount: kind.amount, era, card: kind.card, count: kind.count }
+  cell = GridCell { amount: kind.amount, era, card: kind.card, count: kind.count }
   grid.cell_has_its_own_index(kinds, cell)
   start = kind.moved(:date, kinds.era_cuts[era])
   grid.era_is_like_its_start(kinds, table, kind, era)
@@ -257,7 +257,7 @@ spec fn Win.is_true(self, table: Table) -> Bool {
   }
 }
 
-spec fn Win.is_for(self, kinds: Grid, cell: Cell, rule: Int) -> Bool {
+spec fn Win.is_for(self, kinds: Grid, cell: GridCell, rule: Int) -> Bool {
   @rule == rule
     and @shape == kinds.layout.shape_of(cell.amount, cell.card, cell.count)
     and kinds.era_cuts.get(cell.era) == Size(@first)
@@ -277,7 +277,7 @@ spec fn are_wins(wins: [Win], table: Table, owner: Int) -> Bool {
   }
 }
 
-proof fn cell_is_won(kinds: Grid, table: Table, owner: Int, cell: Cell, win: Win) {
+proof fn cell_is_won(kinds: Grid, table: Table, owner: Int, cell: GridCell, win: Win) {
   require kinds.is_for(table, owner), kinds.has(cell), is_owned(table, win.rule)
   require win.is_for(kinds, cell, kinds.kind(owner, cell).winner(table))
   claim win.is_true(table)
@@ -296,7 +296,7 @@ proof fn cell_is_won(kinds: Grid, table: Table, owner: Int, cell: Cell, win: Win
 
 proof fn kind_is_won(kinds: Grid, table: Table, wins: [Win], kind: Kind) {
   require kinds.is_for(table, kind.merchant + 1), is_owned(table, kind.winner(table))
-  require every cell: Cell {
+  require every cell: GridCell {
     rule = kinds.kind(kind.merchant + 1, cell).winner(table)
     if kinds.has(cell)
         and kinds.index(cell) < kinds.layout.cell_count(kinds.era_count())
@@ -309,7 +309,7 @@ proof fn kind_is_won(kinds: Grid, table: Table, wins: [Win], kind: Kind) {
 
   grid.matched_kind_has_a_cell(kinds, table, kind)
   era = grid.era_of(kinds.era_cuts, kind.date)
-  cell = Cell { amount: kind.amount, era, card: kind.card, count: kind.count }
+  cell = GridCell { amount: kind.amount, era, card: kind.card, count: kind.count }
   grid.cell_has_its_own_index(kinds, cell)
   grid.era_is_like_its_start(kinds, table, kind, era)
 }
