@@ -1,8 +1,10 @@
-// Finds the cheaper rules that a payment missed by just one thing.
+// Says what a cheaper rate is, and has the slow search that finder.stet falls back on when there
+// are no shortlists. The code calls a cheaper rate a *near miss*, since the payment missed that
+// rule by just one thing.
 //
 // It isn't enough that a rule fails only one condition, since an earlier rule might still take the
-// payment once that condition was met. So this repeats the search with every value that the
-// condition could have had.
+// payment once that condition was met. So this search goes through the whole table with every value
+// that the condition could have had.
 part proofs/cheaper
 
 import ./compared_batch { ComparedBatch }

@@ -20,10 +20,11 @@ import ./rules { Payment, Rule }
 import ./shortlist { Catalog }
 import ./statement { Cursor, Statement }
 
+// Each has the name of its command.
 pub table Format | header: Str {
   lines          | "id,status,rule,amount,charged,due,difference,cause,rule_used"
-  schedule       | "id,installment,of,amount,fee,net"
-  near_misses    | "id,obstacle,rule,due,cheaper_rule,cheaper_fee,saving"
+  installments   | "id,installment,of,amount,fee,net"
+  cheaper        | "id,obstacle,rule,due,cheaper_rule,cheaper_fee,saving"
 }
 
 // The verdict on each refund in file order, and how many refunds come before each page.
@@ -48,7 +49,7 @@ fn Pending.each_in(edit self, period: Period, refunds: [RefundRow], visit: fn(Re
 
 // Checks every row, and works out what the format says about refunds.
 pub fn prepare(format: Format, statement: Statement, contract: Contract) -> Verdicts {
-  if format is :near_misses {
+  if format is :cheaper {
     statement.check(contract)
     return Verdicts {}
   }
@@ -70,7 +71,7 @@ pub fn print(
   period: Period,
   verdicts: Verdicts,
 ) {
-  catalog = if format is :near_misses {
+  catalog = if format is :cheaper {
     shortlist.for_statement(contract.table, statement.rough_payment_count())
   } else {
     Catalog.new(contract.table)
@@ -97,8 +98,8 @@ type Matched { audit: read Audit, rows: Rows, ids: read Ids, names: [Label] }
 fn Worker.write_page(edit self, page: Size, job: Job, edit out: Output) {
   match job.format {
     :lines => @write_rows(page, job, edit out, add_lines, add_refund_line)
-    :schedule => @write_rows(page, job, edit out, add_schedules, add_refund_schedule)
-    :near_misses => @write_near_misses(page, job, edit out)
+    :installments => @write_rows(page, job, edit out, add_installments, add_refund_split)
+    :cheaper => @write_near_misses(page, job, edit out)
   }
 }
 
@@ -213,7 +214,7 @@ fn amount_or_blank(amount: Int?) -> OutputCell {
 const installment_bytes = 100
 
 // A row for each installment, with its part of the payment and of the fee that's due.
-simd fn add_schedules(matched: Matched, first: LaneCount, end: LaneCount, edit out: Output) {
+simd fn add_installments(matched: Matched, first: LaneCount, end: LaneCount, edit out: Output) {
   Matched { audit, rows, ids, .. } = matched
   batch = rows.batch()
   matcher = audit.matcher
@@ -242,27 +243,21 @@ simd fn add_schedules(matched: Matched, first: LaneCount, end: LaneCount, edit o
 
       size
     },
-    (lane, edit rest) => add_schedule(audit, rows, lane, edit rest),
+    (lane, edit rest) => add_payment_split(audit, rows, lane, edit rest),
   )
 }
 
-fn add_schedule(audit: Audit, rows: Rows, lane: Lane, edit out: Output) {
-  add_installments(
-    rows.id(lane),
-    rows.batch().payment(lane),
-    audit.matcher.due(lane)?.fee,
-    1,
-    edit out,
-  )
+fn add_payment_split(audit: Audit, rows: Rows, lane: Lane, edit out: Output) {
+  add_split(rows.id(lane), rows.batch().payment(lane), audit.matcher.due(lane)?.fee, 1, edit out)
 }
 
-fn add_refund_schedule(_matched: Matched, refund: Refund, verdict: Verdict, edit out: Output) {
+fn add_refund_split(_matched: Matched, refund: Refund, verdict: Verdict, edit out: Output) {
   due = if verdict.outcome is :checked(share) { some(share.of_due) } else { none }
-  add_installments(refund.id, refund.as_sale, due, -1, edit out)
+  add_split(refund.id, refund.as_sale, due, -1, edit out)
 }
 
 // A refund is split as a payment is, and has -1 as its `sign`.
-inline fn add_installments(id: Str, payment: Payment, due: Centavos?, sign: Int, edit out: Output) {
+inline fn add_split(id: Str, payment: Payment, due: Centavos?, sign: Int, edit out: Output) {
   count = payment.installments
   amounts = installments.divide(payment.amount, count)
   fees = due.map(fee => installments.divide(fee, count))

@@ -79,7 +79,7 @@ fn model_line(table: Table, id: Text, sale: Payment) -> List<List<Text>> {
   ]
 }
 
-fn model_schedule(table: Table, id: Text, sale: Payment) -> List<List<Text>> {
+fn model_installments(table: Table, id: Text, sale: Payment) -> List<List<Text>> {
   count = sale.installments
   amounts = installments.split(sale.amount, count)
   fees = plain.search(table.rules, sale).map(due => installments.split(due.fee, count))
@@ -142,10 +142,12 @@ test "each command prints what the model does" with scenarios {
     () => {
       expect run_command("lines r p")
         == printed(:lines, sales.flat_map(((id, sale)) => model_line(table, id, sale)))
-      expect run_command("installments r p")
-        == printed(:schedule, sales.flat_map(((id, sale)) => model_schedule(table, id, sale)))
+      expect run_command("installments r p") == printed(
+        :installments,
+        sales.flat_map(((id, sale)) => model_installments(table, id, sale)),
+      )
       expect run_command("cheaper r p")
-        == printed(:near_misses, sales.flat_map(((id, sale)) => model_near_misses(table, id, sale)))
+        == printed(:cheaper, sales.flat_map(((id, sale)) => model_near_misses(table, id, sale)))
     },
   )
 }

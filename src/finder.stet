@@ -1,4 +1,5 @@
-// Finds the cheaper rates of a batch's payments, by pricing the rules on their shortlists.
+// Finds the cheaper rates of a batch's payments, by pricing the rules on their shortlists. If
+// the table has none, it falls back on the whole-table search in cheaper.stet.
 part proofs/finder
 
 import ./batch { Batch }

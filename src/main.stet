@@ -102,8 +102,8 @@ fn run(command: Command, period: Period) -> u8 {
   match command {
     :report(rules, payments, options) => print_report(rules, payments, period, options.top)
     :lines(rules, payments) => print_csv(rules, payments, period, :lines)
-    :installments(rules, payments) => print_csv(rules, payments, period, :schedule)
-    :cheaper(rules, payments) => print_csv(rules, payments, period, :near_misses)
+    :installments(rules, payments) => print_csv(rules, payments, period, :installments)
+    :cheaper(rules, payments) => print_csv(rules, payments, period, :cheaper)
   }
 }
 
