@@ -8,10 +8,11 @@ import ./main as program
 import ./money { amount_text }
 import ./plain
 import ./rules { Payment }
+import ./samples { rules_header }
 import ./table { Table }
 
 const rule_text = """
-  rule,from,to,card,merchant,min_amount,max_amount,min_installments,max_installments,percent,min_fee,max_fee
+  {rules_header}
   =formula,,,debit,acme,,,,,0.5,,
   São João à vista,,,credit,acme,,,1,1,1.5,,
   a-name-that-is-longer-than-32-bytes,,,debit,,,,,,1,0.10,15.00

@@ -1,10 +1,8 @@
 // These tests run the real main on a simulated machine.
 import server/scenarios { CommandResult, run_command, write_file }
+import ./samples { example_payments, example_rules, payments_header, rules_header }
 
-const example_rules: Str = embed "../example/rules.csv"
-const example_payments: Str = embed "../example/payments.csv"
 const example_report: Str = embed "../example/report.txt"
-const payments_header = "id,date,card,merchant,amount,installments,fee\n"
 
 fn with_example(scene: fn()) {
   files = [("rules.csv", example_rules.bytes), ("payments.csv", example_payments.bytes)]
@@ -27,11 +25,11 @@ test "the report exits with 0 only if every fee is right and every payment is ma
       ("debit", "0.99", 1),
       ("gift", "0", 1),
     ] {
-      write_file("one.csv", "{payments_header}a,2026-01-05,{card},x,80.00,1,{fee}\n")
+      write_file("one.csv", "{payments_header}\na,2026-01-05,{card},x,80.00,1,{fee}\n")
       expect run_command("report rules.csv one.csv").exit_code == code
     }
 
-    write_file("none.csv", payments_header)
+    write_file("none.csv", "{payments_header}\n")
     empty = run_command("report rules.csv none.csv")
     expect empty.exit_code == 0 and empty.stdout.ends_with("UNMATCHED PAYMENTS\n  None.\n")
   })
@@ -48,7 +46,7 @@ test "--top never hides a total or an unmatched payment" with scenarios {
 
 test "a name can't send control codes to the terminal" with scenarios {
   with_example(() => {
-    write_file("odd.csv", "{payments_header}\"a\tb\u{1b}[2J\",2026-01-05,gift,x,1,1,0\n")
+    write_file("odd.csv", "{payments_header}\n\"a\tb\u{1b}[2J\",2026-01-05,gift,x,1,1,0\n")
     expect run_command("report rules.csv odd.csv").stdout.contains("a\u{fffd}b\u{fffd}[2J")
   })
 }
@@ -56,8 +54,8 @@ test "a name can't send control codes to the terminal" with scenarios {
 // Each payment under "ONE STEP FROM A CHEAPER RATE", as its id and the columns from its cheaper
 // rule on. The files' headers are added here.
 fn advice(rule_rows: [Str], payment_rows: [Str]) -> List<Text> {
-  write_file("rules.csv", "{example_rules.lines()[0]}\n{rule_rows.join("\n")}\n")
-  write_file("payments.csv", "{payments_header}{payment_rows.join("\n")}\n")
+  write_file("rules.csv", "{rules_header}\n{rule_rows.join("\n")}\n")
+  write_file("payments.csv", "{payments_header}\n{payment_rows.join("\n")}\n")
   report = run_command("report rules.csv payments.csv")
   expect report.exit_code == 0
   rows =
@@ -149,7 +147,7 @@ test "lines gives each payment's rule and fee" with scenarios {
 test "installments add up to the payment, and their fees to the fee that's due" with scenarios {
   with_example(() => {
     rows = "a,2026-01-09,credit,x,100.00,3,9.99\nb,2026-01-09,prepaid,x,0.03,2,0\n"
-    write_file("split.csv", "{payments_header}{rows}c,2026-01-09,debit,x,0.04,1,0.10\n")
+    write_file("split.csv", "{payments_header}\n{rows}c,2026-01-09,debit,x,0.04,1,0.10\n")
     expect run_command("installments rules.csv split.csv") == CommandResult {
       stdout: """
         id,installment,of,amount,fee,net
@@ -168,7 +166,7 @@ test "installments add up to the payment, and their fees to the fee that's due" 
 test "cheaper gives a row for each obstacle" with scenarios {
   with_example(() => {
     rows = "a,2026-01-07,credit,x,999.90,1,0\nb,2026-01-07,debit,padaria-sol,100.00,1,0\n"
-    write_file("near.csv", "{payments_header}{rows}c,2026-01-07,prepaid,x,100.00,1,0\n")
+    write_file("near.csv", "{payments_header}\n{rows}c,2026-01-07,prepaid,x,100.00,1,0\n")
     expect run_command("cheaper rules.csv near.csv") == CommandResult {
       stdout: """
         id,obstacle,rule,due,cheaper_rule,cheaper_fee,saving
@@ -185,7 +183,7 @@ test "cheaper gives a row for each obstacle" with scenarios {
 
 test "an id can't run as a formula" with scenarios {
   with_example(() => {
-    write_file("odd.csv", "{payments_header}=1+1,2026-01-05,debit,a,80.00,1,1.00\n")
+    write_file("odd.csv", "{payments_header}\n=1+1,2026-01-05,debit,a,80.00,1,1.00\n")
     expect run_command("lines rules.csv odd.csv").stdout.contains("'=1+1")
   })
 }
@@ -206,10 +204,7 @@ test "bad input prints nothing but the reason, and exits with 2" with scenarios 
   })
 }
 
-const rules_header = "rule,from,to,card,merchant,min_amount,max_amount,"
-  + "min_installments,max_installments,percent,min_fee,max_fee"
-
-const noted_payments_header = "id,date,card,merchant,amount,installments,fee,note"
+const noted_payments_header = "{payments_header},note"
 const one_rule = "{rules_header}\nall,,,,,,,,,2,,\n"
 
 fn run_on(command: Str, rules: Str, payments: Str) -> CommandResult {
@@ -247,7 +242,7 @@ test "two ditto marks can't hide a rule" with scenarios {
     other,,,,,,,,,3,,,
 
     """
-  payments = "{payments_header}p1,2026-01-05,credit,loja,100.00,1,3.00\n"
+  payments = "{payments_header}\np1,2026-01-05,credit,loja,100.00,1,3.00\n"
   with_example(() => expect_line_break_refused(rules, payments, "rules.csv, line 3"))
 }
 
@@ -255,11 +250,7 @@ test "a CRLF or a CR in a cell is refused, with the line on which its row begins
   with_example(() => {
     rows = "p1,2026-01-05,credit,loja,100.00,2,2.00\r\n\r\n"
       + "p2,2026-01-05,credit,\"loja\r\nazul\",100.00,2,2.00\r\n"
-    expect_line_break_refused(
-      one_rule,
-      "{payments_header.trim()}\r\n{rows}",
-      "payments.csv, line 4",
-    )
+    expect_line_break_refused(one_rule, "{payments_header}\r\n{rows}", "payments.csv, line 4")
     expect_line_break_refused(
       one_rule,
       "{noted_payments_header}\np1,2026-01-05,debit,loja,100.00,1,2.00,\"a\rb\"\n",
@@ -299,7 +290,7 @@ test "a wide id pushes only its own row to the right" with scenarios {
   wide = "x".repeat(65)
   rules = "{rules_header}\ndebit,,,debit,,,,,,1,,\n"
   payments = """
-    {payments_header.trim()}
+    {payments_header}
     p1,2026-01-05,prepaid,loja,35.00,1,0.70
     {wide},2026-01-06,prepaid,loja,5.00,1,0.10
     p333,2026-01-07,credit,padaria-sol,1200.00,12,36.00
@@ -342,7 +333,7 @@ test "a cell's width is in terminal columns, and 64 still sets its column's" wit
   (widest, wide) = ("é".repeat(64), "x".repeat(65))
   rules = "{rules_header}\ndebit,,,debit,,,,,,1,,\n"
   payments = """
-    {payments_header.trim()}
+    {payments_header}
     {widest},2026-01-05,prepaid,loja,35.00,1,0.70
     {wide},2026-01-06,prepaid,loja,5.00,1,0.10
     p3,2026-01-07,credit,loja,20.00,2,0.60
@@ -393,7 +384,7 @@ test "a wide name is left out of the widths in every table" with scenarios {
 
     """
   payments = """
-    {payments_header.trim()}
+    {payments_header}
     p1,2026-01-05,debit,{coop},100.00,1,1.70
     p2,2026-01-06,debit,loja,1000.00,1,20.30
 
@@ -444,7 +435,7 @@ const refund_rules = """
 
 // Runs a command on these rows, under a header that ends with refund_of.
 fn expect_with_refunds(command: Str, rows: Str, expected: CommandResult) {
-  payments = "{payments_header.trim()},refund_of\n{rows}\n"
+  payments = "{payments_header},refund_of\n{rows}\n"
   with_example(() => expect run_on(command, refund_rules, payments) == expected)
 }
 
@@ -480,7 +471,7 @@ test "a misspelled refund_of has the statement refused, even with no refund" wit
   stderr = "cardfees: payments.csv, line 1: the column \"{column}\" has to be spelled refund_of\n"
   with_example(
     () => for command in ["report", "lines", "installments", "cheaper"] {
-      expect run_on(command, one_rule, "{payments_header.trim()},{column}\n{rows}")
+      expect run_on(command, one_rule, "{payments_header},{column}\n{rows}")
         == CommandResult { exit_code: 2, stderr }
     }
   )
@@ -866,13 +857,13 @@ test "a correct refund leaves the report clean, and no rule applies to it" with 
 
     """
   with_example(
-    () => expect run_on("report", rules, payments_header + rows) == CommandResult { stdout }
+    () => expect run_on("report", rules, "{payments_header}\n{rows}") == CommandResult { stdout }
   )
 }
 
 // The report on these rows, when the one rule takes the whole of a sale as its fee.
 fn report_on(rows: [Str]) -> CommandResult {
-  run_on("report", "{rules_header}\nall,,,,,,,,,100,,\n", "{payments_header}{rows.join("\n")}\n")
+  run_on("report", "{rules_header}\nall,,,,,,,,,100,,\n", "{payments_header}\n{rows.join("\n")}\n")
 }
 
 test "a wrong or unchecked refund alone makes the exit code 1" with scenarios {
@@ -1248,7 +1239,7 @@ test "the least and the largest amounts are split, whatever the columns' order" 
 }
 
 test "a rule table is refused for an unknown column or a repeated name" with scenarios {
-  payments = "{payments_header}p1,2026-01-05,credit,loja,100.00,1,2.00\n"
+  payments = "{payments_header}\np1,2026-01-05,credit,loja,100.00,1,2.00\n"
   with_example(() => {
     expect run_on("report", "{rules_header},weekday\nall,,,,,,,,,2,,,monday\n", payments)
       == CommandResult {

@@ -1,8 +1,9 @@
 import random { Rng }
 import ./ledger { Share }
+import ./samples { rules_header }
 
 const rule_text = """
-  rule,from,to,card,merchant,min_amount,max_amount,min_installments,max_installments,percent,min_fee,max_fee
+  {rules_header}
   promo,2026-01-01,2026-01-31,credit,,,,,,2,,
   credit,2026-02-01,,credit,,,,,,3,0.50,
   deal,,,debit,bar,,,,,1,,

@@ -1,9 +1,10 @@
 // These tests run the real main with --from and --to.
 import server/scenarios { CommandResult, run_command }
 import ./main as program
+import ./samples { rules_header }
 
 const rule_text = """
-  rule,from,to,card,merchant,min_amount,max_amount,min_installments,max_installments,percent,min_fee,max_fee
+  {rules_header}
   january,2026-01-01,2026-01-31,credit,,,,,,1.5,,
   debit,,,debit,,,,,,1,0.10,15.00
   credit,,,credit,,,,,,3,,

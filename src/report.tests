@@ -4,10 +4,8 @@ import ./names { Names }
 import ./plain
 import ./rule_file
 import ./rules { Payment }
-import ./samples
+import ./samples { example_rules }
 import ./table { Table }
-
-const example_rules: Str = embed "../example/rules.csv"
 
 test "a run's open end is left out of what it needs" {
   contract = rule_file.read(example_rules)

@@ -1,8 +1,7 @@
 import random
 import ./samples
 
-const header = "rule,from,to,card,merchant,min_amount,max_amount,"
-  + "min_installments,max_installments,percent,min_fee,max_fee"
+const header = samples.rules_header
 
 fn refusal(text: [u8]) -> Text {
   _ = read(text) catch e { return "{e.line}: {e.message}" }

@@ -1,10 +1,18 @@
 // Rules and payments from a small world, where limits meet and rules overlap all the time, and
-// notes for their rows.
+// the headers and notes for writing them as files.
 import csv
 import random { Rng }
 import ./money
 import ./price { Price }
 import ./rules { Condition, Payment, Range, Rule }
+
+pub const rules_header = "rule,from,to,card,merchant,min_amount,max_amount,"
+  + "min_installments,max_installments,percent,min_fee,max_fee"
+
+pub const payments_header = "id,date,card,merchant,amount,installments,fee"
+
+pub const example_rules: Str = embed "../example/rules.csv"
+pub const example_payments: Str = embed "../example/payments.csv"
 
 // Every value of a sample payment, and every limit of a sample rule, is one of these. Amounts start
 // at 10.00, so that different percentages give different fees.

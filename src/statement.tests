@@ -11,11 +11,11 @@ import ./rules { Payment }
 import ./samples
 import ./summary { Summary }
 
-const header = "id,date,card,merchant,amount,installments,fee"
+const header = samples.payments_header
 
 fn contract() -> Contract {
   rule_file.read("""
-    rule,from,to,card,merchant,min_amount,max_amount,min_installments,max_installments,percent,min_fee,max_fee
+    {samples.rules_header}
     a,,,debit,,,,,,1,,
     b,,,credit,acme,,,,,2,,
     """)

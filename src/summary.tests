@@ -1,10 +1,8 @@
 import time { Date }
 import ./causes { Cause }
 import ./rule_file
+import ./samples { example_payments, example_rules }
 import ./statement
-
-const example_rules: Str = embed "../example/rules.csv"
-const example_payments: Str = embed "../example/payments.csv"
 
 fn example_summary(page_bytes: Size) -> Summary {
   payments = statement.of_bytes(copy example_payments.bytes, page_bytes)
