@@ -1,10 +1,10 @@
 // Compares the CSV commands with a model that gives every row to the CSV library.
 import csv
 import random { Rng }
-import server/scenarios { CommandResult, run_command }
+import server/scenarios { CommandResult }
 import ./causes
+import ./commands/helpers { run_on }
 import ./findings
-import ./main as program
 import ./money { amount_text }
 import ./plain
 import ./rules { Payment }
@@ -136,19 +136,10 @@ test "each command prints what the model does" with scenarios {
   var rng = random.new(1)
   sales = List.filled_by(600, _ => any_sale(edit rng, table, ids))
   text = statement_text(sales)
-  scenarios.run(
-    program.main,
-    autostart: false,
-    files: [("r", rule_text.bytes), ("p", text.bytes)],
-    () => {
-      expect run_command("lines r p")
-        == printed(:lines, sales.flat_map(((id, sale)) => model_line(table, id, sale)))
-      expect run_command("installments r p") == printed(
-        :installments,
-        sales.flat_map(((id, sale)) => model_installments(table, id, sale)),
-      )
-      expect run_command("cheaper r p")
-        == printed(:cheaper, sales.flat_map(((id, sale)) => model_near_misses(table, id, sale)))
-    },
-  )
+  expect run_on("lines", rule_text, text)
+    == printed(:lines, sales.flat_map(((id, sale)) => model_line(table, id, sale)))
+  expect run_on("installments", rule_text, text)
+    == printed(:installments, sales.flat_map(((id, sale)) => model_installments(table, id, sale)))
+  expect run_on("cheaper", rule_text, text)
+    == printed(:cheaper, sales.flat_map(((id, sale)) => model_near_misses(table, id, sale)))
 }

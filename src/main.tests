@@ -1,62 +1,49 @@
 // These tests run the real main on a simulated machine.
-import server/scenarios { CommandResult, run_command, write_file }
+import server/scenarios { CommandResult }
+import ./commands/helpers {
+  all_commands, payments_file, refusal, rules_file, run_on, run_with_files,
+}
 import ./samples { example_payments, example_rules, payments_header, rules_header }
 
 const example_report: Str = embed "../example/report.txt"
 
-fn with_example(scene: fn()) {
-  files = [("rules.csv", example_rules.bytes), ("payments.csv", example_payments.bytes)]
-  scenarios.run(main, autostart: false, files: files, scene)
-}
-
 test "the example's report" with scenarios {
-  with_example(() => {
-    expect run_command("report rules.csv payments.csv --top 2")
-      == CommandResult { exit_code: 1, stdout: example_report }
-  })
+  expect run_on("report", example_rules, example_payments, "--top 2")
+    == CommandResult { exit_code: 1, stdout: example_report }
 }
 
 test "the report exits with 0 only if every fee is right and every payment is matched"
     with scenarios {
-  with_example(() => {
-    for (card, fee, code) in [
-      ("debit", "1.00", 0),
-      ("debit", "1.01", 1),
-      ("debit", "0.99", 1),
-      ("gift", "0", 1),
-    ] {
-      write_file("one.csv", "{payments_header}\na,2026-01-05,{card},x,80.00,1,{fee}\n")
-      expect run_command("report rules.csv one.csv").exit_code == code
-    }
+  for (card, fee, code) in [
+    ("debit", "1.00", 0),
+    ("debit", "1.01", 1),
+    ("debit", "0.99", 1),
+    ("gift", "0", 1),
+  ] {
+    payments = payments_file(["a,2026-01-05,{card},x,80.00,1,{fee}"])
+    expect run_on("report", example_rules, payments).exit_code == code
+  }
 
-    write_file("none.csv", "{payments_header}\n")
-    empty = run_command("report rules.csv none.csv")
-    expect empty.exit_code == 0 and empty.stdout.ends_with("UNMATCHED PAYMENTS\n  None.\n")
-  })
+  empty = run_on("report", example_rules, "{payments_header}\n")
+  expect empty.exit_code == 0 and empty.stdout.ends_with("UNMATCHED PAYMENTS\n  None.\n")
 }
 
 test "--top never hides a total or an unmatched payment" with scenarios {
-  with_example(() => {
-    text = run_command("report rules.csv payments.csv --top 0").stdout
-    expect text.contains("The cap wasn't applied: 1 payment, 15.00 too much\n\n")
-    expect text.contains("p10") and not text.contains("p03")
-    expect run_command("report rules.csv payments.csv --top -1").exit_code == 2
-  })
+  text = run_on("report", example_rules, example_payments, "--top 0").stdout
+  expect text.contains("The cap wasn't applied: 1 payment, 15.00 too much\n\n")
+  expect text.contains("p10") and not text.contains("p03")
+  expect run_on("report", example_rules, example_payments, "--top -1").exit_code == 2
 }
 
 test "a name can't send control codes to the terminal" with scenarios {
-  with_example(() => {
-    write_file("odd.csv", "{payments_header}\n\"a\tb\u{1b}[2J\",2026-01-05,gift,x,1,1,0\n")
-    expect run_command("report rules.csv odd.csv").stdout.contains("a\u{fffd}b\u{fffd}[2J")
-  })
+  payments = payments_file(["\"a\tb\u{1b}[2J\",2026-01-05,gift,x,1,1,0"])
+  expect run_on("report", example_rules, payments).stdout.contains("a\u{fffd}b\u{fffd}[2J")
 }
 
 // Each payment under "ONE STEP FROM A CHEAPER RATE", as its id and the columns from its cheaper
-// rule on. The files' headers are added here.
+// rule on.
 fn advice(rule_rows: [Str], payment_rows: [Str]) -> List<Text> {
-  write_file("rules.csv", "{rules_header}\n{rule_rows.join("\n")}\n")
-  write_file("payments.csv", "{payments_header}\n{payment_rows.join("\n")}\n")
-  report = run_command("report rules.csv payments.csv")
+  report = run_on("report", rules_file(rule_rows), payments_file(payment_rows))
   expect report.exit_code == 0
   rows =
     report.stdout.lines().filter(line => line.starts_with("    ")).map(row => row.words().list())
@@ -64,160 +51,132 @@ fn advice(rule_rows: [Str], payment_rows: [Str]) -> List<Text> {
 }
 
 test "it needs leaves out the installments that an earlier rule takes" with scenarios {
-  with_example(() => {
-    sale = "a,2026-02-03,credit,loja,100.00,1,3.00"
-    expect advice(["mid,,,,,,,2,4,5,,", "wide,,,,,,,2,12,1,,", "one,,,,,,,1,1,3,,"], [sale])
-      == ["a: wide 1.00 2.00 5 to 12"]
+  sale = "a,2026-02-03,credit,loja,100.00,1,3.00"
+  expect advice(["mid,,,,,,,2,4,5,,", "wide,,,,,,,2,12,1,,", "one,,,,,,,1,1,3,,"], [sale])
+    == ["a: wide 1.00 2.00 5 to 12"]
 
-    (low, standard) = ("low,,,,,,,2,12,1,,", "standard,,,,,,,,,3,,")
-    expect advice(["first,,,,,,,2,3,5,,", "second,,,,,,,5,8,5,,", low, standard], [sale])
-      == ["a: low 1.00 2.00 4"]
+  (low, standard) = ("low,,,,,,,2,12,1,,", "standard,,,,,,,,,3,,")
+  expect advice(["first,,,,,,,2,3,5,,", "second,,,,,,,5,8,5,,", low, standard], [sale])
+    == ["a: low 1.00 2.00 4"]
 
-    // A rule for another card type takes nothing, and nor does one that's further down.
-    expect advice(["debit,,,debit,,,,4,5,5,,", low, "later,,,,,,,7,8,5,,", standard], [sale])
-      == ["a: low 1.00 2.00 2 to 12"]
-  })
+  // A rule for another card type takes nothing, and nor does one that's further down.
+  expect advice(["debit,,,debit,,,,4,5,5,,", low, "later,,,,,,,7,8,5,,", standard], [sale])
+    == ["a: low 1.00 2.00 2 to 12"]
 }
 
 test "it needs gives each payment the run that's nearest to it" with scenarios {
-  with_example(() => {
-    expect advice(
-      ["special,,,,,,,5,6,5,,", "low,,,,,,,3,9,1,,", "standard,,,,,,,,,3,,"],
-      ["a,2026-02-03,credit,loja,200.00,1,6.00", "b,2026-02-03,credit,loja,100.00,12,3.00"],
-    ) == ["a: low 2.00 4.00 3 to 4", "b: low 1.00 2.00 7 to 9"]
-  })
+  expect advice(
+    ["special,,,,,,,5,6,5,,", "low,,,,,,,3,9,1,,", "standard,,,,,,,,,3,,"],
+    ["a,2026-02-03,credit,loja,200.00,1,6.00", "b,2026-02-03,credit,loja,100.00,12,3.00"],
+  ) == ["a: low 2.00 4.00 3 to 4", "b: low 1.00 2.00 7 to 9"]
 }
 
 test "it needs leaves out the days of a merchant's own deal, for that merchant alone"
     with scenarios {
-  with_example(() => {
-    expect advice(
-      [
-        "deal,2026-02-10,2026-08-08,debit,moveis,,,,,0.90,,",
-        "q1,2026-01-01,2026-03-31,debit,,,,,,1.20,,15.00",
-        "q2,2026-04-01,2026-06-30,debit,,,,,,1.25,,20.00",
-      ],
-      ["a,2026-05-17,debit,moveis,3000.00,1,27.00", "b,2026-05-17,debit,padaria,3000.00,1,20.00"],
-    )
-      == [
-        "a: q1 15.00 12.00 2026-01-01 to 2026-02-09",
-        "b: q1 15.00 5.00 2026-01-01 to 2026-03-31",
-        "a: q2 20.00 7.00",
-      ]
-  })
+  expect advice(
+    [
+      "deal,2026-02-10,2026-08-08,debit,moveis,,,,,0.90,,",
+      "q1,2026-01-01,2026-03-31,debit,,,,,,1.20,,15.00",
+      "q2,2026-04-01,2026-06-30,debit,,,,,,1.25,,20.00",
+    ],
+    ["a,2026-05-17,debit,moveis,3000.00,1,27.00", "b,2026-05-17,debit,padaria,3000.00,1,20.00"],
+  )
+    == [
+      "a: q1 15.00 12.00 2026-01-01 to 2026-02-09",
+      "b: q1 15.00 5.00 2026-01-01 to 2026-03-31",
+      "a: q2 20.00 7.00",
+    ]
 }
 
 test "it needs leaves out the amounts that an earlier rule takes" with scenarios {
-  with_example(() => {
-    standard = "standard,,,,,,,,,3,,"
-    expect advice(
-      ["review,,,,,1000.00,1999.99,,,4,,", "large,,,,,1000.00,,,,2,,", standard],
-      ["a,2026-02-03,credit,loja,999.00,1,29.97"],
-    ) == ["a: large 19.98 9.99 from 2,000.00"]
-    expect advice(
-      ["review,,,,,30.00,60.00,,,4,,", "small,,,,,,50.00,,,1,,", standard],
-      ["a,2026-02-03,credit,loja,80.00,1,2.40"],
-    ) == ["a: small 0.80 1.60 up to 29.99"]
-  })
+  standard = "standard,,,,,,,,,3,,"
+  expect advice(
+    ["review,,,,,1000.00,1999.99,,,4,,", "large,,,,,1000.00,,,,2,,", standard],
+    ["a,2026-02-03,credit,loja,999.00,1,29.97"],
+  ) == ["a: large 19.98 9.99 from 2,000.00"]
+  expect advice(
+    ["review,,,,,30.00,60.00,,,4,,", "small,,,,,,50.00,,,1,,", standard],
+    ["a,2026-02-03,credit,loja,80.00,1,2.40"],
+  ) == ["a: small 0.80 1.60 up to 29.99"]
 }
 
 // The CSV writer quotes a whole row if a cell has a minus sign, in case it's opened as a formula.
 test "lines gives each payment's rule and fee" with scenarios {
-  with_example(() => {
-    expect run_command("lines rules.csv payments.csv") == CommandResult {
-      stdout: """
-        id,status,rule,amount,charged,due,difference,cause,rule_used
-        "p01","undercharged","credit","200.00","3.98","5.58","-1.60","expired_rule","launch-promo"
-        p02,correct,debit,80.00,1.00,1.00,0.00,,
-        p03,overcharged,debit,2400.00,30.00,15.00,15.00,cap_ignored,
-        p04,overcharged,bakery-credit,45.00,1.26,0.99,0.27,later_rule,credit
-        p05,correct,credit,999.90,27.90,27.90,0.00,,
-        p06,correct,credit-7-12,1400.00,53.06,53.06,0.00,,
-        p07,overcharged,credit-2-6,10.00,1.50,0.50,1.00,per_installment,
-        p08,overcharged,debit,18.50,0.24,0.23,0.01,rounding,
-        p09,overcharged,credit-2-6,600.00,22.74,19.14,3.60,wrong_installments,credit-7-12
-        p10,unmatched,,35.00,0.70,,,,
-        p11,overcharged,credit-large,1500.00,41.00,35.85,5.15,unexplained,
+  expect run_on("lines", example_rules, example_payments) == CommandResult {
+    stdout: """
+      id,status,rule,amount,charged,due,difference,cause,rule_used
+      "p01","undercharged","credit","200.00","3.98","5.58","-1.60","expired_rule","launch-promo"
+      p02,correct,debit,80.00,1.00,1.00,0.00,,
+      p03,overcharged,debit,2400.00,30.00,15.00,15.00,cap_ignored,
+      p04,overcharged,bakery-credit,45.00,1.26,0.99,0.27,later_rule,credit
+      p05,correct,credit,999.90,27.90,27.90,0.00,,
+      p06,correct,credit-7-12,1400.00,53.06,53.06,0.00,,
+      p07,overcharged,credit-2-6,10.00,1.50,0.50,1.00,per_installment,
+      p08,overcharged,debit,18.50,0.24,0.23,0.01,rounding,
+      p09,overcharged,credit-2-6,600.00,22.74,19.14,3.60,wrong_installments,credit-7-12
+      p10,unmatched,,35.00,0.70,,,,
+      p11,overcharged,credit-large,1500.00,41.00,35.85,5.15,unexplained,
 
-        """,
-    }
-  })
+      """,
+  }
 }
 
 test "installments add up to the payment, and their fees to the fee that's due" with scenarios {
-  with_example(() => {
-    rows = "a,2026-01-09,credit,x,100.00,3,9.99\nb,2026-01-09,prepaid,x,0.03,2,0\n"
-    write_file("split.csv", "{payments_header}\n{rows}c,2026-01-09,debit,x,0.04,1,0.10\n")
-    expect run_command("installments rules.csv split.csv") == CommandResult {
-      stdout: """
-        id,installment,of,amount,fee,net
-        a,1,3,33.34,1.07,32.27
-        a,2,3,33.33,1.06,32.27
-        a,3,3,33.33,1.06,32.27
-        b,1,2,0.02,,
-        b,2,2,0.01,,
-        "c","1","1","0.04","0.10","-0.06"
+  rows = "a,2026-01-09,credit,x,100.00,3,9.99\nb,2026-01-09,prepaid,x,0.03,2,0\n"
+  payments = "{payments_header}\n{rows}c,2026-01-09,debit,x,0.04,1,0.10\n"
+  expect run_on("installments", example_rules, payments) == CommandResult {
+    stdout: """
+      id,installment,of,amount,fee,net
+      a,1,3,33.34,1.07,32.27
+      a,2,3,33.33,1.06,32.27
+      a,3,3,33.33,1.06,32.27
+      b,1,2,0.02,,
+      b,2,2,0.01,,
+      "c","1","1","0.04","0.10","-0.06"
 
-        """,
-    }
-  })
+      """,
+  }
 }
 
 test "cheaper gives a row for each obstacle" with scenarios {
-  with_example(() => {
-    rows = "a,2026-01-07,credit,x,999.90,1,0\nb,2026-01-07,debit,padaria-sol,100.00,1,0\n"
-    write_file("near.csv", "{payments_header}\n{rows}c,2026-01-07,prepaid,x,100.00,1,0\n")
-    expect run_command("cheaper rules.csv near.csv") == CommandResult {
-      stdout: """
-        id,obstacle,rule,due,cheaper_rule,cheaper_fee,saving
-        a,amount,credit,27.90,credit-large,23.90,4.00
-        a,date,credit,27.90,launch-promo,19.90,8.00
-        a,card,credit,27.90,debit,12.50,15.40
-        a,merchant,credit,27.90,bakery-credit,21.90,6.00
-        b,order,debit,1.25,bakery-debit,0.99,0.26
+  rows = "a,2026-01-07,credit,x,999.90,1,0\nb,2026-01-07,debit,padaria-sol,100.00,1,0\n"
+  payments = "{payments_header}\n{rows}c,2026-01-07,prepaid,x,100.00,1,0\n"
+  expect run_on("cheaper", example_rules, payments) == CommandResult {
+    stdout: """
+      id,obstacle,rule,due,cheaper_rule,cheaper_fee,saving
+      a,amount,credit,27.90,credit-large,23.90,4.00
+      a,date,credit,27.90,launch-promo,19.90,8.00
+      a,card,credit,27.90,debit,12.50,15.40
+      a,merchant,credit,27.90,bakery-credit,21.90,6.00
+      b,order,debit,1.25,bakery-debit,0.99,0.26
 
-        """,
-    }
-  })
+      """,
+  }
 }
 
 test "an id can't run as a formula" with scenarios {
-  with_example(() => {
-    write_file("odd.csv", "{payments_header}\n=1+1,2026-01-05,debit,a,80.00,1,1.00\n")
-    expect run_command("lines rules.csv odd.csv").stdout.contains("'=1+1")
-  })
+  payments = payments_file(["=1+1,2026-01-05,debit,a,80.00,1,1.00"])
+  expect run_on("lines", example_rules, payments).stdout.contains("'=1+1")
 }
 
 test "bad input prints nothing but the reason, and exits with 2" with scenarios {
-  with_example(() => {
-    write_file("bad.csv", "{example_payments}p12,2026-01-15,credit,,1.00,1,0.10\n")
-    expect run_command("lines rules.csv bad.csv")
-      == CommandResult { exit_code: 2, stderr: "cardfees: bad.csv, line 13: merchant is empty\n" }
-    expect run_command("lines payments.csv rules.csv") == CommandResult {
-      exit_code: 2,
-      stderr: "cardfees: payments.csv, line 1: the column rule is missing\n",
-    }
-
-    expect run_command("lines rules.csv gone")
-      == CommandResult { exit_code: 2, stderr: "cardfees: gone: no such file or folder\n" }
-    expect run_command("lines rules.csv").exit_code == 2
-  })
+  payments = "{example_payments}p12,2026-01-15,credit,,1.00,1,0.10\n"
+  expect run_on("lines", example_rules, payments)
+    == refusal("payments.csv, line 13: merchant is empty")
+  expect run_with_files("lines payments.csv rules.csv", example_rules, example_payments)
+    == refusal("payments.csv, line 1: the column rule is missing")
+  expect run_with_files("lines rules.csv gone", example_rules, example_payments)
+    == refusal("gone: no such file or folder")
+  expect run_with_files("lines rules.csv", example_rules, example_payments).exit_code == 2
 }
 
 const noted_payments_header = "{payments_header},note"
 const one_rule = "{rules_header}\nall,,,,,,,,,2,,\n"
 
-fn run_on(command: Str, rules: Str, payments: Str) -> CommandResult {
-  write_file("rules.csv", rules)
-  write_file("payments.csv", payments)
-  run_command("{command} rules.csv payments.csv")
-}
-
 fn expect_line_break_refused(rules: Str, payments: Str, place: Str) {
   reason = "a quote isn't closed on its line, and no cell may hold a line break"
-  for command in ["report", "lines", "installments", "cheaper"] {
-    expect run_on(command, rules, payments)
-      == CommandResult { exit_code: 2, stderr: "cardfees: {place}: {reason}\n" }
+  for command in all_commands {
+    expect run_on(command, rules, payments) == refusal("{place}: {reason}")
   }
 }
 
@@ -230,7 +189,7 @@ test "two ditto marks can't hide the payments between them" with scenarios {
     p4,2026-01-06,debit,loja,100.00,1,9.00,"
 
     """
-  with_example(() => expect_line_break_refused(one_rule, payments, "payments.csv, line 3"))
+  expect_line_break_refused(one_rule, payments, "payments.csv, line 3")
 }
 
 test "two ditto marks can't hide a rule" with scenarios {
@@ -243,20 +202,18 @@ test "two ditto marks can't hide a rule" with scenarios {
 
     """
   payments = "{payments_header}\np1,2026-01-05,credit,loja,100.00,1,3.00\n"
-  with_example(() => expect_line_break_refused(rules, payments, "rules.csv, line 3"))
+  expect_line_break_refused(rules, payments, "rules.csv, line 3")
 }
 
 test "a CRLF or a CR in a cell is refused, with the line on which its row begins" with scenarios {
-  with_example(() => {
-    rows = "p1,2026-01-05,credit,loja,100.00,2,2.00\r\n\r\n"
-      + "p2,2026-01-05,credit,\"loja\r\nazul\",100.00,2,2.00\r\n"
-    expect_line_break_refused(one_rule, "{payments_header}\r\n{rows}", "payments.csv, line 4")
-    expect_line_break_refused(
-      one_rule,
-      "{noted_payments_header}\np1,2026-01-05,debit,loja,100.00,1,2.00,\"a\rb\"\n",
-      "payments.csv, line 2",
-    )
-  })
+  rows = "p1,2026-01-05,credit,loja,100.00,2,2.00\r\n\r\n"
+    + "p2,2026-01-05,credit,\"loja\r\nazul\",100.00,2,2.00\r\n"
+  expect_line_break_refused(one_rule, "{payments_header}\r\n{rows}", "payments.csv, line 4")
+  expect_line_break_refused(
+    one_rule,
+    "{noted_payments_header}\np1,2026-01-05,debit,loja,100.00,1,2.00,\"a\rb\"\n",
+    "payments.csv, line 2",
+  )
 }
 
 test "quoted commas, doubled quotes, blank lines and CRLF between rows are read" with scenarios {
@@ -273,17 +230,15 @@ test "quoted commas, doubled quotes, blank lines and CRLF between rows are read"
     `p2,2026-01-05,debit,PADARIA,100.00,1,2.00,"a, b"`,
     `p3,2026-01-06,debit,"loja, azul",100.00,1,9.00,""""`,
   ]
-  with_example(() => {
-    expect run_on("lines", rules.join("\r\n"), payments.join("\r\n")) == CommandResult {
-      stdout: """
-        id,status,rule,amount,charged,due,difference,cause,rule_used
-        p1,correct,bakery,100.00,1.00,1.00,0.00,,
-        p2,correct,all,100.00,2.00,2.00,0.00,,
-        p3,overcharged,all,100.00,9.00,2.00,7.00,unexplained,
+  expect run_on("lines", rules.join("\r\n"), payments.join("\r\n")) == CommandResult {
+    stdout: """
+      id,status,rule,amount,charged,due,difference,cause,rule_used
+      p1,correct,bakery,100.00,1.00,1.00,0.00,,
+      p2,correct,all,100.00,2.00,2.00,0.00,,
+      p3,overcharged,all,100.00,9.00,2.00,7.00,unexplained,
 
-        """,
-    }
-  })
+      """,
+  }
 }
 
 test "a wide id pushes only its own row to the right" with scenarios {
@@ -324,9 +279,7 @@ test "a wide id pushes only its own row to the right" with scenarios {
       p333  2026-01-07  credit   padaria-sol  1,200.00     12    36.00
 
     """
-  with_example(() => {
-    expect run_on("report --top 1", rules, payments) == CommandResult { exit_code: 1, stdout }
-  })
+  expect run_on("report --top 1", rules, payments) == CommandResult { exit_code: 1, stdout }
 }
 
 test "a cell's width is in terminal columns, and 64 still sets its column's" with scenarios {
@@ -367,9 +320,7 @@ test "a cell's width is in terminal columns, and 64 still sets its column's" wit
       p3{" ".repeat(62)}  2026-01-07  credit   loja       20.00      2     0.60
 
     """
-  with_example(() => {
-    expect run_on("report", rules, payments) == CommandResult { exit_code: 1, stdout }
-  })
+  expect run_on("report", rules, payments) == CommandResult { exit_code: 1, stdout }
 }
 
 test "a wide name is left out of the widths in every table" with scenarios {
@@ -420,9 +371,7 @@ test "a wide name is left out of the widths in every table" with scenarios {
       None.
 
     """
-  with_example(() => {
-    expect run_on("report", rules, payments) == CommandResult { exit_code: 1, stdout }
-  })
+  expect run_on("report", rules, payments) == CommandResult { exit_code: 1, stdout }
 }
 
 const refund_rules = """
@@ -433,11 +382,7 @@ const refund_rules = """
 
   """
 
-// Runs a command on these rows, under a header that ends with refund_of.
-fn expect_with_refunds(command: Str, rows: Str, expected: CommandResult) {
-  payments = "{payments_header},refund_of\n{rows}\n"
-  with_example(() => expect run_on(command, refund_rules, payments) == expected)
-}
+fn refunds_file(rows: Str) -> Text { "{payments_header},refund_of\n{rows}\n" }
 
 test "cheaper leaves refunds out" with scenarios {
   rows = """
@@ -450,7 +395,7 @@ test "cheaper leaves refunds out" with scenarios {
     s1,card,credit,3.00,debit,1.00,2.00
 
     """
-  expect_with_refunds("cheaper", rows, CommandResult { stdout })
+  expect run_on("cheaper", refund_rules, refunds_file(rows)) == CommandResult { stdout }
 }
 
 test "a sale that names another is a bad row" with scenarios {
@@ -459,22 +404,19 @@ test "a sale that names another is a bad row" with scenarios {
     b1,2026-02-10,credit,loja,-40.00,1,-1.20,s1
     b2,2026-02-11,credit,loja,60.00,1,1.80,s1
     """
-  stderr = "cardfees: payments.csv, line 4: refund_of is filled in, but the amount isn't negative\n"
-  command = each("report", "lines", "installments", "cheaper")
-  expect_with_refunds(command, rows, CommandResult { exit_code: 2, stderr })
+  reason = "payments.csv, line 4: refund_of is filled in, but the amount isn't negative"
+  command = each(all_commands)
+  expect run_on(command, refund_rules, refunds_file(rows)) == refusal(reason)
 }
 
 test "a misspelled refund_of has the statement refused, even with no refund" with scenarios {
   sale = "s1,2026-01-05,credit,loja,10.00,1,0.20,\n"
   others = "s2,2026-01-05,credit,loja,100.00,1,2.00,\ns2,2026-01-06,credit,loja,-50.00,1,-1.00,s1\n"
   (column, rows) = each(("Refund_of", sale + others), ("refund of", sale))
-  stderr = "cardfees: payments.csv, line 1: the column \"{column}\" has to be spelled refund_of\n"
-  with_example(
-    () => for command in ["report", "lines", "installments", "cheaper"] {
-      expect run_on(command, one_rule, "{payments_header},{column}\n{rows}")
-        == CommandResult { exit_code: 2, stderr }
-    }
-  )
+  reason = "payments.csv, line 1: the column \"{column}\" has to be spelled refund_of"
+  for command in all_commands {
+    expect run_on(command, one_rule, "{payments_header},{column}\n{rows}") == refusal(reason)
+  }
 }
 
 test "lines gives each refund its share of its sale's fee" with scenarios {
@@ -506,7 +448,7 @@ test "lines gives each refund its share of its sale's fee" with scenarios {
     "b6","correct","credit","-3333333333.33","-100000000.00","-100000000.00","0.00","",""
 
     """
-  expect_with_refunds("lines", rows, CommandResult { stdout })
+  expect run_on("lines", refund_rules, refunds_file(rows)) == CommandResult { stdout }
 }
 
 test "lines says why a refund is unchecked" with scenarios {
@@ -540,7 +482,7 @@ test "lines says why a refund is unchecked" with scenarios {
     "b8","unchecked","","-5.00","-0.15","","","no_sale",""
 
     """
-  expect_with_refunds("lines", rows, CommandResult { stdout })
+  expect run_on("lines", refund_rules, refunds_file(rows)) == CommandResult { stdout }
 }
 
 const deal_rules = """
@@ -601,9 +543,7 @@ test "a refund has no sale if only another merchant has that id" with scenarios 
       1001  2026-02-06  bar       1001  -100.00    -1.00  no sale
 
     """
-  with_example(() => {
-    expect run_on("report", deal_rules, payments) == CommandResult { exit_code: 1, stdout }
-  })
+  expect run_on("report", deal_rules, payments) == CommandResult { exit_code: 1, stdout }
 }
 
 test "merchants may each number their own sales" with scenarios {
@@ -637,7 +577,7 @@ test "merchants may each number their own sales" with scenarios {
     "b5","unchecked","","-40.00","-0.40","","","no_sale",""
 
     """
-  with_example(() => expect run_on("lines", deal_rules, payments) == CommandResult { stdout })
+  expect run_on("lines", deal_rules, payments) == CommandResult { stdout }
 }
 
 test "a refund's merchant counts even if no rule names it" with scenarios {
@@ -662,9 +602,7 @@ test "a refund's merchant counts even if no rule names it" with scenarios {
     "b5","1","1","-10.00","",""
 
     """
-  with_example(() => {
-    expect run_on("installments --from 2026-02-01", one_rule, payments) == CommandResult { stdout }
-  })
+  expect run_on("installments --from 2026-02-01", one_rule, payments) == CommandResult { stdout }
 }
 
 const wrong_refunds = """
@@ -697,7 +635,7 @@ test "lines gives a wrong refund's cause" with scenarios {
     "b8","unchecked","","-1500.00","-30.00","","","no_sale",""
 
     """
-  expect_with_refunds("lines", wrong_refunds, CommandResult { stdout })
+  expect run_on("lines", refund_rules, refunds_file(wrong_refunds)) == CommandResult { stdout }
 }
 
 test "a refund's installments are a sale's with the signs reversed" with scenarios {
@@ -719,7 +657,7 @@ test "a refund's installments are a sale's with the signs reversed" with scenari
     b2,2,2,0.00,,
 
     """
-  expect_with_refunds("installments", rows, CommandResult { stdout })
+  expect run_on("installments", refund_rules, refunds_file(rows)) == CommandResult { stdout }
 }
 
 test "a refund's net is positive where a minimum fee was more than the sale" with scenarios {
@@ -736,7 +674,7 @@ test "a refund's net is positive where a minimum fee was more than the sale" wit
     "s1","4","4","0.00","-0.02","0.02"
 
     """
-  expect_with_refunds("installments", rows, CommandResult { stdout })
+  expect run_on("installments", refund_rules, refunds_file(rows)) == CommandResult { stdout }
 }
 
 test "the report has the sales alone, and then four sections on refunds" with scenarios {
@@ -809,7 +747,8 @@ test "the report has the sales alone, and then four sections on refunds" with sc
       b8  2026-02-10  bar       dec7  -1,500.00   -30.00  no sale
 
     """
-  expect_with_refunds("report --top 1", wrong_refunds, CommandResult { exit_code: 1, stdout })
+  expect run_on("report --top 1", refund_rules, refunds_file(wrong_refunds))
+    == CommandResult { exit_code: 1, stdout }
 }
 
 test "a correct refund leaves the report clean, and no rule applies to it" with scenarios {
@@ -856,39 +795,31 @@ test "a correct refund leaves the report clean, and no rule applies to it" with 
       None.
 
     """
-  with_example(
-    () => expect run_on("report", rules, "{payments_header}\n{rows}") == CommandResult { stdout }
-  )
+  expect run_on("report", rules, "{payments_header}\n{rows}") == CommandResult { stdout }
 }
 
-// The report on these rows, when the one rule takes the whole of a sale as its fee.
-fn report_on(rows: [Str]) -> CommandResult {
-  run_on("report", "{rules_header}\nall,,,,,,,,,100,,\n", "{payments_header}\n{rows.join("\n")}\n")
-}
+// The one rule takes the whole of a sale as its fee.
+const whole_fee_rule = "{rules_header}\nall,,,,,,,,,100,,\n"
 
 test "a wrong or unchecked refund alone makes the exit code 1" with scenarios {
-  with_example(() => {
-    for (id, fee, code) in [
-      ("s", "-1.00", 0),
-      ("s", "-0.99", 1),
-      ("s", "-1.01", 1),
-      ("t", "-1.00", 1),
-    ] {
-      expect report_on([
-        "s,2026-01-05,a,b,5.00,1,5.00",
-        "{id},2026-01-05,a,b,-1.00,1,{fee}",
-      ]).exit_code == code
-    }
-  })
+  for (id, fee, code) in [
+    ("s", "-1.00", 0),
+    ("s", "-0.99", 1),
+    ("s", "-1.01", 1),
+    ("t", "-1.00", 1),
+  ] {
+    payments = payments_file(["s,2026-01-05,a,b,5.00,1,5.00", "{id},2026-01-05,a,b,-1.00,1,{fee}"])
+    expect run_on("report", whole_fee_rule, payments).exit_code == code
+  }
 }
 
 test "a refund can be twice the largest amount off" with scenarios {
   most = "9999999999.99"
-  with_example(() => {
-    report = report_on(["s,2026-01-05,a,b,{most},1,{most}", "s,2026-01-05,a,b,-{most},1,{most}"])
-    expect report.stdout.contains("Priced as a sale: 1 refund, 19,999,999,999.98 too much\n")
-    expect run_command("lines rules.csv payments.csv").stdout.contains(`"19999999999.98"`)
-  })
+  payments =
+    payments_file(["s,2026-01-05,a,b,{most},1,{most}", "s,2026-01-05,a,b,-{most},1,{most}"])
+  report = run_on("report", whole_fee_rule, payments)
+  expect report.stdout.contains("Priced as a sale: 1 refund, 19,999,999,999.98 too much\n")
+  expect run_on("lines", whole_fee_rule, payments).stdout.contains(`"19999999999.98"`)
 }
 
 test "equal groups go in the causes' order, equal rows in file order, and a wide cell is alone"
@@ -925,9 +856,8 @@ test "equal groups go in the causes' order, equal rows in file order, and a wide
       s   2026-01-04  b\u{fffd}        s      -1.00    -1.00  before sale
 
     """
-  with_example(
-    () => expect report_on(rows.map(row => row[..])).stdout.last_bytes(expected.size) == expected
-  )
+  report = run_on("report", whole_fee_rule, payments_file(rows.map(row => row[..])))
+  expect report.stdout.last_bytes(expected.size) == expected
 }
 
 // Between them, these rules and payments have each mistake that explains a payment's fee.
@@ -982,9 +912,7 @@ test "lines names each likely cause" with scenarios {
     p14,overcharged,credit,100.00,2.01,2.00,0.01,unexplained,
 
     """
-  with_example(() => {
-    expect run_on("lines", mistaken_rules, mistaken_payments) == CommandResult { stdout }
-  })
+  expect run_on("lines", mistaken_rules, mistaken_payments) == CommandResult { stdout }
 }
 
 test "the report has a group for each likely cause, with the costliest first" with scenarios {
@@ -1095,10 +1023,8 @@ test "the report has a group for each likely cause, with the costliest first" wi
       None.
 
     """
-  with_example(() => {
-    expect run_on("report --top 1", mistaken_rules, payments)
-      == CommandResult { exit_code: 1, stdout }
-  })
+  expect run_on("report --top 1", mistaken_rules, payments)
+    == CommandResult { exit_code: 1, stdout }
 }
 
 test "one payment may miss a cheaper rate by each obstacle" with scenarios {
@@ -1131,9 +1057,7 @@ test "one payment may miss a cheaper rate by each obstacle" with scenarios {
     p1,order,plan,6.00,buried,5.80,0.20
 
     """
-  with_example(() => {
-    expect run_on("cheaper", rules, payments) == CommandResult { stdout }
-  })
+  expect run_on("cheaper", rules, payments) == CommandResult { stdout }
 }
 
 test "--top 0 still lists each unmatched payment and unchecked refund" with scenarios {
@@ -1202,9 +1126,7 @@ test "--top 0 still lists each unmatched payment and unchecked refund" with scen
       b5  2027-01-03  loja      s3    -20.00    -0.40  sale unmatched
 
     """
-  with_example(() => {
-    expect run_on("report --top 0", rules, payments) == CommandResult { exit_code: 1, stdout }
-  })
+  expect run_on("report --top 0", rules, payments) == CommandResult { exit_code: 1, stdout }
 }
 
 test "the least and the largest amounts are split, whatever the columns' order" with scenarios {
@@ -1233,21 +1155,14 @@ test "the least and the largest amounts are split, whatever the columns' order" 
     p4,2,2,4999999999.99,124995000.00,4875004999.99
 
     """
-  with_example(() => {
-    expect run_on("installments", rules, payments) == CommandResult { stdout }
-  })
+  expect run_on("installments", rules, payments) == CommandResult { stdout }
 }
 
 test "a rule table is refused for an unknown column or a repeated name" with scenarios {
   payments = "{payments_header}\np1,2026-01-05,credit,loja,100.00,1,2.00\n"
-  with_example(() => {
-    expect run_on("report", "{rules_header},weekday\nall,,,,,,,,,2,,,monday\n", payments)
-      == CommandResult {
-        exit_code: 2,
-        stderr: "cardfees: rules.csv, line 1: the column \"weekday\" isn't known\n",
-      }
+  expect run_on("report", "{rules_header},weekday\nall,,,,,,,,,2,,,monday\n", payments)
+    == refusal("rules.csv, line 1: the column \"weekday\" isn't known")
 
-    expect run_on("lines", "{rules_header}\nall,,,debit,,,,,,1,,\n\nall,,,,,,,,,2,,\n", payments)
-      == CommandResult { exit_code: 2, stderr: "cardfees: rules.csv, line 4: all is named twice\n" }
-  })
+  expect run_on("lines", "{rules_header}\nall,,,debit,,,,,,1,,\n\nall,,,,,,,,,2,,\n", payments)
+    == refusal("rules.csv, line 4: all is named twice")
 }

@@ -1,6 +1,6 @@
 // These tests run the real main with --from and --to.
-import server/scenarios { CommandResult, run_command }
-import ./main as program
+import server/scenarios { CommandResult }
+import ./commands/helpers { all_commands, refusal, run_on, run_with_files }
 import ./samples { rules_header }
 
 const rule_text = """
@@ -32,21 +32,6 @@ const with_refunds = """
   b3,2026-03-02,debit,padaria,-60.00,1,-0.60,s3
 
   """
-
-const commands = ["report", "lines", "installments", "cheaper"]
-
-fn with_statement(payments: Str, scene: fn()) {
-  files = [("rules.csv", rule_text.bytes), ("payments.csv", payments.bytes)]
-  scenarios.run(program.main, autostart: false, files: files, scene)
-}
-
-fn run(command: Str, options: Str) -> CommandResult {
-  run_command("{command} rules.csv payments.csv {options}".trim())
-}
-
-fn expect_printed(payments: Str, command: Str, options: Str, stdout: Str) {
-  with_statement(payments, () => expect run(command, options) == CommandResult { stdout })
-}
 
 test "the report is about the period's payments alone, with both its ends" with scenarios {
   stdout = """
@@ -86,7 +71,8 @@ test "the report is about the period's payments alone, with both its ends" with 
       None.
 
     """
-  expect_printed(sales, "report", "--from 2026-02-01 --to 2026-02-28 --top 1", stdout)
+  expect run_on("report", rule_text, sales, "--from 2026-02-01 --to 2026-02-28 --top 1")
+    == CommandResult { stdout }
 }
 
 test "lines has each row by its own date" with scenarios {
@@ -97,7 +83,8 @@ test "lines has each row by its own date" with scenarios {
     s3,correct,debit,60.00,0.60,0.60,0.00,,
 
     """
-  expect_printed(with_refunds, "lines", "--from 2026-02-01 --to 2026-02-28", stdout)
+  expect run_on("lines", rule_text, with_refunds, "--from 2026-02-01 --to 2026-02-28")
+    == CommandResult { stdout }
 }
 
 test "installments go by their payment's date, and --from may be alone" with scenarios {
@@ -109,7 +96,7 @@ test "installments go by their payment's date, and --from may be alone" with sce
     p2,3,3,33.33,1.00,32.33
 
     """
-  expect_printed(sales, "installments", "--from 2026-02-28", stdout)
+  expect run_on("installments", rule_text, sales, "--from 2026-02-28") == CommandResult { stdout }
 }
 
 test "cheaper has the period's payments, and --to may be alone" with scenarios {
@@ -118,7 +105,7 @@ test "cheaper has the period's payments, and --to may be alone" with scenarios {
     p3,card,january,3.00,debit,2.00,1.00
 
     """
-  expect_printed(sales, "cheaper", "--to 2026-01-31", stdout)
+  expect run_on("cheaper", rule_text, sales, "--to 2026-01-31") == CommandResult { stdout }
 }
 
 test "a period may be one day, and has no refund sections if it has no refund" with scenarios {
@@ -151,7 +138,8 @@ test "a period may be one day, and has no refund sections if it has no refund" w
       None.
 
     """
-  expect_printed(with_refunds, "report", "--from 2026-02-27 --to 2026-02-27", stdout)
+  expect run_on("report", rule_text, with_refunds, "--from 2026-02-27 --to 2026-02-27")
+    == CommandResult { stdout }
 }
 
 test "a period with no rows is no error" with scenarios {
@@ -185,21 +173,19 @@ test "a period with no rows is no error" with scenarios {
       None.
 
     """
-  expect_printed(sales, "report", "--to 2025-12-31", stdout)
+  expect run_on("report", rule_text, sales, "--to 2025-12-31") == CommandResult { stdout }
 }
 
 test "an end that's given is shown, even if no row could be past it" with scenarios {
-  with_statement(with_refunds, () => {
-    all = run("report", "")
-    for (options, days) in [
-      ("--from 0000-01-01", "from 0000-01-01"),
-      ("--to 9999-12-31", "up to 9999-12-31"),
-      ("--to 9999-12-31 --from 0000-01-01", "0000-01-01 to 9999-12-31"),
-    ] {
-      expect run("report", options)
-        == CommandResult { exit_code: 1, stdout: "PERIOD\n  {days}\n\n{all.stdout}" }
-    }
-  })
+  all = run_on("report", rule_text, with_refunds)
+  for (options, days) in [
+    ("--from 0000-01-01", "from 0000-01-01"),
+    ("--to 9999-12-31", "up to 9999-12-31"),
+    ("--to 9999-12-31 --from 0000-01-01", "0000-01-01 to 9999-12-31"),
+  ] {
+    expect run_on("report", rule_text, with_refunds, options)
+      == CommandResult { exit_code: 1, stdout: "PERIOD\n  {days}\n\n{all.stdout}" }
+  }
 }
 
 test "a refund gets its share of a sale from before the period" with scenarios {
@@ -208,18 +194,15 @@ test "a refund gets its share of a sale from before the period" with scenarios {
     "b3","1","1","-60.00","-0.60","-59.40"
 
     """
-  expect_printed(with_refunds, "installments", "--from 2026-03-01", stdout)
+  expect run_on("installments", rule_text, with_refunds, "--from 2026-03-01")
+    == CommandResult { stdout }
 }
 
 test "--from can't be later than --to" with scenarios {
-  stderr = "cardfees: --from is later than --to (see --help)\n"
-  with_statement(
-    sales,
-    () => for command in commands {
-      expect run(command, "--from 2026-03-01 --to 2026-02-28")
-        == CommandResult { exit_code: 2, stderr }
-    },
-  )
+  reason = "--from is later than --to (see --help)"
+  for command in all_commands {
+    expect run_on(command, rule_text, sales, "--from 2026-03-01 --to 2026-02-28") == refusal(reason)
+  }
 }
 
 test "an option can't be given twice, with any values or on either side of the command"
@@ -229,61 +212,48 @@ test "an option can't be given twice, with any values or on either side of the c
     ("--to", "2026-02-28", "2026-03-31"),
     ("--top", "1", "5"),
   )
-  refused = CommandResult {
-    exit_code: 2,
-    stderr: "cardfees: {option} was given twice (see --help)\n",
-  }
+  refused = refusal("{option} was given twice (see --help)")
 
-  with_statement(sales, () => {
-    for again in ["{option} {first}", "{option} {other}", "{option}={other}"] {
-      expect run("report", "{option} {first} {again}") == refused
-      expect run("report {option} {first}", again) == refused
+  for again in ["{option} {first}", "{option} {other}", "{option}={other}"] {
+    expect run_on("report", rule_text, sales, "{option} {first} {again}") == refused
+    expect run_on("report {option} {first}", rule_text, sales, again) == refused
 
-      // Only the report has --top, so before the command it's refused as unknown.
-      if option == "--top" {
-        stderr = "cardfees: unknown option --top. Did you mean --to? (see --help)\n"
-        expect run("--top {first} report", again) == CommandResult { exit_code: 2, stderr }
-        continue
-      }
-
-      for command in commands {
-        expect run(command, "{option} {first} {again}") == refused
-        expect run("{option} {first} {command}", again) == refused
-        expect run("{option} {first} {again} {command}", "") == refused
-      }
+    // Only the report has --top, so before the command it's refused as unknown.
+    if option == "--top" {
+      reason = "unknown option --top. Did you mean --to? (see --help)"
+      expect run_on("--top {first} report", rule_text, sales, again) == refusal(reason)
+      continue
     }
-  })
+
+    for command in all_commands {
+      expect run_on(command, rule_text, sales, "{option} {first} {again}") == refused
+      expect run_on("{option} {first} {command}", rule_text, sales, again) == refused
+      expect run_on("{option} {first} {again} {command}", rule_text, sales) == refused
+    }
+  }
 }
 
 test "a date has to exist, and be written as in the files" with scenarios {
   option = each("--from", "--to")
-  stderr = "cardfees: {option} must be a date, such as 2026-01-02 (see --help)\n"
-  with_statement(sales, () => {
-    for date in [
-      "2026-02-29", "2026-2-1", "01/02/2026", "20260201", "2026-02", "2026-02-01T00:00Z", "",
-    ] {
-      expect run("lines", "{option}={date}") == CommandResult { exit_code: 2, stderr }
-    }
-  })
+  reason = "{option} must be a date, such as 2026-01-02 (see --help)"
+  for date in [
+    "2026-02-29", "2026-2-1", "01/02/2026", "20260201", "2026-02", "2026-02-01T00:00Z", "",
+  ] {
+    expect run_on("lines", rule_text, sales, "{option}={date}") == refusal(reason)
+  }
 }
 
 test "a bad row outside the period still has the file refused" with scenarios {
-  stderr = "cardfees: payments.csv, line 6: "
-    + "installments is \"0\", which isn't a whole number from 1 to 999\n"
-  with_statement(
-    sales.replace("30.00,1,", "30.00,0,"),
-    () => for command in commands {
-      expect run(command, "--from 2026-02-01") == CommandResult { exit_code: 2, stderr }
-    },
-  )
+  payments = sales.replace("30.00,1,", "30.00,0,")
+  reason = `payments.csv, line 6: installments is "0", which isn't a whole number from 1 to 999`
+  for command in all_commands {
+    expect run_on(command, rule_text, payments, "--from 2026-02-01") == refusal(reason)
+  }
 }
 
 test "the help gives both options, for the program and for each command" with scenarios {
-  with_statement(
-    sales,
-    () => for line in ["--help"] + commands.map(command => "{command} --help") {
-      help = run_command(line).stdout
-      expect help.contains("--from DATE") and help.contains("--to DATE")
-    },
-  )
+  for line in ["--help"] + all_commands.map(command => "{command} --help") {
+    help = run_with_files(line, rule_text, sales).stdout
+    expect help.contains("--from DATE") and help.contains("--to DATE")
+  }
 }
