@@ -31,3 +31,18 @@ pub fn refusal(message: Str) -> CommandResult {
 pub fn rules_file(rows: [Str]) -> Text { "{rules_header}\n{rows.join("\n")}\n" }
 
 pub fn payments_file(rows: [Str]) -> Text { "{payments_header}\n{rows.join("\n")}\n" }
+
+// Its header ends with refund_of.
+pub fn refunds_file(rows: Str) -> Text { "{payments_header},refund_of\n{rows}\n" }
+
+// Every payment is due 2%.
+pub const one_rule = "{rules_header}\nall,,,,,,,,,2,,\n"
+
+// The rate for credit changes in February, so a refund may have a rule that has expired.
+pub const refund_rules = """
+  {rules_header}
+  promo,2026-01-01,2026-01-31,credit,,,,,,2,,
+  credit,2026-02-01,,credit,,,,,,3,0.50,
+  debit,,,debit,,,,,,1,0.10,15.00
+
+  """

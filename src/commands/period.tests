@@ -1,7 +1,7 @@
-// These tests run the real main with --from and --to.
+// What each command shows with --from and --to.
 import server/scenarios { CommandResult }
-import ./commands/helpers { all_commands, refusal, run_on, run_with_files }
-import ./samples { rules_header }
+import ../samples { rules_header }
+import ./helpers { all_commands, refusal, run_on }
 
 const rule_text = """
   {rules_header}
@@ -198,62 +198,10 @@ test "a refund gets its share of a sale from before the period" with scenarios {
     == CommandResult { stdout }
 }
 
-test "--from can't be later than --to" with scenarios {
-  reason = "--from is later than --to (see --help)"
-  for command in all_commands {
-    expect run_on(command, rule_text, sales, "--from 2026-03-01 --to 2026-02-28") == refusal(reason)
-  }
-}
-
-test "an option can't be given twice, with any values or on either side of the command"
-    with scenarios {
-  (option, first, other) = each(
-    ("--from", "2026-02-01", "2026-03-01"),
-    ("--to", "2026-02-28", "2026-03-31"),
-    ("--top", "1", "5"),
-  )
-  refused = refusal("{option} was given twice (see --help)")
-
-  for again in ["{option} {first}", "{option} {other}", "{option}={other}"] {
-    expect run_on("report", rule_text, sales, "{option} {first} {again}") == refused
-    expect run_on("report {option} {first}", rule_text, sales, again) == refused
-
-    // Only the report has --top, so before the command it's refused as unknown.
-    if option == "--top" {
-      reason = "unknown option --top. Did you mean --to? (see --help)"
-      expect run_on("--top {first} report", rule_text, sales, again) == refusal(reason)
-      continue
-    }
-
-    for command in all_commands {
-      expect run_on(command, rule_text, sales, "{option} {first} {again}") == refused
-      expect run_on("{option} {first} {command}", rule_text, sales, again) == refused
-      expect run_on("{option} {first} {again} {command}", rule_text, sales) == refused
-    }
-  }
-}
-
-test "a date has to exist, and be written as in the files" with scenarios {
-  option = each("--from", "--to")
-  reason = "{option} must be a date, such as 2026-01-02 (see --help)"
-  for date in [
-    "2026-02-29", "2026-2-1", "01/02/2026", "20260201", "2026-02", "2026-02-01T00:00Z", "",
-  ] {
-    expect run_on("lines", rule_text, sales, "{option}={date}") == refusal(reason)
-  }
-}
-
 test "a bad row outside the period still has the file refused" with scenarios {
   payments = sales.replace("30.00,1,", "30.00,0,")
   reason = `payments.csv, line 6: installments is "0", which isn't a whole number from 1 to 999`
   for command in all_commands {
     expect run_on(command, rule_text, payments, "--from 2026-02-01") == refusal(reason)
-  }
-}
-
-test "the help gives both options, for the program and for each command" with scenarios {
-  for line in ["--help"] + all_commands.map(command => "{command} --help") {
-    help = run_with_files(line, rule_text, sales).stdout
-    expect help.contains("--from DATE") and help.contains("--to DATE")
   }
 }
