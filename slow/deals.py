@@ -8,26 +8,12 @@ times as long as for the whole year, and under 1 GB. With more deals, that limit
 """
 import itertools
 import os
-import subprocess
 import sys
-import time
+
+from timing import measure
 
 MOST_TIMES, MOST_BYTES, RULES = 3, 1_000_000_000, 240_216
 PARTS = [1_000, 25_000, 75_000, 1_000_000, 5_000_000]
-
-
-def measure(*arguments):
-    """Returns the best of three times, and the most memory, with the output thrown away."""
-    times, peaks = [], []
-    for _ in range(3):
-        start = time.monotonic()
-        child = subprocess.Popen([program, *arguments], stdout=subprocess.DEVNULL)
-        _, status, usage = os.wait4(child.pid, 0)
-        assert os.waitstatus_to_exitcode(status) in (0, 1), status
-        times.append(time.monotonic() - start)
-        peaks.append(usage.ru_maxrss * 1024)
-    return min(times), max(peaks)
-
 
 program = os.path.abspath(sys.argv[2])
 os.chdir(sys.argv[1])
@@ -40,9 +26,9 @@ for count in PARTS:
 
 most_bytes, failures = MOST_BYTES * max(rules.count("\n") / RULES, 1), []
 for command in ["report", "cheaper"]:
-    year, _ = measure(command, "rules.csv", "payments.csv")
+    year, _ = measure([program, command, "rules.csv", "payments.csv"], runs=3)
     for files in itertools.product(["rules.csv", "with-last.csv"], [f"{n}.csv" for n in PARTS + ["payments"]]):
-        seconds, peak = measure(command, *files)
+        seconds, peak = measure([program, command, *files], runs=3)
         print(f"{command:8} {files[0]:14} {files[1]:13} {seconds:5.2f} s {peak / 1e6:5.0f} MB", flush=True)
         if seconds > MOST_TIMES * year or peak >= most_bytes:
             failures.append((command, *files))

@@ -9,9 +9,9 @@ long. That depends on the machine, so this is run by hand.
 import itertools
 import os
 import random
-import subprocess
 import sys
-import time
+
+from timing import measure
 
 MOST_TIMES = 2
 COMMANDS = ["report", "lines", "installments", "cheaper"]
@@ -39,25 +39,14 @@ def write_inputs():
                 mixed.write(f"{label},2026-{n // 100 % 12 + 1:02}-28,{card},{merchant},-{amount},{count},-{fee}")
 
 
-def measure(*arguments):
-    """Returns the best of five times, with the output thrown away."""
-    times = []
-    for _ in range(5):
-        start = time.monotonic()
-        done = subprocess.run([program, *arguments], stdout=subprocess.DEVNULL)
-        assert done.returncode in (0, 1), done
-        times.append(time.monotonic() - start)
-    return min(times)
-
-
 program = os.path.abspath(sys.argv[2])
 os.chdir(sys.argv[1])
 write_inputs()
 failures = []
 for files, command in itertools.product([("rules.csv", "payments.csv"), ("rules.csv", "shuffled.csv"),
                                          ("rules.csv", "refunded.csv"), ("free.csv", "no-fees.csv")], COMMANDS):
-    whole = measure(command, *files)
-    ratios = [measure(command, *files, *period) / whole for period in PERIODS]
+    whole, _ = measure([program, command, *files])
+    ratios = [measure([program, command, *files, *period])[0] / whole for period in PERIODS]
     print(f"{files[1]:12} {command:12} {whole:5.2f} s, times", *(f"{ratio:4.2f}" for ratio in ratios), flush=True)
     if max(ratios) > MOST_TIMES:
         failures.append((files, command))

@@ -7,9 +7,9 @@ FOLDER has to have the files that year.py writes. With the refunds, a command ha
 times as long, and under 200 MB. Both depend on the machine, so this is run by hand.
 """
 import os
-import subprocess
 import sys
-import time
+
+from timing import measure
 
 EVERY = 100  # One payment in this many is refunded.
 MOST_TIMES, MOST_BYTES = 5, 200_000_000
@@ -48,26 +48,14 @@ def write_statements(own_id, named_id, has_column):
         mixed.writelines(late)
 
 
-def measure(command, path):
-    """Returns the best of five times, and the most memory, with the output thrown away."""
-    times, peaks = [], []
-    for _ in range(5):
-        start = time.monotonic()
-        child = subprocess.Popen([program, command, "rules.csv", path], stdout=subprocess.DEVNULL)
-        _, status, usage = os.wait4(child.pid, 0)
-        assert os.waitstatus_to_exitcode(status) in (0, 1), status
-        times.append(time.monotonic() - start)
-        peaks.append(usage.ru_maxrss * 1024)
-    return min(times), max(peaks)
-
-
 program = os.path.abspath(sys.argv[2])
 os.chdir(sys.argv[1])
 failures = []
 for name, form in STATEMENTS.items():
     write_statements(*form)
     for command in COMMANDS:
-        (before, _), (after, peak) = measure(command, "without.csv"), measure(command, "with.csv")
+        before, _ = measure([program, command, "rules.csv", "without.csv"])
+        after, peak = measure([program, command, "rules.csv", "with.csv"])
         print(f"{name:10} {command:12} {before:5.2f} s to {after:5.2f} s  {after / before:3.1f} times"
               f"  {peak / 1e6:4.0f} MB", flush=True)
         if after > MOST_TIMES * before or peak >= MOST_BYTES:

@@ -14,7 +14,8 @@ import os
 import random
 import subprocess
 import sys
-import time
+
+from timing import measure
 
 PAYMENTS = int(os.environ.get("PAYMENTS", 10_000_000))
 DEALS = int(os.environ.get("DEALS", 400))
@@ -107,16 +108,6 @@ def write_inputs():
                        f"{hundredths(charged)}\n")
 
 
-def measure(arguments):
-    """Returns the best of five times with the output thrown away, or of fewer if they're long."""
-    times = []
-    while len(times) < 5 and sum(times) < 5:
-        start = time.monotonic()
-        subprocess.run(arguments, stdout=subprocess.DEVNULL)
-        times.append(time.monotonic() - start)
-    return min(times)
-
-
 def inspect(arguments):
     """Returns a digest of the output with the exit code, and the peak memory in MB while it's read."""
     digest, peak = hashlib.sha1(), 0
@@ -139,6 +130,7 @@ for command in ["report", "lines", "installments", "cheaper"]:
         arguments = [program, command, "rules.csv", "payments.csv"]
         output, peak = inspect(arguments)
         outputs.add(output)
-        print(f"{command:12} {os.path.basename(program):10} {measure(arguments):7.3f} s {peak:6.0f} MB"
+        seconds, _ = measure(arguments, enough_seconds=5)
+        print(f"{command:12} {os.path.basename(program):10} {seconds:7.3f} s {peak:6.0f} MB"
               f"  {output[0][:12]}", flush=True)
     assert len(outputs) <= 1, f"the builds differ on {command}"
