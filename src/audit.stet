@@ -1,6 +1,7 @@
 // One core's view of a batch of payments: their rules and fees, the likely causes of wrong ones,
 // and their cheaper rates. It's used again for batch after batch.
 import ./batch { Batch }
+import ./catalog { Catalog }
 import ./causes
 import ./cheaper { Obstacle }
 import ./fee_check { Due, FeeCheck, Status }
@@ -8,7 +9,6 @@ import ./finder { Finder }
 import ./mask { Lane }
 import ./matcher { Matcher }
 import ./rules { Match }
-import ./shortlist { Catalog }
 import ./table { Table }
 
 pub type Audit {

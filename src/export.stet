@@ -2,6 +2,7 @@
 // a function that it calls for any other.
 import io
 import ./audit { Audit }
+import ./catalog { Catalog }
 import ./cheaper { Obstacle }
 import ./fee_check { FeeCheck }
 import ./finder { Place, place_count, places_per_lane }
@@ -17,7 +18,6 @@ import ./refund { Refund }
 import ./relay
 import ./rule_file { Contract }
 import ./rules { Payment, Rule }
-import ./shortlist { Catalog }
 import ./statement { Cursor, Statement }
 
 // Each has the name of its command.
@@ -72,7 +72,7 @@ pub fn print(
   verdicts: Verdicts,
 ) {
   catalog = if format is :cheaper {
-    shortlist.for_statement(contract.table, statement.rough_payment_count())
+    Catalog.for_statement(contract.table, statement.rough_payment_count())
   } else {
     Catalog.new(contract.table)
   }

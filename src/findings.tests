@@ -1,10 +1,11 @@
 // All that an audit finds for a list of payments, however many batches that takes.
 import ./audit { Audit }
 import ./batch { Batch }
+import ./catalog { Catalog }
 import ./cheaper { Obstacle }
 import ./mask { lanes }
 import ./rules { Match, Payment }
-import ./shortlist { Catalog, Shortlists }
+import ./shortlist { Shortlists }
 import ./table { Table }
 import ./usage { Tally }
 

@@ -106,56 +106,8 @@ fn Shortlists.start_era(edit self, table: Table, owner: Size, dates: Span) {
   }
 }
 
-// A table with its own shortlists. If it has none, it's searched whole for cheaper rates.
-pub type Catalog { pub readonly table: read Table, pub readonly shortlists: Shortlists? }
-  claim @shortlists is not some(lists) or lists.is_for(@table)
-
-pub fn Catalog.new(table: Table, take shortlists: Shortlists? = none) -> Catalog {
-  proved require shortlists is not some(lists) or lists.is_for(table)
-  claim identical(result.table, table)
-
-  Catalog { table, shortlists }
-}
-
-// Makes no shortlists if this many payments are better served by searching the table for each.
-pub fn for_statement(table: Table, payments: Size) -> Catalog {
-  claim identical(result.table, table)
-
-  Catalog.new(table, if are_worthwhile(table, payments) { Shortlists.new(table) } else { none })
-}
-
-// A cell takes some tens of bytes. Each merchant with a deal has cells of its own, so the allowance
-// grows with the table, up to about 3 GB. More are only made for even more payments.
-fn affordable_cells(table: Table, payments: Size) -> Int {
-  max((cells_per_rule * table.rules.size).clamp(1 << 23, 1 << 27), payments)
-}
-
-// A merchant usually has some hundreds of cells, so this is enough even for deals of one rule.
-const cells_per_rule = 1024
-
-// Whether making shortlists is quicker than searching the table for each of this many payments. A
-// table whose rules all have limits of their own has far too many cells.
-fn are_worthwhile(table: Table, payments: Size) -> Bool {
-  if not are_possible(table) { return false }
-
-  Layout { amounts, cards, counts } = Layout.of(table)
-  everyones = table.rules_by_owner[shared]
-  shared_eras = grid.date_cuts(table, everyones).size
-  shapes = i128(amounts) * cards * counts
-  var cells = shapes * table.axis(:date).cuts.size, steps = 8 * cells
-  for own in table.rules_by_owner[1..] {
-    eras = shared_eras + grid.date_cuts(table, own).size
-    (rules, sides) = (everyones.size + own.size, amounts + eras + cards + counts)
-    cells += shapes * eras + table.axis(:date).cuts.size / 8
-    steps += shapes * eras * (sides + rules / 8) + rules * sides
-  }
-
-  search_steps = i128(payments) * (8 + table.rules.size / 16)
-  steps <= search_steps and cells <= affordable_cells(table, payments)
-}
-
 // The table's numbers have to fit, and each rule has to be for one merchant or all, as in a file.
-fn are_possible(table: Table) -> Bool {
+pub fn are_possible(table: Table) -> Bool {
   merchants = table.axis(:merchant)
   0 < table.rules.size < 1 << (32 - rank_shift)
     and table.axis(:date).cuts.size <= u16.max_value()

@@ -1,5 +1,6 @@
 // Everything that the report says, gathered a stretch of pages at a time.
 import ./audit { Audit }
+import ./catalog { Catalog }
 import ./cheaper { Obstacle }
 import ./fee_summary { FeeSummary, Totals }
 import ./finder { places_per_lane }
@@ -10,12 +11,11 @@ import ./pairing
 import ./period { Period }
 import ./ranking { Ranking }
 import ./refund_summary { RefundSummary }
+import ./rule_file { Contract }
 import ./rules { Match }
-import ./shortlist { Catalog }
 import ./statement { Statement, Stretch }
 import ./table { Table }
 import ./usage { Tally }
-import ./rule_file { Contract }
 
 pub data NearMiss { listed: Listed, due: Match, cheaper: Match }
 
@@ -38,7 +38,7 @@ pub fn Summary.empty(table: Table, top: Size) -> Summary {
 }
 
 pub fn Summary.of(statement: Statement, contract: Contract, period: Period, top: Size) -> Summary {
-  catalog = shortlist.for_statement(contract.table, statement.rough_payment_count())
+  catalog = Catalog.for_statement(contract.table, statement.rough_payment_count())
   var summary = statement.fold(
     contract,
     Summary.empty(contract.table, top),
