@@ -340,9 +340,7 @@ inline fn copy_leads(source: [Lead], from: Int, mark: u32, edit target: [Lead], 
 
   leads = source[from..from + lead_width]
   edit marked = target[to..to + lead_width]
-  var row = [u32(0); lead_width]
-  for k in 0..lead_width { row[k] = leads[k] | mark }
-  for k in 0..lead_width { marked[k] = row[k] }
+  for k in 0..lead_width { marked[k] = leads[k] | mark }
 }
 
 simd fn Finder.price_leads(edit self, matcher: Matcher, batch: Batch, count: Size) {

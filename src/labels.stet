@@ -30,9 +30,7 @@ pub simd fn Ids.read(edit self, rows: Rows) {
   for lane in 0..rows.batch().size {
     (start, size) = (places.starts[lane], places.ends[lane] - places.starts[lane])
     text = rows.text[start..start + label_bytes]
-    var row = [u8(0); label_bytes]
-    for k in 0..label_bytes { row[k] = text[k] }
-    for k in 0..label_bytes { @bytes[lane][k] = row[k] }
+    for k in 0..label_bytes { @bytes[lane][k] = text[k] }
     @sizes[lane] = if output.starts_with_simple(text, size) { u8(size) } else { 0 }
   }
 }

@@ -158,6 +158,9 @@ pub inline fn Mask.add_to(self, edit items: [u32; lanes], value: u32) {
       }
 
       (first, bits) = (64 * word + 16 * quarter, u32.wrap(@words[word] >> (16 * quarter)))
+
+      // `row` stands for a vector, which is loaded, added to and stored in separate loops. A single
+      // loop over `items` isn't vectorized for a processor without AVX2.
       var row = [u32(0); 16]
       for k in 0..16 { row[k] = items[first + k] }
       for k in 0..16 {
