@@ -5,7 +5,7 @@ import ./audit { Audit }
 import ./catalog { Catalog }
 import ./cheaper { Obstacle }
 import ./fee_check { FeeCheck }
-import ./finder { Place, place_count, places_per_lane }
+import ./finder { Place, lane_of, obstacle_of, place_count }
 import ./installments
 import ./labels { Ids, Label }
 import ./mask { Lane, LaneCount }
@@ -289,16 +289,16 @@ simd fn add_near_misses(matched: Matched, edit out: Output) {
     0,
     count,
     item => {
-      (place, lane) = (Int(places[item]), Int(places[item]) / places_per_lane)
+      (place, lane) = (places[item], lane_of(places[item]))
       ids.is_plain(lane)
         and names[matcher.rules[lane]].is_plain()
         and names[by_rank[finder.ranks[place]]].is_plain()
         and matcher.fees[lane] < small_limit
     },
     (item, edit room) => {
-      (place, lane) = (Int(places[item]), Int(places[item]) / places_per_lane)
+      (place, lane) = (places[item], lane_of(places[item]))
       var at = ids.put(edit room, lane)
-      at = obstacle_names[place % places_per_lane].put(edit room, at)
+      at = obstacle_names[Int(obstacle_of(place))].put(edit room, at)
       at = names[matcher.rules[lane]].put(edit room, at)
       at = put_amount(edit room, at, matcher.fees[lane])
       at = names[by_rank[finder.ranks[place]]].put(edit room, at)
@@ -310,8 +310,8 @@ simd fn add_near_misses(matched: Matched, edit out: Output) {
   )
 }
 
-fn add_near_miss(audit: Audit, rows: Rows, place: Int, edit out: Output) {
-  (lane, obstacle) = (place / places_per_lane, Obstacle.all[place % places_per_lane])
+fn add_near_miss(audit: Audit, rows: Rows, place: Place, edit out: Output) {
+  (lane, obstacle) = (lane_of(place), obstacle_of(place))
   (some(due), some(miss)) = (audit.matcher.due(lane), audit.near_miss(lane, obstacle))
     else panic("only places with a cheaper rule are listed")
   out.add_row([

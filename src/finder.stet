@@ -20,6 +20,15 @@ pub const place_count = lanes * places_per_lane
 
 pub type Place = u16 where it < place_count
 
+pub inline fn place_of(lane: Lane, obstacle: Obstacle) -> Place {
+  u16(lane * places_per_lane + Int(obstacle))
+}
+
+pub inline fn lane_of(place: Place) -> Lane { place / places_per_lane }
+
+// The place mustn't be one of the unused ones.
+pub inline fn obstacle_of(place: Place) -> Obstacle { Obstacle.all[place % places_per_lane] }
+
 // A key is a fee followed by a rank, so the least is the one to show.
 const rank_bits = 32 - rank_shift
 const rank_count = 1 << rank_bits
@@ -37,7 +46,7 @@ pub fn Finder.new() -> Finder { Finder {} }
 
 // The cheapest rule that only this obstacle keeps the payment from, with its fee at that price.
 pub fn Finder.miss(self, matcher: Matcher, lane: Lane, obstacle: Obstacle) -> Match? {
-  place = lane * places_per_lane + Int(obstacle)
+  place = place_of(lane, obstacle)
   if @savings[place] == 0 { return none }
   Match { rule: matcher.table.by_rank[@ranks[place]], fee: matcher.fees[lane] - @savings[place] }
 }
@@ -134,7 +143,7 @@ pub fn Finder.find_all(edit self, matcher: Matcher, batch: Batch, shortlists: Sh
         )
     }
   } by {
-    place = lane * places_per_lane + Int(obstacle)
+    place = place_of(lane, obstacle)
     unfold is_best(@savings[place], @ranks[place], matcher, batch, place)
   }
 }
@@ -159,7 +168,7 @@ fn Finder.search_table(edit self, matcher: Matcher, batch: Batch) {
         }
       }
 
-      place = lane * places_per_lane + Int(obstacle)
+      place = place_of(lane, obstacle)
       if found is some(miss) {
         @savings[place] = matcher.fees[lane] - miss.fee
         @ranks[place] = matcher.table.ranks[miss.rule]
