@@ -94,20 +94,9 @@ pub fn Finder.find_all(edit self, matcher: Matcher, batch: Batch, shortlists: Sh
   proved require matcher.has_matched(batch)
   proved require shortlists is not some(lists) or lists.is_for(matcher.table)
 
-  // A cheaper rate's fee is that rule's real fee, and is less than the one that's due.
-  claim every lane in 0..batch.size {
-    every obstacle in Obstacle.all {
-      @miss(matcher, lane, obstacle) returns _
-        and if @miss(matcher, lane, obstacle) is some(miss) {
-          miss.fee == matcher.table.rules[miss.rule].price.fee(batch.amounts[lane])
-            and matcher.due(lane) is some(due)
-            and miss.fee < due.fee
-        }
-    }
-  }
-
-  // Changing just that one thing would get the rule, and no other such rule costs less. There's
-  // none only if no such rule is cheaper than what's due.
+  // A cheaper rate has its rule's real fee, which is less than the one that's due. Changing just
+  // that one thing would get the rule, and no other such rule costs less. There's none only if no
+  // such rule is cheaper than what's due.
   claim every lane in 0..batch.size {
     every obstacle in Obstacle.all {
       @miss(matcher, lane, obstacle) returns _
