@@ -12,8 +12,6 @@ type Run { payments: List<Payment> = [], labels: Text = "" }
 
 pub fn Listing.new() -> Listing { Listing {} }
 
-pub fn Listing.is_empty(self) -> Bool { @runs.is_empty() }
-
 pub fn Listing.push(edit self, listed: Listed) {
   require not (listed.id.has('\n') or listed.card.has('\n') or listed.merchant.has('\n'))
 
@@ -52,5 +50,5 @@ test "payments come out as they went in, in order" (parts: List<List<Listed>>) {
 
   var found = List<Listed>()
   whole.each(listed => found.push(listed))
-  expect found == all and whole.is_empty() == all.is_empty()
+  expect found == all
 }
