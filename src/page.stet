@@ -247,7 +247,7 @@ fn Reader.visit_plain(edit self, edit labels: List<u8>, visit: fn(Rows)) {
 fn Parsed.clear(edit self) { (@batch.size, @minuses) = (0, Minuses {}) }
 
 // Puts a row in the next lane, as the scanner would, and adds its words to `labels`.
-fn Reader.add_row(edit self, row: PlainRow, edit labels: List<u8>) {
+inline fn Reader.add_row(edit self, row: PlainRow, edit labels: List<u8>) {
   claim @parsed.batch.size == old @parsed.batch.size + 1
 
   (lane, numbers) = (@parsed.batch.size, row.numbers)

@@ -1,5 +1,7 @@
 // Reads a row of a statement from the cells that the CSV library found, or says what's wrong with
 // it. Ordinary rows go to the vector code in scanner.stet instead.
+//
+// These are all inline, since calling them makes such rows a few percent slower to read.
 import time { DayNumber }
 import ./installments
 import ./money { Centavos }
@@ -20,7 +22,7 @@ pub data Numbers {
 }
 
 // Of several bad cells, the first that's read here is the one that's reported.
-pub fn read(header: Header, cells: [Text]) -> PlainRow {
+pub inline fn read(header: Header, cells: [Text]) -> PlainRow {
   from cells
 
   header.check_width(cells)
@@ -32,7 +34,7 @@ pub fn read(header: Header, cells: [Text]) -> PlainRow {
 }
 
 // Only a refund's fee may be negative.
-fn read_numbers(header: Header, cells: [Text]) -> Numbers {
+inline fn read_numbers(header: Header, cells: [Text]) -> Numbers {
   (amount_cell, fee_cell) = (cell(header, cells, :amount), cell(header, cells, :fee))
   is_refund = amount_cell.text.starts_with("-")
 
@@ -49,7 +51,7 @@ fn read_numbers(header: Header, cells: [Text]) -> Numbers {
 }
 
 // Only a refund may name a sale.
-fn read_sale_id(header: Header, cells: [Text], is_refund: Bool) -> Str? {
+inline fn read_sale_id(header: Header, cells: [Text], is_refund: Bool) -> Str? {
   from cells
 
   sale_id = cells[try header.optional].trim()
@@ -60,7 +62,7 @@ fn read_sale_id(header: Header, cells: [Text], is_refund: Bool) -> Str? {
   sale_id
 }
 
-fn cell(header: Header, cells: [Text], column: Column) -> InputCell {
+inline fn cell(header: Header, cells: [Text], column: Column) -> InputCell {
   from cells
 
   header.cell(cells, Int(column), column.name)
