@@ -7,8 +7,9 @@ import ./rules { Condition, Payment, Rule }
 import ./shelf { Shelf, Wanted }
 import ./table { Table, shared }
 
-// The likeliest come first. Where several mistakes give the same fee, the first is reported. Those
-// that this module doesn't look for are a refund's, and `refund.explain` finds them.
+// The likeliest come first. Where several mistakes give the same fee, the first is reported.
+// `fee_kept`, `share_of_charged` and `priced_as_sale` are only for refunds, which have their own
+// search in refund.stet.
 pub table Cause      | heading: Str {
   cap_ignored        | "The cap wasn't applied"
   minimum_ignored    | "The minimum wasn't applied"
